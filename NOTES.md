@@ -1,0 +1,19 @@
+# Notes
+
+## Open questions
+- **What is a character?** The spec doesn't say. Here it's a Unicode code point, and not a byte, a
+  grapheme or a terminal column. So a cut can come between a letter and its accent.
+- **What if the budget is too small even to say how much is hidden?** A log line shouldn't fail, so
+  the value counts as one hidden item, and prints as `…1…`. Below 3 characters the text is empty.
+  The omission is listed either way.
+- **Which items does an omission count?** Only those directly inside the list or record that was
+  cut, and not what they hold in turn. A deep count would visit all of a value that may be endless.
+
+## Rules that must always hold
+1. My preview is never longer than my budget.
+2. Every bracket and quote that it opens is closed.
+3. If my value fits, I see all of it.
+4. Each omission says exactly how many items it hides, and its path leads to just those items.
+5. One huge field never crowds out all of its small siblings.
+6. I see both ends of a long list or string, if there's room for them.
+7. An enormous, very deep or circular value doesn't hang or crash my program.
