@@ -1,0 +1,63 @@
+// Fits a string or an atom into a given room, by keeping both of its ends.
+
+import ./spelling
+
+// `head` and `tail` are spelled, each in its own quotes, and a marker goes between them.
+pub data Cut { head: Text, first_hidden: Size, hidden_count: Size, tail: Text }
+pub type Excerpt = whole(Text) | cut(Cut)
+
+// Returns none if there's no room even for the first and last characters.
+pub fn excerpt(text: Str, is_quoted: Bool, room: Size) -> Excerpt? {
+  if spelling.width(text, is_quoted, limit: room) <= room {
+    return :whole(spelling.spell(text, is_quoted))
+  }
+
+  var middle = text
+  first = try middle.next_char()
+  last = try middle.next_back()
+  var head: List<Char> = [first], tail: List<Char> = [last]
+  var hidden = middle.char_count(), used = ends_width(first, last, is_quoted)
+  if hidden == 0 or used + spelling.marker_width(hidden) > room { return none }
+
+  // The ends take turns. One that meets a wide escape leaves the rest of the room to the other.
+  var is_head_open = true, is_tail_open = true
+  while hidden > 1 and (is_head_open or is_tail_open) {
+    is_head = is_head_open and (head.size <= tail.size or not is_tail_open)
+    var rest = middle
+    c = (if is_head { rest.next_char() } else { rest.next_back() }) else panic("miscounted text")
+    wider = used + spelling.char_width(c, is_quoted)
+    if wider + spelling.marker_width(hidden - 1) > room {
+      if is_head { is_head_open = false } else { is_tail_open = false }
+      continue
+    }
+
+    if is_head { head.push(c) } else { tail.push(c) }
+    middle = rest
+    used = wider
+    hidden -= 1
+  }
+
+  tail.reverse()
+  :cut(Cut {
+    head: spelling.spell(Text.from_chars(head), is_quoted),
+    first_hidden: head.size,
+    hidden_count: hidden,
+    tail: spelling.spell(Text.from_chars(tail), is_quoted),
+  })
+}
+
+// Returns a room that's sure to be enough for an excerpt, without reading the text's middle.
+pub fn stub_width(text: Str, is_quoted: Bool) -> Size {
+  var middle = text
+  if middle.next_char() is some(first) and middle.next_back() is some(last) {
+    // A text has no more characters than bytes.
+    ends_width(first, last, is_quoted) + spelling.marker_width(middle.size)
+  } else {
+    spelling.spell(text, is_quoted).char_count()
+  }
+}
+
+fn ends_width(first: Char, last: Char, is_quoted: Bool) -> Size {
+  quotes = 2 * spelling.quotes_width(is_quoted)
+  quotes + spelling.char_width(first, is_quoted) + spelling.char_width(last, is_quoted)
+}

@@ -1,0 +1,69 @@
+// How text is written in a preview, so that nothing in a value can be taken for the preview's own
+// punctuation. Every width in this package is a number of Chars.
+
+// Stands for `count` hidden items or characters. It's always outside quotes, where a value's own
+// text never has an ellipsis.
+pub fn marker(count: Size) -> Text { "…{count}…" }
+
+pub fn marker_width(count: Size) -> Size { marker(count).char_count() }
+
+// Whether text can go without quotes, and still be read as a single item.
+pub fn can_be_bare(text: Str) -> Bool {
+  if text.is_empty() or text.trim().size != text.size { return false }
+  for c in text.chars {
+    if c is '[' | ']' | '{' | '}' | '(' | ')' | '"' | ',' | '…' or c.is_unsafe_to_print() {
+      return false
+    }
+  }
+
+  true
+}
+
+// Spells a field's key, or the name before a bracket.
+pub fn name(text: Str) -> Text {
+  spell(text, is_quoted: text.has(':') or not can_be_bare(text))
+}
+
+pub fn spell(text: Str, is_quoted: Bool) -> Text {
+  if not is_quoted { return text }
+
+  var spelled = "\""
+  for c in text.chars {
+    if escape(c) is some(escaped) { spelled.add(escaped) } else { spelled.push_char(c) }
+  }
+
+  spelled.push('"')
+  spelled
+}
+
+// Returns the width of `spell(text, is_quoted)`. If that's more than `limit`, it stops early, and
+// returns some smaller width that's still more than `limit`.
+pub fn width(text: Str, is_quoted: Bool, limit: Size) -> Size {
+  var total = quotes_width(is_quoted)
+  for c in text.chars {
+    if total > limit { break }
+    total += char_width(c, is_quoted)
+  }
+
+  total
+}
+
+pub fn quotes_width(is_quoted: Bool) -> Size {
+  if is_quoted { 2 } else { 0 }
+}
+
+pub fn char_width(c: Char, is_quoted: Bool) -> Size {
+  if is_quoted and escape(c) is some(escaped) { escaped.char_count() } else { 1 }
+}
+
+// Returns what stands for a character inside quotes, or none if it stands for itself.
+fn escape(c: Char) -> Text? {
+  match c {
+    '"' => `\"`
+    '\\' => `\\`
+    '\n' => `\n`
+    '\r' => `\r`
+    '\t' => `\t`
+    else => if c.is_unsafe_to_print() { "\\u\{{Int(c).hex(1)}}" } else { none }
+  }
+}
