@@ -1,0 +1,26 @@
+// Values for the other tests to preview.
+
+import ./view { Shape, View }
+
+pub type Value =
+  | number(Int)
+  | atom(Text)
+  | string(Text)
+  | list(List<Value>)
+  | tuple(Text, List<Value>)
+  | record(List<(Text, Value)>)
+
+pub fn describe(value: read Value, view: View) -> Shape<read Value> {
+  match value {
+    :number(number) => view.atom("{number}")
+    :atom(text) => view.atom(text)
+    :string(text) => view.string(text)
+    :list(items) => view.list(items.size, index => items[index])
+    :tuple(name, items) => view.tuple(items.size, index => items[index], name)
+    :record(fields) => view.record(fields.size, index => (fields[index].0, fields[index].1))
+  }
+}
+
+pub fn numbers(count: Size) -> Value {
+  :list(List.filled_by(count, index => Value.number(index + 1)))
+}

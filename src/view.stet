@@ -1,0 +1,159 @@
+// How a caller's function describes a value. A value may be enormous, so the function is never
+// asked for all of its children. Each call gets a View that holds one question, and the View's
+// methods work out only what answers it.
+
+import ./excerpts { Excerpt }
+import ./spelling
+
+// Passed to a `describe` function, which returns the result of calling one of its methods.
+pub type View { question: Question }
+
+// What a `describe` function returns. Only a View can make one.
+pub type Shape<T> { answer: Answer<T> }
+
+type Question = summary(Size) | child(Size) | excerpt(Size)
+type Answer<T> = summary(Summary) | child(Child<T>) | excerpt(Excerpt?) | missing
+
+pub type Summary = leaf(Leaf) | branch(Branch)
+
+// A width that's over the budget may be less than the true one.
+pub data Leaf { width: Size, stub_width: Size }
+
+// `opening` is the name, if there is one, and the opening bracket.
+pub data Branch { kind: Kind, opening: Text, count: Size }
+
+// `label` is a field's key with its colon and space, and is empty for any other child.
+pub data Child<T> { label: Text, value: T }
+
+pub table Kind | opener: Str | closer: Str {
+  list         | "["         | "]"
+  tuple        | "("         | ")"
+  record       | "\{"        | "}"
+}
+
+// A number, a date, a keyword or anything else that's printed without quotes. It gets them anyway
+// if it could be taken for the preview's punctuation, as `a, b` or `f(x` could.
+pub fn View.atom<T>(self, text: Str) -> Shape<T> {
+  from constants
+
+  @leaf(text, is_quoted: not spelling.can_be_bare(text))
+}
+
+// Text that's printed in quotes, with escapes for what isn't safe in a log line.
+pub fn View.string<T>(self, text: Str) -> Shape<T> {
+  from constants
+
+  @leaf(text, is_quoted: true)
+}
+
+// Items of one kind, printed as `[1, 2]`, or with a name as `Set[1, 2]`. `item_at` is only given
+// positions in `0..count`.
+pub fn View.list<T, E>(
+  self,
+  count: Size,
+  item_at: fn(Size) -> T fails E,
+  name: Str = "",
+) -> Shape<T> fails E {
+  from item_at
+
+  @branch(:list, name, count, index => Child { label: "", value: item_at(index) })
+}
+
+// Fields without keys, printed as `(1, "a")`, or with a name as `move(1, 2)`.
+pub fn View.tuple<T, E>(
+  self,
+  count: Size,
+  item_at: fn(Size) -> T fails E,
+  name: Str = "",
+) -> Shape<T> fails E {
+  from item_at
+
+  @branch(:tuple, name, count, index => Child { label: "", value: item_at(index) })
+}
+
+// Fields or a map's entries, printed as `{x: 1}`, or with a name as `Point{x: 1}`. `field_at`
+// returns a key and its value.
+pub fn View.record<T, E>(
+  self,
+  count: Size,
+  field_at: fn(Size) -> (Text, T) fails E,
+  name: Str = "",
+) -> Shape<T> fails E {
+  from field_at
+
+  @branch(:record, name, count, index => {
+    (key, value) = field_at(index)
+    Child { label: "{spelling.name(key)}: ", value }
+  })
+}
+
+fn View.leaf<T>(self, text: Str, is_quoted: Bool) -> Shape<T> {
+  from constants
+
+  answer: Answer<T> = match @question {
+    :summary(budget) => :summary(:leaf(Leaf {
+      width: spelling.width(text, is_quoted, limit: budget),
+      stub_width: excerpts.stub_width(text, is_quoted),
+    }))
+    :excerpt(room) => :excerpt(excerpts.excerpt(text, is_quoted, room))
+    :child(_) => :missing
+  }
+
+  Shape { answer }
+}
+
+fn View.branch<T, E>(
+  self,
+  kind: Kind,
+  name: Str,
+  count: Size,
+  child_at: fn(Size) -> Child<T> fails E,
+) -> Shape<T> fails E {
+  from child_at
+
+  answer: Answer<T> = match @question {
+    :summary(_) => {
+      opening = (if name.is_empty() { "" } else { spelling.name(name) }) + kind.opener
+      :summary(:branch(Branch { kind, opening, count }))
+    }
+    :child(index) if index < count => :child(child_at(index))
+    :child(_) | :excerpt(_) => :missing
+  }
+
+  Shape { answer }
+}
+
+pub fn summary_of<T, E>(
+  take value: T,
+  budget: Size,
+  describe: fn(take T, View) -> Shape<T> fails E,
+) -> Summary fails E {
+  match take describe(value, View { question: :summary(budget) }).answer {
+    :summary(summary) => summary
+    else => panic("`describe` returned a shape from another call")
+  }
+}
+
+// Returns none if the value has no child at that position.
+pub fn child_of<T, E>(
+  take value: T,
+  index: Size,
+  describe: fn(take T, View) -> Shape<T> fails E,
+) -> Child<T>? fails E {
+  match take describe(value, View { question: :child(index) }).answer {
+    :child(child) => child
+    else => none
+  }
+}
+
+// The value has to be a leaf. Returns none if the room is too small for an excerpt.
+pub fn excerpt_of<T, E>(
+  take value: T,
+  room: Size,
+  describe: fn(take T, View) -> Shape<T> fails E,
+) -> Excerpt? fails E {
+  match take describe(value, View { question: :excerpt(room) }).answer {
+    :excerpt(excerpt) => excerpt
+    else => panic("`describe` changed its answer about a value")
+  }
+}
