@@ -24,3 +24,8 @@ pub fn describe(value: read Value, view: View) -> Shape<read Value> {
 pub fn numbers(count: Size) -> Value {
   :list(List.filled_by(count, index => Value.number(index + 1)))
 }
+
+// Node n has `fan_out` children that are all node n + 1, so the tree never ends.
+pub fn describe_endless(depth: Int, view: View, fan_out: Size) -> Shape<Int> {
+  view.list(fan_out, _ => depth + 1)
+}

@@ -1,5 +1,8 @@
 // How text is written in a preview, so that nothing in a value can be taken for the preview's own
-// punctuation. Every width in this package is a number of Chars.
+// punctuation.
+
+// A number of Chars. It can be more than a Size, since a list's items needn't all exist at once.
+pub type Width = Int where it >= 0
 
 // Stands for `count` hidden items or characters. It's always outside quotes, where a value's own
 // text never has an ellipsis.

@@ -22,6 +22,8 @@ pub data Leaf { width: Size, stub_width: Size }
 // `opening` is the name, if there is one, and the opening bracket.
 pub data Branch { kind: Kind, opening: Text, count: Size }
 
+pub fn Branch.frame_width(self) -> Size { @opening.char_count() + @kind.closer.char_count() }
+
 // `label` is a field's key with its colon and space, and is empty for any other child.
 pub data Child<T> { label: Text, value: T }
 
