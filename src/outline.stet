@@ -4,13 +4,13 @@
 // value's size. What each measurement learns is kept. Otherwise every level of a deep value would
 // measure all the levels below it again.
 
+import ./rows { separator }
 import ./spelling { Width }
 import ./view { Child, Shape, Summary, View }
 
 pub type NodeId = Size
 
 pub const root: NodeId = 0
-pub const separator = ", "
 
 // Where a node is: its parent, and its position among that parent's children.
 pub data Place { parent: NodeId, index: Size }
