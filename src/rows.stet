@@ -1,5 +1,6 @@
 // What goes between a pair of brackets: the children that are shown, and gaps for the rest.
 
+import ./shares { Need }
 import ./spelling { Width }
 
 pub const separator = ", "
@@ -53,9 +54,24 @@ pub fn Row.show(edit self, index: Size, width: Width) -> Bool {
   true
 }
 
+// Shares the spare room among the children that are shown. `wanted` has a width for each piece.
+pub fn Row.widen(edit self, wanted: [Width]) {
+  require wanted.size == @pieces.size
+
+  needs = List.filled_by(@pieces.size, at => @pieces[at].need(wanted[at]))
+  room = @spare + @pieces.sum(piece => piece.width)
+  widths = shares.share(needs, room)
+  @pieces = List.filled_by(@pieces.size, at => Piece { ..@pieces[at], width: widths[at] })
+  @spare = room - widths.sum()
+}
+
 pub fn Row.in_order(self) -> List<Piece> { @pieces.sorted_by(piece => piece.first) }
 
 fn Piece.covers(self, index: Int) -> Bool { @first <= index < @first + @count }
+
+fn Piece.need(self, wanted: Width) -> Need {
+  Need { least: @width, most: if @is_gap { @width } else { max(@width, wanted) } }
+}
 
 // A piece's width and one separator.
 fn Piece.cost(self) -> Int { @width + separator.size }

@@ -1,0 +1,99 @@
+// Decides which of a branch's children are shown, and how much room each one gets.
+//
+// It learns about a child from `need_of(index, cap)`, whose `most` is the child's width in full, or
+// `cap` if that's less, but is never under its `least`.
+
+import ./rows { Row }
+import ./shares { Need }
+import ./spelling { Width }
+
+// Returns none if there's no room even for a marker that hides every child.
+pub fn lay_out<E>(
+  count: Size,
+  is_list: Bool,
+  room: Width,
+  need_of: fn(Size, Width) -> Need fails E,
+) -> Row? fails E {
+  if whole_row(count, room, need_of) is some(whole) { return whole }
+
+  var row = try Row.hidden(count, room)
+  show_ends(edit row, need_of)
+  if is_list { show_items(edit row, need_of) } else { show_fields(edit row, need_of) }
+  share_spare_room(edit row, need_of)
+  row
+}
+
+// Returns none unless every child fits in full.
+fn whole_row<E>(count: Size, room: Width, need_of: fn(Size, Width) -> Need fails E) -> Row?
+    fails E {
+  var widths = List<Width>(), left = try Width.of(room - rows.separator.size * max(count - 1, 0))
+  for index in 0..count {
+    width = need_of(index, left + 1).most
+    left = try Width.of(left - width)
+    widths.push(width)
+  }
+
+  Row.whole(widths, room)
+}
+
+// The narrower end goes first, so that a huge one can't keep it out.
+fn show_ends<E>(edit row: Row, need_of: fn(Size, Width) -> Need fails E) fails E {
+  last = row.child_count - 1
+  ends = [(0, need_of(0, row.room)), (last, need_of(last, row.room))]
+  for (index, need) in ends.sorted_by(((_, need)) => need.most) { _ = row.show(index, need.least) }
+}
+
+// A list's items are alike, so a few that can be read say more than many stubs. Each end grows
+// until an item doesn't fit, which leaves a single gap between them.
+fn show_items<E>(edit row: Row, need_of: fn(Size, Width) -> Need fails E) fails E {
+  cap = glimpse_width(row.room)
+  var start = 0, end = row.child_count
+  var is_head_open = true, is_tail_open = true
+  while start < end and (is_head_open or is_tail_open) {
+    if is_head_open and (start <= row.child_count - end or not is_tail_open) {
+      is_head_open = row.show(start, need_of(start, cap).most)
+      if is_head_open { start += 1 }
+    } else {
+      is_tail_open = row.show(end - 1, need_of(end - 1, cap).most)
+      if is_tail_open { end -= 1 }
+    }
+  }
+}
+
+// The room that's set aside for each large item of a list. A square root lets more room show both
+// more items and more of each one. A third leaves room for both ends and what's between them.
+fn glimpse_width(room: Width) -> Width { min(6 * room.isqrt(), room / 3) }
+
+// Fields differ from each other, so as many as possible are shown, even as stubs, and one that
+// doesn't fit is passed over.
+fn show_fields<E>(edit row: Row, need_of: fn(Size, Width) -> Need fails E) fails E {
+  // No more than this many could fit, since each has a character and a separator.
+  most_shown = row.room / 3 + 1
+  for turn in 0..min(row.child_count, most_shown) {
+    index = inward(turn, row.child_count)
+    _ = row.show(index, need_of(index, 0).least)
+  }
+}
+
+// Counts off positions from both ends in turn: the first, the last, the second and so on.
+fn inward(turn: Size, count: Size) -> Size {
+  if turn % 2 == 0 { turn / 2 } else { count - 1 - turn / 2 }
+}
+
+// Measuring every child as far as the whole room would take quadratic time. So the cap starts at an
+// equal share, and doubles until the children could use all the room, or none of them reaches it.
+fn share_spare_room<E>(edit row: Row, need_of: fn(Size, Width) -> Need fails E) fails E {
+  taken = row.pieces.sum(piece => piece.width)
+  var cap = row.room / row.pieces.size + 1
+  loop {
+    wanted: List<Width> = row.pieces.map(piece => {
+      if piece.is_gap { piece.width } else { max(piece.width, need_of(piece.first, cap).most) }
+    })
+
+    if wanted.sum() - taken >= row.spare or wanted.all(width => width < cap) {
+      return row.widen(wanted)
+    }
+
+    cap *= 2
+  }
+}
