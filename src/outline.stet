@@ -86,6 +86,18 @@ pub fn Outline.child<T: Copy, E>(
   id
 }
 
+// The position of each child on the way down from the root to this node.
+pub fn Outline.path(self, id: NodeId) -> List<Size> {
+  var path = List<Size>(), at = id
+  while @nodes[at].place is some(place) {
+    path.push(place.index)
+    at = place.parent
+  }
+
+  path.reverse()
+  path
+}
+
 // Returns the node's width in full, or `cap` if that's less. A result that's over the budget only
 // shows that the node is too.
 pub fn Outline.width<T: Copy, E>(
