@@ -1,0 +1,181 @@
+// A plain printer and a plain reader of previews, for the tests to judge the package by. They're
+// written from the README's format, and call none of the package's code.
+
+import previews { Omission, Preview, Unit }
+import ../src/samples { Value }
+
+pub fn in_full(value: Value) -> Text {
+  match value {
+    :number(_) | :atom(_) | :string(_) => {
+      (text, is_quoted) = leaf_of(value) else panic("not a leaf")
+      written(text.char_list(), is_quoted)
+    }
+    else => {
+      (opening, closing) = brackets_of(value)
+      items = children_of(value).map(((label, child)) => label + in_full(child))
+      opening + items.join(", ") + closing
+    }
+  }
+}
+
+// Looks only at the text, and skips what's in quotes.
+pub fn is_balanced(text: Str) -> Bool {
+  var closers = List<Char>(), is_in_quotes = false, is_escaped = false
+  for c in text.chars {
+    if is_in_quotes {
+      is_in_quotes = is_escaped or c != '"'
+      is_escaped = not is_escaped and c == '\\'
+      continue
+    }
+
+    match c {
+      '"' => is_in_quotes = true
+      '[' => closers.push(']')
+      '(' => closers.push(')')
+      '{' => closers.push('}')
+      ']' | ')' | '}' => if closers.pop() != c { return false }
+      else => {}
+    }
+  }
+
+  closers.is_empty() and not is_in_quotes
+}
+
+pub data Misread { at: Int, expected: Text }
+
+// Follows the text through the value, and returns the omissions that its markers stand for. It
+// fails unless what's shown is the value's own, and each marker counts just what's missing.
+pub fn omissions_in(text: Str, value: Value) -> List<Omission> {
+  var reader = Reader { text }
+  if text is "" | "…1…" {
+    reader.at = text.size
+    reader.note([], :value, first: 0, count: 1, marker_start: 0)
+  } else {
+    reader.read_value(value, [])
+  }
+
+  if reader.at < text.size { fail Misread { at: reader.at, expected: "the end" } }
+  reader.omissions
+}
+
+type Reader { text: Text, at: Size = 0, omissions: List<Omission> = [] }
+
+fn Reader.read_value(edit self, value: Value, path: [Size]) {
+  if leaf_of(value) is some((text, is_quoted)) {
+    return @read_leaf(text.char_list(), is_quoted, path)
+  }
+
+  (opening, closing) = brackets_of(value)
+  children = children_of(value)
+  @eat(opening)
+  var index = 0
+  while index < children.size {
+    if index > 0 { @eat(", ") }
+    if @text[@at..].starts_with("…") {
+      index += @read_marker(path, :items, first: index)
+    } else {
+      @eat(children[index].0)
+      @read_value(children[index].1, path + [Size(index)])
+      index += 1
+    }
+  }
+
+  if index > children.size { fail Misread { at: @at, expected: "a smaller count" } }
+  @eat(closing)
+}
+
+fn Reader.read_leaf(edit self, chars: [Char], is_quoted: Bool, path: [Size]) {
+  for kept in 1..min(chars.size, @text.size) {
+    head = written(chars[..kept], is_quoted)
+    if @text[@at..].starts_with(head + "…") {
+      @eat(head)
+      end = kept + @read_marker(path, :characters, first: kept)
+      if end >= chars.size { fail Misread { at: @at, expected: "a smaller count" } }
+      return @eat(written(chars[end..], is_quoted))
+    }
+
+    if not @text[@at..].starts_with(head.trim_suffix("\"")) { break }
+  }
+
+  @eat(written(chars, is_quoted))
+}
+
+fn Reader.read_marker(edit self, path: [Size], unit: Unit, first: Size) -> Size {
+  marker_start = @at
+  @eat("…")
+  (digits, _) = @text[@at..].cut_text("…")
+  count = digits.to_int() else 0
+  if count <= 0 { fail Misread { at: @at, expected: "a count" } }
+  @eat("{count}…")
+  @note(path, unit, first, count, marker_start)
+  count
+}
+
+fn Reader.note(edit self, path: [Size], unit: Unit, first: Size, count: Size, marker_start: Size) {
+  @omissions.push(Omission { path, unit, first, count, marker_start, marker_end: @at })
+}
+
+fn Reader.eat(edit self, expected: Str) {
+  if not @text[@at..].starts_with(expected) { fail Misread { at: @at, expected } }
+  @at += expected.size
+}
+
+pub fn leaf_of(value: Value) -> (Text, Bool)? {
+  match value {
+    :number(number) => ("{number}", false)
+    :atom(text) => (text, needs_quotes(text))
+    :string(text) => (text, true)
+    else => none
+  }
+}
+
+pub fn children_of(value: Value) -> List<(Text, Value)> {
+  match value {
+    :list(items) | :tuple(_, items) => items.map(item => ("", item))
+    :record(fields) => fields.map(((key, field)) => ("{written_name(key)}: ", field))
+    else => []
+  }
+}
+
+fn brackets_of(value: Value) -> (Text, Text) {
+  match value {
+    :tuple("", _) => ("(", ")")
+    :tuple(name, _) => ("{written_name(name)}(", ")")
+    :record(_) => ("\{", "}")
+    else => ("[", "]")
+  }
+}
+
+fn needs_quotes(text: Str) -> Bool {
+  punctuation = `[](){}",…`.char_list()
+  text == ""
+    or text.starts_with(" ")
+    or text.ends_with(" ")
+    or text.char_list().any(c => punctuation.has(c) or c.is_unsafe_to_print())
+}
+
+fn written_name(name: Str) -> Text {
+  written(name.char_list(), needs_quotes(name) or name.contains(":"))
+}
+
+pub fn written(chars: [Char], is_quoted: Bool) -> Text {
+  if not is_quoted { return Text.from_chars(chars) }
+  "\"" + chars.map(c => escaped(c)).join("") + "\""
+}
+
+fn escaped(c: Char) -> Text {
+  if c is '"' | '\\' { return "\\{c}" }
+  if ['\n', '\r', '\t'].find(c) is some(at) { return "\\{Char("nrt"[at])}" }
+  if c.is_unsafe_to_print() { `\u{` + Int(c).to_radix(16, 1) + "}" } else { "{c}" }
+}
+
+test "the reader notices a wrong count, a wrong item and an open bracket" {
+  value = samples.numbers(9)
+  expect omissions_in("[1, …7…, 9]", value).map(omission => (omission.first, omission.count))
+    == [(1, 7)]
+  expect omissions_in(
+    each("[1, …6…, 9]", "[1, …9…]", "[2, …7…, 9]", "[1, …8…"),
+    value,
+  ) fails Misread { .. }
+  expect is_balanced(`{a: ["]\""]}`) and not is_balanced(each("[", "[)", `"a`, "]"))
+}

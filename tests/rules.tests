@@ -1,0 +1,41 @@
+// The rules in NOTES.md, on generated values.
+
+import previews { Preview, preview }
+import ../src/samples { Value, describe }
+import ./reader
+import ./recipes { Recipe }
+
+fn preview_of(value: Value, budget: Size) -> Preview {
+  preview<read Value>(value, budget, describe)
+}
+
+test "a preview fits, is balanced, and counts what it hides" (recipe: Recipe, extra_budget: u16) {
+  set_time_limit(120s)
+  value = recipes.value_of(recipe)
+  full = reader.in_full(value)
+  width = full.char_count()
+  for budget in List.filled_by(40, i => i) + [60, 80, 120, width - 1, width, extra_budget % width] {
+    shown = preview_of(value, budget)
+    expect shown.text.char_count() <= budget
+    expect reader.is_balanced(shown.text)
+    expect shown.omissions == reader.omissions_in(shown.text, value)
+    expect (shown.text == full) == (width <= budget)
+    expect shown.omissions.is_empty() == (width <= budget)
+  }
+}
+
+test "a list shows both of its ends if they fit" (count: u8, budget: u8) {
+  last = Int(count) + 4
+  text = preview_of(samples.numbers(last), budget).text
+  if "[1, …{last - 2}…, {last}]".char_count() <= budget {
+    expect text.starts_with("[1, ") and text.ends_with(", {last}]")
+  }
+}
+
+test "a list of long strings shows both ends of its first and last" (count: u8, extra_budget: u8) {
+  items = List.filled_by(Int(count) + 2, index => Value.string("<{index}".pad_end(500, '.') + ">"))
+  text = preview_of(:list(items), 45 + Int(extra_budget)).text
+  expect text.starts_with(`["<0.`)
+    and text.ends_with(`.>"]`)
+    and text.contains("\"<{Int(count) + 1}")
+}
