@@ -7,6 +7,12 @@ import ./rows { Row }
 import ./shares { Need }
 import ./spelling { Width }
 
+// A child that's no wider than this, with its key, is small however little room there is.
+const small_width = 24
+
+// How many children are searched for small ones, from both ends. There may be too many to try all.
+const searched_count = 16
+
 // Returns none if there's no room even for a marker that hides every child.
 pub fn lay_out<E>(
   count: Size,
@@ -17,6 +23,9 @@ pub fn lay_out<E>(
   if whole_row(count, room, need_of) is some(whole) { return whole }
 
   var row = try Row.hidden(count, room)
+
+  // One small child gets its room first, so that no huge sibling can crowd them all out.
+  show_small(edit row, limit: max(small_width, room / 3), at_most: 1, need_of)
   show_ends(edit row, need_of)
   if is_list { show_items(edit row, need_of) } else { show_fields(edit row, need_of) }
   share_spare_room(edit row, need_of)
@@ -34,6 +43,22 @@ fn whole_row<E>(count: Size, room: Width, need_of: fn(Size, Width) -> Need fails
   }
 
   Row.whole(widths, room)
+}
+
+// Shows children whole, if they're no wider than `limit`.
+fn show_small<E>(
+  edit row: Row,
+  limit: Width,
+  at_most: Size,
+  need_of: fn(Size, Width) -> Need fails E,
+) fails E {
+  var shown = 0
+  for turn in 0..min(row.child_count, searched_count) {
+    if shown == at_most { return }
+    index = inward(turn, row.child_count)
+    width = need_of(index, limit + 1).most
+    if width <= limit and row.show(index, width) { shown += 1 }
+  }
 }
 
 // The narrower end goes first, so that a huge one can't keep it out.
@@ -64,9 +89,11 @@ fn show_items<E>(edit row: Row, need_of: fn(Size, Width) -> Need fails E) fails 
 // more items and more of each one. A third leaves room for both ends and what's between them.
 fn glimpse_width(room: Width) -> Width { min(6 * room.isqrt(), room / 3) }
 
-// Fields differ from each other, so as many as possible are shown, even as stubs, and one that
-// doesn't fit is passed over.
+// Fields differ from each other, so after the small ones, as many as possible are shown, even as
+// stubs. One that doesn't fit is passed over.
 fn show_fields<E>(edit row: Row, need_of: fn(Size, Width) -> Need fails E) fails E {
+  show_small(edit row, limit: small_width, at_most: searched_count, need_of)
+
   // No more than this many could fit, since each has a character and a separator.
   most_shown = row.room / 3 + 1
   for turn in 0..min(row.child_count, most_shown) {

@@ -26,9 +26,10 @@ test list_row {
 }
 
 test record_row {
-  [5, 9999, 5], 60         => "5 46 5"
-  [5, 9999, 20, 9999], 100 => "5 34 20 34"
-  [9999; 6], 60            => "8 8 8 8 8 8"
-  [9999; 6], 50            => "9 9 (2) 9 9"
-  [9999, 5], 13            => "(1) 5"
+  [5, 9999, 5], 60          => "5 46 5"
+  [5, 9999, 20, 9999], 100  => "5 34 20 34"
+  [9999; 6], 60             => "8 8 8 8 8 8"
+  [9999; 6], 50             => "9 9 (2) 9 9"
+  [9999, 5], 13             => "(1) 5"
+  [3, 9999, 3, 9999, 3], 23 => "3 (1) 3 (1) 3"
 }
