@@ -3,6 +3,7 @@
 
 pub module
 
+import ./src/expansion
 import ./src/outline { Outline }
 import ./src/printer
 import ./src/view
@@ -26,5 +27,28 @@ pub fn preview<T: Copy, E>(
   describe: fn(take T, View) -> Shape<T> fails E,
 ) -> Preview fails E {
   var tree = Outline.new(value, budget, describe)
-  printer.print(edit tree, budget, describe)
+  printer.print(edit tree, budget, printer.value_gap(outline.root), describe)
+}
+
+// Previews just what an omission hides, within the brackets or quotes that it was cut from. `root`
+// is the value that the first preview was of, and the new omissions start from it too, so they can
+// be expanded in turn. Returns none if `root` has no such part.
+pub fn expand<T: Copy, E>(
+  take root: T,
+  omission: Omission,
+  budget: Size,
+  describe: fn(take T, View) -> Shape<T> fails E,
+) -> Preview? fails E {
+  expansion.preview_part(root, omission.path, expansion.window_of(omission), budget, describe)
+}
+
+// Previews the value at `path`. Its omissions start from `root`. Returns none if there's no such
+// value.
+pub fn preview_at<T: Copy, E>(
+  take root: T,
+  path: [Size],
+  budget: Size,
+  describe: fn(take T, View) -> Shape<T> fails E,
+) -> Preview? fails E {
+  expansion.preview_part(root, path, none, budget, describe)
 }

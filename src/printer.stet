@@ -37,7 +37,8 @@ pub data Omission {
 // :value means that there was no room to open the value at all. It then counts as one item.
 pub type Unit = items | characters | value
 
-data Gap { id: NodeId, unit: Unit, first: Size, count: Size }
+// What a marker stands for.
+pub data Gap { id: NodeId, unit: Unit, first: Size, count: Size }
 
 type Job = write(Text) | mark(Text, Gap) | open(NodeId, Width)
 
@@ -48,9 +49,11 @@ fn Job.width(self) -> Width {
   }
 }
 
+// `root_gap` is what's reported if the budget is too small to open the root.
 pub fn print<T: Copy, E>(
   edit tree: Outline<T>,
   budget: Size,
+  root_gap: Gap,
   describe: fn(take T, View) -> Shape<T> fails E,
 ) -> Preview fails E {
   var text = "", omissions = List<Omission>()
@@ -75,7 +78,8 @@ pub fn print<T: Copy, E>(
       :open(id, held) => {
         // What earlier nodes couldn't use is handed on.
         room = held + spare
-        parts = open(edit tree, id, room, describe) else hidden_value(id, room)
+        parts = open(edit tree, id, room, describe)
+          else hidden(if id == outline.root { root_gap } else { value_gap(id) }, room)
         spare = room - parts.sum(part => part.width())
         jobs.append(parts.reversed())
       }
@@ -168,8 +172,9 @@ fn need_of<T: Copy, E>(
 
 fn marked(gap: Gap) -> Job { :mark(spelling.marker(gap.count), gap) }
 
+pub fn value_gap(id: NodeId) -> Gap { Gap { id, unit: :value, first: 0, count: 1 } }
+
 // The omission is listed even if there's no room for its marker.
-fn hidden_value(id: NodeId, room: Width) -> List<Job> {
-  gap = Gap { id, unit: :value, first: 0, count: 1 }
+fn hidden(gap: Gap, room: Width) -> List<Job> {
   [if spelling.marker_width(gap.count) <= room { marked(gap) } else { :mark("", gap) }]
 }

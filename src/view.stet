@@ -6,13 +6,19 @@ import ./excerpts { Excerpt }
 import ./spelling
 
 // Passed to a `describe` function, which returns the result of calling one of its methods.
-pub type View { question: Question }
+pub type View { question: Question, window: Window? = none }
 
 // What a `describe` function returns. Only a View can make one.
 pub type Shape<T> { answer: Answer<T> }
 
 type Question = summary(Size) | child(Size) | excerpt(Size)
 type Answer<T> = summary(Summary) | child(Child<T>) | excerpt(Excerpt?) | missing
+
+// Makes a value look as if it had only these children, or only these characters.
+pub data Window { is_text: Bool, first: Size, count: Size }
+
+// A value that's seen through a window, if there is one.
+pub data Part<T> { value: T, window: Window? }
 
 pub type Summary = leaf(Leaf) | branch(Branch)
 
@@ -89,9 +95,10 @@ pub fn View.record<T, E>(
   })
 }
 
-fn View.leaf<T>(self, text: Str, is_quoted: Bool) -> Shape<T> {
+fn View.leaf<T>(self, whole: Str, is_quoted: Bool) -> Shape<T> {
   from constants
 
+  text = @characters_of(whole) else return Shape { answer: :missing }
   answer: Answer<T> = match @question {
     :summary(budget) => :summary(:leaf(Leaf {
       width: spelling.width(text, is_quoted, limit: budget),
@@ -104,25 +111,66 @@ fn View.leaf<T>(self, text: Str, is_quoted: Bool) -> Shape<T> {
   Shape { answer }
 }
 
+// Returns none if the window doesn't lie within the text.
+fn View.characters_of(self, text: Str) -> Str? {
+  from text
+
+  window = @window else return text
+  if not window.is_text or window.first + window.count > text.char_count() { return none }
+  text[text.first_chars(window.first).size..].first_chars(window.count)
+}
+
 fn View.branch<T, E>(
   self,
   kind: Kind,
   name: Str,
-  count: Size,
+  child_count: Size,
   child_at: fn(Size) -> Child<T> fails E,
 ) -> Shape<T> fails E {
   from child_at
+
+  first = @window?.first else 0
+  count = @window?.count else child_count
+  if @window?.is_text == true or first + count > child_count { return Shape { answer: :missing } }
 
   answer: Answer<T> = match @question {
     :summary(_) => {
       opening = (if name.is_empty() { "" } else { spelling.name(name) }) + kind.opener
       :summary(:branch(Branch { kind, opening, count }))
     }
-    :child(index) if index < count => :child(child_at(index))
+    :child(index) if index < count => :child(child_at(first + index))
     :child(_) | :excerpt(_) => :missing
   }
 
   Shape { answer }
+}
+
+// Describes a part by the function that describes its value. Its children are seen whole.
+pub fn describe_part<T, E>(
+  take part: Part<T>,
+  view: View,
+  describe: fn(take T, View) -> Shape<T> fails E,
+) -> Shape<Part<T>> fails E {
+  from part, describe
+
+  Part { value, window } = take part
+  answer: Answer<Part<T>> = match take describe(value, View { ..view, window }).answer {
+    :child(child) => {
+      Child { label, value: inner } = take child
+      :child(Child { label, value: Part { value: inner, window: none } })
+    }
+    :summary(summary) => :summary(summary)
+    :excerpt(excerpt) => :excerpt(excerpt)
+    :missing => :missing
+  }
+
+  Shape { answer }
+}
+
+// Whether the part's value has everything that its window shows.
+pub fn exists<T, E>(take part: Part<T>, describe: fn(take T, View) -> Shape<T> fails E) -> Bool
+    fails E {
+  describe_part(part, View { question: :summary(0) }, describe).answer is not :missing
 }
 
 pub fn summary_of<T, E>(
@@ -132,7 +180,7 @@ pub fn summary_of<T, E>(
 ) -> Summary fails E {
   match take describe(value, View { question: :summary(budget) }).answer {
     :summary(summary) => summary
-    else => panic("`describe` returned a shape from another call")
+    else => panic("`describe` changed its answer about a value")
   }
 }
 
