@@ -17,10 +17,31 @@ pub type Row {
   // The room that neither a piece nor a separator has taken.
   pub readonly spare: Width,
 }
+  claim joined_width(@pieces) + @spare == @room
+  claim every piece in @pieces { piece.is_sound() }
+
+  // Each child is either shown once, or counted by exactly one gap.
+  claim every index: Int {
+    @pieces.count(piece => piece.first <= index < piece.first + piece.count)
+      == Int(0 <= index < @child_count)
+  }
+
+// The width of these pieces, with a separator between each two.
+pub spec fn joined_width(pieces: [Piece]) -> Int {
+  pieces.sum(piece => piece.width) + 2 * max(pieces.size - 1, 0)
+}
+
+// A gap hides something, and has room for the marker that says how much.
+pub spec fn Piece.is_sound(self) -> Bool {
+  if @is_gap { @count > 0 and @width == spelling.marker_chars(@count) } else { @count == 1 }
+}
 
 // Returns a row that hides every child, or none if there's no room for its marker.
 pub fn Row.hidden(child_count: Size, room: Width) -> Row? {
   require child_count > 0
+
+  claim (result is not none) == (spelling.marker_chars(child_count) <= room)
+  claim if result is some(row) { row.child_count == child_count and row.room == room }
 
   piece = gap(0, child_count)
   Row { child_count, room, pieces: [piece], spare: try Width.of(room - piece.width) }
@@ -28,6 +49,12 @@ pub fn Row.hidden(child_count: Size, room: Width) -> Row? {
 
 // Returns a row that shows every child in the given width, or none if they don't fit.
 pub fn Row.whole(widths: [Width], room: Width) -> Row? {
+  claim (result is not none) == (widths.sum() + 2 * max(widths.size - 1, 0) <= room)
+  claim if result is some(row) { row.child_count == widths.size and row.room == room }
+  claim if result is some(row) {
+    every piece in row.pieces { not piece.is_gap }
+  }
+
   var pieces = List<Piece>(), spare: Width = room
   for index, width in widths {
     spare = try Width.of(spare - width - if index > 0 { separator.size } else { 0 })
@@ -41,6 +68,9 @@ pub fn Row.whole(widths: [Width], room: Width) -> Row? {
 // nothing, if there's no room.
 pub fn Row.show(edit self, index: Size, width: Width) -> Bool {
   require index < @child_count
+
+  claim @child_count == old @child_count and @room == old @room
+  claim result or identical(self, old self)
 
   // Callers work inward from the ends, so this is nearly always one of the newest pieces.
   at = @pieces.find_last_where(piece => piece.covers(index)) else panic("a child has no piece")
@@ -57,6 +87,8 @@ pub fn Row.show(edit self, index: Size, width: Width) -> Bool {
 // Shares the spare room among the children that are shown. `wanted` has a width for each piece.
 pub fn Row.widen(edit self, wanted: [Width]) {
   require wanted.size == @pieces.size
+
+  claim @child_count == old @child_count and @room == old @room
 
   needs = List.filled_by(@pieces.size, at => @pieces[at].need(wanted[at]))
   room = @spare + @pieces.sum(piece => piece.width)

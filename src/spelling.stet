@@ -6,9 +6,19 @@ pub type Width = Int where it >= 0
 
 // Stands for `count` hidden items or characters. It's always outside quotes, where a value's own
 // text never has an ellipsis.
-pub fn marker(count: Size) -> Text { "…{count}…" }
+pub fn marker(count: Size) -> Text {
+  claim result.char_count() == marker_chars(count)
 
-pub fn marker_width(count: Size) -> Size { marker(count).char_count() }
+  "…{count}…"
+}
+
+pub fn marker_width(count: Size) -> Size {
+  claim result == marker_chars(count)
+
+  marker(count).char_count()
+}
+
+pub spec fn marker_chars(count: Int) -> Int { signed_decimal(count).char_count() + 2 }
 
 // Whether text can go without quotes, and still be read as a single item.
 pub fn can_be_bare(text: Str) -> Bool {
