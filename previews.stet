@@ -26,6 +26,8 @@ pub fn preview<T: Copy, E>(
   budget: Size,
   describe: fn(take T, View) -> Shape<T> fails E,
 ) -> Preview fails E {
+  claim if succeeds { result.text.char_count() <= budget }
+
   var tree = Outline.new(value, budget, describe)
   printer.print(edit tree, budget, printer.value_gap(outline.root), describe)
 }
@@ -39,6 +41,8 @@ pub fn expand<T: Copy, E>(
   budget: Size,
   describe: fn(take T, View) -> Shape<T> fails E,
 ) -> Preview? fails E {
+  claim if succeeds and result is some(shown) { shown.text.char_count() <= budget }
+
   expansion.preview_part(root, omission.path, expansion.window_of(omission), budget, describe)
 }
 
@@ -50,5 +54,7 @@ pub fn preview_at<T: Copy, E>(
   budget: Size,
   describe: fn(take T, View) -> Shape<T> fails E,
 ) -> Preview? fails E {
+  claim if succeeds and result is some(shown) { shown.text.char_count() <= budget }
+
   expansion.preview_part(root, path, none, budget, describe)
 }

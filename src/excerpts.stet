@@ -6,8 +6,18 @@ import ./spelling
 pub data Cut { head: Text, first_hidden: Size, hidden_count: Size, tail: Text }
 pub type Excerpt = whole(Text) | cut(Cut)
 
+pub spec fn Excerpt.width(self) -> Int {
+  match self {
+    :whole(text) => text.char_count()
+    :cut(cut) =>
+      cut.head.char_count() + spelling.marker_chars(cut.hidden_count) + cut.tail.char_count()
+  }
+}
+
 // Returns none if there's no room even for the first and last characters.
 pub fn excerpt(text: Str, is_quoted: Bool, room: Size) -> Excerpt? {
+  claim if result is some(shown) { shown.width() <= room }
+
   if spelling.width(text, is_quoted, limit: room) <= room {
     return :whole(spelling.spell(text, is_quoted))
   }
@@ -22,6 +32,10 @@ pub fn excerpt(text: Str, is_quoted: Bool, room: Size) -> Excerpt? {
   // The ends take turns. One that meets a wide escape leaves the rest of the room to the other.
   var is_head_open = true, is_tail_open = true
   while hidden > 1 and (is_head_open or is_tail_open) {
+    invariant used
+      == spelling.spelled_width(head, is_quoted) + spelling.spelled_width(tail, is_quoted)
+    invariant hidden > 0 and used + spelling.marker_chars(hidden) <= room
+
     is_head = is_head_open and (head.size <= tail.size or not is_tail_open)
     var rest = middle
     c = (if is_head { rest.next_char() } else { rest.next_back() }) else panic("miscounted text")
@@ -39,10 +53,10 @@ pub fn excerpt(text: Str, is_quoted: Bool, room: Size) -> Excerpt? {
 
   tail.reverse()
   :cut(Cut {
-    head: spelling.spell(Text.from_chars(head), is_quoted),
+    head: spelling.spell_chars(head, is_quoted),
     first_hidden: head.size,
     hidden_count: hidden,
-    tail: spelling.spell(Text.from_chars(tail), is_quoted),
+    tail: spelling.spell_chars(tail, is_quoted),
   })
 }
 

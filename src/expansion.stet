@@ -21,6 +21,8 @@ pub fn preview_part<T: Copy, E>(
   budget: Size,
   describe: fn(take T, View) -> Shape<T> fails E,
 ) -> Preview? fails E {
+  claim if succeeds and result is some(shown) { shown.text.char_count() <= budget }
+
   var value = root
   for index in path { value = (try view.child_of(value, index, describe)).value }
 

@@ -20,6 +20,8 @@ pub fn lay_out<E>(
   room: Width,
   need_of: fn(Size, Width) -> Need fails E,
 ) -> Row? fails E {
+  claim if succeeds and result is some(row) { row.room == room and row.child_count == count }
+
   if whole_row(count, room, need_of) is some(whole) { return whole }
 
   var row = try Row.hidden(count, room)

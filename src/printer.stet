@@ -4,7 +4,7 @@
 
 import ./layout
 import ./outline { Node, NodeId, Outline }
-import ./rows { Row }
+import ./rows { Piece }
 import ./shares { Need }
 import ./spelling { Width }
 import ./view { Branch, Shape, View }
@@ -49,6 +49,8 @@ fn Job.width(self) -> Width {
   }
 }
 
+spec fn total_width(jobs: [Job]) -> Int { jobs.sum(job => job.width()) }
+
 // `root_gap` is what's reported if the budget is too small to open the root.
 pub fn print<T: Copy, E>(
   edit tree: Outline<T>,
@@ -56,11 +58,15 @@ pub fn print<T: Copy, E>(
   root_gap: Gap,
   describe: fn(take T, View) -> Shape<T> fails E,
 ) -> Preview fails E {
+  claim if succeeds { result.text.char_count() <= budget }
+
   var text = "", omissions = List<Omission>()
 
   // The next job is the last. `spare` is the room that's neither written nor held for a job.
   var jobs: List<Job> = [:open(outline.root, budget)], spare: Width = 0
   while jobs.pop() is some(job) {
+    invariant text.char_count() + total_width(jobs) + spare == budget
+
     match job {
       :write(part) => text.add(part)
       :mark(marker, gap) => {
@@ -96,6 +102,8 @@ fn open<T: Copy, E>(
   room: Width,
   describe: fn(take T, View) -> Shape<T> fails E,
 ) -> List<Job>? fails E {
+  claim if succeeds and result is some(jobs) { total_width(jobs) <= room }
+
   label = tree.nodes[id].label
   value_room = try Size.of(room - label.char_count())
   parts = try match tree.nodes[id].summary {
@@ -114,6 +122,8 @@ fn open_leaf<T, E>(
   room: Size,
   describe: fn(take T, View) -> Shape<T> fails E,
 ) -> List<Job>? fails E {
+  claim if succeeds and result is some(jobs) { total_width(jobs) <= room }
+
   match take try view.excerpt_of(value, room, describe) {
     :whole(text) => [:write(text)]
     :cut(cut) => {
@@ -130,6 +140,8 @@ fn open_branch<T: Copy, E>(
   room: Width,
   describe: fn(take T, View) -> Shape<T> fails E,
 ) -> List<Job>? fails E {
+  claim if succeeds and result is some(jobs) { total_width(jobs) <= room }
+
   inner_room = try Width.of(room - branch.frame_width())
   row = try layout.lay_out(
     branch.count,
@@ -141,18 +153,32 @@ fn open_branch<T: Copy, E>(
   )
 
   var jobs: List<Job> = [:write(branch.opening)]
-  for at, piece in row.in_order() {
+  jobs.append(row_jobs(edit tree, id, row.in_order(), describe))
+  jobs.push(:write(branch.kind.closer))
+  jobs
+}
+
+fn row_jobs<T: Copy, E>(
+  edit tree: Outline<T>,
+  id: NodeId,
+  pieces: [Piece],
+  describe: fn(take T, View) -> Shape<T> fails E,
+) -> List<Job> fails E {
+  proved require every piece in pieces { piece.is_sound() }
+  claim if succeeds { total_width(result) == rows.joined_width(pieces) }
+
+  var jobs = List<Job>()
+  for at, piece in pieces {
+    invariant total_width(jobs) == rows.joined_width(pieces[..at])
+
     if at > 0 { jobs.push(:write(rows.separator)) }
-    jobs.push(
-      if piece.is_gap {
-        marked(Gap { id, unit: :items, first: piece.first, count: piece.count })
-      } else {
-        :open(tree.child(id, piece.first, describe), piece.width)
-      }
-    )
+    if piece.is_gap {
+      jobs.push(marked(Gap { id, unit: :items, first: piece.first, count: piece.count }))
+    } else {
+      jobs.push(:open(tree.child(id, piece.first, describe), piece.width))
+    }
   }
 
-  jobs.push(:write(branch.kind.closer))
   jobs
 }
 
@@ -170,11 +196,17 @@ fn need_of<T: Copy, E>(
   Need { least, most: max(least, min(width, cap)) }
 }
 
-fn marked(gap: Gap) -> Job { :mark(spelling.marker(gap.count), gap) }
+fn marked(gap: Gap) -> Job {
+  claim result.width() == spelling.marker_chars(gap.count)
+
+  :mark(spelling.marker(gap.count), gap)
+}
 
 pub fn value_gap(id: NodeId) -> Gap { Gap { id, unit: :value, first: 0, count: 1 } }
 
 // The omission is listed even if there's no room for its marker.
 fn hidden(gap: Gap, room: Width) -> List<Job> {
+  claim total_width(result) <= room
+
   [if spelling.marker_width(gap.count) <= room { marked(gap) } else { :mark("", gap) }]
 }

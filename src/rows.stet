@@ -97,7 +97,12 @@ pub fn Row.widen(edit self, wanted: [Width]) {
   @spare = room - widths.sum()
 }
 
-pub fn Row.in_order(self) -> List<Piece> { @pieces.sorted_by(piece => piece.first) }
+pub fn Row.in_order(self) -> List<Piece> {
+  claim joined_width(result) <= @room
+  claim every piece in result { piece.is_sound() }
+
+  @pieces.sorted_by(piece => piece.first)
+}
 
 fn Piece.covers(self, index: Int) -> Bool { @first <= index < @first + @count }
 

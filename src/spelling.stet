@@ -38,10 +38,16 @@ pub fn name(text: Str) -> Text {
 }
 
 pub fn spell(text: Str, is_quoted: Bool) -> Text {
+  claim result.char_count() == spelled_width(text.char_list(), is_quoted)
+
+  proof utf8_chars_size(text)
   if not is_quoted { return text }
 
   var spelled = "\""
   for c in text.chars {
+    invariant spelled.char_count() + 1 + _rest.char_list().sum(left => char_width(left, is_quoted))
+      == spelled_width(text.char_list(), is_quoted)
+
     if escape(c) is some(escaped) { spelled.add(escaped) } else { spelled.push_char(c) }
   }
 
@@ -49,9 +55,19 @@ pub fn spell(text: Str, is_quoted: Bool) -> Text {
   spelled
 }
 
+pub fn spell_chars(chars: [Char], is_quoted: Bool) -> Text {
+  claim result.char_count() == spelled_width(chars, is_quoted)
+
+  text = Text.from_chars(chars)
+  prove text.char_list() == chars
+  spell(text, is_quoted)
+}
+
 // Returns the width of `spell(text, is_quoted)`. If that's more than `limit`, it stops early, and
 // returns some smaller width that's still more than `limit`.
 pub fn width(text: Str, is_quoted: Bool, limit: Size) -> Size {
+  claim if result <= limit { result == spelled_width(text.char_list(), is_quoted) }
+
   var total = quotes_width(is_quoted)
   for c in text.chars {
     if total > limit { break }
@@ -59,6 +75,10 @@ pub fn width(text: Str, is_quoted: Bool, limit: Size) -> Size {
   }
 
   total
+}
+
+pub spec fn spelled_width(chars: [Char], is_quoted: Bool) -> Int {
+  quotes_width(is_quoted) + chars.sum(c => char_width(c, is_quoted))
 }
 
 pub fn quotes_width(is_quoted: Bool) -> Size {

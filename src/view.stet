@@ -12,7 +12,11 @@ pub type View { question: Question, window: Window? = none }
 pub type Shape<T> { answer: Answer<T> }
 
 type Question = summary(Size) | child(Size) | excerpt(Size)
-type Answer<T> = summary(Summary) | child(Child<T>) | excerpt(Excerpt?) | missing
+type Answer<T> = summary(Summary) | child(Child<T>) | excerpt(Fitted) | missing
+
+// An excerpt comes back by way of the caller's function, so it carries the room that it was for.
+type Fitted { room: Size, excerpt: Excerpt? }
+  claim if @excerpt is some(shown) { shown.width() <= @room }
 
 // Makes a value look as if it had only these children, or only these characters.
 pub data Window { is_text: Bool, first: Size, count: Size }
@@ -104,7 +108,7 @@ fn View.leaf<T>(self, whole: Str, is_quoted: Bool) -> Shape<T> {
       width: spelling.width(text, is_quoted, limit: budget),
       stub_width: excerpts.stub_width(text, is_quoted),
     }))
-    :excerpt(room) => :excerpt(excerpts.excerpt(text, is_quoted, room))
+    :excerpt(room) => :excerpt(Fitted { room, excerpt: excerpts.excerpt(text, is_quoted, room) })
     :child(_) => :missing
   }
 
@@ -160,7 +164,7 @@ pub fn describe_part<T, E>(
       :child(Child { label, value: Part { value: inner, window: none } })
     }
     :summary(summary) => :summary(summary)
-    :excerpt(excerpt) => :excerpt(excerpt)
+    :excerpt(fitted) => :excerpt(fitted)
     :missing => :missing
   }
 
@@ -202,8 +206,10 @@ pub fn excerpt_of<T, E>(
   room: Size,
   describe: fn(take T, View) -> Shape<T> fails E,
 ) -> Excerpt? fails E {
+  claim if succeeds and result is some(shown) { shown.width() <= room }
+
   match take describe(value, View { question: :excerpt(room) }).answer {
-    :excerpt(excerpt) => excerpt
+    :excerpt(fitted) if fitted.room == room => fitted.excerpt
     else => panic("`describe` changed its answer about a value")
   }
 }
