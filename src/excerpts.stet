@@ -16,16 +16,26 @@ pub spec fn Excerpt.width(self) -> Int {
 
 // Returns none if there's no room even for the first and last characters.
 pub fn excerpt(text: Str, is_quoted: Bool, room: Size) -> Excerpt? {
+  spec chars = text.char_list()
   claim if result is some(shown) { shown.width() <= room }
+  claim (result is some(:whole(_))) == (spelling.spelled_width(chars, is_quoted) <= room)
+
+  // Both ends are kept, and the count is of exactly the characters between them.
+  claim if result is some(:cut(cut)) {
+    0 < cut.first_hidden < cut.first_hidden + cut.hidden_count < chars.size
+      and cut.head == spelling.spell_chars(chars[..cut.first_hidden], is_quoted)
+      and cut.tail == spelling.spell_chars(chars[cut.first_hidden + cut.hidden_count..], is_quoted)
+  }
 
   if spelling.width(text, is_quoted, limit: room) <= room {
     return :whole(spelling.spell(text, is_quoted))
   }
 
   var middle = text
-  first = try middle.next_char()
-  last = try middle.next_back()
+  first = try take_first(edit middle)
+  last = try take_last(edit middle)
   var head: List<Char> = [first], tail: List<Char> = [last]
+  proof utf8_chars_size(middle)
   var hidden = middle.char_count(), used = ends_width(first, last, is_quoted)
   if hidden == 0 or used + spelling.marker_width(hidden) > room { return none }
 
@@ -34,11 +44,14 @@ pub fn excerpt(text: Str, is_quoted: Bool, room: Size) -> Excerpt? {
   while hidden > 1 and (is_head_open or is_tail_open) {
     invariant used
       == spelling.spelled_width(head, is_quoted) + spelling.spelled_width(tail, is_quoted)
+    invariant chars == head + middle.char_list() + tail.reversed()
+    invariant hidden == middle.char_list().size and head.size > 0 and tail.size > 0
     invariant hidden > 0 and used + spelling.marker_chars(hidden) <= room
 
     is_head = is_head_open and (head.size <= tail.size or not is_tail_open)
     var rest = middle
-    c = (if is_head { rest.next_char() } else { rest.next_back() }) else panic("miscounted text")
+    c = (if is_head { take_first(edit rest) } else { take_last(edit rest) })
+      else panic("miscounted text")
     wider = used + spelling.char_width(c, is_quoted)
     if wider + spelling.marker_width(hidden - 1) > room {
       if is_head { is_head_open = false } else { is_tail_open = false }
@@ -69,6 +82,22 @@ pub fn stub_width(text: Str, is_quoted: Bool) -> Size {
   } else {
     spelling.spell(text, is_quoted).char_count()
   }
+}
+
+fn take_first(edit text: Str) -> Char? {
+  claim if result is some(c) { (old text).char_list() == [c] + text.char_list() }
+
+  text.next_char()
+}
+
+fn take_last(edit text: Str) -> Char? {
+  claim if result is some(c) { (old text).char_list() == text.char_list() + [c] }
+
+  spec whole = text
+  last = try text.next_back()
+  proof utf8_chars_cut(whole, text.size)
+  prove utf8_chars(whole[text.size..]) == [Int(last)]
+  last
 }
 
 fn ends_width(first: Char, last: Char, is_quoted: Bool) -> Size {

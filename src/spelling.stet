@@ -66,7 +66,8 @@ pub fn spell_chars(chars: [Char], is_quoted: Bool) -> Text {
 // Returns the width of `spell(text, is_quoted)`. If that's more than `limit`, it stops early, and
 // returns some smaller width that's still more than `limit`.
 pub fn width(text: Str, is_quoted: Bool, limit: Size) -> Size {
-  claim if result <= limit { result == spelled_width(text.char_list(), is_quoted) }
+  spec exact = spelled_width(text.char_list(), is_quoted)
+  claim if exact <= limit { result == exact } else { result > limit }
 
   var total = quotes_width(is_quoted)
   for c in text.chars {
