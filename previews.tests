@@ -57,3 +57,48 @@ fn describe_memory(address: Int, view: View) -> Shape<Int> {
 test "a failure of the caller's function is passed on" {
   expect preview(0, 80, describe_memory) fails Unreadable { address: 3 }
 }
+
+test "the largest budget prints a value in full" {
+  expect preview<read Value>(order(), 1 << 56, describe).omissions.is_empty()
+}
+
+// Each of three people has the other two as friends.
+fn describe_friends(person: Int, view: View) -> Shape<Int> {
+  view.list(2, index => (person + 1 + index) % 3, name: "p{person}")
+}
+
+test "a circular value is opened level by level" {
+  expect preview(0, 22, describe_friends).text == "p0[p1[…2…], p2[…2…]]"
+  expect preview(0, 48, describe_friends).text == "p0[p1[p2[…2…], p0[…2…]], p2[p0[…2…], p1[…2…]]]"
+}
+
+test "a value that's deeper than the stack is printed" {
+  shown = preview(0, 200_003, (x, y) => samples.describe_endless(x, y, 1))
+  expect shown.text == "[".repeat(100_000) + "…1…" + "]".repeat(100_000)
+  expect shown.omissions[0].path.size == 99_999
+}
+
+// A program's own types are previewed through one variant that borrows from them.
+data Account { owner: Text, balances: List<Int> }
+type Borrowed = account(read Account) | text(Str) | numbers([Int]) | number(Int)
+
+fn describe_borrowed(value: Borrowed, view: View) -> Shape<Borrowed> {
+  match value {
+    :account(account) => {
+      fields = [
+        ("owner", Borrowed.text(account.owner)),
+        ("balances", Borrowed.numbers(account.balances)),
+      ]
+      view.record(fields.size, i => (fields[i].0, fields[i].1), name: "Account")
+    }
+    :text(text) => view.string(text)
+    :numbers(all) => view.list(all.size, i => :number(all[i]))
+    :number(number) => view.atom("{number}")
+  }
+}
+
+test "a record of several types is previewed in place" {
+  account = Account { owner: "Ann", balances: List.filled_by(500, i => i) }
+  expect preview(Borrowed.account(account), 52, describe_borrowed).text
+    == `Account{owner: "Ann", balances: [0, 1, …497…, 499]}`
+}
