@@ -17,3 +17,14 @@
 5. One huge field never crowds out all of its small siblings.
 6. I see both ends of a long list or string, if there's room for them.
 7. An enormous, very deep or circular value doesn't hang or crash my program.
+
+## Other rules
+- The small child that's placed first is no wider than 24 characters, or a third of the room if
+  that's more. It's looked for among the first 8 and the last 8 children.
+- In a tight budget that child comes before the ends, so rule 5 wins over rule 6.
+- A key or a name is never cut. If it doesn't fit, its field is hidden, and `preview_at` can still
+  reach the value.
+- A string or an atom isn't cut below 16 characters to make room for a sibling. It's hidden instead.
+- A record or a tuple may have several gaps, since a field that doesn't fit is passed over.
+- Room that a cut child can't use goes to the next one that's cut, so like items can differ a little.
+- A circular value isn't detected. It's unrolled for as long as the room lasts.

@@ -102,3 +102,12 @@ test "a record of several types is previewed in place" {
   expect preview(Borrowed.account(account), 52, describe_borrowed).text
     == `Account{owner: "Ann", balances: [0, 1, …497…, 499]}`
 }
+
+test "each kind of value is cut as the README shows" {
+  five: List<Value> = [:number(1), :number(2), :number(3), :number(4), :number(5)]
+  expect text_of(:atom("1234567890"), 7) == "12…6…90"
+  expect text_of(:string("abcdefghijklm"), 14) == `"abcd"…6…"klm"`
+  expect text_of(:list(five), 11) == "[1, …3…, 5]"
+  expect text_of(:tuple("", five), 11) == "(1, …3…, 5)"
+  expect text_of(:record([("a", five[0]), ("b", five[1]), ("c", five[2])]), 11) == `{a: 1, …2…}`
+}
