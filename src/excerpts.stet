@@ -35,7 +35,6 @@ pub fn excerpt(text: Str, is_quoted: Bool, room: Size) -> Excerpt? {
   first = try take_first(edit middle)
   last = try take_last(edit middle)
   var head: List<Char> = [first], tail: List<Char> = [last]
-  proof utf8_chars_size(middle)
   var hidden = middle.char_count(), used = ends_width(first, last, is_quoted)
   if hidden == 0 or used + spelling.marker_width(hidden) > room { return none }
 
@@ -96,7 +95,6 @@ fn take_last(edit text: Str) -> Char? {
   spec whole = text
   last = try text.next_back()
   proof utf8_chars_cut(whole, text.size)
-  prove utf8_chars(whole[text.size..]) == [Int(last)]
   last
 }
 

@@ -36,7 +36,6 @@ fn highest_level(needs: [Need], room: Width) -> Width {
   var low: Width = 0, high: Width = room
   while low < high {
     invariant low <= high <= room and total_at(needs, low) <= room
-    invariant high == room or total_at(needs, high + 1) > room
 
     middle = high - (high - low) / 2
     if needs.sum(need => need.share_at(middle)) <= room { low = middle } else { high = middle - 1 }

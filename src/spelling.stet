@@ -40,7 +40,6 @@ pub fn name(text: Str) -> Text {
 pub fn spell(text: Str, is_quoted: Bool) -> Text {
   claim result.char_count() == spelled_width(text.char_list(), is_quoted)
 
-  proof utf8_chars_size(text)
   if not is_quoted { return text }
 
   var spelled = "\""
@@ -58,9 +57,7 @@ pub fn spell(text: Str, is_quoted: Bool) -> Text {
 pub fn spell_chars(chars: [Char], is_quoted: Bool) -> Text {
   claim result.char_count() == spelled_width(chars, is_quoted)
 
-  text = Text.from_chars(chars)
-  prove text.char_list() == chars
-  spell(text, is_quoted)
+  spell(Text.from_chars(chars), is_quoted)
 }
 
 // Returns the width of `spell(text, is_quoted)`. If that's more than `limit`, it stops early, and
