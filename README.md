@@ -86,8 +86,8 @@ apart from a binary tree, which took 2.3 s and 1.8 GB.
 
 ## What's proved
 These hold for every call that returns.
-- The text of `preview`, `expand` and `preview_at` never exceeds the budget. That's checked for the
-  `describe` functions in the demo and test/large.stet, on any value.
+- The text of `preview`, `expand` and `preview_at` never exceeds the budget. The proof is checked
+  where values are Int ids, and for the demo's JSON. The code is the same for other types.
 - When a branch is laid out, each child is either shown or counted by exactly one gap.
 - A string or an atom is whole exactly when it fits the room that it's given. If it's cut, it keeps
   its own two ends, and its count is of exactly the characters between them.
