@@ -1,0 +1,161 @@
+// Rules 5 and 6 in NOTES.md: small siblings and both ends are shown, wherever the branch is.
+
+import previews { Omission, expand, preview, preview_at }
+import ../src/samples { Value, describe }
+import ./reader
+
+type Setting = alone | nested | at_path | expanded
+
+// Previews a list or a record in a setting that leaves it exactly `room`, and returns its own text.
+fn text_in(setting: Setting, branch: Value, room: Size) -> Text {
+  match setting {
+    :alone => preview<read Value>(branch, room, describe).text
+    :nested => {
+      outer = Value.record([("in", :tuple("", [branch]))])
+      text = preview<read Value>(outer, room + `{in: ()}`.size, describe).text
+      text.trim_prefix(`{in: (`).trim_suffix(`)}`)
+    }
+    :at_path => {
+      outer = Value.list([:number(0), branch])
+      preview_at<read Value>(outer, [1], room, describe)?.text else panic("no such path")
+    }
+    :expanded => {
+      extra = Value.atom("extra")
+      (padded, count) = match branch {
+        :list(items) => (Value.list([extra] + items + [extra]), items.size)
+        :record(fields) => (Value.record([("a", extra)] + fields + [("z", extra)]), fields.size)
+        else => panic("not a list or a record")
+      }
+
+      omission = Omission {
+        path: [],
+        unit: :items,
+        first: 1,
+        count,
+        marker_start: 0,
+        marker_end: 0,
+      }
+
+      expand<read Value>(padded, omission, room, describe)?.text else panic("no such items")
+    }
+  }
+}
+
+test "a list shows both of its ends if they fit" (count: u8, budget: u8) {
+  last = Int(count) + 4
+  text = text_in(each(Setting.all), samples.numbers(last), budget)
+  if "[1, …{last - 2}…, {last}]".char_count() <= budget {
+    expect text.starts_with("[1, ") and text.ends_with(", {last}]")
+  }
+}
+
+test "a list shows both of its ends in just the room that they need" {
+  last = each(4, 11, 12, 101, 102, 1000)
+  ends = "[1, …{last - 2}…, {last}]"
+  expect text_in(each(Setting.all), samples.numbers(last), ends.char_count()) == ends
+}
+
+test "a list of long strings shows both ends of its first and last" (count: u8, extra_budget: u8) {
+  items = List.filled_by(Int(count) + 2, index => Value.string("<{index}".pad_end(500, '.') + ">"))
+  text = text_in(each(Setting.all), :list(items), 45 + Int(extra_budget))
+  expect text.starts_with(`["<0.`)
+    and text.ends_with(`.>"]`)
+    and text.contains("\"<{Int(count) + 1}")
+}
+
+type Huge = string | list | key | name | atom
+
+fn huge_field(huge: Huge) -> (Text, Value) {
+  long = "x".repeat(150)
+  match huge {
+    :string => ("body", :string(long))
+    :list => ("body", samples.numbers(150))
+    :key => (long, :number(0))
+    :name => ("body", :tuple(long, [:number(0)]))
+    :atom => ("body", :atom(long))
+  }
+}
+
+fn branch_of(fields: [(Text, Value)], is_record: Bool) -> Value {
+  if is_record { :record(fields) } else { :list(fields.map(field => field.1)) }
+}
+
+// What's printed if every item but one is hidden.
+fn alone(item: Str, index: Int, count: Int) -> Text {
+  before = if index > 0 { "…{index}…, " } else { "" }
+  after = if index < count - 1 { ", …{count - 1 - index}…" } else { "" }
+  before + item + after
+}
+
+// Returns a field that's padded to `width`, and how it's printed in full.
+fn sibling(index: Int, width: Size, is_record: Bool) -> ((Text, Value), Text) {
+  label = if is_record { "k{index}: " } else { "" }
+  atom = "<{index}".pad_end(max(width - label.size - 1, 0), '.') + ">"
+  (("k{index}", :atom(atom)), label + atom)
+}
+
+// Tries every budget up to `most`, on a branch whose children are all small but one.
+fn expect_small_sibling(setting: Setting, count: Size, width: Size, most: Size) {
+  huge_at = each(0, count / 2, count - 1)
+  huge = each(Huge.all)
+  is_record = each(true, false)
+  if huge is :key and not is_record { return }
+
+  siblings = List.filled_by(count, index => sibling(index, width, is_record))
+  var fields = siblings.map(((field, _)) => field)
+  fields[huge_at] = huge_field(huge)
+  value = branch_of(fields, is_record)
+  small = List.filled_by(count, index => index).filter(index => index != huge_at)
+  rooms = small.map(index => alone(siblings[index].1, index, count).char_count() + 2)
+  for budget in 0..most {
+    text = text_in(setting, value, budget)
+    expect small.any(index => text.contains(siblings[index].1)) == rooms.any(room => room <= budget)
+  }
+}
+
+test "if there's room for any small sibling of a huge field, one is shown whole" {
+  set_time_limit(120s)
+  expect_small_sibling(:alone, count: each(2, 3, 5, 12), width: 0, most: 200)
+}
+
+test "that holds in any setting, for the widest small siblings, and for more than are searched" {
+  set_time_limit(120s)
+  expect_small_sibling(each(Setting.all), count: each(2, 17, 40), width: each(0, 24), most: 64)
+}
+
+test "a lone small child is found among the first 8 and the last 8" {
+  is_record = each(true, false)
+  index = each(0, 1, 7, 32, 38, 39)
+  (field, item) = sibling(index, width: each(0, 23, 24), is_record)
+  var fields = List.filled(40, huge_field(:string))
+  fields[index] = field
+  row = alone(item, index, 40)
+  expect text_in(each(Setting.all), branch_of(fields, is_record), row.char_count() + 2)
+    .contains(row)
+}
+
+test "a child of a third of the room is small too" {
+  is_record = each(true, false)
+  (field, item) = sibling(7, width: 40, is_record)
+  var fields = List.filled(40, huge_field(:string))
+  fields[7] = field
+  expect text_in(each(Setting.all), branch_of(fields, is_record), 3 * 40 + 2).contains(item)
+}
+
+test "a huge field gives way to a small one between two that aren't" {
+  setting = each(Setting.all)
+  wide = Value.string("x".repeat(500))
+  value = Value.record([("first", wide), ("id", :number(7)), ("last", wide)])
+  expect text_in(setting, value, 32) == "\{…1…, id: 7, …1…}"
+  expect text_in(setting, :list([wide, wide, :number(7), wide, wide]), 30).contains(" 7,")
+}
+
+test "a huge field gets all the room that its small siblings leave" (count: u8, extra_budget: u8) {
+  setting = each(Setting.all)
+  var fields = List.filled_by(count % 50, index => ("k{index}", Value.number(index)))
+  small = fields.map(field => field.0 + ": " + reader.in_full(field.1))
+  fields.insert(fields.size / 2, ("body", :string("x".repeat(5000))))
+  budget = small.sum(item => item.size + 2) + 24 + Int(extra_budget)
+  text = text_in(setting, :record(fields), budget)
+  expect small.all(item => text.contains(item)) and text.char_count() == budget
+}
