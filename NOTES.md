@@ -22,6 +22,7 @@
 - The small child that's placed first is no wider than 24 characters, or a third of the room if
   that's more. It's looked for among the first 8 and the last 8 children.
 - In a tight budget that child comes before the ends, so rule 5 wins over rule 6.
+- If only one end fits, and has to be cut, a small end comes before a huge one.
 - A key or a name is never cut. If it doesn't fit, its field is hidden, and `preview_at` can still
   reach the value.
 - A string or an atom isn't cut below 16 characters to make room for a sibling. It's hidden instead.

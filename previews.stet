@@ -4,7 +4,7 @@
 pub module
 
 import ./src/expansion
-import ./src/outline { Outline }
+import ./src/outline
 import ./src/printer
 import ./src/view
 
@@ -28,8 +28,7 @@ pub fn preview<T: Copy, E>(
 ) -> Preview fails E {
   claim if succeeds { result.text.char_count() <= budget }
 
-  var tree = Outline.new(value, budget, describe)
-  printer.print(edit tree, budget, printer.value_gap(outline.root), describe)
+  printer.print(value, budget, printer.value_gap(outline.root), describe)
 }
 
 // Previews just what an omission hides, within the brackets or quotes that it was cut from. `root`

@@ -1,7 +1,7 @@
 // Previews a part of a value as if it were a value by itself, and then restates its omissions in
 // terms of the whole.
 
-import ./outline { Outline }
+import ./outline
 import ./printer { Gap, Omission, Preview }
 import ./view { Part, Shape, View, Window }
 
@@ -29,10 +29,8 @@ pub fn preview_part<T: Copy, E>(
   part = Part { value, window }
   if not view.exists(part, describe) { return none }
 
-  var tree =
-    Outline.new(part, budget, (take inner, asked) => view.describe_part(inner, asked, describe))
   var shown = printer.print(
-    edit tree,
+    part,
     budget,
     whole_gap(window),
     (take inner, asked) => view.describe_part(inner, asked, describe),

@@ -8,7 +8,7 @@ import ./shares { Need }
 import ./spelling { Width }
 
 // A child that's no wider than this, with its key, is small however little room there is.
-const small_width = 24
+pub const small_width = 24
 
 // How many children are searched for small ones, from both ends. There may be too many to try all.
 const searched_count = 16
@@ -66,7 +66,10 @@ fn show_small<E>(
 // The narrower end goes first, so that a huge one can't keep it out.
 fn show_ends<E>(edit row: Row, need_of: fn(Size, Width) -> Need fails E) fails E {
   last = row.child_count - 1
-  ends = [(0, need_of(0, row.room)), (last, need_of(last, row.room))]
+
+  // In a tight room, a small end has to be measured past it, or it would tie with a huge one.
+  cap = max(row.room, small_width + 1)
+  ends = [(0, need_of(0, cap)), (last, need_of(last, cap))]
   for (index, need) in ends.sorted_by(((_, need)) => need.most) { _ = row.show(index, need.least) }
 }
 

@@ -53,13 +53,15 @@ spec fn total_width(jobs: [Job]) -> Int { jobs.sum(job => job.width()) }
 
 // `root_gap` is what's reported if the budget is too small to open the root.
 pub fn print<T: Copy, E>(
-  edit tree: Outline<T>,
+  take value: T,
   budget: Size,
   root_gap: Gap,
   describe: fn(take T, View) -> Shape<T> fails E,
 ) -> Preview fails E {
   claim if succeeds { result.text.char_count() <= budget }
 
+  // Even in a tiny budget, a leaf is measured far enough to tell whether it's small.
+  var tree = Outline.new(value, max(budget, layout.small_width), describe)
   var text = "", omissions = List<Omission>()
 
   // The next job is the last. `spare` is the room that's neither written nor held for a job.

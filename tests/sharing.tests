@@ -123,6 +123,18 @@ test "that holds in any setting, for the widest small siblings, and for more tha
   expect_small_sibling(each(Setting.all), count: each(2, 17, 40), width: each(0, 24), most: 64)
 }
 
+test "a small end that has to be cut still comes before a huge one" {
+  setting = each(Setting.all)
+  (huge, small) = (samples.numbers(150), samples.numbers(7))
+  expect text_in(setting, :list([small, huge]), 14) == "[[…7…], …1…]"
+  expect text_in(setting, :list([huge, small]), 14) == "[…1…, […7…]]"
+}
+
+test "a small string that has to be cut still comes before a huge one" {
+  value = Value.list([huge_field(:string).1, :string("<twenty-two characters")])
+  expect text_in(each(Setting.all), value, each(23..40)).contains(`"<twe`)
+}
+
 test "a lone small child is found among the first 8 and the last 8" {
   is_record = each(true, false)
   index = each(0, 1, 7, 32, 38, 39)
