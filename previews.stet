@@ -3,16 +3,16 @@
 
 pub module
 
+import ./src/drafts { are_marked }
 import ./src/expansion
-import ./src/outline
 import ./src/printer
 import ./src/view
 
 pub type View = view.View
 pub type Shape<T> = view.Shape<T>
-pub type Preview = printer.Preview
-pub type Omission = printer.Omission
-pub type Unit = printer.Unit
+pub type Preview = drafts.Preview
+pub type Omission = drafts.Omission
+pub type Unit = drafts.Unit
 
 // Previews a value in at most `budget` characters.
 //
@@ -27,8 +27,9 @@ pub fn preview<T: Copy, E>(
   describe: fn(take T, View) -> Shape<T> fails E,
 ) -> Preview fails E {
   claim if succeeds { result.text.char_count() <= budget }
+  claim if succeeds { are_marked(result.text, result.omissions, budget) }
 
-  printer.print(value, budget, printer.value_gap(outline.root), describe)
+  printer.print(value, budget, drafts.value_gap, describe)
 }
 
 // Previews just what an omission hides, within the brackets or quotes that it was cut from. `root`
@@ -41,6 +42,7 @@ pub fn expand<T: Copy, E>(
   describe: fn(take T, View) -> Shape<T> fails E,
 ) -> Preview? fails E {
   claim if succeeds and result is some(shown) { shown.text.char_count() <= budget }
+  claim if succeeds and result is some(shown) { are_marked(shown.text, shown.omissions, budget) }
 
   expansion.preview_part(root, omission.path, expansion.window_of(omission), budget, describe)
 }
@@ -54,6 +56,7 @@ pub fn preview_at<T: Copy, E>(
   describe: fn(take T, View) -> Shape<T> fails E,
 ) -> Preview? fails E {
   claim if succeeds and result is some(shown) { shown.text.char_count() <= budget }
+  claim if succeeds and result is some(shown) { are_marked(shown.text, shown.omissions, budget) }
 
   expansion.preview_part(root, path, none, budget, describe)
 }

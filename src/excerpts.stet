@@ -14,6 +14,16 @@ pub spec fn Excerpt.width(self) -> Int {
   }
 }
 
+pub fn Excerpt.char_count(self) -> Int {
+  claim result == @width()
+
+  match self {
+    :whole(text) => text.char_count()
+    :cut(cut) =>
+      cut.head.char_count() + spelling.marker_width(cut.hidden_count) + cut.tail.char_count()
+  }
+}
+
 // Returns none if there's no room even for the first and last characters.
 pub fn excerpt(text: Str, is_quoted: Bool, room: Size) -> Excerpt? {
   spec chars = text.char_list()

@@ -1,8 +1,8 @@
 // Previews a part of a value as if it were a value by itself, and then restates its omissions in
 // terms of the whole.
 
-import ./outline
-import ./printer { Gap, Omission, Preview }
+import ./drafts { Gap, Omission, Preview }
+import ./printer
 import ./view { Part, Shape, View, Window }
 
 pub fn window_of(omission: Omission) -> Window? {
@@ -22,6 +22,9 @@ pub fn preview_part<T: Copy, E>(
   describe: fn(take T, View) -> Shape<T> fails E,
 ) -> Preview? fails E {
   claim if succeeds and result is some(shown) { shown.text.char_count() <= budget }
+  claim if succeeds and result is some(shown) {
+    drafts.are_marked(shown.text, shown.omissions, budget)
+  }
 
   var value = root
   for index in path { value = (try view.child_of(value, index, describe)).value }
@@ -44,8 +47,8 @@ pub fn preview_part<T: Copy, E>(
 
 // The gap that hides all of a part.
 fn whole_gap(window: Window?) -> Gap {
-  Window { is_text, count, .. } = window else return printer.value_gap(outline.root)
-  Gap { id: outline.root, unit: if is_text { :characters } else { :items }, first: 0, count }
+  Window { is_text, count, .. } = window else return drafts.value_gap
+  Gap { unit: if is_text { :characters } else { :items }, first: 0, count }
 }
 
 // Positions directly within the part were counted from `offset`.

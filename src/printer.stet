@@ -2,54 +2,50 @@
 // its brackets, its gaps and its children, and each child is given room for when its turn comes.
 // That room is held back until then, as is the room for every closing bracket.
 
+import ./drafts { Draft, Gap, Preview, are_marked, value_gap }
 import ./layout
 import ./outline { Node, NodeId, Outline }
 import ./rows { Piece }
 import ./shares { Need }
 import ./spelling { Width }
-import ./view { Branch, Shape, View }
+import ./view { Branch, Kind, Shape, View }
 
 // A string or an atom is never cut shorter than this to make room for its siblings, since what was
 // left would say almost nothing.
 const short_leaf_width = 16
 
-pub data Preview {
-  // One line, of no more characters than the budget.
-  text: Text,
-
-  // In the order of their markers. It's empty if the value was printed in full.
-  omissions: List<Omission>,
-}
-
-// Says that the value at `path` is missing `count` items or characters, starting at `first`.
-pub data Omission {
-  // The position of each child on the way down from the root, counting from 0.
-  path: List<Size>,
-  unit: Unit,
-  first: Size,
-  count: Size,
-
-  // The marker is `text[marker_start..marker_end]`, so these count bytes.
-  marker_start: Size,
-  marker_end: Size,
-}
-
-// :value means that there was no room to open the value at all. It then counts as one item.
-pub type Unit = items | characters | value
-
-// What a marker stands for.
-pub data Gap { id: NodeId, unit: Unit, first: Size, count: Size }
-
-type Job = write(Text) | mark(Text, Gap) | open(NodeId, Width)
+type Job = separate | close(Kind) | mark(NodeId, Gap) | open(NodeId, Width)
 
 fn Job.width(self) -> Width {
+  claim result == held_by(self)
+
   match self {
-    :write(text) | :mark(text, _) => text.char_count()
+    :separate => rows.separator.size
+    :close(_) => 1
+    :mark(_, gap) => spelling.marker_width(gap.count)
     :open(_, room) => room
   }
 }
 
-spec fn total_width(jobs: [Job]) -> Int { jobs.sum(job => job.width()) }
+spec fn held_by(job: Job) -> Int {
+  match job {
+    :separate => 2
+    :close(_) => 1
+    :mark(_, gap) => spelling.marker_chars(gap.count)
+    :open(_, room) => room
+  }
+}
+
+spec fn total_width(jobs: [Job]) -> Int { jobs.sum(job => held_by(job)) }
+
+// A node whose first `written` characters are in the text, and the jobs that write the rest.
+type Opened { written: Width, jobs: List<Job> = [] }
+
+fn Opened.width(self) -> Width {
+  claim result == @written + total_width(@jobs)
+
+  @written + @jobs.sum(job => job.width())
+}
 
 // `root_gap` is what's reported if the budget is too small to open the root.
 pub fn print<T: Copy, E>(
@@ -59,92 +55,100 @@ pub fn print<T: Copy, E>(
   describe: fn(take T, View) -> Shape<T> fails E,
 ) -> Preview fails E {
   claim if succeeds { result.text.char_count() <= budget }
+  claim if succeeds { are_marked(result.text, result.omissions, budget) }
 
   // Even in a tiny budget, a leaf is measured far enough to tell whether it's small.
   var tree = Outline.new(value, max(budget, layout.small_width), describe)
-  var text = "", omissions = List<Omission>()
+  var draft = Draft.new(budget)
+  root = open(edit tree, edit draft, outline.root, budget, describe)
+    else hide(edit draft, [], root_gap, budget)
 
   // The next job is the last. `spare` is the room that's neither written nor held for a job.
-  var jobs: List<Job> = [:open(outline.root, budget)], spare: Width = 0
+  var jobs = root.jobs.reversed(), spare: Width = budget - root.width()
   while jobs.pop() is some(job) {
-    invariant text.char_count() + total_width(jobs) + spare == budget
+    invariant draft.text.char_count() + total_width(jobs) + spare == budget
+    invariant draft.budget == budget
 
     match job {
-      :write(part) => text.add(part)
-      :mark(marker, gap) => {
-        omissions.push(Omission {
-          path: tree.path(gap.id),
-          unit: gap.unit,
-          first: gap.first,
-          count: gap.count,
-          marker_start: text.size,
-          marker_end: text.size + marker.size,
-        })
-
-        text.add(marker)
-      }
+      :separate => draft.write(rows.separator)
+      :close(kind) => draft.write(kind.closer)
+      :mark(id, gap) => draft.mark(tree.path(id), gap)
       :open(id, held) => {
         // What earlier nodes couldn't use is handed on.
         room = held + spare
-        parts = open(edit tree, id, room, describe)
-          else hidden(if id == outline.root { root_gap } else { value_gap(id) }, room)
-        spare = room - parts.sum(part => part.width())
-        jobs.append(parts.reversed())
+        opened = open(edit tree, edit draft, id, room, describe)
+          else hide(edit draft, tree.path(id), value_gap, room)
+        spare = room - opened.width()
+        jobs.append(opened.jobs.reversed())
       }
     }
   }
 
-  Preview { text, omissions }
+  draft.finish()
 }
 
-// Returns none if the room is too small to show any of the node.
+// Writes the start of a node. Returns none, and writes nothing, if the room is too small for it.
 fn open<T: Copy, E>(
   edit tree: Outline<T>,
+  edit draft: Draft,
   id: NodeId,
   room: Width,
   describe: fn(take T, View) -> Shape<T> fails E,
-) -> List<Job>? fails E {
-  claim if succeeds and result is some(jobs) { total_width(jobs) <= room }
+) -> Opened? fails E {
+  claim if succeeds { is_within(old draft, draft, result, room) }
 
-  label = tree.nodes[id].label
-  value_room = try Size.of(room - label.char_count())
-  parts = try match tree.nodes[id].summary {
-    :leaf(_) => open_leaf(tree.nodes[id].value, id, value_room, describe)
-    :branch(branch) => open_branch(edit tree, id, branch, value_room, describe)
+  match tree.nodes[id].summary {
+    :leaf(_) => open_leaf(tree, edit draft, id, room, describe)
+    :branch(branch) => open_branch(edit tree, edit draft, id, branch, room, describe)
   }
-
-  var jobs: List<Job> = [:write(label)]
-  jobs.append(parts)
-  jobs
 }
 
-fn open_leaf<T, E>(
-  take value: T,
-  id: NodeId,
-  room: Size,
-  describe: fn(take T, View) -> Shape<T> fails E,
-) -> List<Job>? fails E {
-  claim if succeeds and result is some(jobs) { total_width(jobs) <= room }
+// What was written, and what's held for the jobs, are together no wider than `room`.
+spec fn is_within(before: Draft, after: Draft, outcome: Opened?, room: Int) -> Bool {
+  opened = outcome else return identical(after, before)
+  after.budget == before.budget
+    and after.text.char_count() == before.text.char_count() + opened.written
+    and opened.written + total_width(opened.jobs) <= room
+}
 
-  match take try view.excerpt_of(value, room, describe) {
-    :whole(text) => [:write(text)]
+fn open_leaf<T: Copy, E>(
+  tree: Outline<T>,
+  edit draft: Draft,
+  id: NodeId,
+  room: Width,
+  describe: fn(take T, View) -> Shape<T> fails E,
+) -> Opened? fails E {
+  claim if succeeds { is_within(old draft, draft, result, room) }
+
+  node = tree.nodes[id]
+  label_width = node.label.char_count()
+  excerpt = try view.excerpt_of(node.value, try Size.of(room - label_width), describe)
+  draft.write(node.label)
+  match excerpt {
+    :whole(text) => draft.write(text)
     :cut(cut) => {
-      gap = Gap { id, unit: :characters, first: cut.first_hidden, count: cut.hidden_count }
-      [:write(cut.head), marked(gap), :write(cut.tail)]
+      gap = Gap { unit: :characters, first: cut.first_hidden, count: cut.hidden_count }
+      draft.write(cut.head)
+      draft.mark(tree.path(id), gap)
+      draft.write(cut.tail)
     }
   }
+
+  Opened { written: label_width + excerpt.char_count() }
 }
 
 fn open_branch<T: Copy, E>(
   edit tree: Outline<T>,
+  edit draft: Draft,
   id: NodeId,
   branch: Branch,
   room: Width,
   describe: fn(take T, View) -> Shape<T> fails E,
-) -> List<Job>? fails E {
-  claim if succeeds and result is some(jobs) { total_width(jobs) <= room }
+) -> Opened? fails E {
+  claim if succeeds { is_within(old draft, draft, result, room) }
 
-  inner_room = try Width.of(room - branch.frame_width())
+  label_width = tree.nodes[id].label.char_count()
+  inner_room = try Width.of(room - label_width - branch.frame_width())
   row = try layout.lay_out(
     branch.count,
     is_list: branch.kind is :list,
@@ -154,10 +158,11 @@ fn open_branch<T: Copy, E>(
     },
   )
 
-  var jobs: List<Job> = [:write(branch.opening)]
-  jobs.append(row_jobs(edit tree, id, row.in_order(), describe))
-  jobs.push(:write(branch.kind.closer))
-  jobs
+  var jobs = row_jobs(edit tree, id, row.in_order(), describe)
+  jobs.push(:close(branch.kind))
+  draft.write(tree.nodes[id].label)
+  draft.write(branch.opening)
+  Opened { written: label_width + branch.opening.char_count(), jobs }
 }
 
 fn row_jobs<T: Copy, E>(
@@ -173,9 +178,9 @@ fn row_jobs<T: Copy, E>(
   for at, piece in pieces {
     invariant total_width(jobs) == rows.joined_width(pieces[..at])
 
-    if at > 0 { jobs.push(:write(rows.separator)) }
+    if at > 0 { jobs.push(:separate) }
     if piece.is_gap {
-      jobs.push(marked(Gap { id, unit: :items, first: piece.first, count: piece.count }))
+      jobs.push(:mark(id, Gap { unit: :items, first: piece.first, count: piece.count }))
     } else {
       jobs.push(:open(tree.child(id, piece.first, describe), piece.width))
     }
@@ -198,17 +203,12 @@ fn need_of<T: Copy, E>(
   Need { least, most: max(least, min(width, cap)) }
 }
 
-fn marked(gap: Gap) -> Job {
-  claim result.width() == spelling.marker_chars(gap.count)
-
-  :mark(spelling.marker(gap.count), gap)
-}
-
-pub fn value_gap(id: NodeId) -> Gap { Gap { id, unit: :value, first: 0, count: 1 } }
-
 // The omission is listed even if there's no room for its marker.
-fn hidden(gap: Gap, room: Width) -> List<Job> {
-  claim total_width(result) <= room
+fn hide(edit draft: Draft, take path: List<Size>, gap: Gap, room: Width) -> Opened {
+  proved require gap.unit is :value or room == draft.budget
+  claim is_within(old draft, draft, result, room)
 
-  [if spelling.marker_width(gap.count) <= room { marked(gap) } else { :mark("", gap) }]
+  width = spelling.marker_width(gap.count)
+  draft.mark(path, gap, has_room: width <= room)
+  Opened { written: if width <= room { width } else { 0 } }
 }

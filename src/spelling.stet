@@ -7,6 +7,7 @@ pub type Width = Int where it >= 0
 // Stands for `count` hidden items or characters. It's always outside quotes, where a value's own
 // text never has an ellipsis.
 pub fn marker(count: Size) -> Text {
+  claim result == marker_bytes(count)
   claim result.char_count() == marker_chars(count)
 
   "…{count}…"
@@ -18,6 +19,7 @@ pub fn marker_width(count: Size) -> Size {
   marker(count).char_count()
 }
 
+pub spec fn marker_bytes(count: Int) -> [u8] { "…".bytes + signed_decimal(count) + "…".bytes }
 pub spec fn marker_chars(count: Int) -> Int { signed_decimal(count).char_count() + 2 }
 
 // Whether text can go without quotes, and still be read as a single item.

@@ -1,0 +1,80 @@
+// A preview that's being written. A marker and its omission are only ever added together.
+
+import ./spelling
+
+pub data Preview {
+  // One line, of no more characters than the budget.
+  text: Text,
+
+  // In the order of their markers. It's empty if the value was printed in full.
+  omissions: List<Omission>,
+}
+
+// Says that the value at `path` is missing `count` items or characters, starting at `first`.
+pub data Omission {
+  // The position of each child on the way down from the root, counting from 0.
+  path: List<Size>,
+  unit: Unit,
+  first: Size,
+  count: Size,
+
+  // The marker is `text[marker_start..marker_end]`, so these count bytes.
+  marker_start: Size,
+  marker_end: Size,
+}
+
+// :value means that there was no room to open the value at all. It then counts as one item.
+pub type Unit = items | characters | value
+
+// What a marker stands for.
+pub data Gap { unit: Unit, first: Size, count: Size }
+
+pub const value_gap = Gap { unit: :value, first: 0, count: 1 }
+
+// Each omission points at a marker of its own that shows its count, unless it's `may_be_blank`.
+pub spec fn are_marked(text: [u8], omissions: [Omission], budget: Int) -> Bool {
+  (every omission in omissions { is_marked(text, omission, budget) })
+    and every i in 1..omissions.size { omissions[i - 1].marker_end <= omissions[i].marker_start }
+}
+
+spec fn is_marked(text: [u8], omission: Omission, budget: Int) -> Bool {
+  if not (omission.marker_start <= omission.marker_end <= text.size) { return false }
+  if omission.marker_start == omission.marker_end {
+    return may_be_blank(omission.unit, omission.count, budget)
+  }
+
+  text[omission.marker_start..omission.marker_end] == spelling.marker_bytes(omission.count)
+}
+
+spec fn may_be_blank(unit: Unit, count: Int, budget: Int) -> Bool {
+  unit is :value or budget < spelling.marker_chars(count)
+}
+
+pub type Draft {
+  pub readonly budget: Size,
+  pub readonly text: Text,
+  pub readonly omissions: List<Omission>,
+}
+  claim are_marked(@text, @omissions, @budget)
+
+pub fn Draft.new(budget: Size) -> Draft { Draft { budget, text: "", omissions: [] } }
+
+pub fn Draft.write(edit self, part: Str) {
+  claim @text == old @text + part and @omissions == old @omissions and @budget == old @budget
+
+  @text.add(part)
+}
+
+// Lists an omission, and writes its marker if there's room.
+pub fn Draft.mark(edit self, take path: List<Size>, gap: Gap, has_room: Bool = true) {
+  proved require has_room or may_be_blank(gap.unit, gap.count, @budget)
+  claim @text == old @text + if has_room { spelling.marker_bytes(gap.count) } else { [] }
+  claim @budget == old @budget
+
+  Gap { unit, first, count } = gap
+  marker_start = @text.size
+  if has_room { @text.add(spelling.marker(count)) }
+  @omissions.push(Omission { path, unit, first, count, marker_start, marker_end: @text.size })
+}
+
+pub fn Draft.finish(take self) -> Preview { Preview { text: @text, omissions: @omissions } }
