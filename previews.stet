@@ -3,6 +3,7 @@
 
 pub module
 
+import ./src/balance { is_balanced }
 import ./src/drafts { are_marked }
 import ./src/expansion
 import ./src/printer
@@ -27,6 +28,7 @@ pub fn preview<T: Copy, E>(
   describe: fn(take T, View) -> Shape<T> fails E,
 ) -> Preview fails E {
   claim if succeeds { result.text.char_count() <= budget }
+  claim if succeeds { is_balanced(result.text) }
   claim if succeeds { are_marked(result.text, result.omissions, budget) }
 
   printer.print(value, budget, drafts.value_gap, describe)
@@ -42,6 +44,7 @@ pub fn expand<T: Copy, E>(
   describe: fn(take T, View) -> Shape<T> fails E,
 ) -> Preview? fails E {
   claim if succeeds and result is some(shown) { shown.text.char_count() <= budget }
+  claim if succeeds and result is some(shown) { is_balanced(shown.text) }
   claim if succeeds and result is some(shown) { are_marked(shown.text, shown.omissions, budget) }
 
   expansion.preview_part(root, omission.path, expansion.window_of(omission), budget, describe)
@@ -56,6 +59,7 @@ pub fn preview_at<T: Copy, E>(
   describe: fn(take T, View) -> Shape<T> fails E,
 ) -> Preview? fails E {
   claim if succeeds and result is some(shown) { shown.text.char_count() <= budget }
+  claim if succeeds and result is some(shown) { is_balanced(shown.text) }
   claim if succeeds and result is some(shown) { are_marked(shown.text, shown.omissions, budget) }
 
   expansion.preview_part(root, path, none, budget, describe)

@@ -1,6 +1,8 @@
 // A preview that's being written. A marker and its omission are only ever added together.
 
+import ./balance
 import ./spelling
+import ./view { Branch, Kind }
 
 pub data Preview {
   // One line, of no more characters than the budget.
@@ -54,22 +56,57 @@ pub type Draft {
   pub readonly budget: Size,
   pub readonly text: Text,
   pub readonly omissions: List<Omission>,
+
+  // The closing brackets that it still needs, innermost last.
+  pub readonly closers: ProofOnly<List<u8>>,
 }
+  claim balance.leaves_open(@text, @closers)
   claim are_marked(@text, @omissions, @budget)
 
-pub fn Draft.new(budget: Size) -> Draft { Draft { budget, text: "", omissions: [] } }
+pub fn Draft.new(budget: Size) -> Draft {
+  Draft { budget, text: "", omissions: [], closers: proof_only([]) }
+}
 
 pub fn Draft.write(edit self, part: Str) {
-  claim @text == old @text + part and @omissions == old @omissions and @budget == old @budget
+  proved require balance.is_balanced(part)
+  claim @has_added(part, old self) and @closers == old @closers
 
+  proof balance.joined(@text, @closers, part, [])
   @text.add(part)
+}
+
+pub fn Draft.open(edit self, branch: Branch) {
+  proved require balance.leaves_open(branch.opening, branch.kind.closer)
+  claim @has_added(branch.opening, old self) and @closers == old @closers + branch.kind.closer
+
+  proof balance.joined(@text, @closers, branch.opening, branch.kind.closer)
+  @text.add(branch.opening)
+  @closers = proof_only(@closers + branch.kind.closer)
+}
+
+pub fn Draft.close(edit self, kind: Kind) {
+  proved require @closers.last() == kind.closer[0]
+  claim @has_added(kind.closer, old self) and @closers + kind.closer == old @closers
+
+  proof balance.closed(@text, @closers[..@closers.size - 1], kind.closer[0])
+  @text.add(kind.closer)
+  @closers = proof_only(@closers[..@closers.size - 1])
+}
+
+pub spec fn Draft.has_added(self, part: [u8], before: Draft) -> Bool {
+  @text == before.text + part and @omissions == before.omissions and @budget == before.budget
 }
 
 // Lists an omission, and writes its marker if there's room.
 pub fn Draft.mark(edit self, take path: List<Size>, gap: Gap, has_room: Bool = true) {
   proved require has_room or may_be_blank(gap.unit, gap.count, @budget)
   claim @text == old @text + if has_room { spelling.marker_bytes(gap.count) } else { [] }
-  claim @budget == old @budget
+  claim @budget == old @budget and @closers == old @closers
+
+  proof {
+    spelling.marker_is_balanced(gap.count)
+    balance.joined(@text, @closers, spelling.marker_bytes(gap.count), [])
+  }
 
   Gap { unit, first, count } = gap
   marker_start = @text.size

@@ -1,5 +1,6 @@
 // Fits a string or an atom into a given room, by keeping both of its ends.
 
+import ./balance { is_balanced }
 import ./spelling
 
 // `head` and `tail` are spelled, each in its own quotes, and a marker goes between them.
@@ -11,6 +12,23 @@ pub spec fn Excerpt.width(self) -> Int {
     :whole(text) => text.char_count()
     :cut(cut) =>
       cut.head.char_count() + spelling.marker_chars(cut.hidden_count) + cut.tail.char_count()
+  }
+}
+
+pub spec fn Excerpt.is_balanced(self) -> Bool {
+  match self {
+    :whole(text) => is_balanced(text)
+    :cut(cut) => is_balanced(cut.head) and is_balanced(cut.tail)
+  }
+}
+
+// It's all of these characters, or else both of their ends and a count of exactly those between.
+pub spec fn Excerpt.is_of(self, chars: [Char], is_quoted: Bool) -> Bool {
+  match self {
+    :whole(text) => text == spelling.spelled(chars, is_quoted)
+    :cut(cut) => 0 < cut.first_hidden < cut.first_hidden + cut.hidden_count < chars.size
+      and cut.head == spelling.spelled(chars[..cut.first_hidden], is_quoted)
+      and cut.tail == spelling.spelled(chars[cut.first_hidden + cut.hidden_count..], is_quoted)
   }
 }
 
@@ -29,13 +47,7 @@ pub fn excerpt(text: Str, is_quoted: Bool, room: Size) -> Excerpt? {
   spec chars = text.char_list()
   claim if result is some(shown) { shown.width() <= room }
   claim (result is some(:whole(_))) == (spelling.spelled_width(chars, is_quoted) <= room)
-
-  // Both ends are kept, and the count is of exactly the characters between them.
-  claim if result is some(:cut(cut)) {
-    0 < cut.first_hidden < cut.first_hidden + cut.hidden_count < chars.size
-      and cut.head == spelling.spell_chars(chars[..cut.first_hidden], is_quoted)
-      and cut.tail == spelling.spell_chars(chars[cut.first_hidden + cut.hidden_count..], is_quoted)
-  }
+  claim if result is some(shown) { shown.is_of(chars, is_quoted) }
 
   if spelling.width(text, is_quoted, limit: room) <= room {
     return :whole(spelling.spell(text, is_quoted))
@@ -111,4 +123,15 @@ fn take_last(edit text: Str) -> Char? {
 fn ends_width(first: Char, last: Char, is_quoted: Bool) -> Size {
   quotes = 2 * spelling.quotes_width(is_quoted)
   quotes + spelling.char_width(first, is_quoted) + spelling.char_width(last, is_quoted)
+}
+
+pub proof fn excerpt_is_balanced(shown: Excerpt, chars: [Char], is_quoted: Bool) {
+  require shown.is_of(chars, is_quoted), is_quoted or spelling.is_plain(chars)
+  claim shown.is_balanced()
+
+  spelling.spelled_is_balanced(chars, is_quoted)
+  if shown is :cut(cut) {
+    spelling.spelled_is_balanced(chars[..cut.first_hidden], is_quoted)
+    spelling.spelled_is_balanced(chars[cut.first_hidden + cut.hidden_count..], is_quoted)
+  }
 }

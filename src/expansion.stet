@@ -1,6 +1,7 @@
 // Previews a part of a value as if it were a value by itself, and then restates its omissions in
 // terms of the whole.
 
+import ./balance { is_balanced }
 import ./drafts { Gap, Omission, Preview }
 import ./printer
 import ./view { Part, Shape, View, Window }
@@ -22,6 +23,7 @@ pub fn preview_part<T: Copy, E>(
   describe: fn(take T, View) -> Shape<T> fails E,
 ) -> Preview? fails E {
   claim if succeeds and result is some(shown) { shown.text.char_count() <= budget }
+  claim if succeeds and result is some(shown) { is_balanced(shown.text) }
   claim if succeeds and result is some(shown) {
     drafts.are_marked(shown.text, shown.omissions, budget)
   }

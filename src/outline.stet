@@ -4,6 +4,7 @@
 // value's size. What each measurement learns is kept. Otherwise every level of a deep value would
 // measure all the levels below it again.
 
+import ./balance { is_balanced }
 import ./rows { separator }
 import ./spelling { Width }
 import ./view { Child, Shape, Summary, View }
@@ -26,6 +27,7 @@ pub type Node<T> {
   width: Width,
   is_measured: Bool,
 }
+  claim is_balanced(@label) and @summary.is_balanced()
 
 pub type Outline<T> { budget: Size, pub readonly nodes: List<Node<T>>, ids: Map<Place, NodeId> }
 

@@ -2,6 +2,7 @@
 // its brackets, its gaps and its children, and each child is given room for when its turn comes.
 // That room is held back until then, as is the room for every closing bracket.
 
+import ./balance { is_balanced }
 import ./drafts { Draft, Gap, Preview, are_marked, value_gap }
 import ./layout
 import ./outline { Node, NodeId, Outline }
@@ -38,6 +39,10 @@ spec fn held_by(job: Job) -> Int {
 
 spec fn total_width(jobs: [Job]) -> Int { jobs.sum(job => held_by(job)) }
 
+spec fn closers_of(jobs: [Job]) -> [u8] {
+  jobs.flat_map(job => if job is :close(kind) { [kind.closer[0]] } else { [] })
+}
+
 // A node whose first `written` characters are in the text, and the jobs that write the rest.
 type Opened { written: Width, jobs: List<Job> = [] }
 
@@ -55,6 +60,7 @@ pub fn print<T: Copy, E>(
   describe: fn(take T, View) -> Shape<T> fails E,
 ) -> Preview fails E {
   claim if succeeds { result.text.char_count() <= budget }
+  claim if succeeds { is_balanced(result.text) }
   claim if succeeds { are_marked(result.text, result.omissions, budget) }
 
   // Even in a tiny budget, a leaf is measured far enough to tell whether it's small.
@@ -67,11 +73,11 @@ pub fn print<T: Copy, E>(
   var jobs = root.jobs.reversed(), spare: Width = budget - root.width()
   while jobs.pop() is some(job) {
     invariant draft.text.char_count() + total_width(jobs) + spare == budget
-    invariant draft.budget == budget
+    invariant draft.budget == budget and draft.closers == closers_of(jobs)
 
     match job {
       :separate => draft.write(rows.separator)
-      :close(kind) => draft.write(kind.closer)
+      :close(kind) => draft.close(kind)
       :mark(id, gap) => draft.mark(tree.path(id), gap)
       :open(id, held) => {
         // What earlier nodes couldn't use is handed on.
@@ -108,6 +114,7 @@ spec fn is_within(before: Draft, after: Draft, outcome: Opened?, room: Int) -> B
   opened = outcome else return identical(after, before)
   after.budget == before.budget
     and after.text.char_count() == before.text.char_count() + opened.written
+    and after.closers == before.closers + closers_of(opened.jobs.reversed())
     and opened.written + total_width(opened.jobs) <= room
 }
 
@@ -145,6 +152,7 @@ fn open_branch<T: Copy, E>(
   room: Width,
   describe: fn(take T, View) -> Shape<T> fails E,
 ) -> Opened? fails E {
+  proved require balance.leaves_open(branch.opening, branch.kind.closer)
   claim if succeeds { is_within(old draft, draft, result, room) }
 
   label_width = tree.nodes[id].label.char_count()
@@ -161,7 +169,7 @@ fn open_branch<T: Copy, E>(
   var jobs = row_jobs(edit tree, id, row.in_order(), describe)
   jobs.push(:close(branch.kind))
   draft.write(tree.nodes[id].label)
-  draft.write(branch.opening)
+  draft.open(branch)
   Opened { written: label_width + branch.opening.char_count(), jobs }
 }
 
@@ -173,6 +181,7 @@ fn row_jobs<T: Copy, E>(
 ) -> List<Job> fails E {
   proved require every piece in pieces { piece.is_sound() }
   claim if succeeds { total_width(result) == rows.joined_width(pieces) }
+  claim if succeeds { closers_of(result.reversed()) == [] }
 
   var jobs = List<Job>()
   for at, piece in pieces {

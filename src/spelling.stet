@@ -1,6 +1,10 @@
 // How text is written in a preview, so that nothing in a value can be taken for the preview's own
 // punctuation.
 
+part proofs/spelling
+
+import ./balance { is_balanced, stays_quoted }
+
 // A number of Chars. It can be more than a Size, since a list's items needn't all exist at once.
 pub type Width = Int where it >= 0
 
@@ -24,6 +28,8 @@ pub spec fn marker_chars(count: Int) -> Int { signed_decimal(count).char_count()
 
 // Whether text can go without quotes, and still be read as a single item.
 pub fn can_be_bare(text: Str) -> Bool {
+  claim if result { is_plain(text.char_list()) }
+
   if text.is_empty() or text.trim().size != text.size { return false }
   for c in text.chars {
     if c is '[' | ']' | '{' | '}' | '(' | ')' | '"' | ',' | '…' or c.is_unsafe_to_print() {
@@ -36,27 +42,37 @@ pub fn can_be_bare(text: Str) -> Bool {
 
 // Spells a field's key, or the name before a bracket.
 pub fn name(text: Str) -> Text {
-  spell(text, is_quoted: text.has(':') or not can_be_bare(text))
+  claim is_balanced(result)
+
+  is_quoted = text.has(':') or not can_be_bare(text)
+  proof spelled_is_balanced(text.char_list(), is_quoted)
+  spell(text, is_quoted)
 }
 
 pub fn spell(text: Str, is_quoted: Bool) -> Text {
+  claim result == spelled(text.char_list(), is_quoted)
   claim result.char_count() == spelled_width(text.char_list(), is_quoted)
 
+  proof bare_is_itself(text)
   if not is_quoted { return text }
 
-  var spelled = "\""
+  var quoted = "\""
+  spec var done: [Char] = []
   for c in text.chars {
-    invariant spelled.char_count() + 1 + _rest.char_list().sum(left => char_width(left, is_quoted))
-      == spelled_width(text.char_list(), is_quoted)
+    invariant done + _rest.char_list() == text.char_list()
+    invariant quoted == ['"'] + contents(done, is_quoted)
+    invariant quoted.char_count() + 1 == spelled_width(done, is_quoted)
 
-    if escape(c) is some(escaped) { spelled.add(escaped) } else { spelled.push_char(c) }
+    if escape(c) is some(escaped) { quoted.add(escaped) } else { quoted.push_char(c) }
+    spec done = done + [c]
   }
 
-  spelled.push('"')
-  spelled
+  quoted.push('"')
+  quoted
 }
 
 pub fn spell_chars(chars: [Char], is_quoted: Bool) -> Text {
+  claim result == spelled(chars, is_quoted)
   claim result.char_count() == spelled_width(chars, is_quoted)
 
   spell(Text.from_chars(chars), is_quoted)
@@ -77,6 +93,23 @@ pub fn width(text: Str, is_quoted: Bool, limit: Size) -> Size {
   total
 }
 
+pub spec fn spelled(chars: [Char], is_quoted: Bool) -> [u8] {
+  if is_quoted { ['"'] + contents(chars, is_quoted) + ['"'] } else { contents(chars, is_quoted) }
+}
+
+// The characters as they're spelled, without the quotes around them.
+pub spec fn contents(chars: [Char], is_quoted: Bool) -> [u8] {
+  chars.flat_map(c => spelled_char(c, is_quoted))
+}
+
+spec fn spelled_char(c: Char, is_quoted: Bool) -> [u8] {
+  if is_quoted and escape(c) is some(escaped) { escaped.bytes } else { utf8_of(Int(c)) }
+}
+
+pub spec fn is_plain(chars: [Char]) -> Bool {
+  every c in chars { c is not '[' | ']' | '{' | '}' | '(' | ')' | '"' }
+}
+
 pub spec fn spelled_width(chars: [Char], is_quoted: Bool) -> Int {
   quotes_width(is_quoted) + chars.sum(c => char_width(c, is_quoted))
 }
@@ -91,6 +124,13 @@ pub fn char_width(c: Char, is_quoted: Bool) -> Size {
 
 // Returns what stands for a character inside quotes, or none if it stands for itself.
 fn escape(c: Char) -> Text? {
+  claim if c is '"' | '\\' { result is not none }
+  claim if result is some(escaped) {
+    escaped.size >= 2
+      and escaped[0] == '\\'
+      and every byte in escaped.bytes[2..] { byte is not '"' | '\\' }
+  }
+
   match c {
     '"' => `\"`
     '\\' => `\\`

@@ -2,6 +2,7 @@
 // asked for all of its children. Each call gets a View that holds one question, and the View's
 // methods work out only what answers it.
 
+import ./balance { is_balanced }
 import ./excerpts { Excerpt }
 import ./spelling
 
@@ -10,6 +11,12 @@ pub type View { question: Question, window: Window? = none }
 
 // What a `describe` function returns. Only a View can make one.
 pub type Shape<T> { answer: Answer<T> }
+  claim match @answer {
+    :summary(summary) => summary.is_balanced()
+    :child(child) => is_balanced(child.label)
+    :excerpt(fitted) => if fitted.excerpt is some(shown) { shown.is_balanced() }
+    :missing => true
+  }
 
 type Question = summary(Size) | child(Size) | excerpt(Size)
 type Answer<T> = summary(Summary) | child(Child<T>) | excerpt(Fitted) | missing
@@ -25,6 +32,11 @@ pub data Window { is_text: Bool, first: Size, count: Size }
 pub data Part<T> { value: T, window: Window? }
 
 pub type Summary = leaf(Leaf) | branch(Branch)
+
+// A branch's opening leaves just its own bracket to be closed.
+pub spec fn Summary.is_balanced(self) -> Bool {
+  if self is :branch(branch) { balance.leaves_open(branch.opening, branch.kind.closer) }
+}
 
 // A width that's over the budget may be less than the true one.
 pub data Leaf { width: Size, stub_width: Size }
@@ -95,12 +107,33 @@ pub fn View.record<T, E>(
 
   @branch(:record, name, count, index => {
     (key, value) = field_at(index)
-    Child { label: "{spelling.name(key)}: ", value }
+    Child { label: label_of(key), value }
   })
+}
+
+fn label_of(key: Str) -> Text {
+  claim is_balanced(result)
+
+  name = spelling.name(key)
+  proof {
+    balance.plain_is_balanced(": ")
+    balance.joined(name, [], ": ", [])
+  }
+
+  name + ": "
+}
+
+fn opening_of(kind: Kind, name: Str) -> Text {
+  claim balance.leaves_open(result, kind.closer)
+
+  spelled: Text = if name.is_empty() { "" } else { spelling.name(name) }
+  proof balance.joined(spelled, [], kind.opener, kind.closer)
+  spelled + kind.opener
 }
 
 fn View.leaf<T>(self, whole: Str, is_quoted: Bool) -> Shape<T> {
   from constants
+  proved require is_quoted or spelling.is_plain(whole.char_list())
 
   text = @characters_of(whole) else return Shape { answer: :missing }
   answer: Answer<T> = match @question {
@@ -108,7 +141,14 @@ fn View.leaf<T>(self, whole: Str, is_quoted: Bool) -> Shape<T> {
       width: spelling.width(text, is_quoted, limit: budget),
       stub_width: excerpts.stub_width(text, is_quoted),
     }))
-    :excerpt(room) => :excerpt(Fitted { room, excerpt: excerpts.excerpt(text, is_quoted, room) })
+    :excerpt(room) => {
+      excerpt = excerpts.excerpt(text, is_quoted, room)
+      proof if excerpt is some(shown) {
+        excerpts.excerpt_is_balanced(shown, text.char_list(), is_quoted)
+      }
+
+      :excerpt(Fitted { room, excerpt })
+    }
     :child(_) => :missing
   }
 
@@ -118,10 +158,22 @@ fn View.leaf<T>(self, whole: Str, is_quoted: Bool) -> Shape<T> {
 // Returns none if the window doesn't lie within the text.
 fn View.characters_of(self, text: Str) -> Str? {
   from text
+  claim if result is some(shown) and spelling.is_plain(text.char_list()) {
+    spelling.is_plain(shown.char_list())
+  }
 
   window = @window else return text
   if not window.is_text or window.first + window.count > text.char_count() { return none }
-  text[text.first_chars(window.first).size..].first_chars(window.count)
+  start = text.first_chars(window.first).size
+  shown = text[start..].first_chars(window.count)
+  proof {
+    utf8_chars_cut(text, start)
+    utf8_chars_cut(text[start..], shown.size)
+  }
+
+  prove text.char_list()
+    == text[..start].char_list() + shown.char_list() + text[start..][shown.size..].char_list()
+  shown
 }
 
 fn View.branch<T, E>(
@@ -138,10 +190,7 @@ fn View.branch<T, E>(
   if @window?.is_text == true or first + count > child_count { return Shape { answer: :missing } }
 
   answer: Answer<T> = match @question {
-    :summary(_) => {
-      opening = (if name.is_empty() { "" } else { spelling.name(name) }) + kind.opener
-      :summary(:branch(Branch { kind, opening, count }))
-    }
+    :summary(_) => :summary(:branch(Branch { kind, opening: opening_of(kind, name), count }))
     :child(index) if index < count => :child(child_at(first + index))
     :child(_) | :excerpt(_) => :missing
   }
@@ -182,6 +231,8 @@ pub fn summary_of<T, E>(
   budget: Size,
   describe: fn(take T, View) -> Shape<T> fails E,
 ) -> Summary fails E {
+  claim if succeeds { result.is_balanced() }
+
   match take describe(value, View { question: :summary(budget) }).answer {
     :summary(summary) => summary
     else => panic("`describe` changed its answer about a value")
@@ -194,6 +245,8 @@ pub fn child_of<T, E>(
   index: Size,
   describe: fn(take T, View) -> Shape<T> fails E,
 ) -> Child<T>? fails E {
+  claim if succeeds and result is some(child) { is_balanced(child.label) }
+
   match take describe(value, View { question: :child(index) }).answer {
     :child(child) => child
     else => none
@@ -206,7 +259,7 @@ pub fn excerpt_of<T, E>(
   room: Size,
   describe: fn(take T, View) -> Shape<T> fails E,
 ) -> Excerpt? fails E {
-  claim if succeeds and result is some(shown) { shown.width() <= room }
+  claim if succeeds and result is some(shown) { shown.width() <= room and shown.is_balanced() }
 
   match take describe(value, View { question: :excerpt(room) }).answer {
     :excerpt(fitted) if fitted.room == room => fitted.excerpt
