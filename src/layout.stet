@@ -1,11 +1,10 @@
 // Decides which of a branch's children are shown, and how much room each one gets.
-//
-// It learns about a child from `need_of(index, cap)`, whose `most` is the child's width in full, or
-// `cap` if that's less, but is never under its `least`.
 
+import ./outline { Node, NodeId, Outline }
 import ./rows { Row }
 import ./shares { Need }
 import ./spelling { Width }
+import ./view { Branch, Shape, View }
 
 // A child that's no wider than this, with its key, is small however little room there is.
 pub const small_width = 24
@@ -13,33 +12,48 @@ pub const small_width = 24
 // How many children are searched for small ones, from both ends. There may be too many to try all.
 const searched_count = 16
 
+// A string or an atom is never cut shorter than this to make room for its siblings, since what was
+// left would say almost nothing.
+const short_leaf_width = 16
+
 // Returns none if there's no room even for a marker that hides every child.
-pub fn lay_out<E>(
-  count: Size,
-  is_list: Bool,
+pub fn lay_out<T: Copy, E>(
+  edit tree: Outline<T>,
+  id: NodeId,
+  branch: Branch,
   room: Width,
-  need_of: fn(Size, Width) -> Need fails E,
+  describe: fn(take T, View) -> Shape<T> fails E,
 ) -> Row? fails E {
-  claim if succeeds and result is some(row) { row.room == room and row.child_count == count }
+  claim if succeeds and result is some(row) { row.room == room and row.child_count == branch.count }
 
-  if whole_row(count, room, need_of) is some(whole) { return whole }
+  if whole_row(edit tree, id, branch.count, room, describe) is some(whole) { return whole }
 
-  var row = try Row.hidden(count, room)
+  var row = try Row.hidden(branch.count, room)
 
   // One small child gets its room first, so that no huge sibling can crowd them all out.
-  show_small(edit row, limit: max(small_width, room / 3), at_most: 1, need_of)
-  show_ends(edit row, need_of)
-  if is_list { show_items(edit row, need_of) } else { show_fields(edit row, need_of) }
-  share_spare_room(edit row, need_of)
+  show_small(edit tree, id, edit row, limit: max(small_width, room / 3), at_most: 1, describe)
+  show_ends(edit tree, id, edit row, describe)
+  if branch.kind is :list {
+    show_items(edit tree, id, edit row, describe)
+  } else {
+    show_fields(edit tree, id, edit row, describe)
+  }
+
+  share_spare_room(edit tree, id, edit row, describe)
   row
 }
 
 // Returns none unless every child fits in full.
-fn whole_row<E>(count: Size, room: Width, need_of: fn(Size, Width) -> Need fails E) -> Row?
-    fails E {
+fn whole_row<T: Copy, E>(
+  edit tree: Outline<T>,
+  id: NodeId,
+  count: Size,
+  room: Width,
+  describe: fn(take T, View) -> Shape<T> fails E,
+) -> Row? fails E {
   var widths = List<Width>(), left = try Width.of(room - rows.separator.size * max(count - 1, 0))
   for index in 0..count {
-    width = need_of(index, left + 1).most
+    width = need_of(edit tree, id, index, left + 1, describe).most
     left = try Width.of(left - width)
     widths.push(width)
   }
@@ -48,43 +62,58 @@ fn whole_row<E>(count: Size, room: Width, need_of: fn(Size, Width) -> Need fails
 }
 
 // Shows children whole, if they're no wider than `limit`.
-fn show_small<E>(
+fn show_small<T: Copy, E>(
+  edit tree: Outline<T>,
+  id: NodeId,
   edit row: Row,
   limit: Width,
   at_most: Size,
-  need_of: fn(Size, Width) -> Need fails E,
+  describe: fn(take T, View) -> Shape<T> fails E,
 ) fails E {
   var shown = 0
   for turn in 0..min(row.child_count, searched_count) {
     if shown == at_most { return }
     index = inward(turn, row.child_count)
-    width = need_of(index, limit + 1).most
+    width = need_of(edit tree, id, index, limit + 1, describe).most
     if width <= limit and row.show(index, width) { shown += 1 }
   }
 }
 
 // The narrower end goes first, so that a huge one can't keep it out.
-fn show_ends<E>(edit row: Row, need_of: fn(Size, Width) -> Need fails E) fails E {
+fn show_ends<T: Copy, E>(
+  edit tree: Outline<T>,
+  id: NodeId,
+  edit row: Row,
+  describe: fn(take T, View) -> Shape<T> fails E,
+) fails E {
   last = row.child_count - 1
 
   // In a tight room, a small end has to be measured past it, or it would tie with a huge one.
   cap = max(row.room, small_width + 1)
-  ends = [(0, need_of(0, cap)), (last, need_of(last, cap))]
+  ends = [
+    (0, need_of(edit tree, id, 0, cap, describe)),
+    (last, need_of(edit tree, id, last, cap, describe)),
+  ]
   for (index, need) in ends.sorted_by(((_, need)) => need.most) { _ = row.show(index, need.least) }
 }
 
 // A list's items are alike, so a few that can be read say more than many stubs. Each end grows
 // until an item doesn't fit, which leaves a single gap between them.
-fn show_items<E>(edit row: Row, need_of: fn(Size, Width) -> Need fails E) fails E {
+fn show_items<T: Copy, E>(
+  edit tree: Outline<T>,
+  id: NodeId,
+  edit row: Row,
+  describe: fn(take T, View) -> Shape<T> fails E,
+) fails E {
   cap = glimpse_width(row.room)
   var start = 0, end = row.child_count
   var is_head_open = true, is_tail_open = true
   while start < end and (is_head_open or is_tail_open) {
     if is_head_open and (start <= row.child_count - end or not is_tail_open) {
-      is_head_open = row.show(start, need_of(start, cap).most)
+      is_head_open = row.show(start, need_of(edit tree, id, start, cap, describe).most)
       if is_head_open { start += 1 }
     } else {
-      is_tail_open = row.show(end - 1, need_of(end - 1, cap).most)
+      is_tail_open = row.show(end - 1, need_of(edit tree, id, end - 1, cap, describe).most)
       if is_tail_open { end -= 1 }
     }
   }
@@ -96,14 +125,19 @@ fn glimpse_width(room: Width) -> Width { min(6 * room.isqrt(), room / 3) }
 
 // Fields differ from each other, so after the small ones, as many as possible are shown, even as
 // stubs. One that doesn't fit is passed over.
-fn show_fields<E>(edit row: Row, need_of: fn(Size, Width) -> Need fails E) fails E {
-  show_small(edit row, limit: small_width, at_most: searched_count, need_of)
+fn show_fields<T: Copy, E>(
+  edit tree: Outline<T>,
+  id: NodeId,
+  edit row: Row,
+  describe: fn(take T, View) -> Shape<T> fails E,
+) fails E {
+  show_small(edit tree, id, edit row, limit: small_width, at_most: searched_count, describe)
 
   // No more than this many could fit, since each has a character and a separator.
   most_shown = row.room / 3 + 1
   for turn in 0..min(row.child_count, most_shown) {
     index = inward(turn, row.child_count)
-    _ = row.show(index, need_of(index, 0).least)
+    _ = row.show(index, need_of(edit tree, id, index, 0, describe).least)
   }
 }
 
@@ -114,12 +148,21 @@ fn inward(turn: Size, count: Size) -> Size {
 
 // Measuring every child as far as the whole room would take quadratic time. So the cap starts at an
 // equal share, and doubles until the children could use all the room, or none of them reaches it.
-fn share_spare_room<E>(edit row: Row, need_of: fn(Size, Width) -> Need fails E) fails E {
+fn share_spare_room<T: Copy, E>(
+  edit tree: Outline<T>,
+  id: NodeId,
+  edit row: Row,
+  describe: fn(take T, View) -> Shape<T> fails E,
+) fails E {
   taken = row.pieces.sum(piece => piece.width)
   var cap = row.room / row.pieces.size + 1
   loop {
     wanted: List<Width> = row.pieces.map(piece => {
-      if piece.is_gap { piece.width } else { max(piece.width, need_of(piece.first, cap).most) }
+      if piece.is_gap {
+        piece.width
+      } else {
+        max(piece.width, need_of(edit tree, id, piece.first, cap, describe).most)
+      }
     })
 
     if wanted.sum() - taken >= row.spare or wanted.all(width => width < cap) {
@@ -128,4 +171,25 @@ fn share_spare_room<E>(edit row: Row, need_of: fn(Size, Width) -> Need fails E) 
 
     cap *= 2
   }
+}
+
+// Measures a child. Its `most` is its width in full, or `cap` if that's less, but is never under
+// its `least`.
+fn need_of<T: Copy, E>(
+  edit tree: Outline<T>,
+  id: NodeId,
+  index: Size,
+  cap: Width,
+  describe: fn(take T, View) -> Shape<T> fails E,
+) -> Need fails E {
+  child_id = tree.child(id, index, describe)
+  floor = narrowest_cut(tree.nodes[child_id])
+  width = tree.width(child_id, max(cap, floor), describe)
+  least = min(width, floor)
+  Need { least, most: max(least, min(width, cap)) }
+}
+
+fn narrowest_cut<T>(node: Node<T>) -> Width {
+  short = if node.summary is :leaf(_) { node.label.char_count() + short_leaf_width } else { 0 }
+  max(node.stub_width(), short)
 }

@@ -1,11 +1,18 @@
-// Lays out children of the given full widths, each of which can be cut to 8. Returns the room that
-// each one gets, and each gap as its count in parentheses.
-fn laid_out(widths: [Int], is_list: Bool, room: Width) -> Text? {
-  row = try lay_out(widths.size, is_list, room, (index, cap) => {
-    least = min(widths[index], 8)
-    Need { least, most: max(least, min(widths[index], cap)) }
-  })
+import ./samples { Value, describe }
 
+// A value of this width in full, which can be cut to 8, as `abc(…1…)`.
+fn value_of(width: Int) -> Value {
+  if width <= 8 { :atom("x".repeat(width)) } else { :tuple("abc", [:atom("x".repeat(width - 5))]) }
+}
+
+// Lays out children of the given full widths. Returns the room that each one gets, and each gap as
+// its count in parentheses.
+fn laid_out(widths: [Int], is_list: Bool, room: Width) -> Text? {
+  children = widths.map(width => value_of(width))
+  value = if is_list { Value.list(children) } else { Value.tuple("", children) }
+  var tree = Outline<read Value>.new(value, 1000, describe)
+  :branch(branch) = tree.nodes[outline.root].summary else panic("not a branch")
+  row = try lay_out(edit tree, outline.root, branch, room, describe)
   row.in_order()
     .map(piece => if piece.is_gap { "({piece.count})" } else { "{piece.width}" })
     .join(" ")

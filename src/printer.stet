@@ -5,15 +5,10 @@
 import ./balance { is_balanced }
 import ./drafts { Draft, Gap, Preview, are_marked, value_gap }
 import ./layout
-import ./outline { Node, NodeId, Outline }
+import ./outline { NodeId, Outline }
 import ./rows { Piece }
-import ./shares { Need }
 import ./spelling { Width }
 import ./view { Branch, Kind, Shape, View }
-
-// A string or an atom is never cut shorter than this to make room for its siblings, since what was
-// left would say almost nothing.
-const short_leaf_width = 16
 
 type Job = separate | close(Kind) | mark(NodeId, Gap) | open(NodeId, Width)
 
@@ -157,15 +152,7 @@ fn open_branch<T: Copy, E>(
 
   label_width = tree.nodes[id].label.char_count()
   inner_room = try Width.of(room - label_width - branch.frame_width())
-  row = try layout.lay_out(
-    branch.count,
-    is_list: branch.kind is :list,
-    inner_room,
-    (index, cap) => {
-      need_of(edit tree, tree.child(id, index, describe), cap, describe)
-    },
-  )
-
+  row = try layout.lay_out(edit tree, id, branch, inner_room, describe)
   var jobs = row_jobs(edit tree, id, row.in_order(), describe)
   jobs.push(:close(branch.kind))
   draft.write(tree.nodes[id].label)
@@ -196,20 +183,6 @@ fn row_jobs<T: Copy, E>(
   }
 
   jobs
-}
-
-fn need_of<T: Copy, E>(
-  edit tree: Outline<T>,
-  id: NodeId,
-  cap: Width,
-  describe: fn(take T, View) -> Shape<T> fails E,
-) -> Need fails E {
-  node = tree.nodes[id]
-  short = if node.summary is :leaf(_) { node.label.char_count() + short_leaf_width } else { 0 }
-  floor = max(node.stub_width(), short)
-  width = tree.width(id, max(cap, floor), describe)
-  least = min(width, floor)
-  Need { least, most: max(least, min(width, cap)) }
 }
 
 // The omission is listed even if there's no room for its marker.
