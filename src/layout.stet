@@ -24,6 +24,10 @@ pub fn lay_out<T: Copy, E>(
   room: Width,
   describe: fn(take T, View) -> Shape<T> fails E,
 ) -> Row? fails E {
+  require id < tree.nodes.size
+
+  claim tree.keeps(old tree)
+  claim tree.stays_true(old tree, describe)
   claim if succeeds and result is some(row) { row.room == room and row.child_count == branch.count }
 
   if whole_row(edit tree, id, branch.count, room, describe) is some(whole) { return whole }
@@ -51,6 +55,11 @@ fn whole_row<T: Copy, E>(
   room: Width,
   describe: fn(take T, View) -> Shape<T> fails E,
 ) -> Row? fails E {
+  require id < tree.nodes.size
+
+  claim tree.keeps(old tree)
+  claim tree.stays_true(old tree, describe)
+
   var widths = List<Width>(), left = try Width.of(room - rows.separator.size * max(count - 1, 0))
   for index in 0..count {
     width = need_of(edit tree, id, index, left + 1, describe).most
@@ -70,6 +79,11 @@ fn show_small<T: Copy, E>(
   at_most: Size,
   describe: fn(take T, View) -> Shape<T> fails E,
 ) fails E {
+  require id < tree.nodes.size
+
+  claim tree.keeps(old tree)
+  claim tree.stays_true(old tree, describe)
+
   var shown = 0
   for turn in 0..min(row.child_count, searched_count) {
     if shown == at_most { return }
@@ -86,6 +100,11 @@ fn show_ends<T: Copy, E>(
   edit row: Row,
   describe: fn(take T, View) -> Shape<T> fails E,
 ) fails E {
+  require id < tree.nodes.size
+
+  claim tree.keeps(old tree)
+  claim tree.stays_true(old tree, describe)
+
   last = row.child_count - 1
 
   // In a tight room, a small end has to be measured past it, or it would tie with a huge one.
@@ -105,6 +124,11 @@ fn show_items<T: Copy, E>(
   edit row: Row,
   describe: fn(take T, View) -> Shape<T> fails E,
 ) fails E {
+  require id < tree.nodes.size
+
+  claim tree.keeps(old tree)
+  claim tree.stays_true(old tree, describe)
+
   cap = glimpse_width(row.room)
   var start = 0, end = row.child_count
   var is_head_open = true, is_tail_open = true
@@ -131,6 +155,11 @@ fn show_fields<T: Copy, E>(
   edit row: Row,
   describe: fn(take T, View) -> Shape<T> fails E,
 ) fails E {
+  require id < tree.nodes.size
+
+  claim tree.keeps(old tree)
+  claim tree.stays_true(old tree, describe)
+
   show_small(edit tree, id, edit row, limit: small_width, at_most: searched_count, describe)
 
   // No more than this many could fit, since each has a character and a separator.
@@ -154,6 +183,11 @@ fn share_spare_room<T: Copy, E>(
   edit row: Row,
   describe: fn(take T, View) -> Shape<T> fails E,
 ) fails E {
+  require id < tree.nodes.size
+
+  claim tree.keeps(old tree)
+  claim tree.stays_true(old tree, describe)
+
   taken = row.pieces.sum(piece => piece.width)
   var cap = row.room / row.pieces.size + 1
   loop {
@@ -182,6 +216,11 @@ fn need_of<T: Copy, E>(
   cap: Width,
   describe: fn(take T, View) -> Shape<T> fails E,
 ) -> Need fails E {
+  require id < tree.nodes.size
+
+  claim tree.keeps(old tree)
+  claim tree.stays_true(old tree, describe)
+
   child_id = tree.child(id, index, describe)
   floor = narrowest_cut(tree.nodes[child_id])
   width = tree.width(child_id, max(cap, floor), describe)

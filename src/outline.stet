@@ -5,6 +5,7 @@
 // measure all the levels below it again.
 
 import ./balance { is_balanced }
+import ./model
 import ./rows { separator }
 import ./spelling { Width }
 import ./view { Child, Shape, Summary, View }
@@ -20,6 +21,7 @@ pub data Place { parent: NodeId, index: Size }
 pub type Node<T> {
   pub readonly value: T,
   pub readonly place: Place?,
+  pub readonly path: ProofOnly<List<Size>>,
   pub readonly label: Text,
   pub readonly summary: Summary,
 
@@ -29,7 +31,56 @@ pub type Node<T> {
 }
   claim is_balanced(@label) and @summary.is_balanced()
 
-pub type Outline<T> { budget: Size, pub readonly nodes: List<Node<T>>, ids: Map<Place, NodeId> }
+pub type Outline<T> {
+  budget: Size,
+  pub readonly nodes: List<Node<T>>,
+  ids: Map<Place, NodeId>,
+
+  // The value that it's an outline of.
+  pub readonly whole: ProofOnly<T>,
+}
+  claim every place, id in @ids { id < @nodes.size and @nodes[id].place == place }
+  claim every id, node in @nodes { node.path.size <= id }
+  claim every id, node in @nodes {
+    if node.place is some(place) {
+      place.parent < id and node.path == @nodes[place.parent].path + [place.index]
+    } else {
+      node.path.is_empty()
+    }
+  }
+
+// Each node is what `describe` says is at its path.
+pub spec fn Outline.is_true<T: Copy, E>(
+  self,
+  describe: fn(take T, View) -> Shape<T> fails E,
+) -> Bool {
+  view.is_steady(describe) and every node in @nodes { node.is_true(@whole, describe) }
+}
+
+pub spec fn Node.is_true<T: Copy, E>(
+  self,
+  whole: T,
+  describe: fn(take T, View) -> Shape<T> fails E,
+) -> Bool {
+  identical(model.part_at(whole, @path, describe), Child { label: @label, value: @value })
+    and view.sketch_of(@value, describe) == @summary.sketch()
+}
+
+pub spec fn Outline.stays_true<T: Copy, E>(
+  self,
+  before: Outline<T>,
+  describe: fn(take T, View) -> Shape<T> fails E,
+) -> Bool {
+  if before.is_true(describe) { @is_true(describe) }
+}
+
+// It's of the same value as `before`, and each id still means the same part of it.
+pub spec fn Outline.keeps(self, before: Outline<T>) -> Bool {
+  identical(@whole, before.whole)
+    and @budget == before.budget
+    and @nodes.size >= before.nodes.size
+    and every id, node in before.nodes { @nodes[id].path == node.path }
+}
 
 // A branch that's being measured. `start` is the running total just before it.
 type Visit { id: NodeId, start: Width, next_child: Size }
@@ -39,20 +90,25 @@ pub fn Outline.new<T: Copy, E>(
   budget: Size,
   describe: fn(take T, View) -> Shape<T> fails E,
 ) -> Outline<T> fails E {
-  node = new_node(Child { label: "", value }, none, budget, describe)
-  Outline { budget, nodes: [node], ids: Map() }
+  claim if succeeds { identical(result.whole, value) and result.nodes.size == 1 }
+  claim if succeeds and view.is_steady(describe) { result.is_true(describe) }
+
+  whole: ProofOnly<T> = proof_only(value)
+  node = new_node(Child { label: "", value }, none, proof_only([]), budget, describe)
+  Outline { budget, nodes: [node], ids: Map(), whole }
 }
 
 fn new_node<T: Copy, E>(
   take child: Child<T>,
   place: Place?,
+  path: ProofOnly<List<Size>>,
   budget: Size,
   describe: fn(take T, View) -> Shape<T> fails E,
 ) -> Node<T> fails E {
   Child { label, value } = take child
   summary = view.summary_of(value, budget, describe)
   width = own_width(label, summary)
-  Node { value, place, label, is_measured: summary is :leaf(_), summary, width }
+  Node { value, place, path, label, is_measured: summary is :leaf(_), summary, width }
 }
 
 // The width of everything in a node but its children.
@@ -77,21 +133,34 @@ pub fn Outline.child<T: Copy, E>(
   index: Size,
   describe: fn(take T, View) -> Shape<T> fails E,
 ) -> NodeId fails E {
+  require parent < @nodes.size
+
+  claim @keeps(old self)
+  claim @stays_true(old self, describe)
+  claim if succeeds { result < @nodes.size }
+  claim if succeeds { @nodes[result].path == @nodes[parent].path + [index] }
+
   place = Place { parent, index }
   if @ids.get(place) is some(id) { return id }
 
   child = view.child_of(@nodes[parent].value, index, describe)
     else panic("`describe` changed its answer about a value")
   id = @nodes.size
-  @nodes.push(new_node(child, place, @budget, describe))
+  @nodes.push(new_node(child, place, proof_only(@nodes[parent].path + [index]), @budget, describe))
   @ids[place] = id
   id
 }
 
 // The position of each child on the way down from the root to this node.
 pub fn Outline.path(self, id: NodeId) -> List<Size> {
+  require id < @nodes.size
+
+  claim result == @nodes[id].path
+
   var path = List<Size>(), at = id
   while @nodes[at].place is some(place) {
+    invariant at < @nodes.size and @nodes[at].path + path.reversed() == @nodes[id].path
+
     path.push(place.index)
     at = place.parent
   }
@@ -108,6 +177,11 @@ pub fn Outline.width<T: Copy, E>(
   cap: Width,
   describe: fn(take T, View) -> Shape<T> fails E,
 ) -> Width fails E {
+  require id < @nodes.size
+
+  claim @keeps(old self)
+  claim @stays_true(old self, describe)
+
   // Going twice as far as was asked also answers the questions that follow about its children.
   if not @nodes[id].is_measured and @nodes[id].width < cap { @measure(id, 2 * cap, describe) }
   min(@nodes[id].width, cap)
@@ -121,9 +195,17 @@ fn Outline.measure<T: Copy, E>(
   cap: Width,
   describe: fn(take T, View) -> Shape<T> fails E,
 ) fails E {
+  require id < @nodes.size
+
+  claim @keeps(old self)
+  claim @stays_true(old self, describe)
+
   var visits: List<Visit> = [Visit { id, start: 0, next_child: 0 }]
   var total = own_width(@nodes[id].label, @nodes[id].summary)
   while total < cap and visits.pop() is some(visit) {
+    invariant @keeps(old self)
+    invariant @stays_true(old self, describe)
+
     if visit.next_child == @nodes[visit.id].child_count() {
       @nodes[visit.id].width = total - visit.start
       @nodes[visit.id].is_measured = true

@@ -1,5 +1,7 @@
 // What goes between a pair of brackets: the children that are shown, and gaps for the rest.
 
+part proofs/rows
+
 import ./shares { Need }
 import ./spelling { Width }
 
@@ -100,8 +102,21 @@ pub fn Row.widen(edit self, wanted: [Width]) {
 pub fn Row.in_order(self) -> List<Piece> {
   claim joined_width(result) <= @room
   claim every piece in result { piece.is_sound() }
+  claim are_consecutive(result, @child_count)
 
-  @pieces.sorted_by(piece => piece.first)
+  sorted = @pieces.sorted_by(piece => piece.first)
+  proof sorted_are_consecutive(sorted, @child_count)
+  sorted
+}
+
+// Each piece starts where the one before it ends, from the first child to the last.
+pub spec fn are_consecutive(pieces: [Piece], child_count: Int) -> Bool {
+  end_before(pieces, pieces.size) == child_count
+    and every at, piece in pieces { piece.first == end_before(pieces, at) }
+}
+
+pub spec fn end_before(pieces: [Piece], at: Int) -> Int {
+  if pieces.get(at - 1) is some(piece) { piece.first + piece.count } else { 0 }
 }
 
 fn Piece.covers(self, index: Int) -> Bool { @first <= index < @first + @count }

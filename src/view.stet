@@ -22,8 +22,9 @@ type Question = summary(Size) | child(Size) | excerpt(Size)
 type Answer<T> = summary(Summary) | child(Child<T>) | excerpt(Fitted) | missing
 
 // An excerpt comes back by way of the caller's function, so it carries the room that it was for.
-type Fitted { room: Size, excerpt: Excerpt? }
+type Fitted { room: Size, excerpt: Excerpt?, letters: ProofOnly<Letters> }
   claim if @excerpt is some(shown) { shown.width() <= @room }
+  claim if @excerpt is some(shown) { shown.is_of(@letters.chars, @letters.is_quoted) }
 
 // Makes a value look as if it had only these children, or only these characters.
 pub data Window { is_text: Bool, first: Size, count: Size }
@@ -39,7 +40,20 @@ pub spec fn Summary.is_balanced(self) -> Bool {
 }
 
 // A width that's over the budget may be less than the true one.
-pub data Leaf { width: Size, stub_width: Size }
+pub data Leaf { width: Size, stub_width: Size, letters: ProofOnly<Letters> }
+
+// All of a string or an atom. Only claims can see these, since they may be enormous.
+pub spec data Letters { chars: List<Char>, is_quoted: Bool }
+
+// What a value is, whatever the budget.
+pub spec type Sketch = leaf(Letters) | branch(Branch) | missing
+
+pub spec fn Summary.sketch(self) -> Sketch {
+  match self {
+    :leaf(leaf) => :leaf(leaf.letters)
+    :branch(branch) => :branch(branch)
+  }
+}
 
 // `opening` is the name, if there is one, and the opening bracket.
 pub data Branch { kind: Kind, opening: Text, count: Size }
@@ -136,10 +150,12 @@ fn View.leaf<T>(self, whole: Str, is_quoted: Bool) -> Shape<T> {
   proved require is_quoted or spelling.is_plain(whole.char_list())
 
   text = @characters_of(whole) else return Shape { answer: :missing }
+  letters: ProofOnly<Letters> = proof_only(Letters { chars: text.chars.remaining(), is_quoted })
   answer: Answer<T> = match @question {
     :summary(budget) => :summary(:leaf(Leaf {
       width: spelling.width(text, is_quoted, limit: budget),
       stub_width: excerpts.stub_width(text, is_quoted),
+      letters,
     }))
     :excerpt(room) => {
       excerpt = excerpts.excerpt(text, is_quoted, room)
@@ -147,7 +163,7 @@ fn View.leaf<T>(self, whole: Str, is_quoted: Bool) -> Shape<T> {
         excerpts.excerpt_is_balanced(shown, text.char_list(), is_quoted)
       }
 
-      :excerpt(Fitted { room, excerpt })
+      :excerpt(Fitted { room, excerpt, letters })
     }
     :child(_) => :missing
   }
@@ -181,9 +197,9 @@ fn View.branch<T, E>(
   kind: Kind,
   name: Str,
   child_count: Size,
-  child_at: fn(Size) -> Child<T> fails E,
+  make_child: fn(Size) -> Child<T> fails E,
 ) -> Shape<T> fails E {
-  from child_at
+  from make_child
 
   first = @window?.first else 0
   count = @window?.count else child_count
@@ -191,7 +207,7 @@ fn View.branch<T, E>(
 
   answer: Answer<T> = match @question {
     :summary(_) => :summary(:branch(Branch { kind, opening: opening_of(kind, name), count }))
-    :child(index) if index < count => :child(child_at(first + index))
+    :child(index) if index < count => :child(make_child(first + index))
     :child(_) | :excerpt(_) => :missing
   }
 
@@ -226,13 +242,15 @@ pub fn exists<T, E>(take part: Part<T>, describe: fn(take T, View) -> Shape<T> f
   describe_part(part, View { question: :summary(0) }, describe).answer is not :missing
 }
 
-pub fn summary_of<T, E>(
+pub fn summary_of<T: Copy, E>(
   take value: T,
   budget: Size,
   describe: fn(take T, View) -> Shape<T> fails E,
 ) -> Summary fails E {
   claim if succeeds { result.is_balanced() }
+  claim if succeeds and is_steady(describe) { result.sketch() == sketch_of(value, describe) }
 
+  prove if is_steady(describe) { is_steady_at(value, budget, describe) }
   match take describe(value, View { question: :summary(budget) }).answer {
     :summary(summary) => summary
     else => panic("`describe` changed its answer about a value")
@@ -240,12 +258,13 @@ pub fn summary_of<T, E>(
 }
 
 // Returns none if the value has no child at that position.
-pub fn child_of<T, E>(
+pub fn child_of<T: Copy, E>(
   take value: T,
   index: Size,
   describe: fn(take T, View) -> Shape<T> fails E,
 ) -> Child<T>? fails E {
   claim if succeeds and result is some(child) { is_balanced(child.label) }
+  claim if succeeds { identical(result, child_at(value, index, describe)) }
 
   match take describe(value, View { question: :child(index) }).answer {
     :child(child) => child
@@ -254,15 +273,73 @@ pub fn child_of<T, E>(
 }
 
 // The value has to be a leaf. Returns none if the room is too small for an excerpt.
-pub fn excerpt_of<T, E>(
+pub fn excerpt_of<T: Copy, E>(
   take value: T,
   room: Size,
   describe: fn(take T, View) -> Shape<T> fails E,
 ) -> Excerpt? fails E {
   claim if succeeds and result is some(shown) { shown.width() <= room and shown.is_balanced() }
+  claim if succeeds and is_steady(describe) and result is some(shown) {
+    sketch_of(value, describe) is :leaf(letters) and shown.is_of(letters.chars, letters.is_quoted)
+  }
 
+  prove if is_steady(describe) { is_steady_at(value, room, describe) }
   match take describe(value, View { question: :excerpt(room) }).answer {
     :excerpt(fitted) if fitted.room == room => fitted.excerpt
     else => panic("`describe` changed its answer about a value")
   }
+}
+
+// How claims ask `describe` a question. Returns none if it fails.
+fn answer_to<T: Copy, E>(
+  value: T,
+  question: Question,
+  describe: fn(take T, View) -> Shape<T> fails E,
+) -> Answer<T>? {
+  from value, describe
+
+  shape = describe(value, View { question }) catch _ { return none }
+  shape.answer
+}
+
+pub spec fn sketch_of<T: Copy, E>(
+  value: T,
+  describe: fn(take T, View) -> Shape<T> fails E,
+) -> Sketch {
+  if answer_to(value, :summary(0), describe) is some(:summary(summary)) {
+    summary.sketch()
+  } else {
+    :missing
+  }
+}
+
+pub spec fn child_at<T: Copy, E>(
+  value: T,
+  index: Size,
+  describe: fn(take T, View) -> Shape<T> fails E,
+) -> Child<T>? {
+  if answer_to(value, :child(index), describe) is some(:child(child)) { child } else { none }
+}
+
+// `describe` says the same about a value each time, whatever its View asks.
+pub spec fn is_steady<T: Copy, E>(describe: fn(take T, View) -> Shape<T> fails E) -> Bool {
+  opaque
+
+  every value: T {
+    every room: Size { is_steady_at(value, room, describe) }
+  }
+}
+
+spec fn is_steady_at<T: Copy, E>(
+  value: T,
+  room: Size,
+  describe: fn(take T, View) -> Shape<T> fails E,
+) -> Bool {
+  sketch = sketch_of(value, describe)
+  (if answer_to(value, :summary(room), describe) is some(:summary(summary)) {
+    summary.sketch() == sketch
+  })
+    and if answer_to(value, :excerpt(room), describe) is some(:excerpt(fitted)) {
+      sketch == :leaf(fitted.letters)
+    }
 }

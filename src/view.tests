@@ -2,8 +2,8 @@ import ./samples { Value, describe }
 
 test "a branch gives its name, its count and one child at a time" {
   value = Value.tuple("move", [:number(7), :string("up")])
-  expect summary_of(value, 80, describe)
-    == :branch(Branch { kind: :tuple, opening: "move(", count: 2 })
+  expect summary_of(value, 80, describe) is :branch(branch)
+    and branch == Branch { kind: :tuple, opening: "move(", count: 2 }
   child = try child_of(value, 1, describe)
   expect excerpt_of(child.value, 80, describe) == :whole(`"up"`)
   expect child_of(value, 2, describe) is none and child_of(child.value, 0, describe) is none

@@ -1,0 +1,122 @@
+// What a value looks like with no budget, and what an omission hides. This is only for claims. It's
+// worked out from `describe` alone, and knows nothing of how a preview is measured or laid out.
+
+part proofs/model
+
+import ./drafts { Omission, Unit }
+import ./spelling
+import ./view { Child, Shape, Sketch, View }
+
+// A value may be endless, so it's only written to this depth, which no preview can reach.
+pub const deepest = 1 << 56
+
+// The value that a path leads to, with its key.
+pub spec fn part_at<T: Copy, E>(
+  root: T,
+  path: [Int],
+  describe: fn(take T, View) -> Shape<T> fails E,
+) -> Child<T>? {
+  index = path.last() else return Child { label: "", value: root }
+  parent = try part_at(root, path[..path.size - 1], describe)
+  if 0 <= index <= 1 << 56 { view.child_at(parent.value, index, describe) } else { none }
+}
+
+pub spec fn label_at<T: Copy, E>(
+  root: T,
+  path: [Int],
+  describe: fn(take T, View) -> Shape<T> fails E,
+) -> [u8] {
+  if part_at(root, path, describe) is some(found) { found.label.bytes } else { [] }
+}
+
+pub spec fn sketch_at<T: Copy, E>(
+  root: T,
+  path: [Int],
+  describe: fn(take T, View) -> Shape<T> fails E,
+) -> Sketch {
+  found = part_at(root, path, describe) else return :missing
+  view.sketch_of(found.value, describe)
+}
+
+// The value at a path, with its key, and with nothing left out.
+pub spec fn in_full<T: Copy, E>(
+  root: T,
+  path: [Int],
+  describe: fn(take T, View) -> Shape<T> fails E,
+) -> [u8] {
+  opaque
+
+  decreases (max(deepest - path.size, 0), 1, 0)
+
+  label_at(root, path, describe) + match sketch_at(root, path, describe) {
+    :leaf(letters) => spelling.spelled(letters.chars, letters.is_quoted)
+    :branch(branch) =>
+      branch.opening.bytes + items(root, path, 0, branch.count, describe) + branch.kind.closer.bytes
+    :missing => []
+  }
+}
+
+// Some of a branch's children in full, with separators between them.
+pub spec fn items<T: Copy, E>(
+  root: T,
+  path: [Int],
+  first: Int,
+  end: Int,
+  describe: fn(take T, View) -> Shape<T> fails E,
+) -> [u8] {
+  opaque
+
+  decreases (max(deepest - path.size, 0), 0, max(end - first, 0))
+
+  if end <= first or path.size >= deepest { return [] }
+  last = in_full(root, path + [end - 1], describe)
+  if end == first + 1 {
+    last
+  } else {
+    items(root, path, first, end - 1, describe) + ", ".bytes + last
+  }
+}
+
+// What an omission says that it hides.
+pub spec fn hidden<T: Copy, E>(
+  root: T,
+  path: [Int],
+  unit: Unit,
+  first: Int,
+  end: Int,
+  describe: fn(take T, View) -> Shape<T> fails E,
+) -> [u8]? {
+  match (unit, sketch_at(root, path, describe)) {
+    (:value, _) if first == 0 and end == 1 => in_full(root, path, describe)
+    (:items, :branch(branch)) if 0 <= first < end <= branch.count =>
+      items(root, path, first, end, describe)
+    (:characters, :leaf(letters)) if 0 < first < end < letters.chars.size =>
+      spelling.contents(letters.chars[first..end], letters.is_quoted)
+    else => none
+  }
+}
+
+// A preview with each marker replaced by what its omission says that it hides. In a cut string, the
+// two quotes that touch the marker go too. It's none if an omission names something that isn't
+// there.
+pub spec fn restored<T: Copy, E>(
+  text: [u8],
+  omissions: [Omission],
+  root: T,
+  describe: fn(take T, View) -> Shape<T> fails E,
+) -> [u8]? {
+  opaque
+
+  last = omissions.last() else return text
+  quote = Int(
+    last.unit is :characters
+      and sketch_at(root, last.path, describe) is :leaf(letters)
+      and letters.is_quoted
+  )
+  (start, end) = (last.marker_start - quote, last.marker_end + quote)
+  if not (0 <= start <= end <= text.size) { return none }
+
+  before = try restored(text[..start], omissions[..omissions.size - 1], root, describe)
+  middle = try hidden(root, last.path, last.unit, last.first, last.first + last.count, describe)
+  before + middle + text[end..]
+}
