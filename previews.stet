@@ -6,8 +6,9 @@ pub module
 import ./src/balance { is_balanced }
 import ./src/drafts { are_marked }
 import ./src/expansion
+import ./src/model { in_full, restored }
 import ./src/printer
-import ./src/view
+import ./src/view { is_steady }
 
 pub type View = view.View
 pub type Shape<T> = view.Shape<T>
@@ -30,6 +31,11 @@ pub fn preview<T: Copy, E>(
   claim if succeeds { result.text.char_count() <= budget }
   claim if succeeds { is_balanced(result.text) }
   claim if succeeds { are_marked(result.text, result.omissions, budget) }
+
+  // Putting back what each omission says that it hides gives the whole value.
+  claim if succeeds and is_steady(describe) {
+    restored(result.text, result.omissions, value, describe) == in_full(value, [], describe)
+  }
 
   printer.print(value, budget, drafts.value_gap, describe)
 }

@@ -102,6 +102,7 @@ pub fn Draft.mark(edit self, take path: List<Size>, gap: Gap, has_room: Bool = t
   proved require has_room or may_be_blank(gap.unit, gap.count, @budget)
   claim @text == old @text + if has_room { spelling.marker_bytes(gap.count) } else { [] }
   claim @budget == old @budget and @closers == old @closers
+  claim @has_listed(path, gap, old self)
 
   proof {
     spelling.marker_is_balanced(gap.count)
@@ -112,6 +113,16 @@ pub fn Draft.mark(edit self, take path: List<Size>, gap: Gap, has_room: Bool = t
   marker_start = @text.size
   if has_room { @text.add(spelling.marker(count)) }
   @omissions.push(Omission { path, unit, first, count, marker_start, marker_end: @text.size })
+}
+
+// It has one more omission than `before`, whose marker is all that has been written since.
+pub spec fn Draft.has_listed(self, path: [Int], gap: Gap, before: Draft) -> Bool {
+  last = @omissions.last() else return false
+  @omissions == before.omissions + [last]
+    and last.path == path
+    and (last.unit, last.first, last.count) == (gap.unit, gap.first, gap.count)
+    and last.marker_start == before.text.size
+    and last.marker_end == @text.size
 }
 
 pub fn Draft.finish(take self) -> Preview { Preview { text: @text, omissions: @omissions } }

@@ -2,9 +2,13 @@
 // its brackets, its gaps and its children, and each child is given room for when its turn comes.
 // That room is held back until then, as is the room for every closing bracket.
 
+part proofs/printer
+
 import ./balance { is_balanced }
 import ./drafts { Draft, Gap, Preview, are_marked, value_gap }
+import ./excerpts { Excerpt }
 import ./layout
+import ./model
 import ./outline { NodeId, Outline }
 import ./rows { Piece }
 import ./spelling { Width }
@@ -23,25 +27,10 @@ fn Job.width(self) -> Width {
   }
 }
 
-spec fn held_by(job: Job) -> Int {
-  match job {
-    :separate => 2
-    :close(_) => 1
-    :mark(_, gap) => spelling.marker_chars(gap.count)
-    :open(_, room) => room
-  }
-}
+// A job whose first `written` characters are in the text, and the jobs that write the rest.
+type Started { written: Width, jobs: List<Job> = [] }
 
-spec fn total_width(jobs: [Job]) -> Int { jobs.sum(job => held_by(job)) }
-
-spec fn closers_of(jobs: [Job]) -> [u8] {
-  jobs.flat_map(job => if job is :close(kind) { [kind.closer[0]] } else { [] })
-}
-
-// A node whose first `written` characters are in the text, and the jobs that write the rest.
-type Opened { written: Width, jobs: List<Job> = [] }
-
-fn Opened.width(self) -> Width {
+fn Started.width(self) -> Width {
   claim result == @written + total_width(@jobs)
 
   @written + @jobs.sum(job => job.width())
@@ -57,70 +46,150 @@ pub fn print<T: Copy, E>(
   claim if succeeds { result.text.char_count() <= budget }
   claim if succeeds { is_balanced(result.text) }
   claim if succeeds { are_marked(result.text, result.omissions, budget) }
+  claim if succeeds and view.is_steady(describe) and root_gap == value_gap {
+    model.restored(result.text, result.omissions, value, describe)
+      == model.in_full(value, [], describe)
+  }
 
   // Even in a tiny budget, a leaf is measured far enough to tell whether it's small.
   var tree = Outline.new(value, max(budget, layout.small_width), describe)
   var draft = Draft.new(budget)
-  root = open(edit tree, edit draft, outline.root, budget, describe)
-    else hide(edit draft, [], root_gap, budget)
-
-  // The next job is the last. `spare` is the room that's neither written nor held for a job.
-  var jobs = root.jobs.reversed(), spare: Width = budget - root.width()
-  while jobs.pop() is some(job) {
-    invariant draft.text.char_count() + total_width(jobs) + spare == budget
-    invariant draft.budget == budget and draft.closers == closers_of(jobs)
-
-    match job {
-      :separate => draft.write(rows.separator)
-      :close(kind) => draft.close(kind)
-      :mark(id, gap) => draft.mark(tree.path(id), gap)
-      :open(id, held) => {
-        // What earlier nodes couldn't use is handed on.
-        room = held + spare
-        opened = open(edit tree, edit draft, id, room, describe)
-          else hide(edit draft, tree.path(id), value_gap, room)
-        spare = room - opened.width()
-        jobs.append(opened.jobs.reversed())
-      }
-    }
-  }
-
+  proof unfold model.restored(draft.text, draft.omissions, tree.whole, describe)
+  root = open(edit tree, edit draft, outline.root, budget, root_gap, describe)
+  finish(edit tree, edit draft, root.jobs.reversed(), spare: budget - root.width(), describe)
   draft.finish()
 }
 
-// Writes the start of a node. Returns none, and writes nothing, if the room is too small for it.
+// Does the jobs, last first, and those that they lead to. `spare` is the room that's neither
+// written nor held for a job.
+fn finish<T: Copy, E>(
+  edit tree: Outline<T>,
+  edit draft: Draft,
+  take jobs: List<Job>,
+  take spare: Width,
+  describe: fn(take T, View) -> Shape<T> fails E,
+) fails E {
+  proved require can_finish(draft, jobs, spare, tree.nodes.size)
+  claim draft.budget == old draft.budget and identical(tree.whole, old tree.whole)
+  claim if succeeds {
+    draft.text.char_count() <= draft.budget and draft.closers.is_empty()
+  }
+
+  spec goal = completed(old draft, (old jobs).reversed(), old tree, describe)
+  spec is_sound = (old tree).is_true(describe) and goal is not none
+  claim if succeeds and is_sound { completed(draft, [], tree, describe) == goal }
+
+  while jobs.pop() is some(job) {
+    invariant can_finish(draft, jobs, spare, tree.nodes.size)
+    invariant draft.budget == old draft.budget and identical(tree.whole, old tree.whole)
+    invariant if is_sound { tree.is_true(describe) }
+    invariant if is_sound { completed(draft, jobs.reversed(), tree, describe) == goal }
+
+    spec (before, known) = (draft, tree)
+
+    // What earlier nodes couldn't use is handed on.
+    room = job.width() + spare
+    started = start(edit tree, edit draft, job, room, describe)
+    proof if is_sound {
+      job_is_done(job, jobs, started.jobs, before, draft, known, tree, describe)
+    }
+
+    spare = room - started.width()
+    jobs.append(started.jobs.reversed())
+  }
+}
+
+fn start<T: Copy, E>(
+  edit tree: Outline<T>,
+  edit draft: Draft,
+  job: Job,
+  room: Width,
+  describe: fn(take T, View) -> Shape<T> fails E,
+) -> Started fails E {
+  proved require are_about([job], tree.nodes.size) and held_by(job) <= room
+  proved require if job is :close(kind) { draft.closers.last() == kind.closer[0] }
+  claim tree.keeps(old tree)
+  claim tree.stays_true(old tree, describe)
+  claim if succeeds {
+    is_within(old draft, draft, result, room, tree.nodes.size, closers_of([job]))
+  }
+
+  claim if succeeds and (old tree).is_true(describe) {
+    carries_out(job, old draft, draft, result.jobs, tree, describe)
+  }
+
+  match job {
+    :open(id, _) => return open(edit tree, edit draft, id, room, value_gap, describe)
+    :separate => {
+      proof model.restores_more(draft.text, ", ", draft.omissions, tree.whole, describe)
+      draft.write(rows.separator)
+    }
+    :close(kind) => {
+      proof model.restores_more(draft.text, kind.closer, draft.omissions, tree.whole, describe)
+      draft.close(kind)
+    }
+    :mark(id, gap) => {
+      draft.mark(tree.path(id), gap)
+      proof marker_is_restored(old draft, draft, tree.nodes[id].path, gap, tree.whole, describe)
+    }
+  }
+
+  Started { written: job.width() }
+}
+
+// Writes the start of a node. If the room is too small for that, it's all hidden, as `whole_gap`.
 fn open<T: Copy, E>(
   edit tree: Outline<T>,
   edit draft: Draft,
   id: NodeId,
   room: Width,
+  whole_gap: Gap,
   describe: fn(take T, View) -> Shape<T> fails E,
-) -> Opened? fails E {
-  claim if succeeds { is_within(old draft, draft, result, room) }
+) -> Started fails E {
+  require id < tree.nodes.size
 
-  match tree.nodes[id].summary {
+  proved require whole_gap.unit is :value or room == draft.budget
+  claim tree.keeps(old tree)
+  claim tree.stays_true(old tree, describe)
+  claim if succeeds {
+    is_within(old draft, draft, result, room, tree.nodes.size, closed: [])
+  }
+
+  claim if succeeds and (old tree).is_true(describe) and whole_gap == value_gap {
+    carries_out(:open(id, room), old draft, draft, result.jobs, tree, describe)
+  }
+
+  started = match tree.nodes[id].summary {
     :leaf(_) => open_leaf(tree, edit draft, id, room, describe)
     :branch(branch) => open_branch(edit tree, edit draft, id, branch, room, describe)
   }
+
+  started else {
+    // The omission is listed even if there's no room for its marker.
+    width = spelling.marker_width(whole_gap.count)
+    draft.mark(tree.path(id), whole_gap, has_room: width <= room)
+    proof marker_is_restored(old draft, draft, tree.nodes[id].path, whole_gap, tree.whole, describe)
+    Started { written: if width <= room { width } else { 0 } }
+  }
 }
 
-// What was written, and what's held for the jobs, are together no wider than `room`.
-spec fn is_within(before: Draft, after: Draft, outcome: Opened?, room: Int) -> Bool {
-  opened = outcome else return identical(after, before)
-  after.budget == before.budget
-    and after.text.char_count() == before.text.char_count() + opened.written
-    and after.closers == before.closers + closers_of(opened.jobs.reversed())
-    and opened.written + total_width(opened.jobs) <= room
-}
-
+// Returns none, and writes nothing, if the room is too small. So does `open_branch`.
 fn open_leaf<T: Copy, E>(
   tree: Outline<T>,
   edit draft: Draft,
   id: NodeId,
   room: Width,
   describe: fn(take T, View) -> Shape<T> fails E,
-) -> Opened? fails E {
-  claim if succeeds { is_within(old draft, draft, result, room) }
+) -> Started? fails E {
+  require id < tree.nodes.size
+
+  claim if succeeds {
+    is_within(old draft, draft, result, room, tree.nodes.size, closed: [])
+  }
+
+  claim if succeeds and tree.is_true(describe) and result is some(started) {
+    carries_out(:open(id, room), old draft, draft, started.jobs, tree, describe)
+  }
 
   node = tree.nodes[id]
   label_width = node.label.char_count()
@@ -136,7 +205,8 @@ fn open_leaf<T: Copy, E>(
     }
   }
 
-  Opened { written: label_width + excerpt.char_count() }
+  proof excerpt_is_restored(old draft, draft, excerpt, tree.whole, node.path, describe)
+  Started { written: label_width + excerpt.char_count() }
 }
 
 fn open_branch<T: Copy, E>(
@@ -146,18 +216,40 @@ fn open_branch<T: Copy, E>(
   branch: Branch,
   room: Width,
   describe: fn(take T, View) -> Shape<T> fails E,
-) -> Opened? fails E {
-  proved require balance.leaves_open(branch.opening, branch.kind.closer)
-  claim if succeeds { is_within(old draft, draft, result, room) }
+) -> Started? fails E {
+  require id < tree.nodes.size
 
+  proved require tree.nodes[id].summary == :branch(branch)
+  claim tree.keeps(old tree)
+  claim tree.stays_true(old tree, describe)
+  claim if succeeds {
+    is_within(old draft, draft, result, room, tree.nodes.size, closed: [])
+  }
+
+  claim if succeeds and (old tree).is_true(describe) and result is some(started) {
+    carries_out(:open(id, room), old draft, draft, started.jobs, tree, describe)
+  }
+
+  spec node = tree.nodes[id]
   label_width = tree.nodes[id].label.char_count()
   inner_room = try Width.of(room - label_width - branch.frame_width())
   row = try layout.lay_out(edit tree, id, branch, inner_room, describe)
   var jobs = row_jobs(edit tree, id, row.in_order(), describe)
   jobs.push(:close(branch.kind))
+  proof {
+    model.restores_more(
+      draft.text,
+      node.label + branch.opening,
+      draft.omissions,
+      tree.whole,
+      describe,
+    )
+    unfold model.in_full(tree.whole, node.path, describe)
+  }
+
   draft.write(tree.nodes[id].label)
   draft.open(branch)
-  Opened { written: label_width + branch.opening.char_count(), jobs }
+  Started { written: label_width + branch.opening.char_count(), jobs }
 }
 
 fn row_jobs<T: Copy, E>(
@@ -166,31 +258,53 @@ fn row_jobs<T: Copy, E>(
   pieces: [Piece],
   describe: fn(take T, View) -> Shape<T> fails E,
 ) -> List<Job> fails E {
-  proved require every piece in pieces { piece.is_sound() }
-  claim if succeeds { total_width(result) == rows.joined_width(pieces) }
-  claim if succeeds { closers_of(result.reversed()) == [] }
+  require id < tree.nodes.size
 
+  spec node = (old tree).nodes[id]
+  proved require every piece in pieces { piece.is_sound() }
+  proved require node.summary is :branch(branch) and rows.are_consecutive(pieces, branch.count)
+  claim tree.keeps(old tree)
+  claim tree.stays_true(old tree, describe)
+  claim if succeeds { total_width(result) == rows.joined_width(pieces) }
+  claim if succeeds {
+    closers_of(result.reversed()) == [] and are_about(result, tree.nodes.size)
+  }
+
+  claim if succeeds and (old tree).is_true(describe) {
+    mean_items(result, node.path, rows.end_before(pieces, pieces.size), tree, describe)
+  }
+
+  proof rows.pieces_are_within(pieces)
   var jobs = List<Job>()
   for at, piece in pieces {
+    invariant tree.keeps(old tree) and are_about(jobs, tree.nodes.size)
+    invariant tree.stays_true(old tree, describe)
     invariant total_width(jobs) == rows.joined_width(pieces[..at])
+    invariant if (old tree).is_true(describe) {
+      mean_items(jobs, node.path, rows.end_before(pieces, at), tree, describe)
+    }
+
+    spec before = tree
+    job: Job = if piece.is_gap {
+      :mark(id, Gap { unit: :items, first: piece.first, count: piece.count })
+    } else {
+      :open(tree.child(id, piece.first, describe), piece.width)
+    }
+
+    spec end = piece.first + piece.count
+    prove if (old tree).is_true(describe) {
+      meaning_of(job, tree, describe)
+        == model.items(tree.whole, node.path, piece.first, end, describe)
+    }
+
+    proof {
+      meaning_is_kept(jobs, before, tree, describe)
+      one_more_piece(jobs, job, node.path, piece.first, end, tree, describe)
+    }
 
     if at > 0 { jobs.push(:separate) }
-    if piece.is_gap {
-      jobs.push(:mark(id, Gap { unit: :items, first: piece.first, count: piece.count }))
-    } else {
-      jobs.push(:open(tree.child(id, piece.first, describe), piece.width))
-    }
+    jobs.push(job)
   }
 
   jobs
-}
-
-// The omission is listed even if there's no room for its marker.
-fn hide(edit draft: Draft, take path: List<Size>, gap: Gap, room: Width) -> Opened {
-  proved require gap.unit is :value or room == draft.budget
-  claim is_within(old draft, draft, result, room)
-
-  width = spelling.marker_width(gap.count)
-  draft.mark(path, gap, has_room: width <= room)
-  Opened { written: if width <= room { width } else { 0 } }
 }

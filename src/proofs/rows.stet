@@ -33,3 +33,10 @@ proof fn sorted_are_consecutive(pieces: [Piece], child_count: Size) {
     sorted_are_consecutive(before, last.first)
   }
 }
+
+pub proof fn pieces_are_within(pieces: [Piece]) {
+  require every at, piece in pieces { piece.first == end_before(pieces, at) }
+  claim every piece in pieces { piece.first + piece.count <= end_before(pieces, pieces.size) }
+
+  if pieces.size > 0 { pieces_are_within(pieces[..pieces.size - 1]) }
+}

@@ -58,3 +58,13 @@ proof fn bare_decodes(chars: [Char]) {
     utf8_push(contents(chars[..chars.size - 1], false), Int(last))
   }
 }
+
+pub proof fn contents_split(chars: [Char], first: Int, end: Int, is_quoted: Bool) {
+  require 0 <= first <= end <= chars.size
+  claim contents(chars, is_quoted)
+    == contents(chars[..first], is_quoted)
+      + contents(chars[first..end], is_quoted)
+      + contents(chars[end..], is_quoted)
+
+  prove chars == chars[..first] + chars[first..end] + chars[end..]
+}

@@ -1,0 +1,271 @@
+// What the printer's jobs stand for, and why doing one keeps a preview's meaning.
+
+part of printer
+
+spec fn held_by(job: Job) -> Int {
+  match job {
+    :separate => 2
+    :close(_) => 1
+    :mark(_, gap) => spelling.marker_chars(gap.count)
+    :open(_, room) => room
+  }
+}
+
+spec fn total_width(jobs: [Job]) -> Int { jobs.sum(job => held_by(job)) }
+
+spec fn closers_of(jobs: [Job]) -> [u8] {
+  jobs.flat_map(job => if job is :close(kind) { [kind.closer[0]] } else { [] })
+}
+
+// What was written, and what's held for the jobs, are together no wider than `room`. Each
+// bracket that was opened has a job to close it.
+spec fn is_within(
+  before: Draft,
+  after: Draft,
+  outcome: Started?,
+  room: Int,
+  node_count: Int,
+  closed: [u8],
+) -> Bool {
+  started = outcome else return identical(after, before)
+  after.budget == before.budget
+    and after.text.char_count() == before.text.char_count() + started.written
+    and after.closers + closed == before.closers + closers_of(started.jobs.reversed())
+    and started.written + total_width(started.jobs) <= room
+    and are_about(started.jobs, node_count)
+}
+
+spec fn are_about(jobs: [Job], node_count: Int) -> Bool {
+  every job in jobs {
+    if job is :mark(id, _) | :open(id, _) { id < node_count }
+  }
+}
+
+// The jobs, which are done last first, close the draft's brackets and keep within its budget.
+spec fn can_finish(draft: Draft, jobs: [Job], spare: Int, node_count: Int) -> Bool {
+  draft.text.char_count() + total_width(jobs) + spare == draft.budget
+    and draft.closers == closers_of(jobs)
+    and are_about(jobs, node_count)
+}
+
+// What a job would write if nothing had to be left out.
+spec fn meaning_of<T: Copy, E>(
+  job: Job,
+  tree: Outline<T>,
+  describe: fn(take T, View) -> Shape<T> fails E,
+) -> [u8]? {
+  match job {
+    :separate => ", ".bytes
+    :close(kind) => kind.closer.bytes
+    :mark(id, gap) => {
+      if gap.unit is not :items { return none }
+      path = (try tree.nodes.get(id)).path
+      model.hidden(tree.whole, path, gap.unit, gap.first, gap.first + gap.count, describe)
+    }
+    :open(id, _) => model.in_full(tree.whole, (try tree.nodes.get(id)).path, describe)
+  }
+}
+
+spec fn meaning<T: Copy, E>(
+  jobs: [Job],
+  tree: Outline<T>,
+  describe: fn(take T, View) -> Shape<T> fails E,
+) -> [u8] {
+  jobs.flat_map(job => meaning_of(job, tree, describe) else [])
+}
+
+spec fn have_meanings<T: Copy, E>(
+  jobs: [Job],
+  tree: Outline<T>,
+  describe: fn(take T, View) -> Shape<T> fails E,
+) -> Bool {
+  every job in jobs { meaning_of(job, tree, describe) is not none }
+}
+
+// The draft with its omissions put back, followed by what the jobs mean.
+spec fn completed<T: Copy, E>(
+  draft: Draft,
+  jobs: [Job],
+  tree: Outline<T>,
+  describe: fn(take T, View) -> Shape<T> fails E,
+) -> [u8]? {
+  opaque
+
+  if not have_meanings(jobs, tree, describe) { return none }
+  (try model.restored(draft.text, draft.omissions, tree.whole, describe))
+    + meaning(jobs, tree, describe)
+}
+
+// What has been written since `before`, and the jobs, together mean just what `job` does.
+spec fn carries_out<T: Copy, E>(
+  job: Job,
+  before: Draft,
+  after: Draft,
+  jobs: [Job],
+  tree: Outline<T>,
+  describe: fn(take T, View) -> Shape<T> fails E,
+) -> Bool {
+  if model.restored(before.text, before.omissions, tree.whole, describe) is some(done)
+      and meaning_of(job, tree, describe) is some(more) {
+    completed(after, jobs, tree, describe) == done + more
+  }
+}
+
+// The jobs mean a branch's children up to `end`.
+spec fn mean_items<T: Copy, E>(
+  jobs: [Job],
+  path: [Int],
+  end: Int,
+  tree: Outline<T>,
+  describe: fn(take T, View) -> Shape<T> fails E,
+) -> Bool {
+  have_meanings(jobs, tree, describe)
+    and meaning(jobs, tree, describe) == model.items(tree.whole, path, 0, end, describe)
+}
+
+proof fn one_more_piece<T: Copy, E>(
+  jobs: [Job],
+  job: Job,
+  path: [Int],
+  first: Int,
+  end: Int,
+  tree: Outline<T>,
+  describe: fn(take T, View) -> Shape<T> fails E,
+) {
+  require 0 <= first < end, path.size < model.deepest
+  claim if mean_items(jobs, path, first, tree, describe)
+      and meaning_of(job, tree, describe) == model.items(tree.whole, path, first, end, describe) {
+    mean_items(
+      if first > 0 { jobs + [Job.separate, job] } else { jobs + [job] },
+      path,
+      end,
+      tree,
+      describe,
+    )
+  }
+
+  if first > 0 { model.items_join(tree.whole, path, first, end, describe) }
+}
+
+// The draft has gained a label and an excerpt, and the excerpt's omission if it's cut.
+spec fn has_excerpt(
+  before: Draft,
+  after: Draft,
+  label: [u8],
+  excerpt: Excerpt,
+  path: [Int],
+) -> Bool {
+  match excerpt {
+    :whole(text) => after.has_added(label + text, before)
+    :cut(cut) => after.omissions.last() is some(last)
+      and after.omissions == before.omissions + [last]
+      and after.text
+        == before.text + label + cut.head + spelling.marker_bytes(last.count) + cut.tail
+      and last.path == path
+      and last.unit is :characters
+      and last.first == cut.first_hidden
+      and last.count == cut.hidden_count
+      and last.marker_start == before.text.size + label.size + cut.head.size
+      and last.marker_end == after.text.size - cut.tail.size
+  }
+}
+
+proof fn excerpt_is_restored<T: Copy, E>(
+  before: Draft,
+  after: Draft,
+  excerpt: Excerpt,
+  root: T,
+  path: [Int],
+  describe: fn(take T, View) -> Shape<T> fails E,
+) {
+  spec label = model.label_at(root, path, describe)
+  claim if has_excerpt(before, after, label, excerpt, path)
+      and model.sketch_at(root, path, describe) is :leaf(letters)
+      and excerpt.is_of(letters.chars, letters.is_quoted)
+      and model.restored(before.text, before.omissions, root, describe) is some(done) {
+    model.restored(after.text, after.omissions, root, describe)
+      == done + model.in_full(root, path, describe)
+  }
+
+  unfold model.in_full(root, path, describe)
+  if excerpt is :whole(text) {
+    model.restores_more(before.text, label + text, before.omissions, root, describe)
+  }
+
+  if excerpt is :cut(cut)
+      and model.sketch_at(root, path, describe) is :leaf(letters)
+      and excerpt.is_of(letters.chars, letters.is_quoted) {
+    head = spelling.contents(letters.chars[..cut.first_hidden], letters.is_quoted)
+    quote: [u8] = if letters.is_quoted { ['"'] } else { [] }
+    model.restores_more(before.text, label + quote + head, before.omissions, root, describe)
+    spelling.contents_split(
+      letters.chars,
+      cut.first_hidden,
+      cut.first_hidden + cut.hidden_count,
+      letters.is_quoted,
+    )
+    unfold model.restored(after.text, after.omissions, root, describe)
+  }
+}
+
+proof fn meaning_is_kept<T: Copy, E>(
+  jobs: [Job],
+  before: Outline<T>,
+  after: Outline<T>,
+  describe: fn(take T, View) -> Shape<T> fails E,
+) {
+  require after.keeps(before), are_about(jobs, before.nodes.size)
+  claim meaning(jobs, after, describe) == meaning(jobs, before, describe)
+  claim have_meanings(jobs, after, describe) == have_meanings(jobs, before, describe)
+
+  prove every job in jobs {
+    meaning_of(job, after, describe) == meaning_of(job, before, describe)
+  }
+}
+
+proof fn job_is_done<T: Copy, E>(
+  job: Job,
+  waiting: [Job],
+  added: [Job],
+  before: Draft,
+  after: Draft,
+  known: Outline<T>,
+  tree: Outline<T>,
+  describe: fn(take T, View) -> Shape<T> fails E,
+) {
+  spec goal = completed(before, (waiting + [job]).reversed(), known, describe)
+
+  require tree.keeps(known), are_about(waiting + [job], known.nodes.size)
+  require goal is not none, carries_out(job, before, after, added, tree, describe)
+
+  claim completed(after, (waiting + added.reversed()).reversed(), tree, describe) == goal
+
+  meaning_is_kept(waiting.reversed(), known, tree, describe)
+  prove meaning_of(job, tree, describe) == meaning_of(job, known, describe)
+  prove (waiting + [job]).reversed() == [job] + waiting.reversed()
+  prove (waiting + added.reversed()).reversed() == added + waiting.reversed()
+  unfold completed(before, [job] + waiting.reversed(), known, describe)
+  unfold completed(after, added, tree, describe)
+  unfold completed(after, added + waiting.reversed(), tree, describe)
+}
+
+proof fn marker_is_restored<T: Copy, E>(
+  before: Draft,
+  after: Draft,
+  path: [Int],
+  gap: Gap,
+  root: T,
+  describe: fn(take T, View) -> Shape<T> fails E,
+) {
+  require after.has_listed(path, gap, before), before.text.bytes.is_prefix_of(after.text)
+  claim if gap.unit is not :characters
+      and model.restored(before.text, before.omissions, root, describe) is some(done)
+      and model.hidden(root, path, gap.unit, gap.first, gap.first + gap.count, describe)
+        is some(more) {
+    model.restored(after.text, after.omissions, root, describe) == done + more
+  }
+
+  prove after.omissions[..after.omissions.size - 1] == before.omissions
+
+  unfold model.restored(after.text, after.omissions, root, describe)
+}
