@@ -77,6 +77,31 @@ pub spec fn items<T: Copy, E>(
   }
 }
 
+pub spec fn full_width<T: Copy, E>(
+  root: T,
+  path: [Int],
+  describe: fn(take T, View) -> Shape<T> fails E,
+) -> Int {
+  opaque
+
+  claim result >= 0
+
+  in_full(root, path, describe).char_count()
+}
+
+// The widths of a branch's first children in full, without separators.
+pub spec fn children_width<T: Copy, E>(
+  root: T,
+  path: [Int],
+  count: Int,
+  describe: fn(take T, View) -> Shape<T> fails E,
+) -> Int {
+  claim result >= 0
+
+  if count <= 0 { return 0 }
+  children_width(root, path, count - 1, describe) + full_width(root, path + [count - 1], describe)
+}
+
 // What an omission says that it hides.
 pub spec fn hidden<T: Copy, E>(
   root: T,

@@ -4,10 +4,12 @@
 // value's size. What each measurement learns is kept. Otherwise every level of a deep value would
 // measure all the levels below it again.
 
+part proofs/outline
+
 import ./balance { is_balanced }
 import ./model
 import ./rows { separator }
-import ./spelling { Width }
+import ./spelling { Width, is_exact_up_to }
 import ./view { Child, Shape, Summary, View }
 
 pub type NodeId = Size
@@ -30,9 +32,10 @@ pub type Node<T> {
   is_measured: Bool,
 }
   claim is_balanced(@label) and @summary.is_balanced()
+  claim @is_measured or @summary is :branch(_)
 
 pub type Outline<T> {
-  budget: Size,
+  pub readonly budget: Size,
   pub readonly nodes: List<Node<T>>,
   ids: Map<Place, NodeId>,
 
@@ -49,21 +52,26 @@ pub type Outline<T> {
     }
   }
 
-// Each node is what `describe` says is at its path.
+// Each node is what `describe` says is at its path, and what's known of its width is right.
 pub spec fn Outline.is_true<T: Copy, E>(
   self,
   describe: fn(take T, View) -> Shape<T> fails E,
 ) -> Bool {
-  view.is_steady(describe) and every node in @nodes { node.is_true(@whole, describe) }
+  view.is_steady(describe) and every node in @nodes { node.is_true(@whole, @budget, describe) }
 }
 
 pub spec fn Node.is_true<T: Copy, E>(
   self,
   whole: T,
+  budget: Int,
   describe: fn(take T, View) -> Shape<T> fails E,
 ) -> Bool {
   identical(model.part_at(whole, @path, describe), Child { label: @label, value: @value })
     and view.sketch_of(@value, describe) == @summary.sketch()
+    and @width <= model.full_width(whole, @path, describe)
+    and if @is_measured {
+      is_exact_up_to(budget, @width, model.full_width(whole, @path, describe))
+    }
 }
 
 pub spec fn Outline.stays_true<T: Copy, E>(
@@ -83,7 +91,7 @@ pub spec fn Outline.keeps(self, before: Outline<T>) -> Bool {
 }
 
 // A branch that's being measured. `start` is the running total just before it.
-type Visit { id: NodeId, start: Width, next_child: Size }
+type Visit { id: NodeId, start: Width, next_child: Size, path: ProofOnly<List<Size>> }
 
 pub fn Outline.new<T: Copy, E>(
   take value: T,
@@ -91,10 +99,12 @@ pub fn Outline.new<T: Copy, E>(
   describe: fn(take T, View) -> Shape<T> fails E,
 ) -> Outline<T> fails E {
   claim if succeeds { identical(result.whole, value) and result.nodes.size == 1 }
+  claim if succeeds { result.budget == budget }
   claim if succeeds and view.is_steady(describe) { result.is_true(describe) }
 
   whole: ProofOnly<T> = proof_only(value)
   node = new_node(Child { label: "", value }, none, proof_only([]), budget, describe)
+  proof model.width_adds_up(whole, [], describe)
   Outline { budget, nodes: [node], ids: Map(), whole }
 }
 
@@ -145,6 +155,7 @@ pub fn Outline.child<T: Copy, E>(
 
   child = view.child_of(@nodes[parent].value, index, describe)
     else panic("`describe` changed its answer about a value")
+  proof model.width_adds_up(@whole, @nodes[parent].path + [index], describe)
   id = @nodes.size
   @nodes.push(new_node(child, place, proof_only(@nodes[parent].path + [index]), @budget, describe))
   @ids[place] = id
@@ -182,6 +193,9 @@ pub fn Outline.width<T: Copy, E>(
   claim @keeps(old self)
   claim @stays_true(old self, describe)
 
+  spec exact = min(model.full_width(old @whole, (old @nodes)[id].path, describe), cap)
+  claim if succeeds and (old self).is_true(describe) { is_exact_up_to(@budget, result, exact) }
+
   // Going twice as far as was asked also answers the questions that follow about its children.
   if not @nodes[id].is_measured and @nodes[id].width < cap { @measure(id, 2 * cap, describe) }
   min(@nodes[id].width, cap)
@@ -197,33 +211,79 @@ fn Outline.measure<T: Copy, E>(
 ) fails E {
   require id < @nodes.size
 
+  spec was_true = (old self).is_true(describe)
+  proved require not @nodes[id].is_measured
   claim @keeps(old self)
   claim @stays_true(old self, describe)
+  claim if succeeds { @nodes[id].is_measured or @nodes[id].width >= cap }
 
-  var visits: List<Visit> = [Visit { id, start: 0, next_child: 0 }]
+  var visits: List<Visit> = [Visit { id, start: 0, next_child: 0, path: @nodes[id].path }]
   var total = own_width(@nodes[id].label, @nodes[id].summary)
+  proof if was_true {
+    visit_starts([], visits[0], total, @whole, @budget, cap, describe)
+  }
+
   while total < cap and visits.pop() is some(visit) {
     invariant @keeps(old self)
     invariant @stays_true(old self, describe)
+    invariant every open in visits { open.id < @nodes.size and open.path == @nodes[open.id].path }
+    invariant every open in visits { open.start <= total }
+    invariant if visits.first() is some(first) {
+      first.id == id and first.start == 0
+    } else {
+      @nodes[id].is_measured
+    }
 
-    if visit.next_child == @nodes[visit.id].child_count() {
+    invariant if was_true {
+      are_counted(visits, total, total >= cap, @whole, @budget, describe)
+    }
+
+    if visit.next_child >= @nodes[visit.id].child_count() {
+      proof if was_true { visit_ends(visits, visit, total, @whole, @budget, describe) }
       @nodes[visit.id].width = total - visit.start
       @nodes[visit.id].is_measured = true
       continue
     }
 
-    visits.push(Visit { ..visit, next_child: visit.next_child + 1 })
+    next = Visit { ..visit, next_child: visit.next_child + 1 }
+    proof if was_true {
+      visit_moves_on(visits, visit, next, total, @whole, @budget, describe)
+    }
+
+    visits.push(next)
     child_id = @child(visit.id, visit.next_child, describe)
     child = @nodes[child_id]
+    start = total
     if child.is_measured or total + child.width >= cap {
       total += child.width
+      proof if was_true {
+        child_is_added(visits, child.path, start, total, total >= cap, @whole, @budget, describe)
+      }
     } else {
-      visits.push(Visit { id: child_id, start: total, next_child: 0 })
+      inner = Visit { id: child_id, start, next_child: 0, path: child.path }
       total += own_width(child.label, child.summary)
+      proof if was_true {
+        visit_starts(visits, inner, total, @whole, @budget, cap, describe)
+      }
+
+      visits.push(inner)
     }
   }
 
-  for visit in visits {
+  proof if was_true {
+    none_is_overcounted(visits, total, total >= cap, @whole, @budget, describe)
+  }
+
+  for at, visit in visits {
+    invariant @keeps(old self)
+    invariant @stays_true(old self, describe)
+    invariant every open in visits { open.id < @nodes.size and open.path == @nodes[open.id].path }
+    invariant if visits.is_empty() {
+      @nodes[id].is_measured
+    } else {
+      at == 0 or @nodes[id].width >= cap
+    }
+
     @nodes[visit.id].width = max(@nodes[visit.id].width, total - visit.start)
   }
 }

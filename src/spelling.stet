@@ -8,6 +8,11 @@ import ./balance { is_balanced, stays_quoted }
 // A number of Chars. It can be more than a Size, since a list's items needn't all exist at once.
 pub type Width = Int where it >= 0
 
+// A measurement is exact if it's within the budget, and is never too wide.
+pub spec fn is_exact_up_to(budget: Int, measured: Int, exact: Int) -> Bool {
+  measured == exact or budget < measured < exact
+}
+
 // Stands for `count` hidden items or characters. It's always outside quotes, where a value's own
 // text never has an ellipsis.
 pub fn marker(count: Size) -> Text {
@@ -82,7 +87,7 @@ pub fn spell_chars(chars: [Char], is_quoted: Bool) -> Text {
 // returns some smaller width that's still more than `limit`.
 pub fn width(text: Str, is_quoted: Bool, limit: Size) -> Size {
   spec exact = spelled_width(text.char_list(), is_quoted)
-  claim if exact <= limit { result == exact } else { result > limit }
+  claim if exact <= limit { result == exact } else { limit < result <= exact }
 
   var total = quotes_width(is_quoted)
   for c in text.chars {

@@ -25,6 +25,7 @@ type Answer<T> = summary(Summary) | child(Child<T>) | excerpt(Fitted) | missing
 type Fitted { room: Size, excerpt: Excerpt?, letters: ProofOnly<Letters> }
   claim if @excerpt is some(shown) { shown.width() <= @room }
   claim if @excerpt is some(shown) { shown.is_of(@letters.chars, @letters.is_quoted) }
+  claim if @letters.width() <= @room { @excerpt is some(:whole(_)) }
 
 // Makes a value look as if it had only these children, or only these characters.
 pub data Window { is_text: Bool, first: Size, count: Size }
@@ -40,10 +41,18 @@ pub spec fn Summary.is_balanced(self) -> Bool {
 }
 
 // A width that's over the budget may be less than the true one.
-pub data Leaf { width: Size, stub_width: Size, letters: ProofOnly<Letters> }
+pub type Leaf {
+  pub readonly width: Size,
+  pub readonly stub_width: Size,
+  letters: ProofOnly<Letters>,
+  budget: ProofOnly<Size>,
+}
+  claim spelling.is_exact_up_to(@budget, @width, @letters.width())
 
 // All of a string or an atom. Only claims can see these, since they may be enormous.
 pub spec data Letters { chars: List<Char>, is_quoted: Bool }
+
+pub spec fn Letters.width(self) -> Int { spelling.spelled_width(@chars, @is_quoted) }
 
 // What a value is, whatever the budget.
 pub spec type Sketch = leaf(Letters) | branch(Branch) | missing
@@ -156,6 +165,7 @@ fn View.leaf<T>(self, whole: Str, is_quoted: Bool) -> Shape<T> {
       width: spelling.width(text, is_quoted, limit: budget),
       stub_width: excerpts.stub_width(text, is_quoted),
       letters,
+      budget: proof_only(budget),
     }))
     :excerpt(room) => {
       excerpt = excerpts.excerpt(text, is_quoted, room)
@@ -249,6 +259,9 @@ pub fn summary_of<T: Copy, E>(
 ) -> Summary fails E {
   claim if succeeds { result.is_balanced() }
   claim if succeeds and is_steady(describe) { result.sketch() == sketch_of(value, describe) }
+  claim if succeeds and is_steady(describe) and result is :leaf(leaf) {
+    spelling.is_exact_up_to(budget, leaf.width, leaf.letters.width())
+  }
 
   prove if is_steady(describe) { is_steady_at(value, budget, describe) }
   match take describe(value, View { question: :summary(budget) }).answer {
@@ -281,6 +294,10 @@ pub fn excerpt_of<T: Copy, E>(
   claim if succeeds and result is some(shown) { shown.width() <= room and shown.is_balanced() }
   claim if succeeds and is_steady(describe) and result is some(shown) {
     sketch_of(value, describe) is :leaf(letters) and shown.is_of(letters.chars, letters.is_quoted)
+  }
+
+  claim if succeeds and is_steady(describe) and sketch_of(value, describe) is :leaf(letters) {
+    if letters.width() <= room { result is some(:whole(_)) }
   }
 
   prove if is_steady(describe) { is_steady_at(value, room, describe) }
@@ -337,7 +354,7 @@ spec fn is_steady_at<T: Copy, E>(
 ) -> Bool {
   sketch = sketch_of(value, describe)
   (if answer_to(value, :summary(room), describe) is some(:summary(summary)) {
-    summary.sketch() == sketch
+    summary.sketch() == sketch and if summary is :leaf(leaf) { leaf.budget == room }
   })
     and if answer_to(value, :excerpt(room), describe) is some(:excerpt(fitted)) {
       sketch == :leaf(fitted.letters)

@@ -33,3 +33,61 @@ pub proof fn items_join<T: Copy, E>(
   unfold items(root, path, 0, end, describe)
   unfold items(root, path, middle, end, describe)
 }
+
+// A value's width is the sum of its parts' widths.
+pub proof fn width_adds_up<T: Copy, E>(
+  root: T,
+  path: [Int],
+  describe: fn(take T, View) -> Shape<T> fails E,
+) {
+  require path.size < deepest
+  claim full_width(root, path, describe)
+    == label_at(root, path, describe).char_count() + match sketch_at(root, path, describe) {
+      :leaf(letters) => letters.width()
+      :branch(branch) => branch.opening.char_count()
+        + 1
+        + 2 * max(branch.count - 1, 0)
+        + children_width(root, path, branch.count, describe)
+      :missing => 0
+    }
+
+  unfold full_width(root, path, describe)
+  unfold in_full(root, path, describe)
+  sketch = sketch_at(root, path, describe)
+  if sketch is :leaf(letters) { spelling.width_is_counted(letters.chars, letters.is_quoted) }
+  if sketch is :branch(branch) { items_add_up(root, path, branch.count, describe) }
+}
+
+proof fn items_add_up<T: Copy, E>(
+  root: T,
+  path: [Int],
+  count: Int,
+  describe: fn(take T, View) -> Shape<T> fails E,
+) {
+  require path.size < deepest, count >= 0
+  decreases count
+  claim items(root, path, 0, count, describe).char_count()
+    == 2 * max(count - 1, 0) + children_width(root, path, count, describe)
+
+  unfold items(root, path, 0, count, describe)
+  if count > 0 {
+    items_add_up(root, path, count - 1, describe)
+    unfold full_width(root, path + [count - 1], describe)
+  }
+}
+
+pub proof fn more_children_are_wider<T: Copy, E>(
+  root: T,
+  path: [Int],
+  fewer: Int,
+  more: Int,
+  describe: fn(take T, View) -> Shape<T> fails E,
+) {
+  require fewer <= more
+  decreases more - fewer
+  claim children_width(root, path, fewer, describe) <= children_width(root, path, more, describe)
+
+  if fewer < more {
+    more_children_are_wider(root, path, fewer, more - 1, describe)
+  }
+}

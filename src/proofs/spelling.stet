@@ -68,3 +68,13 @@ pub proof fn contents_split(chars: [Char], first: Int, end: Int, is_quoted: Bool
 
   prove chars == chars[..first] + chars[first..end] + chars[end..]
 }
+
+pub proof fn width_is_counted(chars: [Char], is_quoted: Bool) {
+  claim spelled(chars, is_quoted).char_count() == spelled_width(chars, is_quoted)
+
+  if chars.last() is some(last) {
+    width_is_counted(chars[..chars.size - 1], is_quoted)
+    utf8_one(Int(last))
+    utf8_chars_size(utf8_of(Int(last)))
+  }
+}
