@@ -33,8 +33,14 @@ pub fn preview<T: Copy, E>(
   claim if succeeds { are_marked(result.text, result.omissions, budget) }
 
   // Putting back what each omission says that it hides gives the whole value.
+  spec whole = in_full(old value, [], describe)
   claim if succeeds and is_steady(describe) {
-    restored(result.text, result.omissions, value, describe) == in_full(value, [], describe)
+    restored(result.text, result.omissions, value, describe) == whole
+  }
+
+  // A value that fits is printed in full.
+  claim if succeeds and is_steady(describe) and whole.char_count() <= budget {
+    result.text == whole and result.omissions.is_empty()
   }
 
   printer.print(value, budget, drafts.value_gap, describe)

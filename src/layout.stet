@@ -1,7 +1,8 @@
 // Decides which of a branch's children are shown, and how much room each one gets.
 
+import ./model
 import ./outline { Node, NodeId, Outline }
-import ./rows { Row }
+import ./rows { Piece, Row }
 import ./shares { Need }
 import ./spelling { Width }
 import ./view { Branch, Shape, View }
@@ -16,6 +17,42 @@ const searched_count = 16
 // left would say almost nothing.
 const short_leaf_width = 16
 
+// The width of a node's child in full, with its key.
+pub spec fn child_width<T: Copy, E>(
+  tree: Outline<T>,
+  id: NodeId,
+  index: Int,
+  describe: fn(take T, View) -> Shape<T> fails E,
+) -> Int {
+  require id < tree.nodes.size
+
+  model.full_width(tree.whole, tree.nodes[id].path + [index], describe)
+}
+
+// The width of a node's first children in full, without separators.
+spec fn children_width<T: Copy, E>(
+  tree: Outline<T>,
+  id: NodeId,
+  count: Int,
+  describe: fn(take T, View) -> Shape<T> fails E,
+) -> Int {
+  require id < tree.nodes.size
+
+  model.children_width(tree.whole, tree.nodes[id].path, count, describe)
+}
+
+// The piece is a child that has room to be printed in full.
+pub spec fn is_whole<T: Copy, E>(
+  tree: Outline<T>,
+  id: NodeId,
+  piece: Piece,
+  describe: fn(take T, View) -> Shape<T> fails E,
+) -> Bool {
+  require id < tree.nodes.size
+
+  not piece.is_gap and child_width(tree, id, piece.first, describe) <= piece.width
+}
+
 // Returns none if there's no room even for a marker that hides every child.
 pub fn lay_out<T: Copy, E>(
   edit tree: Outline<T>,
@@ -29,6 +66,12 @@ pub fn lay_out<T: Copy, E>(
   claim tree.keeps(old tree)
   claim tree.stays_true(old tree, describe)
   claim if succeeds and result is some(row) { row.room == room and row.child_count == branch.count }
+
+  // If all of the children fit, each gets room to be printed in full.
+  spec width = children_width(old tree, id, branch.count, describe) + 2 * max(branch.count - 1, 0)
+  claim if succeeds and (old tree).is_true(describe) and room <= tree.budget and width <= room {
+    result is some(row) and every piece in row.pieces { is_whole(old tree, id, piece, describe) }
+  }
 
   if whole_row(edit tree, id, branch.count, room, describe) is some(whole) { return whole }
 
@@ -60,8 +103,21 @@ fn whole_row<T: Copy, E>(
   claim tree.keeps(old tree)
   claim tree.stays_true(old tree, describe)
 
+  spec separators = 2 * max(count - 1, 0)
+  spec fits = (old tree).is_true(describe)
+    and children_width(old tree, id, count, describe) + separators <= room <= old tree.budget
+  claim if succeeds and fits {
+    result is some(row) and every piece in row.pieces { is_whole(old tree, id, piece, describe) }
+  }
+
   var widths = List<Width>(), left = try Width.of(room - rows.separator.size * max(count - 1, 0))
   for index in 0..count {
+    invariant if fits {
+      left == room - separators - children_width(old tree, id, index, describe)
+        and every at, width in widths { width == child_width(old tree, id, at, describe) }
+    }
+
+    proof model.more_children_are_wider(tree.whole, tree.nodes[id].path, index + 1, count, describe)
     width = need_of(edit tree, id, index, left + 1, describe).most
     left = try Width.of(left - width)
     widths.push(width)
@@ -220,6 +276,11 @@ fn need_of<T: Copy, E>(
 
   claim tree.keeps(old tree)
   claim tree.stays_true(old tree, describe)
+
+  spec exact = child_width(old tree, id, index, describe)
+  claim if succeeds and (old tree).is_true(describe) {
+    min(exact, min(cap, tree.budget + 1)) <= result.most <= exact
+  }
 
   child_id = tree.child(id, index, describe)
   floor = narrowest_cut(tree.nodes[child_id])

@@ -51,12 +51,19 @@ pub fn print<T: Copy, E>(
       == model.in_full(value, [], describe)
   }
 
+  spec whole = model.in_full(old value, [], describe)
+  claim if succeeds and view.is_steady(describe) and whole.char_count() <= budget {
+    result.text == whole and result.omissions.is_empty()
+  }
+
   // Even in a tiny budget, a leaf is measured far enough to tell whether it's small.
   var tree = Outline.new(value, max(budget, layout.small_width), describe)
   var draft = Draft.new(budget)
   proof unfold model.restored(draft.text, draft.omissions, tree.whole, describe)
+  proof unfold model.full_width(tree.whole, [], describe)
   root = open(edit tree, edit draft, outline.root, budget, root_gap, describe)
   finish(edit tree, edit draft, root.jobs.reversed(), spare: budget - root.width(), describe)
+  proof unfold model.restored(draft.text, draft.omissions, tree.whole, describe)
   draft.finish()
 }
 
@@ -69,7 +76,7 @@ fn finish<T: Copy, E>(
   take spare: Width,
   describe: fn(take T, View) -> Shape<T> fails E,
 ) fails E {
-  proved require can_finish(draft, jobs, spare, tree.nodes.size)
+  proved require can_finish(draft, jobs, spare, tree.nodes.size) and draft.budget <= tree.budget
   claim draft.budget == old draft.budget and identical(tree.whole, old tree.whole)
   claim if succeeds {
     draft.text.char_count() <= draft.budget and draft.closers.is_empty()
@@ -79,11 +86,17 @@ fn finish<T: Copy, E>(
   spec is_sound = (old tree).is_true(describe) and goal is not none
   claim if succeeds and is_sound { completed(draft, [], tree, describe) == goal }
 
+  spec all_fit = (old tree).is_true(describe) and are_roomy(old jobs, old tree, describe)
+  claim if succeeds and all_fit { draft.omissions == old draft.omissions }
+
   while jobs.pop() is some(job) {
     invariant can_finish(draft, jobs, spare, tree.nodes.size)
     invariant draft.budget == old draft.budget and identical(tree.whole, old tree.whole)
-    invariant if is_sound { tree.is_true(describe) }
+    invariant tree.stays_true(old tree, describe)
     invariant if is_sound { completed(draft, jobs.reversed(), tree, describe) == goal }
+    invariant if all_fit {
+      are_roomy(jobs, tree, describe) and draft.omissions == old draft.omissions
+    }
 
     spec (before, known) = (draft, tree)
 
@@ -106,7 +119,7 @@ fn start<T: Copy, E>(
   room: Width,
   describe: fn(take T, View) -> Shape<T> fails E,
 ) -> Started fails E {
-  proved require are_about([job], tree.nodes.size) and held_by(job) <= room
+  proved require are_about([job], tree.nodes.size) and held_by(job) <= room <= tree.budget
   proved require if job is :close(kind) { draft.closers.last() == kind.closer[0] }
   claim tree.keeps(old tree)
   claim tree.stays_true(old tree, describe)
@@ -116,6 +129,10 @@ fn start<T: Copy, E>(
 
   claim if succeeds and (old tree).is_true(describe) {
     carries_out(job, old draft, draft, result.jobs, tree, describe)
+  }
+
+  claim if succeeds and (old tree).is_true(describe) and is_roomy(job, old tree, describe) {
+    draft.omissions == old draft.omissions and are_roomy(result.jobs, tree, describe)
   }
 
   match job {
@@ -148,6 +165,7 @@ fn open<T: Copy, E>(
 ) -> Started fails E {
   require id < tree.nodes.size
 
+  proved require room <= tree.budget
   proved require whole_gap.unit is :value or room == draft.budget
   claim tree.keeps(old tree)
   claim tree.stays_true(old tree, describe)
@@ -155,8 +173,16 @@ fn open<T: Copy, E>(
     is_within(old draft, draft, result, room, tree.nodes.size, closed: [])
   }
 
-  claim if succeeds and (old tree).is_true(describe) and whole_gap == value_gap {
+  claim if succeeds
+      and (old tree).is_true(describe)
+      and (whole_gap == value_gap or is_roomy(:open(id, room), old tree, describe)) {
     carries_out(:open(id, room), old draft, draft, result.jobs, tree, describe)
+  }
+
+  claim if succeeds
+      and (old tree).is_true(describe)
+      and is_roomy(:open(id, room), old tree, describe) {
+    draft.omissions == old draft.omissions and are_roomy(result.jobs, tree, describe)
   }
 
   started = match tree.nodes[id].summary {
@@ -183,6 +209,7 @@ fn open_leaf<T: Copy, E>(
 ) -> Started? fails E {
   require id < tree.nodes.size
 
+  proved require tree.nodes[id].summary is :leaf(_) and room <= tree.budget
   claim if succeeds {
     is_within(old draft, draft, result, room, tree.nodes.size, closed: [])
   }
@@ -191,7 +218,14 @@ fn open_leaf<T: Copy, E>(
     carries_out(:open(id, room), old draft, draft, started.jobs, tree, describe)
   }
 
+  claim if succeeds and tree.is_true(describe) and is_roomy(:open(id, room), tree, describe) {
+    draft.omissions == old draft.omissions
+      and result is some(started)
+      and are_roomy(started.jobs, tree, describe)
+  }
+
   node = tree.nodes[id]
+  proof model.width_adds_up(tree.whole, node.path, describe)
   label_width = node.label.char_count()
   excerpt = try view.excerpt_of(node.value, try Size.of(room - label_width), describe)
   draft.write(node.label)
@@ -219,7 +253,7 @@ fn open_branch<T: Copy, E>(
 ) -> Started? fails E {
   require id < tree.nodes.size
 
-  proved require tree.nodes[id].summary == :branch(branch)
+  proved require tree.nodes[id].summary == :branch(branch) and room <= tree.budget
   claim tree.keeps(old tree)
   claim tree.stays_true(old tree, describe)
   claim if succeeds {
@@ -230,25 +264,25 @@ fn open_branch<T: Copy, E>(
     carries_out(:open(id, room), old draft, draft, started.jobs, tree, describe)
   }
 
+  claim if succeeds
+      and (old tree).is_true(describe)
+      and is_roomy(:open(id, room), old tree, describe) {
+    draft.omissions == old draft.omissions
+      and result is some(started)
+      and are_roomy(started.jobs, tree, describe)
+  }
+
   spec node = tree.nodes[id]
+  proof model.width_adds_up(tree.whole, node.path, describe)
   label_width = tree.nodes[id].label.char_count()
   inner_room = try Width.of(room - label_width - branch.frame_width())
   row = try layout.lay_out(edit tree, id, branch, inner_room, describe)
   var jobs = row_jobs(edit tree, id, row.in_order(), describe)
+  spec inner = jobs
   jobs.push(:close(branch.kind))
-  proof {
-    model.restores_more(
-      draft.text,
-      node.label + branch.opening,
-      draft.omissions,
-      tree.whole,
-      describe,
-    )
-    unfold model.in_full(tree.whole, node.path, describe)
-  }
-
   draft.write(tree.nodes[id].label)
   draft.open(branch)
+  proof branch_is_restored(id, room, old draft, draft, inner, branch, tree, describe)
   Started { written: label_width + branch.opening.char_count(), jobs }
 }
 
@@ -274,12 +308,16 @@ fn row_jobs<T: Copy, E>(
     mean_items(result, node.path, rows.end_before(pieces, pieces.size), tree, describe)
   }
 
+  spec are_whole = every piece in pieces { layout.is_whole(old tree, id, piece, describe) }
+  claim if succeeds and are_whole { are_roomy(result, tree, describe) }
+
   proof rows.pieces_are_within(pieces)
   var jobs = List<Job>()
   for at, piece in pieces {
     invariant tree.keeps(old tree) and are_about(jobs, tree.nodes.size)
     invariant tree.stays_true(old tree, describe)
     invariant total_width(jobs) == rows.joined_width(pieces[..at])
+    invariant if are_whole { are_roomy(jobs, tree, describe) }
     invariant if (old tree).is_true(describe) {
       mean_items(jobs, node.path, rows.end_before(pieces, at), tree, describe)
     }

@@ -54,7 +54,7 @@ pub fn Row.whole(widths: [Width], room: Width) -> Row? {
   claim (result is not none) == (widths.sum() + 2 * max(widths.size - 1, 0) <= room)
   claim if result is some(row) { row.child_count == widths.size and row.room == room }
   claim if result is some(row) {
-    every piece in row.pieces { not piece.is_gap }
+    every piece in row.pieces { not piece.is_gap and widths.get(piece.first) == piece.width }
   }
 
   var pieces = List<Piece>(), spare: Width = room
@@ -102,6 +102,7 @@ pub fn Row.widen(edit self, wanted: [Width]) {
 pub fn Row.in_order(self) -> List<Piece> {
   claim joined_width(result) <= @room
   claim every piece in result { piece.is_sound() }
+  claim is_permutation(result, @pieces)
   claim are_consecutive(result, @child_count)
 
   sorted = @pieces.sorted_by(piece => piece.first)

@@ -111,6 +111,28 @@ spec fn carries_out<T: Copy, E>(
   }
 }
 
+// The job hides nothing, and has room for all that it's to print.
+spec fn is_roomy<T: Copy, E>(
+  job: Job,
+  tree: Outline<T>,
+  describe: fn(take T, View) -> Shape<T> fails E,
+) -> Bool {
+  match job {
+    :separate | :close(_) => true
+    :mark(_, _) => false
+    :open(id, room) =>
+      tree.nodes.get(id) is some(node) and model.full_width(tree.whole, node.path, describe) <= room
+  }
+}
+
+spec fn are_roomy<T: Copy, E>(
+  jobs: [Job],
+  tree: Outline<T>,
+  describe: fn(take T, View) -> Shape<T> fails E,
+) -> Bool {
+  every job in jobs { is_roomy(job, tree, describe) }
+}
+
 // The jobs mean a branch's children up to `end`.
 spec fn mean_items<T: Copy, E>(
   jobs: [Job],
@@ -268,4 +290,29 @@ proof fn marker_is_restored<T: Copy, E>(
   prove after.omissions[..after.omissions.size - 1] == before.omissions
 
   unfold model.restored(after.text, after.omissions, root, describe)
+}
+
+proof fn branch_is_restored<T: Copy, E>(
+  id: NodeId,
+  room: Width,
+  before: Draft,
+  after: Draft,
+  jobs: [Job],
+  branch: Branch,
+  tree: Outline<T>,
+  describe: fn(take T, View) -> Shape<T> fails E,
+) {
+  require id < tree.nodes.size
+
+  spec path = tree.nodes[id].path
+  spec head = model.label_at(tree.whole, path, describe) + branch.opening
+  claim if model.sketch_at(tree.whole, path, describe) == :branch(branch)
+      and after.has_added(head, before)
+      and mean_items(jobs, path, branch.count, tree, describe) {
+    carries_out(:open(id, room), before, after, jobs + [Job.close(branch.kind)], tree, describe)
+  }
+
+  model.restores_more(before.text, head, before.omissions, tree.whole, describe)
+  unfold model.in_full(tree.whole, path, describe)
+  unfold completed(after, jobs + [Job.close(branch.kind)], tree, describe)
 }
