@@ -43,6 +43,11 @@ pub fn preview<T: Copy, E>(
     result.text == whole and result.omissions.is_empty()
   }
 
+  // No huge field crowds out all of its small siblings.
+  claim if succeeds and is_steady(describe) {
+    model.shows_small_child(result.omissions, value, budget, describe)
+  }
+
   printer.print(value, budget, drafts.value_gap, describe)
 }
 

@@ -53,6 +53,21 @@ pub spec fn is_whole<T: Copy, E>(
   not piece.is_gap and child_width(tree, id, piece.first, describe) <= piece.width
 }
 
+pub spec fn shows_small<T: Copy, E>(
+  tree: Outline<T>,
+  id: NodeId,
+  row: Row,
+  limit: Int,
+  describe: fn(take T, View) -> Shape<T> fails E,
+) -> Bool {
+  require id < tree.nodes.size
+
+  any index in 0..row.child_count {
+    width = child_width(tree, id, index, describe)
+    width <= limit and row.gives(index, width)
+  }
+}
+
 // Returns none if there's no room even for a marker that hides every child.
 pub fn lay_out<T: Copy, E>(
   edit tree: Outline<T>,
@@ -73,7 +88,23 @@ pub fn lay_out<T: Copy, E>(
     result is some(row) and every piece in row.pieces { is_whole(old tree, id, piece, describe) }
   }
 
+  // If there's room for a small child, one gets room to be printed in full, whatever the others
+  // are.
+  claim if succeeds
+      and (old tree).is_true(describe)
+      and max(room, small_width) <= tree.budget
+      and model.has_room_for_small(tree.whole, tree.nodes[id].path, branch.count, room, describe) {
+    result is some(row) and shows_small(old tree, id, row, max(24, room / 3), describe)
+  }
+
   if whole_row(edit tree, id, branch.count, room, describe) is some(whole) { return whole }
+
+  prove every index in 0..branch.count {
+    spelling.marker_chars(branch.count) <= rows.width_alone(index, 0, branch.count)
+      or branch.count == 1
+  } by {
+    rows.one_marker_is_narrowest(index, branch.count)
+  }
 
   var row = try Row.hidden(branch.count, room)
 
@@ -110,11 +141,22 @@ fn whole_row<T: Copy, E>(
     result is some(row) and every piece in row.pieces { is_whole(old tree, id, piece, describe) }
   }
 
+  claim if succeeds
+      and (old tree).is_true(describe)
+      and room <= tree.budget
+      and result is some(row) {
+    every index in 0..count { row.gives(index, child_width(old tree, id, index, describe)) }
+  }
+
   var widths = List<Width>(), left = try Width.of(room - rows.separator.size * max(count - 1, 0))
   for index in 0..count {
     invariant if fits {
       left == room - separators - children_width(old tree, id, index, describe)
-        and every at, width in widths { width == child_width(old tree, id, at, describe) }
+    }
+
+    invariant left <= room and widths.size == index
+    invariant if (old tree).is_true(describe) and room <= tree.budget {
+      every at, width in widths { width == child_width(old tree, id, at, describe) }
     }
 
     proof model.more_children_are_wider(tree.whole, tree.nodes[id].path, index + 1, count, describe)
@@ -139,9 +181,43 @@ fn show_small<T: Copy, E>(
 
   claim tree.keeps(old tree)
   claim tree.stays_true(old tree, describe)
+  claim row.keeps(old row)
+
+  spec must_show = (old tree).is_true(describe)
+    and (old row).hides_all()
+    and at_most == 1
+    and small_width <= limit <= old tree.budget
+  claim if succeeds
+      and must_show
+      and model.has_room_for_small(
+        tree.whole,
+        tree.nodes[id].path,
+        row.child_count,
+        row.room,
+        describe,
+      ) {
+    shows_small(old tree, id, row, limit, describe)
+  }
 
   var shown = 0
   for turn in 0..min(row.child_count, searched_count) {
+    invariant row.keeps(old row) and shown >= 0
+    invariant if must_show and shown > 0 { shows_small(old tree, id, row, limit, describe) }
+    invariant if must_show and shown == 0 {
+      row.hides_all() and every index in 0..row.child_count {
+        if 2 * index < turn or 2 * (row.child_count - index) <= turn {
+          not model.fits_as_small(
+            tree.whole,
+            tree.nodes[id].path,
+            index,
+            row.child_count,
+            row.room,
+            describe,
+          )
+        }
+      }
+    }
+
     if shown == at_most { return }
     index = inward(turn, row.child_count)
     width = need_of(edit tree, id, index, limit + 1, describe).most
@@ -160,6 +236,7 @@ fn show_ends<T: Copy, E>(
 
   claim tree.keeps(old tree)
   claim tree.stays_true(old tree, describe)
+  claim row.keeps(old row)
 
   last = row.child_count - 1
 
@@ -184,6 +261,7 @@ fn show_items<T: Copy, E>(
 
   claim tree.keeps(old tree)
   claim tree.stays_true(old tree, describe)
+  claim row.keeps(old row)
 
   cap = glimpse_width(row.room)
   var start = 0, end = row.child_count
@@ -215,6 +293,7 @@ fn show_fields<T: Copy, E>(
 
   claim tree.keeps(old tree)
   claim tree.stays_true(old tree, describe)
+  claim row.keeps(old row)
 
   show_small(edit tree, id, edit row, limit: small_width, at_most: searched_count, describe)
 
@@ -243,6 +322,7 @@ fn share_spare_room<T: Copy, E>(
 
   claim tree.keeps(old tree)
   claim tree.stays_true(old tree, describe)
+  claim row.keeps(old row)
 
   taken = row.pieces.sum(piece => piece.width)
   var cap = row.room / row.pieces.size + 1

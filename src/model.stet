@@ -4,6 +4,7 @@
 part proofs/model
 
 import ./drafts { Omission, Unit }
+import ./rows
 import ./spelling
 import ./view { Child, Shape, Sketch, View }
 
@@ -82,10 +83,6 @@ pub spec fn full_width<T: Copy, E>(
   path: [Int],
   describe: fn(take T, View) -> Shape<T> fails E,
 ) -> Int {
-  opaque
-
-  claim result >= 0
-
   in_full(root, path, describe).char_count()
 }
 
@@ -96,8 +93,6 @@ pub spec fn children_width<T: Copy, E>(
   count: Int,
   describe: fn(take T, View) -> Shape<T> fails E,
 ) -> Int {
-  claim result >= 0
-
   if count <= 0 { return 0 }
   children_width(root, path, count - 1, describe) + full_width(root, path + [count - 1], describe)
 }
@@ -144,4 +139,63 @@ pub spec fn restored<T: Copy, E>(
   before = try restored(text[..start], omissions[..omissions.size - 1], root, describe)
   middle = try hidden(root, last.path, last.unit, last.first, last.first + last.count, describe)
   before + middle + text[end..]
+}
+
+// One of a branch's first 8 or last 8 children `fits_as_small` in the room between its brackets.
+pub spec fn has_room_for_small<T: Copy, E>(
+  root: T,
+  path: [Int],
+  count: Int,
+  room: Int,
+  describe: fn(take T, View) -> Shape<T> fails E,
+) -> Bool {
+  any index in 0..count {
+    (index < 8 or index >= count - 8) and fits_as_small(root, path, index, count, room, describe)
+  }
+}
+
+// The child is at most 24 characters wide, and fits in full if all of its siblings are hidden.
+pub spec fn fits_as_small<T: Copy, E>(
+  root: T,
+  path: [Int],
+  index: Int,
+  count: Int,
+  room: Int,
+  describe: fn(take T, View) -> Shape<T> fails E,
+) -> Bool {
+  width = full_width(root, path + [index], describe)
+  width <= 24 and rows.width_alone(index, width, count) <= room
+}
+
+// No omission hides this child of the root, or any part of it.
+pub spec fn is_untouched(index: Int, omissions: [Omission]) -> Bool {
+  every omission in omissions {
+    spares(index, omission.path, omission.unit, omission.first, omission.count)
+  }
+}
+
+pub spec fn spares(index: Int, path: [Int], unit: Unit, first: Int, count: Int) -> Bool {
+  if path.is_empty() {
+    unit is :items and not (first <= index < first + count)
+  } else {
+    path[0] != index
+  }
+}
+
+// If the root is a branch, and the budget has room for a small child, then one is printed in full.
+pub spec fn shows_small_child<T: Copy, E>(
+  omissions: [Omission],
+  root: T,
+  budget: Int,
+  describe: fn(take T, View) -> Shape<T> fails E,
+) -> Bool {
+  opaque
+
+  :branch(branch) = sketch_at(root, [], describe) else return true
+  room = budget - branch.opening.char_count() - 1
+  if has_room_for_small(root, [], branch.count, room, describe) {
+    any index in 0..branch.count {
+      full_width(root, [index], describe) <= max(24, room / 3) and is_untouched(index, omissions)
+    }
+  }
 }

@@ -5,12 +5,12 @@
 part proofs/printer
 
 import ./balance { is_balanced }
-import ./drafts { Draft, Gap, Preview, are_marked, value_gap }
+import ./drafts { Draft, Gap, Omission, Preview, are_marked, value_gap }
 import ./excerpts { Excerpt }
 import ./layout
 import ./model
 import ./outline { NodeId, Outline }
-import ./rows { Piece }
+import ./rows { Piece, Row }
 import ./spelling { Width }
 import ./view { Branch, Kind, Shape, View }
 
@@ -56,13 +56,19 @@ pub fn print<T: Copy, E>(
     result.text == whole and result.omissions.is_empty()
   }
 
+  claim if succeeds and view.is_steady(describe) {
+    model.shows_small_child(result.omissions, value, budget, describe)
+  }
+
   // Even in a tiny budget, a leaf is measured far enough to tell whether it's small.
   var tree = Outline.new(value, max(budget, layout.small_width), describe)
   var draft = Draft.new(budget)
   proof unfold model.restored(draft.text, draft.omissions, tree.whole, describe)
   proof unfold model.full_width(tree.whole, [], describe)
   root = open(edit tree, edit draft, outline.root, budget, root_gap, describe)
+  spec (omissions, known) = (draft.omissions, tree)
   finish(edit tree, edit draft, root.jobs.reversed(), spare: budget - root.width(), describe)
+  proof small_child_is_shown(omissions, draft.omissions, root.jobs, budget, known, describe)
   proof unfold model.restored(draft.text, draft.omissions, tree.whole, describe)
   draft.finish()
 }
@@ -88,6 +94,13 @@ fn finish<T: Copy, E>(
 
   spec all_fit = (old tree).is_true(describe) and are_roomy(old jobs, old tree, describe)
   claim if succeeds and all_fit { draft.omissions == old draft.omissions }
+  claim every index: Int {
+    if succeeds
+        and (old tree).is_true(describe)
+        and is_safe(index, old draft.omissions, old jobs, old tree, describe) {
+      model.is_untouched(index, draft.omissions)
+    }
+  }
 
   while jobs.pop() is some(job) {
     invariant can_finish(draft, jobs, spare, tree.nodes.size)
@@ -96,6 +109,13 @@ fn finish<T: Copy, E>(
     invariant if is_sound { completed(draft, jobs.reversed(), tree, describe) == goal }
     invariant if all_fit {
       are_roomy(jobs, tree, describe) and draft.omissions == old draft.omissions
+    }
+
+    invariant every index: Int {
+      if (old tree).is_true(describe)
+          and is_safe(index, old draft.omissions, old jobs, old tree, describe) {
+        is_safe(index, draft.omissions, jobs, tree, describe)
+      }
     }
 
     spec (before, known) = (draft, tree)
@@ -130,6 +150,8 @@ fn start<T: Copy, E>(
   claim if succeeds and (old tree).is_true(describe) {
     carries_out(job, old draft, draft, result.jobs, tree, describe)
   }
+
+  claim if succeeds { stays_in_place(job, old draft, draft, result.jobs, tree) }
 
   claim if succeeds and (old tree).is_true(describe) and is_roomy(job, old tree, describe) {
     draft.omissions == old draft.omissions and are_roomy(result.jobs, tree, describe)
@@ -179,6 +201,18 @@ fn open<T: Copy, E>(
     carries_out(:open(id, room), old draft, draft, result.jobs, tree, describe)
   }
 
+  claim if succeeds {
+    stays_in_place(:open(id, room), old draft, draft, result.jobs, tree)
+  }
+
+  claim if succeeds
+      and (old tree).is_true(describe)
+      and id == outline.root
+      and layout.small_width <= tree.budget
+      and (old draft.omissions).is_empty() {
+    saves_small_child(draft.omissions, result.jobs, room, tree, describe)
+  }
+
   claim if succeeds
       and (old tree).is_true(describe)
       and is_roomy(:open(id, room), old tree, describe) {
@@ -216,6 +250,10 @@ fn open_leaf<T: Copy, E>(
 
   claim if succeeds and tree.is_true(describe) and result is some(started) {
     carries_out(:open(id, room), old draft, draft, started.jobs, tree, describe)
+  }
+
+  claim if succeeds and result is some(started) {
+    stays_in_place(:open(id, room), old draft, draft, started.jobs, tree)
   }
 
   claim if succeeds and tree.is_true(describe) and is_roomy(:open(id, room), tree, describe) {
@@ -266,6 +304,24 @@ fn open_branch<T: Copy, E>(
 
   claim if succeeds
       and (old tree).is_true(describe)
+      and id == outline.root
+      and layout.small_width <= tree.budget
+      and (old draft.omissions).is_empty() {
+    saves_small_child(
+      draft.omissions,
+      result?.jobs else [Job.mark(id, value_gap)],
+      room,
+      tree,
+      describe,
+    )
+  }
+
+  claim if succeeds and result is some(started) {
+    stays_in_place(:open(id, room), old draft, draft, started.jobs, tree)
+  }
+
+  claim if succeeds
+      and (old tree).is_true(describe)
       and is_roomy(:open(id, room), old tree, describe) {
     draft.omissions == old draft.omissions
       and result is some(started)
@@ -279,6 +335,11 @@ fn open_branch<T: Copy, E>(
   row = try layout.lay_out(edit tree, id, branch, inner_room, describe)
   var jobs = row_jobs(edit tree, id, row.in_order(), describe)
   spec inner = jobs
+  prove are_for(inner, row.pieces, id, tree)
+  proof if id == outline.root {
+    small_child_is_saved(draft, inner, row, branch, room, tree, describe)
+  }
+
   jobs.push(:close(branch.kind))
   draft.write(tree.nodes[id].label)
   draft.open(branch)
@@ -308,8 +369,7 @@ fn row_jobs<T: Copy, E>(
     mean_items(result, node.path, rows.end_before(pieces, pieces.size), tree, describe)
   }
 
-  spec are_whole = every piece in pieces { layout.is_whole(old tree, id, piece, describe) }
-  claim if succeeds and are_whole { are_roomy(result, tree, describe) }
+  claim if succeeds { are_for(result, pieces, id, tree) }
 
   proof rows.pieces_are_within(pieces)
   var jobs = List<Job>()
@@ -317,7 +377,7 @@ fn row_jobs<T: Copy, E>(
     invariant tree.keeps(old tree) and are_about(jobs, tree.nodes.size)
     invariant tree.stays_true(old tree, describe)
     invariant total_width(jobs) == rows.joined_width(pieces[..at])
-    invariant if are_whole { are_roomy(jobs, tree, describe) }
+    invariant are_for(jobs, pieces, id, tree)
     invariant if (old tree).is_true(describe) {
       mean_items(jobs, node.path, rows.end_before(pieces, at), tree, describe)
     }

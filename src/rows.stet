@@ -38,12 +38,41 @@ pub spec fn Piece.is_sound(self) -> Bool {
   if @is_gap { @count > 0 and @width == spelling.marker_chars(@count) } else { @count == 1 }
 }
 
+// The child is shown in at least this width.
+pub spec fn Row.gives(self, index: Int, width: Int) -> Bool {
+  any piece in @pieces {
+    not piece.is_gap and piece.first == index and piece.width >= width
+  }
+}
+
+// No child that was shown in `before` has lost any room.
+pub spec fn Row.keeps(self, before: Row) -> Bool {
+  @child_count == before.child_count and @room == before.room and every index: Int {
+    every width: Int {
+      if before.gives(index, width) { @gives(index, width) }
+    }
+  }
+}
+
+pub spec fn Row.hides_all(self) -> Bool {
+  @pieces is [only] and only.is_gap and only.first == 0 and only.count == @child_count
+}
+
+// The width of a row that shows one child, with a marker on each side that has others.
+pub spec fn width_alone(index: Int, width: Int, child_count: Int) -> Int {
+  after = child_count - 1 - index
+  width
+    + (if index > 0 { spelling.marker_chars(index) + 2 } else { 0 })
+    + (if after > 0 { spelling.marker_chars(after) + 2 } else { 0 })
+}
+
 // Returns a row that hides every child, or none if there's no room for its marker.
 pub fn Row.hidden(child_count: Size, room: Width) -> Row? {
   require child_count > 0
 
   claim (result is not none) == (spelling.marker_chars(child_count) <= room)
   claim if result is some(row) { row.child_count == child_count and row.room == room }
+  claim if result is some(row) { row.hides_all() }
 
   piece = gap(0, child_count)
   Row { child_count, room, pieces: [piece], spare: try Width.of(room - piece.width) }
@@ -55,6 +84,10 @@ pub fn Row.whole(widths: [Width], room: Width) -> Row? {
   claim if result is some(row) { row.child_count == widths.size and row.room == room }
   claim if result is some(row) {
     every piece in row.pieces { not piece.is_gap and widths.get(piece.first) == piece.width }
+  }
+
+  claim if result is some(row) {
+    every index, width in widths { row.gives(index, width) }
   }
 
   var pieces = List<Piece>(), spare: Width = room
@@ -71,8 +104,9 @@ pub fn Row.whole(widths: [Width], room: Width) -> Row? {
 pub fn Row.show(edit self, index: Size, width: Width) -> Bool {
   require index < @child_count
 
-  claim @child_count == old @child_count and @room == old @room
-  claim result or identical(self, old self)
+  claim @keeps(old self)
+  claim if result { @gives(index, width) } else { identical(self, old self) }
+  claim if (old self).hides_all() { result == (width_alone(index, width, @child_count) <= @room) }
 
   // Callers work inward from the ends, so this is nearly always one of the newest pieces.
   at = @pieces.find_last_where(piece => piece.covers(index)) else panic("a child has no piece")
@@ -90,7 +124,7 @@ pub fn Row.show(edit self, index: Size, width: Width) -> Bool {
 pub fn Row.widen(edit self, wanted: [Width]) {
   require wanted.size == @pieces.size
 
-  claim @child_count == old @child_count and @room == old @room
+  claim @keeps(old self)
 
   needs = List.filled_by(@pieces.size, at => @pieces[at].need(wanted[at]))
   room = @spare + @pieces.sum(piece => piece.width)

@@ -34,6 +34,21 @@ pub proof fn items_join<T: Copy, E>(
   unfold items(root, path, middle, end, describe)
 }
 
+pub proof fn children_have_width<T: Copy, E>(
+  root: T,
+  path: [Int],
+  count: Int,
+  describe: fn(take T, View) -> Shape<T> fails E,
+) {
+  about children_width(root, path, count, describe)
+
+  decreases max(count, 0)
+
+  claim children_width(root, path, count, describe) >= 0
+
+  if count > 0 { children_have_width(root, path, count - 1, describe) }
+}
+
 // A value's width is the sum of its parts' widths.
 pub proof fn width_adds_up<T: Copy, E>(
   root: T,

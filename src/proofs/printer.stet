@@ -133,6 +133,109 @@ spec fn are_roomy<T: Copy, E>(
   every job in jobs { is_roomy(job, tree, describe) }
 }
 
+// Nothing has hidden any part of this child of the root, and none of the jobs will.
+spec fn is_safe<T: Copy, E>(
+  index: Int,
+  omissions: [Omission],
+  jobs: [Job],
+  tree: Outline<T>,
+  describe: fn(take T, View) -> Shape<T> fails E,
+) -> Bool {
+  model.is_untouched(index, omissions) and all_spare(index, jobs, tree, describe)
+}
+
+spec fn all_spare<T: Copy, E>(
+  index: Int,
+  jobs: [Job],
+  tree: Outline<T>,
+  describe: fn(take T, View) -> Shape<T> fails E,
+) -> Bool {
+  every job in jobs {
+    is_roomy(job, tree, describe) or is_elsewhere(job, index, tree)
+  }
+}
+
+spec fn is_elsewhere<T>(job: Job, index: Int, tree: Outline<T>) -> Bool {
+  match job {
+    :separate | :close(_) => true
+    :mark(id, gap) => tree.nodes.get(id) is some(node)
+      and model.spares(index, node.path, gap.unit, gap.first, gap.count)
+    :open(id, _) =>
+      tree.nodes.get(id) is some(node) and node.path.size > 0 and node.path[0] != index
+  }
+}
+
+// Nothing that `job` has led to is about a child of the root that `job` wasn't about.
+spec fn stays_in_place<T>(
+  job: Job,
+  before: Draft,
+  after: Draft,
+  jobs: [Job],
+  tree: Outline<T>,
+) -> Bool {
+  every index: Int {
+    if is_elsewhere(job, index, tree) and model.is_untouched(index, before.omissions) {
+      model.is_untouched(index, after.omissions)
+        and every next in jobs { is_elsewhere(next, index, tree) }
+    }
+  }
+}
+
+// If there's room for a small child of the root, then one `is_safe`.
+spec fn saves_small_child<T: Copy, E>(
+  omissions: [Omission],
+  jobs: [Job],
+  budget: Int,
+  tree: Outline<T>,
+  describe: fn(take T, View) -> Shape<T> fails E,
+) -> Bool {
+  opaque
+
+  :branch(branch) = model.sketch_at(tree.whole, [], describe) else return true
+  room = budget - branch.opening.char_count() - 1
+  if model.has_room_for_small(tree.whole, [], branch.count, room, describe) {
+    any index in 0..branch.count {
+      model.full_width(tree.whole, [index], describe) <= max(24, room / 3)
+        and is_safe(index, omissions, jobs, tree, describe)
+    }
+  }
+}
+
+// Apart from separators, each job marks one of the gaps or opens one of the children.
+spec fn are_for<T>(jobs: [Job], pieces: [Piece], id: NodeId, tree: Outline<T>) -> Bool {
+  every job in jobs {
+    job is :separate or any piece in pieces { is_for(job, piece, id, tree) }
+  }
+}
+
+spec fn is_for<T>(job: Job, piece: Piece, id: NodeId, tree: Outline<T>) -> Bool {
+  if piece.is_gap {
+    return job == :mark(id, Gap { unit: :items, first: piece.first, count: piece.count })
+  }
+
+  job is :open(child_id, room)
+    and room == piece.width
+    and tree.nodes.get(id) is some(parent)
+    and tree.nodes.get(child_id) is some(child)
+    and child.path == parent.path + [piece.first]
+}
+
+proof fn whole_child_is_spared<T: Copy, E>(
+  index: Int,
+  jobs: [Job],
+  row: Row,
+  id: NodeId,
+  tree: Outline<T>,
+  describe: fn(take T, View) -> Shape<T> fails E,
+) {
+  require are_for(jobs, row.pieces, id, tree),
+    id < tree.nodes.size and tree.nodes[id].path.is_empty()
+  require row.gives(index, model.full_width(tree.whole, [index], describe))
+  claim all_spare(index, jobs, tree, describe)
+
+  rows.only_one_covers(row, index, model.full_width(tree.whole, [index], describe))
+}
+
 // The jobs mean a branch's children up to `end`.
 spec fn mean_items<T: Copy, E>(
   jobs: [Job],
@@ -315,4 +418,54 @@ proof fn branch_is_restored<T: Copy, E>(
   model.restores_more(before.text, head, before.omissions, tree.whole, describe)
   unfold model.in_full(tree.whole, path, describe)
   unfold completed(after, jobs + [Job.close(branch.kind)], tree, describe)
+}
+
+proof fn small_child_is_saved<T: Copy, E>(
+  draft: Draft,
+  jobs: [Job],
+  row: Row,
+  branch: Branch,
+  budget: Int,
+  tree: Outline<T>,
+  describe: fn(take T, View) -> Shape<T> fails E,
+) {
+  require tree.nodes.size > 0, are_for(jobs, row.pieces, outline.root, tree)
+
+  spec all = jobs + [Job.close(branch.kind)]
+  claim if model.sketch_at(tree.whole, [], describe) == :branch(branch)
+      and draft.omissions.is_empty()
+      and row.child_count == branch.count
+      and row.room == budget - branch.opening.char_count() - 1
+      and layout.shows_small(tree, outline.root, row, max(24, row.room / 3), describe) {
+    saves_small_child(draft.omissions, all, budget, tree, describe)
+  }
+
+  unfold saves_small_child(draft.omissions, all, budget, tree, describe)
+  prove tree.nodes[outline.root].path == []
+  prove every index in 0..branch.count {
+    if row.gives(index, layout.child_width(tree, outline.root, index, describe)) {
+      all_spare(index, all, tree, describe)
+    }
+  } by {
+    whole_child_is_spared(index, jobs, row, outline.root, tree, describe)
+  }
+}
+
+proof fn small_child_is_shown<T: Copy, E>(
+  before: [Omission],
+  after: [Omission],
+  jobs: [Job],
+  budget: Int,
+  tree: Outline<T>,
+  describe: fn(take T, View) -> Shape<T> fails E,
+) {
+  spec safe_are_untouched = every index: Int {
+    if is_safe(index, before, jobs.reversed(), tree, describe) { model.is_untouched(index, after) }
+  }
+
+  claim if saves_small_child(before, jobs, budget, tree, describe) and safe_are_untouched {
+    model.shows_small_child(after, tree.whole, budget, describe)
+  }
+
+  unfold saves_small_child(before, jobs, budget, tree, describe)
 }

@@ -40,3 +40,33 @@ pub proof fn pieces_are_within(pieces: [Piece]) {
 
   if pieces.size > 0 { pieces_are_within(pieces[..pieces.size - 1]) }
 }
+
+// Hiding every child takes no more room than showing one of several.
+pub proof fn one_marker_is_narrowest(index: Int, child_count: Int) {
+  require 0 <= index < child_count
+  claim child_count == 1 or spelling.marker_chars(child_count) <= width_alone(index, 0, child_count)
+
+  if child_count > 1 {
+    markers_only_grow(child_count / 10, max(index, child_count - 1 - index))
+  }
+}
+
+proof fn markers_only_grow(smaller: Int, larger: Int) {
+  require 0 <= smaller <= larger
+  decreases larger
+  claim spelling.marker_chars(smaller) <= spelling.marker_chars(larger)
+
+  if larger >= 10 { markers_only_grow(smaller / 10, larger / 10) }
+}
+
+pub proof fn only_one_covers(row: Row, index: Int, width: Int) {
+  require row.gives(index, width)
+  claim every piece in row.pieces {
+    if piece.first <= index < piece.first + piece.count {
+      not piece.is_gap and piece.width >= width
+    }
+  }
+
+  unfold row.gives(index, width)
+  prove times_covered(row.pieces, index) <= 1
+}
