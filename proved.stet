@@ -1,7 +1,7 @@
 // The claims of previews.stet are about what `describe` says a value is, and some only hold if it's
 // steady. This ties both to real data, for a heap of any shape, which may be circular.
 
-import ./src/view { Shape, Sketch, View }
+import ./src/view { Part, Shape, Sketch, View }
 
 pub type Cell =
   | atom(Text)
@@ -26,10 +26,10 @@ spec fn sketch_of(heap: [Cell], address: Int) -> Sketch {
   view.sketch_of(address, (at, asked) => describe(heap, at, asked))
 }
 
-// A `describe` that's written as the README shows is steady. A sketch is only missing if the call
-// doesn't return, as when it runs out of memory.
+// A `describe` that's written as the README shows is steady. This supposes that its calls don't run
+// out of memory.
 pub proof fn describe_is_steady(heap: [Cell]) {
-  claim if every address: Int { sketch_of(heap, address) is not :missing } {
+  claim if view.always_answers<Int>((address, asked) => describe(heap, address, asked)) {
     view.is_steady<Int>((address, asked) => describe(heap, address, asked))
   }
 }
@@ -51,5 +51,32 @@ pub proof fn children_are_true(heap: [Cell], address: Int, index: Size) {
   spec found = view.child_at(address, index, (at, asked) => describe(heap, at, asked))
   claim if found is some(child) and heap.get(address) is some(:list(_, items)) {
     items.get(index) == child.value and child.label == ""
+  }
+}
+
+spec fn part_sketch(heap: [Cell], part: Part<Int>) -> Sketch {
+  view.sketch_of(part, (inner, asked) => describe_part(heap, inner, asked))
+}
+
+fn describe_part(heap: [Cell], part: Part<Int>, asked: View) -> Shape<Part<Int>> {
+  from constants
+
+  view.describe_part(part, asked, (take address, inner) => describe(heap, address, inner))
+}
+
+// A window on a list has just the items that an omission names.
+pub proof fn windows_are_true(heap: [Cell], part: Part<Int>, index: Size) {
+  spec found = view.child_at(part, index, (inner, asked) => describe_part(heap, inner, asked))
+  claim if part.window is some(window) and heap.get(part.value) is some(:list(_, items)) {
+    (if part_sketch(heap, part) is :branch(branch) { branch.count == window.count })
+      and if found is some(child) {
+        items.get(window.first + index) == child.value.value and child.value.window is none
+      }
+  }
+}
+
+pub proof fn parts_are_steady(heap: [Cell]) {
+  claim if view.always_answers<Part<Int>>((part, asked) => describe_part(heap, part, asked)) {
+    view.is_steady<Part<Int>>((part, asked) => describe_part(heap, part, asked))
   }
 }

@@ -52,6 +52,18 @@ spec fn may_be_blank(unit: Unit, count: Int, budget: Int) -> Bool {
   unit is :value or budget < spelling.marker_chars(count)
 }
 
+// The text is just the marker of this gap, which hides the whole root.
+pub spec fn is_only_gap(text: [u8], omissions: [Omission], gap: Gap) -> Bool {
+  omissions is [only]
+    and only.is_for([], gap)
+    and only.marker_start == 0
+    and only.marker_end == text.size
+}
+
+spec fn Omission.is_for(self, path: [Int], gap: Gap) -> Bool {
+  @path == path and (@unit, @first, @count) == (gap.unit, gap.first, gap.count)
+}
+
 pub type Draft {
   pub readonly budget: Size,
   pub readonly text: Text,
@@ -119,8 +131,7 @@ pub fn Draft.mark(edit self, take path: List<Size>, gap: Gap, has_room: Bool = t
 pub spec fn Draft.has_listed(self, path: [Int], gap: Gap, before: Draft) -> Bool {
   last = @omissions.last() else return false
   @omissions == before.omissions + [last]
-    and last.path == path
-    and (last.unit, last.first, last.count) == (gap.unit, gap.first, gap.count)
+    and last.is_for(path, gap)
     and last.marker_start == before.text.size
     and last.marker_end == @text.size
 }

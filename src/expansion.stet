@@ -3,6 +3,7 @@
 
 import ./balance { is_balanced }
 import ./drafts { Gap, Omission, Preview }
+import ./model
 import ./printer
 import ./view { Part, Shape, View, Window }
 
@@ -11,6 +12,41 @@ pub fn window_of(omission: Omission) -> Window? {
     :items => Window { is_text: false, first: omission.first, count: omission.count }
     :characters => Window { is_text: true, first: omission.first, count: omission.count }
     :value => none
+  }
+}
+
+// The rules that `preview` keeps of a value hold of this part, as if it were a value by itself.
+spec fn follows_rules<T: Copy, E>(
+  shown: Preview,
+  part: Part<T>,
+  path: [Int],
+  budget: Int,
+  describe: fn(take Part<T>, View) -> Shape<Part<T>> fails E,
+) -> Bool {
+  opaque
+
+  if not view.is_steady(describe) { return true }
+
+  whole = model.in_full(part, [], describe)
+  (if whole.char_count() <= budget { shown.text == whole and shown.omissions.is_empty() })
+    and any inner: List<Omission> {
+      are_restated(shown.omissions, inner, path, part.window?.first else 0)
+        and model.shows_small_child(inner, part, budget, describe)
+        and (model.restored(shown.text, inner, part, describe) == whole
+          or drafts.is_only_gap(shown.text, inner, whole_gap(part.window)))
+    }
+}
+
+// `outer` says the same as `inner`, but starts from the root.
+spec fn are_restated(outer: [Omission], inner: [Omission], path: [Int], offset: Int) -> Bool {
+  outer.size == inner.size and every at, was in inner {
+    now = outer[at]
+    Omission { ..now, path: was.path, first: was.first } == was
+      and if was.path.is_empty() {
+        now.path == path and now.first == was.first + offset
+      } else {
+        now.path == path + [was.path[0] + offset] + was.path[1..] and now.first == was.first
+      }
   }
 }
 
@@ -28,22 +64,43 @@ pub fn preview_part<T: Copy, E>(
     drafts.are_marked(shown.text, shown.omissions, budget)
   }
 
+  claim if succeeds and result is some(shown) {
+    any print_part<T>(printed, at, room, _) returned preview {
+      model.part_at(root, path, describe) is some(found)
+        and identical(printed, Part { value: found.value, window })
+        and at == path
+        and room == budget
+        and preview == shown
+    }
+  }
+
   var value = root
-  for index in path { value = (try view.child_of(value, index, describe)).value }
+  for at, index in path {
+    invariant model.part_at(old root, path[..at], describe) is some(found)
+      and identical(found.value, value)
+
+    value = (try view.child_of(value, index, describe)).value
+  }
 
   part = Part { value, window }
   if not view.exists(part, describe) { return none }
+  print_part(part, path, budget, (take inner, asked) => view.describe_part(inner, asked, describe))
+}
 
-  var shown = printer.print(
-    part,
-    budget,
-    whole_gap(window),
-    (take inner, asked) => view.describe_part(inner, asked, describe),
-  )
-  for edit omission in shown.omissions {
-    restate(edit omission, path, offset: window?.first else 0)
-  }
+fn print_part<T: Copy, E>(
+  take part: Part<T>,
+  path: [Size],
+  budget: Size,
+  describe: fn(take Part<T>, View) -> Shape<Part<T>> fails E,
+) -> Preview fails E {
+  claim if succeeds { follows_rules(result, part, path, budget, describe) }
 
+  window = part.window
+  offset = window?.first else 0
+  var shown = printer.print(part, budget, whole_gap(window), describe)
+  spec inner = shown.omissions
+  for edit omission in shown.omissions { restate(edit omission, path, offset) }
+  prove are_restated(shown.omissions, inner, path, offset)
   shown
 }
 

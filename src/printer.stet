@@ -46,12 +46,12 @@ pub fn print<T: Copy, E>(
   claim if succeeds { result.text.char_count() <= budget }
   claim if succeeds { is_balanced(result.text) }
   claim if succeeds { are_marked(result.text, result.omissions, budget) }
-  claim if succeeds and view.is_steady(describe) and root_gap == value_gap {
-    model.restored(result.text, result.omissions, value, describe)
-      == model.in_full(value, [], describe)
+  spec whole = model.in_full(old value, [], describe)
+  claim if succeeds and view.is_steady(describe) {
+    model.restored(result.text, result.omissions, value, describe) == whole
+      or (root_gap != value_gap and drafts.is_only_gap(result.text, result.omissions, root_gap))
   }
 
-  spec whole = model.in_full(old value, [], describe)
   claim if succeeds and view.is_steady(describe) and whole.char_count() <= budget {
     result.text == whole and result.omissions.is_empty()
   }
@@ -87,6 +87,8 @@ fn finish<T: Copy, E>(
   claim if succeeds {
     draft.text.char_count() <= draft.budget and draft.closers.is_empty()
   }
+
+  claim if (old jobs).is_empty() { identical(draft, old draft) }
 
   spec goal = completed(old draft, (old jobs).reversed(), old tree, describe)
   spec is_sound = (old tree).is_true(describe) and goal is not none
@@ -195,10 +197,11 @@ fn open<T: Copy, E>(
     is_within(old draft, draft, result, room, tree.nodes.size, closed: [])
   }
 
-  claim if succeeds
-      and (old tree).is_true(describe)
-      and (whole_gap == value_gap or is_roomy(:open(id, room), old tree, describe)) {
+  claim if succeeds and (old tree).is_true(describe) {
     carries_out(:open(id, room), old draft, draft, result.jobs, tree, describe)
+      or (whole_gap != value_gap
+        and result.jobs.is_empty()
+        and draft.has_listed(tree.nodes[id].path, whole_gap, old draft))
   }
 
   claim if succeeds {

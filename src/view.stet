@@ -360,3 +360,8 @@ spec fn is_steady_at<T: Copy, E>(
       sketch == :leaf(fitted.letters)
     }
 }
+
+// `describe` returns when it's asked what a value is.
+pub spec fn always_answers<T: Copy, E>(describe: fn(take T, View) -> Shape<T> fails E) -> Bool {
+  every value: T { answer_to(value, :summary(0), describe) is not none }
+}
