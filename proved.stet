@@ -1,8 +1,30 @@
-// The claims of previews.stet are about what `describe` says a value is, and some only hold if it's
-// steady. This ties both to real data, for a heap of any shape, which may be circular.
+// Claims about the package as a whole.
 
+import ./previews { Omission }
 import ./src/view { Part, Shape, Sketch, View }
 
+// Every call ends, whatever `describe` says. This is proved here once, and not on each function,
+// where it would be proved again for each of its users.
+pub fn every_call_ends(
+  root: Int,
+  omission: Omission,
+  budget: Size,
+  describe: fn(take Int, View) -> Shape<Int>,
+  call: Call,
+) {
+  claim terminates
+
+  match call {
+    :preview => _ = previews.preview(root, budget, describe)
+    :expand => _ = previews.expand(root, omission, budget, describe)
+    :preview_at => _ = previews.preview_at(root, omission.path, budget, describe)
+  }
+}
+
+pub type Call = preview | expand | preview_at
+
+// The claims of previews.stet are about what `describe` says a value is, and some only hold if it's
+// steady. The lemmas below tie both to real data: a heap of any shape, which may be circular.
 pub type Cell =
   | atom(Text)
   | string(Text)
@@ -10,7 +32,7 @@ pub type Cell =
   | tuple(Text, List<Int>)
   | record(Text, List<(Text, Int)>)
 
-fn describe(heap: [Cell], address: Int, asked: View) -> Shape<Int> {
+fn describe_cell(heap: [Cell], address: Int, asked: View) -> Shape<Int> {
   from constants
 
   match heap.get(address) else return asked.atom("null") {
@@ -23,14 +45,14 @@ fn describe(heap: [Cell], address: Int, asked: View) -> Shape<Int> {
 }
 
 spec fn sketch_of(heap: [Cell], address: Int) -> Sketch {
-  view.sketch_of(address, (at, asked) => describe(heap, at, asked))
+  view.sketch_of(address, (at, asked) => describe_cell(heap, at, asked))
 }
 
 // A `describe` that's written as the README shows is steady. This supposes that its calls don't run
 // out of memory.
 pub proof fn describe_is_steady(heap: [Cell]) {
-  claim if view.always_answers<Int>((address, asked) => describe(heap, address, asked)) {
-    view.is_steady<Int>((address, asked) => describe(heap, address, asked))
+  claim if view.always_answers<Int>((address, asked) => describe_cell(heap, address, asked)) {
+    view.is_steady<Int>((address, asked) => describe_cell(heap, address, asked))
   }
 }
 
@@ -48,7 +70,7 @@ pub proof fn sketches_are_true(heap: [Cell], address: Int) {
 
 // A list's children are its items, in order.
 pub proof fn children_are_true(heap: [Cell], address: Int, index: Size) {
-  spec found = view.child_at(address, index, (at, asked) => describe(heap, at, asked))
+  spec found = view.child_at(address, index, (at, asked) => describe_cell(heap, at, asked))
   claim if found is some(child) and heap.get(address) is some(:list(_, items)) {
     items.get(index) == child.value and child.label == ""
   }
@@ -61,7 +83,7 @@ spec fn part_sketch(heap: [Cell], part: Part<Int>) -> Sketch {
 fn describe_part(heap: [Cell], part: Part<Int>, asked: View) -> Shape<Part<Int>> {
   from constants
 
-  view.describe_part(part, asked, (take address, inner) => describe(heap, address, inner))
+  view.describe_part(part, asked, (take address, inner) => describe_cell(heap, address, inner))
 }
 
 // A window on a list has just the items that an omission names.

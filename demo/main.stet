@@ -1,4 +1,9 @@
 // Previews a JSON document in three budgets, and then expands an omission, as a viewer would.
+
+// This covers the package too, so `stet prove` shows that none of its indexes or sums can fail. It
+// can't go in previews.stet, where the guards of generic code aren't allowed to rely on claims.
+must only panic explicitly
+
 import json { Tree }
 import previews { Shape, View }
 

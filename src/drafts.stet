@@ -82,6 +82,7 @@ pub fn Draft.new(budget: Size) -> Draft {
 pub fn Draft.write(edit self, part: Str) {
   proved require balance.is_balanced(part)
   claim @has_added(part, old self) and @closers == old @closers
+  claim never panics
 
   proof balance.joined(@text, @closers, part, [])
   @text.add(part)
@@ -90,6 +91,7 @@ pub fn Draft.write(edit self, part: Str) {
 pub fn Draft.open(edit self, branch: Branch) {
   proved require balance.leaves_open(branch.opening, branch.kind.closer)
   claim @has_added(branch.opening, old self) and @closers == old @closers + branch.kind.closer
+  claim never panics
 
   proof balance.joined(@text, @closers, branch.opening, branch.kind.closer)
   @text.add(branch.opening)

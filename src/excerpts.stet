@@ -48,6 +48,7 @@ pub fn excerpt(text: Str, is_quoted: Bool, room: Size) -> Excerpt? {
   claim if result is some(shown) { shown.width() <= room }
   claim (result is some(:whole(_))) == (spelling.spelled_width(chars, is_quoted) <= room)
   claim if result is some(shown) { shown.is_of(chars, is_quoted) }
+  claim never panics
 
   if spelling.width(text, is_quoted, limit: room) <= room {
     return :whole(spelling.spell(text, is_quoted))
@@ -63,6 +64,7 @@ pub fn excerpt(text: Str, is_quoted: Bool, room: Size) -> Excerpt? {
   // The ends take turns. One that meets a wide escape leaves the rest of the room to the other.
   var is_head_open = true, is_tail_open = true
   while hidden > 1 and (is_head_open or is_tail_open) {
+    decreases hidden + Int(is_head_open) + Int(is_tail_open)
     invariant used
       == spelling.spelled_width(head, is_quoted) + spelling.spelled_width(tail, is_quoted)
     invariant chars == head + middle.char_list() + tail.reversed()
@@ -86,6 +88,7 @@ pub fn excerpt(text: Str, is_quoted: Bool, room: Size) -> Excerpt? {
   }
 
   tail.reverse()
+  prove head == chars[..head.size] and tail == chars[head.size + hidden..]
   :cut(Cut {
     head: spelling.spell_chars(head, is_quoted),
     first_hidden: head.size,

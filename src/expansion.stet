@@ -112,6 +112,8 @@ fn whole_gap(window: Window?) -> Gap {
 
 // Positions directly within the part were counted from `offset`.
 fn restate(edit omission: Omission, path: [Size], offset: Size) {
-  if omission.path.is_empty() { omission.first += offset } else { omission.path[0] += offset }
+  position = Size.of((omission.path.first() else omission.first) + offset)
+    else panic("a position lies outside its window")
+  if omission.path.is_empty() { omission.first = position } else { omission.path[0] = position }
   omission.path = path + omission.path
 }

@@ -73,11 +73,12 @@ pub fn lay_out<T: Copy, E>(
   edit tree: Outline<T>,
   id: NodeId,
   branch: Branch,
-  room: Width,
+  room: Size,
   describe: fn(take T, View) -> Shape<T> fails E,
 ) -> Row? fails E {
   require id < tree.nodes.size
 
+  proved require branch.count == tree.nodes[id].child_count()
   claim tree.keeps(old tree)
   claim tree.stays_true(old tree, describe)
   claim if succeeds and result is some(row) { row.room == room and row.child_count == branch.count }
@@ -90,35 +91,53 @@ pub fn lay_out<T: Copy, E>(
 
   // If there's room for a small child, one gets room to be printed in full, whatever the others
   // are.
-  claim if succeeds
-      and (old tree).is_true(describe)
-      and max(room, small_width) <= tree.budget
-      and model.has_room_for_small(tree.whole, tree.nodes[id].path, branch.count, room, describe) {
+  spec has_small = (old tree).is_true(describe)
+    and max(room, small_width) <= old tree.budget
+    and model.has_room_for_small(
+      old tree.whole,
+      (old tree).nodes[id].path,
+      branch.count,
+      room,
+      describe,
+    )
+  claim if succeeds and has_small {
     result is some(row) and shows_small(old tree, id, row, max(24, room / 3), describe)
   }
 
   if whole_row(edit tree, id, branch.count, room, describe) is some(whole) { return whole }
 
-  prove every index in 0..branch.count {
-    spelling.marker_chars(branch.count) <= rows.width_alone(index, 0, branch.count)
-      or branch.count == 1
-  } by {
-    rows.one_marker_is_narrowest(index, branch.count)
-  }
-
   var row = try Row.hidden(branch.count, room)
 
   // One small child gets its room first, so that no huge sibling can crowd them all out.
   show_small(edit tree, id, edit row, limit: max(small_width, room / 3), at_most: 1, describe)
+  fill_row(edit tree, id, edit row, is_list: branch.kind is :list, describe)
+  row
+}
+
+// Gives the rest of the room to the ends, and then to as many others as fit.
+fn fill_row<T: Copy, E>(
+  edit tree: Outline<T>,
+  id: NodeId,
+  edit row: Row,
+  is_list: Bool,
+  describe: fn(take T, View) -> Shape<T> fails E,
+) fails E {
+  require id < tree.nodes.size
+  require row.child_count > 0
+
+  proved require row.child_count == tree.nodes[id].child_count()
+  claim tree.keeps(old tree)
+  claim tree.stays_true(old tree, describe)
+  claim row.keeps(old row)
+
   show_ends(edit tree, id, edit row, describe)
-  if branch.kind is :list {
+  if is_list {
     show_items(edit tree, id, edit row, describe)
   } else {
     show_fields(edit tree, id, edit row, describe)
   }
 
   share_spare_room(edit tree, id, edit row, describe)
-  row
 }
 
 // Returns none unless every child fits in full.
@@ -126,13 +145,17 @@ fn whole_row<T: Copy, E>(
   edit tree: Outline<T>,
   id: NodeId,
   count: Size,
-  room: Width,
+  room: Size,
   describe: fn(take T, View) -> Shape<T> fails E,
 ) -> Row? fails E {
   require id < tree.nodes.size
 
+  proved require count == tree.nodes[id].child_count()
   claim tree.keeps(old tree)
   claim tree.stays_true(old tree, describe)
+  claim if succeeds {
+    if result is some(row) { row.room == room and row.child_count == count } else { count > 0 }
+  }
 
   spec separators = 2 * max(count - 1, 0)
   spec fits = (old tree).is_true(describe)
@@ -154,7 +177,7 @@ fn whole_row<T: Copy, E>(
       left == room - separators - children_width(old tree, id, index, describe)
     }
 
-    invariant left <= room and widths.size == index
+    invariant left == room - separators - widths.sum() and widths.size == index
     invariant if (old tree).is_true(describe) and room <= tree.budget {
       every at, width in widths { width == child_width(old tree, id, at, describe) }
     }
@@ -165,6 +188,7 @@ fn whole_row<T: Copy, E>(
     widths.push(width)
   }
 
+  prove widths.size == count and widths.sum() + separators <= room
   Row.whole(widths, room)
 }
 
@@ -173,12 +197,13 @@ fn show_small<T: Copy, E>(
   edit tree: Outline<T>,
   id: NodeId,
   edit row: Row,
-  limit: Width,
+  limit: Size,
   at_most: Size,
   describe: fn(take T, View) -> Shape<T> fails E,
 ) fails E {
   require id < tree.nodes.size
 
+  proved require row.child_count == tree.nodes[id].child_count()
   claim tree.keeps(old tree)
   claim tree.stays_true(old tree, describe)
   claim row.keeps(old row)
@@ -233,7 +258,9 @@ fn show_ends<T: Copy, E>(
   describe: fn(take T, View) -> Shape<T> fails E,
 ) fails E {
   require id < tree.nodes.size
+  require row.child_count > 0
 
+  proved require row.child_count == tree.nodes[id].child_count()
   claim tree.keeps(old tree)
   claim tree.stays_true(old tree, describe)
   claim row.keeps(old row)
@@ -242,11 +269,15 @@ fn show_ends<T: Copy, E>(
 
   // In a tight room, a small end has to be measured past it, or it would tie with a huge one.
   cap = max(row.room, small_width + 1)
-  ends = [
-    (0, need_of(edit tree, id, 0, cap, describe)),
-    (last, need_of(edit tree, id, last, cap, describe)),
-  ]
-  for (index, need) in ends.sorted_by(((_, need)) => need.most) { _ = row.show(index, need.least) }
+  head = need_of(edit tree, id, 0, cap, describe)
+  tail = need_of(edit tree, id, last, cap, describe)
+  if head.most <= tail.most {
+    _ = row.show(0, head.least)
+    _ = row.show(last, tail.least)
+  } else {
+    _ = row.show(last, tail.least)
+    _ = row.show(0, head.least)
+  }
 }
 
 // A list's items are alike, so a few that can be read say more than many stubs. Each end grows
@@ -259,6 +290,7 @@ fn show_items<T: Copy, E>(
 ) fails E {
   require id < tree.nodes.size
 
+  proved require row.child_count == tree.nodes[id].child_count()
   claim tree.keeps(old tree)
   claim tree.stays_true(old tree, describe)
   claim row.keeps(old row)
@@ -267,6 +299,8 @@ fn show_items<T: Copy, E>(
   var start = 0, end = row.child_count
   var is_head_open = true, is_tail_open = true
   while start < end and (is_head_open or is_tail_open) {
+    decreases end - start + Int(is_head_open) + Int(is_tail_open)
+
     if is_head_open and (start <= row.child_count - end or not is_tail_open) {
       is_head_open = row.show(start, need_of(edit tree, id, start, cap, describe).most)
       if is_head_open { start += 1 }
@@ -279,7 +313,7 @@ fn show_items<T: Copy, E>(
 
 // The room that's set aside for each large item of a list. A square root lets more room show both
 // more items and more of each one. A third leaves room for both ends and what's between them.
-fn glimpse_width(room: Width) -> Width { min(6 * room.isqrt(), room / 3) }
+fn glimpse_width(room: Size) -> Width { min(6 * room.isqrt(), room / 3) }
 
 // Fields differ from each other, so after the small ones, as many as possible are shown, even as
 // stubs. One that doesn't fit is passed over.
@@ -291,6 +325,7 @@ fn show_fields<T: Copy, E>(
 ) fails E {
   require id < tree.nodes.size
 
+  proved require row.child_count == tree.nodes[id].child_count()
   claim tree.keeps(old tree)
   claim tree.stays_true(old tree, describe)
   claim row.keeps(old row)
@@ -307,6 +342,8 @@ fn show_fields<T: Copy, E>(
 
 // Counts off positions from both ends in turn: the first, the last, the second and so on.
 fn inward(turn: Size, count: Size) -> Size {
+  require turn < count
+
   if turn % 2 == 0 { turn / 2 } else { count - 1 - turn / 2 }
 }
 
@@ -319,28 +356,44 @@ fn share_spare_room<T: Copy, E>(
   describe: fn(take T, View) -> Shape<T> fails E,
 ) fails E {
   require id < tree.nodes.size
+  require row.child_count > 0
 
+  proved require row.child_count == tree.nodes[id].child_count()
   claim tree.keeps(old tree)
   claim tree.stays_true(old tree, describe)
   claim row.keeps(old row)
 
-  taken = row.pieces.sum(piece => piece.width)
-  var cap = row.room / row.pieces.size + 1
+  var cap: Width = row.room / row.pieces.size + 1
   loop {
-    wanted: List<Width> = row.pieces.map(piece => {
-      if piece.is_gap {
-        piece.width
-      } else {
-        max(piece.width, need_of(edit tree, id, piece.first, cap, describe).most)
-      }
-    })
+    decreases 2 * row.room + 1 - cap
+    invariant 1 <= cap <= 2 * row.room + 1 and identical(row, old row)
+    invariant tree.keeps(old tree)
+    invariant tree.stays_true(old tree, describe)
 
-    if wanted.sum() - taken >= row.spare or wanted.all(width => width < cap) {
-      return row.widen(wanted)
-    }
-
+    wanted = wanted_widths(edit tree, id, row, cap, describe)
+    if row.is_filled_by(wanted) or wanted.all(width => width < cap) { return row.widen(wanted) }
     cap *= 2
   }
+}
+
+fn wanted_widths<T: Copy, E>(
+  edit tree: Outline<T>,
+  id: NodeId,
+  row: Row,
+  cap: Width,
+  describe: fn(take T, View) -> Shape<T> fails E,
+) -> List<Width> fails E {
+  require id < tree.nodes.size
+
+  proved require row.child_count == tree.nodes[id].child_count()
+  claim tree.keeps(old tree)
+  claim tree.stays_true(old tree, describe)
+  claim if succeeds { result.size == row.pieces.size }
+
+  row.pieces.map(piece => {
+    if piece.is_gap { return piece.width }
+    max(piece.width, need_of(edit tree, id, piece.first, cap, describe).most)
+  })
 }
 
 // Measures a child. Its `most` is its width in full, or `cap` if that's less, but is never under
@@ -354,6 +407,7 @@ fn need_of<T: Copy, E>(
 ) -> Need fails E {
   require id < tree.nodes.size
 
+  proved require index < tree.nodes[id].child_count()
   claim tree.keeps(old tree)
   claim tree.stays_true(old tree, describe)
 

@@ -7,7 +7,7 @@ fn value_of(width: Int) -> Value {
 
 // Lays out children of the given full widths. Returns the room that each one gets, and each gap as
 // its count in parentheses.
-fn laid_out(widths: [Int], is_list: Bool, room: Width) -> Text? {
+fn laid_out(widths: [Int], is_list: Bool, room: Size) -> Text? {
   children = widths.map(width => value_of(width))
   value = if is_list { Value.list(children) } else { Value.tuple("", children) }
   var tree = Outline<read Value>.new(value, 1000, describe)
@@ -18,8 +18,8 @@ fn laid_out(widths: [Int], is_list: Bool, room: Width) -> Text? {
     .join(" ")
 }
 
-fn list_row(widths: [Int], room: Width) -> Text? { laid_out(widths, is_list: true, room) }
-fn record_row(widths: [Int], room: Width) -> Text? { laid_out(widths, is_list: false, room) }
+fn list_row(widths: [Int], room: Size) -> Text? { laid_out(widths, is_list: true, room) }
+fn record_row(widths: [Int], room: Size) -> Text? { laid_out(widths, is_list: false, room) }
 
 test list_row {
   [], 0                   => ""

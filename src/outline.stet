@@ -16,6 +16,9 @@ pub type NodeId = Size
 
 pub const root: NodeId = 0
 
+// What a measurement adds up. It goes to twice a Width, and its last step may go as far again.
+type Total = Int where 0 <= it <= 1 << 60
+
 // Where a node is: its parent, and its position among that parent's children.
 pub data Place { parent: NodeId, index: Size }
 
@@ -28,7 +31,7 @@ pub type Node<T> {
   pub readonly summary: Summary,
 
   // The width of the node in full if `is_measured`, and a lower bound on it until then.
-  width: Width,
+  width: Total,
   is_measured: Bool,
 }
   claim is_balanced(@label) and @summary.is_balanced()
@@ -87,11 +90,13 @@ pub spec fn Outline.keeps(self, before: Outline<T>) -> Bool {
   identical(@whole, before.whole)
     and @budget == before.budget
     and @nodes.size >= before.nodes.size
-    and every id, node in before.nodes { @nodes[id].path == node.path }
+    and every id, node in before.nodes {
+      @nodes[id].path == node.path and identical(@nodes[id].summary, node.summary)
+    }
 }
 
 // A branch that's being measured. `start` is the running total just before it.
-type Visit { id: NodeId, start: Width, next_child: Size, path: ProofOnly<List<Size>> }
+type Visit { id: NodeId, start: Total, next_child: Size, path: ProofOnly<List<Size>> }
 
 pub fn Outline.new<T: Copy, E>(
   take value: T,
@@ -122,7 +127,9 @@ fn new_node<T: Copy, E>(
 }
 
 // The width of everything in a node but its children.
-fn own_width(label: Str, summary: Summary) -> Width {
+fn own_width(label: Str, summary: Summary) -> Total {
+  claim result <= 1 << 59
+
   label.char_count() + match summary {
     :leaf(leaf) => leaf.width
     :branch(branch) => branch.frame_width() + separator.size * max(branch.count - 1, 0)
@@ -145,6 +152,8 @@ pub fn Outline.child<T: Copy, E>(
 ) -> NodeId fails E {
   require parent < @nodes.size
 
+  // So the child can only be missing if `describe` has gone back on its count.
+  proved require index < @nodes[parent].child_count()
   claim @keeps(old self)
   claim @stays_true(old self, describe)
   claim if succeeds { result < @nodes.size }
@@ -153,8 +162,7 @@ pub fn Outline.child<T: Copy, E>(
   place = Place { parent, index }
   if @ids.get(place) is some(id) { return id }
 
-  child = view.child_of(@nodes[parent].value, index, describe)
-    else panic("`describe` changed its answer about a value")
+  child = view.child_of(@nodes[parent].value, index, describe) else view.answer_changed()
   proof model.width_adds_up(@whole, @nodes[parent].path + [index], describe)
   id = @nodes.size
   @nodes.push(new_node(child, place, proof_only(@nodes[parent].path + [index]), @budget, describe))
@@ -170,6 +178,7 @@ pub fn Outline.path(self, id: NodeId) -> List<Size> {
 
   var path = List<Size>(), at = id
   while @nodes[at].place is some(place) {
+    decreases at
     invariant at < @nodes.size and @nodes[at].path + path.reversed() == @nodes[id].path
 
     path.push(place.index)
@@ -206,10 +215,10 @@ pub fn Outline.width<T: Copy, E>(
 fn Outline.measure<T: Copy, E>(
   edit self,
   id: NodeId,
-  cap: Width,
+  cap: Total,
   describe: fn(take T, View) -> Shape<T> fails E,
 ) fails E {
-  require id < @nodes.size
+  require id < @nodes.size and cap <= 1 << 59
 
   spec was_true = (old self).is_true(describe)
   proved require not @nodes[id].is_measured
@@ -224,6 +233,7 @@ fn Outline.measure<T: Copy, E>(
   }
 
   while total < cap and visits.pop() is some(visit) {
+    decreases (max(cap - total, 0), visits.sum(open => (1 << 56) + 1 - open.next_child))
     invariant @keeps(old self)
     invariant @stays_true(old self, describe)
     invariant every open in visits { open.id < @nodes.size and open.path == @nodes[open.id].path }
@@ -255,7 +265,7 @@ fn Outline.measure<T: Copy, E>(
     child = @nodes[child_id]
     start = total
     if child.is_measured or total + child.width >= cap {
-      total += child.width
+      total += min(child.width, cap)
       proof if was_true {
         child_is_added(visits, child.path, start, total, total >= cap, @whole, @budget, describe)
       }
@@ -288,7 +298,7 @@ fn Outline.measure<T: Copy, E>(
   }
 }
 
-fn Node.child_count(self) -> Size {
+pub fn Node.child_count(self) -> Size {
   match @summary {
     :leaf(_) => 0
     :branch(branch) => branch.count

@@ -31,9 +31,17 @@ fn Job.width(self) -> Width {
 type Started { written: Width, jobs: List<Job> = [] }
 
 fn Started.width(self) -> Width {
+  proved require @written + total_width(@jobs) <= 1 << 56
   claim result == @written + total_width(@jobs)
 
-  @written + @jobs.sum(job => job.width())
+  var total = @written
+  for at, job in @jobs {
+    invariant total + total_width(@jobs[at..]) == @written + total_width(@jobs)
+
+    total += job.width()
+  }
+
+  total
 }
 
 // `root_gap` is what's reported if the budget is too small to open the root.
@@ -105,6 +113,7 @@ fn finish<T: Copy, E>(
   }
 
   while jobs.pop() is some(job) {
+    decreases (draft.budget - draft.text.char_count(), jobs.size)
     invariant can_finish(draft, jobs, spare, tree.nodes.size)
     invariant draft.budget == old draft.budget and identical(tree.whole, old tree.whole)
     invariant tree.stays_true(old tree, describe)
@@ -127,6 +136,10 @@ fn finish<T: Copy, E>(
     started = start(edit tree, edit draft, job, room, describe)
     proof if is_sound {
       job_is_done(job, jobs, started.jobs, before, draft, known, tree, describe)
+    }
+
+    prove every waiting in jobs {
+      is_roomy(waiting, tree, describe) == is_roomy(waiting, known, describe)
     }
 
     spare = room - started.width()
@@ -334,11 +347,10 @@ fn open_branch<T: Copy, E>(
   spec node = tree.nodes[id]
   proof model.width_adds_up(tree.whole, node.path, describe)
   label_width = tree.nodes[id].label.char_count()
-  inner_room = try Width.of(room - label_width - branch.frame_width())
+  inner_room = try Size.of(room - label_width - branch.frame_width())
   row = try layout.lay_out(edit tree, id, branch, inner_room, describe)
-  var jobs = row_jobs(edit tree, id, row.in_order(), describe)
+  var jobs = row_jobs(edit tree, id, row, describe)
   spec inner = jobs
-  prove are_for(inner, row.pieces, id, tree)
   proof if id == outline.root {
     small_child_is_saved(draft, inner, row, branch, room, tree, describe)
   }
@@ -353,27 +365,27 @@ fn open_branch<T: Copy, E>(
 fn row_jobs<T: Copy, E>(
   edit tree: Outline<T>,
   id: NodeId,
-  pieces: [Piece],
+  row: Row,
   describe: fn(take T, View) -> Shape<T> fails E,
 ) -> List<Job> fails E {
   require id < tree.nodes.size
 
   spec node = (old tree).nodes[id]
-  proved require every piece in pieces { piece.is_sound() }
-  proved require node.summary is :branch(branch) and rows.are_consecutive(pieces, branch.count)
+  proved require node.summary is :branch(branch) and row.child_count == branch.count
   claim tree.keeps(old tree)
   claim tree.stays_true(old tree, describe)
-  claim if succeeds { total_width(result) == rows.joined_width(pieces) }
+  claim if succeeds { total_width(result) == rows.joined_width(row.pieces) }
   claim if succeeds {
     closers_of(result.reversed()) == [] and are_about(result, tree.nodes.size)
   }
 
   claim if succeeds and (old tree).is_true(describe) {
-    mean_items(result, node.path, rows.end_before(pieces, pieces.size), tree, describe)
+    mean_items(result, node.path, row.child_count, tree, describe)
   }
 
-  claim if succeeds { are_for(result, pieces, id, tree) }
+  claim if succeeds { are_for(result, row.pieces, id, tree) }
 
+  pieces = row.in_order()
   proof rows.pieces_are_within(pieces)
   var jobs = List<Job>()
   for at, piece in pieces {

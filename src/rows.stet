@@ -13,14 +13,17 @@ pub data Piece { first: Size, count: Size, width: Width, is_gap: Bool }
 // The pieces are in no order, so that showing a child doesn't have to move the others.
 pub type Row {
   pub readonly child_count: Size,
-  pub readonly room: Width,
+  pub readonly room: Size,
   pub readonly pieces: List<Piece>,
 
   // The room that neither a piece nor a separator has taken.
   pub readonly spare: Width,
 }
   claim joined_width(@pieces) + @spare == @room
-  claim every piece in @pieces { piece.is_sound() }
+  claim every piece in @pieces {
+    piece.is_sound() and piece.first + piece.count <= @child_count
+  }
+  claim @pieces.is_empty() == (@child_count == 0)
 
   // Each child is either shown once, or counted by exactly one gap.
   claim every index: Int {
@@ -40,6 +43,8 @@ pub spec fn Piece.is_sound(self) -> Bool {
 
 // The child is shown in at least this width.
 pub spec fn Row.gives(self, index: Int, width: Int) -> Bool {
+  opaque
+
   any piece in @pieces {
     not piece.is_gap and piece.first == index and piece.width >= width
   }
@@ -67,19 +72,26 @@ pub spec fn width_alone(index: Int, width: Int, child_count: Int) -> Int {
 }
 
 // Returns a row that hides every child, or none if there's no room for its marker.
-pub fn Row.hidden(child_count: Size, room: Width) -> Row? {
+pub fn Row.hidden(child_count: Size, room: Size) -> Row? {
   require child_count > 0
 
   claim (result is not none) == (spelling.marker_chars(child_count) <= room)
   claim if result is some(row) { row.child_count == child_count and row.room == room }
   claim if result is some(row) { row.hides_all() }
 
+  // If there's no room for that, there's none to show one of several children either.
+  claim every index in 0..child_count {
+    result is not none or child_count == 1 or width_alone(index, 0, child_count) > room
+  } by {
+    one_marker_is_narrowest(index, child_count)
+  }
+
   piece = gap(0, child_count)
   Row { child_count, room, pieces: [piece], spare: try Width.of(room - piece.width) }
 }
 
 // Returns a row that shows every child in the given width, or none if they don't fit.
-pub fn Row.whole(widths: [Width], room: Width) -> Row? {
+pub fn Row.whole(widths: [Width], room: Size) -> Row? {
   claim (result is not none) == (widths.sum() + 2 * max(widths.size - 1, 0) <= room)
   claim if result is some(row) { row.child_count == widths.size and row.room == room }
   claim if result is some(row) {
@@ -105,8 +117,11 @@ pub fn Row.show(edit self, index: Size, width: Width) -> Bool {
   require index < @child_count
 
   claim @keeps(old self)
+  claim never panics
   claim if result { @gives(index, width) } else { identical(self, old self) }
   claim if (old self).hides_all() { result == (width_alone(index, width, @child_count) <= @room) }
+
+  prove times_covered(@pieces, index) == 1
 
   // Callers work inward from the ends, so this is nearly always one of the newest pieces.
   at = @pieces.find_last_where(piece => piece.covers(index)) else panic("a child has no piece")
@@ -120,11 +135,20 @@ pub fn Row.show(edit self, index: Size, width: Width) -> Bool {
   true
 }
 
+// Whether pieces of these widths would leave no room to spare.
+pub fn Row.is_filled_by(self, widths: [Width]) -> Bool {
+  claim result or every width in widths { width < @room }
+  claim never panics
+
+  widths.sum(width => i128(width)) >= @spare + @pieces.sum(piece => piece.width)
+}
+
 // Shares the spare room among the children that are shown. `wanted` has a width for each piece.
 pub fn Row.widen(edit self, wanted: [Width]) {
   require wanted.size == @pieces.size
 
   claim @keeps(old self)
+  claim never panics
 
   needs = List.filled_by(@pieces.size, at => @pieces[at].need(wanted[at]))
   room = @spare + @pieces.sum(piece => piece.width)
@@ -137,6 +161,7 @@ pub fn Row.in_order(self) -> List<Piece> {
   claim joined_width(result) <= @room
   claim every piece in result { piece.is_sound() }
   claim is_permutation(result, @pieces)
+  claim never panics
   claim are_consecutive(result, @child_count)
 
   sorted = @pieces.sorted_by(piece => piece.first)

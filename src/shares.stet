@@ -7,9 +7,9 @@ pub data Need { least: Width, most: Width } where least <= most
 
 // Gives every child the same width, as far as its need allows, and makes that width as large as
 // the room permits. So what a small child doesn't use goes to the larger ones.
-pub fn share(needs: [Need], room: Width) -> List<Width> {
-  require needs.sum(need => need.least) <= room
-
+pub fn share(needs: [Need], room: Size) -> List<Width> {
+  proved require needs.sum(need => need.least) <= room
+  claim never panics
   claim result.size == needs.size and result.sum() <= room
   claim every i, need in needs { need.least <= result[i] <= need.most }
 
@@ -28,7 +28,7 @@ pub fn share(needs: [Need], room: Width) -> List<Width> {
   needs.map(need => need.share_at(level))
 }
 
-fn highest_level(needs: [Need], room: Width) -> Width {
+fn highest_level(needs: [Need], room: Size) -> Width {
   proved require total_at(needs, 0) <= room
   claim total_at(needs, result) <= room
   claim result == room or (result < room and total_at(needs, result + 1) > room)
@@ -38,7 +38,11 @@ fn highest_level(needs: [Need], room: Width) -> Width {
     invariant low <= high <= room and total_at(needs, low) <= room
 
     middle = high - (high - low) / 2
-    if needs.sum(need => need.share_at(middle)) <= room { low = middle } else { high = middle - 1 }
+    if needs.sum(need => i128(need.share_at(middle))) <= room {
+      low = middle
+    } else {
+      high = middle - 1
+    }
   }
 
   low

@@ -1,4 +1,4 @@
-fn shares_of(needs: [(Int, Int)], room: Width) -> List<Width> {
+fn shares_of(needs: [(Int, Int)], room: Size) -> List<Width> {
   share(needs.map(((least, most)) => Need { least, most }), room)
 }
 

@@ -6,7 +6,8 @@ part proofs/spelling
 import ./balance { is_balanced, stays_quoted }
 
 // A number of Chars. It can be more than a Size, since a list's items needn't all exist at once.
-pub type Width = Int where it >= 0
+// The limit leaves room to measure to twice the largest budget, and to add up a few widths.
+pub type Width = Int where 0 <= it <= 1 << 58
 
 // A measurement is exact if it's within the budget, and is never too wide.
 pub spec fn is_exact_up_to(budget: Int, measured: Int, exact: Int) -> Bool {
@@ -85,11 +86,11 @@ pub fn spell_chars(chars: [Char], is_quoted: Bool) -> Text {
 
 // Returns the width of `spell(text, is_quoted)`. If that's more than `limit`, it stops early, and
 // returns some smaller width that's still more than `limit`.
-pub fn width(text: Str, is_quoted: Bool, limit: Size) -> Size {
+pub fn width(text: Str, is_quoted: Bool, limit: Size) -> Width {
   spec exact = spelled_width(text.char_list(), is_quoted)
   claim if exact <= limit { result == exact } else { limit < result <= exact }
 
-  var total = quotes_width(is_quoted)
+  var total: Width = quotes_width(is_quoted)
   for c in text.chars {
     if total > limit { break }
     total += char_width(c, is_quoted)

@@ -4,7 +4,7 @@
 
 import ./balance { is_balanced }
 import ./excerpts { Excerpt }
-import ./spelling
+import ./spelling { Width }
 
 // Passed to a `describe` function, which returns the result of calling one of its methods.
 pub type View { question: Question, window: Window? = none }
@@ -42,7 +42,7 @@ pub spec fn Summary.is_balanced(self) -> Bool {
 
 // A width that's over the budget may be less than the true one.
 pub type Leaf {
-  pub readonly width: Size,
+  pub readonly width: Width,
   pub readonly stub_width: Size,
   letters: ProofOnly<Letters>,
   budget: ProofOnly<Size>,
@@ -67,7 +67,7 @@ pub spec fn Summary.sketch(self) -> Sketch {
 // `opening` is the name, if there is one, and the opening bracket.
 pub data Branch { kind: Kind, opening: Text, count: Size }
 
-pub fn Branch.frame_width(self) -> Size { @opening.char_count() + @kind.closer.char_count() }
+pub fn Branch.frame_width(self) -> Width { @opening.char_count() + @kind.closer.char_count() }
 
 // `label` is a field's key with its colon and space, and is empty for any other child.
 pub data Child<T> { label: Text, value: T }
@@ -266,7 +266,7 @@ pub fn summary_of<T: Copy, E>(
   prove if is_steady(describe) { is_steady_at(value, budget, describe) }
   match take describe(value, View { question: :summary(budget) }).answer {
     :summary(summary) => summary
-    else => panic("`describe` changed its answer about a value")
+    else => answer_changed()
   }
 }
 
@@ -303,9 +303,11 @@ pub fn excerpt_of<T: Copy, E>(
   prove if is_steady(describe) { is_steady_at(value, room, describe) }
   match take describe(value, View { question: :excerpt(room) }).answer {
     :excerpt(fitted) if fitted.room == room => fitted.excerpt
-    else => panic("`describe` changed its answer about a value")
+    else => answer_changed()
   }
 }
+
+pub fn answer_changed() -> never { panic("`describe` changed its answer about a value") }
 
 // How claims ask `describe` a question. Returns none if it fails.
 fn answer_to<T: Copy, E>(

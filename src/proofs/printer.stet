@@ -33,6 +33,7 @@ spec fn is_within(
     and after.closers + closed == before.closers + closers_of(started.jobs.reversed())
     and started.written + total_width(started.jobs) <= room
     and are_about(started.jobs, node_count)
+    and (started.written > 0 or started.jobs.is_empty())
 }
 
 spec fn are_about(jobs: [Job], node_count: Int) -> Bool {
