@@ -8,6 +8,10 @@
   The omission is listed either way.
 - **Which items does an omission count?** Only those directly inside the list or record that was
   cut, and not what they hold in turn. A deep count would visit all of a value that may be endless.
+- **Which siblings are small, and what if none of them fits whole?** The spec doesn't say. Rule 5 is
+  taken to cover a child of up to 24 characters, among the first 8 and the last 8, that would fit
+  whole with the rest hidden. A search of every child might never end. If there's no such child,
+  the ends get the room, so a cut huge field can be all that's shown.
 
 ## Rules that must always hold
 1. My preview is never longer than my budget.
@@ -26,6 +30,7 @@
 - A key or a name is never cut. If it doesn't fit, its field is hidden, and `preview_at` can still
   reach the value.
 - A string or an atom isn't cut below 16 characters to make room for a sibling. It's hidden instead.
-- A record or a tuple may have several gaps, since a field that doesn't fit is passed over.
+- A record or a tuple may have several gaps, since a field that doesn't fit is passed over. A list
+  may have two, one on each side of the small child.
 - Room that a cut child can't use goes to the next one that's cut, so like items can differ a little.
 - A circular value isn't detected. It's unrolled for as long as the room lasts.

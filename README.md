@@ -85,24 +85,51 @@ test/large.stet, a budget of 10,000 took 1 to 11 ms. A budget of a million took 
 apart from a binary tree, which took 2.3 s and 1.8 GB.
 
 ## What's proved
-These hold for every call that returns.
-- The text of `preview`, `expand` and `preview_at` never exceeds the budget. The proof is checked
-  where values are Int ids, and for the demo's JSON. The code is the same for other types.
-- When a branch is laid out, each child is either shown or counted by exactly one gap.
-- A string or an atom is whole exactly when it fits the room that it's given. If it's cut, it keeps
-  its own two ends, and its count is of exactly the characters between them.
-- When spare room is shared, no child gets more than a sibling that's still cut, unless it had that
-  much already. What's left isn't enough to give each of those that are cut one more character.
-  Measuring how much each child could use is only tested.
+The claims are on the three functions in previews.stet, and in src/expansion.stet and proved.stet.
+Unless it's said otherwise, they're checked where values are Int ids, and for the demo's JSON. The
+code is the same for other types.
+
+**Of every text that `preview`, `expand` or `preview_at` returns:**
+- It never exceeds the budget.
+- Every bracket and quote is closed, each by its own kind (src/balance.stet).
+- Each omission points at a marker of its own, in order, which shows its count. A marker can only be
+  blank for a `:value` omission, or if the whole budget is too small for it.
+
+**If `describe` is steady,** which means that it says the same about a value each time, changes
+nothing and uses no ports. src/model.stet defines a value in full from its answers alone.
+- A value that fits is printed in full, with no omissions.
+- Replacing each marker by what its omission names, through its path, `first` and `count`, gives the
+  value in full. So the counts are exact, and nothing else is left out. A cut string keeps both of
+  its ends. An endless value is compared to a depth of 2^56.
+- If one of the root's first 8 or last 8 children is at most 24 characters wide, and would fit with
+  its siblings hidden, then a small child is printed in full, however large the others are. Small
+  means at most 24 characters, or a third of the room. Of a nested branch, it's proved that its
+  layout gives such a child its full width, within the room that the branch got.
+
+These hold of `expand` and `preview_at` too, for the part that they print, if the part's
+description is steady. That this description is made from your `describe` is only tested.
+proved.stet shows that an ordinary `describe` is steady, and so are its parts, and that the model
+has its strings' characters and its lists' items.
+
+**No hang and no crash:**
+- Every call ends, for any `describe` that has no effects and returns. It needn't be steady. This is
+  checked for Int ids (proved.stet).
+- No index, sum or contract in the package can fail. This is checked for the demo's JSON
+  (demo/main.stet). `stet add` still counts those guards, since it doesn't read claims.
+- Of the four calls of `panic`, two can't be reached. The other two are checks at run time: that
+  `describe` hasn't gone back on an answer, and that an expansion's positions fit in a Size. That a
+  steady `describe` passes both is only tested.
+
+**Inside the layout,** when spare room is shared, no child gets more than a sibling that's still
+cut, unless it had that much already. What's left isn't enough to give each of those that are cut
+one more character. That each child is measured far enough for this is only tested.
 
 ## What's only tested
-Generated values are previewed in many budgets, and read back by a separate reader in tests/. That
-checks that:
-- every bracket and quote is closed
-- a value that fits is printed in full
-- the counts and paths reach the text and the list of omissions correctly
-- an expansion shows just what was hidden
-
-Other tests check that a huge field leaves a small sibling whole whenever there's room for one, that
-long lists keep both ends, and that endless values take little work. It isn't proved that a preview
-never panics, or that it ends.
+- A list shows both of its ends, whether it's the root, nested, at a path or expanded.
+- A small end comes before a huge one when neither can be whole, and a nested branch's small child
+  reaches the text.
+- Only the root is ever hidden as a `:value`.
+- Which atoms and keys get quotes, and what each escape is. The model shares those with the code, so
+  a separate reader in tests/ reads generated previews back.
+- The work grows with the budget, for endless values and generated circular ones. No proof limits
+  time or memory, so a huge budget on an endless value can use up either.
