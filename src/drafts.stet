@@ -79,7 +79,7 @@ pub fn Draft.new(budget: Size) -> Draft {
   Draft { budget, text: "", omissions: [], closers: proof_only([]) }
 }
 
-pub fn Draft.write(edit self, part: Str) {
+internal fn Draft.write(edit self, part: Str) {
   proved require balance.is_balanced(part)
   claim @has_added(part, old self) and @closers == old @closers
   claim never panics
@@ -88,7 +88,7 @@ pub fn Draft.write(edit self, part: Str) {
   @text.add(part)
 }
 
-pub fn Draft.open(edit self, branch: Branch) {
+internal fn Draft.open(edit self, branch: Branch) {
   proved require balance.leaves_open(branch.opening, branch.kind.closer)
   claim @has_added(branch.opening, old self) and @closers == old @closers + branch.kind.closer
   claim never panics
@@ -98,7 +98,7 @@ pub fn Draft.open(edit self, branch: Branch) {
   @closers = proof_only(@closers + branch.kind.closer)
 }
 
-pub fn Draft.close(edit self, kind: Kind) {
+internal fn Draft.close(edit self, kind: Kind) {
   proved require @closers.last() == kind.closer[0]
   claim @has_added(kind.closer, old self) and @closers + kind.closer == old @closers
 
@@ -112,7 +112,7 @@ pub spec fn Draft.has_added(self, part: [u8], before: Draft) -> Bool {
 }
 
 // Lists an omission, and writes its marker if there's room.
-pub fn Draft.mark(edit self, take path: List<Size>, gap: Gap, has_room: Bool = true) {
+internal fn Draft.mark(edit self, take path: List<Size>, gap: Gap, has_room: Bool = true) {
   proved require has_room or may_be_blank(gap.unit, gap.count, @budget)
   claim @text == old @text + if has_room { spelling.marker_bytes(gap.count) } else { [] }
   claim @budget == old @budget and @closers == old @closers

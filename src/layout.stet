@@ -69,7 +69,7 @@ pub spec fn shows_small<T: Copy, E>(
 }
 
 // Returns none if there's no room even for a marker that hides every child.
-pub fn lay_out<T: Copy, E>(
+internal fn lay_out<T: Copy, E>(
   edit tree: Outline<T>,
   id: NodeId,
   branch: Branch,

@@ -144,7 +144,7 @@ pub fn Node.stub_width(self) -> Width {
   }
 }
 
-pub fn Outline.child<T: Copy, E>(
+internal fn Outline.child<T: Copy, E>(
   edit self,
   parent: NodeId,
   index: Size,
