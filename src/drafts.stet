@@ -102,7 +102,6 @@ internal fn Draft.close(edit self, kind: Kind) {
   proved require @closers.last() == kind.closer[0]
   claim @has_added(kind.closer, old self) and @closers + kind.closer == old @closers
 
-  proof balance.closed(@text, @closers[..@closers.size - 1], kind.closer[0])
   @text.add(kind.closer)
   @closers = proof_only(@closers[..@closers.size - 1])
 }

@@ -177,7 +177,6 @@ fn whole_row<T: Copy, E>(
       left == room - separators - children_width(old tree, id, index, describe)
     }
 
-    invariant left == room - separators - widths.sum() and widths.size == index
     invariant if (old tree).is_true(describe) and room <= tree.budget {
       every at, width in widths { width == child_width(old tree, id, at, describe) }
     }
@@ -188,7 +187,6 @@ fn whole_row<T: Copy, E>(
     widths.push(width)
   }
 
-  prove widths.size == count and widths.sum() + separators <= room
   Row.whole(widths, room)
 }
 
@@ -226,7 +224,6 @@ fn show_small<T: Copy, E>(
 
   var shown = 0
   for turn in 0..min(row.child_count, searched_count) {
-    invariant row.keeps(old row) and shown >= 0
     invariant if must_show and shown > 0 { shows_small(old tree, id, row, limit, describe) }
     invariant if must_show and shown == 0 {
       row.hides_all() and every index in 0..row.child_count {
@@ -366,9 +363,6 @@ fn share_spare_room<T: Copy, E>(
   var cap: Width = row.room / row.pieces.size + 1
   loop {
     decreases 2 * row.room + 1 - cap
-    invariant 1 <= cap <= 2 * row.room + 1 and identical(row, old row)
-    invariant tree.keeps(old tree)
-    invariant tree.stays_true(old tree, describe)
 
     wanted = wanted_widths(edit tree, id, row, cap, describe)
     if row.is_filled_by(wanted) or wanted.all(width => width < cap) { return row.widen(wanted) }

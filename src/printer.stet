@@ -35,11 +35,7 @@ fn Started.width(self) -> Width {
   claim result == @written + total_width(@jobs)
 
   var total = @written
-  for at, job in @jobs {
-    invariant total + total_width(@jobs[at..]) == @written + total_width(@jobs)
-
-    total += job.width()
-  }
+  for job in @jobs { total += job.width() }
 
   total
 }
@@ -72,7 +68,6 @@ pub fn print<T: Copy, E>(
   var tree = Outline.new(value, max(budget, layout.small_width), describe)
   var draft = Draft.new(budget)
   proof unfold model.restored(draft.text, draft.omissions, tree.whole, describe)
-  proof unfold model.full_width(tree.whole, [], describe)
   root = open(edit tree, edit draft, outline.root, budget, root_gap, describe)
   spec (omissions, known) = (draft.omissions, tree)
   finish(edit tree, edit draft, root.jobs.reversed(), spare: budget - root.width(), describe)

@@ -138,10 +138,6 @@ fn label_of(key: Str) -> Text {
   claim is_balanced(result)
 
   name = spelling.name(key)
-  proof {
-    balance.plain_is_balanced(": ")
-    balance.joined(name, [], ": ", [])
-  }
 
   name + ": "
 }
@@ -150,7 +146,6 @@ fn opening_of(kind: Kind, name: Str) -> Text {
   claim balance.leaves_open(result, kind.closer)
 
   spelled: Text = if name.is_empty() { "" } else { spelling.name(name) }
-  proof balance.joined(spelled, [], kind.opener, kind.closer)
   spelled + kind.opener
 }
 

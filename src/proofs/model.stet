@@ -10,9 +10,6 @@ pub proof fn restores_more<T: Copy, E>(
   claim if restored(text, omissions, root, describe) is some(done) {
     restored(text + more, omissions, root, describe) == done + more
   }
-
-  unfold restored(text, omissions, root, describe)
-  unfold restored(text + more, omissions, root, describe)
 }
 
 pub proof fn items_join<T: Copy, E>(
@@ -30,8 +27,6 @@ pub proof fn items_join<T: Copy, E>(
       + items(root, path, middle, end, describe)
 
   if end > middle + 1 { items_join(root, path, middle, end - 1, describe) }
-  unfold items(root, path, 0, end, describe)
-  unfold items(root, path, middle, end, describe)
 }
 
 pub proof fn children_have_width<T: Copy, E>(
@@ -66,8 +61,6 @@ pub proof fn width_adds_up<T: Copy, E>(
       :missing => 0
     }
 
-  unfold full_width(root, path, describe)
-  unfold in_full(root, path, describe)
   sketch = sketch_at(root, path, describe)
   if sketch is :leaf(letters) { spelling.width_is_counted(letters.chars, letters.is_quoted) }
   if sketch is :branch(branch) { items_add_up(root, path, branch.count, describe) }
@@ -84,11 +77,7 @@ proof fn items_add_up<T: Copy, E>(
   claim items(root, path, 0, count, describe).char_count()
     == 2 * max(count - 1, 0) + children_width(root, path, count, describe)
 
-  unfold items(root, path, 0, count, describe)
-  if count > 0 {
-    items_add_up(root, path, count - 1, describe)
-    unfold full_width(root, path + [count - 1], describe)
-  }
+  if count > 0 { items_add_up(root, path, count - 1, describe) }
 }
 
 pub proof fn more_children_are_wider<T: Copy, E>(

@@ -79,7 +79,6 @@ proof fn visit_starts<T: Copy, E>(
   claim are_counted(visits + [visit], total, total >= cap, whole, budget, describe)
 
   model.width_adds_up(whole, visit.path, describe)
-  unfold are_counted(visits + [visit], total, total >= cap, whole, budget, describe)
 }
 
 proof fn visit_moves_on<T: Copy, E>(
@@ -98,8 +97,6 @@ proof fn visit_moves_on<T: Copy, E>(
   require model.sketch_at(whole, visit.path, describe) is :branch(branch)
     and visit.next_child < branch.count
   claim wait_for(visits + [next], visit.path + [visit.next_child], total, whole, budget, describe)
-
-  unfold are_counted(visits + [visit], total, false, whole, budget, describe)
 }
 
 proof fn child_is_added<T: Copy, E>(
@@ -118,8 +115,6 @@ proof fn child_is_added<T: Copy, E>(
   require 0 <= total - start <= exact, is_over or is_exact_up_to(budget, total - start, exact)
 
   claim are_counted(visits, total, is_over, whole, budget, describe)
-
-  unfold are_counted(visits, total, is_over, whole, budget, describe)
 }
 
 proof fn visit_ends<T: Copy, E>(
@@ -139,7 +134,6 @@ proof fn visit_ends<T: Copy, E>(
   claim are_counted(visits, total, false, whole, budget, describe)
 
   unfold are_counted(visits + [visit], total, false, whole, budget, describe)
-  child_is_added(visits, visit.path, visit.start, total, false, whole, budget, describe)
 }
 
 spec fn are_within<T: Copy, E>(
@@ -170,7 +164,6 @@ proof fn none_is_overcounted<T: Copy, E>(
       and model.sketch_at(whole, last.path, describe) is :branch(branch) {
     lower = visits[..visits.size - 1]
     model.more_children_are_wider(whole, last.path, last.next_child, branch.count, describe)
-    child_is_added(lower, last.path, last.start, total, true, whole, budget, describe)
     none_is_overcounted(lower, total, true, whole, budget, describe)
   }
 }

@@ -343,10 +343,6 @@ proof fn meaning_is_kept<T: Copy, E>(
   require after.keeps(before), are_about(jobs, before.nodes.size)
   claim meaning(jobs, after, describe) == meaning(jobs, before, describe)
   claim have_meanings(jobs, after, describe) == have_meanings(jobs, before, describe)
-
-  prove every job in jobs {
-    meaning_of(job, after, describe) == meaning_of(job, before, describe)
-  }
 }
 
 proof fn job_is_done<T: Copy, E>(
@@ -368,7 +364,6 @@ proof fn job_is_done<T: Copy, E>(
 
   meaning_is_kept(waiting.reversed(), known, tree, describe)
   prove meaning_of(job, tree, describe) == meaning_of(job, known, describe)
-  prove (waiting + [job]).reversed() == [job] + waiting.reversed()
   prove (waiting + added.reversed()).reversed() == added + waiting.reversed()
   unfold completed(before, [job] + waiting.reversed(), known, describe)
   unfold completed(after, added, tree, describe)
@@ -390,10 +385,6 @@ proof fn marker_is_restored<T: Copy, E>(
         is some(more) {
     model.restored(after.text, after.omissions, root, describe) == done + more
   }
-
-  prove after.omissions[..after.omissions.size - 1] == before.omissions
-
-  unfold model.restored(after.text, after.omissions, root, describe)
 }
 
 proof fn branch_is_restored<T: Copy, E>(
@@ -441,8 +432,6 @@ proof fn small_child_is_saved<T: Copy, E>(
     saves_small_child(draft.omissions, all, budget, tree, describe)
   }
 
-  unfold saves_small_child(draft.omissions, all, budget, tree, describe)
-  prove tree.nodes[outline.root].path == []
   prove every index in 0..branch.count {
     if row.gives(index, layout.child_width(tree, outline.root, index, describe)) {
       all_spare(index, all, tree, describe)
@@ -467,6 +456,4 @@ proof fn small_child_is_shown<T: Copy, E>(
   claim if saves_small_child(before, jobs, budget, tree, describe) and safe_are_untouched {
     model.shows_small_child(after, tree.whole, budget, describe)
   }
-
-  unfold saves_small_child(before, jobs, budget, tree, describe)
 }

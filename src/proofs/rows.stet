@@ -17,19 +17,15 @@ proof fn sorted_are_consecutive(pieces: [Piece], child_count: Size) {
   decreases pieces.size
   claim are_consecutive(pieces, child_count)
 
-  prove times_covered(pieces, 0) == Int(child_count > 0)
-
   if pieces.last() is some(last) {
     before = pieces[..pieces.size - 1]
     end = last.first + last.count
-    prove every index: Int {
-      times_covered(pieces, index) == times_covered(before, index) + Int(last.first <= index < end)
-    }
 
     prove times_covered(before, last.first) == 0
-    prove every piece in before { piece.first + piece.count <= last.first }
     prove times_covered(before, end) == 0 and times_covered(pieces, end - 1) >= 1
-    prove end == child_count
+
+    // No other piece reaches the last one, so it ends the row, and they make a shorter row.
+    prove every piece in before { piece.first + piece.count <= last.first }
     sorted_are_consecutive(before, last.first)
   }
 }
@@ -67,6 +63,5 @@ pub proof fn only_one_covers(row: Row, index: Int, width: Int) {
     }
   }
 
-  unfold row.gives(index, width)
   prove times_covered(row.pieces, index) <= 1
 }

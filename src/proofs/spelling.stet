@@ -37,8 +37,6 @@ proof fn char_stays_quoted(c: Char) {
   if escape(c) is some(escaped) {
     balance.plain_stays_quoted(escaped.bytes[2..])
     balance.both_stay_quoted(escaped.bytes[..2], escaped.bytes[2..])
-  } else {
-    balance.plain_stays_quoted(utf8_of(Int(c)))
   }
 }
 
@@ -65,8 +63,6 @@ pub proof fn contents_split(chars: [Char], first: Int, end: Int, is_quoted: Bool
     == contents(chars[..first], is_quoted)
       + contents(chars[first..end], is_quoted)
       + contents(chars[end..], is_quoted)
-
-  prove chars == chars[..first] + chars[first..end] + chars[end..]
 }
 
 pub proof fn width_is_counted(chars: [Char], is_quoted: Bool) {
@@ -75,6 +71,5 @@ pub proof fn width_is_counted(chars: [Char], is_quoted: Bool) {
   if chars.last() is some(last) {
     width_is_counted(chars[..chars.size - 1], is_quoted)
     utf8_one(Int(last))
-    utf8_chars_size(utf8_of(Int(last)))
   }
 }
