@@ -135,6 +135,24 @@ test "a small string that has to be cut still comes before a huge one" {
   expect text_in(each(Setting.all), value, each(23..40)).contains(`"<twe`)
 }
 
+test "a huge field doesn't take the room that a small sibling could be cut to fit" {
+  value = Value.record([("rows", samples.numbers(5000)), ("user", :string("ann@example.com"))])
+  expect text_in(each(Setting.all), value, 27) == `{…1…, user: "ann@"…8…"com"}`
+}
+
+test "an id that's wider than the room still comes before a huge field" {
+  setting = each(Setting.all)
+  body = huge_field(:string)
+  id: (Text, Value) = ("id", :string("123e4567-e89b-12d3-a456-426614174000"))
+  cut = `id: "123e4567"…20…"14174000"`
+  expect text_in(setting, :record([id, body]), 35) == "\{{cut}, …1…}"
+  expect text_in(setting, :record([body, id]), 35) == "\{…1…, {cut}}"
+}
+
+test "a string with no siblings shows its ends in just the room that they need" {
+  expect text_in(each(Setting.all), :record([huge_field(:string)]), 19) == `{body: "x"…148…"x"}`
+}
+
 test "a lone small child is found among the first 8 and the last 8" {
   is_record = each(true, false)
   index = each(0, 1, 7, 32, 38, 39)
