@@ -18,6 +18,20 @@ pub fn in_full(value: Value) -> Text {
   }
 }
 
+// The fewest characters that can show a value's ends or its brackets.
+pub fn least_width(value: Value) -> Int {
+  full = in_full(value)
+  if leaf_of(value) is some((text, is_quoted)) {
+    chars = text.char_list()
+    if chars.size < 3 { return full.char_count() }
+    (head, tail) = (written(chars[..1], is_quoted), written(chars.last_items(1), is_quoted))
+    return min(full.char_count(), "{head}…{chars.size - 2}…{tail}".char_count())
+  }
+
+  (opening, closing) = brackets_of(value)
+  min(full.char_count(), "{opening}…{children_of(value).size}…{closing}".char_count())
+}
+
 // Looks only at the text, and skips what's in quotes.
 pub fn is_balanced(text: Str) -> Bool {
   var closers = List<Char>(), is_in_quotes = false, is_escaped = false

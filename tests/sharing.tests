@@ -3,6 +3,7 @@
 import previews { Omission, expand, preview, preview_at }
 import ../src/samples { Value, describe }
 import ./reader
+import ./recipes { Recipe }
 
 type Setting = alone | nested | at_path | expanded
 
@@ -121,6 +122,50 @@ test "if there's room for any small sibling of a huge field, one is shown whole"
 test "that holds in any setting, for the widest small siblings, and for more than are searched" {
   set_time_limit(120s)
   expect_small_sibling(each(Setting.all), count: each(2, 17, 40), width: each(0, 24), most: 64)
+}
+
+// The positions of the children that a branch's text shows any part of.
+fn shown_children(text: Str, branch: Value) -> List<Int> {
+  if not text.starts_with("[") and not text.starts_with("\{") { return [] }
+  gaps = reader.omissions_in(text, branch).filter(omission => omission.path.is_empty())
+  List
+    .filled_by(reader.children_of(branch).size, index => index)
+    .filter(index => not gaps.any(gap => gap.first <= index < gap.first + gap.count))
+}
+
+// The least budget that can show any of a branch's first 8 or last 8 children, apart from one.
+fn least_budget(branch: Value, huge_at: Int?) -> Int? {
+  children = reader.children_of(branch)
+  var budgets = List<Int>()
+  for index, (label, child) in children {
+    if index == huge_at or 8 <= index < children.size - 8 { continue }
+    budgets.push("[{alone(label, index, children.size)}]".char_count() + reader.least_width(child))
+  }
+
+  budgets.min()
+}
+
+test "if there's room for any part of a child that isn't huge, one is shown" (
+  siblings: List<(u8, Recipe)>,
+  huge: (Huge, u8)?,
+  is_record: Bool,
+  setting: Setting,
+) {
+  set_time_limit(120s)
+  var fields = siblings.map(((size, recipe)) => ("k".repeat(size % 40), recipes.value_of(recipe)))
+  fields.retain(field => reader.in_full(:record([field])).char_count() < "\{}".size + 100)
+  var huge_at: Int? = none
+  if huge is some((kind, place)) and (is_record or kind is not :key) {
+    at = place % (fields.size + 1)
+    fields.insert(at, huge_field(kind))
+    huge_at = at
+  }
+
+  branch = branch_of(fields, is_record)
+  least = least_budget(branch, huge_at) else return
+  for budget in least..least + 50 {
+    expect shown_children(text_in(setting, branch, budget), branch).any(index => index != huge_at)
+  }
 }
 
 test "a small end that has to be cut still comes before a huge one" {
