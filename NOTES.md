@@ -9,9 +9,10 @@
 - **Which items does an omission count?** Only those directly inside the list or record that was
   cut, and not what they hold in turn. A deep count would visit all of a value that may be endless.
 - **Which siblings are small, and what if none of them fits whole?** The spec doesn't say. Rule 5 is
-  taken to cover a child of up to 24 characters, among the first 8 and the last 8, that would fit
-  whole with the rest hidden. A search of every child might never end. If there's no such child,
-  the ends get the room, so a cut huge field can be all that's shown.
+  taken to cover a child of under 100 characters, among the first 8 and the last 8, since a search
+  of every child might never end. One of up to 24 is shown whole if it can be, and otherwise one is
+  cut. A huge field can still be all that's shown if no such sibling fits even when cut, or if its
+  siblings are all 100 characters or more, and wider than the room.
 
 ## Rules that must always hold
 1. My preview is never longer than my budget.
@@ -26,10 +27,12 @@
 - The small child that's placed first is no wider than 24 characters, or a third of the room if
   that's more. It's looked for among the first 8 and the last 8 children.
 - In a tight budget that child comes before the ends, so rule 5 wins over rule 6.
-- If only one end fits, and has to be cut, a small end comes before a huge one.
+- If no small child fits whole, and the ends don't both fit, the narrower end that fits comes first.
+  If that one is huge, a child between the ends that isn't takes its place.
 - A key or a name is never cut. If it doesn't fit, its field is hidden, and `preview_at` can still
   reach the value.
-- A string or an atom isn't cut below 16 characters to make room for a sibling. It's hidden instead.
+- A string or an atom isn't cut below 16 characters to make room for a sibling. It's hidden instead,
+  unless it's the first child to be placed.
 - A record or a tuple may have several gaps, since a field that doesn't fit is passed over. A list
   may have two, one on each side of the small child.
 - Room that a cut child can't use goes to the next one that's cut, so like items can differ a little.

@@ -126,8 +126,9 @@ one more character. That each child is measured far enough for this is only test
 
 ## What's only tested
 - A list shows both of its ends, whether it's the root, nested, at a path or expanded.
-- A small end comes before a huge one when neither can be whole, and a nested branch's small child
-  reaches the text.
+- If no small child fits whole, a child of under 100 characters is cut to fit, before a huge one
+  gets any room. That's among the first 8 and the last 8 too.
+- A nested branch's small child reaches the text.
 - Only the root is ever hidden as a `:value`.
 - Which atoms and keys get quotes, and what each escape is. The model shares those with the code, so
   a separate reader in tests/ reads generated previews back.

@@ -3,6 +3,9 @@
 import ./balance { is_balanced }
 import ./spelling
 
+// The most bytes that are read to size a stub's marker. That covers any text of 100 characters.
+const counted_size = 400
+
 // `head` and `tail` are spelled, each in its own quotes, and a marker goes between them.
 pub data Cut { head: Text, first_hidden: Size, hidden_count: Size, tail: Text }
 pub type Excerpt = whole(Text) | cut(Cut)
@@ -97,12 +100,13 @@ pub fn excerpt(text: Str, is_quoted: Bool, room: Size) -> Excerpt? {
   })
 }
 
-// Returns a room that's sure to be enough for an excerpt, without reading the text's middle.
+// Returns a room that's sure to be enough for an excerpt, without reading a long text's middle.
 pub fn stub_width(text: Str, is_quoted: Bool) -> Size {
   var middle = text
   if middle.next_char() is some(first) and middle.next_back() is some(last) {
     // A text has no more characters than bytes.
-    ends_width(first, last, is_quoted) + spelling.marker_width(middle.size)
+    most_hidden = if middle.size <= counted_size { middle.char_count() } else { middle.size }
+    ends_width(first, last, is_quoted) + spelling.marker_width(most_hidden)
   } else {
     spelling.spell(text, is_quoted).char_count()
   }

@@ -10,6 +10,9 @@ import ./view { Branch, Shape, View }
 // A child that's no wider than this, with its key, is small however little room there is.
 pub const small_width = 24
 
+// A child that's at least this wide, and as wide as the room, is huge. It isn't measured further.
+pub const huge_width = 100
+
 // How many children are searched for small ones, from both ends. There may be too many to try all.
 const searched_count = 16
 
@@ -130,6 +133,11 @@ fn fill_row<T: Copy, E>(
   claim tree.stays_true(old tree, describe)
   claim row.keeps(old row)
 
+  // If there's room for both ends, one huge child can't be all that's shown.
+  if row.pieces.all(piece => piece.is_gap) and not has_room_for_ends(edit tree, id, row, describe) {
+    show_narrowest(edit tree, id, edit row, describe)
+  }
+
   show_ends(edit tree, id, edit row, describe)
   if is_list {
     show_items(edit tree, id, edit row, describe)
@@ -246,6 +254,65 @@ fn show_small<T: Copy, E>(
     if width <= limit and row.show(index, width) { shown += 1 }
   }
 }
+
+fn has_room_for_ends<T: Copy, E>(
+  edit tree: Outline<T>,
+  id: NodeId,
+  row: Row,
+  describe: fn(take T, View) -> Shape<T> fails E,
+) -> Bool fails E {
+  require id < tree.nodes.size
+  require row.child_count > 0
+
+  proved require row.child_count == tree.nodes[id].child_count()
+  claim tree.keeps(old tree)
+  claim tree.stays_true(old tree, describe)
+
+  last = row.child_count - 1
+  head = need_of(edit tree, id, 0, 0, describe)
+  tail = need_of(edit tree, id, last, 0, describe)
+  var trial = copy row
+  trial.show(0, head.least) and trial.show(last, tail.least)
+}
+
+// Picks the first child for an empty row, from those that fit at all. It's the narrower end, or if
+// that's huge, a child between the ends that isn't. It may be cut as short as a stub, since hiding
+// it would only leave its room to a wider one, or to none.
+fn show_narrowest<T: Copy, E>(
+  edit tree: Outline<T>,
+  id: NodeId,
+  edit row: Row,
+  describe: fn(take T, View) -> Shape<T> fails E,
+) fails E {
+  require id < tree.nodes.size
+
+  proved require row.child_count == tree.nodes[id].child_count()
+  claim tree.keeps(old tree)
+  claim tree.stays_true(old tree, describe)
+  claim row.keeps(old row)
+
+  cap = max(row.room, huge_width)
+  var best: Choice? = none
+  for turn in 0..min(row.child_count, searched_count) {
+    invariant if best is some(choice) { choice.index < row.child_count }
+
+    if turn >= 2 and best is some(choice) and choice.width < cap { break }
+    index = inward(turn, row.child_count)
+    room = Size.of(row.room_alone(index)) else continue
+    least = need_of(edit tree, id, index, 0, describe).least
+    child_id = tree.child(id, index, describe)
+    if min(least, tree.nodes[child_id].stub_width()) > room { continue }
+
+    width = need_of(edit tree, id, index, cap, describe).most
+    if best is some(choice) and choice.width <= width { continue }
+    best = Choice { index, width, room: min(least, room) }
+  }
+
+  if best is some(choice) { _ = row.show(choice.index, choice.room) }
+}
+
+// A child, its width as far as it was measured, and the room to show it in.
+type Choice { index: Size, width: Width, room: Width }
 
 // The narrower end goes first, so that a huge one can't keep it out.
 fn show_ends<T: Copy, E>(

@@ -64,8 +64,8 @@ pub fn print<T: Copy, E>(
     model.shows_small_child(result.omissions, value, budget, describe)
   }
 
-  // Even in a tiny budget, a leaf is measured far enough to tell whether it's small.
-  var tree = Outline.new(value, max(budget, layout.small_width), describe)
+  // Even in a tiny budget, a leaf is measured far enough to tell whether it's huge.
+  var tree = Outline.new(value, max(budget, layout.huge_width), describe)
   var draft = Draft.new(budget)
   proof unfold model.restored(draft.text, draft.omissions, tree.whole, describe)
   root = open(edit tree, edit draft, outline.root, budget, root_gap, describe)

@@ -135,6 +135,13 @@ pub fn Row.show(edit self, index: Size, width: Width) -> Bool {
   true
 }
 
+// The room that a child would have if all of its siblings were hidden. It may be negative.
+pub fn Row.room_alone(self, index: Size) -> Int {
+  require index < @child_count
+
+  @room - cost_to_hide(index) - cost_to_hide(@child_count - 1 - index)
+}
+
 // Whether pieces of these widths would leave no room to spare.
 pub fn Row.is_filled_by(self, widths: [Width]) -> Bool {
   claim result or every width in widths { width < @room }
@@ -187,6 +194,10 @@ fn Piece.need(self, wanted: Width) -> Need {
 
 // A piece's width and one separator.
 fn Piece.cost(self) -> Int { @width + separator.size }
+
+fn cost_to_hide(count: Size) -> Int {
+  if count == 0 { 0 } else { gap(0, count).cost() }
+}
 
 // Returns the child at `index`, and gaps for whatever else this piece covers.
 fn Piece.split(self, index: Size, width: Width) -> List<Piece> {
