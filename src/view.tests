@@ -17,21 +17,13 @@ test "a key or an atom that looks like punctuation is quoted" {
   expect excerpt_of(child.value, 80, describe) == :whole(`"f(x"`)
 }
 
-// How many of a string's characters this View has to measure one by one.
-fn View.characters_to_measure(self, text: Str) -> Int {
-  match @question {
-    :summary(limit) | :excerpt(limit) => min(limit, text.size)
-    :child(_) => 0
-  }
-}
-
 test "the strings that a large map hides aren't each measured as far as the budget" {
   budget = 10_000
   page = "x".repeat(budget)
   var measured = 0
   _ = previews.preview(0, budget, (take depth, view) => {
     if depth == 0 { return view.record(1_000_000, index => ("page{index}", 1)) }
-    measured += view.characters_to_measure(page)
+    measured += characters_to_measure(view, page)
     view.string(page)
   })
 

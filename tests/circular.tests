@@ -2,6 +2,7 @@
 // children.
 
 import previews { Shape, View }
+import ../src/view { characters_to_measure }
 import ./reader
 
 type Count = few(u8) | most
@@ -44,6 +45,22 @@ test "any graph is previewed and expanded in little work" (graph: Graph, size: u
   for omission in shown.omissions.last_items(3) {
     more = try previews.expand(0, omission, budget, (take id, view) => describe(graph, id, view))
     expect more.text.char_count() <= budget and reader.is_balanced(more.text)
+  }
+}
+
+// Here every leaf is a string as long as the budget, so only the layout limits how much is read.
+test "the characters that are measured grow with the budget" (graph: Graph, size: u16) {
+  set_time_limit(120s)
+  for budget in [Int(size) % 2000, 4000] {
+    page = "x".repeat(budget)
+    var measured = 0
+    _ = previews.preview(0, budget, (take id, view) => {
+      if graph[id] is :list(_, _) | :record(_, _, _) { return describe(graph, id, view) }
+      measured += characters_to_measure(view, page)
+      view.string(page)
+    })
+
+    expect measured <= 300 * (budget + 100)
   }
 }
 
