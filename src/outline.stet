@@ -19,6 +19,10 @@ pub const root: NodeId = 0
 // What a measurement adds up. It goes to twice a Width, and its last step may go as far again.
 type Total = Int where 0 <= it <= 1 << 60
 
+// How much of a new leaf is measured before anyone has asked. Most are no longer than this, and so
+// needn't be described again.
+const first_limit = 64
+
 // Where a node is: its parent, and its position among that parent's children.
 pub data Place { parent: NodeId, index: Size }
 
@@ -35,7 +39,6 @@ pub type Node<T> {
   is_measured: Bool,
 }
   claim is_balanced(@label) and @summary.is_balanced()
-  claim @is_measured or @summary is :branch(_)
 
 pub type Outline<T> {
   pub readonly budget: Size,
@@ -108,7 +111,7 @@ pub fn Outline.new<T: Copy, E>(
   claim if succeeds and view.is_steady(describe) { result.is_true(describe) }
 
   whole: ProofOnly<T> = proof_only(value)
-  node = new_node(Child { label: "", value }, none, proof_only([]), budget, describe)
+  node = new_node(Child { label: "", value }, none, proof_only([]), describe)
   proof model.width_adds_up(whole, [], describe)
   Outline { budget, nodes: [node], ids: Map(), whole }
 }
@@ -117,13 +120,13 @@ fn new_node<T: Copy, E>(
   take child: Child<T>,
   place: Place?,
   path: ProofOnly<List<Size>>,
-  budget: Size,
   describe: fn(take T, View) -> Shape<T> fails E,
 ) -> Node<T> fails E {
   Child { label, value } = take child
-  summary = view.summary_of(value, budget, describe)
+  summary = view.summary_of(value, first_limit, describe)
   width = own_width(label, summary)
-  Node { value, place, path, label, is_measured: summary is :leaf(_), summary, width }
+  is_measured = summary is :leaf(leaf) and leaf.width <= first_limit
+  Node { value, place, path, label, summary, width, is_measured }
 }
 
 // The width of everything in a node but its children.
@@ -165,7 +168,7 @@ internal fn Outline.child<T: Copy, E>(
   child = view.child_of(@nodes[parent].value, index, describe) else view.answer_changed()
   proof model.width_adds_up(@whole, @nodes[parent].path + [index], describe)
   id = @nodes.size
-  @nodes.push(new_node(child, place, proof_only(@nodes[parent].path + [index]), @budget, describe))
+  @nodes.push(new_node(child, place, proof_only(@nodes[parent].path + [index]), describe))
   @ids[place] = id
   id
 }
@@ -205,9 +208,36 @@ pub fn Outline.width<T: Copy, E>(
   spec exact = min(model.full_width(old @whole, (old @nodes)[id].path, describe), cap)
   claim if succeeds and (old self).is_true(describe) { is_exact_up_to(@budget, result, exact) }
 
+  @measure_if_leaf(id, cap, describe)
+
   // Going twice as far as was asked also answers the questions that follow about its children.
   if not @nodes[id].is_measured and @nodes[id].width < cap { @measure(id, 2 * cap, describe) }
   min(@nodes[id].width, cap)
+}
+
+// Reads a leaf until it's complete, has reached `cap` or is over the budget.
+fn Outline.measure_if_leaf<T: Copy, E>(
+  edit self,
+  id: NodeId,
+  cap: Total,
+  describe: fn(take T, View) -> Shape<T> fails E,
+) fails E {
+  require id < @nodes.size
+
+  claim @keeps(old self)
+  claim @stays_true(old self, describe)
+  claim if succeeds and @nodes[id].summary is :leaf(_) {
+    @nodes[id].is_measured or @nodes[id].width >= cap
+  }
+
+  node = @nodes[id]
+  if node.summary is :branch(_) or node.is_measured or node.width >= cap { return }
+
+  proof model.width_adds_up(@whole, node.path, describe)
+  limit = min(cap, @budget)
+  :leaf(leaf) = view.summary_of(node.value, limit, describe) else view.answer_changed()
+  @nodes[id].width = node.label.char_count() + leaf.width
+  @nodes[id].is_measured = leaf.width <= limit or limit == @budget
 }
 
 // Adds up a branch's width until it's complete or has reached `cap`. This keeps its own stack,
@@ -221,7 +251,7 @@ fn Outline.measure<T: Copy, E>(
   require id < @nodes.size and cap <= 1 << 59
 
   spec was_true = (old self).is_true(describe)
-  proved require not @nodes[id].is_measured
+  proved require not @nodes[id].is_measured and @nodes[id].summary is :branch(_)
   claim @keeps(old self)
   claim @stays_true(old self, describe)
   claim if succeeds { @nodes[id].is_measured or @nodes[id].width >= cap }
@@ -262,6 +292,7 @@ fn Outline.measure<T: Copy, E>(
 
     visits.push(next)
     child_id = @child(visit.id, visit.next_child, describe)
+    @measure_if_leaf(child_id, cap, describe)
     child = @nodes[child_id]
     start = total
     if child.is_measured or total + child.width >= cap {

@@ -40,7 +40,7 @@ pub spec fn Summary.is_balanced(self) -> Bool {
   if self is :branch(branch) { balance.leaves_open(branch.opening, branch.kind.closer) }
 }
 
-// A width that's over the budget may be less than the true one.
+// A width that's over the limit that was asked for may be less than the true one.
 pub type Leaf {
   pub readonly width: Width,
   pub readonly stub_width: Size,
