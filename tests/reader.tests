@@ -99,19 +99,21 @@ fn Reader.read_value(edit self, value: Value, path: [Size]) {
 }
 
 fn Reader.read_leaf(edit self, chars: [Char], is_quoted: Bool, path: [Size]) {
-  for kept in 1..min(chars.size, @text.size) {
-    head = written(chars[..kept], is_quoted)
-    if @text[@at..].starts_with(head + "…") {
-      @eat(head)
+  quote = if is_quoted { "\"" } else { "" }
+  cut = quote + "…"
+  @eat(quote)
+  for kept, c in chars {
+    if kept > 0 and @text[@at..].starts_with(cut) {
+      @eat(quote)
       end = kept + @read_marker(path, :characters, first: kept)
       if end >= chars.size { fail Misread { at: @at, expected: "a smaller count" } }
       return @eat(written(chars[end..], is_quoted))
     }
 
-    if not @text[@at..].starts_with(head.trim_suffix("\"")) { break }
+    if is_quoted { @eat(escaped(c)) } else { @eat("{c}") }
   }
 
-  @eat(written(chars, is_quoted))
+  @eat(quote)
 }
 
 fn Reader.read_marker(edit self, path: [Size], unit: Unit, first: Size) -> Size {
