@@ -14,6 +14,7 @@ test "a preview fits, is balanced, and counts what it hides" (recipe: Recipe, ex
   value = recipes.value_of(recipe)
   full = reader.in_full(value)
   width = full.char_count()
+  least_width = reader.least_width(value)
   for budget in List.filled_by(40, i => i) + [60, 80, 120, width - 1, width, extra_budget % width] {
     shown = preview_of(value, budget)
     expect shown.text.char_count() <= budget
@@ -21,5 +22,8 @@ test "a preview fits, is balanced, and counts what it hides" (recipe: Recipe, ex
     expect shown.omissions == reader.omissions_in(shown.text, value)
     expect (shown.text == full) == (width <= budget)
     expect shown.omissions.is_empty() == (width <= budget)
+
+    // The claims would allow any value that doesn't fit to be hidden whole.
+    expect shown.omissions.any(omission => omission.unit is :value) == (budget < least_width)
   }
 }
