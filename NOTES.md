@@ -13,6 +13,14 @@
   of every child might never end. One of up to 24 is shown whole if it can be, and otherwise one is
   cut. A huge field can still be all that's shown if no such sibling fits even when cut, or if its
   siblings are all 100 characters or more, and wider than the room.
+- **Should a small item come before a list's ends?** It does, even if nothing in the list is huge.
+  In a budget of 42, 100 log lines with a short fourth one print as
+  `[…3…, "connection was reset", …96…]`, though both ends would fit, and the last end only appears
+  at 72. Putting the ends first would mean weakening the proved rule about a small child.
+- **Should omissions share their paths?** Each has a plain list of its own, which is easy to store
+  and send, but takes memory for its depth. A budget of 100,000 took 1.4 GB on a chain of 25,000
+  lists that ends in a wide record. That grows with the square of the budget, so it can break
+  rule 7. Sharing paths would change the type of `Omission`.
 
 ## Rules that must always hold
 1. My preview is never longer than my budget.

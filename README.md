@@ -65,7 +65,8 @@ Each gives a `Preview`, with its `text` and its `omissions`. An omission has:
 
 The last three take a `name:` to go before the bracket, as in `Point{x: 1}`. `describe` may use
 ports, and its failure is passed on. It's called several times for a value, and the preview may
-panic if its answers differ.
+panic if its answers differ. So catch a child's failure inside `item_at` or `field_at`, and return a
+child that says so. Catching it around `view.list` turns a list into something else, and panics.
 
 A preview is always one line. Quotes, backslashes, and characters that aren't safe to print are
 escaped, as in `\"`, `\n` and `\u{1b}`. An atom, a key or a name is put in quotes if it's empty,
@@ -79,10 +80,11 @@ shows fewer items in more detail. Those that are shown get equal room, and what 
 goes to the larger ones.
 
 The work grows with the budget, and not with the number of items, so a value may be circular or
-endless. On top of that, a string that's cut is scanned to count it, each key and atom that's looked
-at is read whole, and each omission has its own copy of its path. For the endless values in
-test/large.stet, a budget of 10,000 took 1 to 11 ms. A budget of a million took up to half a second,
-apart from a binary tree, which took 2.3 s and 1.8 GB.
+endless. On top of that, a string that's cut is scanned to count it, each atom that's looked at is
+read whole, each such key is copied, and each omission has its own copy of its path. So many
+omissions deep in a value are costly: 4,000 at a depth of 25,000 took 1.4 GB. For the endless values
+in test/large.stet, a budget of 10,000 took 1 to 45 ms. A budget of a million took up to a second,
+apart from a binary tree, which took 4 s and 2 GB.
 
 ## What's proved
 The claims are on the three functions in previews.stet, and in src/expansion.stet and proved.stet.
@@ -107,9 +109,8 @@ nothing and uses no ports. src/model.stet defines a value in full from its answe
   layout gives such a child its full width, within the room that the branch got.
 
 These hold of `expand` and `preview_at` too, for the part that they print, if the part's
-description is steady. That this description is made from your `describe` is only tested.
-proved.stet shows that an ordinary `describe` is steady, and so are its parts, and that the model
-has its strings' characters and its lists' items.
+description is steady. proved.stet shows that an ordinary `describe` is steady, and so are its
+parts, and that the model has its strings' characters and its lists' items.
 
 **No hang and no crash:**
 - Every call ends, for any `describe` that has no effects and returns. It needn't be steady. This is
@@ -117,8 +118,8 @@ has its strings' characters and its lists' items.
 - No index, sum or contract in the package can fail. This is checked for the demo's JSON
   (demo/main.stet). `stet add` still counts those guards, since it doesn't read claims.
 - Of the four calls of `panic`, two can't be reached. The other two are checks at run time: that
-  `describe` hasn't gone back on an answer, and that an expansion's positions fit in a Size. That a
-  steady `describe` passes both is only tested.
+  `describe` hasn't gone back on an answer, and that an expansion's positions fit in a Size. That an
+  ordinary `describe` passes both is only tested.
 
 **Inside the layout,** when spare room is shared, no child gets more than a sibling that's still
 cut, unless it had that much already. What's left isn't enough to give each of those that are cut
@@ -129,8 +130,11 @@ one more character. That each child is measured far enough for this is only test
 - If no small child fits whole, a child of under 100 characters is cut to fit, before a huge one
   gets any room. That's among the first 8 and the last 8 too.
 - A nested branch's small child reaches the text.
-- Only the root is ever hidden as a `:value`.
-- Which atoms and keys get quotes, and what each escape is. The model shares those with the code, so
-  a separate reader in tests/ reads generated previews back.
+- Only the root is ever hidden as a `:value`, and only if there's no room for its brackets or ends.
+- `expand` and `preview_at` find the part that you ask for, and describe it by your `describe`. The
+  claims would let them return none.
+- Atoms, keys, names, and the children of records and tuples are the ones that you gave, with the
+  right quotes and escapes. The model shares that code, so a separate reader in tests/ reads
+  generated previews back.
 - The work grows with the budget, for endless values and generated circular ones. No proof limits
   time or memory, so a huge budget on an endless value can use up either.
