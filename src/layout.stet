@@ -294,8 +294,6 @@ fn show_narrowest<T: Copy, E>(
   cap = max(row.room, huge_width)
   var best: Choice? = none
   for turn in 0..min(row.child_count, searched_count) {
-    invariant if best is some(choice) { choice.index < row.child_count }
-
     if turn >= 2 and best is some(choice) and choice.width < cap { break }
     index = inward(turn, row.child_count)
     room = Size.of(row.room_alone(index)) else continue

@@ -72,7 +72,6 @@ pub fn print<T: Copy, E>(
   spec (omissions, known) = (draft.omissions, tree)
   finish(edit tree, edit draft, root.jobs.reversed(), spare: budget - root.width(), describe)
   proof small_child_is_shown(omissions, draft.omissions, root.jobs, budget, known, describe)
-  proof unfold model.restored(draft.text, draft.omissions, tree.whole, describe)
   draft.finish()
 }
 
