@@ -126,7 +126,8 @@ cut, unless it had that much already. What's left isn't enough to give each of t
 one more character. That each child is measured far enough for this is only tested.
 
 ## What's only tested
-- A list shows both of its ends, whether it's the root, nested, at a path or expanded.
+- A list shows both of its ends if they fit beside the small child, whether it's the root, nested,
+  at a path or expanded.
 - If no small child fits whole, a child of under 100 characters is cut to fit, before a huge one
   gets any room. That's among the first 8 and the last 8 too.
 - A nested branch's small child reaches the text.
