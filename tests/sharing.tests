@@ -5,10 +5,10 @@ import ../src/samples { Value, describe }
 import ./reader
 import ./recipes { Recipe }
 
-type Setting = alone | nested | at_path | expanded
+pub type Setting = alone | nested | at_path | expanded
 
 // Previews a list or a record in a setting that leaves it exactly `room`, and returns its own text.
-fn text_in(setting: Setting, branch: Value, room: Size) -> Text {
+pub fn text_in(setting: Setting, branch: Value, room: Size) -> Text {
   match setting {
     :alone => preview<read Value>(branch, room, describe).text
     :nested => {
