@@ -48,6 +48,11 @@ pub fn preview<T: Copy, E>(
     model.shows_small_child(result.omissions, value, budget, describe)
   }
 
+  // Nothing between a list's ends pushes one of them out.
+  claim if succeeds and is_steady(describe) {
+    model.shows_ends(result.omissions, value, budget, describe)
+  }
+
   printer.print(value, budget, drafts.value_gap, describe)
 }
 

@@ -6,7 +6,7 @@ part proofs/model
 import ./drafts { Omission, Unit }
 import ./rows
 import ./spelling
-import ./view { Child, Shape, Sketch, View }
+import ./view { Branch, Child, Shape, Sketch, View }
 
 // A value may be endless, so it's only written to this depth, which no preview can reach.
 pub const deepest = 1 << 56
@@ -198,4 +198,67 @@ pub spec fn shows_small_child<T: Copy, E>(
       full_width(root, [index], describe) <= max(24, room / 3) and is_untouched(index, omissions)
     }
   }
+}
+
+// The branch is a list whose first and last items are each under 100 characters wide, and both fit
+// in the room between its brackets if all the others are hidden.
+pub spec fn must_show_ends<T: Copy, E>(
+  root: T,
+  path: [Int],
+  branch: Branch,
+  room: Int,
+  describe: fn(take T, View) -> Shape<T> fails E,
+) -> Bool {
+  between = if branch.count > 2 { spelling.marker_chars(branch.count - 2) + 2 } else { 0 }
+  (first, last) = (path + [0], path + [branch.count - 1])
+  branch.kind is :list
+    and branch.count >= 2
+    and full_width(root, first, describe) < 100
+    and full_width(root, last, describe) < 100
+    and end_width(root, first, describe) + 2 + between + end_width(root, last, describe) <= room
+}
+
+// The room that a list's end needs in order to count as fitting.
+pub spec fn end_width<T: Copy, E>(
+  root: T,
+  path: [Int],
+  describe: fn(take T, View) -> Shape<T> fails E,
+) -> Int {
+  width = full_width(root, path, describe)
+  shortest = label_at(root, path, describe).char_count() + match sketch_at(root, path, describe) {
+    :leaf(letters) => max(16, letters.stub_width())
+    :branch(branch) => branch.opening.char_count() + spelling.marker_chars(branch.count) + 1
+    :missing => 0
+  }
+
+  if width <= 24 { width } else { min(width, shortest) }
+}
+
+// If the root is a list, and the budget has room for both of its ends, then it hides neither.
+pub spec fn shows_ends<T: Copy, E>(
+  omissions: [Omission],
+  root: T,
+  budget: Int,
+  describe: fn(take T, View) -> Shape<T> fails E,
+) -> Bool {
+  opaque
+
+  :branch(branch) = sketch_at(root, [], describe) else return true
+  room = budget - branch.opening.char_count() - 1
+  if must_show_ends(root, [], branch, room, describe) {
+    every omission in omissions {
+      is_inside_ends(branch.count, omission.path, omission.unit, omission.first, omission.count)
+    }
+  }
+}
+
+// An omission is within one of the root's children, or hides only some that are between its ends.
+pub spec fn is_inside_ends(
+  child_count: Int,
+  path: [Int],
+  unit: Unit,
+  first: Int,
+  count: Int,
+) -> Bool {
+  if path.is_empty() { unit is :items and 0 < first and first + count < child_count }
 }

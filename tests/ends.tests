@@ -2,7 +2,8 @@
 
 import previews { Omission, expand, preview }
 import ../src/samples { Value, describe }
-import ./sharing { Setting, text_in }
+import ./reader
+import ./sharing { Setting, alone, shown_children, text_in }
 
 // 100 lines of a log, of which only the fourth is short.
 fn log_lines() -> List<Value> {
@@ -72,4 +73,74 @@ test "an expansion's ends are those of the items that it covers" {
 test "a tuple's short field still comes before its ends" {
   expect text_in(:alone, :tuple("", log_lines()), 42)
     == `("000 w"…22…" job", …2…, "retrying", …96…)`
+}
+
+type Form = string | escapes | atom | list | record | named
+
+// An item is given by its form and its size, which is roughly its width.
+fn item_of(form: Form, size: Size) -> Value {
+  match form {
+    :string => :string("é".repeat(size))
+    :escapes => :string("\u{2028}".repeat(size / 8))
+    :atom => :atom("x".repeat(size + 1))
+    :list => samples.numbers(size / 4)
+    :record => :record([("k", :string("x".repeat(size)))])
+    :named => :tuple("n".repeat(size), [:number(1000)])
+  }
+}
+
+fn width_of(item: Value) -> Int { reader.in_full(item).char_count() }
+
+// The room in which an end counts as fitting.
+fn end_width(end: Value) -> Int {
+  if width_of(end) <= 24 { return width_of(end) }
+  max(reader.least_width(end), if reader.leaf_of(end) is none { 0 } else { 16 })
+}
+
+// The ends of these lists are mostly under 100 characters. Between them are a run of like items,
+// and others of any size, each at a drawn place.
+type Sample { head: (Form, u8), tail: (Form, u8), run: u8, others: List<(Form, u8, u8)> }
+
+fn Sample.items(self) -> List<Value> {
+  var middle = List.filled(@run % 120, item_of(:string, 40))
+  for (form, size, place) in @others {
+    at = if place % 2 == 0 { place / 2 % 10 } else { middle.size - place / 2 % 10 }
+    middle.insert(at.clamp(0, middle.size), item_of(form, size))
+  }
+
+  [item_of(@head.0, 99 - @head.1 % 100)] + middle + [item_of(@tail.0, 99 - @tail.1 % 100)]
+}
+
+test "both ends of a list are shown if they fit, and so is a small item that fits beside them" (
+  sample: Sample,
+  setting: Setting,
+) {
+  set_time_limit(120s)
+  items = sample.items()
+  last = items.size - 1
+  if max(width_of(items[0]), width_of(items[last])) >= 100 { return }
+
+  ends = end_width(items[0]) + end_width(items[last])
+  least = ends + (if last == 1 { "[, ]" } else { "[, …{last - 1}…, ]" }).char_count()
+  budgets_for_small = List
+    .filled_by(last - 1, at => at + 1)
+    .filter(index => (index < 8 or index > last - 8) and width_of(items[index]) <= 24)
+    .map(
+      index => ends
+        + "[, {alone(reader.in_full(items[index]), index - 1, last - 1)}, ]".char_count()
+    )
+
+  list = Value.list(items)
+  for budget in least..least + 50 {
+    text = text_in(setting, list, budget)
+    shown = shown_children(text, list)
+    expect shown.has(0) and shown.has(last)
+
+    if budgets_for_small.any(needed => needed <= budget) {
+      cut = reader.omissions_in(text, list).filter_map(omission => omission.path.first())
+      expect shown.any(
+        index => not cut.has(index) and width_of(items[index]) <= max(24, (budget - 2) / 3)
+      )
+    }
+  }
 }

@@ -82,7 +82,7 @@ fn branch_of(fields: [(Text, Value)], is_record: Bool) -> Value {
 }
 
 // What's printed if every item but one is hidden.
-fn alone(item: Str, index: Int, count: Int) -> Text {
+pub fn alone(item: Str, index: Int, count: Int) -> Text {
   before = if index > 0 { "…{index}…, " } else { "" }
   after = if index < count - 1 { ", …{count - 1 - index}…" } else { "" }
   before + item + after
@@ -125,7 +125,7 @@ test "that holds in any setting, for the widest small siblings, and for more tha
 }
 
 // The positions of the children that a branch's text shows any part of.
-fn shown_children(text: Str, branch: Value) -> List<Int> {
+pub fn shown_children(text: Str, branch: Value) -> List<Int> {
   if not text.starts_with("[") and not text.starts_with("\{") { return [] }
   gaps = reader.omissions_in(text, branch).filter(omission => omission.path.is_empty())
   List
