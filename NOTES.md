@@ -13,10 +13,9 @@
   of every child might never end. One of up to 24 is shown whole if it can be, and otherwise one is
   cut. A huge field can still be all that's shown if no such sibling fits even when cut, or if its
   siblings are all 100 characters or more, and wider than the room.
-- **Should a small item come before a list's ends?** It does, even if nothing in the list is huge.
-  In a budget of 42, 100 log lines with a short fourth one print as
-  `[…3…, "connection was reset", …96…]`, though both ends would fit, and the last end only appears
-  at 72. Putting the ends first would mean weakening the proved rule about a small child.
+- **How many small items go before a list's ends get more room?** One, the nearest to an end that
+  fits, as in any other branch. A second may be hidden though it would fit beside the ends' shortest
+  forms.
 - **Should omissions share their paths?** Each has a plain list of its own, which is easy to store
   and send, but takes memory for its depth. A budget of 100,000 took 1.4 GB on a chain of 25,000
   lists that ends in a wide record. That grows with the square of the budget, so it can break
@@ -28,13 +27,21 @@
 3. If my value fits, I see all of it.
 4. Each omission says exactly how many items it hides, and its path leads to just those items.
 5. One huge field never crowds out all of its small siblings.
-6. I see both ends of a long list or string, if there's room for them.
+6. If both ends of my list are under 100 characters and there's room for them, I see both, whatever
+   lies between them. I see both ends of any other long list if they fit beside its small child, and
+   both ends of a string that's cut.
 7. An enormous, very deep or circular value doesn't hang or crash my program.
 
 ## Other rules
 - The small child that's placed first is no wider than 24 characters, or a third of the room if
   that's more. It's looked for among the first 8 and the last 8 children.
-- In a tight budget that child comes before the ends, so rule 5 wins over rule 6.
+- In a tight budget that child comes before the ends of a record or a tuple. It comes before a
+  list's too, if an end is 100 characters or more, or they don't both fit.
+- There's room for a list's ends if both fit with everything between them hidden. An end of up to 24
+  characters has to fit whole. A wider list, tuple or record needs its name and brackets around one
+  marker. A wider string or atom needs 16 characters, or more if its first and last are long escapes.
+- If the small child would push out such an end, the ends are placed first. A small item that fits
+  beside both is then shown whole, before they get more room.
 - If no small child fits whole, and the ends don't both fit, the narrower end that fits comes first.
   If that one is huge, a child between the ends that isn't takes its place.
 - A key or a name is never cut. If it doesn't fit, its field is hidden, and `preview_at` can still

@@ -92,18 +92,13 @@ internal fn lay_out<T: Copy, E>(
     result is some(row) and every piece in row.pieces { is_whole(old tree, id, piece, describe) }
   }
 
-  // If there's room for a small child, one gets room to be printed in full, whatever the others
-  // are.
-  spec has_small = (old tree).is_true(describe)
-    and max(room, small_width) <= old tree.budget
-    and model.has_room_for_small(
-      old tree.whole,
-      (old tree).nodes[id].path,
-      branch.count,
-      room,
-      describe,
-    )
-  claim if succeeds and has_small {
+  // If there's room for a small child, one gets room to be printed in full, unless that would push
+  // out a list's end.
+  spec path = (old tree).nodes[id].path
+  spec is_exact = (old tree).is_true(describe) and max(room, huge_width) <= old tree.budget
+  claim if succeeds
+      and is_exact
+      and model.must_show_small(tree.whole, path, branch, room, describe) {
     result is some(row) and shows_small(old tree, id, row, max(24, room / 3), describe)
   }
 
@@ -112,8 +107,16 @@ internal fn lay_out<T: Copy, E>(
   var row = try Row.hidden(branch.count, room)
 
   // One small child gets its room first, so that no huge sibling can crowd them all out.
-  show_small(edit tree, id, edit row, limit: max(small_width, room / 3), at_most: 1, describe)
-  fill_row(edit tree, id, edit row, is_list: branch.kind is :list, describe)
+  limit = max(small_width, room / 3)
+  is_list = branch.kind is :list
+  show_small(edit tree, id, edit row, margin: 0, limit, at_most: 1, describe)
+  fill_row(edit tree, id, edit row, is_list, describe)
+  if not is_list or (row.shows(0) and row.shows(branch.count - 1)) { return row }
+
+  // If that child has pushed out an end that would fit, the ends go first instead.
+  row = ends_row(edit tree, id, branch.count, room, describe) else return row
+  show_small(edit tree, id, edit row, margin: 1, limit, at_most: 1, describe)
+  fill_row(edit tree, id, edit row, is_list, describe)
   row
 }
 
@@ -198,11 +201,56 @@ fn whole_row<T: Copy, E>(
   Row.whole(widths, room)
 }
 
-// Shows children whole, if they're no wider than `limit`.
+// Returns a row that shows just the first and last children, or none unless both are under
+// `huge_width` and both fit.
+fn ends_row<T: Copy, E>(
+  edit tree: Outline<T>,
+  id: NodeId,
+  count: Size,
+  room: Size,
+  describe: fn(take T, View) -> Shape<T> fails E,
+) -> Row? fails E {
+  require id < tree.nodes.size
+
+  proved require count == tree.nodes[id].child_count()
+  claim tree.keeps(old tree)
+  claim tree.stays_true(old tree, describe)
+
+  if count < 2 { return none }
+
+  // Most rows that lack an end have no room for it, and that's known without measuring far.
+  head = end_width(edit tree, id, 0, describe)
+  tail = end_width(edit tree, id, count - 1, describe)
+  row = try Row.ends(count, room, head, tail)
+  if need_of(edit tree, id, 0, huge_width, describe).most >= huge_width { return none }
+  if need_of(edit tree, id, count - 1, huge_width, describe).most >= huge_width { return none }
+  row
+}
+
+// The room that an end needs in order to come before a small child. A small end isn't cut for that.
+fn end_width<T: Copy, E>(
+  edit tree: Outline<T>,
+  id: NodeId,
+  index: Size,
+  describe: fn(take T, View) -> Shape<T> fails E,
+) -> Width fails E {
+  require id < tree.nodes.size
+
+  proved require index < tree.nodes[id].child_count()
+  claim tree.keeps(old tree)
+  claim tree.stays_true(old tree, describe)
+
+  need = need_of(edit tree, id, index, small_width + 1, describe)
+  if need.most <= small_width { need.most } else { need.least }
+}
+
+// Shows children whole, if they're no wider than `limit`. It passes over the first `margin`
+// children and the last.
 fn show_small<T: Copy, E>(
   edit tree: Outline<T>,
   id: NodeId,
   edit row: Row,
+  margin: Size,
   limit: Size,
   at_most: Size,
   describe: fn(take T, View) -> Shape<T> fails E,
@@ -224,6 +272,7 @@ fn show_small<T: Copy, E>(
         tree.whole,
         tree.nodes[id].path,
         row.child_count,
+        margin,
         row.room,
         describe,
       ) {
@@ -231,7 +280,7 @@ fn show_small<T: Copy, E>(
   }
 
   var shown = 0
-  for turn in 0..min(row.child_count, searched_count) {
+  for turn in 2 * margin..min(row.child_count, searched_count) {
     invariant if must_show and shown > 0 { shows_small(old tree, id, row, limit, describe) }
     invariant if must_show and shown == 0 {
       row.hides_all() and every index in 0..row.child_count {
@@ -241,6 +290,7 @@ fn show_small<T: Copy, E>(
             tree.nodes[id].path,
             index,
             row.child_count,
+            margin,
             row.room,
             describe,
           )
@@ -392,7 +442,15 @@ fn show_fields<T: Copy, E>(
   claim tree.stays_true(old tree, describe)
   claim row.keeps(old row)
 
-  show_small(edit tree, id, edit row, limit: small_width, at_most: searched_count, describe)
+  show_small(
+    edit tree,
+    id,
+    edit row,
+    margin: 0,
+    limit: small_width,
+    at_most: searched_count,
+    describe,
+  )
 
   // No more than this many could fit, since each has a character and a separator.
   most_shown = row.room / 3 + 1

@@ -141,30 +141,53 @@ pub spec fn restored<T: Copy, E>(
   before + middle + text[end..]
 }
 
-// One of a branch's first 8 or last 8 children `fits_as_small` in the room between its brackets.
+// One of a branch's first 8 or last 8 children `fits_as_small`. `margin` children at each end are
+// left out of this, and `room` is what lies between them.
 pub spec fn has_room_for_small<T: Copy, E>(
   root: T,
   path: [Int],
   count: Int,
+  margin: Int,
   room: Int,
   describe: fn(take T, View) -> Shape<T> fails E,
 ) -> Bool {
-  any index in 0..count {
-    (index < 8 or index >= count - 8) and fits_as_small(root, path, index, count, room, describe)
+  any index in margin..count - margin {
+    (index < 8 or index >= count - 8)
+      and fits_as_small(root, path, index, count, margin, room, describe)
   }
 }
 
-// The child is at most 24 characters wide, and fits in full if all of its siblings are hidden.
+// The child is at most 24 characters wide, and fits in full if all of its siblings between the
+// margins are hidden.
 pub spec fn fits_as_small<T: Copy, E>(
   root: T,
   path: [Int],
   index: Int,
   count: Int,
+  margin: Int,
   room: Int,
   describe: fn(take T, View) -> Shape<T> fails E,
 ) -> Bool {
   width = full_width(root, path + [index], describe)
-  width <= 24 and rows.width_alone(index, width, count) <= room
+  width <= 24 and rows.width_alone(index - margin, width, count - 2 * margin) <= room
+}
+
+// A small child fits in the room between the branch's brackets. If both ends have to be shown, it's
+// one of them, or fits beside them.
+pub spec fn must_show_small<T: Copy, E>(
+  root: T,
+  path: [Int],
+  branch: Branch,
+  room: Int,
+  describe: fn(take T, View) -> Shape<T> fails E,
+) -> Bool {
+  (first, last) = (path + [0], path + [branch.count - 1])
+  between = room - end_width(root, first, describe) - end_width(root, last, describe) - 4
+  has_room_for_small(root, path, branch.count, margin: 0, room, describe)
+    and if must_show_ends(root, path, branch, room, describe) {
+      min(full_width(root, first, describe), full_width(root, last, describe)) <= 24
+        or has_room_for_small(root, path, branch.count, margin: 1, between, describe)
+    }
 }
 
 // No omission hides this child of the root, or any part of it.
@@ -193,7 +216,7 @@ pub spec fn shows_small_child<T: Copy, E>(
 
   :branch(branch) = sketch_at(root, [], describe) else return true
   room = budget - branch.opening.char_count() - 1
-  if has_room_for_small(root, [], branch.count, room, describe) {
+  if must_show_small(root, [], branch, room, describe) {
     any index in 0..branch.count {
       full_width(root, [index], describe) <= max(24, room / 3) and is_untouched(index, omissions)
     }

@@ -105,10 +105,24 @@ pub fn Row.whole(widths: [Width], room: Size) -> Row? {
   var pieces = List<Piece>(), spare: Width = room
   for index, width in widths {
     spare = try Width.of(spare - width - if index > 0 { separator.size } else { 0 })
-    pieces.push(Piece { first: index, count: 1, width, is_gap: false })
+    pieces.push(child(index, width))
   }
 
   Row { child_count: widths.size, room, pieces, spare }
+}
+
+// Returns a row that shows just its first and last children, or none if they don't fit.
+pub fn Row.ends(child_count: Size, room: Size, head: Width, tail: Width) -> Row? {
+  require child_count >= 2
+
+  spare = try Width.of(room - head - separator.size - cost_to_hide(child_count - 2) - tail)
+  var pieces: List<Piece> = [child(0, head), child(child_count - 1, tail)]
+  if child_count > 2 { pieces.push(gap(1, child_count - 2)) }
+  Row { child_count, room, pieces, spare }
+}
+
+pub fn Row.shows(self, index: Size) -> Bool {
+  @pieces.any(piece => not piece.is_gap and piece.first == index)
 }
 
 // Shows a child in at least this width, and splits the gap that hid it. Returns false, and changes
@@ -201,11 +215,15 @@ fn cost_to_hide(count: Size) -> Int {
 
 // Returns the child at `index`, and gaps for whatever else this piece covers.
 fn Piece.split(self, index: Size, width: Width) -> List<Piece> {
-  var parts: List<Piece> = [Piece { first: index, count: 1, width, is_gap: false }]
+  var parts: List<Piece> = [child(index, width)]
   end = @first + @count
   if @first < index { parts.push(gap(@first, index - @first)) }
   if index + 1 < end { parts.push(gap(index + 1, end - index - 1)) }
   parts
+}
+
+fn child(index: Size, width: Width) -> Piece {
+  Piece { first: index, count: 1, width, is_gap: false }
 }
 
 fn gap(first: Size, count: Size) -> Piece {

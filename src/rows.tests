@@ -35,3 +35,11 @@ test "a row accounts for all of its room and its children" (room: u8, shows: Lis
     expect next == 12
   }
 }
+
+test "a row of just the ends only has a gap if there's something between them" {
+  expect Row.ends(2, 5, 3, 1) is none and drawn(try Row.ends(2, 6, 3, 1)) == "xxx, x"
+  expect Row.ends(12, 11, 3, 1) is none
+  row = try Row.ends(12, 12, 3, 1)
+  expect drawn(row) == "xxx, …10…, x"
+  expect row.shows(0) and row.shows(11) and not row.shows(1)
+}

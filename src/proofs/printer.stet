@@ -194,7 +194,7 @@ spec fn saves_small_child<T: Copy, E>(
 
   :branch(branch) = model.sketch_at(tree.whole, [], describe) else return true
   room = budget - branch.opening.char_count() - 1
-  if model.has_room_for_small(tree.whole, [], branch.count, room, describe) {
+  if model.must_show_small(tree.whole, [], branch, room, describe) {
     any index in 0..branch.count {
       model.full_width(tree.whole, [index], describe) <= max(24, room / 3)
         and is_safe(index, omissions, jobs, tree, describe)
