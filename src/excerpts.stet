@@ -100,10 +100,22 @@ pub fn excerpt(text: Str, is_quoted: Bool, room: Size) -> Excerpt? {
   })
 }
 
+// The width of just the first and last characters, with a marker for those between them.
+pub spec fn shortest_cut(chars: [Char], is_quoted: Bool) -> Int {
+  if chars.size < 2 { return spelling.spelled_width(chars, is_quoted) }
+  spelling.spelled_width([chars[0]], is_quoted)
+    + spelling.marker_chars(chars.size - 2)
+    + spelling.spelled_width([chars[chars.size - 1]], is_quoted)
+}
+
 // Returns a room that's sure to be enough for an excerpt, without reading a long text's middle.
 pub fn stub_width(text: Str, is_quoted: Bool) -> Size {
+  claim if spelling.spelled_width(text.char_list(), is_quoted) <= 100 {
+    result == shortest_cut(text.char_list(), is_quoted)
+  }
+
   var middle = text
-  if middle.next_char() is some(first) and middle.next_back() is some(last) {
+  if take_first(edit middle) is some(first) and take_last(edit middle) is some(last) {
     // A text has no more characters than bytes.
     most_hidden = if middle.size <= counted_size { middle.char_count() } else { middle.size }
     ends_width(first, last, is_quoted) + spelling.marker_width(most_hidden)

@@ -8,7 +8,7 @@ import ./spelling { Width }
 import ./view { Branch, Shape, View }
 
 // A child that's no wider than this, with its key, is small however little room there is.
-pub const small_width = 24
+const small_width = 24
 
 // A child that's at least this wide, and as wide as the room, is huge. It isn't measured further.
 pub const huge_width = 100
@@ -81,7 +81,7 @@ internal fn lay_out<T: Copy, E>(
 ) -> Row? fails E {
   require id < tree.nodes.size
 
-  proved require branch.count == tree.nodes[id].child_count()
+  proved require tree.nodes[id].summary == :branch(branch)
   claim tree.keeps(old tree)
   claim tree.stays_true(old tree, describe)
   claim if succeeds and result is some(row) { row.room == room and row.child_count == branch.count }
@@ -102,8 +102,16 @@ internal fn lay_out<T: Copy, E>(
     result is some(row) and shows_small(old tree, id, row, max(24, room / 3), describe)
   }
 
+  // If there's room for a list's ends, both are shown, whatever lies between them.
+  claim if succeeds
+      and is_exact
+      and model.must_show_ends(tree.whole, path, branch, room, describe) {
+    result is some(row) and row.gives(0, 0) and row.gives(branch.count - 1, 0)
+  }
+
   if whole_row(edit tree, id, branch.count, room, describe) is some(whole) { return whole }
 
+  proof model.marker_fits_where_ends_do(tree.whole, path, branch.count, room, describe)
   var row = try Row.hidden(branch.count, room)
 
   // One small child gets its room first, so that no huge sibling can crowd them all out.
@@ -114,9 +122,41 @@ internal fn lay_out<T: Copy, E>(
   if not is_list or (row.shows(0) and row.shows(branch.count - 1)) { return row }
 
   // If that child has pushed out an end that would fit, the ends go first instead.
-  row = ends_row(edit tree, id, branch.count, room, describe) else return row
+  lay_out_from_ends(edit tree, id, branch.count, room, limit, describe) else row
+}
+
+// Places a list's ends, then one small item if it fits beside them, and then the rest. Returns none
+// if `ends_row` does.
+fn lay_out_from_ends<T: Copy, E>(
+  edit tree: Outline<T>,
+  id: NodeId,
+  count: Size,
+  room: Size,
+  limit: Size,
+  describe: fn(take T, View) -> Shape<T> fails E,
+) -> Row? fails E {
+  require id < tree.nodes.size
+
+  proved require count == tree.nodes[id].child_count()
+  claim tree.keeps(old tree)
+  claim tree.stays_true(old tree, describe)
+  claim if succeeds and result is some(row) { row.room == room and row.child_count == count }
+  claim if succeeds and result is some(row) { row.gives(0, 0) and row.gives(count - 1, 0) }
+
+  spec path = (old tree).nodes[id].path
+  spec is_exact = (old tree).is_true(describe) and max(limit, huge_width) <= old tree.budget
+  claim if succeeds and is_exact {
+    (result is not none) == model.has_room_for_ends(tree.whole, path, count, room, describe)
+  }
+
+  spec has_small = model.has_small_beside_ends(old tree.whole, path, count, room, describe)
+  claim if succeeds and is_exact and limit >= small_width and has_small and result is some(row) {
+    shows_small(old tree, id, row, limit, describe)
+  }
+
+  var row = try ends_row(edit tree, id, count, room, describe)
   show_small(edit tree, id, edit row, margin: 1, limit, at_most: 1, describe)
-  fill_row(edit tree, id, edit row, is_list, describe)
+  fill_row(edit tree, id, edit row, is_list: true, describe)
   row
 }
 
@@ -182,6 +222,10 @@ fn whole_row<T: Copy, E>(
     every index in 0..count { row.gives(index, child_width(old tree, id, index, describe)) }
   }
 
+  claim if succeeds and result is some(row) {
+    every index in 0..count { row.gives(index, 0) }
+  }
+
   var widths = List<Width>(), left = try Width.of(room - rows.separator.size * max(count - 1, 0))
   for index in 0..count {
     invariant if fits {
@@ -216,6 +260,25 @@ fn ends_row<T: Copy, E>(
   claim tree.keeps(old tree)
   claim tree.stays_true(old tree, describe)
 
+  claim if succeeds and result is some(row) { row.room == room and row.child_count == count >= 2 }
+  claim if succeeds and result is some(row) { row.gives(0, 0) and row.gives(count - 1, 0) }
+
+  spec path = (old tree).nodes[id].path
+  spec is_exact = (old tree).is_true(describe) and huge_width <= old tree.budget
+  claim if succeeds and is_exact {
+    (result is not none) == model.has_room_for_ends(tree.whole, path, count, room, describe)
+  }
+
+  spec first_width = model.end_width(old tree.whole, path + [0], describe)
+  spec last_width = model.end_width(old tree.whole, path + [count - 1], describe)
+  claim if succeeds and is_exact and result is some(row) {
+    row.gives(0, first_width)
+      and row.gives(count - 1, last_width)
+      and if count > 2 {
+        row.hides_within(1) and row.room_within(1) == room - first_width - last_width - 4
+      }
+  }
+
   if count < 2 { return none }
 
   // Most rows that lack an end have no room for it, and that's known without measuring far.
@@ -240,6 +303,12 @@ fn end_width<T: Copy, E>(
   claim tree.keeps(old tree)
   claim tree.stays_true(old tree, describe)
 
+  claim if succeeds
+      and (old tree).is_true(describe)
+      and child_width(old tree, id, index, describe) < huge_width <= tree.budget {
+    result == model.end_width(tree.whole, tree.nodes[id].path + [index], describe)
+  }
+
   need = need_of(edit tree, id, index, small_width + 1, describe)
   if need.most <= small_width { need.most } else { need.least }
 }
@@ -263,7 +332,7 @@ fn show_small<T: Copy, E>(
   claim row.keeps(old row)
 
   spec must_show = (old tree).is_true(describe)
-    and (old row).hides_all()
+    and (old row).hides_within(margin)
     and at_most == 1
     and small_width <= limit <= old tree.budget
   claim if succeeds
@@ -273,7 +342,7 @@ fn show_small<T: Copy, E>(
         tree.nodes[id].path,
         row.child_count,
         margin,
-        row.room,
+        (old row).room_within(margin),
         describe,
       ) {
     shows_small(old tree, id, row, limit, describe)
@@ -283,7 +352,7 @@ fn show_small<T: Copy, E>(
   for turn in 2 * margin..min(row.child_count, searched_count) {
     invariant if must_show and shown > 0 { shows_small(old tree, id, row, limit, describe) }
     invariant if must_show and shown == 0 {
-      row.hides_all() and every index in 0..row.child_count {
+      identical(row, old row) and every index in margin..row.child_count - margin {
         if 2 * index < turn or 2 * (row.child_count - index) <= turn {
           not model.fits_as_small(
             tree.whole,
@@ -291,7 +360,7 @@ fn show_small<T: Copy, E>(
             index,
             row.child_count,
             margin,
-            row.room,
+            row.room_within(margin),
             describe,
           )
         }
@@ -533,7 +602,14 @@ fn need_of<T: Copy, E>(
     min(exact, min(cap, tree.budget + 1)) <= result.most <= exact
   }
 
+  claim if succeeds { result.most <= max(result.least, cap) }
+  claim if succeeds and (old tree).is_true(describe) and exact < huge_width <= tree.budget {
+    result.least
+      == min(exact, model.shortest_width(tree.whole, tree.nodes[id].path + [index], describe))
+  }
+
   child_id = tree.child(id, index, describe)
+  proof model.width_adds_up(tree.whole, tree.nodes[child_id].path, describe)
   floor = narrowest_cut(tree.nodes[child_id])
   width = tree.width(child_id, max(cap, floor), describe)
   least = min(width, floor)

@@ -4,6 +4,7 @@
 part proofs/model
 
 import ./drafts { Omission, Unit }
+import ./excerpts
 import ./rows
 import ./spelling
 import ./view { Branch, Child, Shape, Sketch, View }
@@ -181,27 +182,46 @@ pub spec fn must_show_small<T: Copy, E>(
   room: Int,
   describe: fn(take T, View) -> Shape<T> fails E,
 ) -> Bool {
-  (first, last) = (path + [0], path + [branch.count - 1])
-  between = room - end_width(root, first, describe) - end_width(root, last, describe) - 4
   has_room_for_small(root, path, branch.count, margin: 0, room, describe)
     and if must_show_ends(root, path, branch, room, describe) {
-      min(full_width(root, first, describe), full_width(root, last, describe)) <= 24
-        or has_room_for_small(root, path, branch.count, margin: 1, between, describe)
+      has_small_beside_ends(root, path, branch.count, room, describe)
     }
 }
 
-// No omission hides this child of the root, or any part of it.
-pub spec fn is_untouched(index: Int, omissions: [Omission]) -> Bool {
+pub spec fn has_small_beside_ends<T: Copy, E>(
+  root: T,
+  path: [Int],
+  count: Int,
+  room: Int,
+  describe: fn(take T, View) -> Shape<T> fails E,
+) -> Bool {
+  (first, last) = (path + [0], path + [count - 1])
+  between = room - end_width(root, first, describe) - end_width(root, last, describe) - 4
+  min(full_width(root, first, describe), full_width(root, last, describe)) <= 24
+    or has_room_for_small(root, path, count, margin: 1, between, describe)
+}
+
+// A child of the root that has to be printed in full, or that has to be shown but may be cut.
+pub spec type Kept = whole(Int) | shown(Int)
+
+// No omission hides more of this child than it may.
+pub spec fn is_untouched(kept: Kept, omissions: [Omission]) -> Bool {
   every omission in omissions {
-    spares(index, omission.path, omission.unit, omission.first, omission.count)
+    spares(kept, omission.path, omission.unit, omission.first, omission.count)
   }
 }
 
-pub spec fn spares(index: Int, path: [Int], unit: Unit, first: Int, count: Int) -> Bool {
+pub spec fn spares(kept: Kept, path: [Int], unit: Unit, first: Int, count: Int) -> Bool {
   if path.is_empty() {
-    unit is :items and not (first <= index < first + count)
+    unit is :items and not (first <= kept.index() < first + count)
   } else {
-    path[0] != index
+    kept != :whole(path[0])
+  }
+}
+
+pub spec fn Kept.index(self) -> Int {
+  match self {
+    :whole(index) | :shown(index) => index
   }
 }
 
@@ -218,13 +238,12 @@ pub spec fn shows_small_child<T: Copy, E>(
   room = budget - branch.opening.char_count() - 1
   if must_show_small(root, [], branch, room, describe) {
     any index in 0..branch.count {
-      full_width(root, [index], describe) <= max(24, room / 3) and is_untouched(index, omissions)
+      full_width(root, [index], describe) <= max(24, room / 3)
+        and is_untouched(:whole(index), omissions)
     }
   }
 }
 
-// The branch is a list whose first and last items are each under 100 characters wide, and both fit
-// in the room between its brackets if all the others are hidden.
 pub spec fn must_show_ends<T: Copy, E>(
   root: T,
   path: [Int],
@@ -232,10 +251,21 @@ pub spec fn must_show_ends<T: Copy, E>(
   room: Int,
   describe: fn(take T, View) -> Shape<T> fails E,
 ) -> Bool {
-  between = if branch.count > 2 { spelling.marker_chars(branch.count - 2) + 2 } else { 0 }
-  (first, last) = (path + [0], path + [branch.count - 1])
-  branch.kind is :list
-    and branch.count >= 2
+  branch.kind is :list and has_room_for_ends(root, path, branch.count, room, describe)
+}
+
+// A branch's first and last children are each under 100 characters wide, and both fit in the room
+// between its brackets if all the others are hidden.
+pub spec fn has_room_for_ends<T: Copy, E>(
+  root: T,
+  path: [Int],
+  count: Int,
+  room: Int,
+  describe: fn(take T, View) -> Shape<T> fails E,
+) -> Bool {
+  between = if count > 2 { spelling.marker_chars(count - 2) + 2 } else { 0 }
+  (first, last) = (path + [0], path + [count - 1])
+  count >= 2
     and full_width(root, first, describe) < 100
     and full_width(root, last, describe) < 100
     and end_width(root, first, describe) + 2 + between + end_width(root, last, describe) <= room
@@ -248,13 +278,20 @@ pub spec fn end_width<T: Copy, E>(
   describe: fn(take T, View) -> Shape<T> fails E,
 ) -> Int {
   width = full_width(root, path, describe)
-  shortest = label_at(root, path, describe).char_count() + match sketch_at(root, path, describe) {
-    :leaf(letters) => max(16, letters.stub_width())
+  if width <= 24 { width } else { min(width, shortest_width(root, path, describe)) }
+}
+
+// The width of the shortest form that a value is cut to beside a sibling.
+pub spec fn shortest_width<T: Copy, E>(
+  root: T,
+  path: [Int],
+  describe: fn(take T, View) -> Shape<T> fails E,
+) -> Int {
+  label_at(root, path, describe).char_count() + match sketch_at(root, path, describe) {
+    :leaf(letters) => max(16, excerpts.shortest_cut(letters.chars, letters.is_quoted))
     :branch(branch) => branch.opening.char_count() + spelling.marker_chars(branch.count) + 1
     :missing => 0
   }
-
-  if width <= 24 { width } else { min(width, shortest) }
 }
 
 // If the root is a list, and the budget has room for both of its ends, then it hides neither.
@@ -269,19 +306,6 @@ pub spec fn shows_ends<T: Copy, E>(
   :branch(branch) = sketch_at(root, [], describe) else return true
   room = budget - branch.opening.char_count() - 1
   if must_show_ends(root, [], branch, room, describe) {
-    every omission in omissions {
-      is_inside_ends(branch.count, omission.path, omission.unit, omission.first, omission.count)
-    }
+    is_untouched(:shown(0), omissions) and is_untouched(:shown(branch.count - 1), omissions)
   }
-}
-
-// An omission is within one of the root's children, or hides only some that are between its ends.
-pub spec fn is_inside_ends(
-  child_count: Int,
-  path: [Int],
-  unit: Unit,
-  first: Int,
-  count: Int,
-) -> Bool {
-  if path.is_empty() { unit is :items and 0 < first and first + count < child_count }
 }

@@ -8,7 +8,7 @@ import ./balance { is_balanced }
 import ./drafts { Draft, Gap, Omission, Preview, are_marked, value_gap }
 import ./excerpts { Excerpt }
 import ./layout
-import ./model
+import ./model { Kept }
 import ./outline { NodeId, Outline }
 import ./rows { Piece, Row }
 import ./spelling { Width }
@@ -62,6 +62,7 @@ pub fn print<T: Copy, E>(
 
   claim if succeeds and view.is_steady(describe) {
     model.shows_small_child(result.omissions, value, budget, describe)
+      and model.shows_ends(result.omissions, value, budget, describe)
   }
 
   // Even in a tiny budget, a leaf is measured far enough to tell whether it's huge.
@@ -71,7 +72,7 @@ pub fn print<T: Copy, E>(
   root = open(edit tree, edit draft, outline.root, budget, root_gap, describe)
   spec (omissions, known) = (draft.omissions, tree)
   finish(edit tree, edit draft, root.jobs.reversed(), spare: budget - root.width(), describe)
-  proof small_child_is_shown(omissions, draft.omissions, root.jobs, budget, known, describe)
+  proof saved_children_are_shown(omissions, draft.omissions, root.jobs, budget, known, describe)
   draft.finish()
 }
 
@@ -98,11 +99,11 @@ fn finish<T: Copy, E>(
 
   spec all_fit = (old tree).is_true(describe) and are_roomy(old jobs, old tree, describe)
   claim if succeeds and all_fit { draft.omissions == old draft.omissions }
-  claim every index: Int {
+  claim every kept: Kept {
     if succeeds
         and (old tree).is_true(describe)
-        and is_safe(index, old draft.omissions, old jobs, old tree, describe) {
-      model.is_untouched(index, draft.omissions)
+        and is_safe(kept, old draft.omissions, old jobs, old tree, describe) {
+      model.is_untouched(kept, draft.omissions)
     }
   }
 
@@ -116,10 +117,10 @@ fn finish<T: Copy, E>(
       are_roomy(jobs, tree, describe) and draft.omissions == old draft.omissions
     }
 
-    invariant every index: Int {
+    invariant every kept: Kept {
       if (old tree).is_true(describe)
-          and is_safe(index, old draft.omissions, old jobs, old tree, describe) {
-        is_safe(index, draft.omissions, jobs, tree, describe)
+          and is_safe(kept, old draft.omissions, old jobs, old tree, describe) {
+        is_safe(kept, draft.omissions, jobs, tree, describe)
       }
     }
 
@@ -218,9 +219,9 @@ fn open<T: Copy, E>(
   claim if succeeds
       and (old tree).is_true(describe)
       and id == outline.root
-      and layout.small_width <= tree.budget
+      and layout.huge_width <= tree.budget
       and (old draft.omissions).is_empty() {
-    saves_small_child(draft.omissions, result.jobs, room, tree, describe)
+    saves_children(draft.omissions, result.jobs, room, tree, describe)
   }
 
   claim if succeeds
@@ -315,9 +316,9 @@ fn open_branch<T: Copy, E>(
   claim if succeeds
       and (old tree).is_true(describe)
       and id == outline.root
-      and layout.small_width <= tree.budget
+      and layout.huge_width <= tree.budget
       and (old draft.omissions).is_empty() {
-    saves_small_child(
+    saves_children(
       draft.omissions,
       result?.jobs else [Job.mark(id, value_gap)],
       room,
@@ -346,7 +347,7 @@ fn open_branch<T: Copy, E>(
   var jobs = row_jobs(edit tree, id, row, describe)
   spec inner = jobs
   proof if id == outline.root {
-    small_child_is_saved(draft, inner, row, branch, room, tree, describe)
+    children_are_saved(draft, inner, row, branch, room, tree, describe)
   }
 
   jobs.push(:close(branch.kind))

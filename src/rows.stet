@@ -59,8 +59,16 @@ pub spec fn Row.keeps(self, before: Row) -> Bool {
   }
 }
 
-pub spec fn Row.hides_all(self) -> Bool {
-  @pieces is [only] and only.is_gap and only.first == 0 and only.count == @child_count
+// One gap hides all but `margin` children at each end.
+pub spec fn Row.hides_within(self, margin: Int) -> Bool {
+  any piece in @pieces {
+    piece.is_gap and piece.first == margin and piece.count == @child_count - 2 * margin
+  }
+}
+
+// The room that's left for what that gap hides.
+pub spec fn Row.room_within(self, margin: Int) -> Int {
+  @spare + spelling.marker_chars(@child_count - 2 * margin)
 }
 
 // The width of a row that shows one child, with a marker on each side that has others.
@@ -77,7 +85,7 @@ pub fn Row.hidden(child_count: Size, room: Size) -> Row? {
 
   claim (result is not none) == (spelling.marker_chars(child_count) <= room)
   claim if result is some(row) { row.child_count == child_count and row.room == room }
-  claim if result is some(row) { row.hides_all() }
+  claim if result is some(row) { row.hides_within(0) and row.room_within(0) == room }
 
   // If there's no room for that, there's none to show one of several children either.
   claim every index in 0..child_count {
@@ -99,7 +107,7 @@ pub fn Row.whole(widths: [Width], room: Size) -> Row? {
   }
 
   claim if result is some(row) {
-    every index, width in widths { row.gives(index, width) }
+    every index, width in widths { row.gives(index, width) and row.gives(index, 0) }
   }
 
   var pieces = List<Piece>(), spare: Width = room
@@ -115,6 +123,15 @@ pub fn Row.whole(widths: [Width], room: Size) -> Row? {
 pub fn Row.ends(child_count: Size, room: Size, head: Width, tail: Width) -> Row? {
   require child_count >= 2
 
+  spec between = if child_count > 2 { spelling.marker_chars(child_count - 2) + 2 } else { 0 }
+  claim (result is not none) == (head + 2 + between + tail <= room)
+  claim if result is some(row) { row.child_count == child_count and row.room == room }
+  claim if result is some(row) { row.gives(0, head) and row.gives(child_count - 1, tail) }
+  claim if result is some(row) { row.gives(0, 0) and row.gives(child_count - 1, 0) }
+  claim if result is some(row) and child_count > 2 {
+    row.hides_within(1) and row.room_within(1) == room - head - tail - 4
+  }
+
   spare = try Width.of(room - head - separator.size - cost_to_hide(child_count - 2) - tail)
   var pieces: List<Piece> = [child(0, head), child(child_count - 1, tail)]
   if child_count > 2 { pieces.push(gap(1, child_count - 2)) }
@@ -122,6 +139,8 @@ pub fn Row.ends(child_count: Size, room: Size, head: Width, tail: Width) -> Row?
 }
 
 pub fn Row.shows(self, index: Size) -> Bool {
+  claim result == @gives(index, 0)
+
   @pieces.any(piece => not piece.is_gap and piece.first == index)
 }
 
@@ -133,7 +152,12 @@ pub fn Row.show(edit self, index: Size, width: Width) -> Bool {
   claim @keeps(old self)
   claim never panics
   claim if result { @gives(index, width) } else { identical(self, old self) }
-  claim if (old self).hides_all() { result == (width_alone(index, width, @child_count) <= @room) }
+  claim every margin: Int {
+    if (old self).hides_within(margin) and margin <= index < @child_count - margin {
+      alone = width_alone(index - margin, width, @child_count - 2 * margin)
+      result == (alone <= (old self).room_within(margin))
+    }
+  }
 
   prove times_covered(@pieces, index) == 1
 

@@ -48,19 +48,14 @@ pub type Leaf {
   budget: ProofOnly<Size>,
 }
   claim spelling.is_exact_up_to(@budget, @width, @letters.width())
+  claim if @letters.width() <= 100 {
+    @stub_width == excerpts.shortest_cut(@letters.chars, @letters.is_quoted)
+  }
 
 // All of a string or an atom. Only claims can see these, since they may be enormous.
 pub spec data Letters { chars: List<Char>, is_quoted: Bool }
 
 pub spec fn Letters.width(self) -> Int { spelling.spelled_width(@chars, @is_quoted) }
-
-// The width of just the first and last characters, with a marker for those between them.
-pub spec fn Letters.stub_width(self) -> Int {
-  if @chars.size < 2 { return @width() }
-  spelling.spelled_width([@chars[0]], @is_quoted)
-    + spelling.marker_chars(@chars.size - 2)
-    + spelling.spelled_width([@chars[@chars.size - 1]], @is_quoted)
-}
 
 // What a value is, whatever the budget.
 pub spec type Sketch = leaf(Letters) | branch(Branch) | missing

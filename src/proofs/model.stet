@@ -95,3 +95,23 @@ pub proof fn more_children_are_wider<T: Copy, E>(
     more_children_are_wider(root, path, fewer, more - 1, describe)
   }
 }
+
+// If there's room for both ends, there's room to hide every child, or else to show them all.
+pub proof fn marker_fits_where_ends_do<T: Copy, E>(
+  root: T,
+  path: [Int],
+  count: Int,
+  room: Int,
+  describe: fn(take T, View) -> Shape<T> fails E,
+) {
+  require path.size + 1 < deepest
+  claim if has_room_for_ends(root, path, count, room, describe) {
+    spelling.marker_chars(count) <= room
+      or children_width(root, path, count, describe) + 2 * (count - 1) <= room
+  }
+
+  if count > 2 { rows.markers_only_grow(count / 10, count - 2) }
+  width_adds_up(root, path + [0], describe)
+  width_adds_up(root, path + [1], describe)
+  prove children_width(root, path, 1, describe) == full_width(root, path + [0], describe)
+}

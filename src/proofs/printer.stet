@@ -134,35 +134,35 @@ spec fn are_roomy<T: Copy, E>(
   every job in jobs { is_roomy(job, tree, describe) }
 }
 
-// Nothing has hidden any part of this child of the root, and none of the jobs will.
+// Nothing has hidden more of this child of the root than it may, and none of the jobs will.
 spec fn is_safe<T: Copy, E>(
-  index: Int,
+  kept: Kept,
   omissions: [Omission],
   jobs: [Job],
   tree: Outline<T>,
   describe: fn(take T, View) -> Shape<T> fails E,
 ) -> Bool {
-  model.is_untouched(index, omissions) and all_spare(index, jobs, tree, describe)
+  model.is_untouched(kept, omissions) and all_spare(kept, jobs, tree, describe)
 }
 
 spec fn all_spare<T: Copy, E>(
-  index: Int,
+  kept: Kept,
   jobs: [Job],
   tree: Outline<T>,
   describe: fn(take T, View) -> Shape<T> fails E,
 ) -> Bool {
   every job in jobs {
-    is_roomy(job, tree, describe) or is_elsewhere(job, index, tree)
+    is_roomy(job, tree, describe) or is_elsewhere(job, kept, tree)
   }
 }
 
-spec fn is_elsewhere<T>(job: Job, index: Int, tree: Outline<T>) -> Bool {
+spec fn is_elsewhere<T>(job: Job, kept: Kept, tree: Outline<T>) -> Bool {
   match job {
     :separate | :close(_) => true
     :mark(id, gap) => tree.nodes.get(id) is some(node)
-      and model.spares(index, node.path, gap.unit, gap.first, gap.count)
+      and model.spares(kept, node.path, gap.unit, gap.first, gap.count)
     :open(id, _) =>
-      tree.nodes.get(id) is some(node) and node.path.size > 0 and node.path[0] != index
+      tree.nodes.get(id) is some(node) and node.path.size > 0 and kept != :whole(node.path[0])
   }
 }
 
@@ -174,16 +174,16 @@ spec fn stays_in_place<T>(
   jobs: [Job],
   tree: Outline<T>,
 ) -> Bool {
-  every index: Int {
-    if is_elsewhere(job, index, tree) and model.is_untouched(index, before.omissions) {
-      model.is_untouched(index, after.omissions)
-        and every next in jobs { is_elsewhere(next, index, tree) }
+  every kept: Kept {
+    if is_elsewhere(job, kept, tree) and model.is_untouched(kept, before.omissions) {
+      model.is_untouched(kept, after.omissions)
+        and every next in jobs { is_elsewhere(next, kept, tree) }
     }
   }
 }
 
-// If there's room for a small child of the root, then one `is_safe`.
-spec fn saves_small_child<T: Copy, E>(
+// If the root has to show a small child, or its ends, then each of those `is_safe`.
+spec fn saves_children<T: Copy, E>(
   omissions: [Omission],
   jobs: [Job],
   budget: Int,
@@ -194,12 +194,16 @@ spec fn saves_small_child<T: Copy, E>(
 
   :branch(branch) = model.sketch_at(tree.whole, [], describe) else return true
   room = budget - branch.opening.char_count() - 1
-  if model.must_show_small(tree.whole, [], branch, room, describe) {
+  (if model.must_show_small(tree.whole, [], branch, room, describe) {
     any index in 0..branch.count {
       model.full_width(tree.whole, [index], describe) <= max(24, room / 3)
-        and is_safe(index, omissions, jobs, tree, describe)
+        and is_safe(:whole(index), omissions, jobs, tree, describe)
     }
-  }
+  })
+    and if model.must_show_ends(tree.whole, [], branch, room, describe) {
+      is_safe(:shown(0), omissions, jobs, tree, describe)
+        and is_safe(:shown(branch.count - 1), omissions, jobs, tree, describe)
+    }
 }
 
 // Apart from separators, each job marks one of the gaps or opens one of the children.
@@ -221,20 +225,27 @@ spec fn is_for<T>(job: Job, piece: Piece, id: NodeId, tree: Outline<T>) -> Bool 
     and child.path == parent.path + [piece.first]
 }
 
-proof fn whole_child_is_spared<T: Copy, E>(
-  index: Int,
+proof fn child_is_spared<T: Copy, E>(
+  kept: Kept,
   jobs: [Job],
   row: Row,
   id: NodeId,
   tree: Outline<T>,
   describe: fn(take T, View) -> Shape<T> fails E,
 ) {
+  spec width = if kept is :whole(index) {
+    model.full_width(tree.whole, [index], describe)
+  } else {
+    0
+  }
+
   require are_for(jobs, row.pieces, id, tree),
     id < tree.nodes.size and tree.nodes[id].path.is_empty()
-  require row.gives(index, model.full_width(tree.whole, [index], describe))
-  claim all_spare(index, jobs, tree, describe)
+  require row.gives(kept.index(), width)
 
-  rows.only_one_covers(row, index, model.full_width(tree.whole, [index], describe))
+  claim all_spare(kept, jobs, tree, describe)
+
+  rows.only_one_covers(row, kept.index(), width)
 }
 
 // The jobs mean a branch's children up to `end`.
@@ -412,7 +423,7 @@ proof fn branch_is_restored<T: Copy, E>(
   unfold completed(after, jobs + [Job.close(branch.kind)], tree, describe)
 }
 
-proof fn small_child_is_saved<T: Copy, E>(
+proof fn children_are_saved<T: Copy, E>(
   draft: Draft,
   jobs: [Job],
   row: Row,
@@ -428,20 +439,31 @@ proof fn small_child_is_saved<T: Copy, E>(
       and draft.omissions.is_empty()
       and row.child_count == branch.count
       and row.room == budget - branch.opening.char_count() - 1
-      and layout.shows_small(tree, outline.root, row, max(24, row.room / 3), describe) {
-    saves_small_child(draft.omissions, all, budget, tree, describe)
+      and (if model.must_show_small(tree.whole, [], branch, row.room, describe) {
+        layout.shows_small(tree, outline.root, row, max(24, row.room / 3), describe)
+      })
+      and (if model.must_show_ends(tree.whole, [], branch, row.room, describe) {
+        row.gives(0, 0) and row.gives(branch.count - 1, 0)
+      }) {
+    saves_children(draft.omissions, all, budget, tree, describe)
   }
 
   prove every index in 0..branch.count {
     if row.gives(index, layout.child_width(tree, outline.root, index, describe)) {
-      all_spare(index, all, tree, describe)
+      all_spare(:whole(index), all, tree, describe)
     }
   } by {
-    whole_child_is_spared(index, jobs, row, outline.root, tree, describe)
+    child_is_spared(:whole(index), jobs, row, outline.root, tree, describe)
+  }
+
+  prove every index in 0..branch.count {
+    if row.gives(index, 0) { all_spare(:shown(index), all, tree, describe) }
+  } by {
+    child_is_spared(:shown(index), jobs, row, outline.root, tree, describe)
   }
 }
 
-proof fn small_child_is_shown<T: Copy, E>(
+proof fn saved_children_are_shown<T: Copy, E>(
   before: [Omission],
   after: [Omission],
   jobs: [Job],
@@ -449,11 +471,12 @@ proof fn small_child_is_shown<T: Copy, E>(
   tree: Outline<T>,
   describe: fn(take T, View) -> Shape<T> fails E,
 ) {
-  spec safe_are_untouched = every index: Int {
-    if is_safe(index, before, jobs.reversed(), tree, describe) { model.is_untouched(index, after) }
+  spec safe_are_untouched = every kept: Kept {
+    if is_safe(kept, before, jobs.reversed(), tree, describe) { model.is_untouched(kept, after) }
   }
 
-  claim if saves_small_child(before, jobs, budget, tree, describe) and safe_are_untouched {
+  claim if saves_children(before, jobs, budget, tree, describe) and safe_are_untouched {
     model.shows_small_child(after, tree.whole, budget, describe)
+      and model.shows_ends(after, tree.whole, budget, describe)
   }
 }

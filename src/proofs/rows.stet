@@ -47,7 +47,7 @@ pub proof fn one_marker_is_narrowest(index: Int, child_count: Int) {
   }
 }
 
-proof fn markers_only_grow(smaller: Int, larger: Int) {
+pub proof fn markers_only_grow(smaller: Int, larger: Int) {
   require 0 <= smaller <= larger
   decreases larger
   claim spelling.marker_chars(smaller) <= spelling.marker_chars(larger)
