@@ -75,6 +75,20 @@ test "a tuple's short field still comes before its ends" {
     == `("000 w"…22…" job", …2…, "retrying", …96…)`
 }
 
+test "if one small item doesn't fit beside the ends, a narrower one still can" {
+  var lines = log_lines()
+  lines[5] = :number(7)
+  expect text_in(each(Setting.all), :list(lines), 50)
+    == `["000 "…23…" job", …4…, 7, …93…, "099 "…23…" job"]`
+}
+
+test "an end of a third of the room is cut to fit the other end" {
+  name = "n".repeat(60)
+  list = Value.list([log_lines()[0], item_of(:string, 40), :tuple(name, [:number(100_000)])])
+  expect text_in(each(Setting.all), list, 101)
+    == `["000 waitin"…12…"ghtly job", …1…, ` + name + "(…1…)]"
+}
+
 type Form = string | escapes | atom | list | record | named
 
 // An item is given by its form and its size, which is roughly its width.
@@ -125,10 +139,8 @@ test "both ends of a list are shown if they fit, and so is a small item that fit
   budgets_for_small = List
     .filled_by(last - 1, at => at + 1)
     .filter(index => (index < 8 or index > last - 8) and width_of(items[index]) <= 24)
-    .map(
-      index => ends
-        + "[, {alone(reader.in_full(items[index]), index - 1, last - 1)}, ]".char_count()
-    )
+    .map(index => alone(reader.in_full(items[index]), index - 1, last - 1))
+    .map(between => ends + "[, {between}, ]".char_count())
 
   list = Value.list(items)
   for budget in least..least + 50 {
@@ -138,9 +150,8 @@ test "both ends of a list are shown if they fit, and so is a small item that fit
 
     if budgets_for_small.any(needed => needed <= budget) {
       cut = reader.omissions_in(text, list).filter_map(omission => omission.path.first())
-      expect shown.any(
-        index => not cut.has(index) and width_of(items[index]) <= max(24, (budget - 2) / 3)
-      )
+      limit = max(24, (budget - 2) / 3)
+      expect shown.any(index => not cut.has(index) and width_of(items[index]) <= limit)
     }
   }
 }
