@@ -75,9 +75,10 @@ that has a colon. Characters are Unicode code points, and a budget can't be nega
 
 ## How the room is shared
 Each level that doesn't fit is laid out before the one below it. One small child is placed first,
-then the two ends, and then as many others as fit. A record shows as many keys as it can, and a list
-shows fewer items in more detail. Those that are shown get equal room, and what one doesn't need
-goes to the larger ones.
+then the two ends, and then as many others as fit. But if that would hide an end of a list, though
+both are under 100 characters and both fit, then the ends come first. A record shows as many keys as
+it can, and a list shows fewer items in more detail. Those that are shown get equal room, and what
+one doesn't need goes to the larger ones.
 
 The work grows with the budget, and not with the number of items, so a value may be circular or
 endless. On top of that, a string that's cut is scanned to count it, each atom that's looked at is
@@ -103,10 +104,14 @@ nothing and uses no ports. src/model.stet defines a value in full from its answe
 - Replacing each marker by what its omission names, through its path, `first` and `count`, gives the
   value in full. So the counts are exact, and nothing else is left out. A cut string keeps both of
   its ends. An endless value is compared to a depth of 2^56.
+- If the root is a list whose first and last items are each under 100 characters, and both fit with
+  everything between them hidden, then neither is among the items that it hides. To fit, an end of
+  up to 24 characters needs its full width, and a wider one needs its shortest form (NOTES.md).
 - If one of the root's first 8 or last 8 children is at most 24 characters wide, and would fit with
   its siblings hidden, then a small child is printed in full, however large the others are. Small
-  means at most 24 characters, or a third of the room. Of a nested branch, it's proved that its
-  layout gives such a child its full width, within the room that the branch got.
+  means at most 24 characters, or a third of the room. The one exception is a list that has to show
+  both ends, if both are over 24 characters and no such child fits beside them.
+- Of a nested branch, those last two are proved of its layout, within the room that the branch got.
 
 These hold of `expand` and `preview_at` too, for the part that they print, if the part's
 description is steady. proved.stet shows that an ordinary `describe` is steady, and so are its
@@ -126,12 +131,13 @@ cut, unless it had that much already. What's left isn't enough to give each of t
 one more character. That each child is measured far enough for this is only tested.
 
 ## What's only tested
-- A list shows both of its ends if they fit beside the small child, whether it's the root, nested,
-  at a path or expanded.
+- A list with an end of 100 characters or more shows both ends if they fit beside the small child,
+  whether it's the root, nested, at a path or expanded.
 - If no small child fits whole, a child of under 100 characters is cut to fit, before a huge one
   gets any room. That's among the first 8 and the last 8 too.
-- A nested branch's small child reaches the text.
+- A nested branch's small child, and a nested list's ends, reach the text.
 - Only the root is ever hidden as a `:value`, and only if there's no room for its brackets or ends.
+  So a list's end that's shown is never just a marker.
 - `expand` and `preview_at` find the part that you ask for, and describe it by your `describe`. The
   claims would let them return none.
 - Atoms, keys, names, and the children of records and tuples are the ones that you gave, with the

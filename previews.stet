@@ -43,7 +43,8 @@ pub fn preview<T: Copy, E>(
     result.text == whole and result.omissions.is_empty()
   }
 
-  // No huge field crowds out all of its small siblings.
+  // No huge field crowds out all of its small siblings. One is whole, unless it would push out a
+  // list's end.
   claim if succeeds and is_steady(describe) {
     model.shows_small_child(result.omissions, value, budget, describe)
   }

@@ -313,8 +313,8 @@ fn end_width<T: Copy, E>(
   if need.most <= small_width { need.most } else { need.least }
 }
 
-// Shows children whole, if they're no wider than `limit`. It passes over the first `margin`
-// children and the last.
+// Shows children whole, if they're no wider than `limit`. It passes over `margin` children at each
+// end.
 fn show_small<T: Copy, E>(
   edit tree: Outline<T>,
   id: NodeId,

@@ -225,7 +225,7 @@ pub spec fn Kept.index(self) -> Int {
   }
 }
 
-// If the root is a branch, and the budget has room for a small child, then one is printed in full.
+// If the root is a branch that `must_show_small`, then a small child is printed in full.
 pub spec fn shows_small_child<T: Copy, E>(
   omissions: [Omission],
   root: T,

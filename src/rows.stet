@@ -41,7 +41,7 @@ pub spec fn Piece.is_sound(self) -> Bool {
   if @is_gap { @count > 0 and @width == spelling.marker_chars(@count) } else { @count == 1 }
 }
 
-// The child is shown in at least this width.
+// The child is shown in at least this width. So a width of 0 just says that it's shown.
 pub spec fn Row.gives(self, index: Int, width: Int) -> Bool {
   opaque
 
