@@ -1,25 +1,9 @@
 # Notes
 
 ## Open questions
-- **What is a character?** The spec doesn't say. Here it's a Unicode code point, and not a byte, a
-  grapheme or a terminal column. So a cut can come between a letter and its accent.
-- **What if the budget is too small even to say how much is hidden?** A log line shouldn't fail, so
-  the value counts as one hidden item, and prints as `…1…`. Below 3 characters the text is empty.
-  The omission is listed either way.
-- **Which items does an omission count?** Only those directly inside the list or record that was
-  cut, and not what they hold in turn. A deep count would visit all of a value that may be endless.
-- **Which siblings are small, and what if none of them fits whole?** The spec doesn't say. Rule 5 is
-  taken to cover a child of under 100 characters, among the first 8 and the last 8, since a search
-  of every child might never end. One of up to 24 is shown whole if it can be, and otherwise one is
-  cut. A huge field can still be all that's shown if no such sibling fits even when cut, or if its
-  siblings are all 100 characters or more, and wider than the room.
 - **How many small items go before a list's ends get more room?** One, the nearest to an end that
   fits, as in any other branch. A second may be hidden though it would fit beside the ends' shortest
   forms.
-- **Should omissions share their paths?** Each has a plain list of its own, which is easy to store
-  and send, but takes memory for its depth. A budget of 100,000 took 1.4 GB on a chain of 25,000
-  lists that ends in a wide record. That grows with the square of the budget, so it can break
-  rule 7. Sharing paths would change the type of `Omission`.
 
 ## Rules that must always hold
 1. My preview is never longer than my budget.
@@ -30,9 +14,19 @@
 6. If both ends of my list are under 100 characters and there's room for them, I see both, whatever
    lies between them. I see both ends of any other long list if they fit beside its small child, and
    both ends of a string that's cut.
-7. An enormous, very deep or circular value doesn't hang or crash my program.
+7. An enormous, very deep or circular value doesn't hang or crash my program. The limit is that
+   memory can grow with the square of the budget on a very deep value, since each omission keeps a
+   plain path of its own.
 
 ## Other rules
+- A character is a Unicode code point, so a cut can come between a letter and its accent.
+- If the budget is too small to say how much is hidden, the value counts as one hidden item, and
+  prints as `…1…`. Below 3 characters the text is empty. The omission is listed either way.
+- An omission counts only the direct children of what was cut, and not what they hold in turn.
+- A small sibling, in rule 5, is under 100 characters, and among the first 8 or the last 8. One of
+  up to 24 is shown whole if it can be, and otherwise one is cut. A huge field can still be all
+  that's shown if no such sibling fits even when cut, or if its siblings are all 100 characters or
+  more, and wider than the room.
 - The small child that's placed first is no wider than 24 characters, or a third of the room if
   that's more. It's looked for among the first 8 and the last 8 children.
 - In a tight budget that child comes before the ends of a record or a tuple. It comes before a

@@ -82,10 +82,13 @@ one doesn't need goes to the larger ones.
 
 The work grows with the budget, and not with the number of items, so a value may be circular or
 endless. On top of that, a string that's cut is scanned to count it, each atom that's looked at is
-read whole, each such key is copied, and each omission has its own copy of its path. So many
-omissions deep in a value are costly: 4,000 at a depth of 25,000 took 1.4 GB. For the endless values
-in test/large.stet, a budget of 10,000 took 1 to 45 ms. A budget of a million took up to a second,
-apart from a binary tree, which took 4 s and 2 GB.
+read whole, and each such key is copied. For the endless values in test/large.stet, a budget of
+10,000 took 1 to 45 ms. A budget of a million took up to a second, apart from a binary tree, which
+took 4 s and 2 GB.
+
+Each omission keeps a plain path of its own, since viewers store and send them.
+So memory can grow with the square of the budget on a very deep value. In a budget of 100,000, 4,000
+omissions at a depth of 25,000 took 1.4 GB.
 
 ## What's proved
 The claims are on the three functions in previews.stet, and in src/expansion.stet and proved.stet.
