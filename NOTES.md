@@ -1,22 +1,28 @@
 # Notes
 
 ## Open questions
-- **How many small items go before a list's ends get more room?** One, the nearest to an end that
-  fits, as in any other branch. A second may be hidden though it would fit beside the ends' shortest
-  forms.
+- **Does a huge pin that isn't placed still bring its small children?** No. If the part doesn't fit
+  beside them, they're taken back, so that they can't keep out a later pin.
+- **What's shared equally among the pins that are cut?** The room that remains, on top of their
+  shortest forms. So one with a longer key ends up wider. A pinned part inside another has a share of
+  its own, on top of the outer one's.
 
 ## Rules that must always hold
 1. My preview is never longer than my budget.
 2. Every bracket and quote that it opens is closed.
 3. If my value fits, I see all of it.
 4. Each omission says exactly how many items it hides, and its path leads to just those items.
-5. One huge field never crowds out all of its small siblings.
+5. One huge field never crowds out all of its small siblings, even if I pin it. But a pin may push
+   out the usual small child.
 6. If both ends of my list are under 100 characters and there's room for them, I see both, whatever
    lies between them. I see both ends of any other long list if they fit beside its small child, and
-   both ends of a string that's cut.
+   both ends of a string that's cut. A pin may push out a list's ends.
 7. An enormous, very deep or circular value doesn't hang or crash my program. The limit is that
    memory can grow with the square of the budget on a very deep value, since each omission keeps a
-   plain path of its own.
+   plain path of its own. A pin far into an enormous list costs no more than one near its start.
+8. If my pinned parts are each under 100 characters and fit together, I see every one whole, however
+   large the rest of the value is.
+9. What the preview reports of a pin is true of its text.
 
 ## Other rules
 - A character is a Unicode code point, so a cut can come between a letter and its accent.
@@ -35,7 +41,7 @@
   characters has to fit whole. A wider list, tuple or record needs its name and brackets around one
   marker. A wider string or atom needs 16 characters, or more if its first and last are long escapes.
 - If the small child would push out such an end, the ends are placed first. A small item that fits
-  beside both is then shown whole, before they get more room.
+  beside both is then shown whole, before they get more room. Only one is, so a second may be hidden.
 - If no small child fits whole, and the ends don't both fit, the narrower end that fits comes first.
   If that one is huge, a child between the ends that isn't takes its place.
 - A key or a name is never cut. If it doesn't fit, its field is hidden, and `preview_at` can still
@@ -43,6 +49,14 @@
 - A string or an atom isn't cut below 16 characters to make room for a sibling. It's hidden instead,
   unless it's the first child to be placed.
 - A record or a tuple may have several gaps, since a field that doesn't fit is passed over. A list
-  may have two, one on each side of the small child.
+  may have two, one on each side of the small child, and more between its pins.
 - Room that a cut child can't use goes to the next one that's cut, so like items can differ a little.
 - A circular value isn't detected. It's unrolled for as long as the room lasts.
+- The pins of under 100 characters are first tried all together, and only then one at a time. A
+  marker can be wider than what it hides, so two may fit where neither would alone (rule 8).
+- The small child that goes before a huge pin is always under 100 characters, even if a third of the
+  room is more. If none fits whole, one is cut (rule 5).
+- A part that's pinned twice has one share of the room, and two reports.
+- In an expansion, a pin on the branch or string that was cut only counts if the omission covers all
+  of its items or characters.
+- The part that's being previewed is printed without its key, so a pin on it is measured without.
