@@ -7,6 +7,7 @@ import ./src/balance { is_balanced }
 import ./src/drafts { are_marked }
 import ./src/expansion
 import ./src/model { in_full, restored }
+import ./src/pins as pinning
 import ./src/printer
 import ./src/view { is_steady }
 
@@ -15,6 +16,9 @@ pub type Shape<T> = view.Shape<T>
 pub type Preview = drafts.Preview
 pub type Omission = drafts.Omission
 pub type Unit = drafts.Unit
+pub type Pin = pinning.Pin
+pub type Step = pinning.Step
+pub type PinReport = drafts.PinReport
 
 // Previews a value in at most `budget` characters.
 //
@@ -23,10 +27,13 @@ pub type Unit = drafts.Unit
 // same answer each time. If it fails, so does the preview.
 //
 // A T is copied for each call, so make it a borrow, such as `read Tree`, or an id.
+//
+// `pins` are the parts that matter most, most important first.
 pub fn preview<T: Copy, E>(
   take value: T,
   budget: Size,
   describe: fn(take T, View) -> Shape<T> fails E,
+  pins: [Pin] = [],
 ) -> Preview fails E {
   claim if succeeds { result.text.char_count() <= budget }
   claim if succeeds { is_balanced(result.text) }
@@ -54,7 +61,10 @@ pub fn preview<T: Copy, E>(
     model.shows_ends(result.omissions, value, budget, describe)
   }
 
-  printer.print(value, budget, drafts.value_gap, describe)
+  paths = pins.map(pin => pinning.path_of(value, pin, describe))
+  var shown = printer.print(value, budget, drafts.value_gap, describe)
+  shown.pins = pinning.reports(paths, shown.omissions)
+  shown
 }
 
 // Previews just what an omission hides, within the brackets or quotes that it was cut from. `root`

@@ -10,7 +10,17 @@ pub data Preview {
 
   // In the order of their markers. It's empty if the value was printed in full.
   omissions: List<Omission>,
+
+  // What became of each pin, in the pins' order.
+  pins: List<PinReport> = [],
 }
+
+// Each case but the last has the path of the pinned part, from the root.
+pub type PinReport =
+  | whole(List<Size>)  // It's printed in full.
+  | cut(List<Size>)  // It's shown, but something inside it is hidden.
+  | hidden(List<Size>)  // None of it is shown.
+  | absent  // The pin leads nowhere, or to a part that isn't wholly within what was previewed.
 
 // Says that the value at `path` is missing `count` items or characters, starting at `first`.
 pub data Omission {

@@ -137,7 +137,7 @@ pub fn View.record<T, E>(
   })
 }
 
-fn label_of(key: Str) -> Text {
+pub fn label_of(key: Str) -> Text {
   claim is_balanced(result)
 
   name = spelling.name(key)

@@ -1,0 +1,84 @@
+// Pins: where they lead, who gets the room, and what's reported of them.
+
+import previews { Pin, PinReport, Preview, Step, preview }
+import ../src/samples { Value, describe, numbers }
+
+fn xs(count: Size) -> Value { :string("x".repeat(count)) }
+
+fn event() -> Value {
+  :record([
+    ("ts", :string("2027-01-06T10:22:31Z")),
+    ("request_id", :string("7f3c9a2e-51d4-4b7a-9c1e-0d2f6b8a4e11")),
+    ("body", xs(5000)),
+    (
+      "error",
+      :record([
+        ("type", :string("Declined")),
+        ("message", :string("card declined: insufficient funds")),
+        ("stack", :list(List.filled_by(30, i => Value.string("at fn{i}")))),
+      ]),
+    ),
+    ("status", :atom("402")),
+  ])
+}
+
+const id: Pin = [:key("request_id")]
+const message: Pin = [:key("error"), :key("message")]
+const stack: Pin = [:key("error"), :key("stack")]
+const body: Pin = [:key("body")]
+
+fn pinned(value: Value, budget: Size, pins: [Pin]) -> Preview {
+  preview<read Value>(value, budget, describe, pins)
+}
+
+// What's reported of one pin, in a budget that shows everything.
+fn found_in(value: Value, pin: Pin) -> PinReport { pinned(value, 100_000, [pin]).pins[0] }
+fn found_in_event(pin: Pin) -> PinReport { found_in(event(), pin) }
+
+test found_in_event {
+  []                             => :whole([])
+  id                             => :whole([1])
+  message                        => :whole([3, 1])
+  [:position(0)]                 => :whole([0])
+  [:position(-5)]                => :whole([0])
+  [:position(-2), :key("stack")] => :whole([3, 2])
+  stack + [Step.position(-1)]    => :whole([3, 2, 29])
+  stack + [Step.key("0")]        => :absent
+  [:key("message")]              => :absent
+  [:position(Int.min_value())]   => :absent
+  [:position(Int.max_value())]   => :absent
+}
+
+test "a key is matched as it was given, and picks the first field that has it" {
+  keys: List<Text> = ["a b", `"a:b"`, "a:b", "", "\n", `\n`, " a", "a", "A"]
+  value = Value.record((keys + keys).map(key => (key, Value.number(0))))
+  for index, key in keys { expect found_in(value, [:key(key)]) == :whole([index]) }
+  expect found_in(:tuple("a", [:number(0)]), [:key(each("a", ""))]) == :absent
+}
+
+test "a key is only looked for among the first 1,000 fields" {
+  wide = Value.record(List.filled_by(2000, i => ("k{i}", Value.number(i))))
+  expect found_in(wide, [:key("k999")]) == :whole([999])
+  expect found_in(wide, [:key("k1000")]) == :absent
+}
+
+test "pins that lead nowhere change nothing, in any budget" {
+  set_time_limit(120s)
+  value = event()
+  pins: List<Pin> = [[:key("user")], [:position(5)], [:position(-6)], [:key("body"), :position(0)]]
+  for budget in List.filled_by(500, i => i) + [1000, 5000, 5400, 5500, 6000] {
+    plain = preview<read Value>(value, budget, describe)
+    expect plain.pins.is_empty()
+    expect pinned(value, budget, pins)
+      == Preview { ..plain, pins: List.filled(4, PinReport.absent) }
+  }
+}
+
+test "a part is reported as whole, cut or hidden" {
+  shown = pinned(event(), 18, [[:key("status")], [], body, message])
+  expect shown.text == `{…4…, status: 402}`
+  expect shown.pins == [:whole([4]), :cut([]), :hidden([2]), :hidden([3, 1])]
+  expect pinned(event(), each(0, 3), [[], id]).pins == [:hidden([]), :hidden([1])]
+  expect pinned(numbers(9), 5, [[], [:position(0)]]).pins == [:cut([]), :hidden([0])]
+  expect pinned(:atom("1234567890"), 7, [[]]).pins == [:cut([])]
+}
