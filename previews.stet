@@ -70,30 +70,37 @@ pub fn preview<T: Copy, E>(
 // Previews just what an omission hides, within the brackets or quotes that it was cut from. `root`
 // is the value that the first preview was of, and the new omissions start from it too, so they can
 // be expanded in turn. Returns none if `root` has no such part.
+//
+// `pins` start from `root` as well, and one only counts if its part is wholly within the omission.
 pub fn expand<T: Copy, E>(
   take root: T,
   omission: Omission,
   budget: Size,
   describe: fn(take T, View) -> Shape<T> fails E,
+  pins: [Pin] = [],
 ) -> Preview? fails E {
   claim if succeeds and result is some(shown) { shown.text.char_count() <= budget }
   claim if succeeds and result is some(shown) { is_balanced(shown.text) }
   claim if succeeds and result is some(shown) { are_marked(shown.text, shown.omissions, budget) }
 
-  expansion.preview_part(root, omission.path, expansion.window_of(omission), budget, describe)
+  window = expansion.window_of(omission)
+  expansion.preview_part(root, omission.path, window, budget, pins, describe)
 }
 
 // Previews the value at `path`. Its omissions start from `root`. Returns none if there's no such
 // value.
+//
+// `pins` start from `root` as well, and one only counts if it leads to that value or into it.
 pub fn preview_at<T: Copy, E>(
   take root: T,
   path: [Size],
   budget: Size,
   describe: fn(take T, View) -> Shape<T> fails E,
+  pins: [Pin] = [],
 ) -> Preview? fails E {
   claim if succeeds and result is some(shown) { shown.text.char_count() <= budget }
   claim if succeeds and result is some(shown) { is_balanced(shown.text) }
   claim if succeeds and result is some(shown) { are_marked(shown.text, shown.omissions, budget) }
 
-  expansion.preview_part(root, path, none, budget, describe)
+  expansion.preview_part(root, path, none, budget, pins, describe)
 }

@@ -4,6 +4,7 @@
 import ./balance { is_balanced }
 import ./drafts { Gap, Omission, Preview }
 import ./model
+import ./pins as pinning { Path, Pin }
 import ./printer
 import ./view { Part, Shape, View, Window }
 
@@ -57,6 +58,7 @@ pub fn preview_part<T: Copy, E>(
   path: [Size],
   window: Window?,
   budget: Size,
+  pins: [Pin],
   describe: fn(take T, View) -> Shape<T> fails E,
 ) -> Preview? fails E {
   claim if succeeds and result is some(shown) { shown.text.char_count() <= budget }
@@ -71,7 +73,8 @@ pub fn preview_part<T: Copy, E>(
         and identical(printed, Part { value: found.value, window })
         and at == path
         and room == budget
-        and preview == shown
+        and preview.text == shown.text
+        and preview.omissions == shown.omissions
     }
   }
 
@@ -85,7 +88,47 @@ pub fn preview_part<T: Copy, E>(
 
   part = Part { value, window }
   if not view.exists(part, describe) { return none }
-  print_part(part, path, budget, (take inner, asked) => view.describe_part(inner, asked, describe))
+
+  area = Area { path, window, is_entire: is_entire(part, describe) }
+  paths = pins.map(pin => {
+    found = try pinning.path_of(root, pin, describe)
+    if area.inner_path(found) is none { none } else { found }
+  })
+
+  var shown = print_part(part, path, budget, (take inner, asked) => {
+    view.describe_part(inner, asked, describe)
+  })
+
+  shown.pins = pinning.reports(paths, shown.omissions)
+  shown
+}
+
+// What's being previewed. It `is_entire` if it's all of the value at `path`.
+type Area { path: Path, window: Window?, is_entire: Bool }
+
+// Restates a path from the root as one that starts from this area. Returns none unless what it
+// leads to lies wholly within the area.
+fn Area.inner_path(self, outer: [Size]) -> Path? {
+  if not outer.starts_with(@path) { return none }
+  var inner = copy outer[@path.size..]
+  if inner.is_empty() {
+    return if @is_entire { inner } else { none }
+  }
+
+  if @window is some(window) {
+    if not (window.first <= inner[0] < window.first + window.count) { return none }
+    inner[0] -= window.first
+  }
+
+  inner
+}
+
+// Whether the part's value has nothing outside its window.
+fn is_entire<T: Copy, E>(part: Part<T>, describe: fn(take T, View) -> Shape<T> fails E) -> Bool
+    fails E {
+  window = part.window else return true
+  next = Window { ..window, first: window.count, count: 1 }
+  window.first == 0 and not view.exists(Part { value: part.value, window: next }, describe)
 }
 
 fn print_part<T: Copy, E>(

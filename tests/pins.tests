@@ -1,6 +1,6 @@
 // Pins: where they lead, who gets the room, and what's reported of them.
 
-import previews { Pin, PinReport, Preview, Step, preview }
+import previews { Omission, Pin, PinReport, Preview, Step, expand, preview, preview_at }
 import ../src/samples { Value, describe, numbers }
 
 fn xs(count: Size) -> Value { :string("x".repeat(count)) }
@@ -81,4 +81,41 @@ test "a part is reported as whole, cut or hidden" {
   expect pinned(event(), each(0, 3), [[], id]).pins == [:hidden([]), :hidden([1])]
   expect pinned(numbers(9), 5, [[], [:position(0)]]).pins == [:cut([]), :hidden([0])]
   expect pinned(:atom("1234567890"), 7, [[]]).pins == [:cut([])]
+}
+
+fn items_of(path: List<Size>, first: Size, count: Size) -> Omission {
+  Omission { path, unit: :items, first, count, marker_start: 0, marker_end: 0 }
+}
+
+fn expanded(value: Value, omission: Omission, budget: Size, pins: [Pin]) -> Preview? {
+  expand<read Value>(value, omission, budget, describe, pins)
+}
+
+test "at a path, a pin starts from the root, and counts if it leads there or further in" {
+  pins: List<Pin> = [[], id, [:key("type")], [:key("error")], message]
+  shown = try preview_at<read Value>(event(), [3], 1000, describe, pins)
+  expect shown.pins == [:absent, :absent, :absent, :whole([3]), :whole([3, 1])]
+}
+
+test "in an expansion, a pin counts if it's among the items that were hidden" {
+  pins: List<Pin> = [[], [:position(0)], id, message, [:position(-1)]]
+  expect expanded(event(), items_of([], 1, 3), 9000, pins)?.pins
+    == [:absent, :absent, :whole([1]), :whole([3, 1]), :absent]
+}
+
+test "the limit of 1,000 fields is the record's, and not the expansion's" {
+  wide = Value.record(List.filled_by(2000, i => ("k{i}", Value.number(i))))
+  expect expanded(wide, items_of([], 999, 2), 80, [[:key("k999")], [:key("k1000")]])?.pins
+    == [:whole([999]), :absent]
+}
+
+test "a pin on what was cut only counts if all of it is expanded" {
+  expect expanded(event(), items_of([3, 2], 0, 30), 1000, [stack])?.pins == [:whole([3, 2])]
+  expect expanded(event(), items_of([3, 2], 0, 30), 6, [stack])?.pins == [:cut([3, 2])]
+  expect expanded(event(), items_of([3, 2], 0, 30), 5, [stack])?.pins == [:hidden([3, 2])]
+  expect expanded(event(), items_of([3, 2], each(0, 1), 29), 1000, [stack])?.pins == [:absent]
+
+  letters = Omission { ..items_of([2], 0, 5000), unit: :characters }
+  expect expanded(event(), letters, 20, [body])?.pins == [:cut([2])]
+  expect expanded(event(), Omission { ..letters, count: 4999 }, 20, [body])?.pins == [:absent]
 }
