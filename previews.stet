@@ -28,7 +28,7 @@ pub type PinReport = drafts.PinReport
 //
 // A T is copied for each call, so make it a borrow, such as `read Tree`, or an id.
 //
-// `pins` are the parts that matter most, most important first.
+// `pins` are the parts that matter most, most important first. They get room before the rest.
 pub fn preview<T: Copy, E>(
   take value: T,
   budget: Size,
@@ -51,18 +51,19 @@ pub fn preview<T: Copy, E>(
   }
 
   // No huge field crowds out all of its small siblings. One is whole, unless it would push out a
-  // list's end.
-  claim if succeeds and is_steady(describe) {
+  // list's end. A pin may push out either.
+  claim if succeeds and is_steady(describe) and pins.is_empty() {
     model.shows_small_child(result.omissions, value, budget, describe)
   }
 
   // Nothing between a list's ends pushes one of them out.
-  claim if succeeds and is_steady(describe) {
+  claim if succeeds and is_steady(describe) and pins.is_empty() {
     model.shows_ends(result.omissions, value, budget, describe)
   }
 
   paths = pins.map(pin => pinning.path_of(value, pin, describe))
-  var shown = printer.print(value, budget, drafts.value_gap, describe)
+  pinned = paths.filter_map(path => path)
+  var shown = printer.print(value, budget, drafts.value_gap, pinned, describe)
   shown.pins = pinning.reports(paths, shown.omissions)
   shown
 }

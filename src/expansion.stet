@@ -22,6 +22,7 @@ spec fn follows_rules<T: Copy, E>(
   part: Part<T>,
   path: [Int],
   budget: Int,
+  has_pins: Bool,
   describe: fn(take Part<T>, View) -> Shape<Part<T>> fails E,
 ) -> Bool {
   opaque
@@ -32,8 +33,8 @@ spec fn follows_rules<T: Copy, E>(
   (if whole.char_count() <= budget { shown.text == whole and shown.omissions.is_empty() })
     and any inner: List<Omission> {
       are_restated(shown.omissions, inner, path, part.window?.first else 0)
-        and model.shows_small_child(inner, part, budget, describe)
-        and model.shows_ends(inner, part, budget, describe)
+        and (has_pins or model.shows_small_child(inner, part, budget, describe))
+        and (has_pins or model.shows_ends(inner, part, budget, describe))
         and (model.restored(shown.text, inner, part, describe) == whole
           or drafts.is_only_gap(shown.text, inner, whole_gap(part.window)))
     }
@@ -68,11 +69,12 @@ pub fn preview_part<T: Copy, E>(
   }
 
   claim if succeeds and result is some(shown) {
-    any print_part<T>(printed, at, room, _) returned preview {
+    any print_part<T>(printed, at, room, inner, _) returned preview {
       model.part_at(root, path, describe) is some(found)
         and identical(printed, Part { value: found.value, window })
         and at == path
         and room == budget
+        and (inner.is_empty() or not pins.is_empty())
         and preview.text == shown.text
         and preview.omissions == shown.omissions
     }
@@ -95,7 +97,8 @@ pub fn preview_part<T: Copy, E>(
     if area.inner_path(found) is none { none } else { found }
   })
 
-  var shown = print_part(part, path, budget, (take inner, asked) => {
+  pinned = paths.filter_map(found => area.inner_path(try found))
+  var shown = print_part(part, path, budget, pinned, (take inner, asked) => {
     view.describe_part(inner, asked, describe)
   })
 
@@ -135,13 +138,16 @@ fn print_part<T: Copy, E>(
   take part: Part<T>,
   path: [Size],
   budget: Size,
+  pinned: [Path],
   describe: fn(take Part<T>, View) -> Shape<Part<T>> fails E,
 ) -> Preview fails E {
-  claim if succeeds { follows_rules(result, part, path, budget, describe) }
+  claim if succeeds {
+    follows_rules(result, part, path, budget, not pinned.is_empty(), describe)
+  }
 
   window = part.window
   offset = window?.first else 0
-  var shown = printer.print(part, budget, whole_gap(window), describe)
+  var shown = printer.print(part, budget, whole_gap(window), pinned, describe)
   spec inner = shown.omissions
   for edit omission in shown.omissions { restate(edit omission, path, offset) }
   prove are_restated(shown.omissions, inner, path, offset)

@@ -71,17 +71,20 @@ pub spec fn shows_small<T: Copy, E>(
   }
 }
 
-// Returns none if there's no room even for a marker that hides every child.
+// `pinned` has the children that pins need, if there are any. Returns none if there's no room for
+// those, or for a marker that hides every child.
 internal fn lay_out<T: Copy, E>(
   edit tree: Outline<T>,
   id: NodeId,
   branch: Branch,
   room: Size,
+  pinned: Row?,
   describe: fn(take T, View) -> Shape<T> fails E,
 ) -> Row? fails E {
   require id < tree.nodes.size
 
   proved require tree.nodes[id].summary == :branch(branch)
+  proved require if pinned is some(row) { row.child_count == branch.count }
   claim tree.keeps(old tree)
   claim tree.stays_true(old tree, describe)
   claim if succeeds and result is some(row) { row.room == room and row.child_count == branch.count }
@@ -98,6 +101,7 @@ internal fn lay_out<T: Copy, E>(
   spec is_exact = (old tree).is_true(describe) and max(room, huge_width) <= old tree.budget
   claim if succeeds
       and is_exact
+      and pinned is none
       and model.must_show_small(tree.whole, path, branch, room, describe) {
     result is some(row) and shows_small(old tree, id, row, max(24, room / 3), describe)
   }
@@ -105,24 +109,64 @@ internal fn lay_out<T: Copy, E>(
   // If there's room for a list's ends, both are shown, whatever lies between them.
   claim if succeeds
       and is_exact
+      and pinned is none
       and model.must_show_ends(tree.whole, path, branch, room, describe) {
     result is some(row) and row.gives(0, 0) and row.gives(branch.count - 1, 0)
   }
 
   if whole_row(edit tree, id, branch.count, room, describe) is some(whole) { return whole }
 
+  is_list = branch.kind is :list
+  if pinned is some(placed) {
+    return lay_out_beside_pins(edit tree, id, try placed.resized(room), is_list, describe)
+  }
+
   proof model.marker_fits_where_ends_do(tree.whole, path, branch.count, room, describe)
   var row = try Row.hidden(branch.count, room)
 
   // One small child gets its room first, so that no huge sibling can crowd them all out.
-  limit = max(small_width, room / 3)
-  is_list = branch.kind is :list
+  limit = small_limit(room)
   show_small(edit tree, id, edit row, margin: 0, limit, at_most: 1, describe)
   fill_row(edit tree, id, edit row, is_list, describe)
   if not is_list or (row.shows(0) and row.shows(branch.count - 1)) { return row }
 
   // If that child has pushed out an end that would fit, the ends go first instead.
   lay_out_from_ends(edit tree, id, branch.count, room, limit, describe) else row
+}
+
+// The widest child that's small enough to be placed first.
+fn small_limit(room: Size) -> Size { max(small_width, room / 3) }
+
+// Gives the room that the pins have left to the other children, in the same order as `lay_out`.
+fn lay_out_beside_pins<T: Copy, E>(
+  edit tree: Outline<T>,
+  id: NodeId,
+  pinned: Row,
+  is_list: Bool,
+  describe: fn(take T, View) -> Shape<T> fails E,
+) -> Row fails E {
+  require id < tree.nodes.size
+  require pinned.child_count > 0
+
+  proved require pinned.child_count == tree.nodes[id].child_count()
+  claim tree.keeps(old tree)
+  claim tree.stays_true(old tree, describe)
+
+  // The rest of the value takes nothing from a pin.
+  claim if succeeds { result.keeps(pinned) }
+
+  limit = small_limit(pinned.room)
+  var row = copy pinned
+  show_small(edit tree, id, edit row, margin: 0, limit, at_most: 1, describe)
+  fill_row(edit tree, id, edit row, is_list, describe)
+  if not is_list or (row.shows(0) and row.shows(row.child_count - 1)) { return row }
+
+  ends = ends_row(edit tree, id, row.child_count, row.room, describe) else return row
+  var from_ends = copy pinned
+  if not from_ends.show_ends_of(ends) { return row }
+  show_small(edit tree, id, edit from_ends, margin: 1, limit, at_most: 1, describe)
+  fill_row(edit tree, id, edit from_ends, is_list, describe)
+  from_ends
 }
 
 // Places a list's ends, then one small item if it fits beside them, and then the rest. Returns none

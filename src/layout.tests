@@ -12,7 +12,7 @@ fn laid_out(widths: [Int], is_list: Bool, room: Size) -> Text? {
   value = if is_list { Value.list(children) } else { Value.tuple("", children) }
   var tree = Outline<read Value>.new(value, 1000, describe)
   :branch(branch) = tree.nodes[outline.root].summary else panic("not a branch")
-  row = try lay_out(edit tree, outline.root, branch, room, describe)
+  row = try lay_out(edit tree, outline.root, branch, room, pinned: none, describe)
   row.in_order()
     .map(piece => if piece.is_gap { "({piece.count})" } else { "{piece.width}" })
     .join(" ")

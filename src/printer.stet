@@ -10,6 +10,8 @@ import ./excerpts { Excerpt }
 import ./layout
 import ./model { Kept }
 import ./outline { NodeId, Outline }
+import ./pins { Path }
+import ./plans { Plan }
 import ./rows { Piece, Row }
 import ./spelling { Width }
 import ./view { Branch, Kind, Shape, View }
@@ -40,11 +42,13 @@ fn Started.width(self) -> Width {
   total
 }
 
-// `root_gap` is what's reported if the budget is too small to open the root.
+// `root_gap` is what's reported if the budget is too small to open the root. `pinned` leads to the
+// parts that get room first, in order.
 pub fn print<T: Copy, E>(
   take value: T,
   budget: Size,
   root_gap: Gap,
+  pinned: [Path],
   describe: fn(take T, View) -> Shape<T> fails E,
 ) -> Preview fails E {
   claim if succeeds { result.text.char_count() <= budget }
@@ -60,18 +64,19 @@ pub fn print<T: Copy, E>(
     result.text == whole and result.omissions.is_empty()
   }
 
-  claim if succeeds and view.is_steady(describe) {
+  claim if succeeds and view.is_steady(describe) and pinned.is_empty() {
     model.shows_small_child(result.omissions, value, budget, describe)
       and model.shows_ends(result.omissions, value, budget, describe)
   }
 
   // Even in a tiny budget, a leaf is measured far enough to tell whether it's huge.
   var tree = Outline.new(value, max(budget, layout.huge_width), describe)
+  plan = Plan.new(edit tree, pinned, budget, describe)
   var draft = Draft.new(budget)
   proof unfold model.restored(draft.text, draft.omissions, tree.whole, describe)
-  root = open(edit tree, edit draft, outline.root, budget, root_gap, describe)
+  root = open(edit tree, edit draft, outline.root, budget, root_gap, plan, describe)
   spec (omissions, known) = (draft.omissions, tree)
-  finish(edit tree, edit draft, root.jobs.reversed(), spare: budget - root.width(), describe)
+  finish(edit tree, edit draft, root.jobs.reversed(), spare: budget - root.width(), plan, describe)
   proof saved_children_are_shown(omissions, draft.omissions, root.jobs, budget, known, describe)
   draft.finish()
 }
@@ -83,6 +88,7 @@ fn finish<T: Copy, E>(
   edit draft: Draft,
   take jobs: List<Job>,
   take spare: Width,
+  plan: Plan,
   describe: fn(take T, View) -> Shape<T> fails E,
 ) fails E {
   proved require can_finish(draft, jobs, spare, tree.nodes.size) and draft.budget <= tree.budget
@@ -128,7 +134,7 @@ fn finish<T: Copy, E>(
 
     // What earlier nodes couldn't use is handed on.
     room = job.width() + spare
-    started = start(edit tree, edit draft, job, room, describe)
+    started = start(edit tree, edit draft, job, room, plan, describe)
     proof if is_sound {
       job_is_done(job, jobs, started.jobs, before, draft, known, tree, describe)
     }
@@ -147,6 +153,7 @@ fn start<T: Copy, E>(
   edit draft: Draft,
   job: Job,
   room: Width,
+  plan: Plan,
   describe: fn(take T, View) -> Shape<T> fails E,
 ) -> Started fails E {
   proved require are_about([job], tree.nodes.size) and held_by(job) <= room <= tree.budget
@@ -168,7 +175,7 @@ fn start<T: Copy, E>(
   }
 
   match job {
-    :open(id, _) => return open(edit tree, edit draft, id, room, value_gap, describe)
+    :open(id, _) => return open(edit tree, edit draft, id, room, value_gap, plan, describe)
     :separate => {
       proof model.restores_more(draft.text, ", ", draft.omissions, tree.whole, describe)
       draft.write(rows.separator)
@@ -193,6 +200,7 @@ fn open<T: Copy, E>(
   id: NodeId,
   room: Width,
   whole_gap: Gap,
+  plan: Plan,
   describe: fn(take T, View) -> Shape<T> fails E,
 ) -> Started fails E {
   require id < tree.nodes.size
@@ -219,6 +227,7 @@ fn open<T: Copy, E>(
   claim if succeeds
       and (old tree).is_true(describe)
       and id == outline.root
+      and plan.is_empty()
       and layout.huge_width <= tree.budget
       and (old draft.omissions).is_empty() {
     saves_children(draft.omissions, result.jobs, room, tree, describe)
@@ -232,7 +241,7 @@ fn open<T: Copy, E>(
 
   started = match tree.nodes[id].summary {
     :leaf(_) => open_leaf(tree, edit draft, id, room, describe)
-    :branch(branch) => open_branch(edit tree, edit draft, id, branch, room, describe)
+    :branch(branch) => open_branch(edit tree, edit draft, id, branch, room, plan, describe)
   }
 
   started else {
@@ -298,6 +307,7 @@ fn open_branch<T: Copy, E>(
   id: NodeId,
   branch: Branch,
   room: Width,
+  plan: Plan,
   describe: fn(take T, View) -> Shape<T> fails E,
 ) -> Started? fails E {
   require id < tree.nodes.size
@@ -316,6 +326,7 @@ fn open_branch<T: Copy, E>(
   claim if succeeds
       and (old tree).is_true(describe)
       and id == outline.root
+      and plan.is_empty()
       and layout.huge_width <= tree.budget
       and (old draft.omissions).is_empty() {
     saves_children(
@@ -343,7 +354,8 @@ fn open_branch<T: Copy, E>(
   proof model.width_adds_up(tree.whole, node.path, describe)
   label_width = tree.nodes[id].label.char_count()
   inner_room = try Size.of(room - label_width - branch.frame_width())
-  row = try layout.lay_out(edit tree, id, branch, inner_room, describe)
+  pinned = plan.row_of(id, branch.count)
+  row = try layout.lay_out(edit tree, id, branch, inner_room, pinned, describe)
   var jobs = row_jobs(edit tree, id, row, describe)
   spec inner = jobs
   proof if id == outline.root {

@@ -98,6 +98,16 @@ pub fn Row.hidden(child_count: Size, room: Size) -> Row? {
   Row { child_count, room, pieces: [piece], spare: try Width.of(room - piece.width) }
 }
 
+// Returns a row that hides every child, and has no room to spare.
+pub fn Row.just_a_marker(child_count: Size) -> Row {
+  require child_count > 0
+
+  claim result.child_count == child_count
+
+  piece = gap(0, child_count)
+  Row { child_count, room: piece.width, pieces: [piece], spare: 0 }
+}
+
 // Returns a row that shows every child in the given width, or none if they don't fit.
 pub fn Row.whole(widths: [Width], room: Size) -> Row? {
   claim (result is not none) == (widths.sum() + 2 * max(widths.size - 1, 0) <= room)
@@ -159,10 +169,7 @@ pub fn Row.show(edit self, index: Size, width: Width) -> Bool {
     }
   }
 
-  prove times_covered(@pieces, index) == 1
-
-  // Callers work inward from the ends, so this is nearly always one of the newest pieces.
-  at = @pieces.find_last_where(piece => piece.covers(index)) else panic("a child has no piece")
+  at = @find_piece(index)
   before = @pieces[at]
   if not before.is_gap and before.width >= width { return true }
 
@@ -171,6 +178,64 @@ pub fn Row.show(edit self, index: Size, width: Width) -> Bool {
   _ = @pieces.remove(at)
   @pieces.extend(parts)
   true
+}
+
+// Shows the first and last children as wide as they are in `ends`, and returns whether both fit.
+// The narrower goes first, since it may take less room than the marker that it replaces.
+pub fn Row.show_ends_of(edit self, ends: Row) -> Bool {
+  require ends.child_count == @child_count > 0
+
+  claim @keeps(old self)
+
+  last = @child_count - 1
+  (narrower, wider) = if ends.width_of(0) <= ends.width_of(last) { (0, last) } else { (last, 0) }
+  @show(narrower, ends.width_of(narrower)) and @show(wider, ends.width_of(wider))
+}
+
+// Shows a child in exactly this width, and changes the row's room to match, so that it has as much
+// to spare as before. Returns false, and changes nothing, if that's more than any budget.
+pub fn Row.set_width(edit self, index: Size, width: Width) -> Bool {
+  require index < @child_count
+
+  claim @child_count == old @child_count
+
+  at = @find_piece(index)
+  before = @pieces[at]
+  parts = before.split(index, width)
+  @room = Size.of(@room - before.cost() + parts.sum(part => part.cost())) else return false
+  _ = @pieces.remove(at)
+  @pieces.extend(parts)
+  true
+}
+
+// The room that a child has, which is 0 if it's hidden.
+pub fn Row.width_of(self, index: Size) -> Size {
+  require index < @child_count
+
+  piece = @pieces[@find_piece(index)]
+  if piece.is_gap { 0 } else { piece.width }
+}
+
+// Returns the same pieces in another room, or none if they don't fit in it.
+pub fn Row.resized(self, room: Size) -> Row? {
+  claim if result is some(row) {
+    row.child_count == @child_count and row.room == room and row.pieces == @pieces
+  }
+
+  Row { ..self, room, spare: try Width.of(@spare + room - @room) }
+}
+
+// Where the piece that shows or hides a child is, in `pieces`.
+fn Row.find_piece(self, index: Size) -> Size {
+  require index < @child_count
+
+  claim result < @pieces.size and @pieces[result].covers(index)
+  claim never panics
+
+  prove times_covered(@pieces, index) == 1
+
+  // Callers work inward from the ends, so this is nearly always one of the newest pieces.
+  @pieces.find_last_where(piece => piece.covers(index)) else panic("a child has no piece")
 }
 
 // The room that a child would have if all of its siblings were hidden. It may be negative.

@@ -119,3 +119,96 @@ test "a pin on what was cut only counts if all of it is expanded" {
   expect expanded(event(), letters, 20, [body])?.pins == [:cut([2])]
   expect expanded(event(), Omission { ..letters, count: 4999 }, 20, [body])?.pins == [:absent]
 }
+
+const id_field = `request_id: "7f3c9a2e-51d4-4b7a-9c1e-0d2f6b8a4e11"`
+const error_field = `error: {…1…, message: "card declined: insufficient funds", …1…}`
+
+test "two small pins are whole as soon as they fit, and in every larger budget" {
+  set_time_limit(120s)
+  value = event()
+  expect pinned(value, 132, [id, message]).text == "\{…1…, {id_field}, …1…, {error_field}, …1…}"
+  for budget in List.filled_by(500, i => 132 + i) + [1000, 5000, 5400, 5500, 6000] {
+    shown = pinned(value, budget, [id, message])
+    expect shown.pins == [:whole([1]), :whole([3, 1])]
+    expect shown.text.contains(id_field)
+      and shown.text.contains(`message: "card declined: insufficient funds"`)
+  }
+}
+
+test "the first pin gets the room, and one that doesn't fit doesn't stop the next" {
+  first = pinned(event(), 75, [message, id])
+  expect first.text == "\{…3…, {error_field}, …1…}" and first.pins == [:whole([3, 1]), :hidden([1])]
+
+  second = pinned(event(), 62, [message, id])
+  expect second.text == "\{…1…, {id_field}, …3…}" and second.pins == [:hidden([3, 1]), :whole([1])]
+
+  swapped = pinned(event(), 75, [id, message])
+  expect swapped.text == "\{…1…, {id_field}, …2…, status: 402}"
+  expect swapped.pins == [:whole([1]), :hidden([3, 1])]
+}
+
+// Previews the numbers from 0 to 999,999,999, and counts the calls of `describe`.
+fn billion_with(pins: [Pin], budget: Size) -> (Preview, Int) {
+  var calls = 0
+  shown = preview(-1, budget, (take number, view) => {
+    calls += 1
+    if number < 0 { view.list(1_000_000_000, index => index) } else { view.atom("{number}") }
+  }, pins)
+
+  (shown, calls)
+}
+
+test "a pin far into an enormous list costs no more than one near its start" {
+  (shown, _) = billion_with([[:position(500_000_000)], [:position(-2)]], 53)
+  expect shown.text == "[…500000000…, 500000000, …499999997…, 999999998, …1…]"
+  expect shown.pins == [:whole([500_000_000]), :whole([999_999_998])]
+  expect billion_with([[:position(500_000_000)]], 200).1 <= billion_with([[:position(50)]], 200).1
+}
+
+test "a pin gets room in an expansion, and at a path" {
+  thousand = Value.list(List.filled_by(1000, i => Value.number(i)))
+  more = try expanded(thousand, items_of([], 100, 800), 19, [[:position(500)], [:position(-1)]])
+  expect more.text == "[…400…, 500, …399…]" and more.pins == [:whole([500]), :absent]
+
+  error = try preview_at<read Value>(event(), [3], 31, describe, [id, stack + [Step.position(-1)]])
+  expect error.text == `{…2…, stack: […29…, "at fn29"]}`
+  expect error.pins == [:absent, :whole([3, 2, 29])]
+}
+
+test "a position reaches a field that a key can't" {
+  wide = Value.record(List.filled_by(2000, i => ("k{i}", Value.number(i))))
+  shown = pinned(wide, 45, [[:key("k999")], [:key("k1000")], [:position(1500)]])
+  expect shown.text == `{…999…, k999: 999, …500…, k1500: 1500, …499…}`
+  expect shown.pins == [:whole([999]), :absent, :whole([1500])]
+}
+
+fn between_huge(inner: Value) -> Value { :record([("a", xs(200)), ("at", inner), ("z", xs(200))]) }
+
+test "what two pins share is paid for once" {
+  value = between_huge(:record([("x", :number(10)), ("y", :number(20))]))
+  y: Pin = [:key("at"), :key("y")]
+  shown = pinned(value, 30, [y, [:key("at")], y])
+  expect shown.text == `{…1…, at: {x: 10, y: 20}, …1…}`
+  expect shown.pins == [:whole([1, 1]), :whole([1]), :whole([1, 1])]
+}
+
+test "a value that fits is printed in full, though its pin wouldn't fit between markers" {
+  shown = pinned(numbers(3), 9, [[:position(1)]])
+  expect shown.text == "[1, 2, 3]" and shown.pins == [:whole([1])]
+}
+
+test "pins that fit together are whole, though none would fit alone" {
+  value = Value.record([("id", :number(7)), ("pair", numbers(2)), ("z", xs(200))])
+  shown = pinned(value, 24, [[:key("pair"), :position(0)], [:key("pair"), :position(1)]])
+  expect shown.text == `{…1…, pair: [1, 2], …1…}`
+}
+
+test "the room that's left goes to a list's ends before a short item" {
+  var lines = List.filled_by(100, i => Value.string("{i.zero_pad(3)} waiting for the nightly job"))
+  lines[3] = :string("retrying")
+  lines[50] = :number(7)
+  expect pinned(:list(lines), 51, [[:position(50)]]).text
+    == `["000 "…23…" job", …49…, 7, …48…, "099 "…23…" job"]`
+  expect pinned(:list(lines), 50, [[:position(50)]]).text
+    == `["000 "…23…" job", …2…, "retrying", …46…, 7, …49…]`
+}

@@ -1,0 +1,153 @@
+// Sets room aside for the pinned parts, before any branch is laid out. A layout only sees one
+// level, but a pin's place in the order counts across the whole value.
+
+import ./layout { huge_width }
+import ./outline { NodeId, Outline }
+import ./pins { Path }
+import ./rows { Row }
+import ./spelling { Width }
+import ./view { Shape, View }
+
+// The narrowest preview that shows what has been placed, with the rest behind markers.
+pub type Plan {
+  width: Size = 0,
+
+  // A row for each branch on the way to a part that's placed. None has any room to spare.
+  rows: Map<Fork, Row> = Map(),
+}
+  claim every fork, row in @rows { row.child_count == fork.child_count }
+
+data Fork { id: NodeId, child_count: Size }
+
+// The way down to a part, with a copy of each row on the way, so that a trial changes nothing.
+// `width` is the room that the part has so far.
+type Route { turns: List<Turn>, end: Fork, width: Size }
+
+// A branch, and the child that's taken from it. `outside` is the room that it has beyond its row's.
+type Turn { id: NodeId, outside: Int, row: Row, index: Size }
+
+// `paths` lead to the pinned parts, most important first.
+pub fn Plan.new<T: Copy, E>(
+  edit tree: Outline<T>,
+  paths: [Path],
+  budget: Size,
+  describe: fn(take T, View) -> Shape<T> fails E,
+) -> Plan fails E {
+  // A marker can be three times as wide as what it hides. So parts that fit together may not fit
+  // one at a time, and may need that much more room until the last of them is placed.
+  var plan = Plan {}
+  if not plan.place_small_parts(edit tree, paths, 3 * budget, describe) or plan.width > budget {
+    plan = Plan {}
+    _ = plan.place_small_parts(edit tree, paths, budget, describe)
+  }
+
+  plan
+}
+
+// No branch has to show any child.
+pub spec fn Plan.is_empty(self) -> Bool { @rows.is_empty() }
+
+// The children that a branch has to show, and the least room for each. It's none if no pin has been
+// placed inside the branch.
+pub fn Plan.row_of(self, id: NodeId, child_count: Size) -> Row? {
+  claim if result is some(row) { row.child_count == child_count and not @is_empty() }
+
+  @rows.get(Fork { id, child_count })
+}
+
+// Places each part of under `huge_width` whole, if it fits. Returns whether they all did.
+fn Plan.place_small_parts<T: Copy, E>(
+  edit self,
+  edit tree: Outline<T>,
+  paths: [Path],
+  budget: Width,
+  describe: fn(take T, View) -> Shape<T> fails E,
+) -> Bool fails E {
+  var all_fit = true
+  for path in paths {
+    route = @route_to(edit tree, path, describe) else continue
+    width = tree.width(route.end.id, huge_width, describe)
+    if width < huge_width and not @place_whole(route, width, budget) { all_fit = false }
+  }
+
+  all_fit
+}
+
+// Returns none if the part needs no more room, since it's whole or lies within one that is.
+fn Plan.route_to<T: Copy, E>(
+  self,
+  edit tree: Outline<T>,
+  path: [Size],
+  describe: fn(take T, View) -> Shape<T> fails E,
+) -> Route? fails E {
+  var turns = List<Turn>(), id = outline.root, width = @width
+  for index in path {
+    if @is_whole(edit tree, id, width, describe) { return none }
+    turn = @turn_at(tree, id, width, index)
+    width = turn.row.width_of(index)
+    turns.push(turn)
+    id = tree.child(id, index, describe)
+  }
+
+  if @is_whole(edit tree, id, width, describe) { return none }
+  Route { turns, end: fork_of(tree, id), width }
+}
+
+// Whether a node that has this much room was placed whole. One that has a row wasn't.
+fn Plan.is_whole<T: Copy, E>(
+  self,
+  edit tree: Outline<T>,
+  id: NodeId,
+  width: Size,
+  describe: fn(take T, View) -> Shape<T> fails E,
+) -> Bool fails E {
+  require id < tree.nodes.size
+
+  width > 0 and not @rows.has(fork_of(tree, id)) and tree.width(id, width + 1, describe) <= width
+}
+
+// `width` is the room that the branch has so far.
+fn Plan.turn_at<T>(self, tree: Outline<T>, id: NodeId, width: Size, index: Size) -> Turn {
+  require id < tree.nodes.size
+
+  node = tree.nodes[id]
+  :branch(branch) = node.summary else view.answer_changed()
+  if index >= branch.count { view.answer_changed() }
+  if @row_of(id, branch.count) is some(row) {
+    return Turn { id, outside: width - row.room, row, index }
+  }
+
+  outside = node.label.char_count() + branch.frame_width()
+  Turn { id, outside, row: Row.just_a_marker(branch.count), index }
+}
+
+fn fork_of<T>(tree: Outline<T>, id: NodeId) -> Fork {
+  require id < tree.nodes.size
+
+  Fork { id, child_count: tree.nodes[id].child_count() }
+}
+
+// Gives a part exactly this width. Returns false, and changes nothing, if that doesn't fit.
+fn Plan.place(edit self, take route: Route, width: Width, budget: Width) -> Bool {
+  var total = Size.of(width) else return false
+  for edit turn in reverse route.turns {
+    if not turn.row.set_width(turn.index, total) { return false }
+    total = Size.of(turn.outside + turn.row.room) else return false
+  }
+
+  if total > budget { return false }
+  @width = total
+  for turn in take route.turns {
+    @rows[Fork { id: turn.id, child_count: turn.row.child_count }] = turn.row
+  }
+
+  true
+}
+
+// `width` is the part's width in full. It takes the place of any markers inside the part.
+fn Plan.place_whole(edit self, take route: Route, width: Width, budget: Width) -> Bool {
+  end = route.end
+  if not @place(route, width, budget) { return false }
+  _ = @rows.swap_remove(end)
+  true
+}
