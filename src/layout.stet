@@ -660,7 +660,8 @@ fn need_of<T: Copy, E>(
   Need { least, most: max(least, min(width, cap)) }
 }
 
-fn narrowest_cut<T>(node: Node<T>) -> Width {
+// The shortest form that a node is cut to beside a sibling.
+pub fn narrowest_cut<T>(node: Node<T>) -> Width {
   short = if node.summary is :leaf(_) { node.label.char_count() + short_leaf_width } else { 0 }
   max(node.stub_width(), short)
 }

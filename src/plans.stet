@@ -41,6 +41,12 @@ pub fn Plan.new<T: Copy, E>(
     _ = plan.place_small_parts(edit tree, paths, budget, describe)
   }
 
+  var growing = List<Path>()
+  for path in paths {
+    if plan.place_shortest(edit tree, path, budget, describe) { growing.push(path) }
+  }
+
+  plan.share_room(edit tree, growing, budget, describe)
   plan
 }
 
@@ -71,6 +77,68 @@ fn Plan.place_small_parts<T: Copy, E>(
   }
 
   all_fit
+}
+
+// Places a part in its shortest form. Returns false if that doesn't fit, or if it's already whole.
+fn Plan.place_shortest<T: Copy, E>(
+  edit self,
+  edit tree: Outline<T>,
+  path: [Size],
+  budget: Size,
+  describe: fn(take T, View) -> Shape<T> fails E,
+) -> Bool fails E {
+  route = @route_to(edit tree, path, describe) else return false
+  shortest = tree.width(route.end.id, layout.narrowest_cut(tree.nodes[route.end.id]), describe)
+
+  // It may have more already, for a pin inside it.
+  width = max(route.width, shortest)
+  @place(route, width, budget)
+}
+
+// Gives each part an equal share of the room that's left. Once one is whole, what it didn't need is
+// shared among the others in the same way.
+fn Plan.share_room<T: Copy, E>(
+  edit self,
+  edit tree: Outline<T>,
+  take growing: List<Path>,
+  budget: Size,
+  describe: fn(take T, View) -> Shape<T> fails E,
+) fails E {
+  growing.sort()
+  growing.dedup()
+
+  // A part goes after those inside it, so that it doesn't take room for what they've just been
+  // given.
+  growing.reverse()
+  while not growing.is_empty() {
+    decreases growing.size
+
+    share = (budget - @width) / growing.size
+    var still_cut = List<Path>()
+    for path in growing {
+      if @widen(edit tree, path, share, budget, describe) { still_cut.push(path) }
+    }
+
+    if still_cut.size == growing.size { return }
+    growing = still_cut
+  }
+}
+
+// Gives a part as much of `share` as it needs. Returns whether it could use more.
+fn Plan.widen<T: Copy, E>(
+  edit self,
+  edit tree: Outline<T>,
+  path: [Size],
+  share: Size,
+  budget: Size,
+  describe: fn(take T, View) -> Shape<T> fails E,
+) -> Bool fails E {
+  route = @route_to(edit tree, path, describe) else return false
+  wider = route.width + share
+  width = tree.width(route.end.id, wider + 1, describe)
+  if width > wider { return @place(route, wider, budget) }
+  _ = @place_whole(route, width, budget)
+  false
 }
 
 // Returns none if the part needs no more room, since it's whole or lies within one that is.

@@ -212,3 +212,43 @@ test "the room that's left goes to a list's ends before a short item" {
   expect pinned(:list(lines), 50, [[:position(50)]]).text
     == `["000 "…23…" job", …2…, "retrying", …46…, 7, …49…]`
 }
+
+test "a small pin that doesn't fit whole is cut" {
+  shown = pinned(event(), 131, [id, message])
+  cut = `error: {…1…, message: "card declined:"…6…"ficient funds", …1…}`
+  expect shown.text == "\{…1…, {id_field}, …1…, {cut}, …1…}"
+  expect shown.pins == [:whole([1]), :cut([3, 1])]
+}
+
+test "a pin is placed in just the room that its shortest form needs" {
+  expect pinned(event(), 40, [id]).text == `{…1…, request_id: "7f3c"…28…"4e11", …3…}`
+  expect pinned(event(), 39, [id]).text == preview<read Value>(event(), 39, describe).text
+}
+
+fn three_long(b: Size) -> Value {
+  :record([("a", xs(5000)), ("b", xs(b)), ("c", xs(5000)), ("id", :number(7))])
+}
+
+fn cut_xs(kept: Size) -> Text {
+  "\"{"x".repeat(kept)}\"…{5000 - 2 * kept}…\"{"x".repeat(kept)}\""
+}
+
+test "what one cut pin doesn't need goes to the others, and a repeated pin has one share" {
+  a: Pin = [:key("a")]
+  text = "\{a: {cut_xs(100)}, b: \"{"x".repeat(120)}\", c: {cut_xs(100)}, id: 7}"
+  shown = pinned(three_long(120), text.char_count(), [[:key("id")], a, [:key("b")], [:key("c")], a])
+  expect shown.text == text
+  expect shown.pins == [:whole([3]), :cut([0]), :whole([1]), :cut([2]), :cut([0])]
+}
+
+test "a pin inside another leaves the others what the two don't need" {
+  value = Value.record([("a", :list([xs(150), :number(1)])), ("b", xs(5000)), ("id", :number(7))])
+  text = "\{a: [\"{"x".repeat(150)}\", 1], b: {cut_xs(60)}, id: 7}"
+  pins: List<Pin> = [[:key("id")], [:key("a")], [:key("a"), :position(0)], [:key("b")]]
+  expect pinned(value, text.char_count(), pins).text == text
+}
+
+test "pinning just the root changes nothing" (budget: u8) {
+  plain = preview<read Value>(event(), budget, describe)
+  expect pinned(event(), budget, [[]]).text == plain.text
+}
