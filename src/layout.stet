@@ -157,6 +157,12 @@ fn lay_out_beside_pins<T: Copy, E>(
 
   limit = small_limit(pinned.room)
   var row = copy pinned
+
+  // A huge child may be shown for the sake of a pin, and mustn't get the rest of the room alone.
+  if small_sibling(edit tree, id, row, describe) is some(choice) {
+    _ = row.show(choice.index, choice.room)
+  }
+
   show_small(edit tree, id, edit row, margin: 0, limit, at_most: 1, describe)
   fill_row(edit tree, id, edit row, is_list, describe)
   if not is_list or (row.shows(0) and row.shows(row.child_count - 1)) { return row }
@@ -222,7 +228,9 @@ fn fill_row<T: Copy, E>(
 
   // If there's room for both ends, one huge child can't be all that's shown.
   if row.pieces.all(piece => piece.is_gap) and not has_room_for_ends(edit tree, id, row, describe) {
-    show_narrowest(edit tree, id, edit row, describe)
+    if narrowest(edit tree, id, row, max(row.room, huge_width), describe) is some(choice) {
+      _ = row.show(choice.index, choice.room)
+    }
   }
 
   show_ends(edit tree, id, edit row, describe)
@@ -438,28 +446,28 @@ fn has_room_for_ends<T: Copy, E>(
   trial.show(0, head.least) and trial.show(last, tail.least)
 }
 
-// Picks the first child for an empty row, from those that fit at all. It's the narrower end, or if
-// that's huge, a child between the ends that isn't. It may be cut as short as a stub, since hiding
-// it would only leave its room to a wider one, or to none.
-fn show_narrowest<T: Copy, E>(
+// Picks the first child to show, from those that fit at all. It's the narrower end, or if that's as
+// wide as `cap`, a child between the ends that isn't. It may be cut as short as a stub, since
+// hiding it would only leave its room to a wider one, or to none.
+fn narrowest<T: Copy, E>(
   edit tree: Outline<T>,
   id: NodeId,
-  edit row: Row,
+  row: Row,
+  cap: Size,
   describe: fn(take T, View) -> Shape<T> fails E,
-) fails E {
+) -> Choice? fails E {
   require id < tree.nodes.size
 
   proved require row.child_count == tree.nodes[id].child_count()
   claim tree.keeps(old tree)
   claim tree.stays_true(old tree, describe)
-  claim row.keeps(old row)
+  claim if succeeds and result is some(choice) { choice.index < row.child_count }
 
-  cap = max(row.room, huge_width)
   var best: Choice? = none
   for turn in 0..min(row.child_count, searched_count) {
     if turn >= 2 and best is some(choice) and choice.width < cap { break }
     index = inward(turn, row.child_count)
-    room = Size.of(row.room_alone(index)) else continue
+    room = Size.of(row.room_for(index)) else continue
     least = need_of(edit tree, id, index, 0, describe).least
     child_id = tree.child(id, index, describe)
     if min(least, tree.nodes[child_id].stub_width()) > room { continue }
@@ -469,11 +477,42 @@ fn show_narrowest<T: Copy, E>(
     best = Choice { index, width, room: min(least, room) }
   }
 
-  if best is some(choice) { _ = row.show(choice.index, choice.room) }
+  best
+}
+
+// Picks a child of under `huge_width` to go beside a pin: a small one that fits whole, or else one
+// to cut. Returns none if the row already shows such a child, or has no room for one.
+internal fn small_sibling<T: Copy, E>(
+  edit tree: Outline<T>,
+  id: NodeId,
+  row: Row,
+  describe: fn(take T, View) -> Shape<T> fails E,
+) -> Choice? fails E {
+  require id < tree.nodes.size
+
+  proved require row.child_count == tree.nodes[id].child_count()
+  claim tree.keeps(old tree)
+  claim tree.stays_true(old tree, describe)
+  claim if succeeds and result is some(choice) { choice.index < row.child_count }
+
+  for piece in row.pieces {
+    if piece.is_gap { continue }
+    if need_of(edit tree, id, piece.first, huge_width, describe).most < huge_width { return none }
+  }
+
+  limit = min(small_limit(row.room), huge_width - 1)
+  for turn in 0..min(row.child_count, searched_count) {
+    index = inward(turn, row.child_count)
+    width = need_of(edit tree, id, index, limit + 1, describe).most
+    if width <= min(limit, row.room_for(index)) { return Choice { index, width, room: width } }
+  }
+
+  choice = try narrowest(edit tree, id, row, huge_width, describe)
+  if choice.width < huge_width { choice } else { none }
 }
 
 // A child, its width as far as it was measured, and the room to show it in.
-type Choice { index: Size, width: Width, room: Width }
+pub data Choice { index: Size, width: Width, room: Width }
 
 // The narrower end goes first, so that a huge one can't keep it out.
 fn show_ends<T: Copy, E>(

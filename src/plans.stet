@@ -87,12 +87,36 @@ fn Plan.place_shortest<T: Copy, E>(
   budget: Size,
   describe: fn(take T, View) -> Shape<T> fails E,
 ) -> Bool fails E {
-  route = @route_to(edit tree, path, describe) else return false
+  var route = @route_to(edit tree, path, describe) else return false
+  if tree.width(route.end.id, huge_width, describe) >= huge_width {
+    add_small_siblings(edit tree, edit route.turns, budget, describe)
+  }
+
   shortest = tree.width(route.end.id, layout.narrowest_cut(tree.nodes[route.end.id]), describe)
 
   // It may have more already, for a pin inside it.
   width = max(route.width, shortest)
   @place(route, width, budget)
+}
+
+// Gives each branch on the way to a huge part a small child, from the root down. It stops at a
+// branch that there's no room to open, since the part won't fit then either.
+fn add_small_siblings<T: Copy, E>(
+  edit tree: Outline<T>,
+  edit turns: List<Turn>,
+  budget: Size,
+  describe: fn(take T, View) -> Shape<T> fails E,
+) fails E {
+  var room: Int = budget
+  for edit turn in turns {
+    var widest = turn.row.resized(Size.of(room - turn.outside) else return) else return
+    if layout.small_sibling(edit tree, turn.id, widest, describe) is some(choice) {
+      _ = widest.show(choice.index, choice.room)
+      _ = turn.row.set_width(choice.index, choice.room)
+    }
+
+    room = widest.room_for(turn.index)
+  }
 }
 
 // Gives each part an equal share of the room that's left. Once one is whole, what it didn't need is

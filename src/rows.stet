@@ -238,11 +238,13 @@ fn Row.find_piece(self, index: Size) -> Size {
   @pieces.find_last_where(piece => piece.covers(index)) else panic("a child has no piece")
 }
 
-// The room that a child would have if all of its siblings were hidden. It may be negative.
-pub fn Row.room_alone(self, index: Size) -> Int {
+// The most room that a child could have without taking any from the others. It may be negative.
+pub fn Row.room_for(self, index: Size) -> Int {
   require index < @child_count
 
-  @room - cost_to_hide(index) - cost_to_hide(@child_count - 1 - index)
+  piece = @pieces[@find_piece(index)]
+  gaps = cost_to_hide(index - piece.first) + cost_to_hide(piece.first + piece.count - 1 - index)
+  @spare + piece.width - gaps
 }
 
 // Whether pieces of these widths would leave no room to spare.

@@ -252,3 +252,44 @@ test "pinning just the root changes nothing" (budget: u8) {
   plain = preview<read Value>(event(), budget, describe)
   expect pinned(event(), budget, [[]]).text == plain.text
 }
+
+test "a huge pin leaves room for a small sibling, which comes first" {
+  cut = pinned(event(), 60, [body])
+  expect cut.text == `{…2…, body: "xxxxxxxxxx"…4981…"xxxxxxxxx", …1…, status: 402}`
+  expect cut.pins == [:cut([2])]
+
+  hidden = pinned(event(), 18, [body])
+  expect hidden.text == `{…4…, status: 402}` and hidden.pins == [:hidden([2])]
+}
+
+test "each branch on the way to a huge pin gets a small child" {
+  shown = pinned(event(), 65, [stack])
+  expect shown.text == `{…3…, error: {type: "Declined", …1…, stack: […30…]}, status: 402}`
+  expect shown.pins == [:cut([3, 2])]
+}
+
+test "two huge pins share the room equally, beside one small child" {
+  shown = pinned(three_long(5000), 82, [[:key("a")], [:key("c")]])
+  expect shown.text == "\{a: {cut_xs(10)}, …1…, c: {cut_xs(10)}, id: 7}"
+  expect shown.pins == [:cut([0]), :cut([2])]
+}
+
+test "a small pin counts as the small child" {
+  expect pinned(event(), 100, [body, id]).text == "\{…1…, {id_field}, body: {cut_xs(10)}, …2…}"
+}
+
+test "a sibling that's too wide to be small is cut, and not crowded out" {
+  value =
+    Value.record([("id", :string("123e4567-e89b-12d3-a456-426614174000")), ("body", xs(5000))])
+  expect pinned(value, 60, [body]).text == "\{id: \"123e\"…28…\"4000\", body: {cut_xs(10)}}"
+}
+
+test "a sibling of 100 characters isn't the small child, even in a large budget" {
+  value = Value.record([("a", xs(95)), ("id", :number(7)), ("body", xs(5000))])
+  expect pinned(value, 600, [body]).text.starts_with(`{…1…, id: 7, body: "xxx`)
+}
+
+test "a huge pin that doesn't fit takes no room from the next one" {
+  shown = pinned(event(), 50, [stack, id])
+  expect shown.pins == [:hidden([3, 2]), :cut([1])]
+}
