@@ -58,7 +58,7 @@ test "a path reaches a field whose key is too long to show" {
   expect preview_at<read Value>(value, [1], 14, describe) is none
 }
 
-fn value_at(root: Value, path: [Size]) -> Value {
+pub fn value_at(root: Value, path: [Size]) -> Value {
   [index, ..] = path else return root
   value_at(reader.children_of(root)[index].1, path[1..])
 }

@@ -59,7 +59,12 @@ pub data Misread { at: Int, expected: Text }
 
 // Follows the text through the value, and returns the omissions that its markers stand for. It
 // fails unless what's shown is the value's own, and each marker counts just what's missing.
-pub fn omissions_in(text: Str, value: Value) -> List<Omission> {
+pub fn omissions_in(text: Str, value: Value) -> List<Omission> { read_all(text, value).omissions }
+
+// How each part that's shown is printed, without its key, by its path.
+pub fn parts_in(text: Str, value: Value) -> Map<List<Size>, Text> { read_all(text, value).parts }
+
+fn read_all(text: Str, value: Value) -> Reader {
   var reader = Reader { text }
   if text is "" | "…1…" {
     reader.at = text.size
@@ -69,16 +74,28 @@ pub fn omissions_in(text: Str, value: Value) -> List<Omission> {
   }
 
   if reader.at < text.size { fail Misread { at: reader.at, expected: "the end" } }
-  reader.omissions
+  reader
 }
 
-type Reader { text: Text, at: Size = 0, omissions: List<Omission> = [] }
+type Reader {
+  text: Text,
+  at: Size = 0,
+  omissions: List<Omission> = [],
+  parts: Map<List<Size>, Text> = Map(),
+}
 
 fn Reader.read_value(edit self, value: Value, path: [Size]) {
+  start = @at
   if leaf_of(value) is some((text, is_quoted)) {
-    return @read_leaf(text.char_list(), is_quoted, path)
+    @read_leaf(text.char_list(), is_quoted, path)
+  } else {
+    @read_branch(value, path)
   }
 
+  @parts[path] = @text[start..@at]
+}
+
+fn Reader.read_branch(edit self, value: Value, path: [Size]) {
   (opening, closing) = brackets_of(value)
   children = children_of(value)
   @eat(opening)
@@ -153,7 +170,7 @@ pub fn children_of(value: Value) -> List<(Text, Value)> {
   }
 }
 
-fn brackets_of(value: Value) -> (Text, Text) {
+pub fn brackets_of(value: Value) -> (Text, Text) {
   match value {
     :tuple("", _) => ("(", ")")
     :tuple(name, _) => ("{written_name(name)}(", ")")

@@ -1,0 +1,123 @@
+// A slow, plain version of the first two steps in README.md's "Who gets the room". It's written
+// from those words, and calls none of the package's code.
+
+import ../src/samples { Value }
+import ./expanding { value_at }
+import ./reader
+
+// A part that has been placed, and its width with its key.
+pub data Placed { path: List<Size>, width: Int, is_whole: Bool }
+
+fn label_at(root: Value, path: [Size]) -> Text {
+  index = path.last() else return ""
+  reader.children_of(value_at(root, path[..path.size - 1]))[index].0
+}
+
+pub fn full_width(root: Value, path: [Size]) -> Int {
+  label_at(root, path).char_count() + reader.in_full(value_at(root, path)).char_count()
+}
+
+pub fn whole(root: Value, path: [Size]) -> Placed {
+  Placed { path, width: full_width(root, path), is_whole: true }
+}
+
+// A string or an atom is cut no shorter than `leaf_width`, if it's cut at all.
+pub fn shortest(root: Value, path: [Size], leaf_width: Int) -> Placed {
+  value = value_at(root, path)
+  floor = if reader.leaf_of(value) is none { 0 } else { leaf_width }
+  width = label_at(root, path).char_count() + max(reader.least_width(value), floor)
+  if width < full_width(root, path) {
+    Placed { path, width, is_whole: false }
+  } else {
+    whole(root, path)
+  }
+}
+
+// The width of a preview that shows these parts, with each run of other children behind one marker.
+pub fn width_with(root: Value, placed: [Placed], path: [Size] = []) -> Int {
+  here = placed.filter(part => part.path == path)
+  if here.first_where(part => part.is_whole) is some(part) { return part.width }
+  if not placed.any(part => part.path.size > path.size and part.path.starts_with(path)) {
+    return here.map(part => part.width).max() else 0
+  }
+
+  value = value_at(root, path)
+  var widths = List<Int>(), run = 0
+  for index in 0..reader.children_of(value).size {
+    if not placed.any(part => part.path.starts_with(path + [Size(index)])) {
+      run += 1
+      continue
+    }
+
+    if run > 0 { widths.push("…{run}…".char_count()) }
+    widths.push(width_with(root, placed, path + [Size(index)]))
+    run = 0
+  }
+
+  if run > 0 { widths.push("…{run}…".char_count()) }
+  frame_width(root, path) + widths.sum() + 2 * (widths.size - 1)
+}
+
+fn frame_width(root: Value, path: [Size]) -> Int {
+  (opening, closing) = reader.brackets_of(value_at(root, path))
+  "{label_at(root, path)}{opening}{closing}".char_count()
+}
+
+pub fn placed_by_pins(root: Value, paths: [List<Size>], budget: Int) -> List<Placed> {
+  small = paths.map(path => whole(root, path)).filter(part => part.width < 100)
+  var placed: List<Placed> = if width_with(root, small) <= budget { small } else { [] }
+  for part in small {
+    if width_with(root, placed + [part]) <= budget { placed.push(part) }
+  }
+
+  for path in paths {
+    var trial = copy placed
+    if full_width(root, path) >= 100 {
+      for depth in 0..path.size {
+        if small_child(root, trial, path[..depth], budget) is some(child) { trial.push(child) }
+      }
+    }
+
+    trial.push(shortest(root, path, leaf_width: 16))
+    if width_with(root, trial) <= budget { placed = trial }
+  }
+
+  placed
+}
+
+fn small_child(root: Value, placed: [Placed], branch: [Size], budget: Int) -> Placed? {
+  count = reader.children_of(value_at(root, branch)).size
+  children = List.filled_by(count, index => whole(root, branch + [Size(index)]))
+  if children.any(
+    child => child.width < 100 and placed.any(part => part.path.starts_with(child.path))
+  ) {
+    return none
+  }
+
+  // What's left if everything but the branch's children is paid for.
+  room = budget - width_with(
+    root,
+    placed + [Placed { path: branch, width: frame_width(root, branch), is_whole: true }],
+  )
+  inward = List.filled_by(min(count, 16), turn => if turn % 2 == 0 {
+    turn / 2
+  } else {
+    count - 1 - turn / 2
+  })
+
+  small = inward.map(index => children[index]).filter(child => child.width < 100)
+  for child in small {
+    if child.width <= max(24, room / 3) and width_with(root, placed + [child]) <= budget {
+      return child
+    }
+  }
+
+  fitting = small.filter(
+    child => width_with(root, placed + [shortest(root, child.path, leaf_width: 0)]) <= budget
+  )
+  ends = fitting.filter(child => child == children[0] or child == children[count - 1])
+  chosen = try (ends.min_by(child => child.width) else fitting.first())
+  cut = shortest(root, chosen.path, leaf_width: 16)
+  excess = width_with(root, placed + [cut]) - budget
+  if excess > 0 { Placed { ..cut, width: cut.width - excess, is_whole: false } } else { cut }
+}

@@ -1,0 +1,203 @@
+// Rules 1 to 5, 8 and 9 in NOTES.md, on generated values with generated pins.
+
+import previews { Omission, Pin, PinReport, Preview, Step, expand, preview, preview_at }
+import ../src/samples { Value, describe }
+import ./expanding { value_at }
+import ./pin_model
+import ./reader
+import ./recipes { Recipe }
+
+type Form = from_start | from_end | by_key
+
+// Each choice picks one of a branch's children, so that every pin leads somewhere.
+type Choices = List<(u8, Form)> where it.size <= 3
+type PinRecipes = List<Choices> where it.size <= 4
+type Fields = List<(u8, Recipe)> where it.size <= 6
+
+// A generated value is seldom large, so these have a huge field at each of two levels.
+data Sample { outer: Fields, inner: Fields, places: (u8, u8, u8), is_list: (Bool, Bool) }
+
+fn Sample.value(self) -> Value {
+  var inner = fields_of(@inner), outer = fields_of(@outer)
+  inner.insert(@places.0 % (inner.size + 1), ("rows", samples.numbers(40)))
+  outer.insert(@places.1 % (outer.size + 1), ("in", branch_of(inner, @is_list.0)))
+  outer.insert(@places.2 % (outer.size + 1), ("body", :string("x".repeat(150))))
+  branch_of(outer, @is_list.1)
+}
+
+fn fields_of(fields: Fields) -> List<(Text, Value)> {
+  fields.map(((size, recipe)) => ("k".repeat(size % 6), recipes.value_of(recipe)))
+}
+
+fn branch_of(fields: [(Text, Value)], is_list: Bool) -> Value {
+  if is_list { :list(fields.map(field => field.1)) } else { :record(fields) }
+}
+
+// Returns a pin, and the path that it should lead to.
+fn pin_of(root: Value, choices: Choices) -> (Pin, List<Size>) {
+  var pin = Pin(), path = List<Size>()
+  for (choice, form) in choices {
+    value = value_at(root, path)
+    count = reader.children_of(value).size
+    if count == 0 { break }
+    index = choice % count
+    if form is :by_key and value is :record(fields) {
+      pin.push(:key(fields[index].0))
+      path.push(fields.find_where(field => field.0 == fields[index].0) else panic("no such key"))
+    } else {
+      pin.push(:position(if form is :from_end { index - count } else { index }))
+      path.push(index)
+    }
+  }
+
+  (pin, path)
+}
+
+data Pinned { value: Value, pins: List<Pin>, paths: List<List<Size>> }
+
+fn pinned(sample: Sample, wanted: PinRecipes) -> Pinned {
+  value = sample.value()
+  made = wanted.map(choices => pin_of(value, choices))
+  Pinned { value, pins: made.map(both => both.0), paths: made.map(both => both.1) }
+}
+
+fn Pinned.shown_in(self, budget: Size) -> Preview {
+  preview<read Value>(@value, budget, describe, @pins)
+}
+
+fn budgets(offset: u8) -> List<Int> { List.filled_by(12, i => i * i * 3 + offset % (6 * i + 3)) }
+
+test "with pins, a preview fits, counts what it hides, and reports what its text shows" (
+  sample: Sample,
+  wanted: PinRecipes,
+  offset: u8,
+) {
+  set_time_limit(120s)
+  case = pinned(sample, wanted)
+  full = reader.in_full(case.value)
+  for budget in budgets(offset) + [full.char_count() - 1, full.char_count()] {
+    shown = case.shown_in(budget)
+    expect shown.text.char_count() <= budget and reader.is_balanced(shown.text)
+    expect shown.omissions == reader.omissions_in(shown.text, case.value)
+    expect (shown.text == full) == (full.char_count() <= budget)
+    expect shown.omissions.any(omission => omission.unit is :value)
+      == (budget < reader.least_width(case.value))
+
+    parts = reader.parts_in(shown.text, case.value)
+    expect shown.pins == case.paths.map(path => {
+      text = parts.get(path) else return PinReport.hidden(path)
+      if text == reader.in_full(value_at(case.value, path)) { :whole(path) } else { :cut(path) }
+    })
+  }
+}
+
+test "small pins that fit together are all whole" (sample: Sample, wanted: PinRecipes, offset: u8) {
+  set_time_limit(120s)
+  case = pinned(sample, wanted)
+  small = case.paths.map(path => pin_model.whole(case.value, path)).filter(part => part.width < 100)
+  least = pin_model.width_with(case.value, small)
+  for extra in [0, 1, 2, 3] + budgets(offset) {
+    parts = reader.parts_in(case.shown_in(least + extra).text, case.value)
+    for part in small {
+      expect parts.get(part.path) == reader.in_full(value_at(case.value, part.path))
+    }
+  }
+}
+
+test "all that a plain model places is shown" (sample: Sample, wanted: PinRecipes, offset: u8) {
+  set_time_limit(120s)
+  case = pinned(sample, wanted)
+  for budget in budgets(offset) {
+    parts = reader.parts_in(case.shown_in(budget).text, case.value)
+    for part in pin_model.placed_by_pins(case.value, case.paths, budget) {
+      expect parts.has(part.path)
+      if part.is_whole {
+        expect parts[part.path] == reader.in_full(value_at(case.value, part.path))
+      }
+    }
+  }
+}
+
+// A small pin may push out the small child, so here only huge parts are pinned.
+test "a huge field is never alone in room that a small sibling could have used" (
+  sample: Sample,
+  wanted: PinRecipes,
+  offset: u8,
+) {
+  set_time_limit(120s)
+  var case = pinned(sample, wanted)
+  case.pins = by_position(case.paths.filter(path => pin_model.full_width(case.value, path) >= 100))
+  for budget in budgets(offset) {
+    parts = reader.parts_in(case.shown_in(budget).text, case.value)
+    for path, text in parts {
+      branch = value_at(case.value, path)
+      count = reader.children_of(branch).size
+      shown = List.filled_by(count, i => Size(i)).filter(index => parts.has(path + [index]))
+      [only] = shown else continue
+      if pin_model.full_width(branch, [only]) < 100 { continue }
+      for index in 0..count {
+        if 8 <= index < count - 8 or pin_model.full_width(branch, [index]) >= 100 { continue }
+        sibling = pin_model.shortest(branch, [index], leaf_width: 0)
+        expect pin_model.width_with(branch, [sibling]) > text.char_count()
+      }
+    }
+  }
+}
+
+test "cut pins share the room equally, whatever their keys" (keys: List<u8>, extra: u16) {
+  sizes = keys.first_items(6).map(size => size % 20 + 1)
+  fields = sizes.map(size => ("k".repeat(size), Value.string("x".repeat(9000))))
+  value = Value.record(fields + [("id", Value.number(7))])
+  pins = List.filled_by(sizes.size, index => Pin.filled(1, :position(index)))
+  budget = sizes.sum(size => Int(size) + 20) + `{id: 7}`.size + extra % 1000
+  text = preview<read Value>(value, budget, describe, pins).text
+  parts = reader.parts_in(text, value)
+
+  // What doesn't divide evenly is left to the usual rules.
+  share = (extra % 1000) / max(sizes.size, 1)
+  for index in 0..sizes.size { expect parts[[index]].char_count() >= 16 + share }
+}
+
+test "pins get the same room at a path and in an expansion" (
+  sample: Sample,
+  wanted: PinRecipes,
+  budget: u8,
+) {
+  case = pinned(sample, wanted)
+  alone = case.shown_in(budget)
+  outer = Value.list([:number(0), case.value])
+  at_path = try preview_at<read Value>(
+    outer,
+    [1],
+    budget,
+    describe,
+    case.pins.map(pin => [Step.position(1)] + pin),
+  )
+  expect at_path.text == alone.text
+
+  extra = Value.atom("extra")
+  (padded, count) = match case.value {
+    :list(items) => (Value.list([extra] + items + [extra]), items.size)
+    :record(fields) => (Value.record([("a", extra)] + fields + [("z", extra)]), fields.size)
+    else => panic("not a list or a record")
+  }
+
+  inside = case.paths.filter(path => not path.is_empty())
+  shifted = inside.map(path => [Size(path[0] + 1)] + path[1..])
+  omission = Omission { path: [], unit: :items, first: 1, count, marker_start: 0, marker_end: 0 }
+  more = try expand<read Value>(padded, omission, budget, describe, by_position(shifted))
+  plain = preview<read Value>(case.value, budget, describe, by_position(inside))
+  if budget >= reader.least_width(case.value) { expect more.text == plain.text }
+  for at, report in plain.pins {
+    expect more.pins[at] == match report {
+      :whole(_) => PinReport.whole(shifted[at])
+      :cut(_) => :cut(shifted[at])
+      :hidden(_) => :hidden(shifted[at])
+      :absent => :absent
+    }
+  }
+}
+
+fn by_position(paths: [List<Size>]) -> List<Pin> {
+  paths.map(path => path.map(index => Step.position(index)))
+}
