@@ -1,11 +1,12 @@
-// Previews a JSON document in three budgets, and then expands an omission, as a viewer would.
+// Previews a JSON document in three budgets, expands its omissions as a viewer would, and then pins
+// one reading.
 
 // This covers the package too, so `stet prove` shows that none of its indexes or sums can fail. It
 // can't go in previews.stet, where the guards of generic code aren't allowed to rely on claims.
 must only panic explicitly
 
 import json { Tree }
-import previews { Shape, View }
+import previews { Pin, Shape, View }
 
 // `read` makes each child a borrow, so no part of the document is copied.
 fn describe(tree: read Tree, view: View) -> Shape<read Tree> {
@@ -41,4 +42,8 @@ fn main() {
       previews.expand<read Tree>(report, omission, 60, describe) else panic("the report changed")
     Console.print("{omission.count} {omission.unit} at {omission.path}: {more.text}")
   }
+
+  reading: Pin = [:key("readings"), :position(5000)]
+  pinned = previews.preview<read Tree>(report, 72, describe, pins: [reading])
+  Console.print("{pinned.pins[0]}: {pinned.text}")
 }
