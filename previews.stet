@@ -61,7 +61,18 @@ pub fn preview<T: Copy, E>(
     model.shows_ends(result.omissions, value, budget, describe)
   }
 
-  paths = pins.map(pin => pinning.path_of(value, pin, describe))
+  // Each pin is reported with the path that it leads to, and with what became of that part.
+  claim if succeeds {
+    result.pins.size == pins.size and model.has_true_reports(result)
+  }
+
+  claim if succeeds and is_steady(describe) {
+    every at, pin in pins {
+      model.reported_path(result.pins[at]) == model.destination(value, pin, describe)
+    }
+  }
+
+  paths = pinning.paths_of(value, pins, describe)
   pinned = paths.filter_map(path => path)
   var shown = printer.print(value, budget, drafts.value_gap, pinned, describe)
   shown.pins = pinning.reports(paths, shown.omissions)
@@ -83,6 +94,9 @@ pub fn expand<T: Copy, E>(
   claim if succeeds and result is some(shown) { shown.text.char_count() <= budget }
   claim if succeeds and result is some(shown) { is_balanced(shown.text) }
   claim if succeeds and result is some(shown) { are_marked(shown.text, shown.omissions, budget) }
+  claim if succeeds and result is some(shown) {
+    shown.pins.size == pins.size and model.has_true_reports(shown)
+  }
 
   window = expansion.window_of(omission)
   expansion.preview_part(root, omission.path, window, budget, pins, describe)
@@ -102,6 +116,9 @@ pub fn preview_at<T: Copy, E>(
   claim if succeeds and result is some(shown) { shown.text.char_count() <= budget }
   claim if succeeds and result is some(shown) { is_balanced(shown.text) }
   claim if succeeds and result is some(shown) { are_marked(shown.text, shown.omissions, budget) }
+  claim if succeeds and result is some(shown) {
+    shown.pins.size == pins.size and model.has_true_reports(shown)
+  }
 
   expansion.preview_part(root, path, none, budget, pins, describe)
 }

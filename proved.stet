@@ -1,6 +1,6 @@
 // Claims about the package as a whole.
 
-import ./previews { Omission }
+import ./previews { Omission, Pin }
 import ./src/view { Part, Shape, Sketch, View }
 
 // Every call ends, whatever `describe` says. This is proved here once, and not on each function,
@@ -9,15 +9,16 @@ pub fn every_call_ends(
   root: Int,
   omission: Omission,
   budget: Size,
+  pins: [Pin],
   describe: fn(take Int, View) -> Shape<Int>,
   call: Call,
 ) {
   claim terminates
 
   match call {
-    :preview => _ = previews.preview(root, budget, describe)
-    :expand => _ = previews.expand(root, omission, budget, describe)
-    :preview_at => _ = previews.preview_at(root, omission.path, budget, describe)
+    :preview => _ = previews.preview(root, budget, describe, pins)
+    :expand => _ = previews.expand(root, omission, budget, describe, pins)
+    :preview_at => _ = previews.preview_at(root, omission.path, budget, describe, pins)
   }
 }
 

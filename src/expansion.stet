@@ -69,6 +69,18 @@ pub fn preview_part<T: Copy, E>(
   }
 
   claim if succeeds and result is some(shown) {
+    shown.pins.size == pins.size and model.has_true_reports(shown)
+  }
+
+  claim if succeeds and view.is_steady(describe) and result is some(shown) {
+    every at, pin in pins {
+      if model.reported_path(shown.pins[at]) is some(found) {
+        model.destination(root, pin, describe) == found and model.lies_within(found, path)
+      }
+    }
+  }
+
+  claim if succeeds and result is some(shown) {
     any print_part<T>(printed, at, room, inner, _) returned preview {
       model.part_at(root, path, describe) is some(found)
         and identical(printed, Part { value: found.value, window })
@@ -92,11 +104,8 @@ pub fn preview_part<T: Copy, E>(
   if not view.exists(part, describe) { return none }
 
   area = Area { path, window, is_entire: is_entire(part, describe) }
-  paths = pins.map(pin => {
-    found = try pinning.path_of(root, pin, describe)
-    if area.inner_path(found) is none { none } else { found }
-  })
-
+  paths = pinning.paths_of(root, pins, describe)
+    .map(found => if area.inner_path(try found) is none { none } else { found })
   pinned = paths.filter_map(found => area.inner_path(try found))
   var shown = print_part(part, path, budget, pinned, (take inner, asked) => {
     view.describe_part(inner, asked, describe)

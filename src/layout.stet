@@ -114,6 +114,17 @@ internal fn lay_out<T: Copy, E>(
     result is some(row) and row.gives(0, 0) and row.gives(branch.count - 1, 0)
   }
 
+  // Each child that a pin needs gets the room that was set aside for it, or else is printed in
+  // full.
+  claim if succeeds and is_exact and pinned is some(placed) and placed.room <= room {
+    result is some(row) and every piece in placed.pieces {
+      if not piece.is_gap {
+        row.gives(piece.first, piece.width)
+          or row.gives(piece.first, child_width(old tree, id, piece.first, describe))
+      }
+    }
+  }
+
   if whole_row(edit tree, id, branch.count, room, describe) is some(whole) { return whole }
 
   is_list = branch.kind is :list

@@ -3,8 +3,9 @@
 
 part proofs/model
 
-import ./drafts { Omission, Unit }
+import ./drafts { Omission, PinReport, Preview, Unit }
 import ./excerpts
+import ./pins { Step }
 import ./rows
 import ./spelling
 import ./view { Branch, Child, Shape, Sketch, View }
@@ -308,4 +309,81 @@ pub spec fn shows_ends<T: Copy, E>(
   if must_show_ends(root, [], branch, room, describe) {
     is_untouched(:shown(0), omissions) and is_untouched(:shown(branch.count - 1), omissions)
   }
+}
+
+// The path that a pin leads to, or none if it leads nowhere.
+pub spec fn destination<T: Copy, E>(
+  root: T,
+  pin: [Step],
+  describe: fn(take T, View) -> Shape<T> fails E,
+) -> [Int]? {
+  step = pin.last() else return []
+  parent = try destination(root, pin[..pin.size - 1], describe)
+  :branch(branch) = sketch_at(root, parent, describe) else return none
+  value = (try part_at(root, parent, describe)).value
+  parent + [try picked(value, branch, step, describe)]
+}
+
+// The child of a branch that a step picks.
+pub spec fn picked<T: Copy, E>(
+  value: T,
+  branch: Branch,
+  step: Step,
+  describe: fn(take T, View) -> Shape<T> fails E,
+) -> Int? {
+  match step {
+    :position(index) if 0 <= index < branch.count => index
+    :position(index) if 0 < -index <= branch.count => branch.count + index
+    :key(key) if branch.kind is :record =>
+      first_with_key(value, key, min(branch.count, 1000), describe)
+    else => none
+  }
+}
+
+// The first field with this key, among a record's first `count`.
+pub spec fn first_with_key<T: Copy, E>(
+  value: T,
+  key: Text,
+  count: Size,
+  describe: fn(take T, View) -> Shape<T> fails E,
+) -> Int? {
+  if count == 0 { return none }
+  if first_with_key(value, key, count - 1, describe) is some(index) { return index }
+  field = try view.child_at(value, count - 1, describe)
+  if field.label == view.label_of(key) { count - 1 } else { none }
+}
+
+// The path in a report.
+pub spec fn reported_path(report: PinReport) -> [Int]? {
+  if report is :whole(path) | :cut(path) | :hidden(path) { path } else { none }
+}
+
+// Each report agrees with the omissions, which say just what the text leaves out.
+pub spec fn has_true_reports(shown: Preview) -> Bool {
+  every report in shown.pins { is_true_report(report, shown.omissions) }
+}
+
+pub spec fn is_true_report(report: PinReport, omissions: [Omission]) -> Bool {
+  path = reported_path(report) else return true
+  is_hidden = any omission in omissions { covers(omission, path) }
+  has_gap = any omission in omissions { lies_within(omission.path, path) }
+  match report {
+    :whole(_) => not is_hidden and not has_gap
+    :cut(_) => not is_hidden and has_gap
+    else => is_hidden
+  }
+}
+
+// The omission hides the whole of the part at `path`. That's so if the part lies within one of the
+// children that it counts, or within a value that's nothing but its marker.
+spec fn covers(omission: Omission, path: [Int]) -> Bool {
+  depth = omission.path.size
+  lies_within(path, omission.path)
+    and (omission.unit is :value
+      or omission.marker_start == 0
+      or (depth < path.size and 0 <= path[depth] - omission.first < omission.count))
+}
+
+pub spec fn lies_within(inner: [Int], outer: [Int]) -> Bool {
+  outer.size <= inner.size and inner[..outer.size] == outer
 }

@@ -1,6 +1,7 @@
 // Finds the part that each pin leads to, and says what became of it in a preview.
 
 import ./drafts { Omission, PinReport }
+import ./model
 import ./view { Branch, Shape, View }
 
 // A route from the root. An empty one leads to the root itself.
@@ -16,14 +17,40 @@ pub type Path = List<Size>
 // How many of a record's fields are searched for a key.
 const searched_fields = 1000
 
-// Returns none if the pin leads nowhere.
-pub fn path_of<T: Copy, E>(
+// Has none for each pin that leads nowhere.
+pub fn paths_of<T: Copy, E>(
+  take root: T,
+  pins: [Pin],
+  describe: fn(take T, View) -> Shape<T> fails E,
+) -> List<Path?> fails E {
+  claim if succeeds { result.size == pins.size }
+  claim if succeeds and view.is_steady(describe) {
+    every at, pin in pins { result[at] == model.destination(root, pin, describe) }
+  }
+
+  var paths = List<Path?>()
+  for pin in pins { paths.push(path_of(root, pin, describe)) }
+  paths
+}
+
+fn path_of<T: Copy, E>(
   take root: T,
   pin: [Step],
   describe: fn(take T, View) -> Shape<T> fails E,
 ) -> Path? fails E {
+  claim if succeeds and view.is_steady(describe) {
+    result == model.destination(root, pin, describe)
+  }
+
   var value = root, path = Path()
-  for step in pin {
+  for at, step in pin {
+    invariant model.part_at(old root, path, describe) is some(found)
+      and identical(found.value, value)
+    invariant if view.is_steady(describe) {
+      model.destination(old root, pin[..at], describe) == path
+    }
+
+    proof model.nowhere_leads_nowhere(old root, pin, at + 1, describe)
     :branch(branch) = view.summary_of(value, 0, describe) else return none
     index = try position_of(value, branch, step, describe)
     value = (view.child_of(value, index, describe) else view.answer_changed()).value
@@ -39,6 +66,8 @@ fn position_of<T: Copy, E>(
   step: Step,
   describe: fn(take T, View) -> Shape<T> fails E,
 ) -> Size? fails E {
+  claim if succeeds { result == model.picked(value, branch, step, describe) }
+
   match step {
     :position(position) => {
       index = if position < 0 { branch.count + position } else { position }
@@ -48,6 +77,9 @@ fn position_of<T: Copy, E>(
       // No two keys are spelled alike, so comparing labels is comparing keys.
       label = view.label_of(key)
       for index in 0..min(branch.count, searched_fields) {
+        invariant model.first_with_key(value, key, index, describe) is none
+
+        proof model.first_stays_first(value, key, index + 1, min(branch.count, 1000), describe)
         field = view.child_of(value, index, describe) else view.answer_changed()
         if field.label == label { return index }
       }
@@ -60,10 +92,16 @@ fn position_of<T: Copy, E>(
 // `paths` has none for each pin that doesn't count. The reports are read from the omissions, and
 // not from the room that the pins were given, since a part may be shown without having got any.
 pub fn reports(paths: [Path?], omissions: [Omission]) -> List<PinReport> {
+  claim result.size == paths.size
+  claim every at, found in paths { model.reported_path(result[at]) == found }
+  claim every each in result { model.is_true_report(each, omissions) }
+
   paths.map(found => report(found else return :absent, omissions))
 }
 
 fn report(path: [Size], omissions: [Omission]) -> PinReport {
+  claim model.reported_path(result) == path and model.is_true_report(result, omissions)
+
   if omissions.any(omission => hides_all(omission, path)) { return :hidden(path) }
   if omissions.any(omission => omission.path.starts_with(path)) { return :cut(path) }
   :whole(path)

@@ -24,7 +24,20 @@ data Fork { id: NodeId, child_count: Size }
 type Route { turns: List<Turn>, end: Fork, width: Size }
 
 // A branch, and the child that's taken from it. `outside` is the room that it has beyond its row's.
-type Turn { id: NodeId, outside: Int, row: Row, index: Size }
+type Turn { id: NodeId, outside: Difference, row: Row, index: Size }
+type Difference = Int where -(1 << 59) <= it <= 1 << 59
+
+spec fn Turn.is_in<T>(self, tree: Outline<T>) -> Bool {
+  @id < tree.nodes.size and @index < @row.child_count == tree.nodes[@id].child_count()
+}
+
+spec fn Route.is_in<T>(self, tree: Outline<T>) -> Bool {
+  @end.id < tree.nodes.size and every turn in @turns { turn.is_in(tree) }
+}
+
+spec fn are_sound(turns: [Turn]) -> Bool {
+  every turn in turns { turn.index < turn.row.child_count }
+}
 
 // `paths` lead to the pinned parts, most important first.
 pub fn Plan.new<T: Copy, E>(
@@ -33,6 +46,12 @@ pub fn Plan.new<T: Copy, E>(
   budget: Size,
   describe: fn(take T, View) -> Shape<T> fails E,
 ) -> Plan fails E {
+  require outline.root < tree.nodes.size
+
+  claim tree.keeps(old tree)
+  claim tree.stays_true(old tree, describe)
+  claim if succeeds and paths.is_empty() { result.is_empty() }
+
   // A marker can be three times as wide as what it hides. So parts that fit together may not fit
   // one at a time, and may need that much more room until the last of them is placed.
   var plan = Plan {}
@@ -69,6 +88,13 @@ fn Plan.place_small_parts<T: Copy, E>(
   budget: Width,
   describe: fn(take T, View) -> Shape<T> fails E,
 ) -> Bool fails E {
+  require outline.root < tree.nodes.size
+
+  claim tree.keeps(old tree)
+  claim tree.stays_true(old tree, describe)
+  claim @width <= max(old @width, budget)
+  claim if paths.is_empty() { identical(self, old self) }
+
   var all_fit = true
   for path in paths {
     route = @route_to(edit tree, path, describe) else continue
@@ -87,6 +113,12 @@ fn Plan.place_shortest<T: Copy, E>(
   budget: Size,
   describe: fn(take T, View) -> Shape<T> fails E,
 ) -> Bool fails E {
+  require outline.root < tree.nodes.size
+
+  claim tree.keeps(old tree)
+  claim tree.stays_true(old tree, describe)
+  claim @width <= max(old @width, budget)
+
   var route = @route_to(edit tree, path, describe) else return false
   if tree.width(route.end.id, huge_width, describe) >= huge_width {
     add_small_siblings(edit tree, edit route.turns, budget, describe)
@@ -107,6 +139,11 @@ fn add_small_siblings<T: Copy, E>(
   budget: Size,
   describe: fn(take T, View) -> Shape<T> fails E,
 ) fails E {
+  proved require every turn in turns { turn.is_in(tree) }
+  claim tree.keeps(old tree)
+  claim tree.stays_true(old tree, describe)
+  claim are_sound(turns)
+
   var room: Int = budget
   for edit turn in turns {
     var widest = turn.row.resized(Size.of(room - turn.outside) else return) else return
@@ -128,6 +165,13 @@ fn Plan.share_room<T: Copy, E>(
   budget: Size,
   describe: fn(take T, View) -> Shape<T> fails E,
 ) fails E {
+  require outline.root < tree.nodes.size
+
+  proved require @width <= budget
+  claim tree.keeps(old tree)
+  claim tree.stays_true(old tree, describe)
+  claim if (old growing).is_empty() { identical(self, old self) }
+
   growing.sort()
   growing.dedup()
 
@@ -157,6 +201,12 @@ fn Plan.widen<T: Copy, E>(
   budget: Size,
   describe: fn(take T, View) -> Shape<T> fails E,
 ) -> Bool fails E {
+  require outline.root < tree.nodes.size
+
+  claim tree.keeps(old tree)
+  claim tree.stays_true(old tree, describe)
+  claim @width <= max(old @width, budget)
+
   route = @route_to(edit tree, path, describe) else return false
   wider = route.width + share
   width = tree.width(route.end.id, wider + 1, describe)
@@ -172,6 +222,12 @@ fn Plan.route_to<T: Copy, E>(
   path: [Size],
   describe: fn(take T, View) -> Shape<T> fails E,
 ) -> Route? fails E {
+  require outline.root < tree.nodes.size
+
+  claim tree.keeps(old tree)
+  claim tree.stays_true(old tree, describe)
+  claim if succeeds and result is some(route) { route.is_in(tree) }
+
   var turns = List<Turn>(), id = outline.root, width = @width
   for index in path {
     if @is_whole(edit tree, id, width, describe) { return none }
@@ -195,12 +251,17 @@ fn Plan.is_whole<T: Copy, E>(
 ) -> Bool fails E {
   require id < tree.nodes.size
 
+  claim tree.keeps(old tree)
+  claim tree.stays_true(old tree, describe)
+
   width > 0 and not @rows.has(fork_of(tree, id)) and tree.width(id, width + 1, describe) <= width
 }
 
 // `width` is the room that the branch has so far.
 fn Plan.turn_at<T>(self, tree: Outline<T>, id: NodeId, width: Size, index: Size) -> Turn {
   require id < tree.nodes.size
+
+  claim result.is_in(tree) and result.id == id and result.index == index
 
   node = tree.nodes[id]
   :branch(branch) = node.summary else view.answer_changed()
@@ -221,6 +282,9 @@ fn fork_of<T>(tree: Outline<T>, id: NodeId) -> Fork {
 
 // Gives a part exactly this width. Returns false, and changes nothing, if that doesn't fit.
 fn Plan.place(edit self, take route: Route, width: Width, budget: Width) -> Bool {
+  proved require are_sound(route.turns)
+  claim @width <= max(old @width, budget)
+
   var total = Size.of(width) else return false
   for edit turn in reverse route.turns {
     if not turn.row.set_width(turn.index, total) { return false }
@@ -238,6 +302,9 @@ fn Plan.place(edit self, take route: Route, width: Width, budget: Width) -> Bool
 
 // `width` is the part's width in full. It takes the place of any markers inside the part.
 fn Plan.place_whole(edit self, take route: Route, width: Width, budget: Width) -> Bool {
+  proved require are_sound(route.turns)
+  claim @width <= max(old @width, budget)
+
   end = route.end
   if not @place(route, width, budget) { return false }
   _ = @rows.swap_remove(end)

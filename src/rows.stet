@@ -198,6 +198,7 @@ pub fn Row.set_width(edit self, index: Size, width: Width) -> Bool {
   require index < @child_count
 
   claim @child_count == old @child_count
+  claim never panics
 
   at = @find_piece(index)
   before = @pieces[at]
@@ -218,6 +219,7 @@ pub fn Row.width_of(self, index: Size) -> Size {
 
 // Returns the same pieces in another room, or none if they don't fit in it.
 pub fn Row.resized(self, room: Size) -> Row? {
+  claim result is not none or room < @room
   claim if result is some(row) {
     row.child_count == @child_count and row.room == room and row.pieces == @pieces
   }

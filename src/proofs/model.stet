@@ -115,3 +115,37 @@ pub proof fn marker_fits_where_ends_do<T: Copy, E>(
   width_adds_up(root, path + [1], describe)
   prove children_width(root, path, 1, describe) == full_width(root, path + [0], describe)
 }
+
+// If a pin's first steps lead nowhere, so does the pin.
+pub proof fn nowhere_leads_nowhere<T: Copy, E>(
+  root: T,
+  pin: [Step],
+  steps: Int,
+  describe: fn(take T, View) -> Shape<T> fails E,
+) {
+  require 0 <= steps <= pin.size
+  decreases pin.size
+  claim if destination(root, pin[..steps], describe) is none {
+    destination(root, pin, describe) is none
+  }
+
+  if steps < pin.size {
+    nowhere_leads_nowhere(root, pin[..pin.size - 1], steps, describe)
+  }
+}
+
+pub proof fn first_stays_first<T: Copy, E>(
+  value: T,
+  key: Text,
+  fewer: Size,
+  more: Size,
+  describe: fn(take T, View) -> Shape<T> fails E,
+) {
+  require fewer <= more
+  decreases more
+  claim if first_with_key(value, key, fewer, describe) is some(index) {
+    first_with_key(value, key, more, describe) == index
+  }
+
+  if fewer < more { first_stays_first(value, key, fewer, more - 1, describe) }
+}
