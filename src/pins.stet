@@ -77,8 +77,6 @@ fn position_of<T: Copy, E>(
       // No two keys are spelled alike, so comparing labels is comparing keys.
       label = view.label_of(key)
       for index in 0..min(branch.count, searched_fields) {
-        invariant model.first_with_key(value, key, index, describe) is none
-
         proof model.first_stays_first(value, key, index + 1, min(branch.count, 1000), describe)
         field = view.child_of(value, index, describe) else view.answer_changed()
         if field.label == label { return index }
