@@ -211,6 +211,10 @@ test "the room that's left goes to a list's ends before a short item" {
     == `["000 "…23…" job", …49…, 7, …48…, "099 "…23…" job"]`
   expect pinned(:list(lines), 50, [[:position(50)]]).text
     == `["000 "…23…" job", …2…, "retrying", …46…, 7, …49…]`
+
+  lines[5] = :number(1)
+  expect pinned(:list(lines), 59, [[:position(50)]]).text
+    == `["000 "…23…" job", …4…, 1, …44…, 7, …48…, "099 "…23…" job"]`
 }
 
 test "a small pin that doesn't fit whole is cut" {
@@ -242,8 +246,14 @@ test "what one cut pin doesn't need goes to the others, and a repeated pin has o
 }
 
 test "a pin inside another leaves the others what the two don't need" {
-  value = Value.record([("a", :list([xs(150), :number(1)])), ("b", xs(5000)), ("id", :number(7))])
-  text = "\{a: [\"{"x".repeat(150)}\", 1], b: {cut_xs(60)}, id: 7}"
+  value = Value.record([
+    ("b", xs(5000)),
+    ("a", :list([xs(150), :number(1)])),
+    ("id", :number(7)),
+    ("other", :number(8)),
+  ])
+
+  text = "\{b: {cut_xs(60)}, a: [\"{"x".repeat(150)}\", 1], id: 7, …1…}"
   pins: List<Pin> = [[:key("id")], [:key("a")], [:key("a"), :position(0)], [:key("b")]]
   expect pinned(value, text.char_count(), pins).text == text
 }
@@ -292,4 +302,32 @@ test "a sibling of 100 characters isn't the small child, even in a large budget"
 test "a huge pin that doesn't fit takes no room from the next one" {
   shown = pinned(event(), 50, [stack, id])
   expect shown.pins == [:hidden([3, 2]), :cut([1])]
+}
+
+test "a pin inside a part that's whole costs nothing" {
+  at = Value.list([:number(1000), :number(2000), :number(3000)])
+  value = Value.record([
+    ("n", :number(1)),
+    ("a", xs(200)),
+    ("at", at),
+    ("id", :number(7)),
+    ("z", xs(200)),
+  ])
+  list: Pin = [:key("at")]
+  pins: List<Pin> = [list + [Step.position(1)], list, list + [Step.position(0)], [:key("id")]]
+  expect pinned(value, 41, pins).text == `{…2…, at: [1000, 2000, 3000], id: 7, …1…}`
+}
+
+test "a pin is only placed whole ahead of later ones if it's under 100 characters with its key" {
+  pins: List<Pin> = [[:key("a")], [:key("b")]]
+  expect pinned(:record([("a", xs(94)), ("b", xs(50))]), 110, pins).pins
+    == [:whole([0]), :hidden([1])]
+  expect pinned(:record([("a", xs(95)), ("b", xs(50))]), 110, pins).pins == [:cut([0]), :whole([1])]
+}
+
+test "the room that a small pin leaves goes to a small sibling before a huge one" {
+  holder = Value.list([:number(7), xs(200)])
+  value = Value.list([holder, :string("123e4567-e89b-12d3-a456-426614174000"), xs(5000)])
+  expect pinned(value, 33, [[:position(0), :position(0)]]).text
+    == `[[7, …1…], "123e"…28…"4000", …1…]`
 }
