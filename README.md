@@ -49,7 +49,8 @@ types of your own, as `Borrowed` does in previews.tests.
 | `expand(value, omission, budget, describe)` | Just what an omission hides, or none if the value has no such part. |
 | `preview_at(value, path, budget, describe)` | The part at a path, or none if there isn't one. |
 
-Each gives a `Preview`, with its `text` and its `omissions`. An omission has:
+Each also takes a list of `pins` (see Pins). It gives a `Preview`, with its `text`, its `omissions`
+and a report on each of its `pins`. An omission has:
 - `path`, the position of each child on the way from the root to the value that was cut
 - `unit`, which is `:items` or `:characters`, or `:value` if there was no room to open it at all
 - `first` and `count`, which say which of those are hidden
@@ -73,6 +74,66 @@ escaped, as in `\"`, `\n` and `\u{1b}`. An atom, a key or a name is put in quote
 starts or ends with a space, or has an unsafe character or one of `[]{}()",…`. So is a key or a name
 that has a colon. Characters are Unicode code points, and a budget can't be negative.
 
+## Pins
+Pin the parts that you need to see, most important first. With `Value` and `describe` from above:
+
+```stet
+import scope/previews { Pin, Shape, View }
+
+fn main() {
+  stack = Value.list([:text("at pay"), :text("at main")])
+  event = Value.record([
+    ("request_id", :text("7f3c9a2e-51d4-4b7a")),
+    ("body", :text("x".repeat(5000))),
+    ("error", :record([("stack", stack), ("code", :number(51))])),
+    ("status", :number(402)),
+  ])
+
+  pins: List<Pin> = [
+    [:key("request_id")],
+    [:key("error"), :key("stack"), :position(-1)],
+    [:key("user")],
+  ]
+
+  shown = previews.preview<read Value>(event, 85, describe, pins)
+
+  // {request_id: "7f3c9a2e-51d4-4b7a", …1…, error: {stack: […1…, "at main"], …1…}, …1…}
+  Console.print(shown.text)
+  Console.print("{shown.pins}")  // [whole([0]), whole([2, 0, 1]), absent]
+}
+```
+
+A pin is a route of steps from the root, and an empty one leads to the root itself.
+- `:key(text)` picks the first field with exactly that key, as you gave it. **Only a record's first
+  1,000 fields are searched.** A later one can be pinned by its position.
+- `:position(n)` picks a child of a list, a tuple or a record, from 0, or from the end if it's
+  negative, so that -1 is the last.
+
+A route that leads nowhere is no error. In `expand` and `preview_at`, routes still start from the
+root, and a pin only counts if its part lies wholly within what's being previewed.
+
+| Report | The pinned part |
+|-|-|
+| `:whole(path)` | It's printed in full. |
+| `:cut(path)` | It's shown, but something inside it is hidden. |
+| `:hidden(path)` | None of it is shown. |
+| `:absent` | The pin doesn't count. |
+
+### Who gets the room
+A value that fits is printed in full, and if no pin counts, the preview is the usual one. Otherwise
+room goes in this order. A part fits if there's room for it beside all that's been placed, with the
+keys, names and brackets on the way, and with each run of other children behind one marker.
+1. The pinned parts of under 100 characters, with their keys, are placed whole. If they don't all
+   fit together, each is placed if it fits, in the pins' order.
+2. Each other pinned part is placed in its shortest form if that fits, in the pins' order. If it's
+   100 characters or more, each branch on its route first gets one small child, if one fits and the
+   branch shows no child of under 100 characters yet.
+3. The parts of step 2 share the remaining room equally, and what one doesn't need goes to the
+   others.
+4. What's still left is shared as below, and takes nothing from a pin.
+
+So a pin may push out a list's ends, or the usual small child.
+
 ## How the room is shared
 Each level that doesn't fit is laid out before the one below it. One small child is placed first,
 then the two ends, and then as many others as fit. But if that would hide an end of a list, though
@@ -86,6 +147,11 @@ read whole, and each such key is copied. For the endless values in test/large.st
 10,000 took 1 to 45 ms. A budget of a million took up to a second, apart from a binary tree, which
 took 4 s and 2 GB.
 
+A pin costs as much as its route is long, wherever it leads in a list, and a key reads up to 1,000
+fields. The time grows with the square of the number of pins that are shown. In a budget of a
+million, 10,000 small pins in one list took 1.3 s, and 10,000 huge ones took 7 s
+(test/large_pins.stet).
+
 Each omission keeps a plain path of its own, since viewers store and send them.
 So memory can grow with the square of the budget on a very deep value. In a budget of 100,000, 4,000
 omissions at a depth of 25,000 took 1.4 GB.
@@ -93,13 +159,15 @@ omissions at a depth of 25,000 took 1.4 GB.
 ## What's proved
 The claims are on the three functions in previews.stet, and in src/expansion.stet and proved.stet.
 Unless it's said otherwise, they're checked where values are Int ids, and for the demo's JSON. The
-code is the same for other types.
+code is the same for other types. They hold with any pins, apart from the two that say otherwise.
 
 **Of every text that `preview`, `expand` or `preview_at` returns:**
 - It never exceeds the budget.
 - Every bracket and quote is closed, each by its own kind (src/balance.stet).
 - Each omission points at a marker of its own, in order, which shows its count. A marker can only be
   blank for a `:value` omission, or if the whole budget is too small for it.
+- There's one report for each pin, and it agrees with the omissions. A part is `:hidden` just if an
+  omission covers it, and otherwise it's `:cut` just if there's an omission inside it.
 
 **If `describe` is steady,** which means that it says the same about a value each time, changes
 nothing and uses no ports. src/model.stet defines a value in full from its answers alone.
@@ -107,13 +175,17 @@ nothing and uses no ports. src/model.stet defines a value in full from its answe
 - Replacing each marker by what its omission names, through its path, `first` and `count`, gives the
   value in full. So the counts are exact, and nothing else is left out. A cut string keeps both of
   its ends. An endless value is compared to a depth of 2^56.
-- If the root is a list whose first and last items are each under 100 characters, and both fit with
-  everything between them hidden, then neither is among the items that it hides. To fit, an end of
-  up to 24 characters needs its full width, and a wider one needs its shortest form (NOTES.md).
-- If one of the root's first 8 or last 8 children is at most 24 characters wide, and would fit with
-  its siblings hidden, then a small child is printed in full, however large the others are. Small
-  means at most 24 characters, or a third of the room. The one exception is a list that has to show
-  both ends, if both are over 24 characters and no such child fits beside them.
+- The path in a report is the one that its pin leads to. In `preview`, a pin is `:absent` just if it
+  leads nowhere. Keys are compared as they're spelled, and the claim shares that code.
+- In a call without pins, if the root is a list whose first and last items are each under 100
+  characters, and both fit with everything between them hidden, then neither is among the items that
+  it hides. To fit, an end of up to 24 characters needs its full width, and a wider one needs its
+  shortest form (NOTES.md).
+- In a call without pins, if one of the root's first 8 or last 8 children is at most 24 characters
+  wide, and would fit with its siblings hidden, then a small child is printed in full, however large
+  the others are. Small means at most 24 characters, or a third of the room. The one exception is a
+  list that has to show both ends, if both are over 24 characters and no such child fits beside
+  them.
 - Of a nested branch, those last two are proved of its layout, within the room that the branch got.
 
 These hold of `expand` and `preview_at` too, for the part that they print, if the part's
@@ -131,11 +203,20 @@ parts, and that the model has its strings' characters and its lists' items.
 
 **Inside the layout,** when spare room is shared, no child gets more than a sibling that's still
 cut, unless it had that much already. What's left isn't enough to give each of those that are cut
-one more character. That each child is measured far enough for this is only tested.
+one more character. That each child is measured far enough for this is only tested. And if a branch
+has the room that was set aside for its pins, and `describe` is steady, then each child that they
+need gets its part of that room, or enough to be printed in full. That this room reaches each branch
+is only tested.
 
 ## What's only tested
-- A list with an end of 100 characters or more shows both ends if they fit beside the small child,
-  whether it's the root, nested, at a path or expanded.
+- Pinned parts of under 100 characters that fit together are all whole. That, the order of the steps
+  and the small child before a huge pin are tested against a plain model (tests/pin_model.tests).
+- A huge field isn't shown alone in room that a small sibling could have used, even if it's pinned.
+- Cut pins share the room equally, and pins that don't count change nothing.
+- Which pins count in `expand` and `preview_at`. The claims would let those report any as `:absent`.
+- A key only matches the key that you gave, since no two are spelled alike.
+- Without pins, a list with an end of 100 characters or more shows both ends if they fit beside the
+  small child, whether it's the root, nested, at a path or expanded.
 - If no small child fits whole, a child of under 100 characters is cut to fit, before a huge one
   gets any room. That's among the first 8 and the last 8 too.
 - A nested branch's small child, and a nested list's ends, reach the text.
