@@ -1,11 +1,12 @@
 # Notes
 
 ## Open questions
-- **Does a huge pin that isn't placed still bring its small children?** No. If the part doesn't fit
-  beside them, they're taken back, so that they can't keep out a later pin.
-- **What's shared equally among the pins that are cut?** The room that remains, on top of their
-  shortest forms. So one with a longer key ends up wider. A pinned part inside another has a share of
-  its own, on top of the outer one's.
+- **Is a shortened key an omission?** Yes, since every other marker has one (rule 4). Its unit is the
+  new `:key`, its path is the field's, and expanding it gives the key's hidden characters.
+- **Is a pinned value `:cut` if only its own key is shortened?** No, it's `:whole`. The record that
+  holds it is `:cut`.
+- **Is a key on the way to a pin shortened, if its field would fit with the key whole and the pin
+  hidden?** Yes. A field that holds a pin only counts as fitting if the pin's shortest form does.
 
 ## Rules that must always hold
 1. My preview is never longer than my budget.
@@ -23,6 +24,9 @@
 8. If my pinned parts are each under 100 characters and fit together, I see every one whole, however
    large the rest of the value is.
 9. What the preview reports of a pin is true of its text.
+10. A key is only shortened if its field doesn't fit with the key whole.
+11. A key of up to 40 characters is never cut, and nor is a name. If my value has no longer key, short
+    forms make no difference to its preview.
 
 ## Other rules
 - A character is a Unicode code point, so a cut can come between a letter and its accent.
@@ -44,8 +48,14 @@
   beside both is then shown whole, before they get more room. Only one is, so a second may be hidden.
 - If no small child fits whole, and the ends don't both fit, the narrower end that fits comes first.
   If that one is huge, a child between the ends that isn't takes its place.
-- A key or a name is never cut. If it doesn't fit, its field is hidden, and `preview_at` can still
-  reach the value.
+- A field that doesn't fit at its turn is tried at once with its key's short form, before the next
+  field, and before a cut value gets spare room. If that doesn't fit either, it's hidden, and
+  `preview_at` can still reach the value.
+- To fit, in rule 10, is to fit in the room that the record got, beside the fields that were placed
+  before, with the value in its shortest form. So a value is cut before its key is.
+- Whether a field is small or huge, and whether pins fit together in rule 8, goes by the whole keys.
+- If a pin needs only some of the long keys on its way shortened, the outer ones stay whole. A key
+  that was placed whole isn't shortened for a later pin.
 - A string or an atom isn't cut below 16 characters to make room for a sibling. It's hidden instead,
   unless it's the first child to be placed.
 - A record or a tuple may have several gaps, since a field that doesn't fit is passed over. A list
@@ -56,6 +66,9 @@
   marker can be wider than what it hides, so two may fit where neither would alone (rule 8).
 - The small child that goes before a huge pin is always under 100 characters, even if a third of the
   room is more. If none fits whole, one is cut (rule 5).
+- A huge pin that isn't placed brings no small children, so that they can't keep out a later pin.
+- Pins that are cut get equal room on top of their shortest forms, so one with a longer key ends up
+  wider. A pinned part inside another has a share of its own, on top of the outer one's.
 - A part that's pinned twice has one share of the room, and two reports.
 - In an expansion, a pin on the branch or string that was cut only counts if the omission covers all
   of its items or characters.
