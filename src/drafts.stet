@@ -22,6 +22,18 @@ pub type PinReport =
   | hidden(List<Size>)  // None of it is shown.
   | absent  // The pin leads nowhere, or to a part that isn't wholly within what was previewed.
 
+// Without this, a program that imports the package couldn't print a report.
+PinReport is Shown {
+  fn text(self) -> Text {
+    match self {
+      :whole(path) => "whole({path})"
+      :cut(path) => "cut({path})"
+      :hidden(path) => "hidden({path})"
+      :absent => "absent"
+    }
+  }
+}
+
 // Says that the value at `path` is missing `count` items or characters, starting at `first`.
 pub data Omission {
   // The position of each child on the way down from the root, counting from 0.
