@@ -81,7 +81,8 @@ pub fn preview<T: Copy, E>(
 
 // Previews just what an omission hides, within the brackets or quotes that it was cut from. `root`
 // is the value that the first preview was of, and the new omissions start from it too, so they can
-// be expanded in turn. Returns none if `root` has no such part.
+// be expanded in turn. What's hidden of a key is shown as a string. Returns none if `root` has no
+// such part.
 //
 // `pins` start from `root` as well, and one only counts if its part is wholly within the omission.
 pub fn expand<T: Copy, E>(
@@ -96,6 +97,10 @@ pub fn expand<T: Copy, E>(
   claim if succeeds and result is some(shown) { are_marked(shown.text, shown.omissions, budget) }
   claim if succeeds and result is some(shown) {
     shown.pins.size == pins.size and model.has_true_reports(shown)
+  }
+
+  if omission.unit is :key {
+    return expansion.preview_key(root, omission, budget, pins, describe)
   }
 
   window = expansion.window_of(omission)

@@ -17,7 +17,7 @@ pub data Preview {
 
 // Each case but the last has the path of the pinned part, from the root.
 pub type PinReport =
-  | whole(List<Size>)  // It's printed in full.
+  | whole(List<Size>)  // It's printed in full, though its own key may be short.
   | cut(List<Size>)  // It's shown, but something inside it is hidden.
   | hidden(List<Size>)  // None of it is shown.
   | absent  // The pin leads nowhere, or to a part that isn't wholly within what was previewed.
@@ -47,8 +47,9 @@ pub data Omission {
   marker_end: Size,
 }
 
-// :value means that there was no room to open the value at all. It then counts as one item.
-pub type Unit = items | characters | value
+// :value means that there was no room to open the value at all. It then counts as one item. :key
+// counts characters of the key that the value has in its record, and hides none of the value.
+pub type Unit = items | characters | value | key
 
 // What a marker stands for.
 pub data Gap { unit: Unit, first: Size, count: Size }

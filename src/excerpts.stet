@@ -40,9 +40,12 @@ pub fn Excerpt.char_count(self) -> Int {
 
   match self {
     :whole(text) => text.char_count()
-    :cut(cut) =>
-      cut.head.char_count() + spelling.marker_width(cut.hidden_count) + cut.tail.char_count()
+    :cut(cut) => cut.char_count()
   }
+}
+
+pub fn Cut.char_count(self) -> Int {
+  @head.char_count() + spelling.marker_width(@hidden_count) + @tail.char_count()
 }
 
 // Returns none if there's no room even for the first and last characters.

@@ -2,16 +2,18 @@
 // terms of the whole.
 
 import ./balance { is_balanced }
-import ./drafts { Gap, Omission, Preview }
+import ./drafts { Draft, Gap, Omission, PinReport, Preview }
+import ./excerpts
 import ./model
 import ./pins as pinning { Path, Pin }
 import ./printer
-import ./view { Part, Shape, View, Window }
+import ./spelling
+import ./view { Child, Part, Shape, View, Window }
 
 pub fn window_of(omission: Omission) -> Window? {
   match omission.unit {
     :items => Window { is_text: false, first: omission.first, count: omission.count }
-    :characters => Window { is_text: true, first: omission.first, count: omission.count }
+    :characters | :key => Window { is_text: true, first: omission.first, count: omission.count }
     :value => none
   }
 }
@@ -92,15 +94,7 @@ pub fn preview_part<T: Copy, E>(
     }
   }
 
-  var value = root
-  for at, index in path {
-    invariant model.part_at(old root, path[..at], describe) is some(found)
-      and identical(found.value, value)
-
-    value = (try view.child_of(value, index, describe)).value
-  }
-
-  part = Part { value, window }
+  part = Part { value: (try part_at(root, path, describe)).value, window }
   if not view.exists(part, describe) { return none }
 
   area = Area { path, window, is_entire: is_entire(part, describe) }
@@ -113,6 +107,57 @@ pub fn preview_part<T: Copy, E>(
 
   shown.pins = pinning.reports(paths, shown.omissions)
   shown
+}
+
+// Previews what an omission hides of a key, as a string. No pin counts, since no part lies within a
+// key. Returns none if `root` has no such field, or its key is too short.
+pub fn preview_key<T: Copy, E>(
+  take root: T,
+  omission: Omission,
+  budget: Size,
+  pins: [Pin],
+  describe: fn(take T, View) -> Shape<T> fails E,
+) -> Preview? fails E {
+  Omission { path, first, count, .. } = omission
+  key = (try part_at(root, path, describe)).key
+  if first + count > key.char_count() { return none }
+  hidden = key[key.first_chars(first).size..].first_chars(count)
+
+  var draft = Draft.new(budget)
+  match excerpts.excerpt(hidden, is_quoted: true, budget) {
+    some(:whole(text)) => draft.write(text)
+    some(:cut(cut)) => {
+      draft.write(cut.head)
+      draft.mark(path, Gap { unit: :key, first: first + cut.first_hidden, count: cut.hidden_count })
+      draft.write(cut.tail)
+    }
+    none => {
+      has_room = spelling.marker_width(count) <= budget
+      draft.mark(path, Gap { unit: :key, first, count }, has_room)
+    }
+  }
+
+  Preview { ..draft.finish(), pins: List.filled(pins.size, PinReport.absent) }
+}
+
+// Returns none if the path leads nowhere.
+fn part_at<T: Copy, E>(
+  take root: T,
+  path: [Size],
+  describe: fn(take T, View) -> Shape<T> fails E,
+) -> Child<T>? fails E {
+  claim if succeeds and result is not none {
+    identical(result, model.part_at(root, path, describe))
+  }
+
+  var part = Child { value: root }
+  for at, index in path {
+    invariant identical(model.part_at(old root, path[..at], describe), part)
+
+    part = try view.child_of(part.value, index, describe)
+  }
+
+  part
 }
 
 // What's being previewed. It `is_entire` if it's all of the value at `path`.

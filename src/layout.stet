@@ -1,5 +1,6 @@
 // Decides which of a branch's children are shown, and how much room each one gets.
 
+import ./keys { KeyForm }
 import ./model
 import ./outline { Node, NodeId, Outline }
 import ./rows { Piece, Row }
@@ -171,7 +172,7 @@ fn lay_out_beside_pins<T: Copy, E>(
 
   // A huge child may be shown for the sake of a pin, and mustn't get the rest of the room alone.
   if small_sibling(edit tree, id, row, describe) is some(choice) {
-    _ = row.show(choice.index, choice.room)
+    _ = row.show(choice.index, choice.room, choice.key)
   }
 
   show_small(edit tree, id, edit row, margin: 0, limit, at_most: 1, describe)
@@ -240,7 +241,7 @@ fn fill_row<T: Copy, E>(
   // If there's room for both ends, one huge child can't be all that's shown.
   if row.pieces.all(piece => piece.is_gap) and not has_room_for_ends(edit tree, id, row, describe) {
     if narrowest(edit tree, id, row, max(row.room, huge_width), describe) is some(choice) {
-      _ = row.show(choice.index, choice.room)
+      _ = row.show(choice.index, choice.room, choice.key)
     }
   }
 
@@ -481,11 +482,16 @@ fn narrowest<T: Copy, E>(
     room = Size.of(row.room_for(index)) else continue
     least = need_of(edit tree, id, index, 0, describe).least
     child_id = tree.child(id, index, describe)
-    if min(least, tree.nodes[child_id].stub_width()) > room { continue }
+    stub = min(least, tree.nodes[child_id].stub_width())
+    key: KeyForm = if stub <= room { :whole } else { :short }
+    saving = if key is :short { tree.nodes[child_id].key_saving() } else { 0 }
+    if stub - saving > room { continue }
 
-    width = need_of(edit tree, id, index, cap, describe).most
+    // A short key mustn't let a huge field take the place of a sibling that isn't.
+    var width = need_of(edit tree, id, index, cap, describe).most
+    if key is :short and width >= huge_width { width = cap }
     if best is some(choice) and choice.width <= width { continue }
-    best = Choice { index, width, room: min(least, room) }
+    best = Choice { index, width, room: min(least - saving, room), key }
   }
 
   best
@@ -523,7 +529,7 @@ internal fn small_sibling<T: Copy, E>(
 }
 
 // A child, its width as far as it was measured, and the room to show it in.
-pub data Choice { index: Size, width: Width, room: Width }
+pub data Choice { index: Size, width: Width, room: Width, key: KeyForm = :whole }
 
 // The narrower end goes first, so that a huge one can't keep it out.
 fn show_ends<T: Copy, E>(
@@ -547,12 +553,36 @@ fn show_ends<T: Copy, E>(
   head = need_of(edit tree, id, 0, cap, describe)
   tail = need_of(edit tree, id, last, cap, describe)
   if head.most <= tail.most {
-    _ = row.show(0, head.least)
-    _ = row.show(last, tail.least)
+    show_shortest(edit tree, id, edit row, 0, describe)
+    show_shortest(edit tree, id, edit row, last, describe)
   } else {
-    _ = row.show(last, tail.least)
-    _ = row.show(0, head.least)
+    show_shortest(edit tree, id, edit row, last, describe)
+    show_shortest(edit tree, id, edit row, 0, describe)
   }
+}
+
+// Shows a child in its shortest form, if that fits with its key whole, or else with its key short.
+fn show_shortest<T: Copy, E>(
+  edit tree: Outline<T>,
+  id: NodeId,
+  edit row: Row,
+  index: Size,
+  describe: fn(take T, View) -> Shape<T> fails E,
+) fails E {
+  require id < tree.nodes.size
+  require index < row.child_count
+
+  proved require row.child_count == tree.nodes[id].child_count()
+  claim tree.keeps(old tree)
+  claim tree.stays_true(old tree, describe)
+  claim row.keeps(old row)
+
+  least = need_of(edit tree, id, index, 0, describe).least
+  saving = key_saving(edit tree, id, index, describe)
+
+  // A long key keeps the form that it was placed in.
+  if saving > 0 and row.width_of(index) > 0 { return }
+  if not row.show(index, least) and saving > 0 { _ = row.show(index, least - saving, :short) }
 }
 
 // A list's items are alike, so a few that can be read say more than many stubs. Each end grows
@@ -618,8 +648,7 @@ fn show_fields<T: Copy, E>(
   // No more than this many could fit, since each has a character and a separator.
   most_shown = row.room / 3 + 1
   for turn in 0..min(row.child_count, most_shown) {
-    index = inward(turn, row.child_count)
-    _ = row.show(index, need_of(edit tree, id, index, 0, describe).least)
+    show_shortest(edit tree, id, edit row, inward(turn, row.child_count), describe)
   }
 }
 
@@ -672,8 +701,26 @@ fn wanted_widths<T: Copy, E>(
 
   row.pieces.map(piece => {
     if piece.is_gap { return piece.width }
-    max(piece.width, need_of(edit tree, id, piece.first, cap, describe).most)
+    saving = if piece.key is :short { key_saving(edit tree, id, piece.first, describe) } else { 0 }
+    max(piece.width, need_of(edit tree, id, piece.first, cap + saving, describe).most - saving)
   })
+}
+
+// How much narrower a child is with its key's short form.
+fn key_saving<T: Copy, E>(
+  edit tree: Outline<T>,
+  id: NodeId,
+  index: Size,
+  describe: fn(take T, View) -> Shape<T> fails E,
+) -> Size fails E {
+  require id < tree.nodes.size
+
+  proved require index < tree.nodes[id].child_count()
+  claim tree.keeps(old tree)
+  claim tree.stays_true(old tree, describe)
+
+  child_id = tree.child(id, index, describe)
+  tree.nodes[child_id].key_saving()
 }
 
 // Measures a child. Its `most` is its width in full, or `cap` if that's less, but is never under

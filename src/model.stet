@@ -19,7 +19,7 @@ pub spec fn part_at<T: Copy, E>(
   path: [Int],
   describe: fn(take T, View) -> Shape<T> fails E,
 ) -> Child<T>? {
-  index = path.last() else return Child { label: "", value: root }
+  index = path.last() else return Child { value: root }
   parent = try part_at(root, path[..path.size - 1], describe)
   if 0 <= index <= 1 << 56 { view.child_at(parent.value, index, describe) } else { none }
 }

@@ -7,6 +7,8 @@
 part proofs/outline
 
 import ./balance { is_balanced }
+import ./excerpts { Cut, Excerpt }
+import ./keys { KeyForm }
 import ./model
 import ./rows { separator }
 import ./spelling { Width, is_exact_up_to }
@@ -26,12 +28,13 @@ const first_limit = 64
 // Where a node is: its parent, and its position among that parent's children.
 pub data Place { parent: NodeId, index: Size }
 
-// All of a node's widths include its label.
+// All of a node's widths include its label, with the key whole.
 pub type Node<T> {
   pub readonly value: T,
   pub readonly place: Place?,
   pub readonly path: ProofOnly<List<Size>>,
   pub readonly label: Text,
+  pub readonly short_key: Box<Cut>?,
   pub readonly summary: Summary,
 
   // The width of the node in full if `is_measured`, and a lower bound on it until then.
@@ -72,7 +75,9 @@ pub spec fn Node.is_true<T: Copy, E>(
   budget: Int,
   describe: fn(take T, View) -> Shape<T> fails E,
 ) -> Bool {
-  identical(model.part_at(whole, @path, describe), Child { label: @label, value: @value })
+  model.part_at(whole, @path, describe) is some(found)
+    and found.label == @label
+    and identical(found.value, @value)
     and view.sketch_of(@value, describe) == @summary.sketch()
     and @width <= model.full_width(whole, @path, describe)
     and if @is_measured {
@@ -111,7 +116,7 @@ pub fn Outline.new<T: Copy, E>(
   claim if succeeds and view.is_steady(describe) { result.is_true(describe) }
 
   whole: ProofOnly<T> = proof_only(value)
-  node = new_node(Child { label: "", value }, none, proof_only([]), describe)
+  node = new_node(Child { value }, none, proof_only([]), describe)
   proof model.width_adds_up(whole, [], describe)
   Outline { budget, nodes: [node], ids: Map(), whole }
 }
@@ -122,11 +127,12 @@ fn new_node<T: Copy, E>(
   path: ProofOnly<List<Size>>,
   describe: fn(take T, View) -> Shape<T> fails E,
 ) -> Node<T> fails E {
-  Child { label, value } = take child
+  Child { key, label, value } = take child
+  short_key = keys.short_form(key).map(cut => Box.of(cut))
   summary = view.summary_of(value, first_limit, describe)
   width = own_width(label, summary)
   is_measured = summary is :leaf(leaf) and leaf.width <= first_limit
-  Node { value, place, path, label, summary, width, is_measured }
+  Node { value, place, path, label, short_key, summary, width, is_measured }
 }
 
 // The width of everything in a node but its children.
@@ -145,6 +151,18 @@ pub fn Node.stub_width(self) -> Width {
     :leaf(leaf) => leaf.stub_width
     :branch(branch) => branch.frame_width() + spelling.marker_width(branch.count)
   }
+}
+
+// The width of a node's key in this form, with its colon and space.
+pub fn Node.label_width(self, key: KeyForm) -> Width {
+  if key is :short and @short_key is some(cut) { return cut.value.char_count() + ": ".size }
+  @label.char_count()
+}
+
+// How much narrower a node is with its key's short form. It's 0 if the key has none, or if escapes
+// make that no narrower.
+pub fn Node.key_saving(self) -> Size {
+  if @short_key is none { 0 } else { max(@label_width(:whole) - @label_width(:short), 0) }
 }
 
 internal fn Outline.child<T: Copy, E>(

@@ -101,12 +101,17 @@ fn report(path: [Size], omissions: [Omission]) -> PinReport {
   claim model.reported_path(result) == path and model.is_true_report(result, omissions)
 
   if omissions.any(omission => hides_all(omission, path)) { return :hidden(path) }
-  if omissions.any(omission => omission.path.starts_with(path)) { return :cut(path) }
+  if omissions.any(omission => hides_some(omission, path)) { return :cut(path) }
   :whole(path)
 }
 
+// A part's own key isn't inside it.
+fn hides_some(omission: Omission, path: [Size]) -> Bool {
+  omission.path.starts_with(path) and (omission.unit is not :key or omission.path.size > path.size)
+}
+
 fn hides_all(omission: Omission, path: [Size]) -> Bool {
-  if not path.starts_with(omission.path) { return false }
+  if omission.unit is :key or not path.starts_with(omission.path) { return false }
 
   // An expansion with no room for its brackets is just a marker.
   if omission.unit is :value or omission.marker_start == 0 { return true }

@@ -148,8 +148,8 @@ fn add_small_siblings<T: Copy, E>(
   for edit turn in turns {
     var widest = turn.row.resized(Size.of(room - turn.outside) else return) else return
     if layout.small_sibling(edit tree, turn.id, widest, describe) is some(choice) {
-      _ = widest.show(choice.index, choice.room)
-      _ = turn.row.set_width(choice.index, choice.room)
+      _ = widest.show(choice.index, choice.room, choice.key)
+      _ = turn.row.set_width(choice.index, choice.room, choice.key)
     }
 
     room = widest.room_for(turn.index)

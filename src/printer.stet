@@ -7,6 +7,7 @@ part proofs/printer
 import ./balance { is_balanced }
 import ./drafts { Draft, Gap, Omission, Preview, are_marked, value_gap }
 import ./excerpts { Excerpt }
+import ./keys { KeyForm }
 import ./layout
 import ./model { Kept }
 import ./outline { NodeId, Outline }
@@ -16,7 +17,7 @@ import ./rows { Piece, Row }
 import ./spelling { Width }
 import ./view { Branch, Kind, Shape, View }
 
-type Job = separate | close(Kind) | mark(NodeId, Gap) | open(NodeId, Width)
+type Job = separate | close(Kind) | mark(NodeId, Gap) | open(NodeId, Width, KeyForm)
 
 fn Job.width(self) -> Width {
   claim result == held_by(self)
@@ -25,7 +26,7 @@ fn Job.width(self) -> Width {
     :separate => rows.separator.size
     :close(_) => 1
     :mark(_, gap) => spelling.marker_width(gap.count)
-    :open(_, room) => room
+    :open(_, room, _) => room
   }
 }
 
@@ -74,7 +75,7 @@ pub fn print<T: Copy, E>(
   plan = Plan.new(edit tree, pinned, budget, describe)
   var draft = Draft.new(budget)
   proof unfold model.restored(draft.text, draft.omissions, tree.whole, describe)
-  root = open(edit tree, edit draft, outline.root, budget, root_gap, plan, describe)
+  root = open(edit tree, edit draft, outline.root, budget, :whole, root_gap, plan, describe)
   spec (omissions, known) = (draft.omissions, tree)
   finish(edit tree, edit draft, root.jobs.reversed(), spare: budget - root.width(), plan, describe)
   proof saved_children_are_shown(omissions, draft.omissions, root.jobs, budget, known, describe)
@@ -175,7 +176,12 @@ fn start<T: Copy, E>(
   }
 
   match job {
-    :open(id, _) => return open(edit tree, edit draft, id, room, value_gap, plan, describe)
+    :open(id, _, planned) => {
+      // The room that was handed on may be enough for all of a field whose key was to be short.
+      is_short = planned is :short and tree.width(id, room + 1, describe) > room
+      key: KeyForm = if is_short { :short } else { :whole }
+      return open(edit tree, edit draft, id, room, key, value_gap, plan, describe)
+    }
     :separate => {
       proof model.restores_more(draft.text, ", ", draft.omissions, tree.whole, describe)
       draft.write(rows.separator)
@@ -199,6 +205,7 @@ fn open<T: Copy, E>(
   edit draft: Draft,
   id: NodeId,
   room: Width,
+  key: KeyForm,
   whole_gap: Gap,
   plan: Plan,
   describe: fn(take T, View) -> Shape<T> fails E,
@@ -214,14 +221,14 @@ fn open<T: Copy, E>(
   }
 
   claim if succeeds and (old tree).is_true(describe) {
-    carries_out(:open(id, room), old draft, draft, result.jobs, tree, describe)
+    carries_out(:open(id, room, key), old draft, draft, result.jobs, tree, describe)
       or (whole_gap != value_gap
         and result.jobs.is_empty()
         and draft.has_listed(tree.nodes[id].path, whole_gap, old draft))
   }
 
   claim if succeeds {
-    stays_in_place(:open(id, room), old draft, draft, result.jobs, tree)
+    stays_in_place(:open(id, room, key), old draft, draft, result.jobs, tree)
   }
 
   claim if succeeds
@@ -235,13 +242,13 @@ fn open<T: Copy, E>(
 
   claim if succeeds
       and (old tree).is_true(describe)
-      and is_roomy(:open(id, room), old tree, describe) {
+      and is_roomy(:open(id, room, key), old tree, describe) {
     draft.omissions == old draft.omissions and are_roomy(result.jobs, tree, describe)
   }
 
   started = match tree.nodes[id].summary {
-    :leaf(_) => open_leaf(tree, edit draft, id, room, describe)
-    :branch(branch) => open_branch(edit tree, edit draft, id, branch, room, plan, describe)
+    :leaf(_) => open_leaf(tree, edit draft, id, room, key, describe)
+    :branch(branch) => open_branch(edit tree, edit draft, id, branch, room, key, plan, describe)
   }
 
   started else {
@@ -259,6 +266,7 @@ fn open_leaf<T: Copy, E>(
   edit draft: Draft,
   id: NodeId,
   room: Width,
+  key: KeyForm,
   describe: fn(take T, View) -> Shape<T> fails E,
 ) -> Started? fails E {
   require id < tree.nodes.size
@@ -269,14 +277,14 @@ fn open_leaf<T: Copy, E>(
   }
 
   claim if succeeds and tree.is_true(describe) and result is some(started) {
-    carries_out(:open(id, room), old draft, draft, started.jobs, tree, describe)
+    carries_out(:open(id, room, key), old draft, draft, started.jobs, tree, describe)
   }
 
   claim if succeeds and result is some(started) {
-    stays_in_place(:open(id, room), old draft, draft, started.jobs, tree)
+    stays_in_place(:open(id, room, key), old draft, draft, started.jobs, tree)
   }
 
-  claim if succeeds and tree.is_true(describe) and is_roomy(:open(id, room), tree, describe) {
+  claim if succeeds and tree.is_true(describe) and is_roomy(:open(id, room, key), tree, describe) {
     draft.omissions == old draft.omissions
       and result is some(started)
       and are_roomy(started.jobs, tree, describe)
@@ -284,9 +292,9 @@ fn open_leaf<T: Copy, E>(
 
   node = tree.nodes[id]
   proof model.width_adds_up(tree.whole, node.path, describe)
-  label_width = node.label.char_count()
+  label_width = node.label_width(key)
   excerpt = try view.excerpt_of(node.value, try Size.of(room - label_width), describe)
-  draft.write(node.label)
+  write_label(tree, edit draft, id, key)
   match excerpt {
     :whole(text) => draft.write(text)
     :cut(cut) => {
@@ -307,6 +315,7 @@ fn open_branch<T: Copy, E>(
   id: NodeId,
   branch: Branch,
   room: Width,
+  key: KeyForm,
   plan: Plan,
   describe: fn(take T, View) -> Shape<T> fails E,
 ) -> Started? fails E {
@@ -320,7 +329,7 @@ fn open_branch<T: Copy, E>(
   }
 
   claim if succeeds and (old tree).is_true(describe) and result is some(started) {
-    carries_out(:open(id, room), old draft, draft, started.jobs, tree, describe)
+    carries_out(:open(id, room, key), old draft, draft, started.jobs, tree, describe)
   }
 
   claim if succeeds
@@ -339,12 +348,12 @@ fn open_branch<T: Copy, E>(
   }
 
   claim if succeeds and result is some(started) {
-    stays_in_place(:open(id, room), old draft, draft, started.jobs, tree)
+    stays_in_place(:open(id, room, key), old draft, draft, started.jobs, tree)
   }
 
   claim if succeeds
       and (old tree).is_true(describe)
-      and is_roomy(:open(id, room), old tree, describe) {
+      and is_roomy(:open(id, room, key), old tree, describe) {
     draft.omissions == old draft.omissions
       and result is some(started)
       and are_roomy(started.jobs, tree, describe)
@@ -352,7 +361,7 @@ fn open_branch<T: Copy, E>(
 
   spec node = tree.nodes[id]
   proof model.width_adds_up(tree.whole, node.path, describe)
-  label_width = tree.nodes[id].label.char_count()
+  label_width = tree.nodes[id].label_width(key)
   inner_room = try Size.of(room - label_width - branch.frame_width())
   pinned = plan.row_of(id, branch.count)
   row = try layout.lay_out(edit tree, id, branch, inner_room, pinned, describe)
@@ -363,10 +372,25 @@ fn open_branch<T: Copy, E>(
   }
 
   jobs.push(:close(branch.kind))
-  draft.write(tree.nodes[id].label)
+  write_label(tree, edit draft, id, key)
   draft.open(branch)
   proof branch_is_restored(id, room, old draft, draft, inner, branch, tree, describe)
   Started { written: label_width + branch.opening.char_count(), jobs }
+}
+
+fn write_label<T>(tree: Outline<T>, edit draft: Draft, id: NodeId, key: KeyForm) {
+  require id < tree.nodes.size
+
+  node = tree.nodes[id]
+  if key is :short and node.short_key is some(short) {
+    cut = short.value
+    draft.write(cut.head)
+    draft.mark(tree.path(id), Gap { unit: :key, first: cut.first_hidden, count: cut.hidden_count })
+    draft.write(cut.tail)
+    draft.write(": ")
+  } else {
+    draft.write(node.label)
+  }
 }
 
 fn row_jobs<T: Copy, E>(
@@ -408,7 +432,7 @@ fn row_jobs<T: Copy, E>(
     job: Job = if piece.is_gap {
       :mark(id, Gap { unit: :items, first: piece.first, count: piece.count })
     } else {
-      :open(tree.child(id, piece.first, describe), piece.width)
+      :open(tree.child(id, piece.first, describe), piece.width, piece.key)
     }
 
     spec end = piece.first + piece.count

@@ -2,13 +2,14 @@
 
 part proofs/rows
 
+import ./keys { KeyForm }
 import ./shares { Need }
 import ./spelling { Width }
 
 pub const separator = ", "
 
 // One child that's shown, or a gap that hides `count` of them. `width` is the room that it gets.
-pub data Piece { first: Size, count: Size, width: Width, is_gap: Bool }
+pub data Piece { first: Size, count: Size, width: Width, is_gap: Bool, key: KeyForm = :whole }
 
 // The pieces are in no order, so that showing a child doesn't have to move the others.
 pub type Row {
@@ -156,7 +157,7 @@ pub fn Row.shows(self, index: Size) -> Bool {
 
 // Shows a child in at least this width, and splits the gap that hid it. Returns false, and changes
 // nothing, if there's no room.
-pub fn Row.show(edit self, index: Size, width: Width) -> Bool {
+pub fn Row.show(edit self, index: Size, width: Width, key: KeyForm = :whole) -> Bool {
   require index < @child_count
 
   claim @keeps(old self)
@@ -173,7 +174,7 @@ pub fn Row.show(edit self, index: Size, width: Width) -> Bool {
   before = @pieces[at]
   if not before.is_gap and before.width >= width { return true }
 
-  parts = before.split(index, width)
+  parts = before.split(index, width, key)
   @spare = Width.of(@spare + before.cost() - parts.sum(part => part.cost())) else return false
   _ = @pieces.remove(at)
   @pieces.extend(parts)
@@ -194,7 +195,7 @@ pub fn Row.show_ends_of(edit self, ends: Row) -> Bool {
 
 // Shows a child in exactly this width, and changes the row's room to match, so that it has as much
 // to spare as before. Returns false, and changes nothing, if that's more than any budget.
-pub fn Row.set_width(edit self, index: Size, width: Width) -> Bool {
+pub fn Row.set_width(edit self, index: Size, width: Width, key: KeyForm = :whole) -> Bool {
   require index < @child_count
 
   claim @child_count == old @child_count
@@ -202,7 +203,7 @@ pub fn Row.set_width(edit self, index: Size, width: Width) -> Bool {
 
   at = @find_piece(index)
   before = @pieces[at]
-  parts = before.split(index, width)
+  parts = before.split(index, width, key)
   @room = Size.of(@room - before.cost() + parts.sum(part => part.cost())) else return false
   _ = @pieces.remove(at)
   @pieces.extend(parts)
@@ -307,16 +308,16 @@ fn cost_to_hide(count: Size) -> Int {
 }
 
 // Returns the child at `index`, and gaps for whatever else this piece covers.
-fn Piece.split(self, index: Size, width: Width) -> List<Piece> {
-  var parts: List<Piece> = [child(index, width)]
+fn Piece.split(self, index: Size, width: Width, key: KeyForm) -> List<Piece> {
+  var parts: List<Piece> = [child(index, width, key)]
   end = @first + @count
   if @first < index { parts.push(gap(@first, index - @first)) }
   if index + 1 < end { parts.push(gap(index + 1, end - index - 1)) }
   parts
 }
 
-fn child(index: Size, width: Width) -> Piece {
-  Piece { first: index, count: 1, width, is_gap: false }
+fn child(index: Size, width: Width, key: KeyForm = :whole) -> Piece {
+  Piece { first: index, count: 1, width, is_gap: false, key }
 }
 
 fn gap(first: Size, count: Size) -> Piece {

@@ -72,8 +72,9 @@ pub data Branch { kind: Kind, opening: Text, count: Size }
 
 pub fn Branch.frame_width(self) -> Width { @opening.char_count() + @kind.closer.char_count() }
 
-// `label` is a field's key with its colon and space, and is empty for any other child.
-pub data Child<T> { label: Text, value: T }
+// `key` is a field's key as it was given, and `label` is how that's printed, with its colon and
+// space. Both are empty for any other child.
+pub data Child<T> { key: Text = "", label: Text = "", value: T }
 
 pub table Kind | opener: Str | closer: Str {
   list         | "["         | "]"
@@ -106,7 +107,7 @@ pub fn View.list<T, E>(
 ) -> Shape<T> fails E {
   from item_at
 
-  @branch(:list, name, count, index => Child { label: "", value: item_at(index) })
+  @branch(:list, name, count, index => Child { value: item_at(index) })
 }
 
 // Fields without keys, printed as `(1, "a")`, or with a name as `move(1, 2)`.
@@ -118,7 +119,7 @@ pub fn View.tuple<T, E>(
 ) -> Shape<T> fails E {
   from item_at
 
-  @branch(:tuple, name, count, index => Child { label: "", value: item_at(index) })
+  @branch(:tuple, name, count, index => Child { value: item_at(index) })
 }
 
 // Fields or a map's entries, printed as `{x: 1}`, or with a name as `Point{x: 1}`. `field_at`
@@ -133,7 +134,8 @@ pub fn View.record<T, E>(
 
   @branch(:record, name, count, index => {
     (key, value) = field_at(index)
-    Child { label: label_of(key), value }
+    label = label_of(key)
+    Child { key, label, value }
   })
 }
 
@@ -233,8 +235,8 @@ pub fn describe_part<T, E>(
   Part { value, window } = take part
   answer: Answer<Part<T>> = match take describe(value, View { ..view, window }).answer {
     :child(child) => {
-      Child { label, value: inner } = take child
-      :child(Child { label, value: Part { value: inner, window: none } })
+      Child { key, label, value: inner } = take child
+      :child(Child { key, label, value: Part { value: inner, window: none } })
     }
     :summary(summary) => :summary(summary)
     :excerpt(fitted) => :excerpt(fitted)

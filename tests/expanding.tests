@@ -77,6 +77,11 @@ fn only_characters(value: Value, first: Size, end: Size) -> Text {
   reader.written(text.char_list()[first..end], is_quoted)
 }
 
+fn only_of_key(root: Value, path: [Size], first: Size, end: Size) -> Text {
+  key = reader.key_of(value_at(root, path[..path.size - 1]), path[path.size - 1])
+  reader.written(key[first..end], is_quoted: true)
+}
+
 // What an omission hides, printed in full.
 fn hidden_by(root: Value, omission: Omission) -> Text {
   value = value_at(root, omission.path)
@@ -84,6 +89,7 @@ fn hidden_by(root: Value, omission: Omission) -> Text {
     :items => reader.in_full(only_items(value, omission.first, omission.count))
     :characters => only_characters(value, omission.first, omission.first + omission.count)
     :value => reader.in_full(value)
+    :key => only_of_key(root, omission.path, omission.first, omission.first + omission.count)
   }
 }
 

@@ -105,7 +105,7 @@ fn Reader.read_branch(edit self, value: Value, path: [Size]) {
     if @text[@at..].starts_with("…") {
       index += @read_marker(path, :items, first: index)
     } else {
-      @eat(children[index].0)
+      @read_label(children[index].0, key_of(value, index), path + [Size(index)])
       @read_value(children[index].1, path + [Size(index)])
       index += 1
     }
@@ -113,6 +113,16 @@ fn Reader.read_branch(edit self, value: Value, path: [Size]) {
 
   if index > children.size { fail Misread { at: @at, expected: "a smaller count" } }
   @eat(closing)
+}
+
+fn Reader.read_label(edit self, label: Str, key: [Char], path: [Size]) {
+  if key.size <= 40 or @text[@at..].starts_with(label) { return @eat(label) }
+  @eat(written(key[..12], is_quoted: true))
+  if @read_marker(path, :key, first: 12) != key.size - 24 {
+    fail Misread { at: @at, expected: "another count" }
+  }
+
+  @eat(written(key.last_items(12), is_quoted: true) + ": ")
 }
 
 fn Reader.read_leaf(edit self, chars: [Char], is_quoted: Bool, path: [Size]) {
@@ -168,6 +178,11 @@ pub fn children_of(value: Value) -> List<(Text, Value)> {
     :record(fields) => fields.map(((key, field)) => ("{written_name(key)}: ", field))
     else => []
   }
+}
+
+// It's empty for a child that has no key.
+pub fn key_of(branch: Value, index: Size) -> List<Char> {
+  if branch is :record(fields) { fields[index].0.char_list() } else { [] }
 }
 
 pub fn brackets_of(value: Value) -> (Text, Text) {

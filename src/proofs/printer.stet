@@ -7,7 +7,7 @@ spec fn held_by(job: Job) -> Int {
     :separate => 2
     :close(_) => 1
     :mark(_, gap) => spelling.marker_chars(gap.count)
-    :open(_, room) => room
+    :open(_, room, _) => room
   }
 }
 
@@ -38,7 +38,7 @@ spec fn is_within(
 
 spec fn are_about(jobs: [Job], node_count: Int) -> Bool {
   every job in jobs {
-    if job is :mark(id, _) | :open(id, _) { id < node_count }
+    if job is :mark(id, _) | :open(id, _, _) { id < node_count }
   }
 }
 
@@ -63,7 +63,7 @@ spec fn meaning_of<T: Copy, E>(
       path = (try tree.nodes.get(id)).path
       model.hidden(tree.whole, path, gap.unit, gap.first, gap.first + gap.count, describe)
     }
-    :open(id, _) => model.in_full(tree.whole, (try tree.nodes.get(id)).path, describe)
+    :open(id, _, _) => model.in_full(tree.whole, (try tree.nodes.get(id)).path, describe)
   }
 }
 
@@ -121,7 +121,7 @@ spec fn is_roomy<T: Copy, E>(
   match job {
     :separate | :close(_) => true
     :mark(_, _) => false
-    :open(id, room) =>
+    :open(id, room, _) =>
       tree.nodes.get(id) is some(node) and model.full_width(tree.whole, node.path, describe) <= room
   }
 }
@@ -161,7 +161,7 @@ spec fn is_elsewhere<T>(job: Job, kept: Kept, tree: Outline<T>) -> Bool {
     :separate | :close(_) => true
     :mark(id, gap) => tree.nodes.get(id) is some(node)
       and model.spares(kept, node.path, gap.unit, gap.first, gap.count)
-    :open(id, _) =>
+    :open(id, _, _) =>
       tree.nodes.get(id) is some(node) and node.path.size > 0 and kept != :whole(node.path[0])
   }
 }
@@ -218,7 +218,7 @@ spec fn is_for<T>(job: Job, piece: Piece, id: NodeId, tree: Outline<T>) -> Bool 
     return job == :mark(id, Gap { unit: :items, first: piece.first, count: piece.count })
   }
 
-  job is :open(child_id, room)
+  job is :open(child_id, room, _)
     and room == piece.width
     and tree.nodes.get(id) is some(parent)
     and tree.nodes.get(child_id) is some(child)
@@ -415,7 +415,14 @@ proof fn branch_is_restored<T: Copy, E>(
   claim if model.sketch_at(tree.whole, path, describe) == :branch(branch)
       and after.has_added(head, before)
       and mean_items(jobs, path, branch.count, tree, describe) {
-    carries_out(:open(id, room), before, after, jobs + [Job.close(branch.kind)], tree, describe)
+    carries_out(
+      :open(id, room, :whole),
+      before,
+      after,
+      jobs + [Job.close(branch.kind)],
+      tree,
+      describe,
+    )
   }
 
   model.restores_more(before.text, head, before.omissions, tree.whole, describe)
