@@ -1,6 +1,7 @@
 // Sets room aside for the pinned parts, before any branch is laid out. A layout only sees one
 // level, but a pin's place in the order counts across the whole value.
 
+import ./keys { KeyForm }
 import ./layout { huge_width }
 import ./outline { NodeId, Outline }
 import ./pins { Path }
@@ -21,11 +22,30 @@ data Fork { id: NodeId, child_count: Size }
 
 // The way down to a part, with a copy of each row on the way, so that a trial changes nothing.
 // `width` is the room that the part has so far.
-type Route { turns: List<Turn>, end: Fork, width: Size }
+type Route { turns: List<Turn>, end: Fork, width: Room }
+
+// A node's room, counted as if its own key were whole. Only its parent's row has the true width.
+type Room = Int where 0 <= it <= 1 << 57
 
 // A branch, and the child that's taken from it. `outside` is the room that it has beyond its row's.
-type Turn { id: NodeId, outside: Difference, row: Row, index: Size }
+type Turn {
+  id: NodeId,
+  outside: Difference,
+  row: Row,
+  index: Size,
+
+  // The form of the child's key, and what its short form saves. A key that has been placed keeps
+  // its form.
+  key: KeyForm = :whole,
+  key_saving: Size = 0,
+  can_shorten: Bool = false,
+}
+
 type Difference = Int where -(1 << 59) <= it <= 1 << 59
+
+fn Turn.saved(self) -> Size {
+  if @key is :short { @key_saving } else { 0 }
+}
 
 spec fn Turn.is_in<T>(self, tree: Outline<T>) -> Bool {
   @id < tree.nodes.size and @index < @row.child_count == tree.nodes[@id].child_count()
@@ -97,9 +117,12 @@ fn Plan.place_small_parts<T: Copy, E>(
 
   var all_fit = true
   for path in paths {
-    route = @route_to(edit tree, path, describe) else continue
+    var route = @route_to(edit tree, path, describe) else continue
     width = tree.width(route.end.id, huge_width, describe)
-    if width < huge_width and not @place_whole(route, width, budget) { all_fit = false }
+    if width >= huge_width { continue }
+
+    _ = make_way(edit tree, edit route, is_huge: false, budget, describe)
+    if not @place_whole(route, width, budget) { all_fit = false }
   }
 
   all_fit
@@ -120,15 +143,58 @@ fn Plan.place_shortest<T: Copy, E>(
   claim @width <= max(old @width, budget)
 
   var route = @route_to(edit tree, path, describe) else return false
-  if tree.width(route.end.id, huge_width, describe) >= huge_width {
-    add_small_siblings(edit tree, edit route.turns, budget, describe)
-  }
+  is_huge = tree.width(route.end.id, huge_width, describe) >= huge_width
+  width = make_way(edit tree, edit route, is_huge, budget, describe)
+  @place(route, width, budget)
+}
+
+// Gives a huge part its small siblings, and shortens the keys on the way that a part's shortest
+// form doesn't fit with. Returns the width of that form.
+fn make_way<T: Copy, E>(
+  edit tree: Outline<T>,
+  edit route: Route,
+  is_huge: Bool,
+  budget: Width,
+  describe: fn(take T, View) -> Shape<T> fails E,
+) -> Width fails E {
+  proved require route.is_in(tree)
+  claim tree.keeps(old tree)
+  claim tree.stays_true(old tree, describe)
+  claim are_sound(route.turns)
 
   shortest = tree.width(route.end.id, layout.narrowest_cut(tree.nodes[route.end.id]), describe)
 
   // It may have more already, for a pin inside it.
   width = max(route.width, shortest)
-  @place(route, width, budget)
+  unchanged: List<Turn>? = if route.turns.any(turn => turn.can_shorten) {
+    route.turns
+  } else {
+    none
+  }
+
+  if is_huge {
+    add_small_siblings(edit tree, edit route.turns, budget, describe)
+  }
+
+  var turns = unchanged else return width
+  if set_widths(edit route.turns, width) is some(total) and total <= budget { return width }
+
+  // Every key is shortened that can be, and then each is made whole again if there's room.
+  for edit turn in turns {
+    if turn.can_shorten { turn.key = :short }
+  }
+
+  if is_huge { add_small_siblings(edit tree, edit turns, budget, describe) }
+  var spare = budget - (set_widths(edit turns, width) else return width)
+  for edit turn in turns {
+    if turn.can_shorten and turn.key_saving <= spare {
+      turn.key = :whole
+      spare -= turn.key_saving
+    }
+  }
+
+  route.turns = turns
+  width
 }
 
 // Gives each branch on the way to a huge part a small child, from the root down. It stops at a
@@ -136,7 +202,7 @@ fn Plan.place_shortest<T: Copy, E>(
 fn add_small_siblings<T: Copy, E>(
   edit tree: Outline<T>,
   edit turns: List<Turn>,
-  budget: Size,
+  budget: Width,
   describe: fn(take T, View) -> Shape<T> fails E,
 ) fails E {
   proved require every turn in turns { turn.is_in(tree) }
@@ -152,7 +218,7 @@ fn add_small_siblings<T: Copy, E>(
       _ = turn.row.set_width(choice.index, choice.room, choice.key)
     }
 
-    room = widest.room_for(turn.index)
+    room = widest.room_for(turn.index) + turn.saved()
   }
 }
 
@@ -228,13 +294,20 @@ fn Plan.route_to<T: Copy, E>(
   claim tree.stays_true(old tree, describe)
   claim if succeeds and result is some(route) { route.is_in(tree) }
 
-  var turns = List<Turn>(), id = outline.root, width = @width
+  var turns = List<Turn>(), id = outline.root, width: Room = @width
   for index in path {
     if @is_whole(edit tree, id, width, describe) { return none }
-    turn = @turn_at(tree, id, width, index)
-    width = turn.row.width_of(index)
-    turns.push(turn)
+    var turn = @turn_at(tree, id, width, index)
     id = tree.child(id, index, describe)
+    width = turn.row.width_of(index)
+    turn.key_saving = tree.nodes[id].key_saving()
+    if turn.key_saving > 0 {
+      turn.key = turn.row.key_of(index)
+      turn.can_shorten = width == 0
+      width += turn.saved()
+    }
+
+    turns.push(turn)
   }
 
   if @is_whole(edit tree, id, width, describe) { return none }
@@ -246,7 +319,7 @@ fn Plan.is_whole<T: Copy, E>(
   self,
   edit tree: Outline<T>,
   id: NodeId,
-  width: Size,
+  width: Room,
   describe: fn(take T, View) -> Shape<T> fails E,
 ) -> Bool fails E {
   require id < tree.nodes.size
@@ -258,7 +331,7 @@ fn Plan.is_whole<T: Copy, E>(
 }
 
 // `width` is the room that the branch has so far.
-fn Plan.turn_at<T>(self, tree: Outline<T>, id: NodeId, width: Size, index: Size) -> Turn {
+fn Plan.turn_at<T>(self, tree: Outline<T>, id: NodeId, width: Room, index: Size) -> Turn {
   require id < tree.nodes.size
 
   claim result.is_in(tree) and result.id == id and result.index == index
@@ -285,12 +358,7 @@ fn Plan.place(edit self, take route: Route, width: Width, budget: Width) -> Bool
   proved require are_sound(route.turns)
   claim @width <= max(old @width, budget)
 
-  var total = Size.of(width) else return false
-  for edit turn in reverse route.turns {
-    if not turn.row.set_width(turn.index, total) { return false }
-    total = Size.of(turn.outside + turn.row.room) else return false
-  }
-
+  total = set_widths(edit route.turns, width) else return false
   if total > budget { return false }
   @width = total
   for turn in take route.turns {
@@ -298,6 +366,24 @@ fn Plan.place(edit self, take route: Route, width: Width, budget: Width) -> Bool
   }
 
   true
+}
+
+// Gives the part at the end of the turns this width, and each row the room that it then needs.
+// Returns the width of the whole preview, or none if that's more than any budget.
+fn set_widths(edit turns: List<Turn>, width: Width) -> Size? {
+  proved require are_sound(turns)
+  claim are_sound(turns)
+
+  var total: Int = width
+  for edit turn in reverse turns {
+    if not turn.row.set_width(turn.index, try Size.of(total - turn.saved()), turn.key) {
+      return none
+    }
+
+    total = turn.outside + turn.row.room
+  }
+
+  Size.of(total)
 }
 
 // `width` is the part's width in full. It takes the place of any markers inside the part.

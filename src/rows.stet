@@ -218,6 +218,12 @@ pub fn Row.width_of(self, index: Size) -> Size {
   if piece.is_gap { 0 } else { piece.width }
 }
 
+pub fn Row.key_of(self, index: Size) -> KeyForm {
+  require index < @child_count
+
+  @pieces[@find_piece(index)].key
+}
+
 // Returns the same pieces in another room, or none if they don't fit in it.
 pub fn Row.resized(self, room: Size) -> Row? {
   claim result is not none or room < @room
