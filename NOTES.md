@@ -7,6 +7,9 @@
   holds it is `:cut`.
 - **Is a key on the way to a pin shortened, if its field would fit with the key whole and the pin
   hidden?** Yes. A field that holds a pin only counts as fitting if the pin's shortest form does.
+- **Is a field huge, in rule 5, if it's 100 characters or more but narrower than the room?** Not if
+  it's the narrower end. It then comes first, and may be all that's shown. That was so before keys
+  were shortened, and can happen with a long name too, so rule 11 keeps it as it is.
 
 ## Rules that must always hold
 1. My preview is never longer than my budget.

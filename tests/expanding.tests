@@ -83,7 +83,7 @@ fn only_of_key(root: Value, path: [Size], first: Size, end: Size) -> Text {
 }
 
 // What an omission hides, printed in full.
-fn hidden_by(root: Value, omission: Omission) -> Text {
+pub fn hidden_by(root: Value, omission: Omission) -> Text {
   value = value_at(root, omission.path)
   match omission.unit {
     :items => reader.in_full(only_items(value, omission.first, omission.count))

@@ -101,6 +101,12 @@ test "a short key doesn't let a huge field crowd out a smaller sibling" {
   }
 }
 
+test "an end that's narrower than the room isn't huge, so it comes before a field between the ends" {
+  last = "k".repeat(120)
+  value = Value.record([("body", xs(500)), ("m".repeat(45), :number(12345)), (last, :number(10))])
+  expect text_of(value, 131) == "\{…2…, {last}: 10}"
+}
+
 test "a key is shortened in a nested record, and at a path" {
   value = Value.record([("ok", :atom("true")), ("hits", hits())])
   expect text_of(value, 63) == `{ok: true, hits: {"https://shop"…43…"ER&order=100": 200, …49…}}`

@@ -5,8 +5,18 @@ import ../src/samples { Value }
 import ./expanding { value_at }
 import ./reader
 
-// A part that has been placed, and its width with its key.
-pub data Placed { path: List<Size>, width: Int, is_whole: Bool }
+// A part that has been placed, and its width with its key whole. An entry that `is_key_short` just
+// says that the key at its path isn't.
+pub data Placed { path: List<Size>, width: Int, is_whole: Bool, is_key_short: Bool = false }
+
+fn short_key(path: [Size]) -> Placed {
+  Placed { path, width: 0, is_whole: false, is_key_short: true }
+}
+
+fn key_saving(root: Value, path: [Size]) -> Int {
+  index = path.last() else return 0
+  reader.key_saving(value_at(root, path[..path.size - 1]), index)
+}
 
 fn label_at(root: Value, path: [Size]) -> Text {
   index = path.last() else return ""
@@ -35,6 +45,11 @@ pub fn shortest(root: Value, path: [Size], leaf_width: Int) -> Placed {
 
 // The width of a preview that shows these parts, with each run of other children behind one marker.
 pub fn width_with(root: Value, placed: [Placed], path: [Size] = []) -> Int {
+  saved = if placed.has(short_key(path)) { key_saving(root, path) } else { 0 }
+  width_with_key(root, placed, path) - saved
+}
+
+fn width_with_key(root: Value, placed: [Placed], path: [Size]) -> Int {
   here = placed.filter(part => part.path == path)
   if here.first_where(part => part.is_whole) is some(part) { return part.width }
   if not placed.any(part => part.path.size > path.size and part.path.starts_with(path)) {
@@ -67,31 +82,63 @@ pub fn placed_by_pins(root: Value, paths: [List<Size>], budget: Int) -> List<Pla
   small = paths.map(path => whole(root, path)).filter(part => part.width < 100)
   var placed: List<Placed> = if width_with(root, small) <= budget { small } else { [] }
   for part in small {
-    if width_with(root, placed + [part]) <= budget { placed.push(part) }
+    trial = with_shortest(root, placed, part.path, budget) + [part]
+    if width_with(root, trial) <= budget { placed = trial }
   }
 
   for path in paths {
-    var trial = copy placed
-    if full_width(root, path) >= 100 {
-      for depth in 0..path.size {
-        if small_child(root, trial, path[..depth], budget) is some(child) { trial.push(child) }
-      }
-    }
-
-    trial.push(shortest(root, path, leaf_width: 16))
+    trial = with_shortest(root, placed, path, budget)
     if width_with(root, trial) <= budget { placed = trial }
   }
 
   placed
 }
 
-fn small_child(root: Value, placed: [Placed], branch: [Size], budget: Int) -> Placed? {
+// Adds a part in its shortest form, with as few of the new keys on the way shortened as it needs.
+fn with_shortest(root: Value, placed: [Placed], path: [Size], budget: Int) -> List<Placed> {
+  plain = with_keys(root, placed, path, short_keys: [], budget)
+  if width_with(root, plain) <= budget { return plain }
+
+  short_keys = List
+    .filled_by(path.size, depth => short_key(path[..depth + 1]))
+    .filter(key => key_saving(root, key.path) > 0)
+    .filter(key => not placed.any(part => part.path.starts_with(key.path)))
+  var trial = with_keys(root, placed, path, short_keys, budget)
+  for key in short_keys {
+    restored = trial.filter(part => part != key)
+    if width_with(root, restored) <= budget { trial = restored }
+  }
+
+  trial
+}
+
+fn with_keys(
+  root: Value,
+  placed: [Placed],
+  path: [Size],
+  short_keys: [Placed],
+  budget: Int,
+) -> List<Placed> {
+  var trial = copy placed
+  for depth in 0..path.size {
+    if full_width(root, path) >= 100 {
+      trial.extend(small_child(root, trial, path[..depth], budget))
+    }
+
+    trial.extend(short_keys.filter(key => key.path.size == depth + 1))
+  }
+
+  trial + [shortest(root, path, leaf_width: 16)]
+}
+
+// Returns the child, if there is one, and an entry for its key if that's short.
+fn small_child(root: Value, placed: [Placed], branch: [Size], budget: Int) -> List<Placed> {
   count = reader.children_of(value_at(root, branch)).size
   children = List.filled_by(count, index => whole(root, branch + [Size(index)]))
   if children.any(
     child => child.width < 100 and placed.any(part => part.path.starts_with(child.path))
   ) {
-    return none
+    return []
   }
 
   // What's left if everything but the branch's children is paid for.
@@ -108,16 +155,28 @@ fn small_child(root: Value, placed: [Placed], branch: [Size], budget: Int) -> Pl
   small = inward.map(index => children[index]).filter(child => child.width < 100)
   for child in small {
     if child.width <= max(24, room / 3) and width_with(root, placed + [child]) <= budget {
-      return child
+      return [child]
     }
   }
 
   fitting = small.filter(
-    child => width_with(root, placed + [shortest(root, child.path, leaf_width: 0)]) <= budget
+    child => stub_width(root, placed, child.path) - key_saving(root, child.path) <= budget
   )
   ends = fitting.filter(child => child == children[0] or child == children[count - 1])
-  chosen = try (ends.min_by(child => child.width) else fitting.first())
+  chosen = ends.min_by(child => child.width) else fitting.first() else return []
+  keys: List<Placed> = if stub_width(root, placed, chosen.path) <= budget {
+    []
+  } else {
+    [short_key(chosen.path)]
+  }
+
   cut = shortest(root, chosen.path, leaf_width: 16)
-  excess = width_with(root, placed + [cut]) - budget
-  if excess > 0 { Placed { ..cut, width: cut.width - excess, is_whole: false } } else { cut }
+  excess = width_with(root, placed + keys + [cut]) - budget
+  keys
+    + [if excess > 0 { Placed { ..cut, width: cut.width - excess, is_whole: false } } else { cut }]
+}
+
+// The width of the preview if a part is added that's cut as far as it can be.
+fn stub_width(root: Value, placed: [Placed], path: [Size]) -> Int {
+  width_with(root, placed + [shortest(root, path, leaf_width: 0)])
 }

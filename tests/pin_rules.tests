@@ -1,4 +1,4 @@
-// Rules 1 to 5, 8 and 9 in NOTES.md, on generated values with generated pins.
+// Rules 1 to 5 and 8 to 10 in NOTES.md, on generated values with generated pins.
 
 import previews { Omission, Pin, PinReport, Preview, Step, expand, preview, preview_at }
 import ../src/samples { Value, describe }
@@ -12,21 +12,37 @@ type Form = from_start | from_end | by_key
 // Each choice picks one of a branch's children, so that every pin leads somewhere.
 type Choices = List<(u8, Form)> where it.size <= 3
 type PinRecipes = List<Choices> where it.size <= 4
-type Fields = List<(u8, Recipe)> where it.size <= 6
+type Fields = List<(u8, Length, Recipe)> where it.size <= 6
 
 // A generated value is seldom large, so these have a huge field at each of two levels.
-data Sample { outer: Fields, inner: Fields, places: (u8, u8, u8), is_list: (Bool, Bool) }
+data Sample {
+  outer: Fields,
+  inner: Fields,
+  places: (u8, u8, u8),
+  is_list: (Bool, Bool),
+  keys: (Length, Length, Length),
+}
+
+table Length | padding: Size {
+  short      | 0
+  long       | 45
+  huge       | 120
+}
+
+fn Length.key(self, start: Str) -> Text { start + "_".repeat(@padding) }
 
 fn Sample.value(self) -> Value {
   var inner = fields_of(@inner), outer = fields_of(@outer)
-  inner.insert(@places.0 % (inner.size + 1), ("rows", samples.numbers(40)))
-  outer.insert(@places.1 % (outer.size + 1), ("in", branch_of(inner, @is_list.0)))
-  outer.insert(@places.2 % (outer.size + 1), ("body", :string("x".repeat(150))))
+  inner.insert(@places.0 % (inner.size + 1), (@keys.0.key("rows"), samples.numbers(40)))
+  outer.insert(@places.1 % (outer.size + 1), (@keys.1.key("in"), branch_of(inner, @is_list.0)))
+  outer.insert(@places.2 % (outer.size + 1), (@keys.2.key("body"), :string("x".repeat(150))))
   branch_of(outer, @is_list.1)
 }
 
 fn fields_of(fields: Fields) -> List<(Text, Value)> {
-  fields.map(((size, recipe)) => ("k".repeat(size % 6), recipes.value_of(recipe)))
+  fields.map(
+    ((size, length, recipe)) => (length.key("k".repeat(size % 6)), recipes.value_of(recipe))
+  )
 }
 
 fn branch_of(fields: [(Text, Value)], is_list: Bool) -> Value {
@@ -97,8 +113,10 @@ test "small pins that fit together are all whole" (sample: Sample, wanted: PinRe
   small = case.paths.map(path => pin_model.whole(case.value, path)).filter(part => part.width < 100)
   least = pin_model.width_with(case.value, small)
   for extra in [0, 1, 2, 3] + budgets(offset) {
-    parts = reader.parts_in(case.shown_in(least + extra).text, case.value)
+    shown = case.shown_in(least + extra)
+    parts = reader.parts_in(shown.text, case.value)
     for part in small {
+      expect not shown.omissions.any(gap => gap.unit is :key and part.path.starts_with(gap.path))
       expect parts.get(part.path) == reader.in_full(value_at(case.value, part.path))
     }
   }
@@ -108,8 +126,18 @@ test "all that a plain model places is shown" (sample: Sample, wanted: PinRecipe
   set_time_limit(120s)
   case = pinned(sample, wanted)
   for budget in budgets(offset) {
-    parts = reader.parts_in(case.shown_in(budget).text, case.value)
-    for part in pin_model.placed_by_pins(case.value, case.paths, budget) {
+    shown = case.shown_in(budget)
+    parts = reader.parts_in(shown.text, case.value)
+    placed = pin_model.placed_by_pins(case.value, case.paths, budget)
+
+    // On the way to what's placed, no key is short but those that the model shortens.
+    for omission in shown.omissions {
+      if omission.unit is :key and placed.any(part => part.path.starts_with(omission.path)) {
+        expect placed.any(part => part.is_key_short and part.path == omission.path)
+      }
+    }
+
+    for part in placed {
       expect parts.has(part.path)
       if part.is_whole {
         expect parts[part.path] == reader.in_full(value_at(case.value, part.path))
@@ -134,7 +162,17 @@ test "a huge field is never alone in room that a small sibling could have used" 
       count = reader.children_of(branch).size
       shown = List.filled_by(count, i => Size(i)).filter(index => parts.has(path + [index]))
       [only] = shown else continue
-      if pin_model.full_width(branch, [only]) < 100 { continue }
+      width = pin_model.full_width(branch, [only])
+      if width < 100 { continue }
+
+      // A long key can make a field that's over 100 characters, but isn't huge in so large a room.
+      label = reader.children_of(branch)[only].0
+      if reader.key_saving(branch, only) > 0
+          and text.contains(label)
+          and width < text.char_count() {
+        continue
+      }
+
       for index in 0..count {
         if 8 <= index < count - 8 or pin_model.full_width(branch, [index]) >= 100 { continue }
         sibling = pin_model.shortest(branch, [index], leaf_width: 0)

@@ -185,6 +185,14 @@ pub fn key_of(branch: Value, index: Size) -> List<Char> {
   if branch is :record(fields) { fields[index].0.char_list() } else { [] }
 }
 
+// How much narrower a child is with its key's short form, or 0 if it has none that's narrower.
+pub fn key_saving(branch: Value, index: Size) -> Int {
+  key = key_of(branch, index)
+  if key.size <= 40 { return 0 }
+  short = "{written(key[..12], true)}…{key.size - 24}…{written(key.last_items(12), true)}"
+  max(written_name(Text.from_chars(key)).char_count() - short.char_count(), 0)
+}
+
 pub fn brackets_of(value: Value) -> (Text, Text) {
   match value {
     :tuple("", _) => ("(", ")")
