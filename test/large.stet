@@ -2,7 +2,7 @@
 // It fails if a preview is too long, wastes most of its room, or looks at too much of its value.
 import previews { Shape, View }
 
-type Sample = wide | deep | linked | branching | map | matrix | long_text
+type Sample = wide | deep | linked | branching | map | long_keys | deep_keys | matrix | long_text
 
 // A node of an endless value is just its depth.
 fn describe(sample: Sample, text: Str, depth: Int, view: View) -> Shape<Int> {
@@ -16,6 +16,8 @@ fn describe(sample: Sample, text: Str, depth: Int, view: View) -> Shape<Int> {
     }
     :branching => view.tuple(2, _ => depth + 1)
     :map if depth == 0 => view.record(1 << 40, i => ("key{i}", 1))
+    :long_keys if depth == 0 => view.record(1 << 40, i => ("{i}".pad_start(200, 'k'), 1))
+    :deep_keys => view.record(1, _ => ("k".repeat(2000), depth + 1))
     :matrix if depth < 2 => view.list(1 << 30, _ => depth + 1)
     :long_text => view.string(text)
     else => view.atom("{depth}")

@@ -9,6 +9,8 @@ table Sample  | is_whole: Bool {
   last_keys   | true
   deep_small  | true
   deep_huge   | false
+  long_keys   | true
+  deep_keys   | true
 }
 
 const leaf = -1
@@ -22,6 +24,8 @@ fn describe(sample: Sample, depth: Int, view: View) -> Shape<Int> {
     :small_items => view.list(1 << 56, _ => leaf)
     :huge_items => view.list(1 << 56, _ => if depth == 0 { 1 } else { leaf })
     :last_keys => view.record(1 << 40, i => ("key{i}", leaf))
+    :long_keys => view.record(1 << 40, i => ("{i}".pad_start(200, 'k'), leaf))
+    :deep_keys => view.record(2, i => ("k".repeat(120), if i == 0 { leaf } else { depth + 1 }))
     :deep_small | :deep_huge => {
       view.record(2, i => if i == 0 { ("value", leaf) } else { ("next", depth + 1) })
     }
@@ -37,6 +41,8 @@ fn pins_of(sample: Sample, count: Size) -> List<Pin> {
     :last_keys => List.filled_by(count / 10, i => Pin.filled(1, :key("key{999 - i % 1000}")))
     :deep_small => [route + [Step.key("value")]]
     :deep_huge => [route]
+    :long_keys => List.filled_by(count / 5, i => Pin.filled(1, :position(i << 20)))
+    :deep_keys => [Pin.filled(count, :position(1)) + [Step.position(0)]]
   }
 }
 
