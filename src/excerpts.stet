@@ -127,6 +127,25 @@ pub fn stub_width(text: Str, is_quoted: Bool) -> Size {
   }
 }
 
+// Returns `count` of a text's characters, starting at `first`.
+pub fn characters(text: Str, first: Size, count: Size) -> Str {
+  from text
+  require first + count <= text.char_count()
+
+  claim result.char_list() == text.char_list()[first..first + count]
+
+  start = text.first_chars(first).size
+  part = text[start..].first_chars(count)
+  proof {
+    utf8_chars_cut(text, start)
+    utf8_chars_cut(text[start..], part.size)
+  }
+
+  prove text.char_list()
+    == text[..start].char_list() + part.char_list() + text[start..][part.size..].char_list()
+  part
+}
+
 fn take_first(edit text: Str) -> Char? {
   claim if result is some(c) { (old text).char_list() == [c] + text.char_list() }
 

@@ -118,13 +118,31 @@ pub fn preview_key<T: Copy, E>(
   pins: [Pin],
   describe: fn(take T, View) -> Shape<T> fails E,
 ) -> Preview? fails E {
+  claim if succeeds and result is some(shown) { shown.text.char_count() <= budget }
+  claim if succeeds and result is some(shown) { is_balanced(shown.text) }
+  claim if succeeds and result is some(shown) {
+    drafts.are_marked(shown.text, shown.omissions, budget)
+  }
+
+  claim if succeeds and result is some(shown) {
+    shown.pins.size == pins.size and every report in shown.pins { report is :absent }
+  }
+
+  claim if succeeds and result is some(shown) {
+    is_of_key(shown, omission, model.key_at(root, omission.path, describe), budget)
+  }
+
   Omission { path, first, count, .. } = omission
   key = (try part_at(root, path, describe)).key
   if first + count > key.char_count() { return none }
-  hidden = key[key.first_chars(first).size..].first_chars(count)
+  hidden = excerpts.characters(key, first, count)
+  excerpt = excerpts.excerpt(hidden, is_quoted: true, budget)
+  proof if excerpt is some(shown) {
+    excerpts.excerpt_is_balanced(shown, hidden.char_list(), true)
+  }
 
   var draft = Draft.new(budget)
-  match excerpts.excerpt(hidden, is_quoted: true, budget) {
+  match excerpt {
     some(:whole(text)) => draft.write(text)
     some(:cut(cut)) => {
       draft.write(cut.head)
@@ -138,6 +156,32 @@ pub fn preview_key<T: Copy, E>(
   }
 
   Preview { ..draft.finish(), pins: List.filled(pins.size, PinReport.absent) }
+}
+
+// It has all of the characters that `outer` hides, if they fit. Otherwise its one omission is of
+// just those that it leaves out.
+spec fn is_of_key(shown: Preview, outer: Omission, key: [Char], budget: Int) -> Bool {
+  if outer.first + outer.count > key.size { return false }
+  hidden = key[outer.first..outer.first + outer.count]
+  if spelling.spelled_width(hidden, true) <= budget {
+    return shown.text == spelling.spelled(hidden, true) and shown.omissions.is_empty()
+  }
+
+  [inner] = shown.omissions else return false
+  (first, end) = (inner.first - outer.first, inner.first - outer.first + inner.count)
+  inner.path == outer.path
+    and inner.unit is :key
+    and if 0 < first < end < hidden.size {
+      shown.text
+        == spelling.spelled(hidden[..first], true)
+          + spelling.marker_bytes(inner.count)
+          + spelling.spelled(hidden[end..], true)
+    } else {
+      first == 0
+        and end == hidden.size
+        and inner.marker_start == 0
+        and inner.marker_end == shown.text.size
+    }
 }
 
 // Returns none if the path leads nowhere.

@@ -1,5 +1,6 @@
 // The short form of a long key, for a field that doesn't fit with its key whole.
 
+import ./balance { is_balanced }
 import ./excerpts { Cut, Excerpt }
 import ./spelling
 
@@ -16,13 +17,19 @@ pub type KeyForm = whole | short
 pub fn short_form(key: Str) -> Cut? {
   claim (result is not none) == (key.char_count() > 40)
   claim if result is some(cut) { is_short_form(cut, key.char_list()) }
+  claim if result is some(cut) { is_balanced(cut.head) and is_balanced(cut.tail) }
 
   if key.size <= longest_uncut { return none }
   count = key.char_count()
   if count <= longest_uncut { return none }
 
-  head = key.first_chars(end_size)
-  tail = key[key.first_chars(count - end_size).size..]
+  head = excerpts.characters(key, 0, end_size)
+  tail = excerpts.characters(key, count - end_size, end_size)
+  proof {
+    spelling.spelled_is_balanced(head.char_list(), true)
+    spelling.spelled_is_balanced(tail.char_list(), true)
+  }
+
   Cut {
     head: spelling.spell(head, is_quoted: true),
     first_hidden: end_size,

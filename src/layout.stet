@@ -480,18 +480,21 @@ fn narrowest<T: Copy, E>(
     if turn >= 2 and best is some(choice) and choice.width < cap { break }
     index = inward(turn, row.child_count)
     room = Size.of(row.room_for(index)) else continue
-    least = need_of(edit tree, id, index, 0, describe).least
+    var least = need_of(edit tree, id, index, 0, describe).least
     child_id = tree.child(id, index, describe)
     stub = min(least, tree.nodes[child_id].stub_width())
+    if stub - tree.nodes[child_id].key_saving() > room { continue }
+
     key: KeyForm = if stub <= room { :whole } else { :short }
-    saving = if key is :short { tree.nodes[child_id].key_saving() } else { 0 }
-    if stub - saving > room { continue }
+    if key is :short {
+      least = short_need_of(edit tree, id, index, 0, describe).least
+    }
 
     // A short key mustn't let a huge field take the place of a sibling that isn't.
     var width = need_of(edit tree, id, index, cap, describe).most
     if key is :short and width >= huge_width { width = cap }
     if best is some(choice) and choice.width <= width { continue }
-    best = Choice { index, width, room: min(least - saving, room), key }
+    best = Choice { index, width, room: min(least, room), key }
   }
 
   best
@@ -578,11 +581,14 @@ fn show_shortest<T: Copy, E>(
   claim row.keeps(old row)
 
   least = need_of(edit tree, id, index, 0, describe).least
-  saving = key_saving(edit tree, id, index, describe)
+  child_id = tree.child(id, index, describe)
+  has_short_form = tree.nodes[child_id].key_saving() > 0
 
   // A long key keeps the form that it was placed in.
-  if saving > 0 and row.width_of(index) > 0 { return }
-  if not row.show(index, least) and saving > 0 { _ = row.show(index, least - saving, :short) }
+  if has_short_form and row.width_of(index) > 0 { return }
+  if not row.show(index, least) and has_short_form {
+    _ = row.show(index, short_need_of(edit tree, id, index, 0, describe).least, :short)
+  }
 }
 
 // A list's items are alike, so a few that can be read say more than many stubs. Each end grows
@@ -694,33 +700,20 @@ fn wanted_widths<T: Copy, E>(
 ) -> List<Width> fails E {
   require id < tree.nodes.size
 
-  proved require row.child_count == tree.nodes[id].child_count()
+  proved require row.child_count == tree.nodes[id].child_count() and cap <= 2 * row.room + 1
   claim tree.keeps(old tree)
   claim tree.stays_true(old tree, describe)
   claim if succeeds { result.size == row.pieces.size }
 
   row.pieces.map(piece => {
     if piece.is_gap { return piece.width }
-    saving = if piece.key is :short { key_saving(edit tree, id, piece.first, describe) } else { 0 }
-    max(piece.width, need_of(edit tree, id, piece.first, cap + saving, describe).most - saving)
+    need = match piece.key {
+      :whole => need_of(edit tree, id, piece.first, cap, describe)
+      :short => short_need_of(edit tree, id, piece.first, cap, describe)
+    }
+
+    max(piece.width, need.most)
   })
-}
-
-// How much narrower a child is with its key's short form.
-fn key_saving<T: Copy, E>(
-  edit tree: Outline<T>,
-  id: NodeId,
-  index: Size,
-  describe: fn(take T, View) -> Shape<T> fails E,
-) -> Size fails E {
-  require id < tree.nodes.size
-
-  proved require index < tree.nodes[id].child_count()
-  claim tree.keeps(old tree)
-  claim tree.stays_true(old tree, describe)
-
-  child_id = tree.child(id, index, describe)
-  tree.nodes[child_id].key_saving()
 }
 
 // Measures a child. Its `most` is its width in full, or `cap` if that's less, but is never under
@@ -755,6 +748,27 @@ fn need_of<T: Copy, E>(
   width = tree.width(child_id, max(cap, floor), describe)
   least = min(width, floor)
   Need { least, most: max(least, min(width, cap)) }
+}
+
+// Measures a child as `need_of` does, but with its key's short form.
+fn short_need_of<T: Copy, E>(
+  edit tree: Outline<T>,
+  id: NodeId,
+  index: Size,
+  cap: Width,
+  describe: fn(take T, View) -> Shape<T> fails E,
+) -> Need fails E {
+  require id < tree.nodes.size
+
+  proved require index < tree.nodes[id].child_count() and cap <= 3 << 56
+  claim tree.keeps(old tree)
+  claim tree.stays_true(old tree, describe)
+
+  child_id = tree.child(id, index, describe)
+  saving = tree.nodes[child_id].key_saving()
+  floor = narrowest_cut(tree.nodes[child_id]) - saving
+  width = tree.width(child_id, max(cap, floor) + saving, describe) - saving
+  Need { least: min(width, floor), most: width }
 }
 
 // The shortest form that a node is cut to beside a sibling.

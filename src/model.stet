@@ -32,6 +32,15 @@ pub spec fn label_at<T: Copy, E>(
   if part_at(root, path, describe) is some(found) { found.label.bytes } else { [] }
 }
 
+// A field's key, as it was given.
+pub spec fn key_at<T: Copy, E>(
+  root: T,
+  path: [Int],
+  describe: fn(take T, View) -> Shape<T> fails E,
+) -> [Char] {
+  if part_at(root, path, describe) is some(found) { found.key.char_list() } else { [] }
+}
+
 pub spec fn sketch_at<T: Copy, E>(
   root: T,
   path: [Int],
@@ -119,8 +128,8 @@ pub spec fn hidden<T: Copy, E>(
 }
 
 // A preview with each marker replaced by what its omission says that it hides. In a cut string, the
-// two quotes that touch the marker go too. It's none if an omission names something that isn't
-// there.
+// two quotes that touch the marker go too, and all of a key's short form is replaced by the key.
+// It's none if an omission names something that isn't there.
 pub spec fn restored<T: Copy, E>(
   text: [u8],
   omissions: [Omission],
@@ -130,6 +139,12 @@ pub spec fn restored<T: Copy, E>(
   opaque
 
   last = omissions.last() else return text
+  if last.unit is :key {
+    (start, end) = try short_key_span(text, last, key_at(root, last.path, describe))
+    before = try restored(text[..start], omissions[..omissions.size - 1], root, describe)
+    return before + label_at(root, last.path, describe) + text[end..]
+  }
+
   quote = Int(
     last.unit is :characters
       and sketch_at(root, last.path, describe) is :leaf(letters)
@@ -141,6 +156,27 @@ pub spec fn restored<T: Copy, E>(
   before = try restored(text[..start], omissions[..omissions.size - 1], root, describe)
   middle = try hidden(root, last.path, last.unit, last.first, last.first + last.count, describe)
   before + middle + text[end..]
+}
+
+// Where the short form around a marker starts and ends, with its colon and space. It's none unless
+// the key has more than 40 characters, the text has its first 12 and its last 12, and the omission
+// counts those between.
+pub spec fn short_key_span(text: [u8], omission: Omission, key: [Char]) -> (Int, Int)? {
+  claim if result is some((start, end)) { 0 <= start <= end <= text.size }
+
+  if not (key.size > 40 and omission.first == 12 and omission.count == key.size - 24) {
+    return none
+  }
+
+  head = spelling.spelled(key[..12], is_quoted: true)
+  tail = spelling.spelled(key[key.size - 12..], is_quoted: true) + ": ".bytes
+  (start, end) = (omission.marker_start - head.size, omission.marker_end + tail.size)
+  if not (0 <= start and omission.marker_start <= omission.marker_end and end <= text.size) {
+    return none
+  }
+
+  is_there = text[start..omission.marker_start] == head and text[omission.marker_end..end] == tail
+  if is_there { (start, end) } else { none }
 }
 
 // One of a branch's first 8 or last 8 children `fits_as_small`. `margin` children at each end are
@@ -366,7 +402,7 @@ pub spec fn has_true_reports(shown: Preview) -> Bool {
 pub spec fn is_true_report(report: PinReport, omissions: [Omission]) -> Bool {
   path = reported_path(report) else return true
   is_hidden = any omission in omissions { covers(omission, path) }
-  has_gap = any omission in omissions { lies_within(omission.path, path) }
+  has_gap = any omission in omissions { is_inside(omission, path) }
   match report {
     :whole(_) => not is_hidden and not has_gap
     :cut(_) => not is_hidden and has_gap
@@ -374,11 +410,17 @@ pub spec fn is_true_report(report: PinReport, omissions: [Omission]) -> Bool {
   }
 }
 
+// A part's own key isn't inside it.
+spec fn is_inside(omission: Omission, path: [Int]) -> Bool {
+  lies_within(omission.path, path) and not (omission.unit is :key and omission.path == path)
+}
+
 // The omission hides the whole of the part at `path`. That's so if the part lies within one of the
 // children that it counts, or within a value that's nothing but its marker.
 spec fn covers(omission: Omission, path: [Int]) -> Bool {
   depth = omission.path.size
   lies_within(path, omission.path)
+    and omission.unit is not :key
     and (omission.unit is :value
       or omission.marker_start == 0
       or (depth < path.size and 0 <= path[depth] - omission.first < omission.count))

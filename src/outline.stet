@@ -7,7 +7,7 @@
 part proofs/outline
 
 import ./balance { is_balanced }
-import ./excerpts { Cut, Excerpt }
+import ./excerpts { Cut }
 import ./keys { KeyForm }
 import ./model
 import ./rows { separator }
@@ -42,6 +42,8 @@ pub type Node<T> {
   is_measured: Bool,
 }
   claim is_balanced(@label) and @summary.is_balanced()
+  claim @label.char_count() <= @width
+  claim if @short_key is some(cut) { is_balanced(cut.value.head) and is_balanced(cut.value.tail) }
 
 pub type Outline<T> {
   pub readonly budget: Size,
@@ -78,6 +80,7 @@ pub spec fn Node.is_true<T: Copy, E>(
   model.part_at(whole, @path, describe) is some(found)
     and found.label == @label
     and identical(found.value, @value)
+    and (if @short_key is some(cut) { keys.is_short_form(cut.value, found.key.char_list()) })
     and view.sketch_of(@value, describe) == @summary.sketch()
     and @width <= model.full_width(whole, @path, describe)
     and if @is_measured {
@@ -99,7 +102,9 @@ pub spec fn Outline.keeps(self, before: Outline<T>) -> Bool {
     and @budget == before.budget
     and @nodes.size >= before.nodes.size
     and every id, node in before.nodes {
-      @nodes[id].path == node.path and identical(@nodes[id].summary, node.summary)
+      @nodes[id].path == node.path
+        and @nodes[id].label == node.label
+        and identical(@nodes[id].summary, node.summary)
     }
 }
 
@@ -162,6 +167,8 @@ pub fn Node.label_width(self, key: KeyForm) -> Width {
 // How much narrower a node is with its key's short form. It's 0 if the key has none, or if escapes
 // make that no narrower.
 pub fn Node.key_saving(self) -> Size {
+  claim result <= @label.char_count()
+
   if @short_key is none { 0 } else { max(@label_width(:whole) - @label_width(:short), 0) }
 }
 
@@ -222,6 +229,8 @@ pub fn Outline.width<T: Copy, E>(
 
   claim @keeps(old self)
   claim @stays_true(old self, describe)
+
+  claim if succeeds { result >= min(@nodes[id].label.char_count(), cap) }
 
   spec exact = min(model.full_width(old @whole, (old @nodes)[id].path, describe), cap)
   claim if succeeds and (old self).is_true(describe) { is_exact_up_to(@budget, result, exact) }
@@ -285,7 +294,7 @@ fn Outline.measure<T: Copy, E>(
     invariant @keeps(old self)
     invariant @stays_true(old self, describe)
     invariant every open in visits { open.id < @nodes.size and open.path == @nodes[open.id].path }
-    invariant every open in visits { open.start <= total }
+    invariant every open in visits { open.start + @nodes[open.id].label.char_count() <= total }
     invariant if visits.first() is some(first) {
       first.id == id and first.start == 0
     } else {

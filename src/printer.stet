@@ -6,7 +6,7 @@ part proofs/printer
 
 import ./balance { is_balanced }
 import ./drafts { Draft, Gap, Omission, Preview, are_marked, value_gap }
-import ./excerpts { Excerpt }
+import ./excerpts { Cut, Excerpt }
 import ./keys { KeyForm }
 import ./layout
 import ./model { Kept }
@@ -234,6 +234,7 @@ fn open<T: Copy, E>(
   claim if succeeds
       and (old tree).is_true(describe)
       and id == outline.root
+      and key is :whole
       and plan.is_empty()
       and layout.huge_width <= tree.budget
       and (old draft.omissions).is_empty() {
@@ -242,6 +243,7 @@ fn open<T: Copy, E>(
 
   claim if succeeds
       and (old tree).is_true(describe)
+      and key is :whole
       and is_roomy(:open(id, room, key), old tree, describe) {
     draft.omissions == old draft.omissions and are_roomy(result.jobs, tree, describe)
   }
@@ -284,7 +286,10 @@ fn open_leaf<T: Copy, E>(
     stays_in_place(:open(id, room, key), old draft, draft, started.jobs, tree)
   }
 
-  claim if succeeds and tree.is_true(describe) and is_roomy(:open(id, room, key), tree, describe) {
+  claim if succeeds
+      and tree.is_true(describe)
+      and key is :whole
+      and is_roomy(:open(id, room, key), tree, describe) {
     draft.omissions == old draft.omissions
       and result is some(started)
       and are_roomy(started.jobs, tree, describe)
@@ -294,7 +299,8 @@ fn open_leaf<T: Copy, E>(
   proof model.width_adds_up(tree.whole, node.path, describe)
   label_width = node.label_width(key)
   excerpt = try view.excerpt_of(node.value, try Size.of(room - label_width), describe)
-  write_label(tree, edit draft, id, key)
+  write_label(tree, edit draft, id, key, describe)
+  spec labeled = draft
   match excerpt {
     :whole(text) => draft.write(text)
     :cut(cut) => {
@@ -305,7 +311,8 @@ fn open_leaf<T: Copy, E>(
     }
   }
 
-  proof excerpt_is_restored(old draft, draft, excerpt, tree.whole, node.path, describe)
+  proof excerpt_is_restored(labeled, draft, excerpt, tree.whole, node.path, describe)
+  proof unfold model.in_full(tree.whole, node.path, describe)
   Started { written: label_width + excerpt.char_count() }
 }
 
@@ -335,6 +342,7 @@ fn open_branch<T: Copy, E>(
   claim if succeeds
       and (old tree).is_true(describe)
       and id == outline.root
+      and key is :whole
       and plan.is_empty()
       and layout.huge_width <= tree.budget
       and (old draft.omissions).is_empty() {
@@ -353,6 +361,7 @@ fn open_branch<T: Copy, E>(
 
   claim if succeeds
       and (old tree).is_true(describe)
+      and key is :whole
       and is_roomy(:open(id, room, key), old tree, describe) {
     draft.omissions == old draft.omissions
       and result is some(started)
@@ -372,14 +381,29 @@ fn open_branch<T: Copy, E>(
   }
 
   jobs.push(:close(branch.kind))
-  write_label(tree, edit draft, id, key)
+  write_label(tree, edit draft, id, key, describe)
+  spec labeled = draft
   draft.open(branch)
-  proof branch_is_restored(id, room, old draft, draft, inner, branch, tree, describe)
+  proof branch_is_restored(id, room, key, old draft, labeled, draft, inner, branch, tree, describe)
   Started { written: label_width + branch.opening.char_count(), jobs }
 }
 
-fn write_label<T>(tree: Outline<T>, edit draft: Draft, id: NodeId, key: KeyForm) {
+// `describe` is only for the claims.
+fn write_label<T: Copy, E>(
+  tree: Outline<T>,
+  edit draft: Draft,
+  id: NodeId,
+  key: KeyForm,
+  describe: fn(take T, View) -> Shape<T> fails E,
+) {
   require id < tree.nodes.size
+
+  spec path = tree.nodes[id].path
+  claim draft.budget == old draft.budget and draft.closers == old draft.closers
+  claim draft.text.char_count() == (old draft.text).char_count() + tree.nodes[id].label_width(key)
+  claim draft.omissions == old draft.omissions
+    or (key is :short and has_key_gap(old draft, draft, path))
+  claim if tree.is_true(describe) { has_label(old draft, draft, tree.whole, path, describe) }
 
   node = tree.nodes[id]
   if key is :short and node.short_key is some(short) {
@@ -388,7 +412,9 @@ fn write_label<T>(tree: Outline<T>, edit draft: Draft, id: NodeId, key: KeyForm)
     draft.mark(tree.path(id), Gap { unit: :key, first: cut.first_hidden, count: cut.hidden_count })
     draft.write(cut.tail)
     draft.write(": ")
+    proof short_key_is_restored(old draft, draft, cut, tree.whole, path, describe)
   } else {
+    proof model.restores_more(draft.text, node.label, draft.omissions, tree.whole, describe)
     draft.write(node.label)
   }
 }

@@ -284,25 +284,66 @@ proof fn one_more_piece<T: Copy, E>(
   if first > 0 { model.items_join(tree.whole, path, first, end, describe) }
 }
 
-// The draft has gained a label and an excerpt, and the excerpt's omission if it's cut.
-spec fn has_excerpt(
+// What the draft has gained means just the label of the part at `path`.
+spec fn has_label<T: Copy, E>(
   before: Draft,
   after: Draft,
-  label: [u8],
-  excerpt: Excerpt,
+  root: T,
   path: [Int],
+  describe: fn(take T, View) -> Shape<T> fails E,
 ) -> Bool {
+  if model.restored(before.text, before.omissions, root, describe) is some(done) {
+    model.restored(after.text, after.omissions, root, describe)
+      == done + model.label_at(root, path, describe)
+  }
+}
+
+// The draft has gained one omission, which is of the key at `path`.
+spec fn has_key_gap(before: Draft, after: Draft, path: [Int]) -> Bool {
+  after.omissions.last() is some(last)
+    and after.omissions == before.omissions + [last]
+    and last.path == path
+    and last.unit is :key
+}
+
+proof fn short_key_is_restored<T: Copy, E>(
+  before: Draft,
+  after: Draft,
+  cut: Cut,
+  root: T,
+  path: [Int],
+  describe: fn(take T, View) -> Shape<T> fails E,
+) {
+  require has_key_gap(before, after, path)
+  require after.omissions.last() is some(last)
+    and after.text
+      == before.text + cut.head + spelling.marker_bytes(last.count) + cut.tail + ": ".bytes
+    and last.first == cut.first_hidden
+    and last.count == cut.hidden_count
+    and last.marker_start == before.text.size + cut.head.size
+    and last.marker_end == after.text.size - cut.tail.size - 2
+
+  spec key = model.key_at(root, path, describe)
+  claim if keys.is_short_form(cut, key) { has_label(before, after, root, path, describe) }
+
+  if keys.is_short_form(cut, key) and after.omissions.last() is some(last) {
+    prove model.short_key_span(after.text, last, key) == (before.text.size, after.text.size)
+    unfold model.restored(after.text, after.omissions, root, describe)
+  }
+}
+
+// The draft has gained an excerpt, and its omission if it's cut.
+spec fn has_excerpt(before: Draft, after: Draft, excerpt: Excerpt, path: [Int]) -> Bool {
   match excerpt {
-    :whole(text) => after.has_added(label + text, before)
+    :whole(text) => after.has_added(text, before)
     :cut(cut) => after.omissions.last() is some(last)
       and after.omissions == before.omissions + [last]
-      and after.text
-        == before.text + label + cut.head + spelling.marker_bytes(last.count) + cut.tail
+      and after.text == before.text + cut.head + spelling.marker_bytes(last.count) + cut.tail
       and last.path == path
       and last.unit is :characters
       and last.first == cut.first_hidden
       and last.count == cut.hidden_count
-      and last.marker_start == before.text.size + label.size + cut.head.size
+      and last.marker_start == before.text.size + cut.head.size
       and last.marker_end == after.text.size - cut.tail.size
   }
 }
@@ -315,18 +356,16 @@ proof fn excerpt_is_restored<T: Copy, E>(
   path: [Int],
   describe: fn(take T, View) -> Shape<T> fails E,
 ) {
-  spec label = model.label_at(root, path, describe)
-  claim if has_excerpt(before, after, label, excerpt, path)
+  claim if has_excerpt(before, after, excerpt, path)
       and model.sketch_at(root, path, describe) is :leaf(letters)
       and excerpt.is_of(letters.chars, letters.is_quoted)
       and model.restored(before.text, before.omissions, root, describe) is some(done) {
     model.restored(after.text, after.omissions, root, describe)
-      == done + model.in_full(root, path, describe)
+      == done + spelling.spelled(letters.chars, letters.is_quoted)
   }
 
-  unfold model.in_full(root, path, describe)
   if excerpt is :whole(text) {
-    model.restores_more(before.text, label + text, before.omissions, root, describe)
+    model.restores_more(before.text, text, before.omissions, root, describe)
   }
 
   if excerpt is :cut(cut)
@@ -334,7 +373,7 @@ proof fn excerpt_is_restored<T: Copy, E>(
       and excerpt.is_of(letters.chars, letters.is_quoted) {
     head = spelling.contents(letters.chars[..cut.first_hidden], letters.is_quoted)
     quote: [u8] = if letters.is_quoted { ['"'] } else { [] }
-    model.restores_more(before.text, label + quote + head, before.omissions, root, describe)
+    model.restores_more(before.text, quote + head, before.omissions, root, describe)
     spelling.contents_split(
       letters.chars,
       cut.first_hidden,
@@ -390,7 +429,7 @@ proof fn marker_is_restored<T: Copy, E>(
   describe: fn(take T, View) -> Shape<T> fails E,
 ) {
   require after.has_listed(path, gap, before), before.text.bytes.is_prefix_of(after.text)
-  claim if gap.unit is not :characters
+  claim if gap.unit is :items | :value
       and model.restored(before.text, before.omissions, root, describe) is some(done)
       and model.hidden(root, path, gap.unit, gap.first, gap.first + gap.count, describe)
         is some(more) {
@@ -401,7 +440,9 @@ proof fn marker_is_restored<T: Copy, E>(
 proof fn branch_is_restored<T: Copy, E>(
   id: NodeId,
   room: Width,
+  key: KeyForm,
   before: Draft,
+  labeled: Draft,
   after: Draft,
   jobs: [Job],
   branch: Branch,
@@ -411,12 +452,12 @@ proof fn branch_is_restored<T: Copy, E>(
   require id < tree.nodes.size
 
   spec path = tree.nodes[id].path
-  spec head = model.label_at(tree.whole, path, describe) + branch.opening
   claim if model.sketch_at(tree.whole, path, describe) == :branch(branch)
-      and after.has_added(head, before)
+      and has_label(before, labeled, tree.whole, path, describe)
+      and after.has_added(branch.opening, labeled)
       and mean_items(jobs, path, branch.count, tree, describe) {
     carries_out(
-      :open(id, room, :whole),
+      :open(id, room, key),
       before,
       after,
       jobs + [Job.close(branch.kind)],
@@ -425,7 +466,7 @@ proof fn branch_is_restored<T: Copy, E>(
     )
   }
 
-  model.restores_more(before.text, head, before.omissions, tree.whole, describe)
+  model.restores_more(labeled.text, branch.opening, labeled.omissions, tree.whole, describe)
   unfold model.in_full(tree.whole, path, describe)
   unfold completed(after, jobs + [Job.close(branch.kind)], tree, describe)
 }
