@@ -52,7 +52,8 @@ types of your own, as `Borrowed` does in previews.tests.
 Each also takes a list of `pins` (see Pins). It gives a `Preview`, with its `text`, its `omissions`
 and a report on each of its `pins`. An omission has:
 - `path`, the position of each child on the way from the root to the value that was cut
-- `unit`, which is `:items` or `:characters`, or `:value` if there was no room to open it at all
+- `unit`, which is `:items` or `:characters`, `:key` for characters of the value's key, or `:value`
+  if there was no room to open it at all
 - `first` and `count`, which say which of those are hidden
 - `marker_start` and `marker_end`, the byte offsets of its marker in the text, for a viewer to link
 
@@ -73,6 +74,31 @@ A preview is always one line. Quotes, backslashes, and characters that aren't sa
 escaped, as in `\"`, `\n` and `\u{1b}`. An atom, a key or a name is put in quotes if it's empty,
 starts or ends with a space, or has an unsafe character or one of `[]{}()",…`. So is a key or a name
 that has a colon. Characters are Unicode code points, and a budget can't be negative.
+
+## Long keys
+A key of more than 40 characters, counted as you gave it, has a short form: its first 12 and last 12,
+written as a cut string is. A field that doesn't fit with its key whole is shown with the short form,
+if it fits then, before any cut value gets spare room. A shorter key is never cut, and nor is a name.
+With `Value` and `describe` from above:
+
+```stet
+import scope/previews { Shape, View }
+
+fn main() {
+  url = "https://shop.example/api/v2/orders/checkout?coupon=WINTER&order="
+  hits = Value.record(List.filled_by(50, i => ("{url}{100 + i}", Value.number(200))))
+
+  shown = previews.preview<read Value>(hits, 45, describe)
+  Console.print(shown.text)  // {"https://shop"…43…"ER&order=100": 200, …49…}
+
+  if previews.expand<read Value>(hits, shown.omissions[0], 45, describe) is some(more) {
+    Console.print(more.text)  // ".example/api/v2/orders/checkout?coupon=WINT"
+  }
+}
+```
+
+The key's marker has an omission, with the unit `:key` and the field's path. Expanding it gives the
+hidden characters as a string.
 
 ## Pins
 Pin the parts that you need to see, most important first. With `Value` and `describe` from above:
@@ -114,7 +140,7 @@ root, and a pin only counts if its part lies wholly within what's being previewe
 
 | Report | The pinned part |
 |-|-|
-| `:whole(path)` | It's printed in full. |
+| `:whole(path)` | It's printed in full, though its own key may be short. |
 | `:cut(path)` | It's shown, but something inside it is hidden. |
 | `:hidden(path)` | None of it is shown. |
 | `:absent` | The pin doesn't count. |
@@ -132,7 +158,8 @@ keys, names and brackets on the way, and with each run of other children behind 
    others.
 4. What's still left is shared as below, and takes nothing from a pin.
 
-So a pin may push out a list's ends, or the usual small child.
+So a pin may push out a list's ends, or the usual small child. In steps 1 and 2, if a part's shortest
+form doesn't fit with the keys whole, its own key and those on the way are shortened as needed.
 
 ## How the room is shared
 Each level that doesn't fit is laid out before the one below it. One small child is placed first,
@@ -167,7 +194,8 @@ code is the same for other types. They hold with any pins, apart from the two th
 - Each omission points at a marker of its own, in order, which shows its count. A marker can only be
   blank for a `:value` omission, or if the whole budget is too small for it.
 - There's one report for each pin, and it agrees with the omissions. A part is `:hidden` just if an
-  omission covers it, and otherwise it's `:cut` just if there's an omission inside it.
+  omission covers it, and otherwise it's `:cut` just if there's an omission inside it. Its own key
+  isn't inside it.
 
 **If `describe` is steady,** which means that it says the same about a value each time, changes
 nothing and uses no ports. src/model.stet defines a value in full from its answers alone.
@@ -175,6 +203,8 @@ nothing and uses no ports. src/model.stet defines a value in full from its answe
 - Replacing each marker by what its omission names, through its path, `first` and `count`, gives the
   value in full. So the counts are exact, and nothing else is left out. A cut string keeps both of
   its ends. An endless value is compared to a depth of 2^56.
+- A key is only cut if it has more than 40 characters. The text then has just its first 12 and last
+  12, in quotes, and its omission counts those between. A name is never cut.
 - The path in a report is the one that its pin leads to. In `preview`, a pin is `:absent` just if it
   leads nowhere. Keys are compared as they're spelled, and the claim shares that code.
 - In a call without pins, if the root is a list whose first and last items are each under 100
@@ -190,7 +220,9 @@ nothing and uses no ports. src/model.stet defines a value in full from its answe
 
 These hold of `expand` and `preview_at` too, for the part that they print, if the part's
 description is steady. proved.stet shows that an ordinary `describe` is steady, and so are its
-parts, and that the model has its strings' characters and its lists' items.
+parts, and that the model has its strings' characters and its lists' items. The expansion of a key
+has a claim of its own: it has all of the hidden characters if they fit, and otherwise one omission,
+of just those that it leaves out.
 
 **No hang and no crash:**
 - Every call ends, for any `describe` that has no effects and returns. It needn't be steady. This is
@@ -209,9 +241,12 @@ need gets its part of that room, or enough to be printed in full. That this room
 is only tested.
 
 ## What's only tested
+- A key is only shortened if its field doesn't fit with the key whole, and a field is only hidden if
+  it doesn't fit with the short form either (tests/key_rules.tests, and the model for pins).
 - Pinned parts of under 100 characters that fit together are all whole. That, the order of the steps
   and the small child before a huge pin are tested against a plain model (tests/pin_model.tests).
 - A huge field isn't shown alone in room that a small sibling could have used, even if it's pinned.
+  An end that's narrower than the room may be (NOTES.md).
 - Cut pins share the room equally, and pins that don't count change nothing.
 - Which pins count in `expand` and `preview_at`. The claims would let those report any as `:absent`.
 - A key only matches the key that you gave, since no two are spelled alike.
@@ -227,5 +262,6 @@ is only tested.
 - Atoms, keys, names, and the children of records and tuples are the ones that you gave, with the
   right quotes and escapes. The model shares that code, so a separate reader in tests/ reads
   generated previews back.
+- The examples on this page run as shown, in a program that imports the package (test/readme.sh).
 - The work grows with the budget, for endless values and generated circular ones. No proof limits
   time or memory, so a huge budget on an endless value can use up either.
