@@ -141,8 +141,6 @@ pub fn characters(text: Str, first: Size, count: Size) -> Str {
     utf8_chars_cut(text[start..], part.size)
   }
 
-  prove text.char_list()
-    == text[..start].char_list() + part.char_list() + text[start..][part.size..].char_list()
   part
 }
 

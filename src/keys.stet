@@ -25,6 +25,8 @@ pub fn short_form(key: Str) -> Cut? {
 
   head = excerpts.characters(key, 0, end_size)
   tail = excerpts.characters(key, count - end_size, end_size)
+
+  // Each end has quotes of its own.
   proof {
     spelling.spelled_is_balanced(head.char_list(), true)
     spelling.spelled_is_balanced(tail.char_list(), true)

@@ -312,7 +312,6 @@ fn open_leaf<T: Copy, E>(
   }
 
   proof excerpt_is_restored(labeled, draft, excerpt, tree.whole, node.path, describe)
-  proof unfold model.in_full(tree.whole, node.path, describe)
   Started { written: label_width + excerpt.char_count() }
 }
 
@@ -443,10 +442,11 @@ fn row_jobs<T: Copy, E>(
   claim if succeeds { are_for(result, row.pieces, id, tree) }
 
   pieces = row.in_order()
+
+  // No piece reaches past the last child.
   proof rows.pieces_are_within(pieces)
   var jobs = List<Job>()
   for at, piece in pieces {
-    invariant tree.keeps(old tree) and are_about(jobs, tree.nodes.size)
     invariant tree.stays_true(old tree, describe)
     invariant total_width(jobs) == rows.joined_width(pieces[..at])
     invariant are_for(jobs, pieces, id, tree)
@@ -462,6 +462,8 @@ fn row_jobs<T: Copy, E>(
     }
 
     spec end = piece.first + piece.count
+
+    // The job stands for just the children that its piece covers.
     prove if (old tree).is_true(describe) {
       meaning_of(job, tree, describe)
         == model.items(tree.whole, node.path, piece.first, end, describe)

@@ -325,11 +325,6 @@ proof fn short_key_is_restored<T: Copy, E>(
 
   spec key = model.key_at(root, path, describe)
   claim if keys.is_short_form(cut, key) { has_label(before, after, root, path, describe) }
-
-  if keys.is_short_form(cut, key) and after.omissions.last() is some(last) {
-    prove model.short_key_span(after.text, last, key) == (before.text.size, after.text.size)
-    unfold model.restored(after.text, after.omissions, root, describe)
-  }
 }
 
 // The draft has gained an excerpt, and its omission if it's cut.
