@@ -238,7 +238,11 @@ pub fn Outline.width<T: Copy, E>(
   @measure_if_leaf(id, cap, describe)
 
   // Going twice as far as was asked also answers the questions that follow about its children.
-  if not @nodes[id].is_measured and @nodes[id].width < cap { @measure(id, 2 * cap, describe) }
+  // What a short key saves isn't doubled, or the work would grow with the key and not the budget.
+  if not @nodes[id].is_measured and @nodes[id].width < cap {
+    @measure(id, 2 * cap - @nodes[id].key_saving(), describe)
+  }
+
   min(@nodes[id].width, cap)
 }
 

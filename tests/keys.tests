@@ -1,6 +1,6 @@
 // The short form of a long key: when it's used, how it's written, and what its marker hides.
 
-import previews { Omission, Preview, expand, preview, preview_at }
+import previews { Omission, Pin, Preview, expand, preview, preview_at }
 import ../src/samples { Value, describe }
 import ./sharing { Setting, text_in }
 
@@ -155,4 +155,21 @@ test "a part of a key that the value doesn't have is refused" {
   )
 
   expect expanded(stale, 80) is none
+}
+
+// Previews a field whose value is an endless chain of pairs, and counts the calls of `describe`.
+fn calls_beside(key: Str, pins: [Pin]) -> Int {
+  var calls = 0
+  shown = preview(0, 80, (take depth, view) => {
+    calls += 1
+    if depth == 0 { view.record(1, _ => (key, 1)) } else { view.list(2, _ => depth + 1) }
+  }, pins)
+
+  expect shown.text.starts_with(`{"kkkkkkkkkkkk"…`)
+  calls
+}
+
+test "however long a key is, its value is only looked at as far as the budget calls for" {
+  pins: List<Pin> = each([], [[:position(0)]], [[:position(0), :position(1)]])
+  expect calls_beside("k".repeat(100_000), pins) <= 2 * calls_beside("k".repeat(100), pins)
 }
