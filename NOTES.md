@@ -1,8 +1,8 @@
 # Notes
 
 ## Open questions
-- **Is a shortened key an omission?** Yes, since every other marker has one (rule 4). Its unit is the
-  new `:key`, its path is the field's, and expanding it gives the key's hidden characters.
+- **Is a shortened key an omission?** Yes, since every other marker has one (rule 4). Its unit is
+  the new `:key`, its path is the field's, and expanding it gives the key's hidden characters.
 - **Is a pinned value `:cut` if only its own key is shortened?** No, it's `:whole`. The record that
   holds it is `:cut`.
 - **Is a key on the way to a pin shortened, if its field would fit with the key whole and the pin
@@ -28,8 +28,8 @@
    large the rest of the value is.
 9. What the preview reports of a pin is true of its text.
 10. A key is only shortened if its field doesn't fit with the key whole.
-11. A key of up to 40 characters is never cut, and nor is a name. If my value has no longer key, short
-    forms make no difference to its preview.
+11. A key of up to 40 characters is never cut, and nor is a name. If my value has no longer key,
+    short forms make no difference to its preview.
 
 ## Other rules
 - A character is a Unicode code point, so a cut can come between a letter and its accent.

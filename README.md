@@ -76,10 +76,10 @@ starts or ends with a space, or has an unsafe character or one of `[]{}()",…`.
 that has a colon. Characters are Unicode code points, and a budget can't be negative.
 
 ## Long keys
-A key of more than 40 characters, counted as you gave it, has a short form: its first 12 and last 12,
-written as a cut string is. A field that doesn't fit with its key whole is shown with the short form,
-if it fits then, before any cut value gets spare room. A shorter key is never cut, and nor is a name.
-With `Value` and `describe` from above:
+A key of more than 40 characters, counted as you gave it, has a short form: its first 12 and last
+12, written as a cut string is. A field that doesn't fit with its key whole is shown with the short
+form, if it fits then, before any cut value gets spare room. A shorter key is never cut, and nor is
+a name. With `Value` and `describe` from above:
 
 ```stet
 import scope/previews { Shape, View }
@@ -158,8 +158,9 @@ keys, names and brackets on the way, and with each run of other children behind 
    others.
 4. What's still left is shared as below, and takes nothing from a pin.
 
-So a pin may push out a list's ends, or the usual small child. In steps 1 and 2, if a part's shortest
-form doesn't fit with the keys whole, its own key and those on the way are shortened as needed.
+So a pin may push out a list's ends, or the usual small child. In steps 1 and 2, if a part's
+shortest form doesn't fit with the keys whole, its own key and those on the way are shortened as
+needed.
 
 ## How the room is shared
 Each level that doesn't fit is laid out before the one below it. One small child is placed first,
@@ -204,7 +205,8 @@ nothing and uses no ports. src/model.stet defines a value in full from its answe
   value in full. So the counts are exact, and nothing else is left out. A cut string keeps both of
   its ends. An endless value is compared to a depth of 2^56.
 - A key is only cut if it has more than 40 characters. The text then has just its first 12 and last
-  12, in quotes, and its omission counts those between. A name is never cut.
+  12, in quotes, and its omission counts those between. That short form stands for the whole key. A
+  name is never cut.
 - The path in a report is the one that its pin leads to. In `preview`, a pin is `:absent` just if it
   leads nowhere. Keys are compared as they're spelled, and the claim shares that code.
 - In a call without pins, if the root is a list whose first and last items are each under 100
