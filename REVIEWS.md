@@ -1,0 +1,76 @@
+# Reviews
+
+## 2027-01-07, of 84bd3f9
+One bug, and five cases for the owner to decide.
+
+**What I tried,** from programs that import the package:
+- The ticket's eight cases and README.md's examples. All print what they should.
+- Over 500,000 generated previews and expansions, with long keys, escapes and pins, against a
+  separate checker. It rebuilt each text from the value and the omissions, and checked the budget,
+  printing in full and the pins' reports. 140,000 were also checked for rules 5, 8 and 10 of
+  NOTES.md. It found nothing that README.md or NOTES.md doesn't allow.
+- Every Unicode character in a string, an atom, a key and a name. Budgets of 0 and 2^56, made-up
+  omissions, and the extreme positions in a pin. All were fine.
+- Time, on 22,000 generated circular values with short pins or none, and on keys of 100,000
+  characters. Only long pins were slow.
+
+### Bug: one pin far along a doubly linked list takes gigabytes
+**Input:** a list of 10,000 nodes, each `{value: 7, prev: …, next: …}`, previewed from its first
+node, 0. There's one pin, `Pin.filled(steps, :key("next"))`.
+
+```stet
+fn describe(id: Int, view: View) -> Shape<Int> {
+  from constants
+
+  if id < 0 or id >= 10_000 { return view.atom(if id == -2 { "7" } else { "null" }) }
+  view.record(3, i => {
+    if i == 0 { ("value", -2) } else if i == 1 { ("prev", id - 1) } else { ("next", id + 1) }
+  })
+}
+```
+
+**Right answer:** about the time and memory that it takes without the pin. README.md says that the
+work grows with the budget, and that "a pin costs as much as its route is long". Rule 7 says that a
+circular value doesn't hang or crash the program. Its one exception, the omissions' paths, doesn't
+cover this: in the third row they have 2.6 million positions in all, or about 20 MB.
+
+**What it did:** the cost grows with the route's length times the budget.
+
+| Budget | Steps | Calls of `describe` | Time | Memory |
+|-|-|-|-|-|
+| 100,000 | no pin | 489,000 | 0.08 s | 0.04 GB |
+| 100,000 | 100 | 4.4 million | 0.5 s | 0.4 GB |
+| 100,000 | 1,000 | 36 million | 3.9 s | 3.3 GB |
+| 100,000 | 3,000 | 79 million | 8.1 s | 7.2 GB |
+| 1,000,000 | no pin | 6.3 million | 0.7 s | 0.6 GB |
+| 1,000,000 | 100 | 46 million | 4.7 s | 4.2 GB |
+| 1,000,000 | 1,000 | | stopped at 11 s | over 10 GB |
+
+Pinning just a node's `value` does it too: 4,000 steps in a budget of a million took 4 GB. So does
+an endless binary tree, where 1,000 steps in 100,000 took 16 s and 8 GB. A singly linked list is
+fine, and so is a budget of 10,000.
+
+### For the owner to decide
+README.md or NOTES.md allows each of these, but each could hurt a user. URL(n) and HITS are the
+ticket's. LONG(n) is URL(n), `&session=` and 44 s's, which makes 120 characters. BODY is a string of
+5,000 x's.
+
+1. **Should a nested map's field come before a cut value outside that map?** `{body: BODY, hits:
+   HITS}` in 80 gives `{body: "xxxxxxxxxxx"…4978…"xxxxxxxxxxx", hits: {…50…}}`, of 54 characters.
+   The map stays `{…50…}` up to 105, though 80 is enough for a field of it. The ticket puts such a
+   field before spare room for cut values, "at any depth", but that's only done within one record.
+   Likewise a key is shortened though the budget has room for it: `{a: {URL(100): 200}, b:
+   {LONG(101): 500}}` in 160 has both keys short, in 88 characters. With a's whole, it would be 125.
+2. **Should a pinned field with a long key and a small value count as huge?** Take `{URL(100): 200,
+   LONG(101): 500}`, and pin the second field. In 44 to 77 only the first is shown, though the pinned
+   one would fit in its place. In 78 to 80 both are. In 81 to 114 the pin is hidden again.
+3. **May a field of over 100 characters be all that's shown?** Take `{LONG(100): 200, note: a string
+   of 50 n's, body: BODY}`. In 131 all three fields are shown. In 134 to 155 there's just the first,
+   with its key whole, and `…2…`. SPEC.md says that one huge field never crowds out all of its small
+   siblings. This is the last open question in NOTES.md.
+4. **Is it enough to look for a small sibling among the first 8 and the last 8?** A record of eight
+   BODY fields, `ok: true` and eight more, in 40, gives `{a0: "xxxxxxxxx"…4982…"xxxxxxxxx", …16…}`.
+   That goes against the same sentence of SPEC.md.
+5. **Should a key beyond a record's first 1,000 fields be reported as `:absent`?** With the fields
+   `k0` to `k1000`, a pin on `k1000` is `:absent`, even in `{k0: 0, …999…, k1000: 1000}`. A caller
+   can't tell that from a key that isn't there.
