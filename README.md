@@ -226,7 +226,8 @@ parts, and that the model has its strings' characters and its lists' items. The 
 has a claim of its own: it has all of the hidden characters if they fit, and otherwise one omission,
 of just those that it leaves out.
 
-**No hang and no crash:**
+**No hang and no crash, given enough time and memory.** No proof limits either, and a huge budget on
+an endless value can use them up.
 - Every call ends, for any `describe` that has no effects and returns. It needn't be steady. This is
   checked for Int ids (proved.stet).
 - No index, sum or contract in the package can fail. This is checked for the demo's JSON
@@ -235,16 +236,19 @@ of just those that it leaves out.
   `describe` hasn't gone back on an answer, and that an expansion's positions fit in a Size. That an
   ordinary `describe` passes both is only tested.
 
-**Inside the layout,** when spare room is shared, no child gets more than a sibling that's still
-cut, unless it had that much already. What's left isn't enough to give each of those that are cut
-one more character. That each child is measured far enough for this is only tested. And if a branch
-has the room that was set aside for its pins, and `describe` is steady, then each child that they
-need gets its part of that room, or enough to be printed in full. That this room reaches each branch
-is only tested.
+**Of the room that a branch gives its children.** A child may not use all that it's given, so like
+children can print at different widths, and a text that's cut can be well short of the budget.
+- Spare room is shared evenly: no child gets more than a sibling that's still cut, unless it had
+  that much already. Too little is left over to give each cut child one more character. That each
+  child is measured far enough for this is only tested.
+- A branch passes on the room that was set aside for its pins, if `describe` is steady. Each child
+  that they need gets its part, or enough to be printed in full. That this room reaches each branch
+  is only tested.
 
 ## What's only tested
 - A key is only shortened if its field doesn't fit with the key whole, and a field is only hidden if
-  it doesn't fit with the short form either (tests/key_rules.tests, and the model for pins).
+  it doesn't fit with the short form either (tests/key_rules.tests, and the model for pins). A
+  nested record's field has to fit in that record's share of the room, and not just in the budget.
 - Pinned parts of under 100 characters that fit together are all whole. That, the order of the steps
   and the small child before a huge pin are tested against a plain model (tests/pin_model.tests).
 - A huge field isn't shown alone in room that a small sibling could have used, even if it's pinned.
@@ -259,11 +263,14 @@ is only tested.
 - A nested branch's small child, and a nested list's ends, reach the text.
 - Only the root is ever hidden as a `:value`, and only if there's no room for its brackets or ends.
   So a list's end that's shown is never just a marker.
+- An expansion that doesn't fit still shows some of what was hidden, if there's room. For a string
+  or a key, the claims would let it be just a marker again.
 - `expand` and `preview_at` find the part that you ask for, and describe it by your `describe`. The
   claims would let them return none.
 - Atoms, keys, names, and the children of records and tuples are the ones that you gave, with the
   right quotes and escapes. The model shares that code, so a separate reader in tests/ reads
   generated previews back.
 - The examples on this page run as shown, in a program that imports the package (test/readme.sh).
-- The work grows with the budget, for endless values and generated circular ones. No proof limits
-  time or memory, so a huge budget on an endless value can use up either.
+- Without pins, the work grows with the budget, for endless values and generated circular ones. The
+  cost of a long pin is only tested on singly linked values. In a doubly linked list, with a large
+  budget, it can be gigabytes (REVIEWS.md).
