@@ -74,3 +74,96 @@ ticket's. LONG(n) is URL(n), `&session=` and 44 s's, which makes 120 characters.
 5. **Should a key beyond a record's first 1,000 fields be reported as `:absent`?** With the fields
    `k0` to `k1000`, a pin on `k1000` is `:absent`, even in `{k0: 0, …999…, k1000: 1000}`. A caller
    can't tell that from a key that isn't there.
+
+## 2027-01-07, of d937f46, a second look
+Two more bugs, and two more cases for the owner. The code is the same as above, so that bug is still
+there, and those five cases are still open.
+
+**What I tried,** from programs that import the package:
+- What a caller does with the answer: comparing it, logging it, and sending it as JSON or bytes.
+  That found bug 1. A `describe` that fails, uses a port or calls `preview` itself works as README.md
+  says, and such a program passes `stet release`.
+- 290,000 generated previews without long keys, against the package before the ticket (3b865eb). All
+  had the same text, omissions and reports, as the ticket's second "must hold" asks.
+- 185,000 calls of `preview_at` and 100,000 expansions of items, with and without pins, against a
+  preview of that part alone. All agreed. In 580,000 previews no nested value was hidden as a
+  `:value`, and all 6,800 lists that had room for their ends showed both.
+- Those 580,000 again, with a repeated pin and two that lead nowhere. 17 texts changed (case 7).
+- Time, on chains of up to 100,000 nodes, and on wide lists and records with up to 100,000 pins,
+  spaced in several ways. That found bug 2.
+
+### Bug 1: since the last ticket, a preview can't be sent as JSON or saved as bytes
+**Input:** this program, in a project that has added the package. It uses no pins and no long keys.
+
+```stet
+import json { Json }
+import scope/previews { Preview, Shape, View }
+
+data Reply { preview: Preview }
+Reply is Json
+
+fn describe(id: Int, view: View) -> Shape<Int> {
+  from constants
+
+  if id == 0 { view.list(1000, i => i + 1) } else { view.atom("{id}") }
+}
+
+fn main() {
+  Console.print(json.encode(Reply { preview: previews.preview(0, 20, describe) }))
+}
+```
+
+**Right answer:** what it printed up to 2d84059. A preview is made for a viewer, and README.md says
+of the omissions' paths that "viewers store and send them". The ticket asked for reports to be
+printable too, and for nothing to be taken away.
+
+    {"preview":{"text":"[1, 2, …997…, 1000]","omissions":[{"path":[],"unit":"items","first":2,"count":997,"marker_start":7,"marker_end":16}],"pins":[]}}
+
+**What it did:** from 69e597f on, it doesn't build.
+
+    error: refused: `PinReport` has the line `is Shown`, so it could be written as its text or as its parts.
+
+`Reply is Bytes` and `json.any_encode` are refused in the same way, and the caller can't add
+`PinReport is Json` itself. It has to copy the preview into a type of its own. Omissions and pins
+can still be sent as JSON.
+
+### Bug 2: with two pins in a wide record, the time grows with the square of the budget
+**Input:** a record of a million fields, `k0: 7` to `k999999: 7`, previewed from 0. There are two
+pins, each of one `:position` step.
+
+```stet
+fn describe(id: Int, view: View) -> Shape<Int> {
+  from constants
+
+  if id == 0 { view.record(1_000_000, i => ("k{i}", 1)) } else { view.atom("7") }
+}
+```
+
+**Right answer:** about the time that it takes without pins. README.md says that the work grows with
+the budget, and that a pin "costs as much as its route is long", which here is one step.
+
+**What it did:** the pins were whole, but it took 10 to 250 times as long.
+
+| Budget | Pinned positions | Without pins | With them |
+|-|-|-|-|
+| 100,000 | 6,666 and 993,334 | 0.009 s | 0.09 s |
+| 1,000,000 | 100,000 and 900,000 | 0.09 s | 6 s |
+| 2,000,000 | 100,000 and 900,000 | 0.18 s | 39 s |
+| 3,000,000 | 200,000 and 800,000 | 0.3 s | 75 s |
+
+It depends on where the pins are: 250,000 and 750,000 took 0.09 s in a million, and 15 s in two
+million. With 100,000 alone it's fast, and so is a list with 100,000 and 900,000. The number of calls
+of `describe` hardly changes, and that's the only cost that test/large_pins.stet checks. Unlike the
+first review's bug, it needs no long route and no circular value. It was there before the ticket.
+
+### For the owner to decide
+README.md or NOTES.md allows both. BODY is a string of 5,000 x's.
+
+6. **Should a huge field at a record's end come before small fields that would fit whole?** Take
+   `{id: 7, name: "Ann Lee", email: "ann@example.com", bio: BODY}`. In 30 it shows `id` and `name`.
+   In 35 to 51 `name` is gone, as in `{id: 7, …2…, bio: "xxxxxxxxxxx"…4979…"xxxxxxxxxx"}` in 50.
+   SPEC.md says that small fields appear whole, and that larger ones get their unused room.
+7. **Should a pin be hidden because it was put first?** Take `{a: BODY, b: a string of 30 y's, c: a
+   string of 50 z's, d: BODY}`, in 47 to 51. With `c` and then `d` pinned, both are shown, cut. With
+   `d` and then `c`, the more important `d` is hidden, and `c` gets its room. Pinning `d`, `c` and
+   `d` again shows both, so a repeated pin can change the text.
