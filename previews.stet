@@ -50,8 +50,8 @@ pub fn preview<T: Copy, E>(
     result.text == whole and result.omissions.is_empty()
   }
 
-  // No huge field crowds out all of its small siblings. One is whole, unless it would push out a
-  // list's end. A pin may push out either.
+  // Huge fields never crowd out all of their small siblings. One of up to 24 characters is whole,
+  // unless it would push out a list's end. A pin may push out either.
   claim if succeeds and is_steady(describe) and pins.is_empty() {
     model.shows_small_child(result.omissions, value, budget, describe)
   }

@@ -72,6 +72,19 @@ pub spec fn shows_small<T: Copy, E>(
   }
 }
 
+pub spec fn shows_non_huge<T: Copy, E>(
+  tree: Outline<T>,
+  id: NodeId,
+  row: Row,
+  describe: fn(take T, View) -> Shape<T> fails E,
+) -> Bool {
+  require id < tree.nodes.size
+
+  any index in 0..row.child_count {
+    child_width(tree, id, index, describe) < 100 and row.gives(index, 0)
+  }
+}
+
 // `pinned` has the children that pins need, if there are any. Returns none if there's no room for
 // those, or for a marker that hides every child.
 internal fn lay_out<T: Copy, E>(
@@ -105,6 +118,14 @@ internal fn lay_out<T: Copy, E>(
       and pinned is none
       and model.must_show_small(tree.whole, path, branch, room, describe) {
     result is some(row) and shows_small(old tree, id, row, max(24, room / 3), describe)
+  }
+
+  // If there's room for any part of a child that isn't huge, huge ones aren't all that's shown.
+  claim if succeeds
+      and is_exact
+      and pinned is none
+      and model.must_show_non_huge(tree.whole, path, branch.count, room, describe) {
+    result is some(row) and shows_non_huge(old tree, id, row, describe)
   }
 
   // If there's room for a list's ends, both are shown, whatever lies between them.

@@ -238,6 +238,46 @@ pub spec fn has_small_beside_ends<T: Copy, E>(
     or has_room_for_small(root, path, count, margin: 1, between, describe)
 }
 
+// One of a branch's first 8 or last 8 children `fits_if_cut`, so huge ones can't be all it shows.
+pub spec fn must_show_non_huge<T: Copy, E>(
+  root: T,
+  path: [Int],
+  count: Int,
+  room: Int,
+  describe: fn(take T, View) -> Shape<T> fails E,
+) -> Bool {
+  any index in 0..count {
+    (index < 8 or index >= count - 8) and fits_if_cut(root, path, index, count, room, describe)
+  }
+}
+
+// The child is under 100 characters wide, and fits whole or cut if all of its siblings are hidden.
+pub spec fn fits_if_cut<T: Copy, E>(
+  root: T,
+  path: [Int],
+  index: Int,
+  count: Int,
+  room: Int,
+  describe: fn(take T, View) -> Shape<T> fails E,
+) -> Bool {
+  width = full_width(root, path + [index], describe)
+  least = min(width, stub_width(root, path + [index], describe))
+  width < 100 and rows.width_alone(index, least, count) <= room
+}
+
+// The width of a value that's cut as far as it can be, with its key whole.
+pub spec fn stub_width<T: Copy, E>(
+  root: T,
+  path: [Int],
+  describe: fn(take T, View) -> Shape<T> fails E,
+) -> Int {
+  label_at(root, path, describe).char_count() + match sketch_at(root, path, describe) {
+    :leaf(letters) => excerpts.shortest_cut(letters.chars, letters.is_quoted)
+    :branch(branch) => branch.opening.char_count() + spelling.marker_chars(branch.count) + 1
+    :missing => 0
+  }
+}
+
 // A child of the root that has to be printed in full, or that has to be shown but may be cut.
 pub spec type Kept = whole(Int) | shown(Int)
 
@@ -262,7 +302,8 @@ pub spec fn Kept.index(self) -> Int {
   }
 }
 
-// If the root is a branch that `must_show_small`, then a small child is printed in full.
+// If the root is a branch that `must_show_small`, then a small child is printed in full. If it
+// `must_show_non_huge`, then a child of under 100 characters is shown.
 pub spec fn shows_small_child<T: Copy, E>(
   omissions: [Omission],
   root: T,
@@ -273,12 +314,17 @@ pub spec fn shows_small_child<T: Copy, E>(
 
   :branch(branch) = sketch_at(root, [], describe) else return true
   room = budget - branch.opening.char_count() - 1
-  if must_show_small(root, [], branch, room, describe) {
+  (if must_show_small(root, [], branch, room, describe) {
     any index in 0..branch.count {
       full_width(root, [index], describe) <= max(24, room / 3)
         and is_untouched(:whole(index), omissions)
     }
-  }
+  })
+    and if must_show_non_huge(root, [], branch.count, room, describe) {
+      any index in 0..branch.count {
+        full_width(root, [index], describe) < 100 and is_untouched(:shown(index), omissions)
+      }
+    }
 }
 
 pub spec fn must_show_ends<T: Copy, E>(

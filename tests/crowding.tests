@@ -3,6 +3,8 @@
 import previews { Pin, preview }
 import ../src/samples { Value, describe }
 import ./keys { url, xs }
+import ./pin_model
+import ./reader
 import ./sharing { Setting, shown_children, text_in }
 
 fn body() -> Value { xs(5000) }
@@ -45,4 +47,134 @@ test "a small field is shown where a huge pin doesn't fit beside it" {
 
   expect preview<read Value>(value, 54, describe, pins).text
     == `{a: "xxx"…4994…"xxx", trace_id: "7f3c"…28…"4e11", …1…}`
+}
+
+// The widths that the rules tell apart. A child is about this wide, plus up to `spread`.
+table Band | least: Size | spread: Size {
+  tiny     | 0           | 3
+  small    | 3           | 22
+  middling | 25          | 60
+  border   | 88          | 14
+  huge     | 100         | 100
+  enormous | 600         | 1
+}
+
+type Form = string | escapes | atom | list | named
+type Key = short | forty | long | huge
+pub type Field { band: Band, extra: u8, form: Form, key: Key }
+pub type Fields = List<Field> where it.size <= 6
+
+fn Field.value(self) -> Value {
+  size = @band.least + @extra % @band.spread
+  match @form {
+    :string => xs(size)
+    :escapes => :string("\u{2028}".repeat(size / 8))
+    :atom => :atom("x".repeat(size + 1))
+    :list => samples.numbers(size / 4)
+    :named => :tuple("n".repeat(size % 70), [xs(size)])
+  }
+}
+
+pub fn Field.keyed(self) -> (Text, Value) {
+  size = match @key {
+    :short => 1 + @extra % 5
+    :forty => 40
+    :long => 41 + @extra % 40
+    :huge => 120
+  }
+
+  ("k".repeat(size), @value())
+}
+
+pub fn branch_of(fields: [(Text, Value)], is_list: Bool) -> Value {
+  if is_list { :list(fields.map(field => field.1)) } else { :record(fields) }
+}
+
+fn is_small(branch: Value, index: Size) -> Bool { pin_model.full_width(branch, [index]) < 100 }
+
+// The least room in which one of a branch's first 8 or last 8 children is small, and fits.
+fn room_for_small(branch: Value) -> Int? {
+  count = reader.children_of(branch).size
+  List
+    .filled_by(count, index => Size(index))
+    .filter(index => (index < 8 or index >= count - 8) and is_small(branch, index))
+    .map(index => {
+      stub = pin_model.shortest(branch, [index], leaf_width: 0)
+      pin_model.width_with(branch, [stub]) - reader.key_saving(branch, index)
+    })
+    .min()
+}
+
+test "huge children are never all that's shown, if a small one fits with its siblings hidden" (
+  before: Fields,
+  after: Fields,
+  huge_count: u8,
+  is_list: Bool,
+  setting: Setting,
+  offset: u8,
+) {
+  set_time_limit(120s)
+  huge: (Text, Value) = ("body", xs(100 + Int(offset)))
+  fields = before.map(field => field.keyed())
+    + List.filled(huge_count % 9, huge)
+    + after.map(field => field.keyed())
+  branch = branch_of(if huge_count < 128 { [huge] + fields + [huge] } else { fields }, is_list)
+  least = room_for_small(branch) else return
+  for step in 0..30 {
+    budget = least + if step < 3 { step } else { step * step + offset % step }
+    shown = shown_children(text_in(setting, branch, budget), branch)
+    expect shown.any(index => is_small(branch, index))
+  }
+}
+
+test "a list's huge ends are shown if they fit beside its one small item" (
+  item: Field,
+  before: u8,
+  after: u8,
+  offset: u8,
+) {
+  huge = xs(100 + Int(offset))
+  index = 1 + Int(before % 7)
+  items = List.filled(index, huge) + [item.value()] + List.filled(1 + Int(after % 12), huge)
+  list = Value.list(items)
+  if not is_small(list, index) { return }
+
+  ends = [0, items.size - 1].map(end => pin_model.shortest(list, [end], leaf_width: 16))
+  whole = pin_model.whole(list, [index])
+  cut = pin_model.shortest(list, [index], leaf_width: 16)
+  least = pin_model.width_with(list, ends + [if whole.width <= 24 { whole } else { cut }])
+  for budget in least..least + 40 {
+    shown = shown_children(text_in(:alone, list, budget), list)
+    expect shown.has(0) and shown.has(index) and shown.has(items.size - 1)
+  }
+}
+
+// A nested branch got at least the room that its text takes. An item that's narrower than its
+// marker leaves it more than was set aside for it.
+test "that holds of each branch on the way to a huge pin" (
+  before: Fields,
+  after: Fields,
+  is_list: Bool,
+  is_last_pinned: Bool,
+) {
+  set_time_limit(120s)
+  fields = before.first_items(3).map(field => field.keyed())
+    + [("body", xs(200))]
+    + after.first_items(3).map(field => field.keyed())
+    + [("z", xs(200))]
+  inner = branch_of(fields, is_list)
+  least = room_for_small(inner) else return
+  value = Value.list([:number(7), inner, :number(8)])
+  pins: List<Pin> = [
+    [:position(1), :position(if is_last_pinned { -1 } else { min(before.size, 3) })],
+  ]
+
+  for budget in least..least + 50 {
+    text = preview<read Value>(value, budget, describe, pins).text
+    inner_text = reader.parts_in(text, value).get([1]) else continue
+    shown = shown_children(inner_text, inner)
+    if not shown.is_empty() and inner_text.char_count() >= least {
+      expect shown.any(index => is_small(inner, index))
+    }
+  }
 }

@@ -147,7 +147,7 @@ test "all that a plain model places is shown" (sample: Sample, wanted: PinRecipe
 }
 
 // A small pin may push out the small child, so here only huge parts are pinned.
-test "a huge field is never alone in room that a small sibling could have used" (
+test "huge fields are never alone in room that a small sibling could have used" (
   sample: Sample,
   wanted: PinRecipes,
   offset: u8,
@@ -161,22 +161,15 @@ test "a huge field is never alone in room that a small sibling could have used" 
       branch = value_at(case.value, path)
       count = reader.children_of(branch).size
       shown = List.filled_by(count, i => Size(i)).filter(index => parts.has(path + [index]))
-      [only] = shown else continue
-      width = pin_model.full_width(branch, [only])
-      if width < 100 { continue }
-
-      // A long key can make a field that's over 100 characters, but isn't huge in so large a room.
-      label = reader.children_of(branch)[only].0
-      if reader.key_saving(branch, only) > 0
-          and text.contains(label)
-          and width < text.char_count() {
+      if shown.is_empty() or shown.any(index => pin_model.full_width(branch, [index]) < 100) {
         continue
       }
 
       for index in 0..count {
         if 8 <= index < count - 8 or pin_model.full_width(branch, [index]) >= 100 { continue }
         sibling = pin_model.shortest(branch, [index], leaf_width: 0)
-        expect pin_model.width_with(branch, [sibling]) > text.char_count()
+        expect pin_model.width_with(branch, [sibling]) - reader.key_saving(branch, index)
+          > text.char_count()
       }
     }
   }

@@ -200,6 +200,12 @@ spec fn saves_children<T: Copy, E>(
         and is_safe(:whole(index), omissions, jobs, tree, describe)
     }
   })
+    and (if model.must_show_non_huge(tree.whole, [], branch.count, room, describe) {
+      any index in 0..branch.count {
+        model.full_width(tree.whole, [index], describe) < 100
+          and is_safe(:shown(index), omissions, jobs, tree, describe)
+      }
+    })
     and if model.must_show_ends(tree.whole, [], branch, room, describe) {
       is_safe(:shown(0), omissions, jobs, tree, describe)
         and is_safe(:shown(branch.count - 1), omissions, jobs, tree, describe)
@@ -484,6 +490,9 @@ proof fn children_are_saved<T: Copy, E>(
       and row.room == budget - branch.opening.char_count() - 1
       and (if model.must_show_small(tree.whole, [], branch, row.room, describe) {
         layout.shows_small(tree, outline.root, row, max(24, row.room / 3), describe)
+      })
+      and (if model.must_show_non_huge(tree.whole, [], branch.count, row.room, describe) {
+        layout.shows_non_huge(tree, outline.root, row, describe)
       })
       and (if model.must_show_ends(tree.whole, [], branch, row.room, describe) {
         row.gives(0, 0) and row.gives(branch.count - 1, 0)
