@@ -1,23 +1,17 @@
 # Notes
 
 ## Open questions
-- **Is a shortened key an omission?** Yes, since every other marker has one (rule 4). Its unit is
-  the new `:key`, its path is the field's, and expanding it gives the key's hidden characters.
-- **Is a pinned value `:cut` if only its own key is shortened?** No, it's `:whole`. The record that
-  holds it is `:cut`.
-- **Is a key on the way to a pin shortened, if its field would fit with the key whole and the pin
-  hidden?** Yes. A field that holds a pin only counts as fitting if the pin's shortest form does.
-- **Is a field huge, in rule 5, if it's 100 characters or more but narrower than the room?** Not if
-  it's the narrower end. It then comes first, and may be all that's shown. That was so before keys
-  were shortened, and can happen with a long name too, so rule 11 keeps it as it is.
+None.
 
 ## Rules that must always hold
 1. My preview is never longer than my budget.
 2. Every bracket and quote that it opens is closed.
 3. If my value fits, I see all of it.
 4. Each omission says exactly how many items it hides, and its path leads to just those items.
-5. One huge field never crowds out all of its small siblings, even if I pin it. But a pin may push
-   out the usual small child.
+5. Huge fields never crowd out all of their small siblings, even if I pin them. A child of 100
+   characters or more, with its whole key, is huge. If one of a branch's first 8 or last 8 children
+   is under 100, and fits whole or cut with its siblings hidden, then huge ones aren't all that's
+   shown. That goes for every branch, in the room that it got. Pins of under 100 still come first.
 6. If both ends of my list are under 100 characters and there's room for them, I see both, whatever
    lies between them. I see both ends of any other long list if they fit beside its small child, and
    both ends of a string that's cut. A pin may push out a list's ends.
@@ -36,10 +30,8 @@
 - If the budget is too small to say how much is hidden, the value counts as one hidden item, and
   prints as `…1…`. Below 3 characters the text is empty. The omission is listed either way.
 - An omission counts only the direct children of what was cut, and not what they hold in turn.
-- A small sibling, in rule 5, is under 100 characters, and among the first 8 or the last 8. One of
-  up to 24 is shown whole if it can be, and otherwise one is cut. A huge field can still be all
-  that's shown if no such sibling fits even when cut, or if its siblings are all 100 characters or
-  more, and wider than the room.
+- A small sibling, in rule 5, of up to 24 characters is shown whole if it can be, and otherwise one
+  is cut. It only goes before the huge ones if the usual order would show none.
 - The small child that's placed first is no wider than 24 characters, or a third of the room if
   that's more. It's looked for among the first 8 and the last 8 children.
 - In a tight budget that child comes before the ends of a record or a tuple. It comes before a
@@ -50,13 +42,14 @@
 - If the small child would push out such an end, the ends are placed first. A small item that fits
   beside both is then shown whole, before they get more room. Only one is, so a second may be hidden.
 - If no small child fits whole, and the ends don't both fit, the narrower end that fits comes first.
-  If that one is huge, a child between the ends that isn't takes its place.
+  If that one is huge and as wide as the room, a narrower child between the ends takes its place.
 - A field that doesn't fit at its turn is tried at once with its key's short form, before the next
   field, and before a cut value gets spare room. If that doesn't fit either, it's hidden, and
   `preview_at` can still reach the value.
 - To fit, in rule 10, is to fit in the room that the record got, beside the fields that were placed
   before, with the value in its shortest form. So a value is cut before its key is.
 - Whether a field is small or huge, and whether pins fit together in rule 8, goes by the whole keys.
+- A field on the way to a pin only counts as fitting, in rule 10, if the pin's shortest form does.
 - If a pin needs only some of the long keys on its way shortened, the outer ones stay whole. A key
   that was placed whole isn't shortened for a later pin.
 - A string or an atom isn't cut below 16 characters to make room for a sibling. It's hidden instead,

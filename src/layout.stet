@@ -11,7 +11,7 @@ import ./view { Branch, Shape, View }
 // A child that's no wider than this, with its key, is small however little room there is.
 const small_width = 24
 
-// A child that's at least this wide, and as wide as the room, is huge. It isn't measured further.
+// A child that's at least this wide, with its key whole, is huge.
 pub const huge_width = 100
 
 // How many children are searched for small ones, from both ends. There may be too many to try all.
@@ -161,10 +161,16 @@ internal fn lay_out<T: Copy, E>(
   limit = small_limit(room)
   show_small(edit tree, id, edit row, margin: 0, limit, at_most: 1, describe)
   fill_row(edit tree, id, edit row, is_list, describe)
-  if not is_list or (row.shows(0) and row.shows(branch.count - 1)) { return row }
 
   // If that child has pushed out an end that would fit, the ends go first instead.
-  lay_out_from_ends(edit tree, id, branch.count, room, limit, describe) else row
+  if is_list
+      and not (row.shows(0) and row.shows(branch.count - 1))
+      and lay_out_from_ends(edit tree, id, branch.count, room, limit, describe) is some(ends) {
+    return ends
+  }
+
+  if has_non_huge(edit tree, id, row, describe) { return row }
+  lay_out_from_non_huge(edit tree, id, branch.count, room, is_list, describe) else row
 }
 
 // The widest child that's small enough to be placed first.
@@ -243,6 +249,77 @@ fn lay_out_from_ends<T: Copy, E>(
   row
 }
 
+// Places a child of under `huge_width`, whole or cut, and then the rest. Returns none if no such
+// child fits.
+fn lay_out_from_non_huge<T: Copy, E>(
+  edit tree: Outline<T>,
+  id: NodeId,
+  count: Size,
+  room: Size,
+  is_list: Bool,
+  describe: fn(take T, View) -> Shape<T> fails E,
+) -> Row? fails E {
+  require id < tree.nodes.size
+  require count > 0
+
+  proved require count == tree.nodes[id].child_count()
+  claim tree.keeps(old tree)
+  claim tree.stays_true(old tree, describe)
+  claim if succeeds and result is some(row) { row.room == room and row.child_count == count }
+
+  spec path = (old tree).nodes[id].path
+  spec is_exact = (old tree).is_true(describe)
+    and max(room, huge_width) <= old tree.budget
+    and spelling.marker_chars(count) <= room
+  claim if succeeds
+      and is_exact
+      and model.must_show_non_huge(tree.whole, path, count, room, describe) {
+    result is some(row) and shows_non_huge(old tree, id, row, describe)
+  }
+
+  claim if succeeds
+      and is_exact
+      and model.has_room_for_small(tree.whole, path, count, margin: 0, room, describe) {
+    result is some(row) and shows_small(old tree, id, row, max(24, room / 3), describe)
+  }
+
+  var row = try Row.hidden(count, room)
+  limit = min(small_limit(room), huge_width - 1)
+  show_small(edit tree, id, edit row, margin: 0, limit, at_most: 1, describe)
+  if not has_non_huge(edit tree, id, row, describe) {
+    choice = try narrowest(edit tree, id, row, huge_width, describe)
+    if choice.width >= huge_width { return none }
+    _ = row.show(choice.index, choice.room, choice.key)
+  }
+
+  fill_row(edit tree, id, edit row, is_list, describe)
+  row
+}
+
+// Whether the row shows a child of under `huge_width`.
+internal fn has_non_huge<T: Copy, E>(
+  edit tree: Outline<T>,
+  id: NodeId,
+  row: Row,
+  describe: fn(take T, View) -> Shape<T> fails E,
+) -> Bool fails E {
+  require id < tree.nodes.size
+
+  proved require row.child_count == tree.nodes[id].child_count()
+  claim tree.keeps(old tree)
+  claim tree.stays_true(old tree, describe)
+  claim if succeeds and (old tree).is_true(describe) and huge_width <= tree.budget {
+    result == shows_non_huge(old tree, id, row, describe)
+  }
+
+  for piece in row.pieces {
+    if piece.is_gap { continue }
+    if need_of(edit tree, id, piece.first, huge_width, describe).most < huge_width { return true }
+  }
+
+  false
+}
+
 // Gives the rest of the room to the ends, and then to as many others as fit.
 fn fill_row<T: Copy, E>(
   edit tree: Outline<T>,
@@ -259,7 +336,7 @@ fn fill_row<T: Copy, E>(
   claim tree.stays_true(old tree, describe)
   claim row.keeps(old row)
 
-  // If there's room for both ends, one huge child can't be all that's shown.
+  // If only one child can be shown, it should be a narrow one.
   if row.pieces.all(piece => piece.is_gap) and not has_room_for_ends(edit tree, id, row, describe) {
     if narrowest(edit tree, id, row, max(row.room, huge_width), describe) is some(choice) {
       _ = row.show(choice.index, choice.room, choice.key)
@@ -536,10 +613,7 @@ internal fn small_sibling<T: Copy, E>(
   claim tree.stays_true(old tree, describe)
   claim if succeeds and result is some(choice) { choice.index < row.child_count }
 
-  for piece in row.pieces {
-    if piece.is_gap { continue }
-    if need_of(edit tree, id, piece.first, huge_width, describe).most < huge_width { return none }
-  }
+  if has_non_huge(edit tree, id, row, describe) { return none }
 
   limit = min(small_limit(row.room), huge_width - 1)
   for turn in 0..min(row.child_count, searched_count) {

@@ -101,10 +101,13 @@ test "a short key doesn't let a huge field crowd out a smaller sibling" {
   }
 }
 
-test "an end that's narrower than the room isn't huge, so it comes before a field between the ends" {
+test "an end that's narrower than the room is still huge, so a small field comes before it" {
   last = "k".repeat(120)
   value = Value.record([("body", xs(500)), ("m".repeat(45), :number(12345)), (last, :number(10))])
-  expect text_of(value, 131) == "\{…2…, {last}: 10}"
+  expect text_of(value, 131)
+    == `{body: "xxxxxxxxxxx"…478…"xxxxxxxxxxx", `
+      + "{"m".repeat(45)}: 12345, "
+      + `"kkkkkkkkkkkk"…96…"kkkkkkkkkkkk": 10}`
 }
 
 test "a key is shortened in a nested record, and at a path" {
