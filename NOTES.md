@@ -62,6 +62,8 @@ None.
   marker can be wider than what it hides, so two may fit where neither would alone (rule 8).
 - The small child that goes before a huge pin is always under 100 characters, even if a third of the
   room is more. If none fits whole, one is cut (rule 5).
+- A branch can get a little more room than was planned. If a small child then fits, but not beside
+  the branch's huge pins, those give way to it (rule 5).
 - A huge pin that isn't placed brings no small children, so that they can't keep out a later pin.
 - Pins that are cut get equal room on top of their shortest forms, so one with a longer key ends up
   wider. A pinned part inside another has a share of its own, on top of the outer one's.

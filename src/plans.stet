@@ -15,6 +15,9 @@ pub type Plan {
 
   // A row for each branch on the way to a part that's placed. None has any room to spare.
   rows: Map<Fork, Row> = Map(),
+
+  // Those of the branches that are on the way to a part of under `huge_width`.
+  holding_small: Set<NodeId> = Set(),
 }
   claim every fork, row in @rows { row.child_count == fork.child_count }
 
@@ -22,7 +25,7 @@ data Fork { id: NodeId, child_count: Size }
 
 // The way down to a part, with a copy of each row on the way, so that a trial changes nothing.
 // `width` is the room that the part has so far.
-type Route { turns: List<Turn>, end: Fork, width: Room }
+type Route { turns: List<Turn>, end: Fork, width: Room, is_huge: Bool }
 
 // A node's room, counted as if its own key were whole. Only its parent's row has the true width.
 type Room = Int where 0 <= it <= 1 << 57
@@ -92,9 +95,33 @@ pub fn Plan.new<T: Copy, E>(
 // No branch has to show any child.
 pub spec fn Plan.is_empty(self) -> Bool { @rows.is_empty() }
 
-// The children that a branch has to show, and the least room for each. It's none if no pin has been
-// placed inside the branch.
-pub fn Plan.row_of(self, id: NodeId, child_count: Size) -> Row? {
+// The children that a branch has to show in this room, and the least room for each. It's none if no
+// pin has been placed inside the branch, or if huge pins would crowd out all of its small children.
+// That can happen since a branch may get a little more room than the plan had for it.
+internal fn Plan.row_in<T: Copy, E>(
+  self,
+  edit tree: Outline<T>,
+  id: NodeId,
+  child_count: Size,
+  room: Size,
+  describe: fn(take T, View) -> Shape<T> fails E,
+) -> Row? fails E {
+  require id < tree.nodes.size
+
+  proved require child_count == tree.nodes[id].child_count()
+  claim tree.keeps(old tree)
+  claim tree.stays_true(old tree, describe)
+  claim if succeeds and result is some(row) { row.child_count == child_count and not @is_empty() }
+
+  row = try @row_of(id, child_count)
+  if @holding_small.has(id) or layout.has_non_huge(edit tree, id, row, describe) { return row }
+  beside_pins = row.resized(room) else return row
+  if layout.small_sibling(edit tree, id, beside_pins, describe) is not none { return row }
+  alone = Row.hidden(child_count, room) else return row
+  if layout.small_sibling(edit tree, id, alone, describe) is none { row } else { none }
+}
+
+fn Plan.row_of(self, id: NodeId, child_count: Size) -> Row? {
   claim if result is some(row) { row.child_count == child_count and not @is_empty() }
 
   @rows.get(Fork { id, child_count })
@@ -118,10 +145,10 @@ fn Plan.place_small_parts<T: Copy, E>(
   var all_fit = true
   for path in paths {
     var route = @route_to(edit tree, path, describe) else continue
-    width = tree.width(route.end.id, huge_width, describe)
-    if width >= huge_width { continue }
+    if route.is_huge { continue }
 
-    _ = make_way(edit tree, edit route, is_huge: false, budget, describe)
+    width = tree.width(route.end.id, huge_width, describe)
+    _ = make_way(edit tree, edit route, budget, describe)
     if not @place_whole(route, width, budget) { all_fit = false }
   }
 
@@ -143,8 +170,7 @@ fn Plan.place_shortest<T: Copy, E>(
   claim @width <= max(old @width, budget)
 
   var route = @route_to(edit tree, path, describe) else return false
-  is_huge = tree.width(route.end.id, huge_width, describe) >= huge_width
-  width = make_way(edit tree, edit route, is_huge, budget, describe)
+  width = make_way(edit tree, edit route, budget, describe)
   @place(route, width, budget)
 }
 
@@ -153,7 +179,6 @@ fn Plan.place_shortest<T: Copy, E>(
 fn make_way<T: Copy, E>(
   edit tree: Outline<T>,
   edit route: Route,
-  is_huge: Bool,
   budget: Width,
   describe: fn(take T, View) -> Shape<T> fails E,
 ) -> Width fails E {
@@ -172,7 +197,7 @@ fn make_way<T: Copy, E>(
     none
   }
 
-  if is_huge {
+  if route.is_huge {
     add_small_siblings(edit tree, edit route.turns, budget, describe)
   }
 
@@ -184,7 +209,7 @@ fn make_way<T: Copy, E>(
     if turn.can_shorten { turn.key = :short }
   }
 
-  if is_huge { add_small_siblings(edit tree, edit turns, budget, describe) }
+  if route.is_huge { add_small_siblings(edit tree, edit turns, budget, describe) }
   var spare = budget - (set_widths(edit turns, width) else return width)
   for edit turn in turns {
     if turn.can_shorten and turn.key_saving <= spare {
@@ -315,7 +340,8 @@ fn Plan.route_to<T: Copy, E>(
   }
 
   if @is_whole(edit tree, id, width, describe) { return none }
-  Route { turns, end: fork_of(tree, id), width }
+  is_huge = tree.width(id, huge_width, describe) >= huge_width
+  Route { turns, end: fork_of(tree, id), width, is_huge }
 }
 
 // Whether a node that has this much room was placed whole. One that has a row wasn't.
@@ -366,6 +392,7 @@ fn Plan.place(edit self, take route: Route, width: Width, budget: Width) -> Bool
   if total > budget { return false }
   @width = total
   for turn in take route.turns {
+    if not route.is_huge { @holding_small.add(turn.id) }
     @rows[Fork { id: turn.id, child_count: turn.row.child_count }] = turn.row
   }
 

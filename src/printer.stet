@@ -371,7 +371,7 @@ fn open_branch<T: Copy, E>(
   proof model.width_adds_up(tree.whole, node.path, describe)
   label_width = tree.nodes[id].label_width(key)
   inner_room = try Size.of(room - label_width - branch.frame_width())
-  pinned = plan.row_of(id, branch.count)
+  pinned = plan.row_in(edit tree, id, branch.count, inner_room, describe)
   row = try layout.lay_out(edit tree, id, branch, inner_room, pinned, describe)
   var jobs = row_jobs(edit tree, id, row, describe)
   spec inner = jobs

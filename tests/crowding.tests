@@ -178,3 +178,12 @@ test "that holds of each branch on the way to a huge pin" (
     }
   }
 }
+
+test "a huge pin gives way if its branch gets just enough spare room for a small field" {
+  inner = Value.record([("body", body()), ("k".repeat(30), :number(1))])
+  value = Value.list([:number(7), inner, :number(8)])
+  pins: List<Pin> = [[:position(1), :key("body")]]
+  expect preview<read Value>(value, 47, describe, pins).pins == [:cut([1, 0])]
+  expect preview<read Value>(value, 48, describe, pins).text
+    == "[7, \{…1…, {"k".repeat(30)}: 1}, 8]"
+}
