@@ -1,0 +1,44 @@
+#!/bin/sh
+# Sends previews as JSON and as bytes, in a program that imports the package. What a type allows
+# there can differ from what it allows in the package's own tests.
+set -eu
+
+package=$PWD
+project=$(mktemp -d)
+trap 'rm -rf "$project"' EXIT
+cd "$project"
+stet new . tool empty > /dev/null
+stet add "$package" scope/previews > /dev/null
+
+cat > src/main.stet <<'END'
+import bytes { Bytes }
+import json { Json }
+import scope/previews { Pin, Preview, Shape, View }
+
+data Reply { preview: Preview }
+Reply is Json, Bytes
+
+fn describe(id: Int, view: View) -> Shape<Int> {
+  from constants
+
+  if id == 0 { view.list(1000, i => i + 1) } else { view.atom("{id}") }
+}
+
+test "a preview is written as its parts, and reads back" {
+  pins: List<Pin> = [[:position(499)], [:key("no")]]
+  reply = Reply { preview: previews.preview(0, 20, describe, pins) }
+  written = `{"text":"[…499…, 500, …500…]","omissions":[`
+    + `{"path":[],"unit":"items","first":0,"count":499,"marker_start":1,"marker_end":10},`
+    + `{"path":[],"unit":"items","first":500,"count":500,"marker_start":17,"marker_end":26}],`
+    + `"pins":[{"whole":[499]},"absent"]}`
+  expect json.encode(reply) == `{"preview":` + written + "}"
+  expect json.any_encode(reply.preview) == written
+  expect json.try_decode<Reply>(json.encode(reply)) == reply
+  expect bytes.try_decode<Reply>(bytes.encode(reply)) == reply
+  expect "{reply.preview.pins}" == "[whole([499]), absent]"
+}
+
+fn main() {}
+END
+
+stet test
