@@ -12,11 +12,16 @@ stet add "$package" scope/previews > /dev/null
 
 cat > src/main.stet <<'END'
 import bytes { Bytes }
+import codec
 import json { Json }
-import scope/previews { Pin, Preview, Shape, View }
+import scope/previews { Omission, Pin, PinReport, Preview, Shape, View }
 
 data Reply { preview: Preview }
 Reply is Json, Bytes
+
+// All that passes between a program and its viewer.
+data Exchange { shown: Preview, report: PinReport, opened: Omission, pins: List<Pin> }
+Exchange is Json, Bytes
 
 fn describe(id: Int, view: View) -> Shape<Int> {
   from constants
@@ -36,6 +41,21 @@ test "a preview is written as its parts, and reads back" {
   expect json.try_decode<Reply>(json.encode(reply)) == reply
   expect bytes.try_decode<Reply>(bytes.encode(reply)) == reply
   expect "{reply.preview.pins}" == "[whole([499]), absent]"
+}
+
+test "whatever the package takes or returns reads back in both formats" (sent: Exchange) {
+  expect json.try_decode<Exchange>(json.encode(sent)) == sent
+  expect bytes.try_decode<Exchange>(bytes.encode(sent)) == sent
+}
+
+// Viewers may have stored these.
+test "each kind of report keeps its form, written or printed" {
+  pins: List<PinReport> = [:whole([0]), :cut([1, 2]), :hidden([]), :absent]
+  reply = Reply { preview: Preview { text: "", omissions: [], pins } }
+  expect json.encode(reply).contains(`[{"whole":[0]},{"cut":[1,2]},{"hidden":[]},"absent"]`)
+  expect codec.hex(bytes.encode(reply))
+    == "81ad2d8364a4f8d7d8f36064c12f724100c195db420102c1210740c02ee740"
+  expect "{pins}" == "[whole([0]), cut([1, 2]), hidden([]), absent]"
 }
 
 fn main() {}
