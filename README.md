@@ -57,6 +57,8 @@ and a report on each of its `pins`. An omission has:
 - `first` and `count`, which say which of those are hidden
 - `marker_start` and `marker_end`, the byte offsets of its marker in the text, for a viewer to link
 
+A `Preview` can be written as JSON or as bytes and read back, by itself or in a type of your own.
+
 | `describe` returns | Printed as | When it's cut |
 |-|-|-|
 | `view.atom(text)` | `1234567890` | `12…6…90` |

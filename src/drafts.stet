@@ -1,5 +1,7 @@
 // A preview that's being written. A marker and its omission are only ever added together.
 
+import bytes { Bytes }
+import json { Json }
 import ./balance
 import ./spelling
 import ./view { Branch, Kind }
@@ -14,6 +16,8 @@ pub data Preview {
   // What became of each pin, in the pins' order.
   pins: List<PinReport> = [],
 }
+
+pub Preview is Json, Bytes
 
 // Each case but the last has the path of the pinned part, from the root.
 pub type PinReport =
@@ -33,6 +37,9 @@ PinReport is Shown {
     }
   }
 }
+
+// A type that's Shown is only written as its parts if it says so.
+pub PinReport is Json, Bytes
 
 // Says that the value at `path` is missing `count` items or characters, starting at `first`.
 pub data Omission {

@@ -37,7 +37,7 @@ test "a preview is written as its parts, and reads back" {
     + `{"path":[],"unit":"items","first":500,"count":500,"marker_start":17,"marker_end":26}],`
     + `"pins":[{"whole":[499]},"absent"]}`
   expect json.encode(reply) == `{"preview":` + written + "}"
-  expect json.any_encode(reply.preview) == written
+  expect json.encode(reply.preview) == written and json.any_encode(reply.preview) == written
   expect json.try_decode<Reply>(json.encode(reply)) == reply
   expect bytes.try_decode<Reply>(bytes.encode(reply)) == reply
   expect "{reply.preview.pins}" == "[whole([499]), absent]"
