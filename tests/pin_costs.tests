@@ -1,0 +1,57 @@
+// Rule 12 in NOTES.md: with a pin or two, a preview looks at about as much of its value as it does
+// without them, plus their routes.
+
+import codec
+import previews { Pin, Preview, Shape, View }
+import sha256
+import ../src/samples
+
+data TooManyCalls { limit: Int }
+
+// Previews the value 0, and counts the calls of `describe`. It fails as soon as they pass `limit`.
+fn counted(
+  budget: Size,
+  pins: [Pin],
+  describe: fn(take Int, View) -> Shape<Int>,
+  limit: Int = Int.max_value(),
+) -> (Preview, Int) {
+  var calls = 0
+  shown = previews.preview(0, budget, (take id, view) => {
+    calls += 1
+    if calls > limit { fail TooManyCalls { limit } }
+    describe(id, view)
+  }, pins)
+
+  (shown, calls)
+}
+
+fn describe_node(id: Int, view: View) -> Shape<Int> {
+  from constants
+
+  if id < 0 or id >= 10_000 {
+    return view.atom(if id == -2 { "7" } else { "null" })
+  }
+
+  view.record(3, i => {
+    if i == 0 { ("value", -2) } else if i == 1 { ("prev", id - 1) } else { ("next", id + 1) }
+  })
+}
+
+test "a pin far along a doubly linked list costs about what no pin does" {
+  set_time_limit(120s)
+  (_, plain) = counted(100_000, [], describe_node)
+  (shown, _) = counted(100_000, [Pin.filled(1000, :key("next"))], describe_node, limit: 2 * plain)
+  expect shown.pins == [:cut(List.filled(1000, 2))]
+
+  // This is the text that it had when it took gigabytes.
+  expect codec.hex(sha256.sha256(shown.text))
+    == "7bdfcc50bbb84d3d0ae5e86802eba45d1b55dd4d54a27488368475118bb6bc22"
+}
+
+test "so does a pin far down an endless binary tree" {
+  set_time_limit(120s)
+  describe_pair = samples.describe_endless(_, _, 2)
+  (_, plain) = counted(10_000, [], describe_pair)
+  (shown, _) = counted(10_000, [Pin.filled(300, :position(each(0, 1)))], describe_pair, 2 * plain)
+  expect shown.pins is [:cut(_)]
+}
