@@ -24,6 +24,8 @@ None.
 10. A key is only shortened if its field doesn't fit with the key whole.
 11. A key of up to 40 characters is never cut, and nor is a name. If my value has no longer key,
     short forms make no difference to its preview.
+12. With a pin or two, a preview costs about what it does without them, plus their routes and the
+    omissions' paths.
 
 ## Other rules
 - A character is a Unicode code point, so a cut can come between a letter and its accent.

@@ -388,6 +388,11 @@ fn whole_row<T: Copy, E>(
     every index in 0..count { row.gives(index, 0) }
   }
 
+  // Measuring the children in order could go far into one that lies before a pin's route.
+  node = tree.nodes[id]
+  proof model.width_adds_up(tree.whole, node.path, describe)
+  if count > 0 and node.is_wider_inside(room) { return none }
+
   var widths = List<Width>(), left = try Width.of(room - rows.separator.size * max(count - 1, 0))
   for index in 0..count {
     invariant if fits {
@@ -531,9 +536,17 @@ fn show_small<T: Copy, E>(
 
     if shown == at_most { return }
     index = inward(turn, row.child_count)
-    width = need_of(edit tree, id, index, limit + 1, describe).most
+    width = need_of(edit tree, id, index, min(limit + 1, too_wide(row, index)), describe).most
     if width <= limit and row.show(index, width) { shown += 1 }
   }
+}
+
+// The least width that a child can't be shown in. Beside a pin, that can be far less than the room,
+// and measuring further would cost that much again at each level of the pin's route.
+fn too_wide(row: Row, index: Size) -> Width {
+  require index < row.child_count
+
+  max(row.room_for(index) + 1, 0)
 }
 
 fn has_room_for_ends<T: Copy, E>(
@@ -646,8 +659,11 @@ fn show_ends<T: Copy, E>(
 
   last = row.child_count - 1
 
-  // In a tight room, a small end has to be measured past it, or it would tie with a huge one.
-  cap = max(row.room, small_width + 1)
+  // In a tight room, a small end has to be measured past it, or it would tie with a huge one. Wider
+  // ones are only told apart if they compete for the room.
+  do_compete =
+    can_show(edit tree, id, row, 0, describe) and can_show(edit tree, id, row, last, describe)
+  cap = max(if do_compete { row.room } else { 0 }, small_width + 1)
   head = need_of(edit tree, id, 0, cap, describe)
   tail = need_of(edit tree, id, last, cap, describe)
   if head.most <= tail.most {
@@ -657,6 +673,26 @@ fn show_ends<T: Copy, E>(
     show_shortest(edit tree, id, edit row, last, describe)
     show_shortest(edit tree, id, edit row, 0, describe)
   }
+}
+
+// Whether a child lacks the room for its shortest form, and could be given it.
+fn can_show<T: Copy, E>(
+  edit tree: Outline<T>,
+  id: NodeId,
+  row: Row,
+  index: Size,
+  describe: fn(take T, View) -> Shape<T> fails E,
+) -> Bool fails E {
+  require id < tree.nodes.size
+  require index < row.child_count
+
+  proved require row.child_count == tree.nodes[id].child_count()
+  claim tree.keeps(old tree)
+  claim tree.stays_true(old tree, describe)
+
+  row.width_of(index)
+    < short_need_of(edit tree, id, index, 0, describe).least
+    <= row.room_for(index)
 }
 
 // Shows a child in its shortest form, if that fits with its key whole, or else with its key short.
@@ -708,10 +744,12 @@ fn show_items<T: Copy, E>(
     decreases end - start + Int(is_head_open) + Int(is_tail_open)
 
     if is_head_open and (start <= row.child_count - end or not is_tail_open) {
-      is_head_open = row.show(start, need_of(edit tree, id, start, cap, describe).most)
+      need = need_of(edit tree, id, start, min(cap, too_wide(row, start)), describe)
+      is_head_open = row.show(start, need.most)
       if is_head_open { start += 1 }
     } else {
-      is_tail_open = row.show(end - 1, need_of(edit tree, id, end - 1, cap, describe).most)
+      need = need_of(edit tree, id, end - 1, min(cap, too_wide(row, end - 1)), describe)
+      is_tail_open = row.show(end - 1, need.most)
       if is_tail_open { end -= 1 }
     }
   }
@@ -802,9 +840,12 @@ fn wanted_widths<T: Copy, E>(
 
   row.pieces.map(piece => {
     if piece.is_gap { return piece.width }
+
+    // It can't get more than all of the spare room.
+    most = min(cap, piece.width + row.spare)
     need = match piece.key {
-      :whole => need_of(edit tree, id, piece.first, cap, describe)
-      :short => short_need_of(edit tree, id, piece.first, cap, describe)
+      :whole => need_of(edit tree, id, piece.first, most, describe)
+      :short => short_need_of(edit tree, id, piece.first, most, describe)
     }
 
     max(piece.width, need.most)

@@ -246,6 +246,34 @@ pub fn Outline.width<T: Copy, E>(
   min(@nodes[id].width, cap)
 }
 
+// Whether what's between a branch's brackets is already known to be wider than `room`.
+pub fn Node.is_wider_inside(self, room: Size) -> Bool {
+  @summary is :branch(branch) and @width > @label.char_count() + branch.frame_width() + room
+}
+
+// Counts what's known of a node's width toward its parent's.
+pub fn Outline.count_toward_parent<T: Copy, E>(
+  edit self,
+  id: NodeId,
+  describe: fn(take T, View) -> Shape<T> fails E,
+) {
+  require id < @nodes.size
+
+  claim @keeps(old self)
+  claim @stays_true(old self, describe)
+
+  place = @nodes[id].place else return
+  parent = @nodes[place.parent]
+  if parent.is_measured or place.index >= parent.child_count() { return }
+
+  proof if (old self).is_true(describe) {
+    model.parent_is_wider(@whole, parent.path, place.index, describe)
+  }
+
+  width = own_width(parent.label, parent.summary) + min(@nodes[id].width, 1 << 59)
+  @nodes[place.parent].width = max(parent.width, width)
+}
+
 // Reads a leaf until it's complete, has reached `cap` or is over the budget.
 fn Outline.measure_if_leaf<T: Copy, E>(
   edit self,

@@ -89,6 +89,7 @@ pub fn Plan.new<T: Copy, E>(
   }
 
   plan.share_room(edit tree, growing, budget, describe)
+  plan.measure_branches(edit tree, describe)
   plan
 }
 
@@ -304,6 +305,25 @@ fn Plan.widen<T: Copy, E>(
   if width > wider { return @place(route, wider, budget) }
   _ = @place_whole(route, width, budget)
   false
+}
+
+// Each branch on a route keeps nearly all of its parent's room, so measuring each afresh would cost
+// the route's length times the budget. Here they're measured from the deepest up, and each counts
+// toward the next. That goes past their planned room, since they may get a little more.
+fn Plan.measure_branches<T: Copy, E>(
+  self,
+  edit tree: Outline<T>,
+  describe: fn(take T, View) -> Shape<T> fails E,
+) fails E {
+  claim tree.keeps(old tree)
+  claim tree.stays_true(old tree, describe)
+
+  // A node's id is higher than its parent's.
+  for fork in reverse @rows.keys().sorted_by(fork => fork.id) {
+    room = @rows[fork].room
+    _ = tree.width(fork.id, tree.nodes[fork.id].stub_width() + room + room / 2, describe)
+    tree.count_toward_parent(fork.id, describe)
+  }
 }
 
 // Returns none if the part needs no more room, since it's whole or lies within one that is.

@@ -96,6 +96,29 @@ pub proof fn more_children_are_wider<T: Copy, E>(
   }
 }
 
+// A branch is as wide as any one of its children, and everything in it that isn't a child.
+pub proof fn parent_is_wider<T: Copy, E>(
+  root: T,
+  path: [Int],
+  index: Int,
+  describe: fn(take T, View) -> Shape<T> fails E,
+) {
+  require path.size < deepest
+  claim if sketch_at(root, path, describe) is :branch(branch) and 0 <= index < branch.count {
+    full_width(root, path, describe)
+      >= label_at(root, path, describe).char_count()
+        + branch.opening.char_count()
+        + 1
+        + 2 * (branch.count - 1)
+        + full_width(root, path + [index], describe)
+  }
+
+  width_adds_up(root, path, describe)
+  if sketch_at(root, path, describe) is :branch(branch) and 0 <= index < branch.count {
+    more_children_are_wider(root, path, index + 1, branch.count, describe)
+  }
+}
+
 // If there's room for both ends, there's room to hide every child, or else to show them all.
 pub proof fn marker_fits_where_ends_do<T: Copy, E>(
   root: T,
