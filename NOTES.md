@@ -1,7 +1,11 @@
 # Notes
 
 ## Open questions
-None.
+- **Deep down a pin's route, should a branch search as widely as it did, or keep to rule 12?** It
+  can't do both, so I kept rule 12. More than 8 levels down, only 1,000 characters of the pins' room
+  count toward how far a branch looks. So a record there tries at least 334 fields, from its ends,
+  and may pass up a narrow one further in that would have fitted. And of two ends that are both over
+  1,000 characters, the first may come before a narrower last.
 
 ## Rules that must always hold
 1. My preview is never longer than my budget.

@@ -21,6 +21,11 @@ const searched_count = 16
 // left would say almost nothing.
 const short_leaf_width = 16
 
+// How far a branch looks at its children goes by its room. On a pin's route nearly all of that is
+// the pin's, at every level. So below this many levels, only this much of the pin's room counts.
+const searched_levels = 8
+const deep_reach = 1000
+
 // The width of a node's child in full, with its key.
 pub spec fn child_width<T: Copy, E>(
   tree: Outline<T>,
@@ -160,7 +165,7 @@ internal fn lay_out<T: Copy, E>(
   // One small child gets its room first, so that no huge sibling can crowd them all out.
   limit = small_limit(room)
   show_small(edit tree, id, edit row, margin: 0, limit, at_most: 1, describe)
-  fill_row(edit tree, id, edit row, is_list, describe)
+  fill_row(edit tree, id, edit row, is_list, reach: room, describe)
 
   // If that child has pushed out an end that would fit, the ends go first instead.
   if is_list
@@ -195,6 +200,8 @@ fn lay_out_beside_pins<T: Copy, E>(
   claim if succeeds { result.keeps(pinned) }
 
   limit = small_limit(pinned.room)
+  is_deep = tree.is_below(id, searched_levels)
+  reach = if is_deep { min(pinned.room, pinned.spare + deep_reach) } else { pinned.room }
   var row = copy pinned
 
   // A huge child may be shown for the sake of a pin, and mustn't get the rest of the room alone.
@@ -203,14 +210,14 @@ fn lay_out_beside_pins<T: Copy, E>(
   }
 
   show_small(edit tree, id, edit row, margin: 0, limit, at_most: 1, describe)
-  fill_row(edit tree, id, edit row, is_list, describe)
+  fill_row(edit tree, id, edit row, is_list, reach, describe)
   if not is_list or (row.shows(0) and row.shows(row.child_count - 1)) { return row }
 
   ends = ends_row(edit tree, id, row.child_count, row.room, describe) else return row
   var from_ends = copy pinned
   if not from_ends.show_ends_of(ends) { return row }
   show_small(edit tree, id, edit from_ends, margin: 1, limit, at_most: 1, describe)
-  fill_row(edit tree, id, edit from_ends, is_list, describe)
+  fill_row(edit tree, id, edit from_ends, is_list, reach, describe)
   from_ends
 }
 
@@ -245,7 +252,7 @@ fn lay_out_from_ends<T: Copy, E>(
 
   var row = try ends_row(edit tree, id, count, room, describe)
   show_small(edit tree, id, edit row, margin: 1, limit, at_most: 1, describe)
-  fill_row(edit tree, id, edit row, is_list: true, describe)
+  fill_row(edit tree, id, edit row, is_list: true, reach: room, describe)
   row
 }
 
@@ -292,7 +299,7 @@ fn lay_out_from_non_huge<T: Copy, E>(
     _ = row.show(choice.index, choice.room, choice.key)
   }
 
-  fill_row(edit tree, id, edit row, is_list, describe)
+  fill_row(edit tree, id, edit row, is_list, reach: room, describe)
   row
 }
 
@@ -320,12 +327,14 @@ internal fn has_non_huge<T: Copy, E>(
   false
 }
 
-// Gives the rest of the room to the ends, and then to as many others as fit.
+// Gives the rest of the room to the ends, and then to as many others as fit. It looks at the
+// children as far as a room of `reach` calls for.
 fn fill_row<T: Copy, E>(
   edit tree: Outline<T>,
   id: NodeId,
   edit row: Row,
   is_list: Bool,
+  reach: Size,
   describe: fn(take T, View) -> Shape<T> fails E,
 ) fails E {
   require id < tree.nodes.size
@@ -343,11 +352,11 @@ fn fill_row<T: Copy, E>(
     }
   }
 
-  show_ends(edit tree, id, edit row, describe)
+  show_ends(edit tree, id, edit row, reach, describe)
   if is_list {
     show_items(edit tree, id, edit row, describe)
   } else {
-    show_fields(edit tree, id, edit row, describe)
+    show_fields(edit tree, id, edit row, reach, describe)
   }
 
   share_spare_room(edit tree, id, edit row, describe)
@@ -647,6 +656,7 @@ fn show_ends<T: Copy, E>(
   edit tree: Outline<T>,
   id: NodeId,
   edit row: Row,
+  reach: Size,
   describe: fn(take T, View) -> Shape<T> fails E,
 ) fails E {
   require id < tree.nodes.size
@@ -663,7 +673,7 @@ fn show_ends<T: Copy, E>(
   // ones are only told apart if they compete for the room.
   do_compete =
     can_show(edit tree, id, row, 0, describe) and can_show(edit tree, id, row, last, describe)
-  cap = max(if do_compete { row.room } else { 0 }, small_width + 1)
+  cap = max(if do_compete { reach } else { 0 }, small_width + 1)
   head = need_of(edit tree, id, 0, cap, describe)
   tail = need_of(edit tree, id, last, cap, describe)
   if head.most <= tail.most {
@@ -765,6 +775,7 @@ fn show_fields<T: Copy, E>(
   edit tree: Outline<T>,
   id: NodeId,
   edit row: Row,
+  reach: Size,
   describe: fn(take T, View) -> Shape<T> fails E,
 ) fails E {
   require id < tree.nodes.size
@@ -785,9 +796,10 @@ fn show_fields<T: Copy, E>(
   )
 
   // No more than this many could fit, since each has a character and a separator.
-  most_shown = row.room / 3 + 1
+  most_shown = reach / 3 + 1
   for turn in 0..min(row.child_count, most_shown) {
-    show_shortest(edit tree, id, edit row, inward(turn, row.child_count), describe)
+    index = inward(turn, row.child_count)
+    if row.room_for(index) > 0 { show_shortest(edit tree, id, edit row, index, describe) }
   }
 }
 

@@ -274,6 +274,15 @@ pub fn Outline.count_toward_parent<T: Copy, E>(
   @nodes[place.parent].width = max(parent.width, width)
 }
 
+// Whether a node lies more than this many levels below the root.
+pub fn Outline.is_below(self, id: NodeId, levels: Size) -> Bool {
+  require id < @nodes.size
+
+  var at = id
+  for _ in 0..=levels { at = (@nodes[at].place else return false).parent }
+  true
+}
+
 // Reads a leaf until it's complete, has reached `cap` or is over the budget.
 fn Outline.measure_if_leaf<T: Copy, E>(
   edit self,

@@ -4,7 +4,7 @@
 import codec
 import previews { Pin, Preview, Shape, View }
 import sha256
-import ../src/samples
+import ../src/samples { Value }
 
 data TooManyCalls { limit: Int }
 
@@ -54,4 +54,29 @@ test "so does a pin far down an endless binary tree" {
   (_, plain) = counted(10_000, [], describe_pair)
   (shown, _) = counted(10_000, [Pin.filled(300, :position(each(0, 1)))], describe_pair, 2 * plain)
   expect shown.pins is [:cut(_)]
+}
+
+// Returns a record of 2,000 fields that's `depth` levels down. Only one of them is narrow, apart
+// from the first, which is the one to pin.
+fn wide_record_at(depth: Size, narrow_at: Size) -> Value {
+  var fields = List.filled(2000, ("k".repeat(40), Value.atom("7")))
+  fields[0] = ("pin", :string("x".repeat(6000)))
+  fields[narrow_at] = ("n", :atom("1"))
+  var value = Value.record(fields)
+  for _ in 0..depth { value = :list([value]) }
+  value
+}
+
+fn shows_narrow_field(depth: Size, narrow_at: Size) -> Bool {
+  pins: List<Pin> = [Pin.filled(depth + 1, :position(0))]
+  value = wide_record_at(depth, narrow_at)
+  previews.preview<read Value>(value, 6085 + 2 * depth, samples.describe, pins).text
+    .contains("n: 1")
+}
+
+test shows_narrow_field {
+  0, 900 => true
+  8, 900 => true
+  9, 900 => false
+  9, 166 => true
 }
