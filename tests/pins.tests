@@ -331,3 +331,24 @@ test "the room that a small pin leaves goes to a small sibling before a huge one
   expect pinned(value, 33, [[:position(0), :position(0)]]).text
     == `[[7, …1…], "123e"…28…"4000", …1…]`
 }
+
+fn four_strings() -> Value {
+  :record([
+    ("a", xs(5000)),
+    ("b", :string("y".repeat(30))),
+    ("c", :string("z".repeat(50))),
+    ("d", xs(5000)),
+  ])
+}
+
+test "a huge pin gets the small sibling that leaves room for it" {
+  (c, d): (Pin, Pin) = ([:key("c")], [:key("d")])
+  pins: List<Pin> = each([d, c], [d, c, d], [d], [c, d])
+  expect pinned(four_strings(), 47, pins).text == `{…2…, c: "zzzz"…42…"zzzz", d: "xxx"…4994…"xxx"}`
+}
+
+test "of the small siblings that leave room for a huge pin, a pinned one comes first" {
+  for budget in 47..=66 {
+    expect pinned(four_strings(), budget, [[:key("d")], [:key("c")]]).pins == [:cut([3]), :cut([2])]
+  }
+}
