@@ -62,7 +62,7 @@ table Band | least: Size | spread: Size {
 type Form = string | escapes | atom | list | named
 type Key = short | forty | long | huge
 pub type Field { band: Band, extra: u8, form: Form, key: Key }
-pub type Fields = List<Field> where it.size <= 6
+type Fields = List<Field> where it.size <= 6
 
 fn Field.value(self) -> Value {
   size = @band.least + @extra % @band.spread

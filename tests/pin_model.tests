@@ -9,7 +9,7 @@ import ./reader
 // says that the key at its path isn't.
 pub data Placed { path: List<Size>, width: Int, is_whole: Bool, is_key_short: Bool = false }
 
-fn short_key(path: [Size]) -> Placed {
+pub fn short_key(path: [Size]) -> Placed {
   Placed { path, width: 0, is_whole: false, is_key_short: true }
 }
 

@@ -1,0 +1,99 @@
+// Which small siblings go with a huge pin, on generated values. These tests try every choice, and
+// don't share the package's way of finding one.
+
+import previews { Pin, Step, preview }
+import ../src/samples { Value, describe }
+import ./crowding { Field, branch_of }
+import ./expanding { value_at }
+import ./keys { xs }
+import ./pin_model { Placed }
+import ./reader
+
+type Few = List<Field> where it.size <= 3
+
+// A branch has other children on each side of the one that leads to the huge pin.
+type Level { before: Few, after: Few, is_list: Bool, has_long_key: Bool }
+type Levels = List<Level> where 1 <= it.size <= 2
+
+fn value_of(levels: [Level]) -> Value {
+  level = levels.first() else return xs(5000)
+  key = "p".repeat(if level.has_long_key { 60 } else { 1 })
+  fields = level.before.map(field => field.keyed())
+    + [(key, value_of(levels[1..]))]
+    + level.after.map(field => field.keyed())
+  branch_of(fields, level.is_list)
+}
+
+fn path_of(levels: [Level]) -> List<Size> { levels.map(level => Size(level.before.size)) }
+
+fn pin_at(path: [Size]) -> Pin { path.map(index => Step.position(index)) }
+
+fn small_children(root: Value, branch: [Size]) -> List<List<Size>> {
+  List
+    .filled_by(reader.children_of(value_at(root, branch)).size, index => branch + [Size(index)])
+    .filter(path => pin_model.full_width(root, path) < 100)
+}
+
+// Each way to give every branch on the path one small child, if it has any.
+fn sibling_sets(root: Value, path: [Size]) -> List<List<List<Size>>> {
+  var sets: List<List<List<Size>>> = [[]]
+  for depth in 0..path.size {
+    children = small_children(root, path[..depth])
+    if not children.is_empty() {
+      sets = sets.flat_map(set => children.map(child => set + [child]))
+    }
+  }
+
+  sets
+}
+
+// The least budget for a part and these siblings, in their shortest forms and with short keys.
+fn least_budget(root: Value, path: [Size], siblings: [List<Size>]) -> Int {
+  keys = List.filled_by(path.size, depth => copy path[..depth + 1]) + siblings
+  placed = (siblings + [copy path]).map(part => pin_model.shortest(root, part, leaf_width: 16))
+  pin_model.width_with(root, placed + keys.map(key => pin_model.short_key(key)))
+}
+
+test "a huge pin is shown if any choice of small siblings leaves room for it" (levels: Levels) {
+  set_time_limit(120s)
+  (value, path) = (value_of(levels), path_of(levels))
+  least = try sibling_sets(value, path).map(set => least_budget(value, path, set)).min()
+  for extra in [0, 1, 2, 3, 5, 8, 13, 21, 34, 55] {
+    expect preview<read Value>(value, least + extra, describe, [pin_at(path)]).pins is [:cut(_)]
+  }
+}
+
+test "so is a later pin on a small sibling, if that one leaves room" (levels: Levels, choice: u8) {
+  set_time_limit(120s)
+  (value, path) = (value_of(levels), path_of(levels))
+  sets = sibling_sets(value, path)
+  siblings = sets.flat_map(set => set)
+  if siblings.is_empty() { return }
+
+  sibling = siblings[choice % siblings.size]
+  least = try sets.filter(set => set.has(sibling)).map(set => least_budget(value, path, set)).min()
+
+  // From here on, the small pin comes first and is whole, which may hide the huge one.
+  whole = pin_model.whole(value, sibling)
+  keys = List.filled_by(sibling.size, depth => pin_model.short_key(sibling[..depth + 1]))
+  for budget in least..pin_model.width_with(value, keys + [whole]) {
+    shown = preview<read Value>(value, budget, describe, [pin_at(path), pin_at(sibling)])
+    expect shown.pins is [:cut(_), :cut(_) | :whole(_)]
+  }
+}
+
+type Sizes = List<u8> where 2 <= it.size <= 5
+
+// The record has huge ends, and between them numbers and strings of under 100 characters.
+test "repeating a pin never changes the text" (sizes: Sizes, choices: [u8; 3]) {
+  set_time_limit(120s)
+  between = sizes.map(size => if size % 4 == 3 { Value.number(7) } else { xs(25 + size % 60) })
+  children = [xs(200)] + between + [xs(200)]
+  value = Value.record(List.filled_by(children.size, index => ("k{index}", children[index])))
+  var pins = choices[..2].map(choice => pin_at([choice % children.size]))
+  pins.insert(choices[2] % 3, pin_at([children.size - 1]))
+  for budget in 10..80 {
+    expect preview<read Value>(value, budget, describe, pins + pins).text
+      == preview<read Value>(value, budget, describe, pins).text
+  }
+}
