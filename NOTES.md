@@ -30,6 +30,7 @@
     short forms make no difference to its preview.
 12. With a pin or two, a preview costs about what it does without them, plus their routes and the
     omissions' paths.
+13. Repeating a pin never changes my text.
 
 ## Other rules
 - A character is a Unicode code point, so a cut can come between a letter and its accent.
@@ -68,6 +69,11 @@
   marker can be wider than what it hides, so two may fit where neither would alone (rule 8).
 - The small child that goes before a huge pin is always under 100 characters, even if a third of the
   room is more. If none fits whole, one is cut (rule 5).
+- If the usual small children leave a huge pin no room, others are tried: whole, then cut, then with
+  a short key. None is cut below 16 characters for that. Outer branches choose first.
+- A small child only counts as pinned, in that choice, if a pin leads to the child itself. It needn't
+  be among the first 8 or the last 8. Pinned ones go in the pins' order, and before a key on the way
+  is kept whole.
 - A branch can get a little more room than was planned. If a small child then fits, but not beside
   the branch's huge pins, those give way to it (rule 5).
 - A huge pin that isn't placed brings no small children, so that they can't keep out a later pin.

@@ -155,14 +155,15 @@ keys, names and brackets on the way, and with each run of other children behind 
    fit together, each is placed if it fits, in the pins' order.
 2. Each other pinned part is placed in its shortest form if that fits, in the pins' order. If it's
    100 characters or more, each branch on its route first gets one small child, if one fits and the
-   branch shows no child of under 100 characters yet.
+   branch shows no child of under 100 characters yet. That's a child that leaves room for the part,
+   if any does, and among those a pinned one comes first.
 3. The parts of step 2 share the remaining room equally, and what one doesn't need goes to the
    others.
 4. What's still left is shared as below, and takes nothing from a pin.
 
 So a pin may push out a list's ends, or the usual small child. In steps 1 and 2, if a part's
 shortest form doesn't fit with the keys whole, its own key and those on the way are shortened as
-needed.
+needed. Repeating a pin never changes the text.
 
 ## How the room is shared
 Each level that doesn't fit is laid out before the one below it. One small child is placed first,

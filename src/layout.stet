@@ -648,6 +648,71 @@ internal fn small_sibling<T: Copy, E>(
   if choice.width < huge_width { choice } else { none }
 }
 
+// Every way to show one of the children that `small_sibling` looks among, in its order of choice.
+internal fn small_siblings<T: Copy, E>(
+  edit tree: Outline<T>,
+  id: NodeId,
+  row: Row,
+  describe: fn(take T, View) -> Shape<T> fails E,
+) -> List<Choice> fails E {
+  require id < tree.nodes.size
+
+  proved require row.child_count == tree.nodes[id].child_count()
+  claim tree.keeps(old tree)
+  claim tree.stays_true(old tree, describe)
+  claim if succeeds {
+    every choice in result { choice.index < row.child_count }
+  }
+
+  var small = List<Choice>()
+  for turn in 0..min(row.child_count, searched_count) {
+    index = inward(turn, row.child_count)
+    width = need_of(edit tree, id, index, huge_width, describe).most
+    if width < huge_width { small.push(Choice { index, width, room: width }) }
+  }
+
+  var choices = small.filter(choice => choice.width <= small_limit(row.room))
+
+  // Of those that are cut, the narrower end comes first.
+  small.sort_by(choice => if 0 < choice.index < row.child_count - 1 {
+    huge_width
+  } else {
+    choice.width
+  })
+
+  for choice in small {
+    choices.append(shortest_forms(edit tree, id, choice.index, describe))
+  }
+
+  choices
+}
+
+// A child in its shortest form, with its key whole, and then short if that saves any room.
+internal fn shortest_forms<T: Copy, E>(
+  edit tree: Outline<T>,
+  id: NodeId,
+  index: Size,
+  describe: fn(take T, View) -> Shape<T> fails E,
+) -> List<Choice> fails E {
+  require id < tree.nodes.size
+
+  proved require index < tree.nodes[id].child_count()
+  claim tree.keeps(old tree)
+  claim tree.stays_true(old tree, describe)
+  claim if succeeds {
+    every choice in result { choice.index == index }
+  }
+
+  need = need_of(edit tree, id, index, huge_width, describe)
+  whole_key = Choice { index, width: need.most, room: need.least }
+  short = short_need_of(edit tree, id, index, 0, describe).least
+  if short < need.least {
+    [whole_key, Choice { ..whole_key, room: short, key: :short }]
+  } else {
+    [whole_key]
+  }
+}
+
 // A child, its width as far as it was measured, and the room to show it in.
 pub data Choice { index: Size, width: Width, room: Width, key: KeyForm = :whole }
 

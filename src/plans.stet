@@ -2,7 +2,7 @@
 // level, but a pin's place in the order counts across the whole value.
 
 import ./keys { KeyForm }
-import ./layout { huge_width }
+import ./layout { Choice, huge_width }
 import ./outline { NodeId, Outline }
 import ./pins { Path }
 import ./rows { Row }
@@ -18,7 +18,14 @@ pub type Plan {
 
   // Those of the branches that are on the way to a part of under `huge_width`.
   holding_small: Set<NodeId> = Set(),
+
+  // A branch's pinned children that are under `huge_width` but didn't fit whole, in the pins'
+  // order.
+  waiting: Map<Fork, List<Size>> = Map(),
 }
+  claim every fork, children in @waiting {
+    every index in children { index < fork.child_count }
+  }
   claim every fork, row in @rows { row.child_count == fork.child_count }
 
 data Fork { id: NodeId, child_count: Size }
@@ -50,6 +57,8 @@ fn Turn.saved(self) -> Size {
   if @key is :short { @key_saving } else { 0 }
 }
 
+fn Turn.fork(self) -> Fork { Fork { id: @id, child_count: @row.child_count } }
+
 spec fn Turn.is_in<T>(self, tree: Outline<T>) -> Bool {
   @id < tree.nodes.size and @index < @row.child_count == tree.nodes[@id].child_count()
 }
@@ -62,10 +71,10 @@ spec fn are_sound(turns: [Turn]) -> Bool {
   every turn in turns { turn.index < turn.row.child_count }
 }
 
-// `paths` lead to the pinned parts, most important first.
+// `pinned` leads to the pinned parts, most important first.
 pub fn Plan.new<T: Copy, E>(
   edit tree: Outline<T>,
-  paths: [Path],
+  pinned: [Path],
   budget: Size,
   describe: fn(take T, View) -> Shape<T> fails E,
 ) -> Plan fails E {
@@ -73,7 +82,10 @@ pub fn Plan.new<T: Copy, E>(
 
   claim tree.keeps(old tree)
   claim tree.stays_true(old tree, describe)
-  claim if succeeds and paths.is_empty() { result.is_empty() }
+  claim if succeeds and pinned.is_empty() { result.is_empty() }
+
+  // A part only gets one turn, however often it's pinned.
+  paths = Set.of(pinned).keys()
 
   // A marker can be three times as wide as what it hides. So parts that fit together may not fit
   // one at a time, and may need that much more room until the last of them is placed.
@@ -150,7 +162,11 @@ fn Plan.place_small_parts<T: Copy, E>(
 
     width = tree.width(route.end.id, huge_width, describe)
     _ = make_way(edit tree, edit route, budget, describe)
-    if not @place_whole(route, width, budget) { all_fit = false }
+    place = route.turns.last().map(turn => (turn.fork(), turn.index))
+    if @place_whole(route, width, budget) { continue }
+
+    all_fit = false
+    if place is some((fork, index)) { @waiting.get_or_insert(fork, []).push(index) }
   }
 
   all_fit
@@ -172,6 +188,21 @@ fn Plan.place_shortest<T: Copy, E>(
 
   var route = @route_to(edit tree, path, describe) else return false
   width = make_way(edit tree, edit route, budget, describe)
+  if not route.is_huge { return @place(route, width, budget) }
+
+  // The usual small siblings stay, unless they leave no room or a pinned one could go instead.
+  has_room = fits(edit route.turns, width, budget)
+  if not has_room or route.turns.any(turn => @waiting.has(turn.fork())) {
+    var other = @route_to(edit tree, path, describe) else return false
+    shorten_keys(edit other.turns)
+    if @add_siblings_that_leave_room(edit tree, edit other.turns, width, budget, describe)
+          is some(is_any_pinned)
+        and (is_any_pinned or not has_room) {
+      restore_keys(edit other.turns, width, budget)
+      return @place(other, width, budget)
+    }
+  }
+
   @place(route, width, budget)
 }
 
@@ -203,24 +234,42 @@ fn make_way<T: Copy, E>(
   }
 
   var turns = unchanged else return width
-  if set_widths(edit route.turns, width) is some(total) and total <= budget { return width }
+  if fits(edit route.turns, width, budget) { return width }
 
-  // Every key is shortened that can be, and then each is made whole again if there's room.
+  shorten_keys(edit turns)
+  if route.is_huge { add_small_siblings(edit tree, edit turns, budget, describe) }
+  restore_keys(edit turns, width, budget)
+  route.turns = turns
+  width
+}
+
+// Gives the part at the end of the turns this width, and returns whether the preview then fits.
+fn fits(edit turns: List<Turn>, width: Width, budget: Width) -> Bool {
+  proved require are_sound(turns)
+  claim are_sound(turns)
+
+  set_widths(edit turns, width) is some(total) and total <= budget
+}
+
+// Shortens every key on the way that can be.
+fn shorten_keys(edit turns: List<Turn>) {
   for edit turn in turns {
     if turn.can_shorten { turn.key = :short }
   }
+}
 
-  if route.is_huge { add_small_siblings(edit tree, edit turns, budget, describe) }
-  var spare = budget - (set_widths(edit turns, width) else return width)
+// Makes each of those keys whole again, from the root down, if that leaves the part this width.
+fn restore_keys(edit turns: List<Turn>, width: Width, budget: Width) {
+  proved require are_sound(turns)
+  claim are_sound(turns)
+
+  var spare = budget - (set_widths(edit turns, width) else return)
   for edit turn in turns {
     if turn.can_shorten and turn.key_saving <= spare {
       turn.key = :whole
       spare -= turn.key_saving
     }
   }
-
-  route.turns = turns
-  width
 }
 
 // Gives each branch on the way to a huge part a small child, from the root down. It stops at a
@@ -248,6 +297,95 @@ fn add_small_siblings<T: Copy, E>(
   }
 }
 
+// A way to give a branch its small child, and the room that it leaves for the route's next step.
+type Sibling { choice: Choice, is_pinned: Bool, left: Difference }
+
+// Does the job of `add_small_siblings`, but so as to leave the part this width. Returns whether it
+// chose a pinned sibling, or none if no choice leaves room.
+fn Plan.add_siblings_that_leave_room<T: Copy, E>(
+  self,
+  edit tree: Outline<T>,
+  edit turns: List<Turn>,
+  width: Width,
+  budget: Width,
+  describe: fn(take T, View) -> Shape<T> fails E,
+) -> Bool? fails E {
+  proved require every turn in turns { turn.is_in(tree) }
+  claim tree.keeps(old tree)
+  claim tree.stays_true(old tree, describe)
+  claim are_sound(turns)
+
+  // First see how much is spare if each branch takes the child that leaves the most.
+  var options = List<List<Sibling>>(), room: Int = budget
+  for turn in turns {
+    widest = try turn.row.resized(try Size.of(room - turn.outside))
+    siblings = @siblings_in(edit tree, turn, widest, describe)
+    room = (most_left(siblings) else widest.room_for(turn.index)) + turn.saved()
+    options.push(siblings)
+  }
+
+  var spare = try Size.of(room - width), is_any_pinned = false
+
+  // Then spend that on better choices, from the root down, and on the pinned ones first.
+  for is_pinned in [true, false] {
+    for at, edit turn in turns {
+      most = most_left(options[at]) else continue
+      sibling = options[at].first_where(
+        each => each.is_pinned == is_pinned and most - each.left <= spare
+      ) else continue
+      _ = turn.row.set_width(sibling.choice.index, sibling.choice.room, sibling.choice.key)
+      spare -= most - sibling.left
+      is_any_pinned = is_any_pinned or is_pinned
+      options[at].clear()
+    }
+  }
+
+  is_any_pinned
+}
+
+fn most_left(siblings: [Sibling]) -> Difference? { siblings.map(sibling => sibling.left).max() }
+
+// The ways to add a small child to a turn's row, best first. It's empty if the row needs none.
+fn Plan.siblings_in<T: Copy, E>(
+  self,
+  edit tree: Outline<T>,
+  turn: Turn,
+  row: Row,
+  describe: fn(take T, View) -> Shape<T> fails E,
+) -> List<Sibling> fails E {
+  proved require turn.is_in(tree) and row.child_count == turn.row.child_count
+  claim tree.keeps(old tree)
+  claim tree.stays_true(old tree, describe)
+  claim if succeeds {
+    every sibling in result { sibling.choice.index < row.child_count }
+  }
+
+  usual = layout.small_sibling(edit tree, turn.id, row, describe) else return []
+  var choices = List<Choice>()
+  for index in @waiting.get(turn.fork()) else [] {
+    choices.append(layout.shortest_forms(edit tree, turn.id, index, describe))
+  }
+
+  pinned_count = choices.size
+  choices.append(layout.small_siblings(edit tree, turn.id, row, describe))
+
+  // It may be cut shorter than the others are, if that's the only way that any fits.
+  choices.push(usual)
+  var siblings = List<Sibling>()
+  for at, choice in choices {
+    var trial = copy row
+    if trial.show(choice.index, choice.room, choice.key) {
+      siblings.push(Sibling {
+        choice,
+        is_pinned: at < pinned_count,
+        left: trial.room_for(turn.index),
+      })
+    }
+  }
+
+  siblings
+}
+
 // Gives each part an equal share of the room that's left. Once one is whole, what it didn't need is
 // shared among the others in the same way.
 fn Plan.share_room<T: Copy, E>(
@@ -265,7 +403,6 @@ fn Plan.share_room<T: Copy, E>(
   claim if (old growing).is_empty() { identical(self, old self) }
 
   growing.sort()
-  growing.dedup()
 
   // A part goes after those inside it, so that it doesn't take room for what they've just been
   // given.
@@ -413,7 +550,7 @@ fn Plan.place(edit self, take route: Route, width: Width, budget: Width) -> Bool
   @width = total
   for turn in take route.turns {
     if not route.is_huge { @holding_small.add(turn.id) }
-    @rows[Fork { id: turn.id, child_count: turn.row.child_count }] = turn.row
+    @rows[turn.fork()] = turn.row
   }
 
   true

@@ -78,7 +78,10 @@ fn frame_width(root: Value, path: [Size]) -> Int {
   "{label_at(root, path)}{opening}{closing}".char_count()
 }
 
-pub fn placed_by_pins(root: Value, paths: [List<Size>], budget: Int) -> List<Placed> {
+pub fn placed_by_pins(root: Value, pinned: [List<Size>], budget: Int) -> List<Placed> {
+  var paths = List<List<Size>>()
+  for path in pinned { paths.push_unique(path) }
+
   small = paths.map(path => whole(root, path)).filter(part => part.width < 100)
   var placed: List<Placed> = if width_with(root, small) <= budget { small } else { [] }
   for part in small {
@@ -87,7 +90,12 @@ pub fn placed_by_pins(root: Value, paths: [List<Size>], budget: Int) -> List<Pla
   }
 
   for path in paths {
-    trial = with_shortest(root, placed, path, budget)
+    var trial = with_shortest(root, placed, path, budget)
+    if with_other_siblings(root, placed, path, paths, budget) is some((other, is_any_pinned))
+        and (is_any_pinned or width_with(root, trial) > budget) {
+      trial = other
+    }
+
     if width_with(root, trial) <= budget { placed = trial }
   }
 
@@ -99,17 +107,120 @@ fn with_shortest(root: Value, placed: [Placed], path: [Size], budget: Int) -> Li
   plain = with_keys(root, placed, path, short_keys: [], budget)
   if width_with(root, plain) <= budget { return plain }
 
-  short_keys = List
+  short_keys = new_short_keys(root, placed, path)
+  without_needless(root, with_keys(root, placed, path, short_keys, budget), short_keys, budget)
+}
+
+fn new_short_keys(root: Value, placed: [Placed], path: [Size]) -> List<Placed> {
+  List
     .filled_by(path.size, depth => short_key(path[..depth + 1]))
     .filter(key => key_saving(root, key.path) > 0)
     .filter(key => not placed.any(part => part.path.starts_with(key.path)))
-  var trial = with_keys(root, placed, path, short_keys, budget)
+}
+
+fn without_needless(
+  root: Value,
+  placed: [Placed],
+  short_keys: [Placed],
+  budget: Int,
+) -> List<Placed> {
+  var trial = copy placed
   for key in short_keys {
     restored = trial.filter(part => part != key)
     if width_with(root, restored) <= budget { trial = restored }
   }
 
   trial
+}
+
+// A small child, with an entry for its key if that's short.
+data Sibling { parts: List<Placed>, is_pinned: Bool }
+
+// Adds a huge part with the small children that leave room for it, if any do. Also returns whether
+// one of those is pinned.
+fn with_other_siblings(
+  root: Value,
+  placed: [Placed],
+  path: [Size],
+  pinned: [List<Size>],
+  budget: Int,
+) -> (List<Placed>, Bool)? {
+  if full_width(root, path) < 100 { return none }
+
+  short_keys = new_short_keys(root, placed, path)
+  bare = placed + short_keys + [shortest(root, path, leaf_width: 16)]
+  var options = List<List<Sibling>>(), chosen = List<List<Placed>>()
+  for depth in 0..path.size {
+    above = placed + chosen.join([]) + short_keys.filter(key => key.path.size <= depth)
+    siblings = siblings_in(root, above, path[..depth], pinned, budget)
+    chosen.push(siblings.min_by(each => width_with(root, bare + each.parts))?.parts else [])
+    options.push(siblings)
+  }
+
+  if width_with(root, bare + chosen.join([])) > budget { return none }
+  var is_any_pinned = false
+  for is_pinned in [true, false] {
+    for depth in 0..path.size {
+      others = bare + chosen[..depth].join([]) + chosen[depth + 1..].join([])
+      sibling = options[depth].first_where(
+        each => each.is_pinned == is_pinned and width_with(root, others + each.parts) <= budget
+      ) else continue
+      chosen[depth] = sibling.parts
+      is_any_pinned = is_any_pinned or is_pinned
+      options[depth] = []
+    }
+  }
+
+  (without_needless(root, bare + chosen.join([]), short_keys, budget), is_any_pinned)
+}
+
+// Every small child that a branch could be given, best first.
+fn siblings_in(
+  root: Value,
+  placed: [Placed],
+  branch: [Size],
+  pinned: [List<Size>],
+  budget: Int,
+) -> List<Sibling> {
+  usual = small_child(root, placed, branch, budget)
+  if usual.is_empty() { return [] }
+
+  small = searched_children(root, branch)
+  last = reader.children_of(value_at(root, branch)).size - 1
+  ends = small.filter(child => child.path.last() == 0 or child.path.last() == last)
+  limit = whole_limit(root, placed, branch, budget)
+  pinned
+      .filter(path => path.size == branch.size + 1 and path.starts_with(branch))
+      .filter(path => full_width(root, path) < 100)
+      .flat_map(path => cut_forms(root, path, is_pinned: true))
+    + small
+      .filter(child => child.width <= limit)
+      .map(child => Sibling { parts: [child], is_pinned: false })
+    + (ends.sorted_by(child => child.width) + small).flat_map(
+      child => cut_forms(root, child.path, is_pinned: false)
+    )
+    + [Sibling { parts: usual, is_pinned: false }]
+}
+
+fn cut_forms(root: Value, path: [Size], is_pinned: Bool) -> List<Sibling> {
+  cut = shortest(root, path, leaf_width: 16)
+  [Sibling { parts: [cut], is_pinned }, Sibling { parts: [short_key(path), cut], is_pinned }]
+}
+
+// Those of the first 8 and the last 8 children that are under 100 characters, from the ends inward.
+fn searched_children(root: Value, branch: [Size]) -> List<Placed> {
+  count = reader.children_of(value_at(root, branch)).size
+  List
+    .filled_by(min(count, 16), turn => if turn % 2 == 0 { turn / 2 } else { count - 1 - turn / 2 })
+    .map(index => whole(root, branch + [Size(index)]))
+    .filter(child => child.width < 100)
+}
+
+// The widest child that's placed whole. It goes by what's left if everything but the branch's
+// children is paid for.
+fn whole_limit(root: Value, placed: [Placed], branch: [Size], budget: Int) -> Int {
+  frame = Placed { path: branch, width: frame_width(root, branch), is_whole: true }
+  max(24, (budget - width_with(root, placed + [frame])) / 3)
 }
 
 fn with_keys(
@@ -141,22 +252,10 @@ fn small_child(root: Value, placed: [Placed], branch: [Size], budget: Int) -> Li
     return []
   }
 
-  // What's left if everything but the branch's children is paid for.
-  room = budget - width_with(
-    root,
-    placed + [Placed { path: branch, width: frame_width(root, branch), is_whole: true }],
-  )
-  inward = List.filled_by(min(count, 16), turn => if turn % 2 == 0 {
-    turn / 2
-  } else {
-    count - 1 - turn / 2
-  })
-
-  small = inward.map(index => children[index]).filter(child => child.width < 100)
+  small = searched_children(root, branch)
+  limit = whole_limit(root, placed, branch, budget)
   for child in small {
-    if child.width <= max(24, room / 3) and width_with(root, placed + [child]) <= budget {
-      return [child]
-    }
+    if child.width <= limit and width_with(root, placed + [child]) <= budget { return [child] }
   }
 
   fitting = small.filter(

@@ -175,6 +175,15 @@ test "huge fields are never alone in room that a small sibling could have used" 
   }
 }
 
+test "repeating pins changes no text" (sample: Sample, wanted: PinRecipes, offset: u8) {
+  set_time_limit(120s)
+  case = pinned(sample, wanted)
+  twice = Pinned { ..case, pins: case.pins + by_position(case.paths.reversed()) }
+  for budget in budgets(offset) {
+    expect twice.shown_in(budget).text == case.shown_in(budget).text
+  }
+}
+
 test "cut pins share the room equally, whatever their keys" (keys: List<u8>, extra: u16) {
   sizes = keys.first_items(6).map(size => size % 20 + 1)
   fields = sizes.map(size => ("k".repeat(size), Value.string("x".repeat(9000))))
