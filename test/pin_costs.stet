@@ -83,8 +83,29 @@ fn check_long_routes(sample: Sample) {
   }
 }
 
+// The calls of `describe` don't show what a wide branch's own layout costs, so this goes by time.
+// The pins lie among the children that are shown, among those that are only tried, and beyond.
+fn check_wide_branch(sample: Sample) {
+  budget = 400_000
+  plain = cost_of(sample, budget, [])
+  positions = [0, budget / 100, budget / 10, sample.count / 2, -budget / 10, -budget / 100, -1]
+  for at, one in positions {
+    for other in positions[at..] {
+      pins: List<Pin> = [[:position(one)], [:position(other)]]
+      pinned = cost_of(sample, budget, pins)
+
+      // The extra time is for a busy machine.
+      if pinned.time > plain.time * 4 + 500ms { fail Failed { sample, plain, pinned } }
+    }
+  }
+}
+
 fn main() {
   for kind in Kind.all {
+    for beside in [Beside.numbers, Beside.mixed] {
+      check_wide_branch(Sample { kind, count: 1_000_000, beside, place: :middle, pinned: :both })
+    }
+
     for count in [3, 12, 1_000_000] {
       for beside in Beside.all {
         for place in Place.all {
