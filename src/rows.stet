@@ -243,8 +243,15 @@ fn Row.find_piece(self, index: Size) -> Size {
 
   prove times_covered(@pieces, index) == 1
 
-  // Callers work inward from the ends, so this is nearly always one of the newest pieces.
-  @pieces.find_last_where(piece => piece.covers(index)) else panic("a child has no piece")
+  // Callers work inward from the ends. So this is one of the newest pieces, or else it lies beyond
+  // a pin, and is one of the oldest.
+  last = @pieces.size - 1
+  for at in 0..@pieces.size {
+    if @pieces[last - at].covers(index) { return last - at }
+    if @pieces[at].covers(index) { return at }
+  }
+
+  panic("a child has no piece")
 }
 
 // The most room that a child could have without taking any from the others. It may be negative.
