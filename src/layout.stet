@@ -174,7 +174,7 @@ internal fn lay_out<T: Copy, E>(
     return ends
   }
 
-  if has_non_huge(edit tree, id, row, describe) { return row }
+  if row.shows_all() or has_non_huge(edit tree, id, row, describe) { return row }
   lay_out_from_non_huge(edit tree, id, branch.count, room, is_list, describe) else row
 }
 

@@ -155,6 +155,14 @@ pub fn Row.shows(self, index: Size) -> Bool {
   @pieces.any(piece => not piece.is_gap and piece.first == index)
 }
 
+pub fn Row.shows_all(self) -> Bool {
+  claim if result {
+    every index in 0..@child_count { @gives(index, 0) }
+  }
+
+  @pieces.all(piece => not piece.is_gap)
+}
+
 // Shows a child in at least this width, and splits the gap that hid it. Returns false, and changes
 // nothing, if there's no room.
 pub fn Row.show(edit self, index: Size, width: Width, key: KeyForm = :whole) -> Bool {
