@@ -160,6 +160,7 @@ internal fn lay_out<T: Copy, E>(
   }
 
   proof model.marker_fits_where_ends_do(tree.whole, path, branch.count, room, describe)
+  proof model.lone_child_fits_whole(tree.whole, path, room, describe)
   var row = try Row.hidden(branch.count, room)
 
   // One small child gets its room first, so that no huge sibling can crowd them all out.
@@ -291,12 +292,12 @@ fn lay_out_from_non_huge<T: Copy, E>(
   }
 
   var row = try Row.hidden(count, room)
-  limit = min(small_limit(room), huge_width - 1)
-  show_small(edit tree, id, edit row, margin: 0, limit, at_most: 1, describe)
-  if not has_non_huge(edit tree, id, row, describe) {
-    choice = try narrowest(edit tree, id, row, huge_width, describe)
-    if choice.width >= huge_width { return none }
-    _ = row.show(choice.index, choice.room, choice.key)
+  choice = try first_non_huge(edit tree, id, row, describe)
+  _ = row.show(choice.index, choice.room, choice.key)
+  prove if is_exact { row.gives(choice.index, choice.room) }
+  prove if is_exact { row.gives(choice.index, 0) } by {
+    unfold row.gives(choice.index, choice.room)
+    unfold row.gives(choice.index, 0)
   }
 
   fill_row(edit tree, id, edit row, is_list, reach: room, describe)
@@ -315,13 +316,26 @@ internal fn has_non_huge<T: Copy, E>(
   proved require row.child_count == tree.nodes[id].child_count()
   claim tree.keeps(old tree)
   claim tree.stays_true(old tree, describe)
-  claim if succeeds and (old tree).is_true(describe) and huge_width <= tree.budget {
-    result == shows_non_huge(old tree, id, row, describe)
+
+  spec is_exact = (old tree).is_true(describe) and huge_width <= old tree.budget
+  claim if succeeds and is_exact { result == shows_non_huge(old tree, id, row, describe) }
+
+  for at, piece in row.pieces {
+    invariant if is_exact {
+      every earlier in row.pieces[..at] {
+        earlier.is_gap or child_width(old tree, id, earlier.first, describe) >= huge_width
+      }
+    }
+
+    if piece.is_gap { continue }
+    prove row.gives(piece.first, 0) by { unfold row.gives(piece.first, 0) }
+    if need_of(edit tree, id, piece.first, huge_width, describe).most < huge_width { return true }
   }
 
-  for piece in row.pieces {
-    if piece.is_gap { continue }
-    if need_of(edit tree, id, piece.first, huge_width, describe).most < huge_width { return true }
+  prove every index in 0..row.child_count {
+    if is_exact and row.gives(index, 0) { child_width(old tree, id, index, describe) >= huge_width }
+  } by {
+    unfold row.gives(index, 0)
   }
 
   false
@@ -545,8 +559,9 @@ fn show_small<T: Copy, E>(
 
     if shown == at_most { return }
     index = inward(turn, row.child_count)
-    width = need_of(edit tree, id, index, min(limit + 1, too_wide(row, index)), describe).most
-    if width <= limit and row.show(index, width) { shown += 1 }
+    cap = min(limit + 1, too_wide(row, index))
+    width = need_of(edit tree, id, index, cap, describe).most
+    if width < cap and row.show(index, width) { shown += 1 }
   }
 }
 
@@ -595,33 +610,108 @@ fn narrowest<T: Copy, E>(
   claim tree.stays_true(old tree, describe)
   claim if succeeds and result is some(choice) { choice.index < row.child_count }
 
+  // In an empty row, it finds a child that isn't huge, if one fits.
+  spec path = (old tree).nodes[id].path
+  spec count = row.child_count
+  spec inner_room = row.room_within(0)
+  spec is_exact =
+    (old tree).is_true(describe) and cap == huge_width <= old tree.budget and row.hides_within(0)
+  claim if succeeds and is_exact and result is some(choice) and choice.width < huge_width {
+    choice.is_non_huge_in(row, tree.whole, path, describe)
+  }
+
+  claim if succeeds
+      and is_exact
+      and model.must_show_non_huge(tree.whole, path, count, inner_room, describe) {
+    result is some(choice) and choice.width < huge_width
+  }
+
   var best: Choice? = none
   for turn in 0..min(row.child_count, searched_count) {
-    if turn >= 2 and best is some(choice) and choice.width < cap { break }
-    index = inward(turn, row.child_count)
-    room = Size.of(row.room_for(index)) else continue
-    var least = need_of(edit tree, id, index, 0, describe).least
-    child_id = tree.child(id, index, describe)
-    stub = min(least, tree.nodes[child_id].stub_width())
-    if stub - tree.nodes[child_id].key_saving() > room { continue }
-
-    key: KeyForm = if stub <= room { :whole } else { :short }
-    if key is :short {
-      least = short_need_of(edit tree, id, index, 0, describe).least
+    invariant if best is some(choice) { choice.index < count }
+    invariant if is_exact and best is some(choice) and choice.width < huge_width {
+      choice.is_non_huge_in(row, tree.whole, path, describe)
     }
 
-    // A short key mustn't let a huge field take the place of a sibling that isn't.
-    var width = need_of(edit tree, id, index, cap, describe).most
-    if key is :short and width >= huge_width { width = cap }
-    if best is some(choice) and choice.width <= width { continue }
-    best = Choice { index, width, room: min(least, room), key }
+    invariant if is_exact and not (best is some(choice) and choice.width < huge_width) {
+      every index in 0..count {
+        if 2 * index < turn or 2 * (count - index) <= turn {
+          not model.fits_if_cut(tree.whole, path, index, count, inner_room, describe)
+        }
+      }
+    }
+
+    if turn >= 2 and best is some(choice) and choice.width < cap { break }
+    index = inward(turn, row.child_count)
+    next = as_first_child(edit tree, id, row, index, cap, describe) else continue
+    if best is some(choice) and choice.width <= next.width { continue }
+    best = next
   }
 
   best
 }
 
-// Picks a child of under `huge_width` to go beside a pin: a small one that fits whole, or else one
-// to cut. Returns none if the row already shows such a child, or has no room for one.
+// How a child would be shown if it were the first. Returns none if not even its stub fits.
+fn as_first_child<T: Copy, E>(
+  edit tree: Outline<T>,
+  id: NodeId,
+  row: Row,
+  index: Size,
+  cap: Size,
+  describe: fn(take T, View) -> Shape<T> fails E,
+) -> Choice? fails E {
+  require id < tree.nodes.size
+  require index < row.child_count
+
+  proved require row.child_count == tree.nodes[id].child_count()
+  claim tree.keeps(old tree)
+  claim tree.stays_true(old tree, describe)
+  claim if succeeds and result is some(choice) { choice.index == index }
+
+  spec path = (old tree).nodes[id].path
+  spec is_exact =
+    (old tree).is_true(describe) and cap == huge_width <= old tree.budget and row.hides_within(0)
+  claim if succeeds and is_exact and result is some(choice) and choice.width < huge_width {
+    choice.is_non_huge_in(row, tree.whole, path, describe)
+  }
+
+  claim if succeeds
+      and is_exact
+      and model.fits_if_cut(
+        tree.whole,
+        path,
+        index,
+        row.child_count,
+        row.room_within(0),
+        describe,
+      ) {
+    result is some(choice) and choice.width < huge_width
+  }
+
+  proof model.width_adds_up(tree.whole, path + [index], describe)
+  room = try Size.of(row.room_for(index))
+  var least = need_of(edit tree, id, index, 0, describe).least
+  child_id = tree.child(id, index, describe)
+  stub = min(least, tree.nodes[child_id].stub_width())
+  prove if is_exact and child_width(old tree, id, index, describe) < huge_width {
+    tree.nodes[child_id].stub_width() == model.stub_width(tree.whole, path + [index], describe)
+  }
+
+  if stub - tree.nodes[child_id].key_saving() > room { return none }
+
+  key: KeyForm = if stub <= room { :whole } else { :short }
+  if key is :short {
+    least = short_need_of(edit tree, id, index, 0, describe).least
+  }
+
+  // A short key mustn't let a huge field take the place of a sibling that isn't.
+  var width = need_of(edit tree, id, index, cap, describe).most
+  if key is :short and width >= huge_width { width = cap }
+  Choice { index, width, room: min(least, room), key }
+}
+
+// Picks a child to go beside a pin. Returns none if the row already shows one of under
+// `huge_width`, or has no room for one.
 internal fn small_sibling<T: Copy, E>(
   edit tree: Outline<T>,
   id: NodeId,
@@ -636,9 +726,55 @@ internal fn small_sibling<T: Copy, E>(
   claim if succeeds and result is some(choice) { choice.index < row.child_count }
 
   if has_non_huge(edit tree, id, row, describe) { return none }
+  first_non_huge(edit tree, id, row, describe)
+}
+
+// Picks a child of under `huge_width`: a small one that fits whole, or else one to cut.
+fn first_non_huge<T: Copy, E>(
+  edit tree: Outline<T>,
+  id: NodeId,
+  row: Row,
+  describe: fn(take T, View) -> Shape<T> fails E,
+) -> Choice? fails E {
+  require id < tree.nodes.size
+
+  proved require row.child_count == tree.nodes[id].child_count()
+  claim tree.keeps(old tree)
+  claim tree.stays_true(old tree, describe)
+  claim if succeeds and result is some(choice) { choice.index < row.child_count }
+
+  spec path = (old tree).nodes[id].path
+  spec count = row.child_count
+  spec inner_room = row.room_within(0)
+  spec is_exact =
+    (old tree).is_true(describe) and huge_width <= old tree.budget and row.hides_within(0)
+  claim if succeeds and is_exact and result is some(choice) {
+    choice.is_non_huge_in(row, tree.whole, path, describe)
+  }
+
+  claim if succeeds
+      and is_exact
+      and model.must_show_non_huge(tree.whole, path, count, inner_room, describe) {
+    result is not none
+  }
+
+  claim if succeeds
+      and is_exact
+      and model.has_room_for_small(tree.whole, path, count, margin: 0, inner_room, describe) {
+    result is some(choice)
+      and choice.room == child_width(old tree, id, choice.index, describe) <= max(24, row.room / 3)
+  }
 
   limit = min(small_limit(row.room), huge_width - 1)
   for turn in 0..min(row.child_count, searched_count) {
+    invariant if is_exact {
+      every index in 0..count {
+        if 2 * index < turn or 2 * (count - index) <= turn {
+          not model.fits_as_small(tree.whole, path, index, count, 0, inner_room, describe)
+        }
+      }
+    }
+
     index = inward(turn, row.child_count)
     width = need_of(edit tree, id, index, limit + 1, describe).most
     if width <= min(limit, row.room_for(index)) { return Choice { index, width, room: width } }
@@ -664,27 +800,22 @@ internal fn small_siblings<T: Copy, E>(
     every choice in result { choice.index < row.child_count }
   }
 
-  var small = List<Choice>()
+  var whole = List<Choice>(), cut = List<Choice>()
   for turn in 0..min(row.child_count, searched_count) {
+    invariant every choice in whole { choice.index < row.child_count }
+    invariant every choice in cut { choice.index < row.child_count }
+
     index = inward(turn, row.child_count)
     width = need_of(edit tree, id, index, huge_width, describe).most
-    if width < huge_width { small.push(Choice { index, width, room: width }) }
+    if width >= huge_width { continue }
+    if width <= small_limit(row.room) { whole.push(Choice { index, width, room: width }) }
+    cut.append(shortest_forms(edit tree, id, index, describe))
   }
-
-  var choices = small.filter(choice => choice.width <= small_limit(row.room))
 
   // Of those that are cut, the narrower end comes first.
-  small.sort_by(choice => if 0 < choice.index < row.child_count - 1 {
-    huge_width
-  } else {
-    choice.width
-  })
-
-  for choice in small {
-    choices.append(shortest_forms(edit tree, id, choice.index, describe))
-  }
-
-  choices
+  last = row.child_count - 1
+  cut.sort_by(choice => if 0 < choice.index < last { huge_width } else { choice.width })
+  whole + cut
 }
 
 // A child in its shortest form, with its key whole, and then short if that saves any room.
@@ -715,6 +846,18 @@ internal fn shortest_forms<T: Copy, E>(
 
 // A child, its width as far as it was measured, and the room to show it in.
 pub data Choice { index: Size, width: Width, room: Width, key: KeyForm = :whole }
+
+// The child isn't huge, and has this room if the row hides all of its siblings.
+spec fn Choice.is_non_huge_in<T: Copy, E>(
+  self,
+  row: Row,
+  root: T,
+  path: [Int],
+  describe: fn(take T, View) -> Shape<T> fails E,
+) -> Bool {
+  model.full_width(root, path + [@index], describe) < 100
+    and rows.width_alone(@index, @room, row.child_count) <= row.room_within(0)
+}
 
 // The narrower end goes first, so that a huge one can't keep it out.
 fn show_ends<T: Copy, E>(

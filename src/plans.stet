@@ -26,7 +26,7 @@ pub type Plan {
   claim every fork, children in @waiting {
     every index in children { index < fork.child_count }
   }
-  claim every fork, row in @rows { row.child_count == fork.child_count }
+  claim every fork, row in @rows { row.child_count == fork.child_count > 0 }
 
 data Fork { id: NodeId, child_count: Size }
 
@@ -135,7 +135,7 @@ internal fn Plan.row_in<T: Copy, E>(
 }
 
 fn Plan.row_of(self, id: NodeId, child_count: Size) -> Row? {
-  claim if result is some(row) { row.child_count == child_count and not @is_empty() }
+  claim if result is some(row) { row.child_count == child_count > 0 and not @is_empty() }
 
   @rows.get(Fork { id, child_count })
 }
@@ -300,6 +300,13 @@ fn add_small_siblings<T: Copy, E>(
 // A way to give a branch its small child, and the room that it leaves for the route's next step.
 type Sibling { choice: Choice, is_pinned: Bool, left: Difference }
 
+spec fn are_for(options: [List<Sibling>], turns: [Turn]) -> Bool {
+  every at, siblings in options {
+    at < turns.size
+      and every sibling in siblings { sibling.choice.index < turns[at].row.child_count }
+  }
+}
+
 // Does the job of `add_small_siblings`, but so as to leave the part this width. Returns whether it
 // chose a pinned sibling, or none if no choice leaves room.
 fn Plan.add_siblings_that_leave_room<T: Copy, E>(
@@ -317,7 +324,9 @@ fn Plan.add_siblings_that_leave_room<T: Copy, E>(
 
   // First see how much is spare if each branch takes the child that leaves the most.
   var options = List<List<Sibling>>(), room: Int = budget
-  for turn in turns {
+  for at, turn in turns {
+    invariant options.size == at and are_for(options, turns)
+
     widest = try turn.row.resized(try Size.of(room - turn.outside))
     siblings = @siblings_in(edit tree, turn, widest, describe)
     room = (most_left(siblings) else widest.room_for(turn.index)) + turn.saved()
@@ -328,7 +337,11 @@ fn Plan.add_siblings_that_leave_room<T: Copy, E>(
 
   // Then spend that on better choices, from the root down, and on the pinned ones first.
   for is_pinned in [true, false] {
+    invariant options.size == turns.size and are_for(options, turns) and are_sound(turns)
+
     for at, edit turn in turns {
+      invariant options.size == turns.size and are_for(options, turns) and are_sound(turns)
+
       most = most_left(options[at]) else continue
       sibling = options[at].first_where(
         each => each.is_pinned == is_pinned and most - each.left <= spare
@@ -456,10 +469,10 @@ fn Plan.measure_branches<T: Copy, E>(
   claim tree.stays_true(old tree, describe)
 
   // A node's id is higher than its parent's.
-  for fork in reverse @rows.keys().sorted_by(fork => fork.id) {
-    room = @rows[fork].room
-    _ = tree.width(fork.id, tree.nodes[fork.id].stub_width() + room + room / 2, describe)
-    tree.count_toward_parent(fork.id, describe)
+  for id in reverse 0..tree.nodes.size {
+    room = @rows.get(fork_of(tree, id))?.room else continue
+    _ = tree.width(id, tree.nodes[id].stub_width() + room + room / 2, describe)
+    tree.count_toward_parent(id, describe)
   }
 }
 

@@ -266,6 +266,12 @@ fn Row.find_piece(self, index: Size) -> Size {
 pub fn Row.room_for(self, index: Size) -> Int {
   require index < @child_count
 
+  claim every margin: Int {
+    if @hides_within(margin) and margin <= index < @child_count - margin {
+      result == @room_within(margin) - width_alone(index - margin, 0, @child_count - 2 * margin)
+    }
+  }
+
   piece = @pieces[@find_piece(index)]
   gaps = cost_to_hide(index - piece.first) + cost_to_hide(piece.first + piece.count - 1 - index)
   @spare + piece.width - gaps

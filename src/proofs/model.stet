@@ -139,6 +139,21 @@ pub proof fn marker_fits_where_ends_do<T: Copy, E>(
   prove children_width(root, path, 1, describe) == full_width(root, path + [0], describe)
 }
 
+// A cut has a marker, so in less room than that takes, an only child has to fit whole.
+pub proof fn lone_child_fits_whole<T: Copy, E>(
+  root: T,
+  path: [Int],
+  room: Int,
+  describe: fn(take T, View) -> Shape<T> fails E,
+) {
+  require path.size + 1 < deepest
+  claim if room < spelling.marker_chars(1) and fits_if_cut(root, path, 0, 1, room, describe) {
+    children_width(root, path, 1, describe) <= room
+  }
+
+  width_adds_up(root, path + [0], describe)
+}
+
 // If a pin's first steps lead nowhere, so does the pin.
 pub proof fn nowhere_leads_nowhere<T: Copy, E>(
   root: T,
