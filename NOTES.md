@@ -6,6 +6,9 @@
   count toward how far a branch looks. So a record there tries at least 334 fields, from its ends,
   and may pass up a narrow one further in that would have fitted. And of two ends that are both over
   1,000 characters, the first may come before a narrower last.
+- **May a small sibling be cut, or have its key shortened, to leave room for a huge pin?** I took it
+  that it may, but a string or an atom isn't cut below 16 characters for that. For rule 10, such a
+  sibling only counts as fitting if the pin does too.
 
 ## Rules that must always hold
 1. My preview is never longer than my budget.
@@ -70,16 +73,15 @@
 - The small child that goes before a huge pin is always under 100 characters, even if a third of the
   room is more. If none fits whole, one is cut (rule 5).
 - If the usual small children leave a huge pin no room, others are tried: whole, then cut, then with
-  a short key. None is cut below 16 characters for that. Outer branches choose first.
-- A small child only counts as pinned, in that choice, if a pin leads to the child itself. It needn't
-  be among the first 8 or the last 8. Pinned ones go in the pins' order, and before a key on the way
-  is kept whole.
+  a short key. Outer branches choose first.
+- A small child only counts as pinned, in that choice, if a pin leads to the child itself. It can be
+  anywhere in its branch. Pinned ones go in the pins' order, even if a key on the way is then short.
 - A branch can get a little more room than was planned. If a small child then fits, but not beside
   the branch's huge pins, those give way to it (rule 5).
 - A huge pin that isn't placed brings no small children, so that they can't keep out a later pin.
 - Pins that are cut get equal room on top of their shortest forms, so one with a longer key ends up
   wider. A pinned part inside another has a share of its own, on top of the outer one's.
-- A part that's pinned twice has one share of the room, and two reports.
+- A part that's pinned twice has two reports.
 - In an expansion, a pin on the branch or string that was cut only counts if the omission covers all
   of its items or characters.
 - The part that's being previewed is printed without its key, so a pin on it is measured without.

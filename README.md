@@ -172,25 +172,36 @@ both are under 100 characters and both fit, then the ends come first. A record s
 it can, and a list shows fewer items in more detail. Those that are shown get equal room, and what
 one doesn't need goes to the larger ones.
 
+A child of 100 characters or more, with its whole key, is huge. Huge ones are never all that a
+branch shows, if one of its first 8 or last 8 children is smaller, and fits whole or cut with its
+siblings hidden. That child then comes first, even before a huge pin, but not before a small one.
+
 The work grows with the budget, and not with the number of items, so a value may be circular or
 endless. On top of that, a string that's cut is scanned to count it, each atom that's looked at is
 read whole, and each such key is copied. For the endless values in test/large.stet, a budget of
 10,000 took 1 to 45 ms. A budget of a million took up to a second, apart from a binary tree, which
-took 4 s and 2 GB.
+took 5 s and 2 GB.
 
-A pin costs as much as its route is long, wherever it leads in a list, and a key reads up to 1,000
-fields. The time grows with the square of the number of pins that are shown. In a budget of a
-million, 10,000 small pins in one list took 1.3 s, and 10,000 huge ones took 7 s
-(test/large_pins.stet).
+With a pin or two, a preview costs about what it does without them, plus their routes and the
+omissions' paths, wherever they lead. A pin 1,000 steps along a doubly linked list took 0.06 s and
+42 MB in a budget of 100,000. Two pins in a record of a million fields took 0.14 s in two million.
+A step of a route can cost as much as some hundreds of children, and a key reads up to 1,000 fields.
+More than 8 levels down a route, a very wide record is searched less far for fields that would fit
+(NOTES.md).
 
-Each omission keeps a plain path of its own, since viewers store and send them.
-So memory can grow with the square of the budget on a very deep value. In a budget of 100,000, 4,000
-omissions at a depth of 25,000 took 1.4 GB.
+Many pins cost more. The time grows with the square of their number, and in a wide record with their
+number times the budget. In a budget of a million, 10,000 small pins in one list took 1.3 s, and
+10,000 huge ones took 7 s (test/large_pins.stet). In a record of a million fields, 1,000 pins took
+0.7 s, and 10,000 took 16 s.
+
+Each omission keeps a plain path of its own, since viewers store and send them. So memory can grow
+with the square of the budget on a very deep value, or with a very long pin. In a budget of 100,000,
+4,000 omissions at a depth of 25,000 took 1.4 GB.
 
 ## What's proved
 The claims are on the three functions in previews.stet, and in src/expansion.stet and proved.stet.
 Unless it's said otherwise, they're checked where values are Int ids, and for the demo's JSON. The
-code is the same for other types. They hold with any pins, apart from the two that say otherwise.
+code is the same for other types. They hold with any pins, apart from the three that say otherwise.
 
 **Of every text that `preview`, `expand` or `preview_at` returns:**
 - It never exceeds the budget.
@@ -221,7 +232,10 @@ nothing and uses no ports. src/model.stet defines a value in full from its answe
   the others are. Small means at most 24 characters, or a third of the room. The one exception is a
   list that has to show both ends, if both are over 24 characters and no such child fits beside
   them.
-- Of a nested branch, those last two are proved of its layout, within the room that the branch got.
+- In a call without pins, if one of the root's first 8 or last 8 children is under 100 characters,
+  and would fit with its key whole and its siblings hidden, even if only its brackets or its two
+  ends do, then the root doesn't hide all of its children of under 100.
+- Of a nested branch, those last three are proved of its layout, within the room that the branch got.
 
 These hold of `expand` and `preview_at` too, for the part that they print, if the part's
 description is steady. proved.stet shows that an ordinary `describe` is steady, and so are its
@@ -246,7 +260,7 @@ children can print at different widths, and a text that's cut can be well short 
   child is measured far enough for this is only tested.
 - A branch passes on the room that was set aside for its pins, if `describe` is steady. Each child
   that they need gets its part, or enough to be printed in full. That this room reaches each branch
-  is only tested.
+  is only tested, and huge pins lose it if they'd crowd out the branch's small children.
 
 ## What's only tested
 - A key is only shortened if its field doesn't fit with the key whole, and a field is only hidden if
@@ -254,15 +268,15 @@ children can print at different widths, and a text that's cut can be well short 
   nested record's field has to fit in that record's share of the room, and not just in the budget.
 - Pinned parts of under 100 characters that fit together are all whole. That, the order of the steps
   and the small child before a huge pin are tested against a plain model (tests/pin_model.tests).
-- A huge field isn't shown alone in room that a small sibling could have used, even if it's pinned.
-  An end that's narrower than the room may be (NOTES.md).
-- Cut pins share the room equally, and pins that don't count change nothing.
+- Huge fields aren't all that's shown beside a huge pin either, or where the small sibling only fits
+  with its key short (tests/crowding.tests).
+- A huge pin is shown if any choice of small siblings leaves it room, and a pinned sibling comes
+  first (tests/pin_siblings.tests).
+- Cut pins share the room equally. Pins that don't count, or are repeated, change no text.
 - Which pins count in `expand` and `preview_at`. The claims would let those report any as `:absent`.
 - A key only matches the key that you gave, since no two are spelled alike.
 - Without pins, a list with an end of 100 characters or more shows both ends if they fit beside the
   small child, whether it's the root, nested, at a path or expanded.
-- If no small child fits whole, a child of under 100 characters is cut to fit, before a huge one
-  gets any room. That's among the first 8 and the last 8 too.
 - A nested branch's small child, and a nested list's ends, reach the text.
 - Only the root is ever hidden as a `:value`, and only if there's no room for its brackets or ends.
   So a list's end that's shown is never just a marker.
@@ -274,6 +288,6 @@ children can print at different widths, and a text that's cut can be well short 
   right quotes and escapes. The model shares that code, so a separate reader in tests/ reads
   generated previews back.
 - The examples on this page run as shown, in a program that imports the package (test/readme.sh).
-- Without pins, the work grows with the budget, for endless values and generated circular ones. The
-  cost of a long pin is only tested on singly linked values. In a doubly linked list, with a large
-  budget, it can be gigabytes (REVIEWS.md).
+- A preview reads back from JSON and from bytes, in such a program too (test/sending.sh).
+- Without pins, the work grows with the budget, for endless values and generated circular ones. A
+  pin or two add little, on lists and records of many shapes (test/pin_costs.stet).

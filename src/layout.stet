@@ -160,7 +160,7 @@ internal fn lay_out<T: Copy, E>(
   }
 
   proof model.marker_fits_where_ends_do(tree.whole, path, branch.count, room, describe)
-  proof model.lone_child_fits_whole(tree.whole, path, room, describe)
+  proof model.marker_fits_where_a_child_does(tree.whole, path, branch.count, room, describe)
   var row = try Row.hidden(branch.count, room)
 
   // One small child gets its room first, so that no huge sibling can crowd them all out.
@@ -321,6 +321,7 @@ internal fn has_non_huge<T: Copy, E>(
   claim if succeeds and is_exact { result == shows_non_huge(old tree, id, row, describe) }
 
   for at, piece in row.pieces {
+    invariant tree.keeps(old tree) and tree.stays_true(old tree, describe)
     invariant if is_exact {
       every earlier in row.pieces[..at] {
         earlier.is_gap or child_width(old tree, id, earlier.first, describe) >= huge_width
@@ -617,32 +618,31 @@ fn narrowest<T: Copy, E>(
   spec is_exact =
     (old tree).is_true(describe) and cap == huge_width <= old tree.budget and row.hides_within(0)
   claim if succeeds and is_exact and result is some(choice) and choice.width < huge_width {
-    choice.is_non_huge_in(row, tree.whole, path, describe)
+    choice.is_non_huge_in(row, old tree.whole, path, describe)
   }
 
   claim if succeeds
       and is_exact
-      and model.must_show_non_huge(tree.whole, path, count, inner_room, describe) {
+      and model.must_show_non_huge(old tree.whole, path, count, inner_room, describe) {
     result is some(choice) and choice.width < huge_width
   }
 
+  proof model.search_goes_on(old tree.whole, path, count, inner_room, 0, describe)
   var best: Choice? = none
   for turn in 0..min(row.child_count, searched_count) {
+    invariant tree.keeps(old tree) and tree.stays_true(old tree, describe)
     invariant if best is some(choice) { choice.index < count }
     invariant if is_exact and best is some(choice) and choice.width < huge_width {
-      choice.is_non_huge_in(row, tree.whole, path, describe)
+      choice.is_non_huge_in(row, old tree.whole, path, describe)
     }
 
     invariant if is_exact and not (best is some(choice) and choice.width < huge_width) {
-      every index in 0..count {
-        if 2 * index < turn or 2 * (count - index) <= turn {
-          not model.fits_if_cut(tree.whole, path, index, count, inner_room, describe)
-        }
-      }
+      model.none_fits_by(old tree.whole, path, count, inner_room, turn, describe)
     }
 
     if turn >= 2 and best is some(choice) and choice.width < cap { break }
     index = inward(turn, row.child_count)
+    proof model.search_goes_on(old tree.whole, path, count, inner_room, turn, describe)
     next = as_first_child(edit tree, id, row, index, cap, describe) else continue
     if best is some(choice) and choice.width <= next.width { continue }
     best = next
@@ -672,13 +672,13 @@ fn as_first_child<T: Copy, E>(
   spec is_exact =
     (old tree).is_true(describe) and cap == huge_width <= old tree.budget and row.hides_within(0)
   claim if succeeds and is_exact and result is some(choice) and choice.width < huge_width {
-    choice.is_non_huge_in(row, tree.whole, path, describe)
+    choice.is_non_huge_in(row, old tree.whole, path, describe)
   }
 
   claim if succeeds
       and is_exact
       and model.fits_if_cut(
-        tree.whole,
+        old tree.whole,
         path,
         index,
         row.child_count,
@@ -749,28 +749,29 @@ fn first_non_huge<T: Copy, E>(
   spec is_exact =
     (old tree).is_true(describe) and huge_width <= old tree.budget and row.hides_within(0)
   claim if succeeds and is_exact and result is some(choice) {
-    choice.is_non_huge_in(row, tree.whole, path, describe)
+    choice.is_non_huge_in(row, old tree.whole, path, describe)
   }
 
   claim if succeeds
       and is_exact
-      and model.must_show_non_huge(tree.whole, path, count, inner_room, describe) {
+      and model.must_show_non_huge(old tree.whole, path, count, inner_room, describe) {
     result is not none
   }
 
   claim if succeeds
       and is_exact
-      and model.has_room_for_small(tree.whole, path, count, margin: 0, inner_room, describe) {
+      and model.has_room_for_small(old tree.whole, path, count, margin: 0, inner_room, describe) {
     result is some(choice)
       and choice.room == child_width(old tree, id, choice.index, describe) <= max(24, row.room / 3)
   }
 
   limit = min(small_limit(row.room), huge_width - 1)
   for turn in 0..min(row.child_count, searched_count) {
+    invariant tree.keeps(old tree) and tree.stays_true(old tree, describe)
     invariant if is_exact {
       every index in 0..count {
         if 2 * index < turn or 2 * (count - index) <= turn {
-          not model.fits_as_small(tree.whole, path, index, count, 0, inner_room, describe)
+          not model.fits_as_small(old tree.whole, path, index, count, 0, inner_room, describe)
         }
       }
     }
@@ -855,6 +856,8 @@ spec fn Choice.is_non_huge_in<T: Copy, E>(
   path: [Int],
   describe: fn(take T, View) -> Shape<T> fails E,
 ) -> Bool {
+  opaque
+
   model.full_width(root, path + [@index], describe) < 100
     and rows.width_alone(@index, @room, row.child_count) <= row.room_within(0)
 }

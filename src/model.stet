@@ -246,6 +246,8 @@ pub spec fn must_show_non_huge<T: Copy, E>(
   room: Int,
   describe: fn(take T, View) -> Shape<T> fails E,
 ) -> Bool {
+  opaque
+
   any index in 0..count {
     (index < 8 or index >= count - 8) and fits_if_cut(root, path, index, count, room, describe)
   }
@@ -260,6 +262,8 @@ pub spec fn fits_if_cut<T: Copy, E>(
   room: Int,
   describe: fn(take T, View) -> Shape<T> fails E,
 ) -> Bool {
+  opaque
+
   width = full_width(root, path + [index], describe)
   least = min(width, stub_width(root, path + [index], describe))
   width < 100 and rows.width_alone(index, least, count) <= room

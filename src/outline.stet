@@ -57,6 +57,11 @@ pub type Outline<T> {
   claim every id, node in @nodes { node.path.size <= id }
   claim every id, node in @nodes {
     if node.place is some(place) {
+      place.parent < id and place.index < @nodes[place.parent].child_count()
+    }
+  }
+  claim every id, node in @nodes {
+    if node.place is some(place) {
       place.parent < id and node.path == @nodes[place.parent].path + [place.index]
     } else {
       node.path.is_empty()
@@ -264,7 +269,7 @@ pub fn Outline.count_toward_parent<T: Copy, E>(
 
   place = @nodes[id].place else return
   parent = @nodes[place.parent]
-  if parent.is_measured or place.index >= parent.child_count() { return }
+  if parent.is_measured { return }
 
   proof if (old self).is_true(describe) {
     model.parent_is_wider(@whole, parent.path, place.index, describe)

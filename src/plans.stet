@@ -19,14 +19,13 @@ pub type Plan {
   // Those of the branches that are on the way to a part of under `huge_width`.
   holding_small: Set<NodeId> = Set(),
 
-  // A branch's pinned children that are under `huge_width` but didn't fit whole, in the pins'
-  // order.
+  // Each branch's pinned children of under `huge_width` that didn't fit whole, in the pins' order.
   waiting: Map<Fork, List<Size>> = Map(),
 }
+  claim every fork, row in @rows { row.child_count == fork.child_count > 0 }
   claim every fork, children in @waiting {
     every index in children { index < fork.child_count }
   }
-  claim every fork, row in @rows { row.child_count == fork.child_count > 0 }
 
 data Fork { id: NodeId, child_count: Size }
 
@@ -195,9 +194,8 @@ fn Plan.place_shortest<T: Copy, E>(
   if not has_room or route.turns.any(turn => @waiting.has(turn.fork())) {
     var other = @route_to(edit tree, path, describe) else return false
     shorten_keys(edit other.turns)
-    if @add_siblings_that_leave_room(edit tree, edit other.turns, width, budget, describe)
-          is some(is_any_pinned)
-        and (is_any_pinned or not has_room) {
+    added = @add_siblings_that_leave_room(edit tree, edit other.turns, width, budget, describe)
+    if added is some(is_any_pinned) and (is_any_pinned or not has_room) {
       restore_keys(edit other.turns, width, budget)
       return @place(other, width, budget)
     }

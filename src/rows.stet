@@ -247,6 +247,10 @@ fn Row.find_piece(self, index: Size) -> Size {
   require index < @child_count
 
   claim result < @pieces.size and @pieces[result].covers(index)
+  claim every piece in @pieces {
+    if piece.covers(index) { piece == @pieces[result] }
+  }
+
   claim never panics
 
   prove times_covered(@pieces, index) == 1

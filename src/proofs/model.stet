@@ -139,19 +139,78 @@ pub proof fn marker_fits_where_ends_do<T: Copy, E>(
   prove children_width(root, path, 1, describe) == full_width(root, path + [0], describe)
 }
 
-// A cut has a marker, so in less room than that takes, an only child has to fit whole.
-pub proof fn lone_child_fits_whole<T: Copy, E>(
+// If there's room for a child, there's room to hide every child, or else it's alone and fits whole.
+pub proof fn marker_fits_where_a_child_does<T: Copy, E>(
   root: T,
   path: [Int],
+  count: Int,
   room: Int,
   describe: fn(take T, View) -> Shape<T> fails E,
 ) {
   require path.size + 1 < deepest
-  claim if room < spelling.marker_chars(1) and fits_if_cut(root, path, 0, 1, room, describe) {
-    children_width(root, path, 1, describe) <= room
+  claim if must_show_non_huge(root, path, count, room, describe) {
+    spelling.marker_chars(count) <= room
+      or (count == 1 and children_width(root, path, 1, describe) <= room)
   }
 
   width_adds_up(root, path + [0], describe)
+  prove every index in 0..count {
+    if fits_if_cut(root, path, index, count, room, describe) {
+      count == 1 or spelling.marker_chars(count) <= room
+    }
+  } by {
+    rows.one_marker_is_narrowest(index, count)
+    width_adds_up(root, path + [index], describe)
+    unfold fits_if_cut(root, path, index, count, room, describe)
+  }
+
+  unfold must_show_non_huge(root, path, count, room, describe)
+  unfold fits_if_cut(root, path, 0, count, room, describe)
+}
+
+// No child `fits_if_cut`, of those that a search from both ends reaches in this many turns.
+pub spec fn none_fits_by<T: Copy, E>(
+  root: T,
+  path: [Int],
+  count: Int,
+  room: Int,
+  turns: Int,
+  describe: fn(take T, View) -> Shape<T> fails E,
+) -> Bool {
+  opaque
+
+  every index in 0..count {
+    if 2 * index < turns or 2 * (count - index) <= turns {
+      not fits_if_cut(root, path, index, count, room, describe)
+    }
+  }
+}
+
+// How that search starts, takes one more turn, and ends.
+pub proof fn search_goes_on<T: Copy, E>(
+  root: T,
+  path: [Int],
+  count: Int,
+  room: Int,
+  turn: Size,
+  describe: fn(take T, View) -> Shape<T> fails E,
+) {
+  spec index = if turn % 2 == 0 { turn / 2 } else { count - 1 - turn / 2 }
+  claim none_fits_by(root, path, count, room, 0, describe)
+  claim if none_fits_by(root, path, count, room, turn, describe)
+      and not fits_if_cut(root, path, index, count, room, describe) {
+    none_fits_by(root, path, count, room, turn + 1, describe)
+  }
+
+  claim if none_fits_by(root, path, count, room, min(count, 16), describe) {
+    not must_show_non_huge(root, path, count, room, describe)
+  }
+
+  unfold none_fits_by(root, path, count, room, 0, describe)
+  unfold none_fits_by(root, path, count, room, turn, describe)
+  unfold none_fits_by(root, path, count, room, turn + 1, describe)
+  unfold none_fits_by(root, path, count, room, min(count, 16), describe)
+  unfold must_show_non_huge(root, path, count, room, describe)
 }
 
 // If a pin's first steps lead nowhere, so does the pin.
