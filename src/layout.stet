@@ -152,6 +152,7 @@ internal fn lay_out<T: Copy, E>(
     }
   }
 
+  proof model.non_huge_child_exists(tree.whole, path, branch.count, room, describe)
   if whole_row(edit tree, id, branch.count, room, describe) is some(whole) { return whole }
 
   is_list = branch.kind is :list

@@ -370,6 +370,10 @@ fn open_branch<T: Copy, E>(
   spec node = tree.nodes[id]
   proof model.width_adds_up(tree.whole, node.path, describe)
   label_width = tree.nodes[id].label_width(key)
+  spec inside = room - label_width - branch.frame_width()
+
+  // No child has to be shown if there's no room for the brackets.
+  proof model.marker_fits_where_a_child_does(tree.whole, node.path, branch.count, inside, describe)
   inner_room = try Size.of(room - label_width - branch.frame_width())
   pinned = plan.row_in(edit tree, id, branch.count, inner_room, describe)
   row = try layout.lay_out(edit tree, id, branch, inner_room, pinned, describe)

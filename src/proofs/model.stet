@@ -168,6 +168,18 @@ pub proof fn marker_fits_where_a_child_does<T: Copy, E>(
   unfold fits_if_cut(root, path, 0, count, room, describe)
 }
 
+pub proof fn non_huge_child_exists<T: Copy, E>(
+  root: T,
+  path: [Int],
+  count: Int,
+  room: Int,
+  describe: fn(take T, View) -> Shape<T> fails E,
+) {
+  claim if must_show_non_huge(root, path, count, room, describe) {
+    any index in 0..count { full_width(root, path + [index], describe) < 100 }
+  }
+}
+
 // No child `fits_if_cut`, of those that a search from both ends reaches in this many turns.
 pub spec fn none_fits_by<T: Copy, E>(
   root: T,
