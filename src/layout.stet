@@ -295,11 +295,7 @@ fn lay_out_from_non_huge<T: Copy, E>(
   var row = try Row.hidden(count, room)
   choice = try first_non_huge(edit tree, id, row, describe)
   _ = row.show(choice.index, choice.room, choice.key)
-  prove if is_exact { row.gives(choice.index, choice.room) }
-  prove if is_exact { row.gives(choice.index, 0) } by {
-    unfold row.gives(choice.index, choice.room)
-    unfold row.gives(choice.index, 0)
-  }
+  prove if is_exact { row.gives(choice.index, 0) }
 
   fill_row(edit tree, id, edit row, is_list, reach: room, describe)
   row
@@ -330,14 +326,12 @@ internal fn has_non_huge<T: Copy, E>(
     }
 
     if piece.is_gap { continue }
-    prove row.gives(piece.first, 0) by { unfold row.gives(piece.first, 0) }
+    prove row.gives(piece.first, 0)
     if need_of(edit tree, id, piece.first, huge_width, describe).most < huge_width { return true }
   }
 
   prove every index in 0..row.child_count {
     if is_exact and row.gives(index, 0) { child_width(old tree, id, index, describe) >= huge_width }
-  } by {
-    unfold row.gives(index, 0)
   }
 
   false
@@ -628,10 +622,13 @@ fn narrowest<T: Copy, E>(
     result is some(choice) and choice.width < huge_width
   }
 
+  // The search starts with no child tried, and by its end has tried all that have to be.
   proof model.search_goes_on(old tree.whole, path, count, inner_room, 0, describe)
   var best: Choice? = none
   for turn in 0..min(row.child_count, searched_count) {
     invariant tree.keeps(old tree) and tree.stays_true(old tree, describe)
+
+    // What the claims say of the result holds of the best so far.
     invariant if best is some(choice) { choice.index < count }
     invariant if is_exact and best is some(choice) and choice.width < huge_width {
       choice.is_non_huge_in(row, old tree.whole, path, describe)
@@ -643,6 +640,8 @@ fn narrowest<T: Copy, E>(
 
     if turn >= 2 and best is some(choice) and choice.width < cap { break }
     index = inward(turn, row.child_count)
+
+    // Each turn tries one more.
     proof model.search_goes_on(old tree.whole, path, count, inner_room, turn, describe)
     next = as_first_child(edit tree, id, row, index, cap, describe) else continue
     if best is some(choice) and choice.width <= next.width { continue }
@@ -805,7 +804,6 @@ internal fn small_siblings<T: Copy, E>(
   var whole = List<Choice>(), cut = List<Choice>()
   for turn in 0..min(row.child_count, searched_count) {
     invariant every choice in whole { choice.index < row.child_count }
-    invariant every choice in cut { choice.index < row.child_count }
 
     index = inward(turn, row.child_count)
     width = need_of(edit tree, id, index, huge_width, describe).most

@@ -491,7 +491,6 @@ fn Plan.route_to<T: Copy, E>(
   for index in path {
     // The turns so far stay in the outline as it grows.
     invariant tree.keeps(old tree) and id < tree.nodes.size
-    invariant every turn in turns { turn.is_in(tree) }
 
     if @is_whole(edit tree, id, width, describe) { return none }
     var turn = @turn_at(tree, id, width, index)

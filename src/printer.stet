@@ -451,7 +451,6 @@ fn row_jobs<T: Copy, E>(
   proof rows.pieces_are_within(pieces)
   var jobs = List<Job>()
   for at, piece in pieces {
-    invariant tree.stays_true(old tree, describe)
     invariant total_width(jobs) == rows.joined_width(pieces[..at])
     invariant are_for(jobs, pieces, id, tree)
     invariant if (old tree).is_true(describe) {

@@ -160,11 +160,9 @@ pub proof fn marker_fits_where_a_child_does<T: Copy, E>(
     }
   } by {
     rows.one_marker_is_narrowest(index, count)
-    width_adds_up(root, path + [index], describe)
     unfold fits_if_cut(root, path, index, count, room, describe)
   }
 
-  unfold must_show_non_huge(root, path, count, room, describe)
   unfold fits_if_cut(root, path, 0, count, room, describe)
 }
 
@@ -217,12 +215,6 @@ pub proof fn search_goes_on<T: Copy, E>(
   claim if none_fits_by(root, path, count, room, min(count, 16), describe) {
     not must_show_non_huge(root, path, count, room, describe)
   }
-
-  unfold none_fits_by(root, path, count, room, 0, describe)
-  unfold none_fits_by(root, path, count, room, turn, describe)
-  unfold none_fits_by(root, path, count, room, turn + 1, describe)
-  unfold none_fits_by(root, path, count, room, min(count, 16), describe)
-  unfold must_show_non_huge(root, path, count, room, describe)
 }
 
 // If a pin's first steps lead nowhere, so does the pin.
