@@ -58,6 +58,19 @@ test "a failure of the caller's function is passed on" {
   expect preview(0, 80, describe_memory) fails Unreadable { address: 3 }
 }
 
+fn describe_chain(depth: Int, view: View) -> Shape<Int> {
+  if depth == 30 { fail Unreadable { address: depth } }
+  view.list(1, _ => depth + 1)
+}
+
+test "a failure is only passed on by a call that looks that far" {
+  [omission] = preview(0, 5, describe_chain).omissions else panic("expected one omission")
+  pins: List<Pin> = [Pin.filled(60, :position(0))]
+  expect expand(0, omission, 80, describe_chain) fails Unreadable { address: 30 }
+  expect preview_at(0, [0], 80, describe_chain) fails Unreadable { address: 30 }
+  expect preview(0, 5, describe_chain, pins) fails Unreadable { address: 30 }
+}
+
 test "the largest budget prints a value in full" {
   expect preview<read Value>(order(), 1 << 56, describe).omissions.is_empty()
 }
@@ -110,4 +123,20 @@ test "each kind of value is cut as the README shows" {
   expect text_of(:list(five), 11) == "[1, …3…, 5]"
   expect text_of(:tuple("", five), 11) == "(1, …3…, 5)"
   expect text_of(:record([("a", five[0]), ("b", five[1]), ("c", five[2])]), 11) == `{a: 1, …2…}`
+}
+
+fn describe_set(number: Int, view: View) -> Shape<Int> {
+  if number > 0 { view.atom("{number}") } else { view.list(100, i => i + 1, name: "app::Set") }
+}
+
+test "a name with a colon is quoted, and is never cut" {
+  expect preview(0, 16, describe_set).text == "…1…"
+  expect preview(0, 17, describe_set).text == `"app::Set"[…100…]`
+  expect preview(0, 24, describe_set).text == `"app::Set"[1, …98…, 100]`
+}
+
+test "an atom that has to be quoted is cut as a string is" {
+  sum = Value.atom("f(x, y) + g(x, y)")
+  expect text_of(sum, 14) == `"f(x"…11…" y)"`
+  expect text_of(sum, 19) == `"f(x, y) + g(x, y)"`
 }

@@ -187,3 +187,16 @@ test "a huge pin gives way if its branch gets just enough spare room for a small
   expect preview<read Value>(value, 48, describe, pins).text
     == "[7, \{…1…, {"k".repeat(30)}: 1}, 8]"
 }
+
+test "a small field that only fits with its key short comes before two huge ones" {
+  value = Value.record([("a", body()), (url(100), :number(200)), ("z", body())])
+  expect text_in(:alone, value, 48) == `{a: "xxxx"…4993…"xxx", …1…, z: "xxx"…4994…"xxx"}`
+  expect text_in(:alone, value, 49) == `{…1…, "https://shop"…43…"ER&order=100": 200, …1…}`
+}
+
+test "a tuple's small field comes before its huge ends as soon as its stub fits" {
+  call = Value.tuple("Call", [body(), id(), body()])
+  expect text_in(:alone, call, 25) == `Call("xx"…4996…"xx", …2…)`
+  expect text_in(:alone, call, 26) == `Call(…1…, "7"…34…"1", …1…)`
+  expect text_in(:alone, call, 58) == `Call("xxx"…4994…"xxx", "7f3c"…28…"4e11", "xxx"…4994…"xxx")`
+}

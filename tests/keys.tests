@@ -1,5 +1,6 @@
 // The short form of a long key: when it's used, how it's written, and what its marker hides.
 
+import json
 import previews { Omission, Pin, Preview, expand, preview, preview_at }
 import ../src/samples { Value, describe }
 import ./sharing { Setting, text_in }
@@ -175,4 +176,17 @@ fn calls_beside(key: Str, pins: [Pin]) -> Int {
 test "however long a key is, its value is only looked at as far as the budget calls for" {
   pins: List<Pin> = each([], [[:position(0)]], [[:position(0), :position(1)]])
   expect calls_beside("k".repeat(100_000), pins) <= 2 * calls_beside("k".repeat(100), pins)
+}
+
+test "a key's omission is sent as JSON like any other" {
+  value = field("k".repeat(60), xs(5000))
+  shown = preview<read Value>(value, 51, describe)
+  expect shown.text == `{"kkkkkkkkkkkk"…36…"kkkkkkkkkkkk": "xxx"…4995…"xx"}`
+  expect json.encode(shown).contains(
+    `"omissions":[{"path":[0],"unit":"key","first":12,"count":36,"marker_start":15,"marker_end":23},`
+      + `{"path":[0],"unit":"characters","first":3,"count":4995,"marker_start":44,"marker_end":54}]`
+  )
+  expect json.encode(preview<read Value>(value, 3, describe))
+    == `{"text":"…1…","omissions":[{"path":[],"unit":"value","first":0,"count":1,`
+      + `"marker_start":0,"marker_end":7}],"pins":[]}`
 }

@@ -80,3 +80,17 @@ test shows_narrow_field {
   9, 900 => false
   9, 166 => true
 }
+
+fn ends_around_a_pin(depth: Size) -> Text {
+  (a, p, z) = ("a".repeat(3000), "p".repeat(6000), "z".repeat(1500))
+  var value = Value.list([:string(a), :number(7), :string(p), :string(z)])
+  for _ in 0..depth { value = :list([value]) }
+  pins: List<Pin> = [Pin.filled(depth, :position(0)) + [:position(2)]]
+  previews.preview<read Value>(value, 6030 + 2 * depth, samples.describe, pins).text
+    .replace(p, "PIN")
+}
+
+test ends_around_a_pin {
+  8 => `[[[[[[[[[…1…, 7, "PIN", "zzz"…1494…"zzz"]]]]]]]]]`
+  9 => `[[[[[[[[[["aaa"…2994…"aaa", 7, "PIN", …1…]]]]]]]]]]`
+}

@@ -92,3 +92,18 @@ test "no pin counts in the expansion of a key" {
   expect expand<read Value>(hits(), gap, 80, describe, [at_url(100), []])?.pins
     == [:absent, :absent]
 }
+
+test "a small sibling's key is short for as long as a huge pin needs the room" {
+  value = Value.record([(url(100), :number(200)), ("body", xs(5000))])
+  pins: List<Pin> = [[:key("body")]]
+  hidden = pinned(value, 62, pins)
+  expect hidden.text == `{"https://shop"…43…"ER&order=100": 200, …1…}`
+  expect hidden.pins == [:hidden([1])]
+  expect pinned(value, 63, pins).text
+    == `{"https://shop"…43…"ER&order=100": 200, body: "xxx"…4994…"xxx"}`
+  for budget in [63, 99, 100] {
+    shown = pinned(value, budget, pins)
+    expect shown.text.contains(if budget < 100 { short_url(100) } else { url(100) })
+    expect shown.pins == [:cut([1])]
+  }
+}
