@@ -50,10 +50,14 @@ pub fn preview<T: Copy, E>(
     result.text == whole and result.omissions.is_empty()
   }
 
-  // Huge fields never crowd out all of their small siblings. One of up to 24 characters is whole,
-  // unless it would push out a list's end. A pin may push out either.
+  // Huge fields never crowd out all of their small siblings.
   claim if succeeds and is_steady(describe) and pins.is_empty() {
     model.shows_small_child(result.omissions, value, budget, describe)
+  }
+
+  // A slim child is printed in full, unless it would push out a list's end.
+  claim if succeeds and is_steady(describe) and pins.is_empty() {
+    model.shows_slim_child(result.omissions, value, budget, describe)
   }
 
   // Nothing between a list's ends pushes one of them out.

@@ -103,18 +103,18 @@ pub fn excerpt(text: Str, is_quoted: Bool, room: Size) -> Excerpt? {
   })
 }
 
-// The width of just the first and last characters, with a marker for those between them.
-pub spec fn shortest_cut(chars: [Char], is_quoted: Bool) -> Int {
+// A text's stub is just its first and last characters, with a marker for those between them.
+pub spec fn exact_stub_width(chars: [Char], is_quoted: Bool) -> Int {
   if chars.size < 2 { return spelling.spelled_width(chars, is_quoted) }
   spelling.spelled_width([chars[0]], is_quoted)
     + spelling.marker_chars(chars.size - 2)
     + spelling.spelled_width([chars[chars.size - 1]], is_quoted)
 }
 
-// Returns a room that's sure to be enough for an excerpt, without reading a long text's middle.
+// Returns a room that's sure to be enough for a text's stub, without reading a long one's middle.
 pub fn stub_width(text: Str, is_quoted: Bool) -> Size {
   claim if spelling.spelled_width(text.char_list(), is_quoted) <= 100 {
-    result == shortest_cut(text.char_list(), is_quoted)
+    result == exact_stub_width(text.char_list(), is_quoted)
   }
 
   var middle = text

@@ -36,6 +36,7 @@ spec fn follows_rules<T: Copy, E>(
     and any inner: List<Omission> {
       are_restated(shown.omissions, inner, path, part.window?.first else 0)
         and (has_pins or model.shows_small_child(inner, part, budget, describe))
+        and (has_pins or model.shows_slim_child(inner, part, budget, describe))
         and (has_pins or model.shows_ends(inner, part, budget, describe))
         and (model.restored(shown.text, inner, part, describe) == whole
           or drafts.is_only_gap(shown.text, inner, whole_gap(part.window)))

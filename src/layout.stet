@@ -2,24 +2,16 @@
 
 import ./keys { KeyForm }
 import ./model
-import ./outline { Node, NodeId, Outline }
+import ./outline { NodeId, Outline }
 import ./rows { Piece, Row }
 import ./shares { Need }
 import ./spelling { Width }
 import ./view { Branch, Shape, View }
+import ./widths { huge_width, slim_limit, slim_width }
 
-// A child that's no wider than this, with its key, is small however little room there is.
-const small_width = 24
-
-// A child that's at least this wide, with its key whole, is huge.
-pub const huge_width = 100
-
-// How many children are searched for small ones, from both ends. There may be too many to try all.
+// How many children are searched for slim or small ones, from both ends. There may be too many to
+// try all.
 const searched_count = 16
-
-// A string or an atom is never cut shorter than this to make room for its siblings, since what was
-// left would say almost nothing.
-const short_leaf_width = 16
 
 // How far a branch looks at its children goes by its room. On a pin's route nearly all of that is
 // the pin's, at every level. So below this many levels, only this much of the pin's room counts.
@@ -62,7 +54,7 @@ pub spec fn is_whole<T: Copy, E>(
   not piece.is_gap and child_width(tree, id, piece.first, describe) <= piece.width
 }
 
-pub spec fn shows_small<T: Copy, E>(
+pub spec fn shows_slim<T: Copy, E>(
   tree: Outline<T>,
   id: NodeId,
   row: Row,
@@ -77,7 +69,7 @@ pub spec fn shows_small<T: Copy, E>(
   }
 }
 
-pub spec fn shows_non_huge<T: Copy, E>(
+pub spec fn shows_small<T: Copy, E>(
   tree: Outline<T>,
   id: NodeId,
   row: Row,
@@ -114,23 +106,23 @@ internal fn lay_out<T: Copy, E>(
     result is some(row) and every piece in row.pieces { is_whole(old tree, id, piece, describe) }
   }
 
-  // If there's room for a small child, one gets room to be printed in full, unless that would push
+  // If there's room for a slim child, one gets room to be printed in full, unless that would push
   // out a list's end.
   spec path = (old tree).nodes[id].path
   spec is_exact = (old tree).is_true(describe) and max(room, huge_width) <= old tree.budget
   claim if succeeds
       and is_exact
       and pinned is none
-      and model.must_show_small(tree.whole, path, branch, room, describe) {
-    result is some(row) and shows_small(old tree, id, row, max(24, room / 3), describe)
+      and model.must_show_slim(tree.whole, path, branch, room, describe) {
+    result is some(row) and shows_slim(old tree, id, row, max(24, room / 3), describe)
   }
 
-  // If there's room for any part of a child that isn't huge, huge ones aren't all that's shown.
+  // If there's room for any part of a small child, huge ones aren't all that's shown.
   claim if succeeds
       and is_exact
       and pinned is none
-      and model.must_show_non_huge(tree.whole, path, branch.count, room, describe) {
-    result is some(row) and shows_non_huge(old tree, id, row, describe)
+      and model.must_show_small(tree.whole, path, branch.count, room, describe) {
+    result is some(row) and shows_small(old tree, id, row, describe)
   }
 
   // If there's room for a list's ends, both are shown, whatever lies between them.
@@ -152,7 +144,7 @@ internal fn lay_out<T: Copy, E>(
     }
   }
 
-  proof model.non_huge_child_exists(tree.whole, path, branch.count, room, describe)
+  proof model.small_child_exists(tree.whole, path, branch.count, room, describe)
   if whole_row(edit tree, id, branch.count, room, describe) is some(whole) { return whole }
 
   is_list = branch.kind is :list
@@ -164,9 +156,9 @@ internal fn lay_out<T: Copy, E>(
   proof model.marker_fits_where_a_child_does(tree.whole, path, branch.count, room, describe)
   var row = try Row.hidden(branch.count, room)
 
-  // One small child gets its room first, so that no huge sibling can crowd them all out.
-  limit = small_limit(room)
-  show_small(edit tree, id, edit row, margin: 0, limit, at_most: 1, describe)
+  // One slim child gets its room first, so that no huge sibling can crowd them all out.
+  limit = slim_limit(room)
+  show_slim(edit tree, id, edit row, margin: 0, limit, at_most: 1, describe)
   fill_row(edit tree, id, edit row, is_list, reach: room, describe)
 
   // If that child has pushed out an end that would fit, the ends go first instead.
@@ -176,12 +168,9 @@ internal fn lay_out<T: Copy, E>(
     return ends
   }
 
-  if row.shows_all() or has_non_huge(edit tree, id, row, describe) { return row }
-  lay_out_from_non_huge(edit tree, id, branch.count, room, is_list, describe) else row
+  if row.shows_all() or has_small(edit tree, id, row, describe) { return row }
+  lay_out_from_small(edit tree, id, branch.count, room, is_list, describe) else row
 }
-
-// The widest child that's small enough to be placed first.
-fn small_limit(room: Size) -> Size { max(small_width, room / 3) }
 
 // Gives the room that the pins have left to the other children, in the same order as `lay_out`.
 fn lay_out_beside_pins<T: Copy, E>(
@@ -201,7 +190,7 @@ fn lay_out_beside_pins<T: Copy, E>(
   // The rest of the value takes nothing from a pin.
   claim if succeeds { result.keeps(pinned) }
 
-  limit = small_limit(pinned.room)
+  limit = slim_limit(pinned.room)
   is_deep = tree.is_below(id, searched_levels)
   reach = if is_deep { min(pinned.room, pinned.spare + deep_reach) } else { pinned.room }
   var row = copy pinned
@@ -211,19 +200,19 @@ fn lay_out_beside_pins<T: Copy, E>(
     _ = row.show(choice.index, choice.room, choice.key)
   }
 
-  show_small(edit tree, id, edit row, margin: 0, limit, at_most: 1, describe)
+  show_slim(edit tree, id, edit row, margin: 0, limit, at_most: 1, describe)
   fill_row(edit tree, id, edit row, is_list, reach, describe)
   if not is_list or (row.shows(0) and row.shows(row.child_count - 1)) { return row }
 
   ends = ends_row(edit tree, id, row.child_count, row.room, describe) else return row
   var from_ends = copy pinned
   if not from_ends.show_ends_of(ends) { return row }
-  show_small(edit tree, id, edit from_ends, margin: 1, limit, at_most: 1, describe)
+  show_slim(edit tree, id, edit from_ends, margin: 1, limit, at_most: 1, describe)
   fill_row(edit tree, id, edit from_ends, is_list, reach, describe)
   from_ends
 }
 
-// Places a list's ends, then one small item if it fits beside them, and then the rest. Returns none
+// Places a list's ends, then one slim item if it fits beside them, and then the rest. Returns none
 // if `ends_row` does.
 fn lay_out_from_ends<T: Copy, E>(
   edit tree: Outline<T>,
@@ -247,20 +236,20 @@ fn lay_out_from_ends<T: Copy, E>(
     (result is not none) == model.has_room_for_ends(tree.whole, path, count, room, describe)
   }
 
-  spec has_small = model.has_small_beside_ends(old tree.whole, path, count, room, describe)
-  claim if succeeds and is_exact and limit >= small_width and has_small and result is some(row) {
-    shows_small(old tree, id, row, limit, describe)
+  spec has_slim = model.has_slim_beside_ends(old tree.whole, path, count, room, describe)
+  claim if succeeds and is_exact and limit >= slim_width and has_slim and result is some(row) {
+    shows_slim(old tree, id, row, limit, describe)
   }
 
   var row = try ends_row(edit tree, id, count, room, describe)
-  show_small(edit tree, id, edit row, margin: 1, limit, at_most: 1, describe)
+  show_slim(edit tree, id, edit row, margin: 1, limit, at_most: 1, describe)
   fill_row(edit tree, id, edit row, is_list: true, reach: room, describe)
   row
 }
 
-// Places a child of under `huge_width`, whole or cut, and then the rest. Returns none if no such
+// Places a small child, whole or cut, and then the rest. Returns none if no such
 // child fits.
-fn lay_out_from_non_huge<T: Copy, E>(
+fn lay_out_from_small<T: Copy, E>(
   edit tree: Outline<T>,
   id: NodeId,
   count: Size,
@@ -282,18 +271,18 @@ fn lay_out_from_non_huge<T: Copy, E>(
     and spelling.marker_chars(count) <= room
   claim if succeeds
       and is_exact
-      and model.must_show_non_huge(tree.whole, path, count, room, describe) {
-    result is some(row) and shows_non_huge(old tree, id, row, describe)
+      and model.must_show_small(tree.whole, path, count, room, describe) {
+    result is some(row) and shows_small(old tree, id, row, describe)
   }
 
   claim if succeeds
       and is_exact
-      and model.has_room_for_small(tree.whole, path, count, margin: 0, room, describe) {
-    result is some(row) and shows_small(old tree, id, row, max(24, room / 3), describe)
+      and model.has_room_for_slim(tree.whole, path, count, margin: 0, room, describe) {
+    result is some(row) and shows_slim(old tree, id, row, max(24, room / 3), describe)
   }
 
   var row = try Row.hidden(count, room)
-  choice = try first_non_huge(edit tree, id, row, describe)
+  choice = try first_small(edit tree, id, row, describe)
   _ = row.show(choice.index, choice.room, choice.key)
   prove if is_exact { row.gives(choice.index, 0) }
 
@@ -301,8 +290,8 @@ fn lay_out_from_non_huge<T: Copy, E>(
   row
 }
 
-// Whether the row shows a child of under `huge_width`.
-internal fn has_non_huge<T: Copy, E>(
+// Whether the row shows a small child.
+internal fn has_small<T: Copy, E>(
   edit tree: Outline<T>,
   id: NodeId,
   row: Row,
@@ -315,7 +304,7 @@ internal fn has_non_huge<T: Copy, E>(
   claim tree.stays_true(old tree, describe)
 
   spec is_exact = (old tree).is_true(describe) and huge_width <= old tree.budget
-  claim if succeeds and is_exact { result == shows_non_huge(old tree, id, row, describe) }
+  claim if succeeds and is_exact { result == shows_small(old tree, id, row, describe) }
 
   for at, piece in row.pieces {
     invariant tree.keeps(old tree) and tree.stays_true(old tree, describe)
@@ -356,7 +345,7 @@ fn fill_row<T: Copy, E>(
   claim row.keeps(old row)
 
   // If only one child can be shown, it should be a narrow one.
-  if row.pieces.all(piece => piece.is_gap) and not has_room_for_ends(edit tree, id, row, describe) {
+  if row.pieces.all(piece => piece.is_gap) and not can_show_ends(edit tree, id, row, describe) {
     if narrowest(edit tree, id, row, max(row.room, huge_width), describe) is some(choice) {
       _ = row.show(choice.index, choice.room, choice.key)
     }
@@ -412,27 +401,28 @@ fn whole_row<T: Copy, E>(
   proof model.width_adds_up(tree.whole, node.path, describe)
   if count > 0 and node.is_wider_inside(room) { return none }
 
-  var widths = List<Width>(), left = try Width.of(room - rows.separator.size * max(count - 1, 0))
+  var full_widths = List<Width>()
+  var left = try Width.of(room - rows.separator.size * max(count - 1, 0))
   for index in 0..count {
     invariant if fits {
       left == room - separators - children_width(old tree, id, index, describe)
     }
 
     invariant if (old tree).is_true(describe) and room <= tree.budget {
-      every at, width in widths { width == child_width(old tree, id, at, describe) }
+      every at, width in full_widths { width == child_width(old tree, id, at, describe) }
     }
 
     proof model.more_children_are_wider(tree.whole, tree.nodes[id].path, index + 1, count, describe)
     width = need_of(edit tree, id, index, left + 1, describe).most
     left = try Width.of(left - width)
-    widths.push(width)
+    full_widths.push(width)
   }
 
-  Row.whole(widths, room)
+  Row.whole(full_widths, room)
 }
 
-// Returns a row that shows just the first and last children, or none unless both are under
-// `huge_width` and both fit.
+// Returns a row that shows just the first and last children, or none unless both are small and
+// both fit.
 fn ends_row<T: Copy, E>(
   edit tree: Outline<T>,
   id: NodeId,
@@ -476,7 +466,7 @@ fn ends_row<T: Copy, E>(
   row
 }
 
-// The room that an end needs in order to come before a small child. A small end isn't cut for that.
+// The room that an end needs in order to come before a slim child. A slim end isn't cut for that.
 fn end_width<T: Copy, E>(
   edit tree: Outline<T>,
   id: NodeId,
@@ -495,13 +485,13 @@ fn end_width<T: Copy, E>(
     result == model.end_width(tree.whole, tree.nodes[id].path + [index], describe)
   }
 
-  need = need_of(edit tree, id, index, small_width + 1, describe)
-  if need.most <= small_width { need.most } else { need.least }
+  need = need_of(edit tree, id, index, slim_width + 1, describe)
+  if need.most <= slim_width { need.most } else { need.least }
 }
 
 // Shows children whole, if they're no wider than `limit`. It passes over `margin` children at each
 // end.
-fn show_small<T: Copy, E>(
+fn show_slim<T: Copy, E>(
   edit tree: Outline<T>,
   id: NodeId,
   edit row: Row,
@@ -520,10 +510,10 @@ fn show_small<T: Copy, E>(
   spec must_show = (old tree).is_true(describe)
     and (old row).hides_within(margin)
     and at_most == 1
-    and small_width <= limit <= old tree.budget
+    and slim_width <= limit <= old tree.budget
   claim if succeeds
       and must_show
-      and model.has_room_for_small(
+      and model.has_room_for_slim(
         tree.whole,
         tree.nodes[id].path,
         row.child_count,
@@ -531,16 +521,16 @@ fn show_small<T: Copy, E>(
         (old row).room_within(margin),
         describe,
       ) {
-    shows_small(old tree, id, row, limit, describe)
+    shows_slim(old tree, id, row, limit, describe)
   }
 
   var shown = 0
   for turn in 2 * margin..min(row.child_count, searched_count) {
-    invariant if must_show and shown > 0 { shows_small(old tree, id, row, limit, describe) }
+    invariant if must_show and shown > 0 { shows_slim(old tree, id, row, limit, describe) }
     invariant if must_show and shown == 0 {
       identical(row, old row) and every index in margin..row.child_count - margin {
         if 2 * index < turn or 2 * (row.child_count - index) <= turn {
-          not model.fits_as_small(
+          not model.fits_as_slim(
             tree.whole,
             tree.nodes[id].path,
             index,
@@ -569,7 +559,8 @@ fn too_wide(row: Row, index: Size) -> Width {
   max(row.room_for(index) + 1, 0)
 }
 
-fn has_room_for_ends<T: Copy, E>(
+// Whether the row has room for both ends in their brief forms, however wide they are in full.
+fn can_show_ends<T: Copy, E>(
   edit tree: Outline<T>,
   id: NodeId,
   row: Row,
@@ -606,19 +597,19 @@ fn narrowest<T: Copy, E>(
   claim tree.stays_true(old tree, describe)
   claim if succeeds and result is some(choice) { choice.index < row.child_count }
 
-  // In an empty row, it finds a child that isn't huge, if one fits.
+  // In an empty row, it finds a small child, if one fits.
   spec path = (old tree).nodes[id].path
   spec count = row.child_count
   spec inner_room = row.room_within(0)
   spec is_exact =
     (old tree).is_true(describe) and cap == huge_width <= old tree.budget and row.hides_within(0)
   claim if succeeds and is_exact and result is some(choice) and choice.width < huge_width {
-    choice.is_non_huge_in(row, old tree.whole, path, describe)
+    choice.is_small_in(row, old tree.whole, path, describe)
   }
 
   claim if succeeds
       and is_exact
-      and model.must_show_non_huge(old tree.whole, path, count, inner_room, describe) {
+      and model.must_show_small(old tree.whole, path, count, inner_room, describe) {
     result is some(choice) and choice.width < huge_width
   }
 
@@ -631,7 +622,7 @@ fn narrowest<T: Copy, E>(
     // What the claims say of the result holds of the best so far.
     invariant if best is some(choice) { choice.index < count }
     invariant if is_exact and best is some(choice) and choice.width < huge_width {
-      choice.is_non_huge_in(row, old tree.whole, path, describe)
+      choice.is_small_in(row, old tree.whole, path, describe)
     }
 
     invariant if is_exact and not (best is some(choice) and choice.width < huge_width) {
@@ -672,12 +663,12 @@ fn as_first_child<T: Copy, E>(
   spec is_exact =
     (old tree).is_true(describe) and cap == huge_width <= old tree.budget and row.hides_within(0)
   claim if succeeds and is_exact and result is some(choice) and choice.width < huge_width {
-    choice.is_non_huge_in(row, old tree.whole, path, describe)
+    choice.is_small_in(row, old tree.whole, path, describe)
   }
 
   claim if succeeds
       and is_exact
-      and model.fits_if_cut(
+      and model.fits_as_small(
         old tree.whole,
         path,
         index,
@@ -710,8 +701,8 @@ fn as_first_child<T: Copy, E>(
   Choice { index, width, room: min(least, room), key }
 }
 
-// Picks a child to go beside a pin. Returns none if the row already shows one of under
-// `huge_width`, or has no room for one.
+// Picks a small child to go beside a pin. Returns none if the row already shows one, or has no room
+// for one.
 internal fn small_sibling<T: Copy, E>(
   edit tree: Outline<T>,
   id: NodeId,
@@ -725,12 +716,12 @@ internal fn small_sibling<T: Copy, E>(
   claim tree.stays_true(old tree, describe)
   claim if succeeds and result is some(choice) { choice.index < row.child_count }
 
-  if has_non_huge(edit tree, id, row, describe) { return none }
-  first_non_huge(edit tree, id, row, describe)
+  if has_small(edit tree, id, row, describe) { return none }
+  first_small(edit tree, id, row, describe)
 }
 
-// Picks a child of under `huge_width`: a small one that fits whole, or else one to cut.
-fn first_non_huge<T: Copy, E>(
+// Picks a small child: a slim one that fits whole, or else one to cut.
+fn first_small<T: Copy, E>(
   edit tree: Outline<T>,
   id: NodeId,
   row: Row,
@@ -749,29 +740,29 @@ fn first_non_huge<T: Copy, E>(
   spec is_exact =
     (old tree).is_true(describe) and huge_width <= old tree.budget and row.hides_within(0)
   claim if succeeds and is_exact and result is some(choice) {
-    choice.is_non_huge_in(row, old tree.whole, path, describe)
+    choice.is_small_in(row, old tree.whole, path, describe)
   }
 
   claim if succeeds
       and is_exact
-      and model.must_show_non_huge(old tree.whole, path, count, inner_room, describe) {
+      and model.must_show_small(old tree.whole, path, count, inner_room, describe) {
     result is not none
   }
 
   claim if succeeds
       and is_exact
-      and model.has_room_for_small(old tree.whole, path, count, margin: 0, inner_room, describe) {
+      and model.has_room_for_slim(old tree.whole, path, count, margin: 0, inner_room, describe) {
     result is some(choice)
       and choice.room == child_width(old tree, id, choice.index, describe) <= max(24, row.room / 3)
   }
 
-  limit = min(small_limit(row.room), huge_width - 1)
+  limit = min(slim_limit(row.room), huge_width - 1)
   for turn in 0..min(row.child_count, searched_count) {
     invariant tree.keeps(old tree) and tree.stays_true(old tree, describe)
     invariant if is_exact {
       every index in 0..count {
         if 2 * index < turn or 2 * (count - index) <= turn {
-          not model.fits_as_small(old tree.whole, path, index, count, 0, inner_room, describe)
+          not model.fits_as_slim(old tree.whole, path, index, count, 0, inner_room, describe)
         }
       }
     }
@@ -808,8 +799,8 @@ internal fn small_siblings<T: Copy, E>(
     index = inward(turn, row.child_count)
     width = need_of(edit tree, id, index, huge_width, describe).most
     if width >= huge_width { continue }
-    if width <= small_limit(row.room) { whole.push(Choice { index, width, room: width }) }
-    cut.append(shortest_forms(edit tree, id, index, describe))
+    if width <= slim_limit(row.room) { whole.push(Choice { index, width, room: width }) }
+    cut.append(brief_forms(edit tree, id, index, describe))
   }
 
   // Of those that are cut, the narrower end comes first.
@@ -818,8 +809,8 @@ internal fn small_siblings<T: Copy, E>(
   whole + cut
 }
 
-// A child in its shortest form, with its key whole, and then short if that saves any room.
-internal fn shortest_forms<T: Copy, E>(
+// A child in its brief form, with its key whole, and then short if that saves any room.
+internal fn brief_forms<T: Copy, E>(
   edit tree: Outline<T>,
   id: NodeId,
   index: Size,
@@ -847,8 +838,8 @@ internal fn shortest_forms<T: Copy, E>(
 // A child, its width as far as it was measured, and the room to show it in.
 pub data Choice { index: Size, width: Width, room: Width, key: KeyForm = :whole }
 
-// The child isn't huge, and has this room if the row hides all of its siblings.
-spec fn Choice.is_non_huge_in<T: Copy, E>(
+// The child is small, and has this room if the row hides all of its siblings.
+spec fn Choice.is_small_in<T: Copy, E>(
   self,
   row: Row,
   root: T,
@@ -879,23 +870,23 @@ fn show_ends<T: Copy, E>(
 
   last = row.child_count - 1
 
-  // In a tight room, a small end has to be measured past it, or it would tie with a huge one. Wider
+  // In a tight room, a slim end has to be measured past it, or it would tie with a huge one. Wider
   // ones are only told apart if they compete for the room.
   do_compete =
     can_show(edit tree, id, row, 0, describe) and can_show(edit tree, id, row, last, describe)
-  cap = max(if do_compete { reach } else { 0 }, small_width + 1)
+  cap = max(if do_compete { reach } else { 0 }, slim_width + 1)
   head = need_of(edit tree, id, 0, cap, describe)
   tail = need_of(edit tree, id, last, cap, describe)
   if head.most <= tail.most {
-    show_shortest(edit tree, id, edit row, 0, describe)
-    show_shortest(edit tree, id, edit row, last, describe)
+    show_brief(edit tree, id, edit row, 0, describe)
+    show_brief(edit tree, id, edit row, last, describe)
   } else {
-    show_shortest(edit tree, id, edit row, last, describe)
-    show_shortest(edit tree, id, edit row, 0, describe)
+    show_brief(edit tree, id, edit row, last, describe)
+    show_brief(edit tree, id, edit row, 0, describe)
   }
 }
 
-// Whether a child lacks the room for its shortest form, and could be given it.
+// Whether a child lacks the room for its brief form, and could be given it.
 fn can_show<T: Copy, E>(
   edit tree: Outline<T>,
   id: NodeId,
@@ -915,8 +906,8 @@ fn can_show<T: Copy, E>(
     <= row.room_for(index)
 }
 
-// Shows a child in its shortest form, if that fits with its key whole, or else with its key short.
-fn show_shortest<T: Copy, E>(
+// Shows a child in its brief form, if that fits with its key whole, or else with its key short.
+fn show_brief<T: Copy, E>(
   edit tree: Outline<T>,
   id: NodeId,
   edit row: Row,
@@ -979,7 +970,7 @@ fn show_items<T: Copy, E>(
 // more items and more of each one. A third leaves room for both ends and what's between them.
 fn glimpse_width(room: Size) -> Width { min(6 * room.isqrt(), room / 3) }
 
-// Fields differ from each other, so after the small ones, as many as possible are shown, even as
+// Fields differ from each other, so after the slim ones, as many as possible are shown, even as
 // stubs. One that doesn't fit is passed over.
 fn show_fields<T: Copy, E>(
   edit tree: Outline<T>,
@@ -995,12 +986,12 @@ fn show_fields<T: Copy, E>(
   claim tree.stays_true(old tree, describe)
   claim row.keeps(old row)
 
-  show_small(
+  show_slim(
     edit tree,
     id,
     edit row,
     margin: 0,
-    limit: small_width,
+    limit: slim_width,
     at_most: searched_count,
     describe,
   )
@@ -1009,7 +1000,7 @@ fn show_fields<T: Copy, E>(
   most_shown = reach / 3 + 1
   for turn in 0..min(row.child_count, most_shown) {
     index = inward(turn, row.child_count)
-    if row.room_for(index) > 0 { show_shortest(edit tree, id, edit row, index, describe) }
+    if row.room_for(index) > 0 { show_brief(edit tree, id, edit row, index, describe) }
   }
 }
 
@@ -1097,12 +1088,12 @@ fn need_of<T: Copy, E>(
   claim if succeeds { result.most <= max(result.least, cap) }
   claim if succeeds and (old tree).is_true(describe) and exact < huge_width <= tree.budget {
     result.least
-      == min(exact, model.shortest_width(tree.whole, tree.nodes[id].path + [index], describe))
+      == min(exact, model.brief_width(tree.whole, tree.nodes[id].path + [index], describe))
   }
 
   child_id = tree.child(id, index, describe)
   proof model.width_adds_up(tree.whole, tree.nodes[child_id].path, describe)
-  floor = narrowest_cut(tree.nodes[child_id])
+  floor = tree.nodes[child_id].brief_width()
   width = tree.width(child_id, max(cap, floor), describe)
   least = min(width, floor)
   Need { least, most: max(least, min(width, cap)) }
@@ -1124,13 +1115,7 @@ fn short_need_of<T: Copy, E>(
 
   child_id = tree.child(id, index, describe)
   saving = tree.nodes[child_id].key_saving()
-  floor = narrowest_cut(tree.nodes[child_id]) - saving
+  floor = tree.nodes[child_id].brief_width() - saving
   width = tree.width(child_id, max(cap, floor) + saving, describe) - saving
   Need { least: min(width, floor), most: width }
-}
-
-// The shortest form that a node is cut to beside a sibling.
-pub fn narrowest_cut<T>(node: Node<T>) -> Width {
-  short = if node.summary is :leaf(_) { node.label.char_count() + short_leaf_width } else { 0 }
-  max(node.stub_width(), short)
 }

@@ -179,9 +179,9 @@ pub spec fn short_key_span(text: [u8], omission: Omission, key: [Char]) -> (Int,
   if is_there { (start, end) } else { none }
 }
 
-// One of a branch's first 8 or last 8 children `fits_as_small`. `margin` children at each end are
+// One of a branch's first 8 or last 8 children `fits_as_slim`. `margin` children at each end are
 // left out of this, and `room` is what lies between them.
-pub spec fn has_room_for_small<T: Copy, E>(
+pub spec fn has_room_for_slim<T: Copy, E>(
   root: T,
   path: [Int],
   count: Int,
@@ -191,13 +191,13 @@ pub spec fn has_room_for_small<T: Copy, E>(
 ) -> Bool {
   any index in margin..count - margin {
     (index < 8 or index >= count - 8)
-      and fits_as_small(root, path, index, count, margin, room, describe)
+      and fits_as_slim(root, path, index, count, margin, room, describe)
   }
 }
 
 // The child is at most 24 characters wide, and fits in full if all of its siblings between the
 // margins are hidden.
-pub spec fn fits_as_small<T: Copy, E>(
+pub spec fn fits_as_slim<T: Copy, E>(
   root: T,
   path: [Int],
   index: Int,
@@ -210,22 +210,22 @@ pub spec fn fits_as_small<T: Copy, E>(
   width <= 24 and rows.width_alone(index - margin, width, count - 2 * margin) <= room
 }
 
-// A small child fits in the room between the branch's brackets. If both ends have to be shown, it's
+// A slim child fits in the room between the branch's brackets. If both ends have to be shown, it's
 // one of them, or fits beside them.
-pub spec fn must_show_small<T: Copy, E>(
+pub spec fn must_show_slim<T: Copy, E>(
   root: T,
   path: [Int],
   branch: Branch,
   room: Int,
   describe: fn(take T, View) -> Shape<T> fails E,
 ) -> Bool {
-  has_room_for_small(root, path, branch.count, margin: 0, room, describe)
+  has_room_for_slim(root, path, branch.count, margin: 0, room, describe)
     and if must_show_ends(root, path, branch, room, describe) {
-      has_small_beside_ends(root, path, branch.count, room, describe)
+      has_slim_beside_ends(root, path, branch.count, room, describe)
     }
 }
 
-pub spec fn has_small_beside_ends<T: Copy, E>(
+pub spec fn has_slim_beside_ends<T: Copy, E>(
   root: T,
   path: [Int],
   count: Int,
@@ -235,11 +235,11 @@ pub spec fn has_small_beside_ends<T: Copy, E>(
   (first, last) = (path + [0], path + [count - 1])
   between = room - end_width(root, first, describe) - end_width(root, last, describe) - 4
   min(full_width(root, first, describe), full_width(root, last, describe)) <= 24
-    or has_room_for_small(root, path, count, margin: 1, between, describe)
+    or has_room_for_slim(root, path, count, margin: 1, between, describe)
 }
 
-// One of a branch's first 8 or last 8 children `fits_if_cut`, so huge ones can't be all it shows.
-pub spec fn must_show_non_huge<T: Copy, E>(
+// One of a branch's first 8 or last 8 children `fits_as_small`, so huge ones can't be all it shows.
+pub spec fn must_show_small<T: Copy, E>(
   root: T,
   path: [Int],
   count: Int,
@@ -249,12 +249,12 @@ pub spec fn must_show_non_huge<T: Copy, E>(
   opaque
 
   any index in 0..count {
-    (index < 8 or index >= count - 8) and fits_if_cut(root, path, index, count, room, describe)
+    (index < 8 or index >= count - 8) and fits_as_small(root, path, index, count, room, describe)
   }
 }
 
-// The child is under 100 characters wide, and fits whole or cut if all of its siblings are hidden.
-pub spec fn fits_if_cut<T: Copy, E>(
+// The child is small, and fits whole or cut if all of its siblings are hidden.
+pub spec fn fits_as_small<T: Copy, E>(
   root: T,
   path: [Int],
   index: Int,
@@ -265,18 +265,18 @@ pub spec fn fits_if_cut<T: Copy, E>(
   opaque
 
   width = full_width(root, path + [index], describe)
-  least = min(width, stub_width(root, path + [index], describe))
-  width < 100 and rows.width_alone(index, least, count) <= room
+  stub = min(width, stub_width(root, path + [index], describe))
+  width < 100 and rows.width_alone(index, stub, count) <= room
 }
 
-// The width of a value that's cut as far as it can be, with its key whole.
+// The width of a value's stub, which is as far as it can be cut, with its key whole.
 pub spec fn stub_width<T: Copy, E>(
   root: T,
   path: [Int],
   describe: fn(take T, View) -> Shape<T> fails E,
 ) -> Int {
   label_at(root, path, describe).char_count() + match sketch_at(root, path, describe) {
-    :leaf(letters) => excerpts.shortest_cut(letters.chars, letters.is_quoted)
+    :leaf(letters) => excerpts.exact_stub_width(letters.chars, letters.is_quoted)
     :branch(branch) => branch.opening.char_count() + spelling.marker_chars(branch.count) + 1
     :missing => 0
   }
@@ -306,8 +306,26 @@ pub spec fn Kept.index(self) -> Int {
   }
 }
 
-// If the root is a branch that `must_show_small`, then a small child is printed in full. If it
-// `must_show_non_huge`, then a child of under 100 characters is shown.
+// If the root is a branch that `must_show_slim`, then a slim child is printed in full.
+pub spec fn shows_slim_child<T: Copy, E>(
+  omissions: [Omission],
+  root: T,
+  budget: Int,
+  describe: fn(take T, View) -> Shape<T> fails E,
+) -> Bool {
+  opaque
+
+  :branch(branch) = sketch_at(root, [], describe) else return true
+  room = budget - branch.opening.char_count() - 1
+  if must_show_slim(root, [], branch, room, describe) {
+    any index in 0..branch.count {
+      full_width(root, [index], describe) <= max(24, room / 3)
+        and is_untouched(:whole(index), omissions)
+    }
+  }
+}
+
+// If the root is a branch that `must_show_small`, then a small child is shown.
 pub spec fn shows_small_child<T: Copy, E>(
   omissions: [Omission],
   root: T,
@@ -318,17 +336,11 @@ pub spec fn shows_small_child<T: Copy, E>(
 
   :branch(branch) = sketch_at(root, [], describe) else return true
   room = budget - branch.opening.char_count() - 1
-  (if must_show_small(root, [], branch, room, describe) {
+  if must_show_small(root, [], branch.count, room, describe) {
     any index in 0..branch.count {
-      full_width(root, [index], describe) <= max(24, room / 3)
-        and is_untouched(:whole(index), omissions)
+      full_width(root, [index], describe) < 100 and is_untouched(:shown(index), omissions)
     }
-  })
-    and if must_show_non_huge(root, [], branch.count, room, describe) {
-      any index in 0..branch.count {
-        full_width(root, [index], describe) < 100 and is_untouched(:shown(index), omissions)
-      }
-    }
+  }
 }
 
 pub spec fn must_show_ends<T: Copy, E>(
@@ -341,8 +353,8 @@ pub spec fn must_show_ends<T: Copy, E>(
   branch.kind is :list and has_room_for_ends(root, path, branch.count, room, describe)
 }
 
-// A branch's first and last children are each under 100 characters wide, and both fit in the room
-// between its brackets if all the others are hidden.
+// A branch's first and last children are small, and both fit in the room between its brackets if
+// all the others are hidden.
 pub spec fn has_room_for_ends<T: Copy, E>(
   root: T,
   path: [Int],
@@ -365,17 +377,17 @@ pub spec fn end_width<T: Copy, E>(
   describe: fn(take T, View) -> Shape<T> fails E,
 ) -> Int {
   width = full_width(root, path, describe)
-  if width <= 24 { width } else { min(width, shortest_width(root, path, describe)) }
+  if width <= 24 { width } else { min(width, brief_width(root, path, describe)) }
 }
 
-// The width of the shortest form that a value is cut to beside a sibling.
-pub spec fn shortest_width<T: Copy, E>(
+// The width of a value's brief form, which is as far as it's cut for the sake of a sibling.
+pub spec fn brief_width<T: Copy, E>(
   root: T,
   path: [Int],
   describe: fn(take T, View) -> Shape<T> fails E,
 ) -> Int {
   label_at(root, path, describe).char_count() + match sketch_at(root, path, describe) {
-    :leaf(letters) => max(16, excerpts.shortest_cut(letters.chars, letters.is_quoted))
+    :leaf(letters) => max(16, excerpts.exact_stub_width(letters.chars, letters.is_quoted))
     :branch(branch) => branch.opening.char_count() + spelling.marker_chars(branch.count) + 1
     :missing => 0
   }

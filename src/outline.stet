@@ -13,6 +13,7 @@ import ./model
 import ./rows { separator }
 import ./spelling { Width, is_exact_up_to }
 import ./view { Child, Shape, Summary, View }
+import ./widths { brief_leaf_width }
 
 pub type NodeId = Size
 
@@ -155,12 +156,18 @@ fn own_width(label: Str, summary: Summary) -> Total {
   }
 }
 
-// The width of a node that's cut as short as it can be, while still showing what kind it is.
+// The width of a node's stub, which is as short as it can be cut and still show what kind it is.
 pub fn Node.stub_width(self) -> Width {
   @label.char_count() + match @summary {
     :leaf(leaf) => leaf.stub_width
     :branch(branch) => branch.frame_width() + spelling.marker_width(branch.count)
   }
+}
+
+// The width of a node's brief form, which is as short as it's cut for the sake of a sibling.
+pub fn Node.brief_width(self) -> Width {
+  if @summary is :branch(_) { return @stub_width() }
+  max(@stub_width(), @label.char_count() + brief_leaf_width)
 }
 
 // The width of a node's key in this form, with its colon and space.

@@ -2,12 +2,13 @@
 // level, but a pin's place in the order counts across the whole value.
 
 import ./keys { KeyForm }
-import ./layout { Choice, huge_width }
+import ./layout { Choice }
 import ./outline { NodeId, Outline }
 import ./pins { Path }
 import ./rows { Row }
 import ./spelling { Width }
 import ./view { Shape, View }
+import ./widths { huge_width }
 
 // The narrowest preview that shows what has been placed, with the rest behind markers.
 pub type Plan {
@@ -16,10 +17,10 @@ pub type Plan {
   // A row for each branch on the way to a part that's placed. None has any room to spare.
   rows: Map<Fork, Row> = Map(),
 
-  // Those of the branches that are on the way to a part of under `huge_width`.
+  // Those of the branches that are on the way to a small part.
   holding_small: Set<NodeId> = Set(),
 
-  // Each branch's pinned children of under `huge_width` that didn't fit whole, in the pins' order.
+  // Each branch's small pinned children that didn't fit whole, in the pins' order.
   waiting: Map<Fork, List<Size>> = Map(),
 }
   claim every fork, row in @rows { row.child_count == fork.child_count > 0 }
@@ -96,7 +97,7 @@ pub fn Plan.new<T: Copy, E>(
 
   var growing = List<Path>()
   for path in paths {
-    if plan.place_shortest(edit tree, path, budget, describe) { growing.push(path) }
+    if plan.place_brief(edit tree, path, budget, describe) { growing.push(path) }
   }
 
   plan.share_room(edit tree, growing, budget, describe)
@@ -126,7 +127,7 @@ internal fn Plan.row_in<T: Copy, E>(
   claim if succeeds and result is some(row) { row.child_count == child_count and not @is_empty() }
 
   row = try @row_of(id, child_count)
-  if @holding_small.has(id) or layout.has_non_huge(edit tree, id, row, describe) { return row }
+  if @holding_small.has(id) or layout.has_small(edit tree, id, row, describe) { return row }
   beside_pins = row.resized(room) else return row
   if layout.small_sibling(edit tree, id, beside_pins, describe) is not none { return row }
   alone = Row.hidden(child_count, room) else return row
@@ -139,7 +140,7 @@ fn Plan.row_of(self, id: NodeId, child_count: Size) -> Row? {
   @rows.get(Fork { id, child_count })
 }
 
-// Places each part of under `huge_width` whole, if it fits. Returns whether they all did.
+// Places each small part whole, if it fits. Returns whether they all did.
 fn Plan.place_small_parts<T: Copy, E>(
   edit self,
   edit tree: Outline<T>,
@@ -171,8 +172,8 @@ fn Plan.place_small_parts<T: Copy, E>(
   all_fit
 }
 
-// Places a part in its shortest form. Returns false if that doesn't fit, or if it's already whole.
-fn Plan.place_shortest<T: Copy, E>(
+// Places a part in its brief form. Returns false if that doesn't fit, or if it's already whole.
+fn Plan.place_brief<T: Copy, E>(
   edit self,
   edit tree: Outline<T>,
   path: [Size],
@@ -204,7 +205,7 @@ fn Plan.place_shortest<T: Copy, E>(
   @place(route, width, budget)
 }
 
-// Gives a huge part its small siblings, and shortens the keys on the way that a part's shortest
+// Gives a huge part its small siblings, and shortens the keys on the way that a part's brief
 // form doesn't fit with. Returns the width of that form.
 fn make_way<T: Copy, E>(
   edit tree: Outline<T>,
@@ -217,10 +218,10 @@ fn make_way<T: Copy, E>(
   claim tree.stays_true(old tree, describe)
   claim are_sound(route.turns)
 
-  shortest = tree.width(route.end.id, layout.narrowest_cut(tree.nodes[route.end.id]), describe)
+  brief = tree.width(route.end.id, tree.nodes[route.end.id].brief_width(), describe)
 
   // It may have more already, for a pin inside it.
-  width = max(route.width, shortest)
+  width = max(route.width, brief)
   unchanged: List<Turn>? = if route.turns.any(turn => turn.can_shorten) {
     route.turns
   } else {
@@ -374,7 +375,7 @@ fn Plan.siblings_in<T: Copy, E>(
   usual = layout.small_sibling(edit tree, turn.id, row, describe) else return []
   var choices = List<Choice>()
   for index in @waiting.get(turn.fork()) else [] {
-    choices.append(layout.shortest_forms(edit tree, turn.id, index, describe))
+    choices.append(layout.brief_forms(edit tree, turn.id, index, describe))
   }
 
   pinned_count = choices.size

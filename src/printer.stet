@@ -16,6 +16,7 @@ import ./plans { Plan }
 import ./rows { Piece, Row }
 import ./spelling { Width }
 import ./view { Branch, Kind, Shape, View }
+import ./widths
 
 type Job = separate | close(Kind) | mark(NodeId, Gap) | open(NodeId, Width, KeyForm)
 
@@ -67,11 +68,12 @@ pub fn print<T: Copy, E>(
 
   claim if succeeds and view.is_steady(describe) and pinned.is_empty() {
     model.shows_small_child(result.omissions, value, budget, describe)
+      and model.shows_slim_child(result.omissions, value, budget, describe)
       and model.shows_ends(result.omissions, value, budget, describe)
   }
 
   // Even in a tiny budget, a leaf is measured far enough to tell whether it's huge.
-  var tree = Outline.new(value, max(budget, layout.huge_width), describe)
+  var tree = Outline.new(value, max(budget, widths.huge_width), describe)
   plan = Plan.new(edit tree, pinned, budget, describe)
   var draft = Draft.new(budget)
   proof unfold model.restored(draft.text, draft.omissions, tree.whole, describe)
@@ -236,7 +238,7 @@ fn open<T: Copy, E>(
       and id == outline.root
       and key is :whole
       and plan.is_empty()
-      and layout.huge_width <= tree.budget
+      and widths.huge_width <= tree.budget
       and (old draft.omissions).is_empty() {
     saves_children(draft.omissions, result.jobs, room, tree, describe)
   }
@@ -343,7 +345,7 @@ fn open_branch<T: Copy, E>(
       and id == outline.root
       and key is :whole
       and plan.is_empty()
-      and layout.huge_width <= tree.budget
+      and widths.huge_width <= tree.budget
       and (old draft.omissions).is_empty() {
     saves_children(
       draft.omissions,

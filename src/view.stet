@@ -49,7 +49,7 @@ pub type Leaf {
 }
   claim spelling.is_exact_up_to(@budget, @width, @letters.width())
   claim if @letters.width() <= 100 {
-    @stub_width == excerpts.shortest_cut(@letters.chars, @letters.is_quoted)
+    @stub_width == excerpts.exact_stub_width(@letters.chars, @letters.is_quoted)
   }
 
 // All of a string or an atom. Only claims can see these, since they may be enormous.

@@ -148,37 +148,37 @@ pub proof fn marker_fits_where_a_child_does<T: Copy, E>(
   describe: fn(take T, View) -> Shape<T> fails E,
 ) {
   require path.size + 1 < deepest
-  claim if must_show_non_huge(root, path, count, room, describe) {
+  claim if must_show_small(root, path, count, room, describe) {
     spelling.marker_chars(count) <= room
       or (count == 1 and children_width(root, path, 1, describe) <= room)
   }
 
   width_adds_up(root, path + [0], describe)
   prove every index in 0..count {
-    if fits_if_cut(root, path, index, count, room, describe) {
+    if fits_as_small(root, path, index, count, room, describe) {
       count == 1 or spelling.marker_chars(count) <= room
     }
   } by {
     rows.one_marker_is_narrowest(index, count)
-    unfold fits_if_cut(root, path, index, count, room, describe)
+    unfold fits_as_small(root, path, index, count, room, describe)
   }
 
-  unfold fits_if_cut(root, path, 0, count, room, describe)
+  unfold fits_as_small(root, path, 0, count, room, describe)
 }
 
-pub proof fn non_huge_child_exists<T: Copy, E>(
+pub proof fn small_child_exists<T: Copy, E>(
   root: T,
   path: [Int],
   count: Int,
   room: Int,
   describe: fn(take T, View) -> Shape<T> fails E,
 ) {
-  claim if must_show_non_huge(root, path, count, room, describe) {
+  claim if must_show_small(root, path, count, room, describe) {
     any index in 0..count { full_width(root, path + [index], describe) < 100 }
   }
 }
 
-// No child `fits_if_cut`, of those that a search from both ends reaches in this many turns.
+// No child `fits_as_small`, of those that a search from both ends reaches in this many turns.
 pub spec fn none_fits_by<T: Copy, E>(
   root: T,
   path: [Int],
@@ -191,7 +191,7 @@ pub spec fn none_fits_by<T: Copy, E>(
 
   every index in 0..count {
     if 2 * index < turns or 2 * (count - index) <= turns {
-      not fits_if_cut(root, path, index, count, room, describe)
+      not fits_as_small(root, path, index, count, room, describe)
     }
   }
 }
@@ -208,12 +208,12 @@ pub proof fn search_goes_on<T: Copy, E>(
   spec index = if turn % 2 == 0 { turn / 2 } else { count - 1 - turn / 2 }
   claim none_fits_by(root, path, count, room, 0, describe)
   claim if none_fits_by(root, path, count, room, turn, describe)
-      and not fits_if_cut(root, path, index, count, room, describe) {
+      and not fits_as_small(root, path, index, count, room, describe) {
     none_fits_by(root, path, count, room, turn + 1, describe)
   }
 
   claim if none_fits_by(root, path, count, room, min(count, 16), describe) {
-    not must_show_non_huge(root, path, count, room, describe)
+    not must_show_small(root, path, count, room, describe)
   }
 }
 

@@ -182,7 +182,7 @@ spec fn stays_in_place<T>(
   }
 }
 
-// If the root has to show a small child, or its ends, then each of those `is_safe`.
+// If the root has to show a slim child, a small one or its ends, then each of those `is_safe`.
 spec fn saves_children<T: Copy, E>(
   omissions: [Omission],
   jobs: [Job],
@@ -194,13 +194,13 @@ spec fn saves_children<T: Copy, E>(
 
   :branch(branch) = model.sketch_at(tree.whole, [], describe) else return true
   room = budget - branch.opening.char_count() - 1
-  (if model.must_show_small(tree.whole, [], branch, room, describe) {
+  (if model.must_show_slim(tree.whole, [], branch, room, describe) {
     any index in 0..branch.count {
       model.full_width(tree.whole, [index], describe) <= max(24, room / 3)
         and is_safe(:whole(index), omissions, jobs, tree, describe)
     }
   })
-    and (if model.must_show_non_huge(tree.whole, [], branch.count, room, describe) {
+    and (if model.must_show_small(tree.whole, [], branch.count, room, describe) {
       any index in 0..branch.count {
         model.full_width(tree.whole, [index], describe) < 100
           and is_safe(:shown(index), omissions, jobs, tree, describe)
@@ -488,11 +488,11 @@ proof fn children_are_saved<T: Copy, E>(
       and draft.omissions.is_empty()
       and row.child_count == branch.count
       and row.room == budget - branch.opening.char_count() - 1
-      and (if model.must_show_small(tree.whole, [], branch, row.room, describe) {
-        layout.shows_small(tree, outline.root, row, max(24, row.room / 3), describe)
+      and (if model.must_show_slim(tree.whole, [], branch, row.room, describe) {
+        layout.shows_slim(tree, outline.root, row, max(24, row.room / 3), describe)
       })
-      and (if model.must_show_non_huge(tree.whole, [], branch.count, row.room, describe) {
-        layout.shows_non_huge(tree, outline.root, row, describe)
+      and (if model.must_show_small(tree.whole, [], branch.count, row.room, describe) {
+        layout.shows_small(tree, outline.root, row, describe)
       })
       and (if model.must_show_ends(tree.whole, [], branch, row.room, describe) {
         row.gives(0, 0) and row.gives(branch.count - 1, 0)
@@ -529,6 +529,7 @@ proof fn saved_children_are_shown<T: Copy, E>(
 
   claim if saves_children(before, jobs, budget, tree, describe) and safe_are_untouched {
     model.shows_small_child(after, tree.whole, budget, describe)
+      and model.shows_slim_child(after, tree.whole, budget, describe)
       and model.shows_ends(after, tree.whole, budget, describe)
   }
 }
