@@ -94,7 +94,7 @@ internal fn lay_out<T: Copy, E>(
 ) -> Row? fails E {
   require id < tree.nodes.size
 
-  proved require tree.nodes[id].summary == :branch(branch)
+  proved require tree.nodes[id].summary == :branch(branch) and room <= tree.budget
   proved require if pinned is some(row) { row.child_count == branch.count }
   claim tree.keeps(old tree)
   claim tree.stays_true(old tree, describe)
@@ -102,16 +102,15 @@ internal fn lay_out<T: Copy, E>(
 
   // If all of the children fit, each gets room to be printed in full.
   spec width = children_width(old tree, id, branch.count, describe) + 2 * max(branch.count - 1, 0)
-  claim if succeeds and (old tree).is_true(describe) and room <= tree.budget and width <= room {
+  claim if succeeds and (old tree).is_true(describe) and width <= room {
     result is some(row) and every piece in row.pieces { is_whole(old tree, id, piece, describe) }
   }
 
   // If there's room for a slim child, one gets room to be printed in full, unless that would push
   // out a list's end.
   spec path = (old tree).nodes[id].path
-  spec is_exact = (old tree).is_true(describe) and max(room, huge_width) <= old tree.budget
   claim if succeeds
-      and is_exact
+      and (old tree).is_true(describe)
       and pinned is none
       and model.must_show_slim(tree.whole, path, branch, room, describe) {
     result is some(row) and shows_slim(old tree, id, row, max(24, room / 3), describe)
@@ -119,7 +118,7 @@ internal fn lay_out<T: Copy, E>(
 
   // If there's room for any part of a small child, huge ones aren't all that's shown.
   claim if succeeds
-      and is_exact
+      and (old tree).is_true(describe)
       and pinned is none
       and model.must_show_small(tree.whole, path, branch.count, room, describe) {
     result is some(row) and shows_small(old tree, id, row, describe)
@@ -127,7 +126,7 @@ internal fn lay_out<T: Copy, E>(
 
   // If there's room for a list's ends, both are shown, whatever lies between them.
   claim if succeeds
-      and is_exact
+      and (old tree).is_true(describe)
       and pinned is none
       and model.must_show_ends(tree.whole, path, branch, room, describe) {
     result is some(row) and row.gives(0, 0) and row.gives(branch.count - 1, 0)
@@ -135,7 +134,10 @@ internal fn lay_out<T: Copy, E>(
 
   // Each child that a pin needs gets the room that was set aside for it, or else is printed in
   // full.
-  claim if succeeds and is_exact and pinned is some(placed) and placed.room <= room {
+  claim if succeeds
+      and (old tree).is_true(describe)
+      and pinned is some(placed)
+      and placed.room <= room {
     result is some(row) and every piece in placed.pieces {
       if not piece.is_gap {
         row.gives(piece.first, piece.width)
@@ -224,20 +226,23 @@ fn lay_out_from_ends<T: Copy, E>(
 ) -> Row? fails E {
   require id < tree.nodes.size
 
-  proved require count == tree.nodes[id].child_count()
+  proved require count == tree.nodes[id].child_count() and limit <= tree.budget
   claim tree.keeps(old tree)
   claim tree.stays_true(old tree, describe)
   claim if succeeds and result is some(row) { row.room == room and row.child_count == count }
   claim if succeeds and result is some(row) { row.gives(0, 0) and row.gives(count - 1, 0) }
 
   spec path = (old tree).nodes[id].path
-  spec is_exact = (old tree).is_true(describe) and max(limit, huge_width) <= old tree.budget
-  claim if succeeds and is_exact {
+  claim if succeeds and (old tree).is_true(describe) {
     (result is not none) == model.has_room_for_ends(tree.whole, path, count, room, describe)
   }
 
   spec has_slim = model.has_slim_beside_ends(old tree.whole, path, count, room, describe)
-  claim if succeeds and is_exact and limit >= slim_width and has_slim and result is some(row) {
+  claim if succeeds
+      and (old tree).is_true(describe)
+      and limit >= slim_width
+      and has_slim
+      and result is some(row) {
     shows_slim(old tree, id, row, limit, describe)
   }
 
@@ -266,17 +271,16 @@ fn lay_out_from_small<T: Copy, E>(
   claim if succeeds and result is some(row) { row.room == room and row.child_count == count }
 
   spec path = (old tree).nodes[id].path
-  spec is_exact = (old tree).is_true(describe)
-    and max(room, huge_width) <= old tree.budget
-    and spelling.marker_chars(count) <= room
   claim if succeeds
-      and is_exact
+      and (old tree).is_true(describe)
+      and spelling.marker_chars(count) <= room
       and model.must_show_small(tree.whole, path, count, room, describe) {
     result is some(row) and shows_small(old tree, id, row, describe)
   }
 
   claim if succeeds
-      and is_exact
+      and (old tree).is_true(describe)
+      and spelling.marker_chars(count) <= room
       and model.has_room_for_slim(tree.whole, path, count, margin: 0, room, describe) {
     result is some(row) and shows_slim(old tree, id, row, max(24, room / 3), describe)
   }
@@ -284,7 +288,7 @@ fn lay_out_from_small<T: Copy, E>(
   var row = try Row.hidden(count, room)
   choice = try first_small(edit tree, id, row, describe)
   _ = row.show(choice.index, choice.room, choice.key)
-  prove if is_exact { row.gives(choice.index, 0) }
+  prove if (old tree).is_true(describe) { row.gives(choice.index, 0) }
 
   fill_row(edit tree, id, edit row, is_list, reach: room, describe)
   row
@@ -303,12 +307,13 @@ internal fn has_small<T: Copy, E>(
   claim tree.keeps(old tree)
   claim tree.stays_true(old tree, describe)
 
-  spec is_exact = (old tree).is_true(describe) and huge_width <= old tree.budget
-  claim if succeeds and is_exact { result == shows_small(old tree, id, row, describe) }
+  claim if succeeds and (old tree).is_true(describe) {
+    result == shows_small(old tree, id, row, describe)
+  }
 
   for at, piece in row.pieces {
     invariant tree.keeps(old tree) and tree.stays_true(old tree, describe)
-    invariant if is_exact {
+    invariant if (old tree).is_true(describe) {
       every earlier in row.pieces[..at] {
         earlier.is_gap or child_width(old tree, id, earlier.first, describe) >= huge_width
       }
@@ -320,7 +325,9 @@ internal fn has_small<T: Copy, E>(
   }
 
   prove every index in 0..row.child_count {
-    if is_exact and row.gives(index, 0) { child_width(old tree, id, index, describe) >= huge_width }
+    if (old tree).is_true(describe) and row.gives(index, 0) {
+      child_width(old tree, id, index, describe) >= huge_width
+    }
   }
 
   false
@@ -440,14 +447,13 @@ fn ends_row<T: Copy, E>(
   claim if succeeds and result is some(row) { row.gives(0, 0) and row.gives(count - 1, 0) }
 
   spec path = (old tree).nodes[id].path
-  spec is_exact = (old tree).is_true(describe) and huge_width <= old tree.budget
-  claim if succeeds and is_exact {
+  claim if succeeds and (old tree).is_true(describe) {
     (result is not none) == model.has_room_for_ends(tree.whole, path, count, room, describe)
   }
 
   spec first_width = model.end_width(old tree.whole, path + [0], describe)
   spec last_width = model.end_width(old tree.whole, path + [count - 1], describe)
-  claim if succeeds and is_exact and result is some(row) {
+  claim if succeeds and (old tree).is_true(describe) and result is some(row) {
     row.gives(0, first_width)
       and row.gives(count - 1, last_width)
       and if count > 2 {
@@ -481,7 +487,7 @@ fn end_width<T: Copy, E>(
 
   claim if succeeds
       and (old tree).is_true(describe)
-      and child_width(old tree, id, index, describe) < huge_width <= tree.budget {
+      and child_width(old tree, id, index, describe) < huge_width {
     result == model.end_width(tree.whole, tree.nodes[id].path + [index], describe)
   }
 
@@ -601,14 +607,13 @@ fn narrowest<T: Copy, E>(
   spec path = (old tree).nodes[id].path
   spec count = row.child_count
   spec inner_room = row.room_within(0)
-  spec is_exact =
-    (old tree).is_true(describe) and cap == huge_width <= old tree.budget and row.hides_within(0)
-  claim if succeeds and is_exact and result is some(choice) and choice.width < huge_width {
+  spec is_first = (old tree).is_true(describe) and row.hides_within(0) and cap == huge_width
+  claim if succeeds and is_first and result is some(choice) and choice.width < huge_width {
     choice.is_small_in(row, old tree.whole, path, describe)
   }
 
   claim if succeeds
-      and is_exact
+      and is_first
       and model.must_show_small(old tree.whole, path, count, inner_room, describe) {
     result is some(choice) and choice.width < huge_width
   }
@@ -621,11 +626,11 @@ fn narrowest<T: Copy, E>(
 
     // What the claims say of the result holds of the best so far.
     invariant if best is some(choice) { choice.index < count }
-    invariant if is_exact and best is some(choice) and choice.width < huge_width {
+    invariant if is_first and best is some(choice) and choice.width < huge_width {
       choice.is_small_in(row, old tree.whole, path, describe)
     }
 
-    invariant if is_exact and not (best is some(choice) and choice.width < huge_width) {
+    invariant if is_first and not (best is some(choice) and choice.width < huge_width) {
       model.none_fits_by(old tree.whole, path, count, inner_room, turn, describe)
     }
 
@@ -660,14 +665,13 @@ fn as_first_child<T: Copy, E>(
   claim if succeeds and result is some(choice) { choice.index == index }
 
   spec path = (old tree).nodes[id].path
-  spec is_exact =
-    (old tree).is_true(describe) and cap == huge_width <= old tree.budget and row.hides_within(0)
-  claim if succeeds and is_exact and result is some(choice) and choice.width < huge_width {
+  spec is_first = (old tree).is_true(describe) and row.hides_within(0) and cap == huge_width
+  claim if succeeds and is_first and result is some(choice) and choice.width < huge_width {
     choice.is_small_in(row, old tree.whole, path, describe)
   }
 
   claim if succeeds
-      and is_exact
+      and is_first
       and model.fits_as_small(
         old tree.whole,
         path,
@@ -684,7 +688,7 @@ fn as_first_child<T: Copy, E>(
   var least = need_of(edit tree, id, index, 0, describe).least
   child_id = tree.child(id, index, describe)
   stub = min(least, tree.nodes[child_id].stub_width())
-  prove if is_exact and child_width(old tree, id, index, describe) < huge_width {
+  prove if is_first and child_width(old tree, id, index, describe) < huge_width {
     tree.nodes[child_id].stub_width() == model.stub_width(tree.whole, path + [index], describe)
   }
 
@@ -737,20 +741,19 @@ fn first_small<T: Copy, E>(
   spec path = (old tree).nodes[id].path
   spec count = row.child_count
   spec inner_room = row.room_within(0)
-  spec is_exact =
-    (old tree).is_true(describe) and huge_width <= old tree.budget and row.hides_within(0)
-  claim if succeeds and is_exact and result is some(choice) {
+  spec is_first = (old tree).is_true(describe) and row.hides_within(0)
+  claim if succeeds and is_first and result is some(choice) {
     choice.is_small_in(row, old tree.whole, path, describe)
   }
 
   claim if succeeds
-      and is_exact
+      and is_first
       and model.must_show_small(old tree.whole, path, count, inner_room, describe) {
     result is not none
   }
 
   claim if succeeds
-      and is_exact
+      and is_first
       and model.has_room_for_slim(old tree.whole, path, count, margin: 0, inner_room, describe) {
     result is some(choice)
       and choice.room == child_width(old tree, id, choice.index, describe) <= max(24, row.room / 3)
@@ -759,7 +762,7 @@ fn first_small<T: Copy, E>(
   limit = min(slim_limit(row.room), huge_width - 1)
   for turn in 0..min(row.child_count, searched_count) {
     invariant tree.keeps(old tree) and tree.stays_true(old tree, describe)
-    invariant if is_exact {
+    invariant if is_first {
       every index in 0..count {
         if 2 * index < turn or 2 * (count - index) <= turn {
           not model.fits_as_slim(old tree.whole, path, index, count, 0, inner_room, describe)
@@ -1086,7 +1089,7 @@ fn need_of<T: Copy, E>(
   }
 
   claim if succeeds { result.most <= max(result.least, cap) }
-  claim if succeeds and (old tree).is_true(describe) and exact < huge_width <= tree.budget {
+  claim if succeeds and (old tree).is_true(describe) and exact < huge_width {
     result.least
       == min(exact, model.brief_width(tree.whole, tree.nodes[id].path + [index], describe))
   }

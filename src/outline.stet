@@ -13,7 +13,7 @@ import ./model
 import ./rows { separator }
 import ./spelling { Width, is_exact_up_to }
 import ./view { Child, Shape, Summary, View }
-import ./widths { brief_leaf_width }
+import ./widths { brief_leaf_width, huge_width }
 
 pub type NodeId = Size
 
@@ -47,6 +47,7 @@ pub type Node<T> {
   claim if @short_key is some(cut) { is_balanced(cut.value.head) and is_balanced(cut.value.tail) }
 
 pub type Outline<T> {
+  // How far a leaf is read. Even for a tiny preview, that's far enough to tell whether it's huge.
   pub readonly budget: Size,
   pub readonly nodes: List<Node<T>>,
   ids: Map<Place, NodeId>,
@@ -54,6 +55,7 @@ pub type Outline<T> {
   // The value that it's an outline of.
   pub readonly whole: ProofOnly<T>,
 }
+  claim @budget >= huge_width
   claim every place, id in @ids { id < @nodes.size and @nodes[id].place == place }
   claim every id, node in @nodes { node.path.size <= id }
   claim every id, node in @nodes {
@@ -123,13 +125,13 @@ pub fn Outline.new<T: Copy, E>(
   describe: fn(take T, View) -> Shape<T> fails E,
 ) -> Outline<T> fails E {
   claim if succeeds { identical(result.whole, value) and result.nodes.size == 1 }
-  claim if succeeds { result.budget == budget }
+  claim if succeeds { result.budget >= budget }
   claim if succeeds and view.is_steady(describe) { result.is_true(describe) }
 
   whole: ProofOnly<T> = proof_only(value)
   node = new_node(Child { value }, none, proof_only([]), describe)
   proof model.width_adds_up(whole, [], describe)
-  Outline { budget, nodes: [node], ids: Map(), whole }
+  Outline { budget: max(budget, huge_width), nodes: [node], ids: Map(), whole }
 }
 
 fn new_node<T: Copy, E>(

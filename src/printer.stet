@@ -16,7 +16,6 @@ import ./plans { Plan }
 import ./rows { Piece, Row }
 import ./spelling { Width }
 import ./view { Branch, Kind, Shape, View }
-import ./widths
 
 type Job = separate | close(Kind) | mark(NodeId, Gap) | open(NodeId, Width, KeyForm)
 
@@ -72,8 +71,7 @@ pub fn print<T: Copy, E>(
       and model.shows_ends(result.omissions, value, budget, describe)
   }
 
-  // Even in a tiny budget, a leaf is measured far enough to tell whether it's huge.
-  var tree = Outline.new(value, max(budget, widths.huge_width), describe)
+  var tree = Outline.new(value, budget, describe)
   plan = Plan.new(edit tree, pinned, budget, describe)
   var draft = Draft.new(budget)
   proof unfold model.restored(draft.text, draft.omissions, tree.whole, describe)
@@ -238,7 +236,6 @@ fn open<T: Copy, E>(
       and id == outline.root
       and key is :whole
       and plan.is_empty()
-      and widths.huge_width <= tree.budget
       and (old draft.omissions).is_empty() {
     saves_children(draft.omissions, result.jobs, room, tree, describe)
   }
@@ -345,7 +342,6 @@ fn open_branch<T: Copy, E>(
       and id == outline.root
       and key is :whole
       and plan.is_empty()
-      and widths.huge_width <= tree.budget
       and (old draft.omissions).is_empty() {
     saves_children(
       draft.omissions,
