@@ -1,11 +1,12 @@
 // Decides which of a branch's children are shown, and how much room each one gets.
 
 import ./keys { KeyForm }
+import ./measuring { Cap, has_small, measure, measure_brief, too_wide }
 import ./model
 import ./outline { NodeId, Outline }
-import ./rows { Piece, Row }
-import ./shares { Need }
+import ./rows { Row }
 import ./spelling { Width }
+import ./terms { child_width, children_width, is_whole, shows_slim, shows_small }
 import ./view { Branch, Shape, View }
 import ./widths { huge_width, slim_limit, slim_width }
 
@@ -17,70 +18,6 @@ const searched_count = 16
 // the pin's, at every level. So below this many levels, only this much of the pin's room counts.
 const searched_levels = 8
 const deep_reach = 1000
-
-// The width of a node's child in full, with its key.
-pub spec fn child_width<T: Copy, E>(
-  tree: Outline<T>,
-  id: NodeId,
-  index: Int,
-  describe: fn(take T, View) -> Shape<T> fails E,
-) -> Int {
-  require id < tree.nodes.size
-
-  model.full_width(tree.whole, tree.nodes[id].path + [index], describe)
-}
-
-// The width of a node's first children in full, without separators.
-spec fn children_width<T: Copy, E>(
-  tree: Outline<T>,
-  id: NodeId,
-  count: Int,
-  describe: fn(take T, View) -> Shape<T> fails E,
-) -> Int {
-  require id < tree.nodes.size
-
-  model.children_width(tree.whole, tree.nodes[id].path, count, describe)
-}
-
-// The piece is a child that has room to be printed in full.
-pub spec fn is_whole<T: Copy, E>(
-  tree: Outline<T>,
-  id: NodeId,
-  piece: Piece,
-  describe: fn(take T, View) -> Shape<T> fails E,
-) -> Bool {
-  require id < tree.nodes.size
-
-  not piece.is_gap and child_width(tree, id, piece.first, describe) <= piece.width
-}
-
-pub spec fn shows_slim<T: Copy, E>(
-  tree: Outline<T>,
-  id: NodeId,
-  row: Row,
-  limit: Int,
-  describe: fn(take T, View) -> Shape<T> fails E,
-) -> Bool {
-  require id < tree.nodes.size
-
-  any index in 0..row.child_count {
-    width = child_width(tree, id, index, describe)
-    width <= limit and row.gives(index, width)
-  }
-}
-
-pub spec fn shows_small<T: Copy, E>(
-  tree: Outline<T>,
-  id: NodeId,
-  row: Row,
-  describe: fn(take T, View) -> Shape<T> fails E,
-) -> Bool {
-  require id < tree.nodes.size
-
-  any index in 0..row.child_count {
-    child_width(tree, id, index, describe) < 100 and row.gives(index, 0)
-  }
-}
 
 // `pinned` has the children that pins need, if there are any. Returns none if there's no room for
 // those, or for a marker that hides every child.
@@ -294,45 +231,6 @@ fn lay_out_from_small<T: Copy, E>(
   row
 }
 
-// Whether the row shows a small child.
-internal fn has_small<T: Copy, E>(
-  edit tree: Outline<T>,
-  id: NodeId,
-  row: Row,
-  describe: fn(take T, View) -> Shape<T> fails E,
-) -> Bool fails E {
-  require id < tree.nodes.size
-
-  proved require row.child_count == tree.nodes[id].child_count()
-  claim tree.keeps(old tree)
-  claim tree.stays_true(old tree, describe)
-
-  claim if succeeds and (old tree).is_true(describe) {
-    result == shows_small(old tree, id, row, describe)
-  }
-
-  for at, piece in row.pieces {
-    invariant tree.keeps(old tree) and tree.stays_true(old tree, describe)
-    invariant if (old tree).is_true(describe) {
-      every earlier in row.pieces[..at] {
-        earlier.is_gap or child_width(old tree, id, earlier.first, describe) >= huge_width
-      }
-    }
-
-    if piece.is_gap { continue }
-    prove row.gives(piece.first, 0)
-    if need_of(edit tree, id, piece.first, huge_width, describe).most < huge_width { return true }
-  }
-
-  prove every index in 0..row.child_count {
-    if (old tree).is_true(describe) and row.gives(index, 0) {
-      child_width(old tree, id, index, describe) >= huge_width
-    }
-  }
-
-  false
-}
-
 // Gives the rest of the room to the ends, and then to as many others as fit. It looks at the
 // children as far as a room of `reach` calls for.
 fn fill_row<T: Copy, E>(
@@ -409,7 +307,7 @@ fn whole_row<T: Copy, E>(
   if count > 0 and node.is_wider_inside(room) { return none }
 
   var full_widths = List<Width>()
-  var left = try Width.of(room - rows.separator.size * max(count - 1, 0))
+  var left = try Size.of(room - rows.separator.size * max(count - 1, 0))
   for index in 0..count {
     invariant if fits {
       left == room - separators - children_width(old tree, id, index, describe)
@@ -420,8 +318,8 @@ fn whole_row<T: Copy, E>(
     }
 
     proof model.more_children_are_wider(tree.whole, tree.nodes[id].path, index + 1, count, describe)
-    width = need_of(edit tree, id, index, left + 1, describe).most
-    left = try Width.of(left - width)
+    width = measure(edit tree, id, index, left + 1, describe)
+    left = try Size.of(left - width)
     full_widths.push(width)
   }
 
@@ -467,8 +365,8 @@ fn ends_row<T: Copy, E>(
   head = end_width(edit tree, id, 0, describe)
   tail = end_width(edit tree, id, count - 1, describe)
   row = try Row.ends(count, room, head, tail)
-  if need_of(edit tree, id, 0, huge_width, describe).most >= huge_width { return none }
-  if need_of(edit tree, id, count - 1, huge_width, describe).most >= huge_width { return none }
+  if measure(edit tree, id, 0, huge_width, describe) >= huge_width { return none }
+  if measure(edit tree, id, count - 1, huge_width, describe) >= huge_width { return none }
   row
 }
 
@@ -491,8 +389,8 @@ fn end_width<T: Copy, E>(
     result == model.end_width(tree.whole, tree.nodes[id].path + [index], describe)
   }
 
-  need = need_of(edit tree, id, index, slim_width + 1, describe)
-  if need.most <= slim_width { need.most } else { need.least }
+  width = measure(edit tree, id, index, slim_width + 1, describe)
+  if width <= slim_width { width } else { measure_brief(edit tree, id, index, describe) }
 }
 
 // Shows children whole, if they're no wider than `limit`. It passes over `margin` children at each
@@ -552,17 +450,9 @@ fn show_slim<T: Copy, E>(
     if shown == at_most { return }
     index = inward(turn, row.child_count)
     cap = min(limit + 1, too_wide(row, index))
-    width = need_of(edit tree, id, index, cap, describe).most
+    width = measure(edit tree, id, index, cap, describe)
     if width < cap and row.show(index, width) { shown += 1 }
   }
-}
-
-// The least width that a child can't be shown in. Beside a pin, that can be far less than the room,
-// and measuring further would cost that much again at each level of the pin's route.
-fn too_wide(row: Row, index: Size) -> Width {
-  require index < row.child_count
-
-  max(row.room_for(index) + 1, 0)
 }
 
 // Whether the row has room for both ends in their brief forms, however wide they are in full.
@@ -580,10 +470,10 @@ fn can_show_ends<T: Copy, E>(
   claim tree.stays_true(old tree, describe)
 
   last = row.child_count - 1
-  head = need_of(edit tree, id, 0, 0, describe)
-  tail = need_of(edit tree, id, last, 0, describe)
+  head = measure_brief(edit tree, id, 0, describe)
+  tail = measure_brief(edit tree, id, last, describe)
   var trial = copy row
-  trial.show(0, head.least) and trial.show(last, tail.least)
+  trial.show(0, head) and trial.show(last, tail)
 }
 
 // Picks the first child to show, from those that fit at all. It's the narrower end, or if that's as
@@ -685,9 +575,9 @@ fn as_first_child<T: Copy, E>(
 
   proof model.width_adds_up(tree.whole, path + [index], describe)
   room = try Size.of(row.room_for(index))
-  var least = need_of(edit tree, id, index, 0, describe).least
+  var brief = measure_brief(edit tree, id, index, describe)
   child_id = tree.child(id, index, describe)
-  stub = min(least, tree.nodes[child_id].stub_width())
+  stub = min(brief, tree.nodes[child_id].stub_width())
   prove if is_first and child_width(old tree, id, index, describe) < huge_width {
     tree.nodes[child_id].stub_width() == model.stub_width(tree.whole, path + [index], describe)
   }
@@ -696,13 +586,13 @@ fn as_first_child<T: Copy, E>(
 
   key: KeyForm = if stub <= room { :whole } else { :short }
   if key is :short {
-    least = short_need_of(edit tree, id, index, 0, describe).least
+    brief = measure_brief(edit tree, id, index, describe, key: :short)
   }
 
   // A short key mustn't let a huge field take the place of a sibling that isn't.
-  var width = need_of(edit tree, id, index, cap, describe).most
+  var width = measure(edit tree, id, index, cap, describe)
   if key is :short and width >= huge_width { width = cap }
-  Choice { index, width, room: min(least, room), key }
+  Choice { index, width, room: min(brief, room), key }
 }
 
 // Picks a small child to go beside a pin. Returns none if the row already shows one, or has no room
@@ -771,7 +661,7 @@ fn first_small<T: Copy, E>(
     }
 
     index = inward(turn, row.child_count)
-    width = need_of(edit tree, id, index, limit + 1, describe).most
+    width = measure(edit tree, id, index, limit + 1, describe)
     if width <= min(limit, row.room_for(index)) { return Choice { index, width, room: width } }
   }
 
@@ -800,7 +690,7 @@ internal fn small_siblings<T: Copy, E>(
     invariant every choice in whole { choice.index < row.child_count }
 
     index = inward(turn, row.child_count)
-    width = need_of(edit tree, id, index, huge_width, describe).most
+    width = measure(edit tree, id, index, huge_width, describe)
     if width >= huge_width { continue }
     if width <= slim_limit(row.room) { whole.push(Choice { index, width, room: width }) }
     cut.append(brief_forms(edit tree, id, index, describe))
@@ -828,10 +718,10 @@ internal fn brief_forms<T: Copy, E>(
     every choice in result { choice.index == index }
   }
 
-  need = need_of(edit tree, id, index, huge_width, describe)
-  whole_key = Choice { index, width: need.most, room: need.least }
-  short = short_need_of(edit tree, id, index, 0, describe).least
-  if short < need.least {
+  width = measure(edit tree, id, index, huge_width, describe)
+  whole_key = Choice { index, width, room: measure_brief(edit tree, id, index, describe) }
+  short = measure_brief(edit tree, id, index, describe, key: :short)
+  if short < whole_key.room {
     [whole_key, Choice { ..whole_key, room: short, key: :short }]
   } else {
     [whole_key]
@@ -878,9 +768,9 @@ fn show_ends<T: Copy, E>(
   do_compete =
     can_show(edit tree, id, row, 0, describe) and can_show(edit tree, id, row, last, describe)
   cap = max(if do_compete { reach } else { 0 }, slim_width + 1)
-  head = need_of(edit tree, id, 0, cap, describe)
-  tail = need_of(edit tree, id, last, cap, describe)
-  if head.most <= tail.most {
+  head = measure(edit tree, id, 0, cap, describe)
+  tail = measure(edit tree, id, last, cap, describe)
+  if head <= tail {
     show_brief(edit tree, id, edit row, 0, describe)
     show_brief(edit tree, id, edit row, last, describe)
   } else {
@@ -905,7 +795,7 @@ fn can_show<T: Copy, E>(
   claim tree.stays_true(old tree, describe)
 
   row.width_of(index)
-    < short_need_of(edit tree, id, index, 0, describe).least
+    < measure_brief(edit tree, id, index, describe, key: :short)
     <= row.room_for(index)
 }
 
@@ -925,14 +815,14 @@ fn show_brief<T: Copy, E>(
   claim tree.stays_true(old tree, describe)
   claim row.keeps(old row)
 
-  least = need_of(edit tree, id, index, 0, describe).least
+  brief = measure_brief(edit tree, id, index, describe)
   child_id = tree.child(id, index, describe)
   has_short_form = tree.nodes[child_id].key_saving() > 0
 
   // A long key keeps the form that it was placed in.
   if has_short_form and row.width_of(index) > 0 { return }
-  if not row.show(index, least) and has_short_form {
-    _ = row.show(index, short_need_of(edit tree, id, index, 0, describe).least, :short)
+  if not row.show(index, brief) and has_short_form {
+    _ = row.show(index, measure_brief(edit tree, id, index, describe, key: :short), :short)
   }
 }
 
@@ -958,12 +848,12 @@ fn show_items<T: Copy, E>(
     decreases end - start + Int(is_head_open) + Int(is_tail_open)
 
     if is_head_open and (start <= row.child_count - end or not is_tail_open) {
-      need = need_of(edit tree, id, start, min(cap, too_wide(row, start)), describe)
-      is_head_open = row.show(start, need.most)
+      width = measure(edit tree, id, start, min(cap, too_wide(row, start)), describe)
+      is_head_open = row.show(start, width)
       if is_head_open { start += 1 }
     } else {
-      need = need_of(edit tree, id, end - 1, min(cap, too_wide(row, end - 1)), describe)
-      is_tail_open = row.show(end - 1, need.most)
+      width = measure(edit tree, id, end - 1, min(cap, too_wide(row, end - 1)), describe)
+      is_tail_open = row.show(end - 1, width)
       if is_tail_open { end -= 1 }
     }
   }
@@ -971,7 +861,7 @@ fn show_items<T: Copy, E>(
 
 // The room that's set aside for each large item of a list. A square root lets more room show both
 // more items and more of each one. A third leaves room for both ends and what's between them.
-fn glimpse_width(room: Size) -> Width { min(6 * room.isqrt(), room / 3) }
+fn glimpse_width(room: Size) -> Size { min(6 * room.isqrt(), room / 3) }
 
 // Fields differ from each other, so after the slim ones, as many as possible are shown, even as
 // stubs. One that doesn't fit is passed over.
@@ -1030,7 +920,7 @@ fn share_spare_room<T: Copy, E>(
   claim tree.stays_true(old tree, describe)
   claim row.keeps(old row)
 
-  var cap: Width = row.room / row.pieces.size + 1
+  var cap: Cap = row.room / row.pieces.size + 1
   loop {
     decreases 2 * row.room + 1 - cap
 
@@ -1044,12 +934,12 @@ fn wanted_widths<T: Copy, E>(
   edit tree: Outline<T>,
   id: NodeId,
   row: Row,
-  cap: Width,
+  cap: Cap,
   describe: fn(take T, View) -> Shape<T> fails E,
 ) -> List<Width> fails E {
   require id < tree.nodes.size
 
-  proved require row.child_count == tree.nodes[id].child_count() and cap <= 2 * row.room + 1
+  proved require row.child_count == tree.nodes[id].child_count()
   claim tree.keeps(old tree)
   claim tree.stays_true(old tree, describe)
   claim if succeeds { result.size == row.pieces.size }
@@ -1059,66 +949,6 @@ fn wanted_widths<T: Copy, E>(
 
     // It can't get more than all of the spare room.
     most = min(cap, piece.width + row.spare)
-    need = match piece.key {
-      :whole => need_of(edit tree, id, piece.first, most, describe)
-      :short => short_need_of(edit tree, id, piece.first, most, describe)
-    }
-
-    max(piece.width, need.most)
+    max(piece.width, measure(edit tree, id, piece.first, most, describe, piece.key))
   })
-}
-
-// Measures a child. Its `most` is its width in full, or `cap` if that's less, but is never under
-// its `least`.
-fn need_of<T: Copy, E>(
-  edit tree: Outline<T>,
-  id: NodeId,
-  index: Size,
-  cap: Width,
-  describe: fn(take T, View) -> Shape<T> fails E,
-) -> Need fails E {
-  require id < tree.nodes.size
-
-  proved require index < tree.nodes[id].child_count()
-  claim tree.keeps(old tree)
-  claim tree.stays_true(old tree, describe)
-
-  spec exact = child_width(old tree, id, index, describe)
-  claim if succeeds and (old tree).is_true(describe) {
-    min(exact, min(cap, tree.budget + 1)) <= result.most <= exact
-  }
-
-  claim if succeeds { result.most <= max(result.least, cap) }
-  claim if succeeds and (old tree).is_true(describe) and exact < huge_width {
-    result.least
-      == min(exact, model.brief_width(tree.whole, tree.nodes[id].path + [index], describe))
-  }
-
-  child_id = tree.child(id, index, describe)
-  proof model.width_adds_up(tree.whole, tree.nodes[child_id].path, describe)
-  floor = tree.nodes[child_id].brief_width()
-  width = tree.width(child_id, max(cap, floor), describe)
-  least = min(width, floor)
-  Need { least, most: max(least, min(width, cap)) }
-}
-
-// Measures a child as `need_of` does, but with its key's short form.
-fn short_need_of<T: Copy, E>(
-  edit tree: Outline<T>,
-  id: NodeId,
-  index: Size,
-  cap: Width,
-  describe: fn(take T, View) -> Shape<T> fails E,
-) -> Need fails E {
-  require id < tree.nodes.size
-
-  proved require index < tree.nodes[id].child_count() and cap <= 3 << 56
-  claim tree.keeps(old tree)
-  claim tree.stays_true(old tree, describe)
-
-  child_id = tree.child(id, index, describe)
-  saving = tree.nodes[child_id].key_saving()
-  floor = tree.nodes[child_id].brief_width() - saving
-  width = tree.width(child_id, max(cap, floor) + saving, describe) - saving
-  Need { least: min(width, floor), most: width }
 }

@@ -3,6 +3,7 @@
 
 import ./keys { KeyForm }
 import ./layout { Choice }
+import ./measuring
 import ./outline { NodeId, Outline }
 import ./pins { Path }
 import ./rows { Row }
@@ -127,7 +128,7 @@ internal fn Plan.row_in<T: Copy, E>(
   claim if succeeds and result is some(row) { row.child_count == child_count and not @is_empty() }
 
   row = try @row_of(id, child_count)
-  if @holding_small.has(id) or layout.has_small(edit tree, id, row, describe) { return row }
+  if @holding_small.has(id) or measuring.has_small(edit tree, id, row, describe) { return row }
   beside_pins = row.resized(room) else return row
   if layout.small_sibling(edit tree, id, beside_pins, describe) is not none { return row }
   alone = Row.hidden(child_count, room) else return row

@@ -15,6 +15,7 @@ import ./pins { Path }
 import ./plans { Plan }
 import ./rows { Piece, Row }
 import ./spelling { Width }
+import ./terms
 import ./view { Branch, Kind, Shape, View }
 
 type Job = separate | close(Kind) | mark(NodeId, Gap) | open(NodeId, Width, KeyForm)

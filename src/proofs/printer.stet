@@ -489,10 +489,10 @@ proof fn children_are_saved<T: Copy, E>(
       and row.child_count == branch.count
       and row.room == budget - branch.opening.char_count() - 1
       and (if model.must_show_slim(tree.whole, [], branch, row.room, describe) {
-        layout.shows_slim(tree, outline.root, row, max(24, row.room / 3), describe)
+        terms.shows_slim(tree, outline.root, row, max(24, row.room / 3), describe)
       })
       and (if model.must_show_small(tree.whole, [], branch.count, row.room, describe) {
-        layout.shows_small(tree, outline.root, row, describe)
+        terms.shows_small(tree, outline.root, row, describe)
       })
       and (if model.must_show_ends(tree.whole, [], branch, row.room, describe) {
         row.gives(0, 0) and row.gives(branch.count - 1, 0)
@@ -501,7 +501,7 @@ proof fn children_are_saved<T: Copy, E>(
   }
 
   prove every index in 0..branch.count {
-    if row.gives(index, layout.child_width(tree, outline.root, index, describe)) {
+    if row.gives(index, terms.child_width(tree, outline.root, index, describe)) {
       all_spare(:whole(index), all, tree, describe)
     }
   } by {
