@@ -1,6 +1,6 @@
 // Decides which of a branch's children are shown, and how much room each one gets.
 
-import ./keys { KeyForm }
+import ./choices { inward }
 import ./measuring { Cap, has_small, measure, measure_brief, too_wide }
 import ./model
 import ./outline { NodeId, Outline }
@@ -8,11 +8,7 @@ import ./rows { Row }
 import ./spelling { Width }
 import ./terms { child_width, children_width, is_whole, shows_slim, shows_small }
 import ./view { Branch, Shape, View }
-import ./widths { huge_width, slim_limit, slim_width }
-
-// How many children are searched for slim or small ones, from both ends. There may be too many to
-// try all.
-const searched_count = 16
+import ./widths { huge_width, slim_width }
 
 // How far a branch looks at its children goes by its room. On a pin's route nearly all of that is
 // the pin's, at every level. So below this many levels, only this much of the pin's room counts.
@@ -96,14 +92,13 @@ internal fn lay_out<T: Copy, E>(
   var row = try Row.hidden(branch.count, room)
 
   // One slim child gets its room first, so that no huge sibling can crowd them all out.
-  limit = slim_limit(room)
-  show_slim(edit tree, id, edit row, margin: 0, limit, at_most: 1, describe)
+  show_slim(edit tree, id, edit row, margin: 0, describe)
   fill_row(edit tree, id, edit row, is_list, reach: room, describe)
 
   // If that child has pushed out an end that would fit, the ends go first instead.
   if is_list
       and not (row.shows(0) and row.shows(branch.count - 1))
-      and lay_out_from_ends(edit tree, id, branch.count, room, limit, describe) is some(ends) {
+      and lay_out_from_ends(edit tree, id, branch.count, room, describe) is some(ends) {
     return ends
   }
 
@@ -122,31 +117,30 @@ fn lay_out_beside_pins<T: Copy, E>(
   require id < tree.nodes.size
   require pinned.child_count > 0
 
-  proved require pinned.child_count == tree.nodes[id].child_count()
+  proved require pinned.child_count == tree.nodes[id].child_count() and pinned.room <= tree.budget
   claim tree.keeps(old tree)
   claim tree.stays_true(old tree, describe)
 
   // The rest of the value takes nothing from a pin.
   claim if succeeds { result.keeps(pinned) }
 
-  limit = slim_limit(pinned.room)
   is_deep = tree.is_below(id, searched_levels)
   reach = if is_deep { min(pinned.room, pinned.spare + deep_reach) } else { pinned.room }
   var row = copy pinned
 
   // A huge child may be shown for the sake of a pin, and mustn't get the rest of the room alone.
-  if small_sibling(edit tree, id, row, describe) is some(choice) {
+  if choices.small_sibling(edit tree, id, row, describe) is some(choice) {
     _ = row.show(choice.index, choice.room, choice.key)
   }
 
-  show_slim(edit tree, id, edit row, margin: 0, limit, at_most: 1, describe)
+  show_slim(edit tree, id, edit row, margin: 0, describe)
   fill_row(edit tree, id, edit row, is_list, reach, describe)
   if not is_list or (row.shows(0) and row.shows(row.child_count - 1)) { return row }
 
   ends = ends_row(edit tree, id, row.child_count, row.room, describe) else return row
   var from_ends = copy pinned
   if not from_ends.show_ends_of(ends) { return row }
-  show_slim(edit tree, id, edit from_ends, margin: 1, limit, at_most: 1, describe)
+  show_slim(edit tree, id, edit from_ends, margin: 1, describe)
   fill_row(edit tree, id, edit from_ends, is_list, reach, describe)
   from_ends
 }
@@ -158,12 +152,11 @@ fn lay_out_from_ends<T: Copy, E>(
   id: NodeId,
   count: Size,
   room: Size,
-  limit: Size,
   describe: fn(take T, View) -> Shape<T> fails E,
 ) -> Row? fails E {
   require id < tree.nodes.size
 
-  proved require count == tree.nodes[id].child_count() and limit <= tree.budget
+  proved require count == tree.nodes[id].child_count() and room <= tree.budget
   claim tree.keeps(old tree)
   claim tree.stays_true(old tree, describe)
   claim if succeeds and result is some(row) { row.room == room and row.child_count == count }
@@ -175,16 +168,12 @@ fn lay_out_from_ends<T: Copy, E>(
   }
 
   spec has_slim = model.has_slim_beside_ends(old tree.whole, path, count, room, describe)
-  claim if succeeds
-      and (old tree).is_true(describe)
-      and limit >= slim_width
-      and has_slim
-      and result is some(row) {
-    shows_slim(old tree, id, row, limit, describe)
+  claim if succeeds and (old tree).is_true(describe) and has_slim and result is some(row) {
+    shows_slim(old tree, id, row, max(24, room / 3), describe)
   }
 
   var row = try ends_row(edit tree, id, count, room, describe)
-  show_slim(edit tree, id, edit row, margin: 1, limit, at_most: 1, describe)
+  show_slim(edit tree, id, edit row, margin: 1, describe)
   fill_row(edit tree, id, edit row, is_list: true, reach: room, describe)
   row
 }
@@ -223,7 +212,7 @@ fn lay_out_from_small<T: Copy, E>(
   }
 
   var row = try Row.hidden(count, room)
-  choice = try first_small(edit tree, id, row, describe)
+  choice = try choices.first_small(edit tree, id, row, describe)
   _ = row.show(choice.index, choice.room, choice.key)
   prove if (old tree).is_true(describe) { row.gives(choice.index, 0) }
 
@@ -251,7 +240,7 @@ fn fill_row<T: Copy, E>(
 
   // If only one child can be shown, it should be a narrow one.
   if row.pieces.all(piece => piece.is_gap) and not can_show_ends(edit tree, id, row, describe) {
-    if narrowest(edit tree, id, row, max(row.room, huge_width), describe) is some(choice) {
+    if choices.narrowest(edit tree, id, row, max(row.room, huge_width), describe) is some(choice) {
       _ = row.show(choice.index, choice.room, choice.key)
     }
   }
@@ -393,66 +382,33 @@ fn end_width<T: Copy, E>(
   if width <= slim_width { width } else { measure_brief(edit tree, id, index, describe) }
 }
 
-// Shows children whole, if they're no wider than `limit`. It passes over `margin` children at each
-// end.
+// Shows one slim child whole, if any fits. It passes over `margin` children at each end.
 fn show_slim<T: Copy, E>(
   edit tree: Outline<T>,
   id: NodeId,
   edit row: Row,
   margin: Size,
-  limit: Size,
-  at_most: Size,
   describe: fn(take T, View) -> Shape<T> fails E,
 ) fails E {
   require id < tree.nodes.size
 
-  proved require row.child_count == tree.nodes[id].child_count()
+  proved require row.child_count == tree.nodes[id].child_count() and row.room <= tree.budget
   claim tree.keeps(old tree)
   claim tree.stays_true(old tree, describe)
   claim row.keeps(old row)
 
-  spec must_show = (old tree).is_true(describe)
-    and (old row).hides_within(margin)
-    and at_most == 1
-    and slim_width <= limit <= old tree.budget
+  spec path = (old tree).nodes[id].path
+  spec inner_room = (old row).room_within(margin)
   claim if succeeds
-      and must_show
-      and model.has_room_for_slim(
-        tree.whole,
-        tree.nodes[id].path,
-        row.child_count,
-        margin,
-        (old row).room_within(margin),
-        describe,
-      ) {
-    shows_slim(old tree, id, row, limit, describe)
+      and (old tree).is_true(describe)
+      and (old row).hides_within(margin)
+      and model.has_room_for_slim(tree.whole, path, row.child_count, margin, inner_room, describe) {
+    shows_slim(old tree, id, row, max(24, row.room / 3), describe)
   }
 
-  var shown = 0
-  for turn in 2 * margin..min(row.child_count, searched_count) {
-    invariant if must_show and shown > 0 { shows_slim(old tree, id, row, limit, describe) }
-    invariant if must_show and shown == 0 {
-      identical(row, old row) and every index in margin..row.child_count - margin {
-        if 2 * index < turn or 2 * (row.child_count - index) <= turn {
-          not model.fits_as_slim(
-            tree.whole,
-            tree.nodes[id].path,
-            index,
-            row.child_count,
-            margin,
-            row.room_within(margin),
-            describe,
-          )
-        }
-      }
-    }
-
-    if shown == at_most { return }
-    index = inward(turn, row.child_count)
-    cap = min(limit + 1, too_wide(row, index))
-    width = measure(edit tree, id, index, cap, describe)
-    if width < cap and row.show(index, width) { shown += 1 }
-  }
+  choice =
+    choices.first_slim(edit tree, id, row, margin, must_be_small: false, describe) else return
+  _ = row.show(choice.index, choice.room)
 }
 
 // Whether the row has room for both ends in their brief forms, however wide they are in full.
@@ -474,275 +430,6 @@ fn can_show_ends<T: Copy, E>(
   tail = measure_brief(edit tree, id, last, describe)
   var trial = copy row
   trial.show(0, head) and trial.show(last, tail)
-}
-
-// Picks the first child to show, from those that fit at all. It's the narrower end, or if that's as
-// wide as `cap`, a child between the ends that isn't. It may be cut as short as a stub, since
-// hiding it would only leave its room to a wider one, or to none.
-fn narrowest<T: Copy, E>(
-  edit tree: Outline<T>,
-  id: NodeId,
-  row: Row,
-  cap: Size,
-  describe: fn(take T, View) -> Shape<T> fails E,
-) -> Choice? fails E {
-  require id < tree.nodes.size
-
-  proved require row.child_count == tree.nodes[id].child_count()
-  claim tree.keeps(old tree)
-  claim tree.stays_true(old tree, describe)
-  claim if succeeds and result is some(choice) { choice.index < row.child_count }
-
-  // In an empty row, it finds a small child, if one fits.
-  spec path = (old tree).nodes[id].path
-  spec count = row.child_count
-  spec inner_room = row.room_within(0)
-  spec is_first = (old tree).is_true(describe) and row.hides_within(0) and cap == huge_width
-  claim if succeeds and is_first and result is some(choice) and choice.width < huge_width {
-    choice.is_small_in(row, old tree.whole, path, describe)
-  }
-
-  claim if succeeds
-      and is_first
-      and model.must_show_small(old tree.whole, path, count, inner_room, describe) {
-    result is some(choice) and choice.width < huge_width
-  }
-
-  // The search starts with no child tried, and by its end has tried all that have to be.
-  proof model.search_goes_on(old tree.whole, path, count, inner_room, 0, describe)
-  var best: Choice? = none
-  for turn in 0..min(row.child_count, searched_count) {
-    invariant tree.keeps(old tree) and tree.stays_true(old tree, describe)
-
-    // What the claims say of the result holds of the best so far.
-    invariant if best is some(choice) { choice.index < count }
-    invariant if is_first and best is some(choice) and choice.width < huge_width {
-      choice.is_small_in(row, old tree.whole, path, describe)
-    }
-
-    invariant if is_first and not (best is some(choice) and choice.width < huge_width) {
-      model.none_fits_by(old tree.whole, path, count, inner_room, turn, describe)
-    }
-
-    if turn >= 2 and best is some(choice) and choice.width < cap { break }
-    index = inward(turn, row.child_count)
-
-    // Each turn tries one more.
-    proof model.search_goes_on(old tree.whole, path, count, inner_room, turn, describe)
-    next = as_first_child(edit tree, id, row, index, cap, describe) else continue
-    if best is some(choice) and choice.width <= next.width { continue }
-    best = next
-  }
-
-  best
-}
-
-// How a child would be shown if it were the first. Returns none if not even its stub fits.
-fn as_first_child<T: Copy, E>(
-  edit tree: Outline<T>,
-  id: NodeId,
-  row: Row,
-  index: Size,
-  cap: Size,
-  describe: fn(take T, View) -> Shape<T> fails E,
-) -> Choice? fails E {
-  require id < tree.nodes.size
-  require index < row.child_count
-
-  proved require row.child_count == tree.nodes[id].child_count()
-  claim tree.keeps(old tree)
-  claim tree.stays_true(old tree, describe)
-  claim if succeeds and result is some(choice) { choice.index == index }
-
-  spec path = (old tree).nodes[id].path
-  spec is_first = (old tree).is_true(describe) and row.hides_within(0) and cap == huge_width
-  claim if succeeds and is_first and result is some(choice) and choice.width < huge_width {
-    choice.is_small_in(row, old tree.whole, path, describe)
-  }
-
-  claim if succeeds
-      and is_first
-      and model.fits_as_small(
-        old tree.whole,
-        path,
-        index,
-        row.child_count,
-        row.room_within(0),
-        describe,
-      ) {
-    result is some(choice) and choice.width < huge_width
-  }
-
-  proof model.width_adds_up(tree.whole, path + [index], describe)
-  room = try Size.of(row.room_for(index))
-  var brief = measure_brief(edit tree, id, index, describe)
-  child_id = tree.child(id, index, describe)
-  stub = min(brief, tree.nodes[child_id].stub_width())
-  prove if is_first and child_width(old tree, id, index, describe) < huge_width {
-    tree.nodes[child_id].stub_width() == model.stub_width(tree.whole, path + [index], describe)
-  }
-
-  if stub - tree.nodes[child_id].key_saving() > room { return none }
-
-  key: KeyForm = if stub <= room { :whole } else { :short }
-  if key is :short {
-    brief = measure_brief(edit tree, id, index, describe, key: :short)
-  }
-
-  // A short key mustn't let a huge field take the place of a sibling that isn't.
-  var width = measure(edit tree, id, index, cap, describe)
-  if key is :short and width >= huge_width { width = cap }
-  Choice { index, width, room: min(brief, room), key }
-}
-
-// Picks a small child to go beside a pin. Returns none if the row already shows one, or has no room
-// for one.
-internal fn small_sibling<T: Copy, E>(
-  edit tree: Outline<T>,
-  id: NodeId,
-  row: Row,
-  describe: fn(take T, View) -> Shape<T> fails E,
-) -> Choice? fails E {
-  require id < tree.nodes.size
-
-  proved require row.child_count == tree.nodes[id].child_count()
-  claim tree.keeps(old tree)
-  claim tree.stays_true(old tree, describe)
-  claim if succeeds and result is some(choice) { choice.index < row.child_count }
-
-  if has_small(edit tree, id, row, describe) { return none }
-  first_small(edit tree, id, row, describe)
-}
-
-// Picks a small child: a slim one that fits whole, or else one to cut.
-fn first_small<T: Copy, E>(
-  edit tree: Outline<T>,
-  id: NodeId,
-  row: Row,
-  describe: fn(take T, View) -> Shape<T> fails E,
-) -> Choice? fails E {
-  require id < tree.nodes.size
-
-  proved require row.child_count == tree.nodes[id].child_count()
-  claim tree.keeps(old tree)
-  claim tree.stays_true(old tree, describe)
-  claim if succeeds and result is some(choice) { choice.index < row.child_count }
-
-  spec path = (old tree).nodes[id].path
-  spec count = row.child_count
-  spec inner_room = row.room_within(0)
-  spec is_first = (old tree).is_true(describe) and row.hides_within(0)
-  claim if succeeds and is_first and result is some(choice) {
-    choice.is_small_in(row, old tree.whole, path, describe)
-  }
-
-  claim if succeeds
-      and is_first
-      and model.must_show_small(old tree.whole, path, count, inner_room, describe) {
-    result is not none
-  }
-
-  claim if succeeds
-      and is_first
-      and model.has_room_for_slim(old tree.whole, path, count, margin: 0, inner_room, describe) {
-    result is some(choice)
-      and choice.room == child_width(old tree, id, choice.index, describe) <= max(24, row.room / 3)
-  }
-
-  limit = min(slim_limit(row.room), huge_width - 1)
-  for turn in 0..min(row.child_count, searched_count) {
-    invariant tree.keeps(old tree) and tree.stays_true(old tree, describe)
-    invariant if is_first {
-      every index in 0..count {
-        if 2 * index < turn or 2 * (count - index) <= turn {
-          not model.fits_as_slim(old tree.whole, path, index, count, 0, inner_room, describe)
-        }
-      }
-    }
-
-    index = inward(turn, row.child_count)
-    width = measure(edit tree, id, index, limit + 1, describe)
-    if width <= min(limit, row.room_for(index)) { return Choice { index, width, room: width } }
-  }
-
-  choice = try narrowest(edit tree, id, row, huge_width, describe)
-  if choice.width < huge_width { choice } else { none }
-}
-
-// Every way to show one of the children that `small_sibling` looks among, in its order of choice.
-internal fn small_siblings<T: Copy, E>(
-  edit tree: Outline<T>,
-  id: NodeId,
-  row: Row,
-  describe: fn(take T, View) -> Shape<T> fails E,
-) -> List<Choice> fails E {
-  require id < tree.nodes.size
-
-  proved require row.child_count == tree.nodes[id].child_count()
-  claim tree.keeps(old tree)
-  claim tree.stays_true(old tree, describe)
-  claim if succeeds {
-    every choice in result { choice.index < row.child_count }
-  }
-
-  var whole = List<Choice>(), cut = List<Choice>()
-  for turn in 0..min(row.child_count, searched_count) {
-    invariant every choice in whole { choice.index < row.child_count }
-
-    index = inward(turn, row.child_count)
-    width = measure(edit tree, id, index, huge_width, describe)
-    if width >= huge_width { continue }
-    if width <= slim_limit(row.room) { whole.push(Choice { index, width, room: width }) }
-    cut.append(brief_forms(edit tree, id, index, describe))
-  }
-
-  // Of those that are cut, the narrower end comes first.
-  last = row.child_count - 1
-  cut.sort_by(choice => if 0 < choice.index < last { huge_width } else { choice.width })
-  whole + cut
-}
-
-// A child in its brief form, with its key whole, and then short if that saves any room.
-internal fn brief_forms<T: Copy, E>(
-  edit tree: Outline<T>,
-  id: NodeId,
-  index: Size,
-  describe: fn(take T, View) -> Shape<T> fails E,
-) -> List<Choice> fails E {
-  require id < tree.nodes.size
-
-  proved require index < tree.nodes[id].child_count()
-  claim tree.keeps(old tree)
-  claim tree.stays_true(old tree, describe)
-  claim if succeeds {
-    every choice in result { choice.index == index }
-  }
-
-  width = measure(edit tree, id, index, huge_width, describe)
-  whole_key = Choice { index, width, room: measure_brief(edit tree, id, index, describe) }
-  short = measure_brief(edit tree, id, index, describe, key: :short)
-  if short < whole_key.room {
-    [whole_key, Choice { ..whole_key, room: short, key: :short }]
-  } else {
-    [whole_key]
-  }
-}
-
-// A child, its width as far as it was measured, and the room to show it in.
-pub data Choice { index: Size, width: Width, room: Width, key: KeyForm = :whole }
-
-// The child is small, and has this room if the row hides all of its siblings.
-spec fn Choice.is_small_in<T: Copy, E>(
-  self,
-  row: Row,
-  root: T,
-  path: [Int],
-  describe: fn(take T, View) -> Shape<T> fails E,
-) -> Bool {
-  opaque
-
-  model.full_width(root, path + [@index], describe) < 100
-    and rows.width_alone(@index, @room, row.child_count) <= row.room_within(0)
 }
 
 // The narrower end goes first, so that a huge one can't keep it out.
@@ -879,15 +566,12 @@ fn show_fields<T: Copy, E>(
   claim tree.stays_true(old tree, describe)
   claim row.keeps(old row)
 
-  show_slim(
-    edit tree,
-    id,
-    edit row,
-    margin: 0,
-    limit: slim_width,
-    at_most: searched_count,
-    describe,
-  )
+  for turn in 0..choices.searched_count(row) {
+    index = inward(turn, row.child_count)
+    cap = min(slim_width + 1, too_wide(row, index))
+    width = measure(edit tree, id, index, cap, describe)
+    if width < cap { _ = row.show(index, width) }
+  }
 
   // No more than this many could fit, since each has a character and a separator.
   most_shown = reach / 3 + 1
@@ -895,13 +579,6 @@ fn show_fields<T: Copy, E>(
     index = inward(turn, row.child_count)
     if row.room_for(index) > 0 { show_brief(edit tree, id, edit row, index, describe) }
   }
-}
-
-// Counts off positions from both ends in turn: the first, the last, the second and so on.
-fn inward(turn: Size, count: Size) -> Size {
-  require turn < count
-
-  if turn % 2 == 0 { turn / 2 } else { count - 1 - turn / 2 }
 }
 
 // Measuring every child as far as the whole room would take quadratic time. So the cap starts at an

@@ -1,8 +1,8 @@
 // Sets room aside for the pinned parts, before any branch is laid out. A layout only sees one
 // level, but a pin's place in the order counts across the whole value.
 
+import ./choices { Choice }
 import ./keys { KeyForm }
-import ./layout { Choice }
 import ./measuring
 import ./outline { NodeId, Outline }
 import ./pins { Path }
@@ -130,9 +130,9 @@ internal fn Plan.row_in<T: Copy, E>(
   row = try @row_of(id, child_count)
   if @holding_small.has(id) or measuring.has_small(edit tree, id, row, describe) { return row }
   beside_pins = row.resized(room) else return row
-  if layout.small_sibling(edit tree, id, beside_pins, describe) is not none { return row }
+  if choices.small_sibling(edit tree, id, beside_pins, describe) is not none { return row }
   alone = Row.hidden(child_count, room) else return row
-  if layout.small_sibling(edit tree, id, alone, describe) is none { row } else { none }
+  if choices.small_sibling(edit tree, id, alone, describe) is none { row } else { none }
 }
 
 fn Plan.row_of(self, id: NodeId, child_count: Size) -> Row? {
@@ -288,7 +288,7 @@ fn add_small_siblings<T: Copy, E>(
   var room: Int = budget
   for edit turn in turns {
     var widest = turn.row.resized(Size.of(room - turn.outside) else return) else return
-    if layout.small_sibling(edit tree, turn.id, widest, describe) is some(choice) {
+    if choices.small_sibling(edit tree, turn.id, widest, describe) is some(choice) {
       _ = widest.show(choice.index, choice.room, choice.key)
       _ = turn.row.set_width(choice.index, choice.room, choice.key)
     }
@@ -373,19 +373,19 @@ fn Plan.siblings_in<T: Copy, E>(
     every sibling in result { sibling.choice.index < row.child_count }
   }
 
-  usual = layout.small_sibling(edit tree, turn.id, row, describe) else return []
-  var choices = List<Choice>()
+  usual = choices.small_sibling(edit tree, turn.id, row, describe) else return []
+  var offers = List<Choice>()
   for index in @waiting.get(turn.fork()) else [] {
-    choices.append(layout.brief_forms(edit tree, turn.id, index, describe))
+    offers.append(choices.brief_forms(edit tree, turn.id, index, describe))
   }
 
-  pinned_count = choices.size
-  choices.append(layout.small_siblings(edit tree, turn.id, row, describe))
+  pinned_count = offers.size
+  offers.append(choices.all_small(edit tree, turn.id, row, describe))
 
   // It may be cut shorter than the others are, if that's the only way that any fits.
-  choices.push(usual)
+  offers.push(usual)
   var siblings = List<Sibling>()
-  for at, choice in choices {
+  for at, choice in offers {
     var trial = copy row
     if trial.show(choice.index, choice.room, choice.key) {
       siblings.push(Sibling {
