@@ -1,4 +1,8 @@
 // Decides which of a branch's children are shown, and how much room each one gets.
+//
+// A row that can't show everything has a start, which is what it places first, and is then filled.
+// It usually starts from a slim child. Whether that keeps rules 5 and 6 in NOTES.md only shows once
+// it's filled, and if it doesn't, the row gets a better start and is filled again.
 
 import ./choices
 import ./filling { fill_row }
@@ -83,116 +87,186 @@ internal fn lay_out<T: Copy, E>(
   proof model.small_child_exists(tree.whole, path, branch.count, room, describe)
   if whole_row(edit tree, id, branch.count, room, describe) is some(whole) { return whole }
 
-  is_list = branch.kind is :list
-  if pinned is some(placed) {
-    return lay_out_beside_pins(edit tree, id, try placed.resized(room), is_list, describe)
-  }
-
   proof model.marker_fits_where_ends_do(tree.whole, path, branch.count, room, describe)
   proof model.marker_fits_where_a_child_does(tree.whole, path, branch.count, room, describe)
-  var row = try Row.hidden(branch.count, room)
+  resized: Row? = if pinned is some(placed) { try placed.resized(room) } else { none }
+  is_list = branch.kind is :list
+  reach = reach_of(tree, id, room, resized)
 
-  // One slim child gets its room first, so that no huge sibling can crowd them all out.
-  show_slim(edit tree, id, edit row, margin: 0, describe)
-  fill_row(edit tree, id, edit row, is_list, reach: room, describe)
-
-  // If that child has pushed out an end that would fit, the ends go first instead.
-  if is_list
-      and not (row.shows(0) and row.shows(branch.count - 1))
-      and lay_out_from_ends(edit tree, id, branch.count, room, describe) is some(ends) {
-    return ends
-  }
-
-  if row.shows_all() or has_small(edit tree, id, row, describe) { return row }
-  lay_out_from_small(edit tree, id, branch.count, room, is_list, describe) else row
+  var usual = try start_from_slim(edit tree, id, branch.count, room, resized, describe)
+  fill_row(edit tree, id, edit usual, is_list, reach, describe)
+  var better = better_start(edit tree, id, branch, usual, resized, describe) else return usual
+  fill_row(edit tree, id, edit better, is_list, reach, describe)
+  better
 }
 
-// Gives the room that the pins have left to the other children, in the same order as `lay_out`.
-fn lay_out_beside_pins<T: Copy, E>(
-  edit tree: Outline<T>,
-  id: NodeId,
-  pinned: Row,
-  is_list: Bool,
-  describe: fn(take T, View) -> Shape<T> fails E,
-) -> Row fails E {
+// The room that counts toward how far a branch looks at its children.
+fn reach_of<T>(tree: Outline<T>, id: NodeId, room: Size, pinned: Row?) -> Size {
   require id < tree.nodes.size
-  require pinned.child_count > 0
 
-  proved require pinned.child_count == tree.nodes[id].child_count() and pinned.room <= tree.budget
-  claim tree.keeps(old tree)
-  claim tree.stays_true(old tree, describe)
-
-  // The rest of the value takes nothing from a pin.
-  claim if succeeds { result.keeps(pinned) }
-
-  is_deep = tree.is_below(id, searched_levels)
-  reach = if is_deep { min(pinned.room, pinned.spare + deep_reach) } else { pinned.room }
-  var row = copy pinned
-
-  // A huge child may be shown for the sake of a pin, and mustn't get the rest of the room alone.
-  if choices.small_sibling(edit tree, id, row, describe) is some(choice) {
-    _ = row.show(choice.index, choice.room, choice.key)
-  }
-
-  show_slim(edit tree, id, edit row, margin: 0, describe)
-  fill_row(edit tree, id, edit row, is_list, reach, describe)
-  if not is_list or (row.shows(0) and row.shows(row.child_count - 1)) { return row }
-
-  ends = ends_row(edit tree, id, row.child_count, row.room, describe) else return row
-  var from_ends = copy pinned
-  if not from_ends.show_ends_of(ends) { return row }
-  show_slim(edit tree, id, edit from_ends, margin: 1, describe)
-  fill_row(edit tree, id, edit from_ends, is_list, reach, describe)
-  from_ends
+  spare = pinned?.spare else return room
+  if tree.is_below(id, searched_levels) { min(room, spare + deep_reach) } else { room }
 }
 
-// Places a list's ends, then one slim item if it fits beside them, and then the rest. Returns none
-// if `ends_row` does.
-fn lay_out_from_ends<T: Copy, E>(
+// Returns the start that mends a filled row, or none if it needs none or there's no room for one.
+fn better_start<T: Copy, E>(
   edit tree: Outline<T>,
   id: NodeId,
-  count: Size,
-  room: Size,
+  branch: Branch,
+  usual: Row,
+  pinned: Row?,
   describe: fn(take T, View) -> Shape<T> fails E,
 ) -> Row? fails E {
   require id < tree.nodes.size
+  require usual.child_count > 0
 
-  proved require count == tree.nodes[id].child_count() and room <= tree.budget
+  proved require tree.nodes[id].summary == :branch(branch) and branch.count == usual.child_count
+  proved require spelling.marker_chars(usual.child_count) <= usual.room or pinned is not none
+  proved require usual.room <= tree.budget
+  proved require if pinned is some(placed) { usual.keeps(placed) }
   claim tree.keeps(old tree)
   claim tree.stays_true(old tree, describe)
-  claim if succeeds and result is some(row) { row.room == room and row.child_count == count }
-  claim if succeeds and result is some(row) { row.gives(0, 0) and row.gives(count - 1, 0) }
+  claim if succeeds and result is some(row) {
+    row.room == usual.room and row.child_count == branch.count
+  }
 
+  claim if succeeds and result is some(row) and pinned is some(placed) { row.keeps(placed) }
+
+  // Whichever row is kept has what `lay_out` claims.
   spec path = (old tree).nodes[id].path
-  claim if succeeds and (old tree).is_true(describe) {
-    (result is not none) == model.has_room_for_ends(tree.whole, path, count, room, describe)
+  spec is_unpinned = (old tree).is_true(describe) and pinned is none
+  claim if succeeds
+      and is_unpinned
+      and model.must_show_slim(tree.whole, path, branch, usual.room, describe)
+      and result is some(row) {
+    shows_slim(old tree, id, row, max(24, usual.room / 3), describe)
   }
 
-  spec has_slim = model.has_slim_beside_ends(old tree.whole, path, count, room, describe)
-  claim if succeeds and (old tree).is_true(describe) and has_slim and result is some(row) {
-    shows_slim(old tree, id, row, max(24, room / 3), describe)
+  claim if succeeds
+      and is_unpinned
+      and model.must_show_small(tree.whole, path, branch.count, usual.room, describe) {
+    shows_small(old tree, id, result else usual, describe)
   }
 
-  var row = try ends_row(edit tree, id, count, room, describe)
-  show_slim(edit tree, id, edit row, margin: 1, describe)
-  fill_row(edit tree, id, edit row, is_list: true, reach: room, describe)
-  row
+  claim if succeeds
+      and is_unpinned
+      and model.must_show_ends(tree.whole, path, branch, usual.room, describe) {
+    (result else usual).gives(0, 0) and (result else usual).gives(branch.count - 1, 0)
+  }
+
+  // Rule 6: the slim child mustn't push out a list's end.
+  (count, room) = (usual.child_count, usual.room)
+  if branch.kind is :list
+      and not (usual.shows(0) and usual.shows(count - 1))
+      and start_from_ends(edit tree, id, count, room, pinned, describe) is some(row) {
+    return row
+  }
+
+  // Rule 5: huge children mustn't be all that's shown. Beside a pin, a small one went first anyway.
+  proof model.small_child_exists(tree.whole, path, count, room, describe)
+  if pinned is not none or usual.shows_all() or has_small(edit tree, id, usual, describe) {
+    return none
+  }
+
+  start_from_small(edit tree, id, count, room, describe)
 }
 
-// Places a small child, whole or cut, and then the rest. Returns none if no such
-// child fits.
-fn lay_out_from_small<T: Copy, E>(
+// Places one slim child whole, if any fits. Returns none if there's no room even for a marker.
+fn start_from_slim<T: Copy, E>(
   edit tree: Outline<T>,
   id: NodeId,
   count: Size,
   room: Size,
-  is_list: Bool,
+  pinned: Row?,
   describe: fn(take T, View) -> Shape<T> fails E,
 ) -> Row? fails E {
   require id < tree.nodes.size
   require count > 0
 
-  proved require count == tree.nodes[id].child_count()
+  proved require count == tree.nodes[id].child_count() and room <= tree.budget
+  proved require if pinned is some(placed) { placed.room == room and placed.child_count == count }
+  claim tree.keeps(old tree)
+  claim tree.stays_true(old tree, describe)
+  claim if succeeds and result is some(row) { row.room == room and row.child_count == count }
+  claim if succeeds and pinned is some(placed) { result is some(row) and row.keeps(placed) }
+  claim if succeeds and pinned is none {
+    (result is not none) == (spelling.marker_chars(count) <= room)
+  }
+
+  spec path = (old tree).nodes[id].path
+  claim if succeeds
+      and (old tree).is_true(describe)
+      and pinned is none
+      and model.has_room_for_slim(tree.whole, path, count, margin: 0, room, describe) {
+    if result is some(row) {
+      shows_slim(old tree, id, row, max(24, room / 3), describe)
+    } else {
+      count == 1
+    }
+  }
+
+  var row = pinned else try Row.hidden(count, room)
+
+  // A huge child may be shown for the sake of a pin, and mustn't get the rest of the room alone.
+  if pinned is not none and choices.small_sibling(edit tree, id, row, describe) is some(choice) {
+    _ = row.show(choice.index, choice.room, choice.key)
+  }
+
+  show_slim(edit tree, id, edit row, margin: 0, describe)
+  row
+}
+
+// Places a list's ends, and then one slim item if it fits beside them. Returns none unless both
+// ends are small, and both fit beside the pins.
+fn start_from_ends<T: Copy, E>(
+  edit tree: Outline<T>,
+  id: NodeId,
+  count: Size,
+  room: Size,
+  pinned: Row?,
+  describe: fn(take T, View) -> Shape<T> fails E,
+) -> Row? fails E {
+  require id < tree.nodes.size
+
+  proved require count == tree.nodes[id].child_count() and room <= tree.budget
+  proved require if pinned is some(placed) { placed.room == room and placed.child_count == count }
+  claim tree.keeps(old tree)
+  claim tree.stays_true(old tree, describe)
+  claim if succeeds and result is some(row) { row.room == room and row.child_count == count }
+  claim if succeeds and result is some(row) and pinned is some(placed) { row.keeps(placed) }
+  claim if succeeds and result is some(row) and pinned is none {
+    row.gives(0, 0) and row.gives(count - 1, 0)
+  }
+
+  spec path = (old tree).nodes[id].path
+  spec is_unpinned = (old tree).is_true(describe) and pinned is none
+  claim if succeeds and is_unpinned {
+    (result is not none) == model.has_room_for_ends(tree.whole, path, count, room, describe)
+  }
+
+  spec has_slim = model.has_slim_beside_ends(old tree.whole, path, count, room, describe)
+  claim if succeeds and is_unpinned and has_slim and result is some(row) {
+    shows_slim(old tree, id, row, max(24, room / 3), describe)
+  }
+
+  var row = try ends_row(edit tree, id, count, room, describe)
+  if pinned is some(placed) { row = try placed.with_ends_of(row) }
+  show_slim(edit tree, id, edit row, margin: 1, describe)
+  row
+}
+
+// Places one small child, whole or cut. Returns none if none fits.
+fn start_from_small<T: Copy, E>(
+  edit tree: Outline<T>,
+  id: NodeId,
+  count: Size,
+  room: Size,
+  describe: fn(take T, View) -> Shape<T> fails E,
+) -> Row? fails E {
+  require id < tree.nodes.size
+  require count > 0
+
+  proved require count == tree.nodes[id].child_count() and spelling.marker_chars(count) <= room
   claim tree.keeps(old tree)
   claim tree.stays_true(old tree, describe)
   claim if succeeds and result is some(row) { row.room == room and row.child_count == count }
@@ -200,14 +274,12 @@ fn lay_out_from_small<T: Copy, E>(
   spec path = (old tree).nodes[id].path
   claim if succeeds
       and (old tree).is_true(describe)
-      and spelling.marker_chars(count) <= room
       and model.must_show_small(tree.whole, path, count, room, describe) {
     result is some(row) and shows_small(old tree, id, row, describe)
   }
 
   claim if succeeds
       and (old tree).is_true(describe)
-      and spelling.marker_chars(count) <= room
       and model.has_room_for_slim(tree.whole, path, count, margin: 0, room, describe) {
     result is some(row) and shows_slim(old tree, id, row, max(24, room / 3), describe)
   }
@@ -217,7 +289,6 @@ fn lay_out_from_small<T: Copy, E>(
   _ = row.show(choice.index, choice.room, choice.key)
   prove if (old tree).is_true(describe) { row.gives(choice.index, 0) }
 
-  fill_row(edit tree, id, edit row, is_list, reach: room, describe)
   row
 }
 

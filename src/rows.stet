@@ -189,16 +189,20 @@ pub fn Row.show(edit self, index: Size, width: Width, key: KeyForm = :whole) -> 
   true
 }
 
-// Shows the first and last children as wide as they are in `ends`, and returns whether both fit.
-// The narrower goes first, since it may take less room than the marker that it replaces.
-pub fn Row.show_ends_of(edit self, ends: Row) -> Bool {
+// Returns this row with its first and last children shown as wide as they are in `ends`, or none
+// unless both fit. The narrower goes first, since it may take less room than the marker that it
+// replaces.
+pub fn Row.with_ends_of(self, ends: Row) -> Row? {
   require ends.child_count == @child_count > 0
 
-  claim @keeps(old self)
+  claim if result is some(row) { row.keeps(self) }
 
   last = @child_count - 1
   (narrower, wider) = if ends.width_of(0) <= ends.width_of(last) { (0, last) } else { (last, 0) }
-  @show(narrower, ends.width_of(narrower)) and @show(wider, ends.width_of(wider))
+  var row = copy self
+  if not row.show(narrower, ends.width_of(narrower)) { return none }
+  if not row.show(wider, ends.width_of(wider)) { return none }
+  row
 }
 
 // Shows a child in exactly this width, and changes the row's room to match, so that it has as much
