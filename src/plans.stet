@@ -2,10 +2,10 @@
 // level, but a pin's place in the order counts across the whole value.
 
 import ./choices { Choice }
-import ./keys { KeyForm }
 import ./measuring
 import ./outline { NodeId, Outline }
 import ./pins { Path }
+import ./routes { Difference, Fork, Room, Route, Turn, are_sound, fork_of, set_widths }
 import ./rows { Row }
 import ./spelling { Width }
 import ./view { Shape, View }
@@ -28,49 +28,6 @@ pub type Plan {
   claim every fork, children in @waiting {
     every index in children { index < fork.child_count }
   }
-
-data Fork { id: NodeId, child_count: Size }
-
-// The way down to a part, with a copy of each row on the way, so that a trial changes nothing.
-// `width` is the room that the part has so far.
-type Route { turns: List<Turn>, end: Fork, width: Room, is_huge: Bool }
-
-// A node's room, counted as if its own key were whole. Only its parent's row has the true width.
-type Room = Int where 0 <= it <= 1 << 57
-
-// A branch, and the child that's taken from it. `outside` is the room that it has beyond its row's.
-type Turn {
-  id: NodeId,
-  outside: Difference,
-  row: Row,
-  index: Size,
-
-  // The form of the child's key, and what its short form saves. A key that has been placed keeps
-  // its form.
-  key: KeyForm = :whole,
-  key_saving: Size = 0,
-  can_shorten: Bool = false,
-}
-
-type Difference = Int where -(1 << 59) <= it <= 1 << 59
-
-fn Turn.saved(self) -> Size {
-  if @key is :short { @key_saving } else { 0 }
-}
-
-fn Turn.fork(self) -> Fork { Fork { id: @id, child_count: @row.child_count } }
-
-spec fn Turn.is_in<T>(self, tree: Outline<T>) -> Bool {
-  @id < tree.nodes.size and @index < @row.child_count == tree.nodes[@id].child_count()
-}
-
-spec fn Route.is_in<T>(self, tree: Outline<T>) -> Bool {
-  @end.id < tree.nodes.size and every turn in @turns { turn.is_in(tree) }
-}
-
-spec fn are_sound(turns: [Turn]) -> Bool {
-  every turn in turns { turn.index < turn.row.child_count }
-}
 
 // `pinned` leads to the pinned parts, most important first.
 pub fn Plan.new<T: Copy, E>(
@@ -546,12 +503,6 @@ fn Plan.turn_at<T>(self, tree: Outline<T>, id: NodeId, width: Room, index: Size)
   Turn { id, outside, row: Row.just_a_marker(branch.count), index }
 }
 
-fn fork_of<T>(tree: Outline<T>, id: NodeId) -> Fork {
-  require id < tree.nodes.size
-
-  Fork { id, child_count: tree.nodes[id].child_count() }
-}
-
 // Gives a part exactly this width. Returns false, and changes nothing, if that doesn't fit.
 fn Plan.place(edit self, take route: Route, width: Width, budget: Width) -> Bool {
   proved require are_sound(route.turns)
@@ -566,24 +517,6 @@ fn Plan.place(edit self, take route: Route, width: Width, budget: Width) -> Bool
   }
 
   true
-}
-
-// Gives the part at the end of the turns this width, and each row the room that it then needs.
-// Returns the width of the whole preview, or none if that's more than any budget.
-fn set_widths(edit turns: List<Turn>, width: Width) -> Size? {
-  proved require are_sound(turns)
-  claim are_sound(turns)
-
-  var total: Int = width
-  for edit turn in reverse turns {
-    if not turn.row.set_width(turn.index, try Size.of(total - turn.saved()), turn.key) {
-      return none
-    }
-
-    total = turn.outside + turn.row.room
-  }
-
-  Size.of(total)
 }
 
 // `width` is the part's width in full. It takes the place of any markers inside the part.
