@@ -4,6 +4,7 @@ import ./keys { KeyForm }
 import ./outline { NodeId, Outline }
 import ./rows { Row }
 import ./spelling { Width }
+import ./view { Shape, View }
 
 pub data Fork { id: NodeId, child_count: Size }
 
@@ -30,8 +31,9 @@ pub data Turn {
 
 pub type Difference = Int where -(1 << 59) <= it <= 1 << 59
 
-pub fn Turn.saved(self) -> Size {
-  if @key is :short { @key_saving } else { 0 }
+// What the child's key saves, if each key that can still be shortened has the form `new_keys`.
+pub fn Turn.saved(self, new_keys: KeyForm = :whole) -> Size {
+  if @key is :short or (@can_shorten and new_keys is :short) { @key_saving } else { 0 }
 }
 
 pub fn Turn.fork(self) -> Fork { Fork { id: @id, child_count: @row.child_count } }
@@ -46,6 +48,54 @@ pub spec fn Route.is_in<T>(self, tree: Outline<T>) -> Bool {
 
 pub spec fn are_sound(turns: [Turn]) -> Bool {
   every turn in turns { turn.index < turn.row.child_count }
+}
+
+pub fn fork_of<T>(tree: Outline<T>, id: NodeId) -> Fork {
+  require id < tree.nodes.size
+
+  Fork { id, child_count: tree.nodes[id].child_count() }
+}
+
+// The width that the part is first given. It may have more already, for a pin inside it.
+internal fn Route.brief_width<T: Copy, E>(
+  self,
+  edit tree: Outline<T>,
+  describe: fn(take T, View) -> Shape<T> fails E,
+) -> Width fails E {
+  proved require @end.id < tree.nodes.size
+  claim tree.keeps(old tree)
+  claim tree.stays_true(old tree, describe)
+
+  max(@width, tree.width(@end.id, tree.nodes[@end.id].brief_width(), describe))
+}
+
+pub fn Route.can_shorten(self) -> Bool { @turns.any(turn => turn.can_shorten) }
+
+// Shortens the keys on the way that the part wouldn't get this width with. The outer ones stay
+// whole if they can.
+internal fn Route.shorten_keys(edit self, width: Width, budget: Width) {
+  proved require are_sound(@turns)
+  claim are_sound(@turns)
+
+  if not @can_shorten() { return }
+  var spare = Width.of((@most_room(budget) else return) - width) else return
+  for edit turn in @turns {
+    if not turn.can_shorten { continue }
+    if turn.key_saving <= spare { spare -= turn.key_saving } else { turn.key = :short }
+  }
+}
+
+// The room that the part would have if every key that can be were short. It's none if there's none.
+fn Route.most_room(self, budget: Width) -> Width? {
+  proved require are_sound(@turns)
+
+  var room = budget
+  for turn in @turns {
+    row_spare = room - turn.outside - turn.row.room
+    room = try Width.of(row_spare + turn.row.room_for(turn.index) + turn.saved(:short))
+  }
+
+  room
 }
 
 // Gives the part at the end of the turns this width, and each row the room that it then needs.
@@ -64,10 +114,4 @@ internal fn set_widths(edit turns: List<Turn>, width: Width) -> Size? {
   }
 
   Size.of(total)
-}
-
-pub fn fork_of<T>(tree: Outline<T>, id: NodeId) -> Fork {
-  require id < tree.nodes.size
-
-  Fork { id, child_count: tree.nodes[id].child_count() }
 }
