@@ -9,7 +9,7 @@ import ./src/expansion
 import ./src/model { in_full, restored }
 import ./src/pins as pinning
 import ./src/printer
-import ./src/view { is_steady }
+import ./src/view { Window, is_steady }
 
 pub type View = view.View
 pub type Shape<T> = view.Shape<T>
@@ -103,12 +103,15 @@ pub fn expand<T: Copy, E>(
     shown.pins.size == pins.size and model.has_true_reports(shown)
   }
 
-  if omission.unit is :key {
-    return expansion.preview_key(root, omission, budget, pins, describe)
+  Omission { path, unit, first, count, .. } = omission
+  window: Window? = match unit {
+    :items => Window { is_text: false, first, count }
+    :characters => Window { is_text: true, first, count }
+    :value => none
+    :key => return expansion.preview_key(root, omission, budget, pins, describe)
   }
 
-  window = expansion.window_of(omission)
-  expansion.preview_part(root, omission.path, window, budget, pins, describe)
+  expansion.preview_part(root, path, window, budget, pins, describe)
 }
 
 // Previews the value at `path`. Its omissions start from `root`. Returns none if there's no such

@@ -3,6 +3,7 @@
 import bytes { Bytes }
 import json { Json }
 import ./balance
+import ./excerpts { Cut }
 import ./spelling
 import ./view { Branch, Kind }
 
@@ -165,6 +166,27 @@ pub spec fn Draft.has_listed(self, path: [Int], gap: Gap, before: Draft) -> Bool
     and last.is_for(path, gap)
     and last.marker_start == before.text.size
     and last.marker_end == @text.size
+}
+
+// Writes the two ends of a string, an atom or a key, with the marker for what's between them.
+internal fn Draft.write_cut(edit self, take path: List<Size>, unit: Unit, cut: Cut) {
+  proved require balance.is_balanced(cut.head) and balance.is_balanced(cut.tail)
+  claim @budget == old @budget and @closers == old @closers
+  claim @has_cut(path, unit, cut, old self)
+
+  @write(cut.head)
+  @mark(path, Gap { unit, first: cut.first_hidden, count: cut.hidden_count })
+  @write(cut.tail)
+}
+
+// All that it has gained since `before` is this cut, and the omission of its marker.
+pub spec fn Draft.has_cut(self, path: [Int], unit: Unit, cut: Cut, before: Draft) -> Bool {
+  last = @omissions.last() else return false
+  @omissions == before.omissions + [last]
+    and @text == before.text + cut.head + spelling.marker_bytes(last.count) + cut.tail
+    and last.is_for(path, Gap { unit, first: cut.first_hidden, count: cut.hidden_count })
+    and last.marker_start == before.text.size + cut.head.size
+    and last.marker_end == @text.size - cut.tail.size
 }
 
 pub fn Draft.finish(take self) -> Preview { Preview { text: @text, omissions: @omissions } }

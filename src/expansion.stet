@@ -3,20 +3,12 @@
 
 import ./balance { is_balanced }
 import ./drafts { Draft, Gap, Omission, PinReport, Preview }
-import ./excerpts
+import ./excerpts { Cut }
 import ./model
 import ./pins as pinning { Path, Pin }
 import ./printer
 import ./spelling
 import ./view { Child, Part, Shape, View, Window }
-
-pub fn window_of(omission: Omission) -> Window? {
-  match omission.unit {
-    :items => Window { is_text: false, first: omission.first, count: omission.count }
-    :characters | :key => Window { is_text: true, first: omission.first, count: omission.count }
-    :value => none
-  }
-}
 
 // The rules that `preview` keeps of a value hold of this part, as if it were a value by itself.
 spec fn follows_rules<T: Copy, E>(
@@ -110,8 +102,9 @@ pub fn preview_part<T: Copy, E>(
   shown
 }
 
-// Previews what an omission hides of a key, as a string. No pin counts, since no part lies within a
-// key. Returns none if `root` has no such field, or its key is too short.
+// Previews what an omission hides of a key, as a string. A key isn't a value that `describe` could
+// show through a window, and no pin counts, since no part lies within it. Returns none if `root`
+// has no such field, or its key is too short.
 pub fn preview_key<T: Copy, E>(
   take root: T,
   omission: Omission,
@@ -146,9 +139,7 @@ pub fn preview_key<T: Copy, E>(
   match excerpt {
     some(:whole(text)) => draft.write(text)
     some(:cut(cut)) => {
-      draft.write(cut.head)
-      draft.mark(path, Gap { unit: :key, first: first + cut.first_hidden, count: cut.hidden_count })
-      draft.write(cut.tail)
+      draft.write_cut(path, :key, Cut { ..cut, first_hidden: first + cut.first_hidden })
     }
     none => {
       has_room = spelling.marker_width(count) <= budget

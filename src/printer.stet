@@ -303,12 +303,7 @@ fn open_leaf<T: Copy, E>(
   spec labeled = draft
   match excerpt {
     :whole(text) => draft.write(text)
-    :cut(cut) => {
-      gap = Gap { unit: :characters, first: cut.first_hidden, count: cut.hidden_count }
-      draft.write(cut.head)
-      draft.mark(tree.path(id), gap)
-      draft.write(cut.tail)
-    }
+    :cut(cut) => draft.write_cut(tree.path(id), :characters, cut)
   }
 
   proof excerpt_is_restored(labeled, draft, excerpt, tree.whole, node.path, describe)
@@ -410,9 +405,7 @@ fn write_label<T: Copy, E>(
   node = tree.nodes[id]
   if key is :short and node.short_key is some(short) {
     cut = short.value
-    draft.write(cut.head)
-    draft.mark(tree.path(id), Gap { unit: :key, first: cut.first_hidden, count: cut.hidden_count })
-    draft.write(cut.tail)
+    draft.write_cut(tree.path(id), :key, cut)
     draft.write(": ")
     proof short_key_is_restored(old draft, draft, cut, tree.whole, path, describe)
   } else {

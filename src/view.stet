@@ -158,7 +158,7 @@ fn View.leaf<T>(self, whole: Str, is_quoted: Bool) -> Shape<T> {
   from constants
   proved require is_quoted or spelling.is_plain(whole.char_list())
 
-  text = @characters_of(whole) else return Shape { answer: :missing }
+  text = @through_window(whole) else return Shape { answer: :missing }
   letters: ProofOnly<Letters> = proof_only(Letters { chars: text.chars.remaining(), is_quoted })
   answer: Answer<T> = match @question {
     :summary(budget) => :summary(:leaf(Leaf {
@@ -181,8 +181,8 @@ fn View.leaf<T>(self, whole: Str, is_quoted: Bool) -> Shape<T> {
   Shape { answer }
 }
 
-// Returns none if the window doesn't lie within the text.
-fn View.characters_of(self, text: Str) -> Str? {
+// Returns the part of a text that the window shows, or none if it doesn't lie within the text.
+fn View.through_window(self, text: Str) -> Str? {
   from text
   claim if result is some(shown) and spelling.is_plain(text.char_list()) {
     spelling.is_plain(shown.char_list())
@@ -190,16 +190,7 @@ fn View.characters_of(self, text: Str) -> Str? {
 
   window = @window else return text
   if not window.is_text or window.first + window.count > text.char_count() { return none }
-  start = text.first_chars(window.first).size
-  shown = text[start..].first_chars(window.count)
-  proof {
-    utf8_chars_cut(text, start)
-    utf8_chars_cut(text[start..], shown.size)
-  }
-
-  prove text.char_list()
-    == text[..start].char_list() + shown.char_list() + text[start..][shown.size..].char_list()
-  shown
+  excerpts.characters(text, window.first, window.count)
 }
 
 fn View.branch<T, E>(

@@ -337,15 +337,7 @@ proof fn short_key_is_restored<T: Copy, E>(
 spec fn has_excerpt(before: Draft, after: Draft, excerpt: Excerpt, path: [Int]) -> Bool {
   match excerpt {
     :whole(text) => after.has_added(text, before)
-    :cut(cut) => after.omissions.last() is some(last)
-      and after.omissions == before.omissions + [last]
-      and after.text == before.text + cut.head + spelling.marker_bytes(last.count) + cut.tail
-      and last.path == path
-      and last.unit is :characters
-      and last.first == cut.first_hidden
-      and last.count == cut.hidden_count
-      and last.marker_start == before.text.size + cut.head.size
-      and last.marker_end == after.text.size - cut.tail.size
+    :cut(cut) => after.has_cut(path, :characters, cut, before)
   }
 }
 
