@@ -25,6 +25,22 @@ pub fn numbers(count: Size) -> Value {
   :list(List.filled_by(count, index => Value.number(index + 1)))
 }
 
+pub fn xs(count: Size) -> Value { :string("x".repeat(count)) }
+
+pub fn branch_of(fields: [(Text, Value)], is_list: Bool) -> Value {
+  if is_list { :list(fields.map(field => field.1)) } else { :record(fields) }
+}
+
+pub fn url(number: Int) -> Text {
+  "https://shop.example/api/v2/orders/checkout?coupon=WINTER&order={number}"
+}
+
+pub fn short_url(number: Int) -> Text { "\"https://shop\"…43…\"ER&order={number}\"" }
+
+pub fn hits() -> Value {
+  :record(List.filled_by(50, i => (url(100 + i), Value.number(200))))
+}
+
 // Node n has `fan_out` children that are all node n + 1, so the tree never ends.
 pub fn describe_endless(depth: Int, view: View, fan_out: Size) -> Shape<Int> {
   view.list(fan_out, _ => depth + 1)

@@ -3,6 +3,7 @@
 
 import previews { Shape, View }
 import ../src/view { characters_to_measure }
+import ./calls { counted }
 import ./reader
 
 type Count = few(u8) | most
@@ -34,12 +35,7 @@ fn describe(graph: Graph, id: Int, view: View) -> Shape<Int> {
 
 test "any graph is previewed and expanded in little work" (graph: Graph, size: u16) {
   budget = Int(size) % 2000
-  var calls = 0
-  shown = previews.preview(0, budget, (take id, view) => {
-    calls += 1
-    describe(graph, id, view)
-  })
-
+  (shown, calls) = counted(0, budget, (take id, view) => describe(graph, id, view))
   expect calls <= 200 * (budget + 24)
   expect shown.text.char_count() <= budget and reader.is_balanced(shown.text)
   for omission in shown.omissions.last_items(3) {

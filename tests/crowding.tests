@@ -1,11 +1,10 @@
 // Rule 5 in NOTES.md: huge fields are never all that's shown, if a small sibling would fit.
 
-import previews { Pin, preview }
-import ../src/samples { Value, describe }
-import ./keys { url, xs }
+import previews { Pin }
+import ../src/samples { Value, branch_of, numbers, url, xs }
+import ./calls { Setting, previewed, text_in }
 import ./pin_model
-import ./reader
-import ./sharing { Setting, shown_children, text_in }
+import ./reader { shown_children }
 
 fn body() -> Value { xs(5000) }
 fn id() -> Value { :string("7f3c9a2e-51d4-4b7a-9c1e-0d2f6b8a4e11") }
@@ -42,11 +41,10 @@ test "a small field is shown where a huge pin doesn't fit beside it" {
   value = Value.record([("a", body()), ("trace_id", id()), ("z", body())])
   pins: List<Pin> = [[:key("a")]]
   for budget in 32..=400 {
-    expect preview<read Value>(value, budget, describe, pins).text.contains("trace_id")
+    expect previewed(value, budget, pins).text.contains("trace_id")
   }
 
-  expect preview<read Value>(value, 54, describe, pins).text
-    == `{a: "xxx"…4994…"xxx", trace_id: "7f3c"…28…"4e11", …1…}`
+  expect previewed(value, 54, pins).text == `{a: "xxx"…4994…"xxx", trace_id: "7f3c"…28…"4e11", …1…}`
 }
 
 // The widths that the rules tell apart. A child is about this wide, plus up to `spread`.
@@ -70,7 +68,7 @@ fn Field.value(self) -> Value {
     :string => xs(size)
     :escapes => :string("\u{2028}".repeat(size / 8))
     :atom => :atom("x".repeat(size + 1))
-    :list => samples.numbers(size / 4)
+    :list => numbers(size / 4)
     :named => :tuple("n".repeat(size % 70), [xs(size)])
   }
 }
@@ -84,10 +82,6 @@ pub fn Field.keyed(self) -> (Text, Value) {
   }
 
   ("k".repeat(size), @value())
-}
-
-pub fn branch_of(fields: [(Text, Value)], is_list: Bool) -> Value {
-  if is_list { :list(fields.map(field => field.1)) } else { :record(fields) }
 }
 
 fn is_small(branch: Value, index: Size) -> Bool { pin_model.full_width(branch, [index]) < 100 }
@@ -170,7 +164,7 @@ test "that holds of each branch on the way to a huge pin" (
   ]
 
   for budget in least..least + 50 {
-    text = preview<read Value>(value, budget, describe, pins).text
+    text = previewed(value, budget, pins).text
     inner_text = reader.parts_in(text, value).get([1]) else continue
     shown = shown_children(inner_text, inner)
     if not shown.is_empty() and inner_text.char_count() >= least {
@@ -183,9 +177,8 @@ test "a huge pin gives way if its branch gets just enough spare room for a small
   inner = Value.record([("body", body()), ("k".repeat(30), :number(1))])
   value = Value.list([:number(7), inner, :number(8)])
   pins: List<Pin> = [[:position(1), :key("body")]]
-  expect preview<read Value>(value, 47, describe, pins).pins == [:cut([1, 0])]
-  expect preview<read Value>(value, 48, describe, pins).text
-    == "[7, \{…1…, {"k".repeat(30)}: 1}, 8]"
+  expect previewed(value, 47, pins).pins == [:cut([1, 0])]
+  expect previewed(value, 48, pins).text == "[7, \{…1…, {"k".repeat(30)}: 1}, 8]"
 }
 
 test "a small field that only fits with its key short comes before two huge ones" {

@@ -1,9 +1,8 @@
 // Rule 6 in NOTES.md: nothing between a list's ends can push one of them out.
 
-import previews { Omission, expand, preview }
-import ../src/samples { Value, describe }
-import ./reader
-import ./sharing { Setting, alone, shown_children, text_in }
+import ../src/samples { Value, numbers }
+import ./calls { Setting, expanded, padded, previewed, text_in }
+import ./reader { alone, shown_children }
 
 // 100 lines of a log, of which only the fourth is short.
 fn log_lines() -> List<Value> {
@@ -23,7 +22,7 @@ const both_ends = `["000 "…23…" job", …98…, "099 "…23…" job"]`
 test "a short line doesn't push out the end of a log" {
   log = each(Value.list(log_lines()), log_with(1, "x".repeat(5000)))
   expect text_in(each(Setting.all), log, 42) == both_ends
-  gap = preview<read Value>(log, 42, describe).omissions[1]
+  gap = previewed(log, 42).omissions[1]
   expect gap.path.is_empty() and gap.unit is :items and gap.first == 1 and gap.count == 98
 }
 
@@ -62,9 +61,8 @@ test "an end only comes before a short line if it's under 100 characters" {
 }
 
 test "an expansion's ends are those of the items that it covers" {
-  padded = Value.list([Value.atom("0")] + log_lines() + [Value.atom("0")])
-  log = Omission { path: [], unit: :items, first: 1, count: 100, marker_start: 0, marker_end: 0 }
-  shown = try expand<read Value>(padded, log, 42, describe)
+  (wider, log) = padded(:list(log_lines()))
+  shown = try expanded(wider, log, 42)
   expect shown.text == both_ends
   gap = shown.omissions[1]
   expect gap.path.is_empty() and gap.unit is :items and gap.first == 2 and gap.count == 98
@@ -97,7 +95,7 @@ fn item_of(form: Form, size: Size) -> Value {
     :string => :string("é".repeat(size))
     :escapes => :string("\u{2028}".repeat(size / 8))
     :atom => :atom("x".repeat(size + 1))
-    :list => samples.numbers(size / 4)
+    :list => numbers(size / 4)
     :record => :record([("k", :string("x".repeat(size)))])
     :named => :tuple("n".repeat(size), [:number(1000)])
   }

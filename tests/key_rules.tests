@@ -1,12 +1,10 @@
 // Rule 10 in NOTES.md, and the order in which keys are shortened, on generated records.
 
-import previews { preview }
-import ../src/samples { Value, describe }
-import ./expanding { value_at }
-import ./pin_model { Placed }
-import ./reader
+import ../src/samples { Value }
+import ./calls { Setting, expanded, previewed, text_in }
+import ./pin_model
+import ./reader { shown_children, value_at }
 import ./recipes { Recipe }
-import ./sharing { Setting, shown_children, text_in }
 
 type Letter = plain | accented | quote | backslash | newline
 type Length = short(u8) | forty | forty_one | long(u8)
@@ -106,13 +104,13 @@ test "a preview with short keys fits, and each of its omissions expands to what 
   record = record_of(fields)
   full = reader.in_full(record)
   for budget in budgets(offset) + [full.char_count() - 1, full.char_count()] {
-    shown = preview<read Value>(record, budget, describe)
+    shown = previewed(record, budget)
     expect shown.text.char_count() <= budget and reader.is_balanced(shown.text)
     expect shown.omissions == reader.omissions_in(shown.text, record)
     expect (shown.text == full) == (full.char_count() <= budget)
     for omission in shown.omissions.filter(omission => omission.unit is :key) {
-      hidden = expanding.hidden_by(record, omission)
-      more = try previews.expand<read Value>(record, omission, hidden.char_count(), describe)
+      hidden = reader.hidden_by(record, omission)
+      more = try expanded(record, omission, hidden.char_count())
       expect more.text == hidden
     }
   }

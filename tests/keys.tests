@@ -1,21 +1,10 @@
 // The short form of a long key: when it's used, how it's written, and what its marker hides.
 
 import json
-import previews { Omission, Pin, Preview, expand, preview, preview_at }
-import ../src/samples { Value, describe }
-import ./sharing { Setting, text_in }
-
-pub fn url(number: Int) -> Text {
-  "https://shop.example/api/v2/orders/checkout?coupon=WINTER&order={number}"
-}
-
-pub fn short_url(number: Int) -> Text { "\"https://shop\"…43…\"ER&order={number}\"" }
-
-pub fn hits() -> Value {
-  :record(List.filled_by(50, i => (url(100 + i), Value.number(200))))
-}
-
-pub fn xs(count: Size) -> Value { :string("x".repeat(count)) }
+import previews { Omission, Pin, Preview, preview_at }
+import ../src/samples { Value, describe, hits, short_url, url, xs }
+import ../src/view
+import ./calls { Setting, counted, expanded, previewed, text_in }
 
 fn field(key: Text, value: Value) -> Value { :record([(key, value)]) }
 
@@ -119,37 +108,34 @@ test "a key is shortened in a nested record, and at a path" {
   expect shown.omissions.map(omission => omission.path) == [[1, 0], [1]]
 }
 
-fn expanded(omission: Omission, budget: Size) -> Preview? {
-  expand<read Value>(hits(), omission, budget, describe)
-}
-
 fn key_gap(path: List<Size>, first: Size, count: Size, marker: (Size, Size) = (0, 0)) -> Omission {
   Omission { path, unit: :key, first, count, marker_start: marker.0, marker_end: marker.1 }
 }
 
 test "a key is shortened in an expansion, and its omission starts from the root" {
-  [key, fields] = preview<read Value>(hits(), 45, describe).omissions else panic("expected two")
+  [key, fields] = previewed(hits(), 45).omissions else panic("expected two")
   expect key == key_gap([0], 12, 43, marker: (15, 23))
-  more = try expanded(fields, 45)
+  more = try expanded(hits(), fields, 45)
   expect more.text == `{"https://shop"…43…"ER&order=101": 200, …48…}`
   expect more.omissions[0] == key_gap([1], 12, 43, marker: (15, 23))
 }
 
 test "what's hidden of a key can be expanded, and so can the omission of that" {
   gap = key_gap([7], 12, 43)
-  expect expanded(gap, 45)
+  expect expanded(hits(), gap, 45)
     == Preview { text: `".example/api/v2/orders/checkout?coupon=WINT"`, omissions: [] }
 
-  cut = try expanded(gap, 24)
+  cut = try expanded(hits(), gap, 24)
   expect cut.text == `".example"…27…"pon=WINT"`
   expect cut.omissions == [key_gap([7], 20, 27, marker: (10, 18))]
-  expect expanded(cut.omissions[0], 80)?.text == `"/api/v2/orders/checkout?cou"`
-  expect expanded(gap, 4) == Preview { text: "…43…", omissions: [key_gap([7], 12, 43, (0, 8))] }
-  expect expanded(gap, 3) == Preview { text: "", omissions: [gap] }
+  expect expanded(hits(), cut.omissions[0], 80)?.text == `"/api/v2/orders/checkout?cou"`
+  expect expanded(hits(), gap, 4)
+    == Preview { text: "…43…", omissions: [key_gap([7], 12, 43, (0, 8))] }
+  expect expanded(hits(), gap, 3) == Preview { text: "", omissions: [gap] }
 }
 
 test "a part of a key that the value doesn't have is refused" {
-  expect expanded(key_gap([49], 12, 55), 80) is not none
+  expect expanded(hits(), key_gap([49], 12, 55), 80) is not none
   stale = each(
     key_gap([49], 12, 56),
     key_gap([49], 1 << 56, 1 << 56),
@@ -158,14 +144,12 @@ test "a part of a key that the value doesn't have is refused" {
     key_gap([], 12, 43),
   )
 
-  expect expanded(stale, 80) is none
+  expect expanded(hits(), stale, 80) is none
 }
 
 // Previews a field whose value is an endless chain of pairs, and counts the calls of `describe`.
 fn calls_beside(key: Str, pins: [Pin]) -> Int {
-  var calls = 0
-  shown = preview(0, 80, (take depth, view) => {
-    calls += 1
+  (shown, calls) = counted(0, 80, (take depth, view) => {
     if depth == 0 { view.record(1, _ => (key, 1)) } else { view.list(2, _ => depth + 1) }
   }, pins)
 
@@ -180,13 +164,13 @@ test "however long a key is, its value is only looked at as far as the budget ca
 
 test "a key's omission is sent as JSON like any other" {
   value = field("k".repeat(60), xs(5000))
-  shown = preview<read Value>(value, 51, describe)
+  shown = previewed(value, 51)
   expect shown.text == `{"kkkkkkkkkkkk"…36…"kkkkkkkkkkkk": "xxx"…4995…"xx"}`
   expect json.encode(shown).contains(
     `"omissions":[{"path":[0],"unit":"key","first":12,"count":36,"marker_start":15,"marker_end":23},`
       + `{"path":[0],"unit":"characters","first":3,"count":4995,"marker_start":44,"marker_end":54}]`
   )
-  expect json.encode(preview<read Value>(value, 3, describe))
+  expect json.encode(previewed(value, 3))
     == `{"text":"…1…","omissions":[{"path":[],"unit":"value","first":0,"count":1,`
       + `"marker_start":0,"marker_end":7}],"pins":[]}`
 }

@@ -2,28 +2,11 @@
 // without them, plus their routes.
 
 import codec
-import previews { Pin, Preview, Shape, View }
+import previews { Pin, Shape, View }
 import sha256
 import ../src/samples { Value }
-
-data TooManyCalls { limit: Int }
-
-// Previews the value 0, and counts the calls of `describe`. It fails as soon as they pass `limit`.
-fn counted(
-  budget: Size,
-  pins: [Pin],
-  describe: fn(take Int, View) -> Shape<Int>,
-  limit: Int = Int.max_value(),
-) -> (Preview, Int) {
-  var calls = 0
-  shown = previews.preview(0, budget, (take id, view) => {
-    calls += 1
-    if calls > limit { fail TooManyCalls { limit } }
-    describe(id, view)
-  }, pins)
-
-  (shown, calls)
-}
+import ../src/view
+import ./calls { counted, previewed }
 
 fn describe_node(id: Int, view: View) -> Shape<Int> {
   from constants
@@ -39,8 +22,9 @@ fn describe_node(id: Int, view: View) -> Shape<Int> {
 
 test "a pin far along a doubly linked list costs about what no pin does" {
   set_time_limit(120s)
-  (_, plain) = counted(100_000, [], describe_node)
-  (shown, _) = counted(100_000, [Pin.filled(1000, :key("next"))], describe_node, limit: 2 * plain)
+  (_, plain) = counted(0, 100_000, describe_node)
+  pin = Pin.filled(1000, :key("next"))
+  (shown, _) = counted(0, 100_000, describe_node, [pin], limit: 2 * plain)
   expect shown.pins == [:cut(List.filled(1000, 2))]
 
   // This is the text that it had when it took gigabytes.
@@ -51,8 +35,9 @@ test "a pin far along a doubly linked list costs about what no pin does" {
 test "so does a pin far down an endless binary tree" {
   set_time_limit(120s)
   describe_pair = samples.describe_endless(_, _, 2)
-  (_, plain) = counted(10_000, [], describe_pair)
-  (shown, _) = counted(10_000, [Pin.filled(300, :position(each(0, 1)))], describe_pair, 2 * plain)
+  (_, plain) = counted(0, 10_000, describe_pair)
+  pin = Pin.filled(300, :position(each(0, 1)))
+  (shown, _) = counted(0, 10_000, describe_pair, [pin], limit: 2 * plain)
   expect shown.pins is [:cut(_)]
 }
 
@@ -70,8 +55,7 @@ fn wide_record_at(depth: Size, narrow_at: Size) -> Value {
 fn shows_narrow_field(depth: Size, narrow_at: Size) -> Bool {
   pins: List<Pin> = [Pin.filled(depth + 1, :position(0))]
   value = wide_record_at(depth, narrow_at)
-  previews.preview<read Value>(value, 6085 + 2 * depth, samples.describe, pins).text
-    .contains("n: 1")
+  previewed(value, 6085 + 2 * depth, pins).text.contains("n: 1")
 }
 
 test shows_narrow_field {
@@ -86,8 +70,7 @@ fn ends_around_a_pin(depth: Size) -> Text {
   var value = Value.list([:string(a), :number(7), :string(p), :string(z)])
   for _ in 0..depth { value = :list([value]) }
   pins: List<Pin> = [Pin.filled(depth, :position(0)) + [:position(2)]]
-  previews.preview<read Value>(value, 6030 + 2 * depth, samples.describe, pins).text
-    .replace(p, "PIN")
+  previewed(value, 6030 + 2 * depth, pins).text.replace(p, "PIN")
 }
 
 test ends_around_a_pin {

@@ -2,8 +2,7 @@
 // from those words, and calls none of the package's code.
 
 import ../src/samples { Value }
-import ./expanding { value_at }
-import ./reader
+import ./reader { value_at }
 
 // A part that has been placed, and its width with its key whole. An entry that `is_key_short` just
 // says that the key at its path isn't.

@@ -1,10 +1,10 @@
 // Rules 1 to 5 and 8 to 10 in NOTES.md, on generated values with generated pins.
 
-import previews { Omission, Pin, PinReport, Preview, Step, expand, preview, preview_at }
-import ../src/samples { Value, describe }
-import ./expanding { value_at }
+import previews { Pin, PinReport, Preview, Step, preview_at }
+import ../src/samples { Value, branch_of, describe, numbers }
+import ./calls { expanded, padded, pins_at, previewed }
 import ./pin_model
-import ./reader
+import ./reader { value_at }
 import ./recipes { Recipe }
 
 type Form = from_start | from_end | by_key
@@ -33,7 +33,7 @@ fn Length.key(self, start: Str) -> Text { start + "_".repeat(@padding) }
 
 fn Sample.value(self) -> Value {
   var inner = fields_of(@inner), outer = fields_of(@outer)
-  inner.insert(@places.0 % (inner.size + 1), (@keys.0.key("rows"), samples.numbers(40)))
+  inner.insert(@places.0 % (inner.size + 1), (@keys.0.key("rows"), numbers(40)))
   outer.insert(@places.1 % (outer.size + 1), (@keys.1.key("in"), branch_of(inner, @is_list.0)))
   outer.insert(@places.2 % (outer.size + 1), (@keys.2.key("body"), :string("x".repeat(150))))
   branch_of(outer, @is_list.1)
@@ -43,10 +43,6 @@ fn fields_of(fields: Fields) -> List<(Text, Value)> {
   fields.map(
     ((size, length, recipe)) => (length.key("k".repeat(size % 6)), recipes.value_of(recipe))
   )
-}
-
-fn branch_of(fields: [(Text, Value)], is_list: Bool) -> Value {
-  if is_list { :list(fields.map(field => field.1)) } else { :record(fields) }
 }
 
 // Returns a pin, and the path that it should lead to.
@@ -71,15 +67,13 @@ fn pin_of(root: Value, choices: Choices) -> (Pin, List<Size>) {
 
 data Pinned { value: Value, pins: List<Pin>, paths: List<List<Size>> }
 
-fn pinned(sample: Sample, wanted: PinRecipes) -> Pinned {
+fn Pinned.new(sample: Sample, wanted: PinRecipes) -> Pinned {
   value = sample.value()
   made = wanted.map(choices => pin_of(value, choices))
   Pinned { value, pins: made.map(both => both.0), paths: made.map(both => both.1) }
 }
 
-fn Pinned.shown_in(self, budget: Size) -> Preview {
-  preview<read Value>(@value, budget, describe, @pins)
-}
+fn Pinned.shown_in(self, budget: Size) -> Preview { previewed(@value, budget, @pins) }
 
 fn budgets(offset: u8) -> List<Int> { List.filled_by(12, i => i * i * 3 + offset % (6 * i + 3)) }
 
@@ -89,7 +83,7 @@ test "with pins, a preview fits, counts what it hides, and reports what its text
   offset: u8,
 ) {
   set_time_limit(120s)
-  case = pinned(sample, wanted)
+  case = Pinned.new(sample, wanted)
   full = reader.in_full(case.value)
   for budget in budgets(offset) + [full.char_count() - 1, full.char_count()] {
     shown = case.shown_in(budget)
@@ -109,7 +103,7 @@ test "with pins, a preview fits, counts what it hides, and reports what its text
 
 test "small pins that fit together are all whole" (sample: Sample, wanted: PinRecipes, offset: u8) {
   set_time_limit(120s)
-  case = pinned(sample, wanted)
+  case = Pinned.new(sample, wanted)
   small = case.paths.map(path => pin_model.whole(case.value, path)).filter(part => part.width < 100)
   least = pin_model.width_with(case.value, small)
   for extra in [0, 1, 2, 3] + budgets(offset) {
@@ -124,7 +118,7 @@ test "small pins that fit together are all whole" (sample: Sample, wanted: PinRe
 
 test "all that a plain model places is shown" (sample: Sample, wanted: PinRecipes, offset: u8) {
   set_time_limit(120s)
-  case = pinned(sample, wanted)
+  case = Pinned.new(sample, wanted)
   for budget in budgets(offset) {
     shown = case.shown_in(budget)
     parts = reader.parts_in(shown.text, case.value)
@@ -153,8 +147,8 @@ test "huge fields are never alone in room that a small sibling could have used" 
   offset: u8,
 ) {
   set_time_limit(120s)
-  var case = pinned(sample, wanted)
-  case.pins = by_position(case.paths.filter(path => pin_model.full_width(case.value, path) >= 100))
+  var case = Pinned.new(sample, wanted)
+  case.pins = pins_at(case.paths.filter(path => pin_model.full_width(case.value, path) >= 100))
   for budget in budgets(offset) {
     parts = reader.parts_in(case.shown_in(budget).text, case.value)
     for path, text in parts {
@@ -177,8 +171,8 @@ test "huge fields are never alone in room that a small sibling could have used" 
 
 test "repeating pins changes no text" (sample: Sample, wanted: PinRecipes, offset: u8) {
   set_time_limit(120s)
-  case = pinned(sample, wanted)
-  twice = Pinned { ..case, pins: case.pins + by_position(case.paths.reversed()) }
+  case = Pinned.new(sample, wanted)
+  twice = Pinned { ..case, pins: case.pins + pins_at(case.paths.reversed()) }
   for budget in budgets(offset) {
     expect twice.shown_in(budget).text == case.shown_in(budget).text
   }
@@ -190,7 +184,7 @@ test "cut pins share the room equally, whatever their keys" (keys: List<u8>, ext
   value = Value.record(fields + [("id", Value.number(7))])
   pins = List.filled_by(sizes.size, index => Pin.filled(1, :position(index)))
   budget = sizes.sum(size => Int(size) + 20) + `{id: 7}`.size + extra % 1000
-  text = preview<read Value>(value, budget, describe, pins).text
+  text = previewed(value, budget, pins).text
   parts = reader.parts_in(text, value)
 
   // What doesn't divide evenly is left to the usual rules.
@@ -203,7 +197,7 @@ test "pins get the same room at a path and in an expansion" (
   wanted: PinRecipes,
   budget: u8,
 ) {
-  case = pinned(sample, wanted)
+  case = Pinned.new(sample, wanted)
   alone = case.shown_in(budget)
   outer = Value.list([:number(0), case.value])
   at_path = try preview_at<read Value>(
@@ -215,18 +209,11 @@ test "pins get the same room at a path and in an expansion" (
   )
   expect at_path.text == alone.text
 
-  extra = Value.atom("extra")
-  (padded, count) = match case.value {
-    :list(items) => (Value.list([extra] + items + [extra]), items.size)
-    :record(fields) => (Value.record([("a", extra)] + fields + [("z", extra)]), fields.size)
-    else => panic("not a list or a record")
-  }
-
+  (wider, omission) = padded(case.value)
   inside = case.paths.filter(path => not path.is_empty())
   shifted = inside.map(path => [Size(path[0] + 1)] + path[1..])
-  omission = Omission { path: [], unit: :items, first: 1, count, marker_start: 0, marker_end: 0 }
-  more = try expand<read Value>(padded, omission, budget, describe, by_position(shifted))
-  plain = preview<read Value>(case.value, budget, describe, by_position(inside))
+  more = try expanded(wider, omission, budget, pins_at(shifted))
+  plain = previewed(case.value, budget, pins_at(inside))
   if budget >= reader.least_width(case.value) { expect more.text == plain.text }
   for at, report in plain.pins {
     expect more.pins[at] == match report {
@@ -236,8 +223,4 @@ test "pins get the same room at a path and in an expansion" (
       :absent => :absent
     }
   }
-}
-
-fn by_position(paths: [List<Size>]) -> List<Pin> {
-  paths.map(path => path.map(index => Step.position(index)))
 }

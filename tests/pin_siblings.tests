@@ -1,13 +1,11 @@
 // Which small siblings go with a huge pin, on generated values. These tests try every choice, and
 // don't share the package's way of finding one.
 
-import previews { Pin, Step, preview }
-import ../src/samples { Value, describe }
-import ./crowding { Field, branch_of }
-import ./expanding { value_at }
-import ./keys { xs }
-import ./pin_model { Placed }
-import ./reader
+import ../src/samples { Value, branch_of, xs }
+import ./calls { pin_at, previewed }
+import ./crowding { Field }
+import ./pin_model
+import ./reader { value_at }
 
 type Few = List<Field> where it.size <= 3
 
@@ -25,8 +23,6 @@ fn value_of(levels: [Level]) -> Value {
 }
 
 fn path_of(levels: [Level]) -> List<Size> { levels.map(level => Size(level.before.size)) }
-
-fn pin_at(path: [Size]) -> Pin { path.map(index => Step.position(index)) }
 
 fn small_children(root: Value, branch: [Size]) -> List<List<Size>> {
   List
@@ -59,7 +55,7 @@ test "a huge pin is shown if any choice of small siblings leaves room for it" (l
   (value, path) = (value_of(levels), path_of(levels))
   least = try sibling_sets(value, path).map(set => least_budget(value, path, set)).min()
   for extra in [0, 1, 2, 3, 5, 8, 13, 21, 34, 55] {
-    expect preview<read Value>(value, least + extra, describe, [pin_at(path)]).pins is [:cut(_)]
+    expect previewed(value, least + extra, [pin_at(path)]).pins is [:cut(_)]
   }
 }
 
@@ -77,7 +73,7 @@ test "so is a later pin on a small sibling, if that one leaves room" (levels: Le
   whole = pin_model.whole(value, sibling)
   keys = List.filled_by(sibling.size, depth => pin_model.short_key(sibling[..depth + 1]))
   for budget in least..pin_model.width_with(value, keys + [whole]) {
-    shown = preview<read Value>(value, budget, describe, [pin_at(path), pin_at(sibling)])
+    shown = previewed(value, budget, [pin_at(path), pin_at(sibling)])
     expect shown.pins is [:cut(_), :cut(_) | :whole(_)]
   }
 }
@@ -93,7 +89,6 @@ test "repeating a pin never changes the text" (sizes: Sizes, choices: [u8; 3]) {
   var pins = choices[..2].map(choice => pin_at([choice % children.size]))
   pins.insert(choices[2] % 3, pin_at([children.size - 1]))
   for budget in 10..80 {
-    expect preview<read Value>(value, budget, describe, pins + pins).text
-      == preview<read Value>(value, budget, describe, pins).text
+    expect previewed(value, budget, pins + pins).text == previewed(value, budget, pins).text
   }
 }

@@ -1,9 +1,9 @@
 // Pins: where they lead, who gets the room, and what's reported of them.
 
-import previews { Omission, Pin, PinReport, Preview, Step, expand, preview, preview_at }
-import ../src/samples { Value, describe, numbers }
-
-fn xs(count: Size) -> Value { :string("x".repeat(count)) }
+import previews { Omission, Pin, PinReport, Preview, Step, preview_at }
+import ../src/samples { Value, describe, numbers, xs }
+import ../src/view
+import ./calls { counted, expanded, items_of, previewed }
 
 fn event() -> Value {
   :record([
@@ -27,12 +27,8 @@ const message: Pin = [:key("error"), :key("message")]
 const stack: Pin = [:key("error"), :key("stack")]
 const body: Pin = [:key("body")]
 
-fn pinned(value: Value, budget: Size, pins: [Pin]) -> Preview {
-  preview<read Value>(value, budget, describe, pins)
-}
-
 // What's reported of one pin, in a budget that shows everything.
-fn found_in(value: Value, pin: Pin) -> PinReport { pinned(value, 100_000, [pin]).pins[0] }
+fn found_in(value: Value, pin: Pin) -> PinReport { previewed(value, 100_000, [pin]).pins[0] }
 fn found_in_event(pin: Pin) -> PinReport { found_in(event(), pin) }
 
 test found_in_event {
@@ -67,28 +63,20 @@ test "pins that lead nowhere change nothing, in any budget" {
   value = event()
   pins: List<Pin> = [[:key("user")], [:position(5)], [:position(-6)], [:key("body"), :position(0)]]
   for budget in List.filled_by(500, i => i) + [1000, 5000, 5400, 5500, 6000] {
-    plain = preview<read Value>(value, budget, describe)
+    plain = previewed(value, budget)
     expect plain.pins.is_empty()
-    expect pinned(value, budget, pins)
+    expect previewed(value, budget, pins)
       == Preview { ..plain, pins: List.filled(4, PinReport.absent) }
   }
 }
 
 test "a part is reported as whole, cut or hidden" {
-  shown = pinned(event(), 18, [[:key("status")], [], body, message])
+  shown = previewed(event(), 18, [[:key("status")], [], body, message])
   expect shown.text == `{…4…, status: 402}`
   expect shown.pins == [:whole([4]), :cut([]), :hidden([2]), :hidden([3, 1])]
-  expect pinned(event(), each(0, 3), [[], id]).pins == [:hidden([]), :hidden([1])]
-  expect pinned(numbers(9), 5, [[], [:position(0)]]).pins == [:cut([]), :hidden([0])]
-  expect pinned(:atom("1234567890"), 7, [[]]).pins == [:cut([])]
-}
-
-fn items_of(path: List<Size>, first: Size, count: Size) -> Omission {
-  Omission { path, unit: :items, first, count, marker_start: 0, marker_end: 0 }
-}
-
-fn expanded(value: Value, omission: Omission, budget: Size, pins: [Pin]) -> Preview? {
-  expand<read Value>(value, omission, budget, describe, pins)
+  expect previewed(event(), each(0, 3), [[], id]).pins == [:hidden([]), :hidden([1])]
+  expect previewed(numbers(9), 5, [[], [:position(0)]]).pins == [:cut([]), :hidden([0])]
+  expect previewed(:atom("1234567890"), 7, [[]]).pins == [:cut([])]
 }
 
 test "at a path, a pin starts from the root, and counts if it leads there or further in" {
@@ -126,9 +114,9 @@ const error_field = `error: {…1…, message: "card declined: insufficient fund
 test "two small pins are whole as soon as they fit, and in every larger budget" {
   set_time_limit(120s)
   value = event()
-  expect pinned(value, 132, [id, message]).text == "\{…1…, {id_field}, …1…, {error_field}, …1…}"
+  expect previewed(value, 132, [id, message]).text == "\{…1…, {id_field}, …1…, {error_field}, …1…}"
   for budget in List.filled_by(500, i => 132 + i) + [1000, 5000, 5400, 5500, 6000] {
-    shown = pinned(value, budget, [id, message])
+    shown = previewed(value, budget, [id, message])
     expect shown.pins == [:whole([1]), :whole([3, 1])]
     expect shown.text.contains(id_field)
       and shown.text.contains(`message: "card declined: insufficient funds"`)
@@ -136,26 +124,22 @@ test "two small pins are whole as soon as they fit, and in every larger budget" 
 }
 
 test "the first pin gets the room, and one that doesn't fit doesn't stop the next" {
-  first = pinned(event(), 75, [message, id])
+  first = previewed(event(), 75, [message, id])
   expect first.text == "\{…3…, {error_field}, …1…}" and first.pins == [:whole([3, 1]), :hidden([1])]
 
-  second = pinned(event(), 62, [message, id])
+  second = previewed(event(), 62, [message, id])
   expect second.text == "\{…1…, {id_field}, …3…}" and second.pins == [:hidden([3, 1]), :whole([1])]
 
-  swapped = pinned(event(), 75, [id, message])
+  swapped = previewed(event(), 75, [id, message])
   expect swapped.text == "\{…1…, {id_field}, …2…, status: 402}"
   expect swapped.pins == [:whole([1]), :hidden([3, 1])]
 }
 
 // Previews the numbers from 0 to 999,999,999, and counts the calls of `describe`.
 fn billion_with(pins: [Pin], budget: Size) -> (Preview, Int) {
-  var calls = 0
-  shown = preview(-1, budget, (take number, view) => {
-    calls += 1
+  counted(-1, budget, (take number, view) => {
     if number < 0 { view.list(1_000_000_000, index => index) } else { view.atom("{number}") }
   }, pins)
-
-  (shown, calls)
 }
 
 test "a pin far into an enormous list costs no more than one near its start" {
@@ -177,7 +161,7 @@ test "a pin gets room in an expansion, and at a path" {
 
 test "a position reaches a field that a key can't" {
   wide = Value.record(List.filled_by(2000, i => ("k{i}", Value.number(i))))
-  shown = pinned(wide, 45, [[:key("k999")], [:key("k1000")], [:position(1500)]])
+  shown = previewed(wide, 45, [[:key("k999")], [:key("k1000")], [:position(1500)]])
   expect shown.text == `{…999…, k999: 999, …500…, k1500: 1500, …499…}`
   expect shown.pins == [:whole([999]), :absent, :whole([1500])]
 }
@@ -187,19 +171,19 @@ fn between_huge(inner: Value) -> Value { :record([("a", xs(200)), ("at", inner),
 test "what two pins share is paid for once" {
   value = between_huge(:record([("x", :number(10)), ("y", :number(20))]))
   y: Pin = [:key("at"), :key("y")]
-  shown = pinned(value, 30, [y, [:key("at")], y])
+  shown = previewed(value, 30, [y, [:key("at")], y])
   expect shown.text == `{…1…, at: {x: 10, y: 20}, …1…}`
   expect shown.pins == [:whole([1, 1]), :whole([1]), :whole([1, 1])]
 }
 
 test "a value that fits is printed in full, though its pin wouldn't fit between markers" {
-  shown = pinned(numbers(3), 9, [[:position(1)]])
+  shown = previewed(numbers(3), 9, [[:position(1)]])
   expect shown.text == "[1, 2, 3]" and shown.pins == [:whole([1])]
 }
 
 test "pins that fit together are whole, though none would fit alone" {
   value = Value.record([("id", :number(7)), ("pair", numbers(2)), ("z", xs(200))])
-  shown = pinned(value, 24, [[:key("pair"), :position(0)], [:key("pair"), :position(1)]])
+  shown = previewed(value, 24, [[:key("pair"), :position(0)], [:key("pair"), :position(1)]])
   expect shown.text == `{…1…, pair: [1, 2], …1…}`
 }
 
@@ -207,26 +191,26 @@ test "the room that's left goes to a list's ends before a short item" {
   var lines = List.filled_by(100, i => Value.string("{i.zero_pad(3)} waiting for the nightly job"))
   lines[3] = :string("retrying")
   lines[50] = :number(7)
-  expect pinned(:list(lines), 51, [[:position(50)]]).text
+  expect previewed(:list(lines), 51, [[:position(50)]]).text
     == `["000 "…23…" job", …49…, 7, …48…, "099 "…23…" job"]`
-  expect pinned(:list(lines), 50, [[:position(50)]]).text
+  expect previewed(:list(lines), 50, [[:position(50)]]).text
     == `["000 "…23…" job", …2…, "retrying", …46…, 7, …49…]`
 
   lines[5] = :number(1)
-  expect pinned(:list(lines), 59, [[:position(50)]]).text
+  expect previewed(:list(lines), 59, [[:position(50)]]).text
     == `["000 "…23…" job", …4…, 1, …44…, 7, …48…, "099 "…23…" job"]`
 }
 
 test "a small pin that doesn't fit whole is cut" {
-  shown = pinned(event(), 131, [id, message])
+  shown = previewed(event(), 131, [id, message])
   cut = `error: {…1…, message: "card declined:"…6…"ficient funds", …1…}`
   expect shown.text == "\{…1…, {id_field}, …1…, {cut}, …1…}"
   expect shown.pins == [:whole([1]), :cut([3, 1])]
 }
 
 test "a pin is placed in just the room that its shortest form needs" {
-  expect pinned(event(), 40, [id]).text == `{…1…, request_id: "7f3c"…28…"4e11", …3…}`
-  expect pinned(event(), 39, [id]).text == preview<read Value>(event(), 39, describe).text
+  expect previewed(event(), 40, [id]).text == `{…1…, request_id: "7f3c"…28…"4e11", …3…}`
+  expect previewed(event(), 39, [id]).text == previewed(event(), 39).text
 }
 
 fn three_long(b: Size) -> Value {
@@ -240,7 +224,8 @@ fn cut_xs(kept: Size) -> Text {
 test "what one cut pin doesn't need goes to the others, and a repeated pin has one share" {
   a: Pin = [:key("a")]
   text = "\{a: {cut_xs(100)}, b: \"{"x".repeat(120)}\", c: {cut_xs(100)}, id: 7}"
-  shown = pinned(three_long(120), text.char_count(), [[:key("id")], a, [:key("b")], [:key("c")], a])
+  shown =
+    previewed(three_long(120), text.char_count(), [[:key("id")], a, [:key("b")], [:key("c")], a])
   expect shown.text == text
   expect shown.pins == [:whole([3]), :cut([0]), :whole([1]), :cut([2]), :cut([0])]
 }
@@ -255,52 +240,52 @@ test "a pin inside another leaves the others what the two don't need" {
 
   text = "\{b: {cut_xs(60)}, a: [\"{"x".repeat(150)}\", 1], id: 7, …1…}"
   pins: List<Pin> = [[:key("id")], [:key("a")], [:key("a"), :position(0)], [:key("b")]]
-  expect pinned(value, text.char_count(), pins).text == text
+  expect previewed(value, text.char_count(), pins).text == text
 }
 
 test "pinning just the root changes nothing" (budget: u8) {
-  plain = preview<read Value>(event(), budget, describe)
-  expect pinned(event(), budget, [[]]).text == plain.text
+  plain = previewed(event(), budget)
+  expect previewed(event(), budget, [[]]).text == plain.text
 }
 
 test "a huge pin leaves room for a small sibling, which comes first" {
-  cut = pinned(event(), 60, [body])
+  cut = previewed(event(), 60, [body])
   expect cut.text == `{…2…, body: "xxxxxxxxxx"…4981…"xxxxxxxxx", …1…, status: 402}`
   expect cut.pins == [:cut([2])]
 
-  hidden = pinned(event(), 18, [body])
+  hidden = previewed(event(), 18, [body])
   expect hidden.text == `{…4…, status: 402}` and hidden.pins == [:hidden([2])]
 }
 
 test "each branch on the way to a huge pin gets a small child" {
-  shown = pinned(event(), 65, [stack])
+  shown = previewed(event(), 65, [stack])
   expect shown.text == `{…3…, error: {type: "Declined", …1…, stack: […30…]}, status: 402}`
   expect shown.pins == [:cut([3, 2])]
 }
 
 test "two huge pins share the room equally, beside one small child" {
-  shown = pinned(three_long(5000), 82, [[:key("a")], [:key("c")]])
+  shown = previewed(three_long(5000), 82, [[:key("a")], [:key("c")]])
   expect shown.text == "\{a: {cut_xs(10)}, …1…, c: {cut_xs(10)}, id: 7}"
   expect shown.pins == [:cut([0]), :cut([2])]
 }
 
 test "a small pin counts as the small child" {
-  expect pinned(event(), 100, [body, id]).text == "\{…1…, {id_field}, body: {cut_xs(10)}, …2…}"
+  expect previewed(event(), 100, [body, id]).text == "\{…1…, {id_field}, body: {cut_xs(10)}, …2…}"
 }
 
 test "a sibling that's too wide to be small is cut, and not crowded out" {
   value =
     Value.record([("id", :string("123e4567-e89b-12d3-a456-426614174000")), ("body", xs(5000))])
-  expect pinned(value, 60, [body]).text == "\{id: \"123e\"…28…\"4000\", body: {cut_xs(10)}}"
+  expect previewed(value, 60, [body]).text == "\{id: \"123e\"…28…\"4000\", body: {cut_xs(10)}}"
 }
 
 test "a sibling of 100 characters isn't the small child, even in a large budget" {
   value = Value.record([("a", xs(95)), ("id", :number(7)), ("body", xs(5000))])
-  expect pinned(value, 600, [body]).text.starts_with(`{…1…, id: 7, body: "xxx`)
+  expect previewed(value, 600, [body]).text.starts_with(`{…1…, id: 7, body: "xxx`)
 }
 
 test "a huge pin that doesn't fit takes no room from the next one" {
-  shown = pinned(event(), 50, [stack, id])
+  shown = previewed(event(), 50, [stack, id])
   expect shown.pins == [:hidden([3, 2]), :cut([1])]
 }
 
@@ -315,20 +300,21 @@ test "a pin inside a part that's whole costs nothing" {
   ])
   list: Pin = [:key("at")]
   pins: List<Pin> = [list + [Step.position(1)], list, list + [Step.position(0)], [:key("id")]]
-  expect pinned(value, 41, pins).text == `{…2…, at: [1000, 2000, 3000], id: 7, …1…}`
+  expect previewed(value, 41, pins).text == `{…2…, at: [1000, 2000, 3000], id: 7, …1…}`
 }
 
 test "a pin is only placed whole ahead of later ones if it's under 100 characters with its key" {
   pins: List<Pin> = [[:key("a")], [:key("b")]]
-  expect pinned(:record([("a", xs(94)), ("b", xs(50))]), 110, pins).pins
+  expect previewed(:record([("a", xs(94)), ("b", xs(50))]), 110, pins).pins
     == [:whole([0]), :hidden([1])]
-  expect pinned(:record([("a", xs(95)), ("b", xs(50))]), 110, pins).pins == [:cut([0]), :whole([1])]
+  expect previewed(:record([("a", xs(95)), ("b", xs(50))]), 110, pins).pins
+    == [:cut([0]), :whole([1])]
 }
 
 test "the room that a small pin leaves goes to a small sibling before a huge one" {
   holder = Value.list([:number(7), xs(200)])
   value = Value.list([holder, :string("123e4567-e89b-12d3-a456-426614174000"), xs(5000)])
-  expect pinned(value, 33, [[:position(0), :position(0)]]).text
+  expect previewed(value, 33, [[:position(0), :position(0)]]).text
     == `[[7, …1…], "123e"…28…"4000", …1…]`
 }
 
@@ -344,11 +330,13 @@ fn four_strings() -> Value {
 test "a huge pin gets the small sibling that leaves room for it" {
   (c, d): (Pin, Pin) = ([:key("c")], [:key("d")])
   pins: List<Pin> = each([d, c], [d, c, d], [d], [c, d])
-  expect pinned(four_strings(), 47, pins).text == `{…2…, c: "zzzz"…42…"zzzz", d: "xxx"…4994…"xxx"}`
+  expect previewed(four_strings(), 47, pins).text
+    == `{…2…, c: "zzzz"…42…"zzzz", d: "xxx"…4994…"xxx"}`
 }
 
 test "of the small siblings that leave room for a huge pin, a pinned one comes first" {
   for budget in 47..=66 {
-    expect pinned(four_strings(), budget, [[:key("d")], [:key("c")]]).pins == [:cut([3]), :cut([2])]
+    expect previewed(four_strings(), budget, [[:key("d")], [:key("c")]]).pins
+      == [:cut([3]), :cut([2])]
   }
 }

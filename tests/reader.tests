@@ -1,7 +1,7 @@
 // A plain printer and a plain reader of previews, for the tests to judge the package by. They're
 // written from the README's format, and call none of the package's code.
 
-import previews { Omission, Preview, Unit }
+import previews { Omission, Unit }
 import ../src/samples { Value }
 
 pub fn in_full(value: Value) -> Text {
@@ -30,6 +30,43 @@ pub fn least_width(value: Value) -> Int {
 
   (opening, closing) = brackets_of(value)
   min(full.char_count(), "{opening}…{children_of(value).size}…{closing}".char_count())
+}
+
+// What's printed if every item but one is hidden.
+pub fn alone(item: Str, index: Int, count: Int) -> Text {
+  before = if index > 0 { "…{index}…, " } else { "" }
+  after = if index < count - 1 { ", …{count - 1 - index}…" } else { "" }
+  before + item + after
+}
+
+// What an omission hides, printed in full.
+pub fn hidden_by(root: Value, omission: Omission) -> Text {
+  value = value_at(root, omission.path)
+  match omission.unit {
+    :items => in_full(only_items(value, omission.first, omission.count))
+    :characters => only_characters(value, omission.first, omission.first + omission.count)
+    :value => in_full(value)
+    :key => only_of_key(root, omission.path, omission.first, omission.first + omission.count)
+  }
+}
+
+pub fn only_items(value: Value, first: Size, count: Size) -> Value {
+  match value {
+    :list(items) => :list(items[first..first + count])
+    :tuple(name, items) => :tuple(name, items[first..first + count])
+    :record(fields) => :record(fields[first..first + count])
+    else => panic("not a branch")
+  }
+}
+
+pub fn only_characters(value: Value, first: Size, end: Size) -> Text {
+  (text, is_quoted) = leaf_of(value) else panic("not a leaf")
+  written(text.char_list()[first..end], is_quoted)
+}
+
+fn only_of_key(root: Value, path: [Size], first: Size, end: Size) -> Text {
+  key = key_of(value_at(root, path[..path.size - 1]), path[path.size - 1])
+  written(key[first..end], is_quoted: true)
 }
 
 // Looks only at the text, and skips what's in quotes.
@@ -63,6 +100,15 @@ pub fn omissions_in(text: Str, value: Value) -> List<Omission> { read_all(text, 
 
 // How each part that's shown is printed, without its key, by its path.
 pub fn parts_in(text: Str, value: Value) -> Map<List<Size>, Text> { read_all(text, value).parts }
+
+// The positions of the children that a branch's text shows any part of.
+pub fn shown_children(text: Str, branch: Value) -> List<Int> {
+  if not text.starts_with("[") and not text.starts_with("\{") { return [] }
+  gaps = omissions_in(text, branch).filter(omission => omission.path.is_empty())
+  List
+    .filled_by(children_of(branch).size, index => index)
+    .filter(index => not gaps.any(gap => gap.first <= index < gap.first + gap.count))
+}
 
 fn read_all(text: Str, value: Value) -> Reader {
   var reader = Reader { text }
@@ -178,6 +224,11 @@ pub fn children_of(value: Value) -> List<(Text, Value)> {
     :record(fields) => fields.map(((key, field)) => ("{written_name(key)}: ", field))
     else => []
   }
+}
+
+pub fn value_at(root: Value, path: [Size]) -> Value {
+  [index, ..] = path else return root
+  value_at(children_of(root)[index].1, path[1..])
 }
 
 // It's empty for a child that has no key.

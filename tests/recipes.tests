@@ -1,6 +1,6 @@
 // Generated values are small. A recipe is small too, but can stand for a long or awkward value.
 
-import ../src/samples { Value }
+import ../src/samples { Value, numbers }
 
 pub type Word = plain | empty | long | bracket | quote | marker | accented | control | other(Text)
 

@@ -1,13 +1,8 @@
 // Rules 1 to 4 in NOTES.md, on generated values.
 
-import previews { Preview, preview }
-import ../src/samples { Value, describe }
+import ./calls { previewed }
 import ./reader
 import ./recipes { Recipe }
-
-fn preview_of(value: Value, budget: Size) -> Preview {
-  preview<read Value>(value, budget, describe)
-}
 
 test "a preview fits, is balanced, and counts what it hides" (recipe: Recipe, extra_budget: u16) {
   set_time_limit(120s)
@@ -16,7 +11,7 @@ test "a preview fits, is balanced, and counts what it hides" (recipe: Recipe, ex
   width = full.char_count()
   least_width = reader.least_width(value)
   for budget in List.filled_by(40, i => i) + [60, 80, 120, width - 1, width, extra_budget % width] {
-    shown = preview_of(value, budget)
+    shown = previewed(value, budget)
     expect shown.text.char_count() <= budget
     expect reader.is_balanced(shown.text)
     expect shown.omissions == reader.omissions_in(shown.text, value)

@@ -1,50 +1,13 @@
 // Rules 5 and 6 in NOTES.md: small siblings and both ends are shown, wherever the branch is.
 
-import previews { Omission, expand, preview, preview_at }
-import ../src/samples { Value, describe }
-import ./reader
+import ../src/samples { Value, branch_of, numbers }
+import ./calls { Setting, text_in }
+import ./reader { alone, shown_children }
 import ./recipes { Recipe }
-
-pub type Setting = alone | nested | at_path | expanded
-
-// Previews a list or a record in a setting that leaves it exactly `room`, and returns its own text.
-pub fn text_in(setting: Setting, branch: Value, room: Size) -> Text {
-  match setting {
-    :alone => preview<read Value>(branch, room, describe).text
-    :nested => {
-      outer = Value.record([("in", :tuple("", [branch]))])
-      text = preview<read Value>(outer, room + `{in: ()}`.size, describe).text
-      text.trim_prefix(`{in: (`).trim_suffix(`)}`)
-    }
-    :at_path => {
-      outer = Value.list([:number(0), branch])
-      preview_at<read Value>(outer, [1], room, describe)?.text else panic("no such path")
-    }
-    :expanded => {
-      extra = Value.atom("extra")
-      (padded, count) = match branch {
-        :list(items) => (Value.list([extra] + items + [extra]), items.size)
-        :record(fields) => (Value.record([("a", extra)] + fields + [("z", extra)]), fields.size)
-        else => panic("not a list or a record")
-      }
-
-      omission = Omission {
-        path: [],
-        unit: :items,
-        first: 1,
-        count,
-        marker_start: 0,
-        marker_end: 0,
-      }
-
-      expand<read Value>(padded, omission, room, describe)?.text else panic("no such items")
-    }
-  }
-}
 
 test "a list shows both of its ends if they fit" (count: u8, budget: u8) {
   last = Int(count) + 4
-  text = text_in(each(Setting.all), samples.numbers(last), budget)
+  text = text_in(each(Setting.all), numbers(last), budget)
   if "[1, …{last - 2}…, {last}]".char_count() <= budget {
     expect text.starts_with("[1, ") and text.ends_with(", {last}]")
   }
@@ -53,7 +16,7 @@ test "a list shows both of its ends if they fit" (count: u8, budget: u8) {
 test "a list shows both of its ends in just the room that they need" {
   last = each(4, 11, 12, 101, 102, 1000)
   ends = "[1, …{last - 2}…, {last}]"
-  expect text_in(each(Setting.all), samples.numbers(last), ends.char_count()) == ends
+  expect text_in(each(Setting.all), numbers(last), ends.char_count()) == ends
 }
 
 test "a list of long strings shows both ends of its first and last" (count: u8, extra_budget: u8) {
@@ -70,22 +33,11 @@ fn huge_field(huge: Huge) -> (Text, Value) {
   long = "x".repeat(150)
   match huge {
     :string => ("body", :string(long))
-    :list => ("body", samples.numbers(150))
+    :list => ("body", numbers(150))
     :key => (long, :number(0))
     :name => ("body", :tuple(long, [:number(0)]))
     :atom => ("body", :atom(long))
   }
-}
-
-fn branch_of(fields: [(Text, Value)], is_record: Bool) -> Value {
-  if is_record { :record(fields) } else { :list(fields.map(field => field.1)) }
-}
-
-// What's printed if every item but one is hidden.
-pub fn alone(item: Str, index: Int, count: Int) -> Text {
-  before = if index > 0 { "…{index}…, " } else { "" }
-  after = if index < count - 1 { ", …{count - 1 - index}…" } else { "" }
-  before + item + after
 }
 
 // Returns a field that's padded to `width`, and how it's printed in full.
@@ -105,7 +57,7 @@ fn expect_small_sibling(setting: Setting, count: Size, width: Size, most: Size) 
   siblings = List.filled_by(count, index => sibling(index, width, is_record))
   var fields = siblings.map(((field, _)) => field)
   fields[huge_at] = huge_field(huge)
-  value = branch_of(fields, is_record)
+  value = branch_of(fields, is_list: not is_record)
   small = List.filled_by(count, index => index).filter(index => index != huge_at)
   rooms = small.map(index => alone(siblings[index].1, index, count).char_count() + 2)
   for budget in 0..most {
@@ -122,15 +74,6 @@ test "if there's room for any small sibling of a huge field, one is shown whole"
 test "that holds in any setting, for the widest small siblings, and for more than are searched" {
   set_time_limit(120s)
   expect_small_sibling(each(Setting.all), count: each(2, 17, 40), width: each(0, 24), most: 64)
-}
-
-// The positions of the children that a branch's text shows any part of.
-pub fn shown_children(text: Str, branch: Value) -> List<Int> {
-  if not text.starts_with("[") and not text.starts_with("\{") { return [] }
-  gaps = reader.omissions_in(text, branch).filter(omission => omission.path.is_empty())
-  List
-    .filled_by(reader.children_of(branch).size, index => index)
-    .filter(index => not gaps.any(gap => gap.first <= index < gap.first + gap.count))
 }
 
 // The least budget that can show any of a branch's first 8 or last 8 children, apart from one.
@@ -161,7 +104,7 @@ test "if there's room for any part of a child that isn't huge, one is shown" (
     huge_at = at
   }
 
-  branch = branch_of(fields, is_record)
+  branch = branch_of(fields, is_list: not is_record)
   least = least_budget(branch, huge_at) else return
   for budget in least..least + 50 {
     expect shown_children(text_in(setting, branch, budget), branch).any(index => index != huge_at)
@@ -170,7 +113,7 @@ test "if there's room for any part of a child that isn't huge, one is shown" (
 
 test "a small end that has to be cut still comes before a huge one" {
   setting = each(Setting.all)
-  (huge, small) = (samples.numbers(150), samples.numbers(7))
+  (huge, small) = (numbers(150), numbers(7))
   expect text_in(setting, :list([small, huge]), 14) == "[[…7…], …1…]"
   expect text_in(setting, :list([huge, small]), 14) == "[…1…, […7…]]"
 }
@@ -181,7 +124,7 @@ test "a small string that has to be cut still comes before a huge one" {
 }
 
 test "a huge field doesn't take the room that a small sibling could be cut to fit" {
-  value = Value.record([("rows", samples.numbers(5000)), ("user", :string("ann@example.com"))])
+  value = Value.record([("rows", numbers(5000)), ("user", :string("ann@example.com"))])
   expect text_in(each(Setting.all), value, 27) == `{…1…, user: "ann@"…8…"com"}`
 }
 
@@ -205,7 +148,7 @@ test "a lone small child is found among the first 8 and the last 8" {
   var fields = List.filled(40, huge_field(:string))
   fields[index] = field
   row = alone(item, index, 40)
-  expect text_in(each(Setting.all), branch_of(fields, is_record), row.char_count() + 2)
+  expect text_in(each(Setting.all), branch_of(fields, is_list: not is_record), row.char_count() + 2)
     .contains(row)
 }
 
@@ -214,7 +157,8 @@ test "a child of a third of the room is small too" {
   (field, item) = sibling(7, width: 40, is_record)
   var fields = List.filled(40, huge_field(:string))
   fields[7] = field
-  expect text_in(each(Setting.all), branch_of(fields, is_record), 3 * 40 + 2).contains(item)
+  expect text_in(each(Setting.all), branch_of(fields, is_list: not is_record), 3 * 40 + 2)
+    .contains(item)
 }
 
 test "a huge field gives way to a small one between two that aren't" {
