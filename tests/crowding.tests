@@ -1,10 +1,11 @@
 // Rule 5 in NOTES.md: huge fields are never all that's shown, if a small sibling would fit.
 
 import previews { Pin }
-import ../src/samples { Value, branch_of, numbers, url, xs }
+import ../src/samples { Value, branch_of, url, xs }
 import ./calls { Setting, previewed, text_in }
 import ./pin_model
 import ./reader { shown_children }
+import ./recipes { Field, Fields, fields_of }
 
 fn body() -> Value { xs(5000) }
 fn id() -> Value { :string("7f3c9a2e-51d4-4b7a-9c1e-0d2f6b8a4e11") }
@@ -47,43 +48,6 @@ test "a small field is shown where a huge pin doesn't fit beside it" {
   expect previewed(value, 54, pins).text == `{a: "xxx"…4994…"xxx", trace_id: "7f3c"…28…"4e11", …1…}`
 }
 
-// The widths that the rules tell apart. A child is about this wide, plus up to `spread`.
-table Band | least: Size | spread: Size {
-  tiny     | 0           | 3
-  small    | 3           | 22
-  middling | 25          | 60
-  border   | 88          | 14
-  huge     | 100         | 100
-  enormous | 600         | 1
-}
-
-type Form = string | escapes | atom | list | named
-type Key = short | forty | long | huge
-pub type Field { band: Band, extra: u8, form: Form, key: Key }
-type Fields = List<Field> where it.size <= 6
-
-fn Field.value(self) -> Value {
-  size = @band.least + @extra % @band.spread
-  match @form {
-    :string => xs(size)
-    :escapes => :string("\u{2028}".repeat(size / 8))
-    :atom => :atom("x".repeat(size + 1))
-    :list => numbers(size / 4)
-    :named => :tuple("n".repeat(size % 70), [xs(size)])
-  }
-}
-
-pub fn Field.keyed(self) -> (Text, Value) {
-  size = match @key {
-    :short => 1 + @extra % 5
-    :forty => 40
-    :long => 41 + @extra % 40
-    :huge => 120
-  }
-
-  ("k".repeat(size), @value())
-}
-
 fn is_small(branch: Value, index: Size) -> Bool { pin_model.full_width(branch, [index]) < 100 }
 
 // The least room in which one of a branch's first 8 or last 8 children is small, and fits.
@@ -109,9 +73,7 @@ test "huge children are never all that's shown, if a small one fits with its sib
 ) {
   set_time_limit(120s)
   huge: (Text, Value) = ("body", xs(100 + Int(offset)))
-  fields = before.map(field => field.keyed())
-    + List.filled(huge_count % 9, huge)
-    + after.map(field => field.keyed())
+  fields = fields_of(before) + List.filled(huge_count % 9, huge) + fields_of(after)
   branch = branch_of(if huge_count < 128 { [huge] + fields + [huge] } else { fields }, is_list)
   least = room_for_small(branch) else return
   for step in 0..30 {
@@ -152,9 +114,9 @@ test "that holds of each branch on the way to a huge pin" (
   is_last_pinned: Bool,
 ) {
   set_time_limit(120s)
-  fields = before.first_items(3).map(field => field.keyed())
+  fields = fields_of(before.first_items(3))
     + [("body", xs(200))]
-    + after.first_items(3).map(field => field.keyed())
+    + fields_of(after.first_items(3))
     + [("z", xs(200))]
   inner = branch_of(fields, is_list)
   least = room_for_small(inner) else return

@@ -1,8 +1,9 @@
 // Rule 6 in NOTES.md: nothing between a list's ends can push one of them out.
 
-import ../src/samples { Value, numbers }
+import ../src/samples { Value }
 import ./calls { Setting, expanded, padded, previewed, text_in }
 import ./reader { alone, shown_children }
+import ./recipes { Form, item_of }
 
 // 100 lines of a log, of which only the fourth is short.
 fn log_lines() -> List<Value> {
@@ -85,20 +86,6 @@ test "an end of a third of the room is cut to fit the other end" {
   list = Value.list([log_lines()[0], item_of(:string, 40), :tuple(name, [:number(100_000)])])
   expect text_in(each(Setting.all), list, 101)
     == `["000 waitin"…12…"ghtly job", …1…, ` + name + "(…1…)]"
-}
-
-type Form = string | escapes | atom | list | record | named
-
-// An item is given by its form and its size, which is roughly its width.
-fn item_of(form: Form, size: Size) -> Value {
-  match form {
-    :string => :string("é".repeat(size))
-    :escapes => :string("\u{2028}".repeat(size / 8))
-    :atom => :atom("x".repeat(size + 1))
-    :list => numbers(size / 4)
-    :record => :record([("k", :string("x".repeat(size)))])
-    :named => :tuple("n".repeat(size), [:number(1000)])
-  }
 }
 
 fn width_of(item: Value) -> Int { reader.in_full(item).char_count() }

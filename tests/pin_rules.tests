@@ -1,91 +1,21 @@
 // Rules 1 to 5 and 8 to 10 in NOTES.md, on generated values with generated pins.
 
-import previews { Pin, PinReport, Preview, Step, preview_at }
-import ../src/samples { Value, branch_of, describe, numbers }
+import previews { Pin, PinReport, Step, preview_at }
+import ../src/samples { Value, describe }
 import ./calls { expanded, padded, pins_at, previewed }
 import ./pin_model
 import ./reader { value_at }
-import ./recipes { Recipe }
-
-type Form = from_start | from_end | by_key
-
-// Each choice picks one of a branch's children, so that every pin leads somewhere.
-type Choices = List<(u8, Form)> where it.size <= 3
-type PinRecipes = List<Choices> where it.size <= 4
-type Fields = List<(u8, Length, Recipe)> where it.size <= 6
-
-// A generated value is seldom large, so these have a huge field at each of two levels.
-data Sample {
-  outer: Fields,
-  inner: Fields,
-  places: (u8, u8, u8),
-  is_list: (Bool, Bool),
-  keys: (Length, Length, Length),
-}
-
-table Length | padding: Size {
-  short      | 0
-  long       | 45
-  huge       | 120
-}
-
-fn Length.key(self, start: Str) -> Text { start + "_".repeat(@padding) }
-
-fn Sample.value(self) -> Value {
-  var inner = fields_of(@inner), outer = fields_of(@outer)
-  inner.insert(@places.0 % (inner.size + 1), (@keys.0.key("rows"), numbers(40)))
-  outer.insert(@places.1 % (outer.size + 1), (@keys.1.key("in"), branch_of(inner, @is_list.0)))
-  outer.insert(@places.2 % (outer.size + 1), (@keys.2.key("body"), :string("x".repeat(150))))
-  branch_of(outer, @is_list.1)
-}
-
-fn fields_of(fields: Fields) -> List<(Text, Value)> {
-  fields.map(
-    ((size, length, recipe)) => (length.key("k".repeat(size % 6)), recipes.value_of(recipe))
-  )
-}
-
-// Returns a pin, and the path that it should lead to.
-fn pin_of(root: Value, choices: Choices) -> (Pin, List<Size>) {
-  var pin = Pin(), path = List<Size>()
-  for (choice, form) in choices {
-    value = value_at(root, path)
-    count = reader.children_of(value).size
-    if count == 0 { break }
-    index = choice % count
-    if form is :by_key and value is :record(fields) {
-      pin.push(:key(fields[index].0))
-      path.push(fields.find_where(field => field.0 == fields[index].0) else panic("no such key"))
-    } else {
-      pin.push(:position(if form is :from_end { index - count } else { index }))
-      path.push(index)
-    }
-  }
-
-  (pin, path)
-}
-
-data Pinned { value: Value, pins: List<Pin>, paths: List<List<Size>> }
-
-fn Pinned.new(sample: Sample, wanted: PinRecipes) -> Pinned {
-  value = sample.value()
-  made = wanted.map(choices => pin_of(value, choices))
-  Pinned { value, pins: made.map(both => both.0), paths: made.map(both => both.1) }
-}
-
-fn Pinned.shown_in(self, budget: Size) -> Preview { previewed(@value, budget, @pins) }
-
-fn budgets(offset: u8) -> List<Int> { List.filled_by(12, i => i * i * 3 + offset % (6 * i + 3)) }
+import ./recipes { Nested, PinRecipes, Pinned }
 
 test "with pins, a preview fits, counts what it hides, and reports what its text shows" (
-  sample: Sample,
+  nested: Nested,
   wanted: PinRecipes,
   offset: u8,
 ) {
   set_time_limit(120s)
-  case = Pinned.new(sample, wanted)
+  case = Pinned.new(nested, wanted)
   full = reader.in_full(case.value)
-  for budget in budgets(offset) + [full.char_count() - 1, full.char_count()] {
+  for budget in recipes.budgets(offset) + [full.char_count() - 1, full.char_count()] {
     shown = case.shown_in(budget)
     expect shown.text.char_count() <= budget and reader.is_balanced(shown.text)
     expect shown.omissions == reader.omissions_in(shown.text, case.value)
@@ -101,12 +31,12 @@ test "with pins, a preview fits, counts what it hides, and reports what its text
   }
 }
 
-test "small pins that fit together are all whole" (sample: Sample, wanted: PinRecipes, offset: u8) {
+test "small pins that fit together are all whole" (nested: Nested, wanted: PinRecipes, offset: u8) {
   set_time_limit(120s)
-  case = Pinned.new(sample, wanted)
+  case = Pinned.new(nested, wanted)
   small = case.paths.map(path => pin_model.whole(case.value, path)).filter(part => part.width < 100)
   least = pin_model.width_with(case.value, small)
-  for extra in [0, 1, 2, 3] + budgets(offset) {
+  for extra in [0, 1, 2, 3] + recipes.budgets(offset) {
     shown = case.shown_in(least + extra)
     parts = reader.parts_in(shown.text, case.value)
     for part in small {
@@ -116,10 +46,10 @@ test "small pins that fit together are all whole" (sample: Sample, wanted: PinRe
   }
 }
 
-test "all that a plain model places is shown" (sample: Sample, wanted: PinRecipes, offset: u8) {
+test "all that a plain model places is shown" (nested: Nested, wanted: PinRecipes, offset: u8) {
   set_time_limit(120s)
-  case = Pinned.new(sample, wanted)
-  for budget in budgets(offset) {
+  case = Pinned.new(nested, wanted)
+  for budget in recipes.budgets(offset) {
     shown = case.shown_in(budget)
     parts = reader.parts_in(shown.text, case.value)
     placed = pin_model.placed_by_pins(case.value, case.paths, budget)
@@ -142,14 +72,14 @@ test "all that a plain model places is shown" (sample: Sample, wanted: PinRecipe
 
 // A small pin may push out the small child, so here only huge parts are pinned.
 test "huge fields are never alone in room that a small sibling could have used" (
-  sample: Sample,
+  nested: Nested,
   wanted: PinRecipes,
   offset: u8,
 ) {
   set_time_limit(120s)
-  var case = Pinned.new(sample, wanted)
+  var case = Pinned.new(nested, wanted)
   case.pins = pins_at(case.paths.filter(path => pin_model.full_width(case.value, path) >= 100))
-  for budget in budgets(offset) {
+  for budget in recipes.budgets(offset) {
     parts = reader.parts_in(case.shown_in(budget).text, case.value)
     for path, text in parts {
       branch = value_at(case.value, path)
@@ -169,11 +99,11 @@ test "huge fields are never alone in room that a small sibling could have used" 
   }
 }
 
-test "repeating pins changes no text" (sample: Sample, wanted: PinRecipes, offset: u8) {
+test "repeating pins changes no text" (nested: Nested, wanted: PinRecipes, offset: u8) {
   set_time_limit(120s)
-  case = Pinned.new(sample, wanted)
+  case = Pinned.new(nested, wanted)
   twice = Pinned { ..case, pins: case.pins + pins_at(case.paths.reversed()) }
-  for budget in budgets(offset) {
+  for budget in recipes.budgets(offset) {
     expect twice.shown_in(budget).text == case.shown_in(budget).text
   }
 }
@@ -193,11 +123,11 @@ test "cut pins share the room equally, whatever their keys" (keys: List<u8>, ext
 }
 
 test "pins get the same room at a path and in an expansion" (
-  sample: Sample,
+  nested: Nested,
   wanted: PinRecipes,
   budget: u8,
 ) {
-  case = Pinned.new(sample, wanted)
+  case = Pinned.new(nested, wanted)
   alone = case.shown_in(budget)
   outer = Value.list([:number(0), case.value])
   at_path = try preview_at<read Value>(

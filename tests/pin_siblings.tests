@@ -3,9 +3,9 @@
 
 import ../src/samples { Value, branch_of, xs }
 import ./calls { pin_at, previewed }
-import ./crowding { Field }
 import ./pin_model
 import ./reader { value_at }
+import ./recipes { Field, fields_of }
 
 type Few = List<Field> where it.size <= 3
 
@@ -16,9 +16,7 @@ type Levels = List<Level> where 1 <= it.size <= 2
 fn value_of(levels: [Level]) -> Value {
   level = levels.first() else return xs(5000)
   key = "p".repeat(if level.has_long_key { 60 } else { 1 })
-  fields = level.before.map(field => field.keyed())
-    + [(key, value_of(levels[1..]))]
-    + level.after.map(field => field.keyed())
+  fields = fields_of(level.before) + [(key, value_of(levels[1..]))] + fields_of(level.after)
   branch_of(fields, level.is_list)
 }
 

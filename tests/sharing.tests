@@ -3,7 +3,7 @@
 import ../src/samples { Value, branch_of, numbers }
 import ./calls { Setting, text_in }
 import ./reader { alone, shown_children }
-import ./recipes { Recipe }
+import ./recipes { Field, fields_of }
 
 test "a list shows both of its ends if they fit" (count: u8, budget: u8) {
   last = Int(count) + 4
@@ -89,13 +89,13 @@ fn least_budget(branch: Value, huge_at: Int?) -> Int? {
 }
 
 test "if there's room for any part of a child that isn't huge, one is shown" (
-  siblings: List<(u8, Recipe)>,
+  siblings: List<Field>,
   huge: (Huge, u8)?,
   is_record: Bool,
   setting: Setting,
 ) {
   set_time_limit(120s)
-  var fields = siblings.map(((size, recipe)) => ("k".repeat(size % 40), recipes.value_of(recipe)))
+  var fields = fields_of(siblings)
   fields.retain(field => reader.in_full(:record([field])).char_count() < "\{}".size + 100)
   var huge_at: Int? = none
   if huge is some((kind, place)) and (is_record or kind is not :key) {
