@@ -41,6 +41,28 @@ pub fn hits() -> Value {
   :record(List.filled_by(50, i => (url(100 + i), Value.number(200))))
 }
 
+pub fn event() -> Value {
+  :record([
+    ("ts", :string("2027-01-06T10:22:31Z")),
+    ("request_id", :string("7f3c9a2e-51d4-4b7a-9c1e-0d2f6b8a4e11")),
+    ("body", xs(5000)),
+    (
+      "error",
+      :record([
+        ("type", :string("Declined")),
+        ("message", :string("card declined: insufficient funds")),
+        ("stack", :list(List.filled_by(30, i => Value.string("at fn{i}")))),
+      ]),
+    ),
+    ("status", :atom("402")),
+  ])
+}
+
+// How a string of 5,000 x's is printed if it keeps this many at each end.
+pub fn cut_xs(kept: Size) -> Text {
+  "\"{"x".repeat(kept)}\"…{5000 - 2 * kept}…\"{"x".repeat(kept)}\""
+}
+
 // Node n has `fan_out` children that are all node n + 1, so the tree never ends.
 pub fn describe_endless(depth: Int, view: View, fan_out: Size) -> Shape<Int> {
   view.list(fan_out, _ => depth + 1)

@@ -52,6 +52,13 @@ pub fn text_in(setting: Setting, branch: Value, room: Size) -> Text {
   }
 }
 
+// The record's text, which has to be the same at any depth and in all three calls.
+pub fn text_everywhere(record: Value, budget: Size) -> Text {
+  text = text_in(:alone, record, budget)
+  for setting in Setting.all { expect text_in(setting, record, budget) == text }
+  text
+}
+
 pub data TooManyCalls { limit: Int }
 
 // Also returns how often `describe_id` was called. It fails as soon as that passes `limit`.

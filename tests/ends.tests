@@ -1,9 +1,32 @@
-// Rule 6 in NOTES.md: nothing between a list's ends can push one of them out.
+// Rule 6 in NOTES.md: both of a list's ends are shown, and nothing between them can push one out.
 
-import ../src/samples { Value }
+import ../src/samples { Value, numbers, xs }
 import ./calls { Setting, expanded, padded, previewed, text_in }
+import ./pin_model
 import ./reader { alone, shown_children }
-import ./recipes { Form, item_of }
+import ./recipes { Field, Form, item_of }
+
+test "a list shows both of its ends if they fit" (count: u8, budget: u8) {
+  last = Int(count) + 4
+  text = text_in(each(Setting.all), numbers(last), budget)
+  if "[1, …{last - 2}…, {last}]".char_count() <= budget {
+    expect text.starts_with("[1, ") and text.ends_with(", {last}]")
+  }
+}
+
+test "a list shows both of its ends in just the room that they need" {
+  last = each(4, 11, 12, 101, 102, 1000)
+  ends = "[1, …{last - 2}…, {last}]"
+  expect text_in(each(Setting.all), numbers(last), ends.char_count()) == ends
+}
+
+test "a list of long strings shows both ends of its first and last" (count: u8, extra_budget: u8) {
+  items = List.filled_by(Int(count) + 2, index => Value.string("<{index}".pad_end(500, '.') + ">"))
+  text = text_in(each(Setting.all), :list(items), 45 + Int(extra_budget))
+  expect text.starts_with(`["<0.`)
+    and text.ends_with(`.>"]`)
+    and text.contains("\"<{Int(count) + 1}")
+}
 
 // 100 lines of a log, of which only the fourth is short.
 fn log_lines() -> List<Value> {
@@ -138,5 +161,27 @@ test "both ends of a list are shown if they fit, and so is a small item that fit
       limit = max(24, (budget - 2) / 3)
       expect shown.any(index => not cut.has(index) and width_of(items[index]) <= limit)
     }
+  }
+}
+
+test "a list's huge ends are shown if they fit beside its one small item" (
+  item: Field,
+  before: u8,
+  after: u8,
+  offset: u8,
+) {
+  huge = xs(100 + Int(offset))
+  index = 1 + Int(before % 7)
+  items = List.filled(index, huge) + [item.value()] + List.filled(1 + Int(after % 12), huge)
+  list = Value.list(items)
+  if not pin_model.is_small(list, [index]) { return }
+
+  ends = [0, items.size - 1].map(end => pin_model.shortest(list, [end], leaf_width: 16))
+  whole = pin_model.whole(list, [index])
+  cut = pin_model.shortest(list, [index], leaf_width: 16)
+  least = pin_model.width_with(list, ends + [if whole.width <= 24 { whole } else { cut }])
+  for budget in least..least + 40 {
+    shown = shown_children(text_in(:alone, list, budget), list)
+    expect shown.has(0) and shown.has(index) and shown.has(items.size - 1)
   }
 }

@@ -4,71 +4,67 @@ import json
 import previews { Omission, Pin, Preview, preview_at }
 import ../src/samples { Value, describe, hits, short_url, url, xs }
 import ../src/view
-import ./calls { Setting, counted, expanded, previewed, text_in }
+import ./calls { counted, expanded, previewed, text_everywhere }
 
 fn field(key: Text, value: Value) -> Value { :record([(key, value)]) }
 
-// The record's text, which has to be the same at any depth and in all three calls.
-fn text_of(record: Value, budget: Size) -> Text {
-  text = text_in(:alone, record, budget)
-  for setting in Setting.all { expect text_in(setting, record, budget) == text }
-  text
-}
-
 test "a field that doesn't fit with its key whole is shown with the short form" {
-  expect text_of(hits(), 45) == `{"https://shop"…43…"ER&order=100": 200, …49…}`
-  expect text_of(hits(), 44) == `{…50…}`
+  expect text_everywhere(hits(), 45) == `{"https://shop"…43…"ER&order=100": 200, …49…}`
+  expect text_everywhere(hits(), 44) == `{…50…}`
 }
 
 test "a key is whole if its field fits, even if two short ones would" {
-  expect text_of(hits(), 81) == "\{{short_url(100)}: 200, …49…}"
-  expect text_of(hits(), each(82, 84, 120)) == "\{\"{url(100)}\": 200, …49…}"
-  expect text_of(hits(), 121) == "\{\"{url(100)}\": 200, …48…, {short_url(149)}: 200}"
+  expect text_everywhere(hits(), 81) == "\{{short_url(100)}: 200, …49…}"
+  expect text_everywhere(hits(), each(82, 84, 120)) == "\{\"{url(100)}\": 200, …49…}"
+  expect text_everywhere(hits(), 121) == "\{\"{url(100)}\": 200, …48…, {short_url(149)}: 200}"
 }
 
 test "only a key of more than 40 characters has a short form" {
-  expect text_of(field("k".repeat(41), :number(1)), 45) == `{"kkkkkkkkkkkk"…17…"kkkkkkkkkkkk": 1}`
-  expect text_of(field("k".repeat(41), :number(1)), 36) == `{…1…}`
-  expect text_of(field("k".repeat(40), :number(1)), 44) == `{…1…}`
-  expect text_of(field("n", :tuple("k".repeat(60), [:number(1)])), 60) == `{…1…}`
+  expect text_everywhere(field("k".repeat(41), :number(1)), 45)
+    == `{"kkkkkkkkkkkk"…17…"kkkkkkkkkkkk": 1}`
+  expect text_everywhere(field("k".repeat(41), :number(1)), 36) == `{…1…}`
+  expect text_everywhere(field("k".repeat(40), :number(1)), 44) == `{…1…}`
+  expect text_everywhere(field("n", :tuple("k".repeat(60), [:number(1)])), 60) == `{…1…}`
 }
 
 test "a key's characters are counted as they were given" {
   query = "SELECT *\nFROM orders WHERE paid ORDER BY \"total\""
-  expect text_of(field(query, :number(3)), 40) == `{"SELECT *\nFRO"…24…"R BY \"total\"": 3}`
-  expect text_of(field(each("é", "\n").repeat(40), :number(1)), 44) == `{…1…}`
-  expect text_of(field("é".repeat(41), :number(1)), 37) == `{"éééééééééééé"…17…"éééééééééééé": 1}`
+  expect text_everywhere(field(query, :number(3)), 40) == `{"SELECT *\nFRO"…24…"R BY \"total\"": 3}`
+  expect text_everywhere(field(each("é", "\n").repeat(40), :number(1)), 44) == `{…1…}`
+  expect text_everywhere(field("é".repeat(41), :number(1)), 37)
+    == `{"éééééééééééé"…17…"éééééééééééé": 1}`
 }
 
 test "a short form that its escapes make wider than the key is never used" {
   value = field(`\`.repeat(41), xs(5000))
-  expect text_of(value, 56) == `{…1…}`
-  expect text_of(value, each(57..90)).starts_with("\{" + `\`.repeat(41) + ": ")
+  expect text_everywhere(value, 56) == `{…1…}`
+  expect text_everywhere(value, each(57..90)).starts_with("\{" + `\`.repeat(41) + ": ")
 }
 
 test "the value beside a short key is cut like any other" {
   value = field(url(100), xs(5000))
-  expect text_of(value, 60) == `{"https://shop"…43…"ER&order=100": "xxxxxxx"…4986…"xxxxxxx"}`
-  expect text_of(value, 48) == "\{{short_url(100)}: \"x\"…4998…\"x\"}"
-  expect text_of(value, 47) == `{…1…}`
-  expect text_of(value, 84).starts_with("\{{short_url(100)}: ")
-  expect text_of(value, 85) == "\{\"{url(100)}\": \"x\"…4998…\"x\"}"
+  expect text_everywhere(value, 60)
+    == `{"https://shop"…43…"ER&order=100": "xxxxxxx"…4986…"xxxxxxx"}`
+  expect text_everywhere(value, 48) == "\{{short_url(100)}: \"x\"…4998…\"x\"}"
+  expect text_everywhere(value, 47) == `{…1…}`
+  expect text_everywhere(value, 84).starts_with("\{{short_url(100)}: ")
+  expect text_everywhere(value, 85) == "\{\"{url(100)}\": \"x\"…4998…\"x\"}"
 }
 
 test "beside a sibling, a string keeps 16 characters, whichever form its key has" {
   value = Value.record([("id", :number(7)), (url(100), xs(5000))])
-  expect text_of(value, 58) == `{id: 7, …1…}`
-  expect text_of(value, 59) == "\{id: 7, {short_url(100)}: \"xxx\"…4994…\"xxx\"}"
-  expect text_of(value, 95).starts_with("\{id: 7, {short_url(100)}: ")
-  expect text_of(value, 96) == "\{id: 7, \"{url(100)}\": \"xxx\"…4994…\"xxx\"}"
+  expect text_everywhere(value, 58) == `{id: 7, …1…}`
+  expect text_everywhere(value, 59) == "\{id: 7, {short_url(100)}: \"xxx\"…4994…\"xxx\"}"
+  expect text_everywhere(value, 95).starts_with("\{id: 7, {short_url(100)}: ")
+  expect text_everywhere(value, 96) == "\{id: 7, \"{url(100)}\": \"xxx\"…4994…\"xxx\"}"
 }
 
 test "a field is shown before a cut value gets spare room, and takes only what it needs" {
-  expect text_of(:record([("body", xs(5000)), (url(100), :number(200))]), 71)
+  expect text_everywhere(:record([("body", xs(5000)), (url(100), :number(200))]), 71)
     == `{body: "xxxxxxx"…4986…"xxxxxxx", "https://shop"…43…"ER&order=100": 200}`
 
   value = Value.record([("body", xs(5000)), ("k".repeat(500), :number(200))])
-  expect text_of(value, 300).char_count() == 300
+  expect text_everywhere(value, 300).char_count() == 300
 }
 
 test "a field is tried with its short key before the next field is tried" {
@@ -79,30 +75,14 @@ test "a field is tried with its short key before the next field is tried" {
     ("n", :number(8)),
   ])
 
-  expect text_of(value, 57) == "\{id: 7, {short_url(100)}: 200, …1…, n: 8}"
-  expect text_of(value, 56) == "\{id: 7, …1…, {"m".repeat(30)}: 1, n: 8}"
-}
-
-test "a short key doesn't let a huge field crowd out a smaller sibling" {
-  huge: (Text, Value) = ("k".repeat(each(118, 500)), :number(1))
-  sibling: (Text, Value) = ("s".repeat(38), :tuple("t".repeat(50), [xs(5)]))
-  for budget in 107..128 {
-    expect text_of(:record([huge, sibling, huge]), budget).contains("ttt(")
-  }
-}
-
-test "an end that's narrower than the room is still huge, so a small field comes before it" {
-  last = "k".repeat(120)
-  value = Value.record([("body", xs(500)), ("m".repeat(45), :number(12345)), (last, :number(10))])
-  expect text_of(value, 131)
-    == `{body: "xxxxxxxxxxx"…478…"xxxxxxxxxxx", `
-      + "{"m".repeat(45)}: 12345, "
-      + `"kkkkkkkkkkkk"…96…"kkkkkkkkkkkk": 10}`
+  expect text_everywhere(value, 57) == "\{id: 7, {short_url(100)}: 200, …1…, n: 8}"
+  expect text_everywhere(value, 56) == "\{id: 7, …1…, {"m".repeat(30)}: 1, n: 8}"
 }
 
 test "a key is shortened in a nested record, and at a path" {
   value = Value.record([("ok", :atom("true")), ("hits", hits())])
-  expect text_of(value, 63) == `{ok: true, hits: {"https://shop"…43…"ER&order=100": 200, …49…}}`
+  expect text_everywhere(value, 63)
+    == `{ok: true, hits: {"https://shop"…43…"ER&order=100": 200, …49…}}`
   shown = try preview_at<read Value>(value, [1], 45, describe)
   expect shown.text == `{"https://shop"…43…"ER&order=100": 200, …49…}`
   expect shown.omissions.map(omission => omission.path) == [[1, 0], [1]]

@@ -26,6 +26,8 @@ pub fn full_width(root: Value, path: [Size]) -> Int {
   label_at(root, path).char_count() + reader.in_full(value_at(root, path)).char_count()
 }
 
+pub fn is_small(root: Value, path: [Size]) -> Bool { full_width(root, path) < 100 }
+
 pub fn whole(root: Value, path: [Size]) -> Placed {
   Placed { path, width: full_width(root, path), is_whole: true }
 }

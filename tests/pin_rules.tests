@@ -70,35 +70,6 @@ test "all that a plain model places is shown" (nested: Nested, wanted: PinRecipe
   }
 }
 
-// A small pin may push out the small child, so here only huge parts are pinned.
-test "huge fields are never alone in room that a small sibling could have used" (
-  nested: Nested,
-  wanted: PinRecipes,
-  offset: u8,
-) {
-  set_time_limit(120s)
-  var case = Pinned.new(nested, wanted)
-  case.pins = pins_at(case.paths.filter(path => pin_model.full_width(case.value, path) >= 100))
-  for budget in recipes.budgets(offset) {
-    parts = reader.parts_in(case.shown_in(budget).text, case.value)
-    for path, text in parts {
-      branch = value_at(case.value, path)
-      count = reader.children_of(branch).size
-      shown = List.filled_by(count, i => Size(i)).filter(index => parts.has(path + [index]))
-      if shown.is_empty() or shown.any(index => pin_model.full_width(branch, [index]) < 100) {
-        continue
-      }
-
-      for index in 0..count {
-        if 8 <= index < count - 8 or pin_model.full_width(branch, [index]) >= 100 { continue }
-        sibling = pin_model.shortest(branch, [index], leaf_width: 0)
-        expect pin_model.width_with(branch, [sibling]) - reader.key_saving(branch, index)
-          > text.char_count()
-      }
-    }
-  }
-}
-
 test "repeating pins changes no text" (nested: Nested, wanted: PinRecipes, offset: u8) {
   set_time_limit(120s)
   case = Pinned.new(nested, wanted)

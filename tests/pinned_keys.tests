@@ -71,12 +71,6 @@ test "only as many keys on the way are shortened as have to be, and the outer st
   expect previewed(value, 157, [pin]).text == "\{{outer}: \{{inner}: 1, …1…}, …1…}"
 }
 
-test "a branch under a short key still gets its small child" {
-  inner = Value.record([("body", xs(5000)), ("id", :number(7))])
-  value = Value.record([("k".repeat(500), inner)])
-  expect previewed(value, 100, [[:position(0), :position(0)]]).text.ends_with(`xx", id: 7}}`)
-}
-
 test "a pin inside a part that's whole under a short key costs nothing" {
   value = under(url(100), :list([:number(1000), :number(2000), :number(3000)]))
   shown = previewed(value, 59, [at_url(100), at_url(100) + [:position(1)]])

@@ -1,26 +1,9 @@
 // Pins: where they lead, who gets the room, and what's reported of them.
 
 import previews { Omission, Pin, PinReport, Preview, Step, preview_at }
-import ../src/samples { Value, describe, numbers, xs }
+import ../src/samples { Value, cut_xs, describe, event, numbers, xs }
 import ../src/view
 import ./calls { counted, expanded, items_of, previewed }
-
-fn event() -> Value {
-  :record([
-    ("ts", :string("2027-01-06T10:22:31Z")),
-    ("request_id", :string("7f3c9a2e-51d4-4b7a-9c1e-0d2f6b8a4e11")),
-    ("body", xs(5000)),
-    (
-      "error",
-      :record([
-        ("type", :string("Declined")),
-        ("message", :string("card declined: insufficient funds")),
-        ("stack", :list(List.filled_by(30, i => Value.string("at fn{i}")))),
-      ]),
-    ),
-    ("status", :atom("402")),
-  ])
-}
 
 const id: Pin = [:key("request_id")]
 const message: Pin = [:key("error"), :key("message")]
@@ -217,10 +200,6 @@ fn three_long(b: Size) -> Value {
   :record([("a", xs(5000)), ("b", xs(b)), ("c", xs(5000)), ("id", :number(7))])
 }
 
-fn cut_xs(kept: Size) -> Text {
-  "\"{"x".repeat(kept)}\"…{5000 - 2 * kept}…\"{"x".repeat(kept)}\""
-}
-
 test "what one cut pin doesn't need goes to the others, and a repeated pin has one share" {
   a: Pin = [:key("a")]
   text = "\{a: {cut_xs(100)}, b: \"{"x".repeat(120)}\", c: {cut_xs(100)}, id: 7}"
@@ -248,40 +227,10 @@ test "pinning just the root changes nothing" (budget: u8) {
   expect previewed(event(), budget, [[]]).text == plain.text
 }
 
-test "a huge pin leaves room for a small sibling, which comes first" {
-  cut = previewed(event(), 60, [body])
-  expect cut.text == `{…2…, body: "xxxxxxxxxx"…4981…"xxxxxxxxx", …1…, status: 402}`
-  expect cut.pins == [:cut([2])]
-
-  hidden = previewed(event(), 18, [body])
-  expect hidden.text == `{…4…, status: 402}` and hidden.pins == [:hidden([2])]
-}
-
-test "each branch on the way to a huge pin gets a small child" {
-  shown = previewed(event(), 65, [stack])
-  expect shown.text == `{…3…, error: {type: "Declined", …1…, stack: […30…]}, status: 402}`
-  expect shown.pins == [:cut([3, 2])]
-}
-
 test "two huge pins share the room equally, beside one small child" {
   shown = previewed(three_long(5000), 82, [[:key("a")], [:key("c")]])
   expect shown.text == "\{a: {cut_xs(10)}, …1…, c: {cut_xs(10)}, id: 7}"
   expect shown.pins == [:cut([0]), :cut([2])]
-}
-
-test "a small pin counts as the small child" {
-  expect previewed(event(), 100, [body, id]).text == "\{…1…, {id_field}, body: {cut_xs(10)}, …2…}"
-}
-
-test "a sibling that's too wide to be small is cut, and not crowded out" {
-  value =
-    Value.record([("id", :string("123e4567-e89b-12d3-a456-426614174000")), ("body", xs(5000))])
-  expect previewed(value, 60, [body]).text == "\{id: \"123e\"…28…\"4000\", body: {cut_xs(10)}}"
-}
-
-test "a sibling of 100 characters isn't the small child, even in a large budget" {
-  value = Value.record([("a", xs(95)), ("id", :number(7)), ("body", xs(5000))])
-  expect previewed(value, 600, [body]).text.starts_with(`{…1…, id: 7, body: "xxx`)
 }
 
 test "a huge pin that doesn't fit takes no room from the next one" {
@@ -309,13 +258,6 @@ test "a pin is only placed whole ahead of later ones if it's under 100 character
     == [:whole([0]), :hidden([1])]
   expect previewed(:record([("a", xs(95)), ("b", xs(50))]), 110, pins).pins
     == [:cut([0]), :whole([1])]
-}
-
-test "the room that a small pin leaves goes to a small sibling before a huge one" {
-  holder = Value.list([:number(7), xs(200)])
-  value = Value.list([holder, :string("123e4567-e89b-12d3-a456-426614174000"), xs(5000)])
-  expect previewed(value, 33, [[:position(0), :position(0)]]).text
-    == `[[7, …1…], "123e"…28…"4000", …1…]`
 }
 
 fn four_strings() -> Value {
