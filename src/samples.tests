@@ -1,5 +1,6 @@
 // Values for the other tests to preview.
 
+import ./pins { Pin }
 import ./view { Shape, View }
 
 pub type Value =
@@ -57,6 +58,11 @@ pub fn event() -> Value {
     ("status", :atom("402")),
   ])
 }
+
+pub const id_pin: Pin = [:key("request_id")]
+pub const message_pin: Pin = [:key("error"), :key("message")]
+pub const stack_pin: Pin = [:key("error"), :key("stack")]
+pub const body_pin: Pin = [:key("body")]
 
 // How a string of 5,000 x's is printed if it keeps this many at each end.
 pub fn cut_xs(kept: Size) -> Text {

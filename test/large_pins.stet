@@ -1,6 +1,5 @@
 // Previews endless values with thousands of pins, or with one whose route has thousands of steps.
-// It fails if a preview is too long, reports the wrong thing, or looks at too much of its value. It
-// also times two pins in a record of a million fields.
+// It fails if a preview is too long, reports the wrong thing, or looks at too much of its value.
 import previews { Pin, PinReport, Shape, Step, View }
 
 // What's pinned, and whether it can be shown whole.
@@ -49,26 +48,7 @@ fn pins_of(sample: Sample, count: Size) -> List<Pin> {
 
 data Failed { sample: Sample, budget: Size, width: Int, calls: Int, shown: Int }
 
-fn describe_wide(id: Int, view: View) -> Shape<Int> {
-  from constants
-
-  if id == leaf { view.atom("7") } else { view.record(1_000_000, i => ("k{i}", leaf)) }
-}
-
-data TooSlow { time: Duration }
-
-fn check_two_pins() {
-  pins: List<Pin> = [[:position(100_000)], [:position(900_000)]]
-  start = Clock.monotonic()
-  shown = previews.preview(0, 2_000_000, describe_wide, pins)
-  time = Clock.monotonic() - start
-  Console.print("two pins in a wide record: {time}")
-  if shown.pins != [:whole([100_000]), :whole([900_000])] { fail shown }
-  if time > 2s { fail TooSlow { time } }
-}
-
 fn main() {
-  check_two_pins()
   count = 10_000
   for sample in Sample.all {
     pins = pins_of(sample, count)

@@ -100,7 +100,27 @@ fn check_wide_branch(sample: Sample) {
   }
 }
 
+fn describe_wide(id: Int, view: View) -> Shape<Int> {
+  from constants
+
+  if id > 0 { view.atom("7") } else { view.record(1_000_000, i => ("k{i}", 1)) }
+}
+
+data TooSlow { time: Duration }
+
+// This is the time that README.md quotes, in a larger budget than the others have.
+fn check_two_pins() {
+  pins: List<Pin> = [[:position(100_000)], [:position(900_000)]]
+  start = Clock.monotonic()
+  shown = previews.preview(0, 2_000_000, describe_wide, pins)
+  time = Clock.monotonic() - start
+  Console.print("two pins in a wide record: {time}")
+  if shown.pins != [:whole([100_000]), :whole([900_000])] { fail shown }
+  if time > 2s { fail TooSlow { time } }
+}
+
 fn main() {
+  check_two_pins()
   for kind in Kind.all {
     for beside in [Beside.numbers, Beside.mixed] {
       check_wide_branch(Sample { kind, count: 1_000_000, beside, place: :middle, pinned: :both })

@@ -2,11 +2,25 @@
 // without them, plus their routes.
 
 import codec
-import previews { Pin, Shape, View }
+import previews { Pin, Preview, Shape, View }
 import sha256
 import ../src/samples { Value }
 import ../src/view
 import ./calls { counted, previewed }
+
+// Previews the numbers from 0 to 999,999,999, and counts the calls of `describe`.
+fn billion_with(pins: [Pin], budget: Size) -> (Preview, Int) {
+  counted(-1, budget, (take number, view) => {
+    if number < 0 { view.list(1_000_000_000, index => index) } else { view.atom("{number}") }
+  }, pins)
+}
+
+test "a pin far into an enormous list costs no more than one near its start" {
+  (shown, _) = billion_with([[:position(500_000_000)], [:position(-2)]], 53)
+  expect shown.text == "[…500000000…, 500000000, …499999997…, 999999998, …1…]"
+  expect shown.pins == [:whole([500_000_000]), :whole([999_999_998])]
+  expect billion_with([[:position(500_000_000)]], 200).1 <= billion_with([[:position(50)]], 200).1
+}
 
 fn describe_node(id: Int, view: View) -> Shape<Int> {
   from constants

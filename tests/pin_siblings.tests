@@ -1,11 +1,36 @@
-// Which small siblings go with a huge pin, on generated values. These tests try every choice, and
-// don't share the package's way of finding one.
+// Which small siblings go with a huge pin, in step 2 of README.md's "Who gets the room".
 
+import previews { Pin }
 import ../src/samples { Value, branch_of, xs }
 import ./calls { pin_at, previewed }
 import ./pin_model
 import ./reader { value_at }
 import ./recipes { Field, fields_of }
+
+fn four_strings() -> Value {
+  :record([
+    ("a", xs(5000)),
+    ("b", :string("y".repeat(30))),
+    ("c", :string("z".repeat(50))),
+    ("d", xs(5000)),
+  ])
+}
+
+test "a huge pin gets the small sibling that leaves room for it" {
+  (c, d): (Pin, Pin) = ([:key("c")], [:key("d")])
+  pins: List<Pin> = each([d, c], [d, c, d], [d], [c, d])
+  expect previewed(four_strings(), 47, pins).text
+    == `{…2…, c: "zzzz"…42…"zzzz", d: "xxx"…4994…"xxx"}`
+}
+
+test "of the small siblings that leave room for a huge pin, a pinned one comes first" {
+  for budget in 47..=66 {
+    expect previewed(four_strings(), budget, [[:key("d")], [:key("c")]]).pins
+      == [:cut([3]), :cut([2])]
+  }
+}
+
+// The tests below try every choice, and don't share the package's way of finding one.
 
 type Few = List<Field> where it.size <= 3
 
@@ -73,20 +98,5 @@ test "so is a later pin on a small sibling, if that one leaves room" (levels: Le
   for budget in least..pin_model.width_with(value, keys + [whole]) {
     shown = previewed(value, budget, [pin_at(path), pin_at(sibling)])
     expect shown.pins is [:cut(_), :cut(_) | :whole(_)]
-  }
-}
-
-type Sizes = List<u8> where 2 <= it.size <= 5
-
-// The record has huge ends, and between them numbers and strings of under 100 characters.
-test "repeating a pin never changes the text" (sizes: Sizes, choices: [u8; 3]) {
-  set_time_limit(120s)
-  between = sizes.map(size => if size % 4 == 3 { Value.number(7) } else { xs(25 + size % 60) })
-  children = [xs(200)] + between + [xs(200)]
-  value = Value.record(List.filled_by(children.size, index => ("k{index}", children[index])))
-  var pins = choices[..2].map(choice => pin_at([choice % children.size]))
-  pins.insert(choices[2] % 3, pin_at([children.size - 1]))
-  for budget in 10..80 {
-    expect previewed(value, budget, pins + pins).text == previewed(value, budget, pins).text
   }
 }

@@ -2,7 +2,7 @@
 
 import ./calls { previewed }
 import ./reader
-import ./recipes { Recipe }
+import ./recipes { Nested, PinRecipes, Pinned, Recipe }
 
 test "a preview fits, is balanced, and counts what it hides" (recipe: Recipe, extra_budget: u16) {
   set_time_limit(120s)
@@ -20,5 +20,19 @@ test "a preview fits, is balanced, and counts what it hides" (recipe: Recipe, ex
 
     // The claims would allow any value that doesn't fit to be hidden whole.
     expect shown.omissions.any(omission => omission.unit is :value) == (budget < least_width)
+  }
+}
+
+test "so does a preview with pins" (nested: Nested, wanted: PinRecipes, offset: u8) {
+  set_time_limit(120s)
+  case = Pinned.new(nested, wanted)
+  full = reader.in_full(case.value)
+  for budget in recipes.budgets(offset) + [full.char_count() - 1, full.char_count()] {
+    shown = case.shown_in(budget)
+    expect shown.text.char_count() <= budget and reader.is_balanced(shown.text)
+    expect shown.omissions == reader.omissions_in(shown.text, case.value)
+    expect (shown.text == full) == (full.char_count() <= budget)
+    expect shown.omissions.any(omission => omission.unit is :value)
+      == (budget < reader.least_width(case.value))
   }
 }

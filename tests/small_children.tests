@@ -2,7 +2,9 @@
 // branch is. tests/pin_siblings.tests is about which of them a huge pin gets.
 
 import previews { Pin }
-import ../src/samples { Value, branch_of, cut_xs, event, numbers, url, xs }
+import ../src/samples {
+  Value, body_pin, branch_of, cut_xs, event, id_pin, numbers, stack_pin, url, xs,
+}
 import ./calls { Setting, pins_at, previewed, text_everywhere, text_in }
 import ./pin_model
 import ./reader { alone, shown_children, value_at }
@@ -248,35 +250,34 @@ test "huge children are never all that's shown, if a small one fits with its sib
 // Pinning a huge child doesn't change that.
 
 test "a huge pin leaves room for a small sibling, which comes first" {
-  cut = previewed(event(), 60, [[:key("body")]])
+  cut = previewed(event(), 60, [body_pin])
   expect cut.text == `{…2…, body: "xxxxxxxxxx"…4981…"xxxxxxxxx", …1…, status: 402}`
   expect cut.pins == [:cut([2])]
 
-  hidden = previewed(event(), 18, [[:key("body")]])
+  hidden = previewed(event(), 18, [body_pin])
   expect hidden.text == `{…4…, status: 402}` and hidden.pins == [:hidden([2])]
 }
 
 test "each branch on the way to a huge pin gets a small child" {
-  shown = previewed(event(), 65, [[:key("error"), :key("stack")]])
+  shown = previewed(event(), 65, [stack_pin])
   expect shown.text == `{…3…, error: {type: "Declined", …1…, stack: […30…]}, status: 402}`
   expect shown.pins == [:cut([3, 2])]
 }
 
 test "a small pin counts as the small child" {
-  expect previewed(event(), 100, [[:key("body")], [:key("request_id")]]).text
+  expect previewed(event(), 100, [body_pin, id_pin]).text
     == "\{…1…, request_id: {reader.in_full(id())}, body: {cut_xs(10)}, …2…}"
 }
 
 test "a sibling that's too wide to be slim is cut, and not crowded out" {
   value =
     Value.record([("id", :string("123e4567-e89b-12d3-a456-426614174000")), ("body", xs(5000))])
-  expect previewed(value, 60, [[:key("body")]]).text
-    == "\{id: \"123e\"…28…\"4000\", body: {cut_xs(10)}}"
+  expect previewed(value, 60, [body_pin]).text == "\{id: \"123e\"…28…\"4000\", body: {cut_xs(10)}}"
 }
 
 test "a sibling of 100 characters isn't the small child, even in a large budget" {
   value = Value.record([("a", xs(95)), ("id", :number(7)), ("body", xs(5000))])
-  expect previewed(value, 600, [[:key("body")]]).text.starts_with(`{…1…, id: 7, body: "xxx`)
+  expect previewed(value, 600, [body_pin]).text.starts_with(`{…1…, id: 7, body: "xxx`)
 }
 
 test "the room that a small pin leaves goes to a small sibling before a huge one" {
