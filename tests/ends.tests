@@ -97,7 +97,7 @@ test "a tuple's short field still comes before its ends" {
     == `("000 w"…22…" job", …2…, "retrying", …96…)`
 }
 
-test "if one small item doesn't fit beside the ends, a narrower one still can" {
+test "if one slim item doesn't fit beside the ends, a narrower one still can" {
   var lines = log_lines()
   lines[5] = :number(7)
   expect text_in(each(Setting.all), :list(lines), 50)
@@ -116,7 +116,7 @@ fn width_of(item: Value) -> Int { reader.in_full(item).char_count() }
 // The room in which an end counts as fitting.
 fn end_width(end: Value) -> Int {
   if width_of(end) <= 24 { return width_of(end) }
-  max(reader.least_width(end), if reader.leaf_of(end) is none { 0 } else { 16 })
+  max(reader.stub_width(end), if reader.leaf_of(end) is none { 0 } else { 16 })
 }
 
 // The ends of these lists are mostly under 100 characters. Between them are a run of like items,
@@ -133,7 +133,7 @@ fn Sample.items(self) -> List<Value> {
   [item_of(@head.0, 99 - @head.1 % 100)] + middle + [item_of(@tail.0, 99 - @tail.1 % 100)]
 }
 
-test "both ends of a list are shown if they fit, and so is a small item that fits beside them" (
+test "both ends of a list are shown if they fit, and so is a slim item that fits beside them" (
   sample: Sample,
   setting: Setting,
 ) {
@@ -144,7 +144,7 @@ test "both ends of a list are shown if they fit, and so is a small item that fit
 
   ends = end_width(items[0]) + end_width(items[last])
   least = ends + (if last == 1 { "[, ]" } else { "[, …{last - 1}…, ]" }).char_count()
-  budgets_for_small = List
+  budgets_for_slim = List
     .filled_by(last - 1, at => at + 1)
     .filter(index => (index < 8 or index > last - 8) and width_of(items[index]) <= 24)
     .map(index => alone(reader.in_full(items[index]), index - 1, last - 1))
@@ -156,7 +156,7 @@ test "both ends of a list are shown if they fit, and so is a small item that fit
     shown = shown_children(text, list)
     expect shown.has(0) and shown.has(last)
 
-    if budgets_for_small.any(needed => needed <= budget) {
+    if budgets_for_slim.any(needed => needed <= budget) {
       cut = reader.omissions_in(text, list).filter_map(omission => omission.path.first())
       limit = max(24, (budget - 2) / 3)
       expect shown.any(index => not cut.has(index) and width_of(items[index]) <= limit)
@@ -176,9 +176,9 @@ test "a list's huge ends are shown if they fit beside its one small item" (
   list = Value.list(items)
   if not pin_model.is_small(list, [index]) { return }
 
-  ends = [0, items.size - 1].map(end => pin_model.shortest(list, [end], leaf_width: 16))
+  ends = [0, items.size - 1].map(end => pin_model.brief(list, [end]))
   whole = pin_model.whole(list, [index])
-  cut = pin_model.shortest(list, [index], leaf_width: 16)
+  cut = pin_model.brief(list, [index])
   least = pin_model.width_with(list, ends + [if whole.width <= 24 { whole } else { cut }])
   for budget in least..least + 40 {
     shown = shown_children(text_in(:alone, list, budget), list)

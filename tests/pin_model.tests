@@ -32,11 +32,14 @@ pub fn whole(root: Value, path: [Size]) -> Placed {
   Placed { path, width: full_width(root, path), is_whole: true }
 }
 
+pub fn stub(root: Value, path: [Size]) -> Placed { cut_to(root, path, leaf_width: 0) }
+pub fn brief(root: Value, path: [Size]) -> Placed { cut_to(root, path, leaf_width: 16) }
+
 // A string or an atom is cut no shorter than `leaf_width`, if it's cut at all.
-pub fn shortest(root: Value, path: [Size], leaf_width: Int) -> Placed {
+fn cut_to(root: Value, path: [Size], leaf_width: Int) -> Placed {
   value = value_at(root, path)
   floor = if reader.leaf_of(value) is none { 0 } else { leaf_width }
-  width = label_at(root, path).char_count() + max(reader.least_width(value), floor)
+  width = label_at(root, path).char_count() + max(reader.stub_width(value), floor)
   if width < full_width(root, path) {
     Placed { path, width, is_whole: false }
   } else {
@@ -86,12 +89,12 @@ pub fn placed_by_pins(root: Value, pinned: [List<Size>], budget: Int) -> List<Pl
   small = paths.map(path => whole(root, path)).filter(part => part.width < 100)
   var placed: List<Placed> = if width_with(root, small) <= budget { small } else { [] }
   for part in small {
-    trial = with_shortest(root, placed, part.path, budget) + [part]
+    trial = with_brief(root, placed, part.path, budget) + [part]
     if width_with(root, trial) <= budget { placed = trial }
   }
 
   for path in paths {
-    var trial = with_shortest(root, placed, path, budget)
+    var trial = with_brief(root, placed, path, budget)
     if with_other_siblings(root, placed, path, paths, budget) is some((other, is_any_pinned))
         and (is_any_pinned or width_with(root, trial) > budget) {
       trial = other
@@ -103,8 +106,8 @@ pub fn placed_by_pins(root: Value, pinned: [List<Size>], budget: Int) -> List<Pl
   placed
 }
 
-// Adds a part in its shortest form, with as few of the new keys on the way shortened as it needs.
-fn with_shortest(root: Value, placed: [Placed], path: [Size], budget: Int) -> List<Placed> {
+// Adds a part in its brief form, with as few of the new keys on the way shortened as it needs.
+fn with_brief(root: Value, placed: [Placed], path: [Size], budget: Int) -> List<Placed> {
   plain = with_keys(root, placed, path, short_keys: [], budget)
   if width_with(root, plain) <= budget { return plain }
 
@@ -149,7 +152,7 @@ fn with_other_siblings(
   if full_width(root, path) < 100 { return none }
 
   short_keys = new_short_keys(root, placed, path)
-  bare = placed + short_keys + [shortest(root, path, leaf_width: 16)]
+  bare = placed + short_keys + [brief(root, path)]
   var options = List<List<Sibling>>(), chosen = List<List<Placed>>()
   for depth in 0..path.size {
     above = placed + chosen.join([]) + short_keys.filter(key => key.path.size <= depth)
@@ -204,7 +207,7 @@ fn siblings_in(
 }
 
 fn cut_forms(root: Value, path: [Size], is_pinned: Bool) -> List<Sibling> {
-  cut = shortest(root, path, leaf_width: 16)
+  cut = brief(root, path)
   [Sibling { parts: [cut], is_pinned }, Sibling { parts: [short_key(path), cut], is_pinned }]
 }
 
@@ -240,7 +243,7 @@ fn with_keys(
     trial.extend(short_keys.filter(key => key.path.size == depth + 1))
   }
 
-  trial + [shortest(root, path, leaf_width: 16)]
+  trial + [brief(root, path)]
 }
 
 // Returns the child, if there is one, and an entry for its key if that's short.
@@ -260,23 +263,23 @@ fn small_child(root: Value, placed: [Placed], branch: [Size], budget: Int) -> Li
   }
 
   fitting = small.filter(
-    child => stub_width(root, placed, child.path) - key_saving(root, child.path) <= budget
+    child => width_with_stub(root, placed, child.path) - key_saving(root, child.path) <= budget
   )
   ends = fitting.filter(child => child == children[0] or child == children[count - 1])
   chosen = ends.min_by(child => child.width) else fitting.first() else return []
-  keys: List<Placed> = if stub_width(root, placed, chosen.path) <= budget {
+  keys: List<Placed> = if width_with_stub(root, placed, chosen.path) <= budget {
     []
   } else {
     [short_key(chosen.path)]
   }
 
-  cut = shortest(root, chosen.path, leaf_width: 16)
+  cut = brief(root, chosen.path)
   excess = width_with(root, placed + keys + [cut]) - budget
   keys
     + [if excess > 0 { Placed { ..cut, width: cut.width - excess, is_whole: false } } else { cut }]
 }
 
-// The width of the preview if a part is added that's cut as far as it can be.
-fn stub_width(root: Value, placed: [Placed], path: [Size]) -> Int {
-  width_with(root, placed + [shortest(root, path, leaf_width: 0)])
+// The width of the preview if a part's stub is added.
+fn width_with_stub(root: Value, placed: [Placed], path: [Size]) -> Int {
+  width_with(root, placed + [stub(root, path)])
 }

@@ -99,7 +99,7 @@ test "a small pin that doesn't fit whole is cut" {
   expect shown.pins == [:whole([1]), :cut([3, 1])]
 }
 
-test "a pin is placed in just the room that its shortest form needs" {
+test "a pin is placed in just the room that its brief form needs" {
   expect previewed(event(), 40, [id_pin]).text == `{…1…, request_id: "7f3c"…28…"4e11", …3…}`
   expect previewed(event(), 39, [id_pin]).text == previewed(event(), 39).text
 }
@@ -242,7 +242,7 @@ test "pins get the same room at a path and in an expansion" (
   shifted = inside.map(path => [Size(path[0] + 1)] + path[1..])
   more = try expanded(wider, omission, budget, pins_at(shifted))
   plain = previewed(case.value, budget, pins_at(inside))
-  if budget >= reader.least_width(case.value) { expect more.text == plain.text }
+  if budget >= reader.stub_width(case.value) { expect more.text == plain.text }
   for at, report in plain.pins {
     expect more.pins[at] == match report {
       :whole(_) => PinReport.whole(shifted[at])

@@ -66,10 +66,10 @@ fn sibling_sets(root: Value, path: [Size]) -> List<List<List<Size>>> {
   sets
 }
 
-// The least budget for a part and these siblings, in their shortest forms and with short keys.
+// The least budget for a part and these siblings, in their brief forms and with short keys.
 fn least_budget(root: Value, path: [Size], siblings: [List<Size>]) -> Int {
   keys = List.filled_by(path.size, depth => copy path[..depth + 1]) + siblings
-  placed = (siblings + [copy path]).map(part => pin_model.shortest(root, part, leaf_width: 16))
+  placed = (siblings + [copy path]).map(part => pin_model.brief(root, part))
   pin_model.width_with(root, placed + keys.map(key => pin_model.short_key(key)))
 }
 

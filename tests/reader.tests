@@ -18,8 +18,8 @@ pub fn in_full(value: Value) -> Text {
   }
 }
 
-// The fewest characters that can show a value's ends or its brackets.
-pub fn least_width(value: Value) -> Int {
+// The fewest characters that can show a value's ends or its brackets, or else all of it.
+pub fn stub_width(value: Value) -> Int {
   full = in_full(value)
   if leaf_of(value) is some((text, is_quoted)) {
     chars = text.char_list()

@@ -9,7 +9,7 @@ test "a preview fits, is balanced, and counts what it hides" (recipe: Recipe, ex
   value = recipes.value_of(recipe)
   full = reader.in_full(value)
   width = full.char_count()
-  least_width = reader.least_width(value)
+  stub_width = reader.stub_width(value)
   for budget in List.filled_by(40, i => i) + [60, 80, 120, width - 1, width, extra_budget % width] {
     shown = previewed(value, budget)
     expect shown.text.char_count() <= budget
@@ -19,7 +19,7 @@ test "a preview fits, is balanced, and counts what it hides" (recipe: Recipe, ex
     expect shown.omissions.is_empty() == (width <= budget)
 
     // The claims would allow any value that doesn't fit to be hidden whole.
-    expect shown.omissions.any(omission => omission.unit is :value) == (budget < least_width)
+    expect shown.omissions.any(omission => omission.unit is :value) == (budget < stub_width)
   }
 }
 
@@ -33,6 +33,6 @@ test "so does a preview with pins" (nested: Nested, wanted: PinRecipes, offset: 
     expect shown.omissions == reader.omissions_in(shown.text, case.value)
     expect (shown.text == full) == (full.char_count() <= budget)
     expect shown.omissions.any(omission => omission.unit is :value)
-      == (budget < reader.least_width(case.value))
+      == (budget < reader.stub_width(case.value))
   }
 }

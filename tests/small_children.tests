@@ -34,7 +34,7 @@ fn room_for_small(branch: Value) -> Int? {
     .filled_by(count, index => Size(index))
     .filter(index => (index < 8 or index >= count - 8) and pin_model.is_small(branch, [index]))
     .map(index => {
-      stub = pin_model.shortest(branch, [index], leaf_width: 0)
+      stub = pin_model.stub(branch, [index])
       pin_model.width_with(branch, [stub]) - reader.key_saving(branch, index)
     })
     .min()
@@ -362,7 +362,7 @@ test "huge fields are never alone in room that a small sibling could have used" 
 
       for index in 0..count {
         if 8 <= index < count - 8 or pin_model.full_width(branch, [index]) >= 100 { continue }
-        sibling = pin_model.shortest(branch, [index], leaf_width: 0)
+        sibling = pin_model.stub(branch, [index])
         expect pin_model.width_with(branch, [sibling]) - reader.key_saving(branch, index)
           > text.char_count()
       }
