@@ -1,12 +1,18 @@
-// A slow, plain version of the first two steps in README.md's "Who gets the room". It's written
-// from those words, and calls none of the package's code.
+// A slow, plain version of the first two steps in README.md's "Who gets the room", and of the
+// rules for pins in NOTES.md. It's written from those words, and calls none of the package's code.
 
 import ../src/samples { Value }
 import ./reader { value_at }
 
 // A part that has been placed, and its width with its key whole. An entry that `is_key_short` just
 // says that the key at its path isn't.
-pub data Placed { path: List<Size>, width: Int, is_whole: Bool, is_key_short: Bool = false }
+pub data Placed {
+  path: List<Size>,
+  width: Int,
+  is_whole: Bool,
+  is_key_short: Bool = false,
+  is_small_pin: Bool = false,
+}
 
 pub fn short_key(path: [Size]) -> Placed {
   Placed { path, width: 0, is_whole: false, is_key_short: true }
@@ -86,7 +92,9 @@ pub fn placed_by_pins(root: Value, pinned: [List<Size>], budget: Int) -> List<Pl
   var paths = List<List<Size>>()
   for path in pinned { paths.push_unique(path) }
 
-  small = paths.map(path => whole(root, path)).filter(part => part.width < 100)
+  small = paths
+    .filter(path => is_small(root, path))
+    .map(path => Placed { ..whole(root, path), is_small_pin: true })
   var placed: List<Placed> = if width_with(root, small) <= budget { small } else { [] }
   for part in small {
     trial = with_brief(root, placed, part.path, budget) + [part]
@@ -95,6 +103,11 @@ pub fn placed_by_pins(root: Value, pinned: [List<Size>], budget: Int) -> List<Pl
 
   for path in paths {
     var trial = with_brief(root, placed, path, budget)
+    if is_small(root, path)
+        and not placed.any(part => part.is_whole and path.starts_with(part.path)) {
+      trial.push(Placed { ..brief(root, path), is_small_pin: true })
+    }
+
     if with_other_siblings(root, placed, path, paths, budget) is some((other, is_any_pinned))
         and (is_any_pinned or width_with(root, trial) > budget) {
       trial = other
@@ -104,6 +117,32 @@ pub fn placed_by_pins(root: Value, pinned: [List<Size>], budget: Int) -> List<Pl
   }
 
   placed
+}
+
+// Whether a branch's huge pins give way to a small child, now that the branch has this room. They
+// do if none was placed beside them, and one fits with its siblings hidden. Small pins never give
+// way.
+pub fn gives_way(root: Value, placed: [Placed], branch: [Size], room: Int) -> Bool {
+  inside = placed.filter(part => is_inside(part, branch))
+  if inside.is_empty() or inside.any(part => part.is_small_pin) { return false }
+  if inside.any(part => is_small(root, part.path[..branch.size + 1])) { return false }
+  budget_for_small(value_at(root, branch)) is some(least) and least <= room
+}
+
+// What's still placed once a branch's pins have given way. The branch itself keeps its place.
+pub fn after_giving_way(root: Value, placed: [Placed], branch: [Size]) -> List<Placed> {
+  placed.filter(part => not is_inside(part, branch)) + [stub(root, branch)]
+}
+
+fn is_inside(part: Placed, branch: [Size]) -> Bool {
+  part.path.size > branch.size and part.path.starts_with(branch)
+}
+
+// The least budget in which one of a branch's first 8 or last 8 children is small, and fits.
+pub fn budget_for_small(branch: Value) -> Int? {
+  searched_children(branch, [])
+    .map(child => width_with_stub(branch, [], child.path) - key_saving(branch, child.path))
+    .min()
 }
 
 // Adds a part in its brief form, with as few of the new keys on the way shortened as it needs.

@@ -2,12 +2,12 @@
 
 import previews { Pin, PinReport, Step, preview_at }
 import ../src/samples {
-  Value, cut_xs, describe, event, id_pin, message_pin, numbers, stack_pin, xs,
+  Value, branch_of, cut_xs, describe, event, id_pin, message_pin, numbers, stack_pin, xs,
 }
 import ./calls { expanded, items_of, padded, pins_at, previewed }
 import ./pin_model
 import ./reader { value_at }
-import ./recipes { Nested, PinRecipes, Pinned }
+import ./recipes { Fields, Nested, PinRecipes, Pinned, fields_of }
 
 const id_field = `request_id: "7f3c9a2e-51d4-4b7a-9c1e-0d2f6b8a4e11"`
 const error_field = `error: {…1…, message: "card declined: insufficient funds", …1…}`
@@ -182,27 +182,60 @@ test "small pins that fit together are all whole" (nested: Nested, wanted: PinRe
   }
 }
 
+fn expect_as_placed(case: Pinned, budget: Size) {
+  shown = case.shown_in(budget)
+  parts = reader.parts_in(shown.text, case.value)
+  var placed = pin_model.placed_by_pins(case.value, case.paths, budget)
+
+  // A branch got at least the room that its text takes.
+  for branch, text in parts {
+    if not pin_model.gives_way(case.value, placed, branch, text.char_count()) { continue }
+    children =
+      parts.keys().filter(path => path.size == branch.size + 1 and path.starts_with(branch))
+    expect children.any(path => pin_model.is_small(case.value, path))
+    placed = pin_model.after_giving_way(case.value, placed, branch)
+  }
+
+  // On the way to what's placed, no key is short but those that the model shortens.
+  for omission in shown.omissions {
+    if omission.unit is :key and placed.any(part => part.path.starts_with(omission.path)) {
+      expect placed.any(part => part.is_key_short and part.path == omission.path)
+    }
+  }
+
+  for part in placed {
+    expect parts.has(part.path)
+    if part.is_whole {
+      expect parts[part.path] == reader.in_full(value_at(case.value, part.path))
+    }
+  }
+}
+
 test "all that a plain model places is shown" (nested: Nested, wanted: PinRecipes, offset: u8) {
   set_time_limit(120s)
   case = Pinned.new(nested, wanted)
-  for budget in recipes.budgets(offset) {
-    shown = case.shown_in(budget)
-    parts = reader.parts_in(shown.text, case.value)
-    placed = pin_model.placed_by_pins(case.value, case.paths, budget)
+  for budget in recipes.budgets(offset) { expect_as_placed(case, budget) }
+}
 
-    // On the way to what's placed, no key is short but those that the model shortens.
-    for omission in shown.omissions {
-      if omission.unit is :key and placed.any(part => part.path.starts_with(omission.path)) {
-        expect placed.any(part => part.is_key_short and part.path == omission.path)
-      }
-    }
+// Each digit is narrower than the marker that was planned for it, which leaves the record more
+// room.
+test "that holds where a branch gets a few spare characters" {
+  inner = Value.record([("body", xs(5000)), ("k".repeat(each(20, 30, 50)), :number(1))])
+  value = Value.list([:number(7), inner, :number(8)])
+  paths: List<List<Size>> = [[1, 0]]
+  for budget in 0..100 {
+    expect_as_placed(Pinned { value, pins: pins_at(paths), paths }, budget)
+  }
+}
 
-    for part in placed {
-      expect parts.has(part.path)
-      if part.is_whole {
-        expect parts[part.path] == reader.in_full(value_at(case.value, part.path))
-      }
-    }
+test "and for any fields beside the pin there" (others: Fields, is_list: Bool) {
+  set_time_limit(120s)
+  inner = branch_of([("body", xs(200))] + fields_of(others.first_items(3)), is_list)
+  least = pin_model.budget_for_small(inner) else return
+  value = Value.list([:number(7), inner, :number(8)])
+  paths: List<List<Size>> = [[1, 0]]
+  for budget in least..least + 16 {
+    expect_as_placed(Pinned { value, pins: pins_at(paths), paths }, budget)
   }
 }
 

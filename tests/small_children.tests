@@ -27,19 +27,6 @@ fn huge_field(huge: Huge) -> (Text, Value) {
   }
 }
 
-// The least room in which one of a branch's first 8 or last 8 children is small, and fits.
-fn room_for_small(branch: Value) -> Int? {
-  count = reader.children_of(branch).size
-  List
-    .filled_by(count, index => Size(index))
-    .filter(index => (index < 8 or index >= count - 8) and pin_model.is_small(branch, [index]))
-    .map(index => {
-      stub = pin_model.stub(branch, [index])
-      pin_model.width_with(branch, [stub]) - reader.key_saving(branch, index)
-    })
-    .min()
-}
-
 // A slim child is shown whole.
 
 // Returns a field that's padded to `width`, and how it's printed in full.
@@ -220,7 +207,7 @@ test "if there's room for any part of a small child, one is shown" (
   }
 
   branch = branch_of(fields, is_list: not is_record)
-  least = room_for_small(branch) else return
+  least = pin_model.budget_for_small(branch) else return
   for budget in least..least + 50 {
     shown = shown_children(text_in(setting, branch, budget), branch)
     expect shown.any(index => pin_model.is_small(branch, [index]))
@@ -239,7 +226,7 @@ test "huge children are never all that's shown, if a small one fits with its sib
   huge: (Text, Value) = ("body", xs(100 + Int(offset)))
   fields = fields_of(before) + List.filled(huge_count % 9, huge) + fields_of(after)
   branch = branch_of(if huge_count < 128 { [huge] + fields + [huge] } else { fields }, is_list)
-  least = room_for_small(branch) else return
+  least = pin_model.budget_for_small(branch) else return
   for step in 0..30 {
     budget = least + if step < 3 { step } else { step * step + offset % step }
     shown = shown_children(text_in(setting, branch, budget), branch)
@@ -325,7 +312,7 @@ test "a branch on the way to a huge pin shows a small child, if one fits" (
     + fields_of(after.first_items(3))
     + [("z", xs(200))]
   inner = branch_of(fields, is_list)
-  least = room_for_small(inner) else return
+  least = pin_model.budget_for_small(inner) else return
   value = Value.list([:number(7), inner, :number(8)])
   pins: List<Pin> = [
     [:position(1), :position(if is_last_pinned { -1 } else { min(before.size, 3) })],
