@@ -23,10 +23,20 @@ pub fn marker(count: Size) -> Text {
   "…{count}…"
 }
 
+// A layout asks this for every child that it tries, so it counts the digits without writing them.
 pub fn marker_width(count: Size) -> Size {
   claim result == marker_chars(count)
 
-  marker(count).char_count()
+  var width: Size = 3, rest = count
+  while rest >= 10 {
+    decreases rest
+    invariant width + marker_chars(rest) == 3 + marker_chars(count) and width + rest <= 3 + count
+
+    width += 1
+    rest /= 10
+  }
+
+  width
 }
 
 pub spec fn marker_bytes(count: Int) -> [u8] { "…".bytes + signed_decimal(count) + "…".bytes }
