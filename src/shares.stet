@@ -6,7 +6,7 @@ import ./spelling { Width }
 pub data Need { least: Width, most: Width } where least <= most
 
 // Gives every child the same width, as far as its need allows, and makes that width as large as
-// the room permits. So what a small child doesn't use goes to the larger ones.
+// the room permits. So what one child doesn't use goes to the larger ones.
 internal fn share(needs: [Need], room: Size) -> List<Width> {
   proved require needs.sum(need => need.least) <= room
   claim never panics
