@@ -196,7 +196,7 @@ since each omission keeps a plain path of its own.
 | That binary tree | 1,000,000 | 5 s and 2 GB |
 | A doubly linked list, with a pin 1,000 steps along | 100,000 | 0.06 s and 42 MB |
 | A record of a million fields, with two pins | 2,000,000 | 0.14 s |
-| The same, with 1,000 pins, or with 10,000 | 1,000,000 | 0.7 s, or 16 s |
+| The same, with 1,000 pins, or with 10,000 | 2,000,000 | 1 s, or 10 s |
 | A list with 10,000 small pins, or huge ones | 1,000,000 | 1.3 s, or 7 s |
 | A value with 4,000 omissions at a depth of 25,000 | 100,000 | 1.4 GB |
 

@@ -6,6 +6,7 @@ import ./rows { Row }
 import ./spelling { Width }
 import ./view { Shape, View }
 
+// A node with its number of children, which a row for it has to match.
 pub data Fork { id: NodeId, child_count: Size }
 
 // The way down to a part, with a copy of each row on the way, so that a trial changes nothing.
