@@ -158,6 +158,8 @@ internal fn narrowest<T: Copy, E>(
 
     // What the claims say of the result holds of the best so far.
     invariant if best is some(choice) { choice.index < count }
+
+    // If that's small, it fits. If it isn't, no small child so far does.
     invariant if is_first and best is some(choice) and choice.width < huge_width {
       choice.is_small_in(row, old tree.whole, path, describe)
     }
@@ -315,8 +317,6 @@ internal fn all_small<T: Copy, E>(
 
   var whole = List<Choice>(), cut = List<Choice>()
   for turn in 0..searched_count(row) {
-    invariant every choice in whole { choice.index < row.child_count }
-
     index = inward(turn, row.child_count)
     width = measure(edit tree, id, index, huge_width, describe)
     if width >= huge_width { continue }

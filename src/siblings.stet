@@ -95,8 +95,6 @@ fn choose<T: Copy, E>(
   // First see how much is spare if each branch takes the child that leaves the most.
   var options = List<List<Sibling>>(), room: Int = budget
   for at, turn in turns {
-    invariant every siblings in options { are_for(siblings, turns) }
-
     widest = try turn.row.resized(try Size.of(room - turn.outside))
     siblings = offered(edit tree, turn, at, widest, offer, waiting, describe)
     room = (most_left(siblings) else widest.room_for(turn.index)) + turn.saved(new_keys)
@@ -110,8 +108,6 @@ fn choose<T: Copy, E>(
     invariant are_for(chosen, turns) and every siblings in options { are_for(siblings, turns) }
 
     for edit siblings in options {
-      invariant are_for(chosen, turns) and every each in options { are_for(each, turns) }
-
       most = most_left(siblings) else continue
       sibling = siblings.first_where(
         each => each.is_pinned == is_pinned and most - each.left <= spare

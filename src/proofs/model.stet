@@ -162,8 +162,6 @@ pub proof fn marker_fits_where_a_child_does<T: Copy, E>(
     rows.one_marker_is_narrowest(index, count)
     unfold fits_as_small(root, path, index, count, room, describe)
   }
-
-  unfold fits_as_small(root, path, 0, count, room, describe)
 }
 
 pub proof fn small_child_exists<T: Copy, E>(

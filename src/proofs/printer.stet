@@ -373,7 +373,6 @@ proof fn excerpt_is_restored<T: Copy, E>(
       cut.first_hidden + cut.hidden_count,
       letters.is_quoted,
     )
-    unfold model.restored(after.text, after.omissions, root, describe)
   }
 }
 
